@@ -1,0 +1,1 @@
+// Gathers scattered lookups into bulk calls.
