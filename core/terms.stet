@@ -1,0 +1,24 @@
+// The names and plain values that the whole library shares.
+
+pub type BackendId = distinct Int
+
+// A worker is a thread of control in the host that makes lookups, such as a goroutine.
+pub type WorkerId = distinct Int
+pub type LookupId = distinct Int
+
+// A batch is sent at most once, so its id also names the call that carries it.
+pub type BatchId = distinct Int
+
+// Keys and customers are compared byte for byte. They aren't Text, as a Go string needn't be UTF-8.
+pub type LookupKey = List<u8>
+pub type Customer = List<u8>
+
+// Who may see a piece of data.
+pub type Scope = everyone | customer(Customer)
+
+// Lookups can share a call only if they're in the same lane.
+pub data Lane { backend: BackendId, scope: Scope }
+
+pub data Lookup { worker: WorkerId, lane: Lane, key: LookupKey }
+
+pub type KeyLimit = Int where it >= 1
