@@ -1,0 +1,140 @@
+// Records each unanswered lookup and the batch that it's in. Other modules choose which batch a
+// lookup joins and when that's sent, but whatever they choose, the ledger's claims hold.
+
+import ./batch { Batch }
+import ./reply { Answer, Reply, answers_to, is_outcome_for }
+import ./terms { BackendId, BatchId, KeyLimit, Lane, Lookup, LookupId, LookupKey }
+
+pub data Backend { max_keys: KeyLimit }
+
+// A bulk call for the host to make.
+pub data Call { id: BatchId, lane: Lane, keys: List<LookupKey> }
+
+pub type Ledger {
+  pub readonly backends: List<Backend> = [],
+  pub readonly batches: Map<BatchId, Batch> = Map(),
+  // The batch that each unanswered lookup is in.
+  pub readonly homes: Map<LookupId, BatchId> = Map(),
+  pub readonly next_lookup: LookupId = 0,
+  next_batch: BatchId = 0,
+}
+  claim every id, home in @homes {
+    id < @next_lookup and @batches.get(home) is some(batch) and batch.lookups.has(id)
+  }
+  claim every home, batch in @batches {
+    home < @next_batch and every id, _ in batch.lookups { @homes.get(id) == home }
+  }
+  // Each batch has its own backend's size limit.
+  claim every _, batch in @batches {
+    @backends.get(Int(batch.lane.backend)) is some(backend) and batch.max_keys == backend.max_keys
+  }
+
+pub fn Ledger.new() -> Ledger { Ledger {} }
+
+pub fn Ledger.add_backend(edit self, max_keys: KeyLimit) -> BackendId {
+  @backends.push(Backend { max_keys })
+  BackendId(@backends.size - 1)
+}
+
+pub fn Ledger.has_backend(self, id: BackendId) -> Bool { 0 <= Int(id) < @backends.size }
+
+pub fn Ledger.is_in_flight(self, id: BatchId) -> Bool {
+  @batches.get(id) is some(batch) and batch.is_sent
+}
+
+pub fn Ledger.can_join(self, id: BatchId, lookup: Lookup) -> Bool {
+  @batches.get(id) is some(batch) and batch.accepts(lookup)
+}
+
+// Starts an empty batch.
+pub fn Ledger.open(edit self, lane: Lane) -> BatchId {
+  require @has_backend(lane.backend)
+  claim keeps_lookups(old self, self)
+
+  id = @next_batch
+  @next_batch += 1
+  @batches[id] = Batch(lane, @backends[Int(lane.backend)].max_keys)
+  id
+}
+
+pub fn Ledger.join(edit self, home: BatchId, take lookup: Lookup) -> LookupId {
+  proved require @can_join(home, lookup)
+  claim adds_lookup(old self, self, result) and @pending(result) == old lookup
+
+  id = @next_lookup
+  @next_lookup += 1
+  @batches[home].add(id, lookup)
+  @homes[id] = home
+  id
+}
+
+pub fn Ledger.send(edit self, id: BatchId) -> Call {
+  require @batches.get(id) is some(unsent) and not unsent.is_sent
+  claim keeps_lookups(old self, self)
+  claim @describes(result)
+
+  edit batch = @batches[id]
+  batch.mark_sent()
+  Call { id, lane: batch.lane, keys: batch.keys.keys() }
+}
+
+// Ends a call, and answers all of its lookups.
+pub fn Ledger.settle(edit self, id: BatchId, reply: Reply) -> List<Answer> {
+  claim answers_once(old self, self, result)
+  claim every answer in result { (old self).is_answer_from(id, reply, answer) }
+  claim every lookup, home in old @homes { @homes.has(lookup) == (home != id) }
+
+  batch = @batches.swap_remove(id) else panic("only a call in flight is settled")
+  for lookup, _ in batch.lookups { @homes.swap_remove(lookup) }
+  answers_to(batch, reply)
+}
+
+// The lookup with this id, if it has been made and not yet answered.
+pub spec fn Ledger.pending(self, id: LookupId) -> Lookup? {
+  batch = try @batches.get(try @homes.get(id))
+  batch.lookups.get(id)
+}
+
+// No lookup came, went or changed.
+pub spec fn keeps_lookups(before: Ledger, after: Ledger) -> Bool {
+  after.next_lookup == before.next_lookup
+    and every id: LookupId { after.pending(id) == before.pending(id) }
+}
+
+// One lookup came, under an id that was never used before.
+pub spec fn adds_lookup(before: Ledger, after: Ledger, added: LookupId) -> Bool {
+  added == before.next_lookup
+    and after.next_lookup > added
+    and before.pending(added) is none
+    and every id: LookupId { id == added or after.pending(id) == before.pending(id) }
+}
+
+// Each lookup either stays as it was and has no answer, or is gone and has exactly one.
+pub spec fn answers_once(before: Ledger, after: Ledger, answers: [Answer]) -> Bool {
+  after.next_lookup == before.next_lookup and every id: LookupId {
+    count = answers.count(answer => answer.lookup == id)
+    if after.pending(id) == before.pending(id) {
+      count == 0
+    } else {
+      count == 1 and after.pending(id) is none
+    }
+  }
+}
+
+// The answer is for a lookup in this call, and is what the reply says of that lookup's key.
+pub spec fn Ledger.is_answer_from(self, call: BatchId, reply: Reply, answer: Answer) -> Bool {
+  @homes.get(answer.lookup) == call
+    and @pending(answer.lookup) is some(lookup)
+    and is_outcome_for(lookup.key, answer.outcome, reply)
+}
+
+// The call is in flight, fits its backend, and has the lane and the key of each lookup that it's
+// for.
+pub spec fn Ledger.describes(self, call: Call) -> Bool {
+  @batches.get(call.id) is some(batch)
+    and batch.is_sent
+    and @backends.get(Int(call.lane.backend)) is some(backend)
+    and call.keys.size <= backend.max_keys
+    and call.keys == batch.keys.keys()
+    and every _, lookup in batch.lookups { lookup.lane == call.lane and call.keys.has(lookup.key) }
+}

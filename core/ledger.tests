@@ -1,0 +1,31 @@
+import ./samples { bytes_of, lane_of, lookup_of, spelled }
+
+fn Ledger.gather(edit self, keys: Str) -> BatchId {
+  id = @open(lane_of(:everyone))
+  for key in keys.words() { _ = @join(id, lookup_of(key)) }
+  id
+}
+
+fn one_backend() -> Ledger {
+  var ledger = Ledger()
+  _ = ledger.add_backend(10)
+  ledger
+}
+
+test "rows are matched by key, whatever their order, and stray ones are ignored" {
+  var ledger = one_backend()
+  call = ledger.send(ledger.gather("a b a c"))
+  expect spelled(call.keys) == "a b c"
+
+  answers = ledger.settle(call.id, :rows(["b", "stray", "a"].map(key => bytes_of(key))))
+  expect answers.map(answer => answer.outcome) == [:row(2), :row(0), :row(2), :missing]
+  expect ledger.homes.is_empty() and ledger.batches.is_empty()
+}
+
+test "an outage fails the lookups of that call alone" {
+  var ledger = one_backend()
+  other = ledger.gather("a")
+  call = ledger.send(ledger.gather("b"))
+  expect ledger.settle(call.id, :unavailable) == [Answer { lookup: 1, outcome: :unavailable }]
+  expect ledger.homes.values() == [other]
+}
