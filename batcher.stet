@@ -1,1 +1,155 @@
 // Gathers scattered lookups into bulk calls.
+//
+// The library has no threads, clock or connections, and never calls its host. The host reports what
+// happens, and gets back the calls to make and the answers to deliver. So it's free to make more
+// lookups while it delivers an answer.
+
+// A panic would lose every lookup that's pending.
+must only panic explicitly
+
+import ./core/directory { Directory }
+import ./core/ledger { Call, Ledger, adds_lookup, answers_once, keeps_lookups }
+import ./core/reply { Answer, Reply }
+import ./core/terms {
+  BackendId, BatchId, KeyLimit, Lane, Lookup, LookupId, LookupKey, Scope, WorkerId,
+}
+import ./timing/workers { Workers }
+
+// What the library has to know about a backend.
+pub data Settings {
+  // The most keys that one call may have.
+  max_keys: Int,
+}
+
+pub data Request {
+  backend: BackendId,
+  key: LookupKey,
+  // Whether the data belongs to the worker's customer.
+  is_private: Bool,
+}
+
+// What the host has to do next.
+pub data Work { calls: List<Call> }
+
+// A mistake of the host's. The call that reports one changes nothing.
+pub type Misuse = invalid_settings | unknown_backend | unknown_worker | unknown_call | no_customer
+
+pub type Batcher {
+  ledger: Ledger = Ledger(),
+  directory: Directory = Directory(),
+  workers: Workers = Workers(),
+  unsent: Deque<BatchId> = Deque(),
+}
+  // A lookup can only come or go in a method that accounts for it.
+  claim every pub method except [ask, finish_call] { keeps_lookups(old @ledger, @ledger) }
+
+export fn Batcher.new() -> Batcher { Batcher {} }
+
+// Whether the batcher remembers nothing of any worker, lookup or call.
+export fn Batcher.is_idle(self) -> Bool {
+  @ledger.batches.is_empty() and @directory.is_empty() and @workers.is_empty()
+}
+
+export fn Batcher.add_backend(edit self, settings: Settings) -> BackendId fails Misuse {
+  max_keys = KeyLimit.of(settings.max_keys) else fail :invalid_settings
+  @ledger.add_backend(max_keys)
+}
+
+// Registers a worker for a customer. One whose scope is :everyone can only ask for public data.
+export fn Batcher.start_worker(edit self, scope: Scope) -> WorkerId { @workers.start(scope) }
+
+// Says that a worker will make no more lookups. Those that it has made are still answered.
+export fn Batcher.finish_worker(edit self, worker: WorkerId) fails Misuse {
+  if @workers.scope_of(worker) is none { fail :unknown_worker }
+  @workers.finish(worker)
+}
+
+// Makes a lookup, which will get exactly one Answer.
+export fn Batcher.ask(edit self, worker: WorkerId, request: Request) -> LookupId fails Misuse {
+  spec own_scope = (old @workers).scope_of(worker)
+
+  claim succeeds
+    == ((old @ledger).has_backend(request.backend)
+      and own_scope is some(scope)
+      and not (request.is_private and scope is :everyone))
+  claim if fails { identical(self, old self) }
+  claim if succeeds { adds_lookup(old @ledger, @ledger, result) }
+  claim if succeeds {
+    @ledger.pending(result) is some(made)
+      and made.key == request.key
+      and made.lane.backend == request.backend
+      and if request.is_private {
+        made.lane.scope == own_scope
+      } else {
+        made.lane.scope is :everyone
+      }
+  }
+
+  lookup = Lookup { worker, lane: @lane_for(worker, request), key: request.key }
+  home = @batch_to_join(lookup) else @open_batch(lookup.lane)
+  @directory.set_holder(lookup.lane, lookup.key, home)
+  @ledger.join(home, lookup)
+}
+
+fn Batcher.lane_for(self, worker: WorkerId, request: Request) -> Lane fails Misuse {
+  if not @ledger.has_backend(request.backend) { fail :unknown_backend }
+  scope = @workers.scope_of(worker) else fail :unknown_worker
+  if not request.is_private { return Lane { backend: request.backend, scope: :everyone } }
+  if scope is :everyone { fail :no_customer }
+  Lane { backend: request.backend, scope }
+}
+
+// Prefers a batch that already has the key to the one that's gathering new keys.
+fn Batcher.batch_to_join(self, lookup: Lookup) -> BatchId? {
+  if @directory.holder(lookup.lane, lookup.key) is some(holder) {
+    if @ledger.can_join(holder, lookup) { return holder }
+  }
+
+  gatherer = try @directory.gatherer(lookup.lane)
+  if @ledger.can_join(gatherer, lookup) { gatherer } else { none }
+}
+
+fn Batcher.open_batch(edit self, lane: Lane) -> BatchId {
+  require @ledger.has_backend(lane.backend)
+
+  id = @ledger.open(lane)
+  @directory.start_gathering(lane, id)
+  @unsent.push_back(id)
+  id
+}
+
+// Returns the calls to make. Each counts as sent from now on, and has to end in `finish_call`.
+export fn Batcher.poll(edit self) -> Work {
+  claim every call in result.calls { @ledger.describes(call) }
+
+  var calls = List<Call>()
+  while @unsent.pop_front() is some(id) {
+    invariant keeps_lookups(old @ledger, @ledger)
+    invariant every sent in calls { @ledger.describes(sent) }
+
+    call = @ledger.send(id)
+    @directory.stop_gathering(call.lane, id)
+    calls.push(call)
+  }
+
+  Work { calls }
+}
+
+// Reports how a call ended, and returns the answers to deliver.
+export fn Batcher.finish_call(edit self, call: BatchId, reply: Reply) -> List<Answer> fails Misuse {
+  claim succeeds == (old @ledger).is_in_flight(call)
+  claim if fails { identical(self, old self) }
+  claim if succeeds { answers_once(old @ledger, @ledger, result) }
+  claim if succeeds {
+    every answer in result { (old @ledger).is_answer_from(call, reply, answer) }
+  }
+
+  claim if succeeds {
+    every id, home in old @ledger.homes { @ledger.homes.has(id) == (home != call) }
+  }
+
+  if not @ledger.is_in_flight(call) { fail :unknown_call }
+  batch = @ledger.batches[call]
+  @directory.release(batch.lane, batch.keys, call)
+  @ledger.settle(call, reply)
+}

@@ -15,14 +15,14 @@ pub type Ledger {
   pub readonly batches: Map<BatchId, Batch> = Map(),
   // The batch that each unanswered lookup is in.
   pub readonly homes: Map<LookupId, BatchId> = Map(),
-  pub readonly next_lookup: LookupId = 0,
-  next_batch: BatchId = 0,
+  pub readonly next_lookup: Size = 0,
+  next_batch: Size = 0,
 }
   claim every id, home in @homes {
-    id < @next_lookup and @batches.get(home) is some(batch) and batch.lookups.has(id)
+    Int(id) < @next_lookup and @batches.get(home) is some(batch) and batch.lookups.has(id)
   }
   claim every home, batch in @batches {
-    home < @next_batch and every id, _ in batch.lookups { @homes.get(id) == home }
+    Int(home) < @next_batch and every id, _ in batch.lookups { @homes.get(id) == home }
   }
   // Each batch has its own backend's size limit.
   claim every _, batch in @batches {
@@ -51,7 +51,7 @@ pub fn Ledger.open(edit self, lane: Lane) -> BatchId {
   require @has_backend(lane.backend)
   claim keeps_lookups(old self, self)
 
-  id = @next_batch
+  id = BatchId(@next_batch)
   @next_batch += 1
   @batches[id] = Batch(lane, @backends[Int(lane.backend)].max_keys)
   id
@@ -61,7 +61,7 @@ pub fn Ledger.join(edit self, home: BatchId, take lookup: Lookup) -> LookupId {
   proved require @can_join(home, lookup)
   claim adds_lookup(old self, self, result) and @pending(result) == old lookup
 
-  id = @next_lookup
+  id = LookupId(@next_lookup)
   @next_lookup += 1
   @batches[home].add(id, lookup)
   @homes[id] = home
@@ -69,11 +69,10 @@ pub fn Ledger.join(edit self, home: BatchId, take lookup: Lookup) -> LookupId {
 }
 
 pub fn Ledger.send(edit self, id: BatchId) -> Call {
-  require @batches.get(id) is some(unsent) and not unsent.is_sent
   claim keeps_lookups(old self, self)
   claim @describes(result)
 
-  edit batch = @batches[id]
+  edit batch = @batches.get(id) else panic("a batch that's due is in the ledger")
   batch.mark_sent()
   Call { id, lane: batch.lane, keys: batch.keys.keys() }
 }
@@ -103,8 +102,8 @@ pub spec fn keeps_lookups(before: Ledger, after: Ledger) -> Bool {
 
 // One lookup came, under an id that was never used before.
 pub spec fn adds_lookup(before: Ledger, after: Ledger, added: LookupId) -> Bool {
-  added == before.next_lookup
-    and after.next_lookup > added
+  Int(added) == before.next_lookup
+    and after.next_lookup > Int(added)
     and before.pending(added) is none
     and every id: LookupId { id == added or after.pending(id) == before.pending(id) }
 }

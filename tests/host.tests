@@ -1,0 +1,75 @@
+// A stand-in for the Go service, which spells keys, calls and answers as text.
+
+import /batcher { Batcher, Request, Settings }
+import /core/ledger { Call }
+import /core/reply { Answer, Reply }
+import /core/samples { bytes_of, customer, spelled }
+import /core/terms { BackendId, LookupId, WorkerId }
+
+pub const prices: BackendId = 0
+pub const stock: BackendId = 1
+
+pub data Host {
+  batcher: Batcher = Batcher(),
+  keys: Map<LookupId, Text> = Map(),
+  // Every call so far, in the order that they were sent.
+  calls: List<Call> = [],
+}
+
+pub fn Host.new(max_keys: Int = 10) -> Host {
+  var host = Host {}
+  for _ in [prices, stock] { _ = host.batcher.add_backend(Settings { max_keys }) }
+  host
+}
+
+pub fn Host.start(edit self, name: Str) -> WorkerId { @batcher.start_worker(customer(name)) }
+
+// Asks for each word as a key, and returns the last lookup.
+pub fn Host.ask(
+  edit self,
+  worker: WorkerId,
+  keys: Str,
+  backend: BackendId = prices,
+  is_private: Bool = false,
+) -> ignorable LookupId {
+  for key in keys.words() {
+    id = @batcher.ask(worker, Request { backend, key: bytes_of(key), is_private })
+    @keys[id] = key
+  }
+
+  @keys.key_at(@keys.size - 1)
+}
+
+// Returns the new calls, as in "a b | ann: c".
+pub fn Host.poll(edit self) -> Text {
+  work = @batcher.poll()
+  @calls.extend(work.calls)
+  work.calls.map(spelled_call).join(" | ")
+}
+
+fn spelled_call(call: Call) -> Text {
+  match call.lane.scope {
+    :everyone => spelled(call.keys)
+    :customer(name) => "{name.utf8_lossy()}: {spelled(call.keys)}"
+  }
+}
+
+// Ends the call at this position, and returns the answers, as in "a=row b=missing".
+pub fn Host.finish(edit self, position: Int, reply: Reply) -> Text {
+  answers = @batcher.finish_call(@calls[position].id, reply)
+  @spelled_answers(answers)
+}
+
+// Ends a call with a row for each of its keys.
+pub fn Host.succeed(edit self, position: Int) -> Text {
+  @finish(position, :rows(@calls[position].keys))
+}
+
+fn Host.spelled_answers(self, answers: [Answer]) -> Text {
+  answers
+    .map(answer => {
+      outcome = if answer.outcome is :row(_) { "row" } else { "{answer.outcome}" }
+      "{@keys[answer.lookup]}={outcome}"
+    })
+    .join(" ")
+}
