@@ -8,7 +8,7 @@
 must only panic explicitly
 
 import ./core/directory { Directory }
-import ./core/ledger { Call, Ledger, adds_lookup, answers_once, keeps_lookups }
+import ./core/ledger { Call, Ledger, adds_lookup, answers_once, keeps_history, keeps_lookups }
 import ./core/reply { Answer, Reply }
 import ./core/terms {
   BackendId, BatchId, KeyLimit, Lane, Lookup, LookupId, LookupKey, Scope, WorkerId,
@@ -42,6 +42,7 @@ pub type Batcher {
 }
   // A lookup can only come or go in a method that accounts for it.
   claim every pub method except [ask, finish_call] { keeps_lookups(old @ledger, @ledger) }
+  claim every pub method { keeps_history(old @ledger, @ledger) }
 
 export fn Batcher.new() -> Batcher { Batcher {} }
 
@@ -51,6 +52,8 @@ export fn Batcher.is_idle(self) -> Bool {
 }
 
 export fn Batcher.add_backend(edit self, settings: Settings) -> BackendId fails Misuse {
+  claim if succeeds { @ledger.backends[Int(result)].max_keys == settings.max_keys }
+
   max_keys = KeyLimit.of(settings.max_keys) else fail :invalid_settings
   @ledger.add_backend(max_keys)
 }
@@ -77,6 +80,7 @@ export fn Batcher.ask(edit self, worker: WorkerId, request: Request) -> LookupId
   claim if succeeds {
     @ledger.pending(result) is some(made)
       and made.key == request.key
+      and made.made_after == @ledger.backends[Int(request.backend)].writes
       and made.lane.backend == request.backend
       and if request.is_private {
         made.lane.scope == own_scope
@@ -85,7 +89,8 @@ export fn Batcher.ask(edit self, worker: WorkerId, request: Request) -> LookupId
       }
   }
 
-  lookup = Lookup { worker, lane: @lane_for(worker, request), key: request.key }
+  lane = @lane_for(worker, request)
+  lookup = Lookup { worker, lane, key: request.key, made_after: @ledger.writes(request.backend) }
   home = @batch_to_join(lookup) else @open_batch(lookup.lane)
   @directory.set_holder(lookup.lane, lookup.key, home)
   @ledger.join(home, lookup)
@@ -116,6 +121,17 @@ fn Batcher.open_batch(edit self, lane: Lane) -> BatchId {
   @directory.start_gathering(lane, id)
   @unsent.push_back(id)
   id
+}
+
+// Says that a write to a backend has ended. No later lookup will share a call that's in flight now.
+export fn Batcher.note_write(edit self, backend: BackendId) fails Misuse {
+  claim succeeds == (old @ledger).has_backend(backend)
+  claim if succeeds {
+    @ledger.backends[Int(backend)].writes > (old @ledger).backends[Int(backend)].writes
+  }
+
+  if not @ledger.has_backend(backend) { fail :unknown_backend }
+  @ledger.note_write(backend)
 }
 
 // Returns the calls to make. Each counts as sent from now on, and has to end in `finish_call`.

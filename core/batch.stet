@@ -1,6 +1,6 @@
 // The lookups that share one bulk call.
 
-import ./terms { KeyLimit, Lane, Lookup, LookupId, LookupKey }
+import ./terms { KeyLimit, Lane, Lookup, LookupId, LookupKey, WriteCount }
 
 pub type Batch {
   pub readonly lane: Lane,
@@ -8,19 +8,27 @@ pub type Batch {
   // A key stays when its lookups leave, so a batch that was sent knows what the backend was asked.
   pub readonly keys: Set<LookupKey> = Set(),
   pub readonly lookups: Map<LookupId, Lookup> = Map(),
-  pub readonly is_sent: Bool = false,
+  // This is none until the batch is sent.
+  pub readonly sent_after: WriteCount? = none,
 }
   claim @keys.size <= @max_keys
   claim every _, lookup in @lookups { lookup.lane == @lane and @keys.has(lookup.key) }
+  // No lookup was made after a write that the call was sent before.
+  claim if @sent_after is some(writes) {
+    every _, lookup in @lookups { lookup.made_after <= writes }
+  }
 
 pub fn Batch.new(take lane: Lane, max_keys: KeyLimit) -> Batch { Batch { lane, max_keys } }
 
 pub fn Batch.is_full(self) -> Bool { @keys.size >= @max_keys }
 
-// A duplicate takes no room, and can share a call that's already on its way.
+// A duplicate takes no room. It can share a call in flight, unless there's been a write since.
 pub fn Batch.accepts(self, lookup: Lookup) -> Bool {
   if lookup.lane != @lane { return false }
-  @keys.has(lookup.key) or not (@is_sent or @is_full())
+  match @sent_after {
+    some(writes) => @keys.has(lookup.key) and lookup.made_after <= writes
+    none => @keys.has(lookup.key) or not @is_full()
+  }
 }
 
 pub fn Batch.add(edit self, id: LookupId, take lookup: Lookup) {
@@ -32,4 +40,8 @@ pub fn Batch.add(edit self, id: LookupId, take lookup: Lookup) {
 
 pub fn Batch.remove(edit self, id: LookupId) -> Lookup? { @lookups.swap_remove(id) }
 
-pub fn Batch.mark_sent(edit self) { @is_sent = true }
+pub fn Batch.mark_sent(edit self, writes: WriteCount) {
+  proved require every _, lookup in @lookups { lookup.made_after <= writes }
+
+  @sent_after = writes
+}

@@ -15,7 +15,7 @@ test "duplicates share a key, even in a full batch" {
 
 test "a batch that was sent takes only the keys that it has" {
   var batch = batch_of("a", 2)
-  batch.mark_sent()
+  batch.mark_sent(0)
   expect batch.accepts(lookup_of("a"))
   expect not batch.accepts(lookup_of("b"))
 }

@@ -3,9 +3,9 @@
 
 import ./batch { Batch }
 import ./reply { Answer, Reply, answers_to, is_outcome_for }
-import ./terms { BackendId, BatchId, KeyLimit, Lane, Lookup, LookupId, LookupKey }
+import ./terms { BackendId, BatchId, KeyLimit, Lane, Lookup, LookupId, LookupKey, WriteCount }
 
-pub data Backend { max_keys: KeyLimit }
+pub data Backend { max_keys: KeyLimit, writes: WriteCount = 0 }
 
 // A bulk call for the host to make.
 pub data Call { id: BatchId, lane: Lane, keys: List<LookupKey> }
@@ -24,9 +24,11 @@ pub type Ledger {
   claim every home, batch in @batches {
     Int(home) < @next_batch and every id, _ in batch.lookups { @homes.get(id) == home }
   }
-  // Each batch has its own backend's size limit.
+  // Each batch goes by its own backend's size limit and count of writes.
   claim every _, batch in @batches {
-    @backends.get(Int(batch.lane.backend)) is some(backend) and batch.max_keys == backend.max_keys
+    @backends.get(Int(batch.lane.backend)) is some(backend)
+      and batch.max_keys == backend.max_keys
+      and every _, lookup in batch.lookups { lookup.made_after <= backend.writes }
   }
 
 pub fn Ledger.new() -> Ledger { Ledger {} }
@@ -38,8 +40,20 @@ pub fn Ledger.add_backend(edit self, max_keys: KeyLimit) -> BackendId {
 
 pub fn Ledger.has_backend(self, id: BackendId) -> Bool { 0 <= Int(id) < @backends.size }
 
+pub fn Ledger.writes(self, backend: BackendId) -> WriteCount {
+  require @has_backend(backend)
+
+  @backends[Int(backend)].writes
+}
+
+pub fn Ledger.note_write(edit self, backend: BackendId) {
+  require @has_backend(backend)
+
+  @backends[Int(backend)].writes += 1
+}
+
 pub fn Ledger.is_in_flight(self, id: BatchId) -> Bool {
-  @batches.get(id) is some(batch) and batch.is_sent
+  @batches.get(id) is some(batch) and batch.sent_after is not none
 }
 
 pub fn Ledger.can_join(self, id: BatchId, lookup: Lookup) -> Bool {
@@ -59,6 +73,7 @@ pub fn Ledger.open(edit self, lane: Lane) -> BatchId {
 
 pub fn Ledger.join(edit self, home: BatchId, take lookup: Lookup) -> LookupId {
   proved require @can_join(home, lookup)
+  proved require lookup.made_after == @writes(lookup.lane.backend)
   claim adds_lookup(old self, self, result) and @pending(result) == old lookup
 
   id = LookupId(@next_lookup)
@@ -73,7 +88,8 @@ pub fn Ledger.send(edit self, id: BatchId) -> Call {
   claim @describes(result)
 
   edit batch = @batches.get(id) else panic("a batch that's due is in the ledger")
-  batch.mark_sent()
+  if batch.sent_after is not none { panic("a batch comes due only once") }
+  batch.mark_sent(@backends[Int(batch.lane.backend)].writes)
   Call { id, lane: batch.lane, keys: batch.keys.keys() }
 }
 
@@ -120,6 +136,22 @@ pub spec fn answers_once(before: Ledger, after: Ledger, answers: [Answer]) -> Bo
   }
 }
 
+// No limit has changed and no write is forgotten. A call that's still in flight is as it was sent.
+pub spec fn keeps_history(before: Ledger, after: Ledger) -> Bool {
+  (every at, backend in before.backends {
+    after.backends.get(at) is some(later)
+      and later.max_keys == backend.max_keys
+      and later.writes >= backend.writes
+  })
+    and every id, batch in before.batches {
+      if batch.sent_after is not none and after.batches.get(id) is some(later) {
+        later.sent_after == batch.sent_after
+          and later.lane == batch.lane
+          and identical(later.keys, batch.keys)
+      }
+    }
+}
+
 // The answer is for a lookup in this call, and is what the reply says of that lookup's key.
 pub spec fn Ledger.is_answer_from(self, call: BatchId, reply: Reply, answer: Answer) -> Bool {
   @homes.get(answer.lookup) == call
@@ -127,12 +159,12 @@ pub spec fn Ledger.is_answer_from(self, call: BatchId, reply: Reply, answer: Ans
     and is_outcome_for(lookup.key, answer.outcome, reply)
 }
 
-// The call is in flight, fits its backend, and has the lane and the key of each lookup that it's
-// for.
+// The call has just been sent, fits its backend, and has the lane and the key of each of its
+// lookups.
 pub spec fn Ledger.describes(self, call: Call) -> Bool {
   @batches.get(call.id) is some(batch)
-    and batch.is_sent
     and @backends.get(Int(call.lane.backend)) is some(backend)
+    and batch.sent_after == backend.writes
     and call.keys.size <= backend.max_keys
     and call.keys == batch.keys.keys()
     and every _, lookup in batch.lookups { lookup.lane == call.lane and call.keys.has(lookup.key) }

@@ -9,7 +9,7 @@ pub fn customer(name: Str) -> Scope { :customer(bytes_of(name)) }
 pub fn lane_of(take scope: Scope) -> Lane { Lane { backend: BackendId(0), scope } }
 
 pub fn lookup_of(key: Str, take scope: Scope = :everyone) -> Lookup {
-  Lookup { worker: WorkerId(0), lane: lane_of(scope), key: bytes_of(key) }
+  Lookup { worker: WorkerId(0), lane: lane_of(scope), key: bytes_of(key), made_after: 0 }
 }
 
 // Writes keys as one text, with spaces between them.

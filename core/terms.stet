@@ -19,6 +19,9 @@ pub type Scope = everyone | customer(Customer)
 // Lookups can share a call only if they're in the same lane.
 pub data Lane { backend: BackendId, scope: Scope }
 
-pub data Lookup { worker: WorkerId, lane: Lane, key: LookupKey }
+// How many writes had been reported for a backend when something happened.
+pub type WriteCount = Size
+
+pub data Lookup { worker: WorkerId, lane: Lane, key: LookupKey, made_after: WriteCount }
 
 pub type KeyLimit = Int where it >= 1
