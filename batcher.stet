@@ -151,8 +151,12 @@ export fn Batcher.poll(edit self) -> Work {
   Work { calls }
 }
 
-// Reports how a call ended, and returns the answers to deliver.
+// Reports how a call ended, and returns the answers to deliver. If a call with several keys was
+// rejected, there are none yet, and `poll` has a call for each half of it.
 export fn Batcher.finish_call(edit self, call: BatchId, reply: Reply) -> List<Answer> fails Misuse {
+  spec is_retried =
+    reply is :rejected and (old @ledger).batches.get(call) is some(sent) and sent.keys.size > 1
+
   claim succeeds == (old @ledger).is_in_flight(call)
   claim if fails { identical(self, old self) }
   claim if succeeds { answers_once(old @ledger, @ledger, result) }
@@ -160,12 +164,31 @@ export fn Batcher.finish_call(edit self, call: BatchId, reply: Reply) -> List<An
     every answer in result { (old @ledger).is_answer_from(call, reply, answer) }
   }
 
-  claim if succeeds {
+  claim if succeeds and not is_retried {
     every id, home in old @ledger.homes { @ledger.homes.has(id) == (home != call) }
   }
 
+  // Nobody is given an error that another key may have caused.
+  claim if succeeds and is_retried { result.is_empty() }
+
   if not @ledger.is_in_flight(call) { fail :unknown_call }
-  batch = @ledger.batches[call]
+  batch = @ledger.batch(call)
   @directory.release(batch.lane, batch.keys, call)
+  if reply is :rejected and batch.keys.size > 1 {
+    @retry_in_halves(call)
+    return []
+  }
+
   @ledger.settle(call, reply)
+}
+
+// The halves take duplicates but no new keys, which the bad key would only delay.
+fn Batcher.retry_in_halves(edit self, call: BatchId) {
+  claim keeps_lookups(old @ledger, @ledger) and keeps_history(old @ledger, @ledger)
+
+  for id in @ledger.split(call) {
+    half = @ledger.batch(id)
+    for key in half.keys { @directory.set_holder(half.lane, key, id) }
+    @unsent.push_back(id)
+  }
 }

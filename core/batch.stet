@@ -45,3 +45,26 @@ pub fn Batch.mark_sent(edit self, writes: WriteCount) {
 
   @sent_after = writes
 }
+
+// Divides the keys between two unsent batches. Each lookup goes with its key.
+pub fn Batch.halves(self) -> (Batch, Batch) {
+  claim result.0.keys.size <= @keys.size / 2 and result.1.keys.size <= @keys.size.ceil_div(2)
+  claim every id: LookupId {
+    if result.0.lookups.has(id) {
+      result.0.lookups.get(id) == @lookups.get(id) and not result.1.lookups.has(id)
+    } else {
+      result.1.lookups.get(id) == @lookups.get(id)
+    }
+  }
+
+  keys = @keys.keys()
+  middle = keys.size / 2
+  (@narrowed_to(Set.of(keys[..middle])), @narrowed_to(Set.of(keys[middle..])))
+}
+
+fn Batch.narrowed_to(self, take keys: Set<LookupKey>) -> Batch {
+  proved require keys.size <= @max_keys
+
+  lookups = @lookups.filter((_, lookup) => keys.has(lookup.key))
+  Batch { lane: @lane, max_keys: @max_keys, keys, lookups }
+}

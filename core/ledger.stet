@@ -52,6 +52,10 @@ pub fn Ledger.note_write(edit self, backend: BackendId) {
   @backends[Int(backend)].writes += 1
 }
 
+pub fn Ledger.batch(self, id: BatchId) -> read Batch {
+  @batches.get(id) else panic("a batch's id isn't used after it has ended")
+}
+
 pub fn Ledger.is_in_flight(self, id: BatchId) -> Bool {
   @batches.get(id) is some(batch) and batch.sent_after is not none
 }
@@ -65,10 +69,14 @@ pub fn Ledger.open(edit self, lane: Lane) -> BatchId {
   require @has_backend(lane.backend)
   claim keeps_lookups(old self, self)
 
-  id = BatchId(@next_batch)
-  @next_batch += 1
+  id = take_id(edit @next_batch)
   @batches[id] = Batch(lane, @backends[Int(lane.backend)].max_keys)
   id
+}
+
+fn take_id(edit next: Size) -> BatchId {
+  next += 1
+  BatchId(next - 1)
 }
 
 pub fn Ledger.join(edit self, home: BatchId, take lookup: Lookup) -> LookupId {
@@ -95,13 +103,37 @@ pub fn Ledger.send(edit self, id: BatchId) -> Call {
 
 // Ends a call, and answers all of its lookups.
 pub fn Ledger.settle(edit self, id: BatchId, reply: Reply) -> List<Answer> {
-  claim answers_once(old self, self, result)
+  claim answers_once(old self, self, result) and keeps_history(old self, self)
   claim every answer in result { (old self).is_answer_from(id, reply, answer) }
   claim every lookup, home in old @homes { @homes.has(lookup) == (home != id) }
 
   batch = @batches.swap_remove(id) else panic("only a call in flight is settled")
   for lookup, _ in batch.lookups { @homes.swap_remove(lookup) }
   answers_to(batch, reply)
+}
+
+// Ends a call without answering it, and moves its lookups to two new batches.
+pub fn Ledger.split(edit self, id: BatchId) -> [BatchId; 2] {
+  claim keeps_lookups(old self, self) and keeps_history(old self, self)
+
+  batch = @batches.swap_remove(id) else panic("only a call in flight is split")
+  (first, second) = batch.halves()
+  first_id = take_id(edit @next_batch)
+  second_id = take_id(edit @next_batch)
+
+  rehome(edit @homes, first, first_id)
+  rehome(edit @homes, second, second_id)
+  @batches[first_id] = first
+  @batches[second_id] = second
+  [first_id, second_id]
+}
+
+fn rehome(edit homes: Map<LookupId, BatchId>, batch: Batch, home: BatchId) {
+  claim every id: LookupId {
+    if batch.lookups.has(id) { homes.get(id) == home } else { homes.get(id) == (old homes).get(id) }
+  }
+
+  for id, _ in batch.lookups { homes[id] = home }
 }
 
 // The lookup with this id, if it has been made and not yet answered.

@@ -8,6 +8,8 @@ pub type Reply =
   // The key of each row that came back, in any order. The rows themselves stay with the host, so
   // they can hold values or errors of any type.
   | rows(List<LookupKey>)
+  // The call failed as a whole, perhaps because of one of its keys.
+  | rejected
   // The backend is down or overloaded, so no key is to blame.
   | unavailable
 
@@ -16,6 +18,8 @@ pub type Outcome =
   | row(Size)
   // The reply had no row for the key.
   | missing
+  // The backend rejected a call that had only this key.
+  | rejected
   | unavailable
 
 pub data Answer { lookup: LookupId, outcome: Outcome }
@@ -28,6 +32,7 @@ pub spec fn is_outcome_for(key: [u8], outcome: Outcome, reply: Reply) -> Bool {
       :missing => every found in keys { found != key }
       else => false
     }
+    :rejected => outcome is :rejected
     :unavailable => outcome is :unavailable
   }
 }
@@ -51,6 +56,7 @@ pub fn answers_to(batch: Batch, reply: Reply) -> List<Answer> {
         outcome: if rows.get(lookup.key) is some(at) { :row(at) } else { :missing },
       })
     }
+    :rejected => batch.lookups.map((id, _) => Answer { lookup: id, outcome: :rejected })
     :unavailable => batch.lookups.map((id, _) => Answer { lookup: id, outcome: :unavailable })
   }
 }
