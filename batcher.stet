@@ -8,11 +8,14 @@
 must only panic explicitly
 
 import ./core/directory { Directory }
-import ./core/ledger { Call, Ledger, adds_lookup, answers_once, keeps_history, keeps_lookups }
+import ./core/ledger {
+  Call, Ledger, adds_lookup, answers_once, keeps_calls, keeps_history, keeps_lookups,
+}
 import ./core/reply { Answer, Reply }
 import ./core/terms {
-  BackendId, BatchId, KeyLimit, Lane, Lookup, LookupId, LookupKey, Scope, WorkerId,
+  BackendId, BatchId, KeyLimit, Lane, Lookup, LookupId, LookupKey, Scope, Time, WorkerId,
 }
+import ./timing/agenda { Agenda }
 import ./timing/workers { Workers }
 
 // What the library has to know about a backend.
@@ -26,10 +29,19 @@ pub data Request {
   key: LookupKey,
   // Whether the data belongs to the worker's customer.
   is_private: Bool,
+  // The lookup times out if it's still unanswered then.
+  deadline: Time?,
 }
 
 // What the host has to do next.
-pub data Work { calls: List<Call> }
+pub data Work {
+  // Each of these counts as sent from now on, and has to end in `finish_call`.
+  calls: List<Call>,
+  // The lookups that have timed out.
+  answers: List<Answer>,
+  // When to poll again, if nothing happens before then.
+  wake_at: Time?,
+}
 
 // A mistake of the host's. The call that reports one changes nothing.
 pub type Misuse = invalid_settings | unknown_backend | unknown_worker | unknown_call | no_customer
@@ -38,17 +50,23 @@ pub type Batcher {
   ledger: Ledger = Ledger(),
   directory: Directory = Directory(),
   workers: Workers = Workers(),
+  deadlines: Agenda<LookupId> = Agenda(),
   unsent: Deque<BatchId> = Deque(),
 }
   // A lookup can only come or go in a method that accounts for it.
-  claim every pub method except [ask, finish_call] { keeps_lookups(old @ledger, @ledger) }
+  claim every pub method except [ask, cancel, poll, finish_call] {
+    keeps_lookups(old @ledger, @ledger)
+  }
   claim every pub method { keeps_history(old @ledger, @ledger) }
 
 export fn Batcher.new() -> Batcher { Batcher {} }
 
 // Whether the batcher remembers nothing of any worker, lookup or call.
 export fn Batcher.is_idle(self) -> Bool {
-  @ledger.batches.is_empty() and @directory.is_empty() and @workers.is_empty()
+  @ledger.batches.is_empty()
+    and @directory.is_empty()
+    and @workers.is_empty()
+    and @deadlines.next_time() is none
 }
 
 export fn Batcher.add_backend(edit self, settings: Settings) -> BackendId fails Misuse {
@@ -93,7 +111,9 @@ export fn Batcher.ask(edit self, worker: WorkerId, request: Request) -> LookupId
   lookup = Lookup { worker, lane, key: request.key, made_after: @ledger.writes(request.backend) }
   home = @batch_to_join(lookup) else @open_batch(lookup.lane)
   @directory.set_holder(lookup.lane, lookup.key, home)
-  @ledger.join(home, lookup)
+  id = @ledger.join(home, lookup)
+  if request.deadline is some(deadline) { @deadlines.set(id, deadline) }
+  id
 }
 
 fn Batcher.lane_for(self, worker: WorkerId, request: Request) -> Lane fails Misuse {
@@ -134,21 +154,68 @@ export fn Batcher.note_write(edit self, backend: BackendId) fails Misuse {
   @ledger.note_write(backend)
 }
 
-// Returns the calls to make. Each counts as sent from now on, and has to end in `finish_call`.
-export fn Batcher.poll(edit self) -> Work {
-  claim every call in result.calls { @ledger.describes(call) }
+// Gives up on a lookup. Returns its answer, or nothing if it has already had one.
+export fn Batcher.cancel(edit self, lookup: LookupId) -> List<Answer> {
+  claim answers_once(old @ledger, @ledger, result) and @ledger.pending(lookup) is none
+  claim every answer in result { answer.lookup == lookup and answer.outcome is :canceled }
+
+  if not @ledger.withdraw(lookup) { return [] }
+  @note_answered(lookup)
+  [Answer { lookup, outcome: :canceled }]
+}
+
+// Returns the work that's due. Call this after reporting anything, and when `wake_at` comes.
+export fn Batcher.poll(edit self, now: Time) -> Work {
+  claim answers_once(old @ledger, @ledger, result.answers)
+  claim every answer in result.answers { answer.outcome is :timed_out }
+  claim every call in result.calls {
+    @ledger.describes(call) and not (old @ledger).is_in_flight(call.id)
+  }
+
+  answers = @time_out(now)
+  calls = @send_due()
+  Work { calls, answers, wake_at: @deadlines.next_time() }
+}
+
+fn Batcher.time_out(edit self, now: Time) -> List<Answer> {
+  claim answers_once(old @ledger, @ledger, result) and keeps_history(old @ledger, @ledger)
+  claim every id: BatchId { @ledger.is_in_flight(id) == (old @ledger).is_in_flight(id) }
+  claim every answer in result { answer.outcome is :timed_out }
+
+  var answers = List<Answer>()
+  while @deadlines.pop_due(now) is some(lookup) {
+    invariant answers_once(old @ledger, @ledger, answers) and keeps_history(old @ledger, @ledger)
+    invariant every id: BatchId { @ledger.is_in_flight(id) == (old @ledger).is_in_flight(id) }
+    invariant every answer in answers { answer.outcome is :timed_out }
+
+    if not @ledger.withdraw(lookup) { panic("only a pending lookup has a deadline") }
+    @note_answered(lookup)
+    answers.push(Answer { lookup, outcome: :timed_out })
+  }
+
+  answers
+}
+
+fn Batcher.send_due(edit self) -> List<Call> {
+  claim keeps_lookups(old @ledger, @ledger) and keeps_calls(old @ledger, @ledger)
+  claim every call in result {
+    @ledger.describes(call) and not (old @ledger).is_in_flight(call.id)
+  }
 
   var calls = List<Call>()
   while @unsent.pop_front() is some(id) {
-    invariant keeps_lookups(old @ledger, @ledger)
-    invariant every sent in calls { @ledger.describes(sent) }
+    invariant keeps_lookups(old @ledger, @ledger) and keeps_calls(old @ledger, @ledger)
+    invariant every sent in calls {
+      @ledger.describes(sent) and not (old @ledger).is_in_flight(sent.id)
+    }
 
-    call = @ledger.send(id)
-    @directory.stop_gathering(call.lane, id)
-    calls.push(call)
+    lane = @ledger.batch(id).lane
+    @directory.stop_gathering(lane, id)
+    @directory.release(lane, @ledger.trim(id), id)
+    if @ledger.batches.has(id) { calls.push(@ledger.send(id)) }
   }
 
-  Work { calls }
+  calls
 }
 
 // Reports how a call ended, and returns the answers to deliver. If a call with several keys was
@@ -179,7 +246,9 @@ export fn Batcher.finish_call(edit self, call: BatchId, reply: Reply) -> List<An
     return []
   }
 
-  @ledger.settle(call, reply)
+  answers = @ledger.settle(call, reply)
+  for answer in answers { @note_answered(answer.lookup) }
+  answers
 }
 
 // The halves take duplicates but no new keys, which the bad key would only delay.
@@ -192,3 +261,5 @@ fn Batcher.retry_in_halves(edit self, call: BatchId) {
     @unsent.push_back(id)
   }
 }
+
+fn Batcher.note_answered(edit self, lookup: LookupId) { @deadlines.remove(lookup) }

@@ -38,7 +38,15 @@ pub fn Batch.add(edit self, id: LookupId, take lookup: Lookup) {
   @lookups[id] = lookup
 }
 
-pub fn Batch.remove(edit self, id: LookupId) -> Lookup? { @lookups.swap_remove(id) }
+pub fn Batch.remove(edit self, id: LookupId) { @lookups.swap_remove(id) }
+
+// Removes and returns the keys that no lookup wants any more.
+pub fn Batch.drop_unwanted_keys(edit self) -> Set<LookupKey> {
+  var unwanted = copy @keys
+  for _, lookup in @lookups { unwanted.swap_remove(lookup.key) }
+  @keys.remove_all(unwanted)
+  unwanted
+}
 
 pub fn Batch.mark_sent(edit self, writes: WriteCount) {
   proved require every _, lookup in @lookups { lookup.made_after <= writes }

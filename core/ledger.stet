@@ -91,14 +91,40 @@ pub fn Ledger.join(edit self, home: BatchId, take lookup: Lookup) -> LookupId {
   id
 }
 
-pub fn Ledger.send(edit self, id: BatchId) -> Call {
-  claim keeps_lookups(old self, self)
-  claim @describes(result)
+// Takes a lookup out of its batch, so that no reply will answer it. Returns whether it was pending.
+pub fn Ledger.withdraw(edit self, id: LookupId) -> Bool {
+  claim result == ((old self).pending(id) is not none) and @pending(id) is none
+  claim every other: LookupId { other == id or @pending(other) == (old self).pending(other) }
+  claim keeps_history(old self, self)
 
-  edit batch = @batches.get(id) else panic("a batch that's due is in the ledger")
-  if batch.sent_after is not none { panic("a batch comes due only once") }
+  home = @homes.swap_remove(id) else return false
+  @batches[home].remove(id)
+  true
+}
+
+// Removes and returns an unsent batch's unwanted keys. If that leaves none, the batch goes too.
+pub fn Ledger.trim(edit self, id: BatchId) -> Set<LookupKey> {
+  claim keeps_lookups(old self, self) and keeps_calls(old self, self)
+
+  edit batch = unsent(edit @batches, id)
+  unwanted = batch.drop_unwanted_keys()
+  if batch.lookups.is_empty() { @batches.swap_remove(id) }
+  unwanted
+}
+
+pub fn Ledger.send(edit self, id: BatchId) -> Call {
+  claim keeps_lookups(old self, self) and keeps_calls(old self, self)
+  claim @describes(result) and not (old self).is_in_flight(result.id)
+
+  edit batch = unsent(edit @batches, id)
   batch.mark_sent(@backends[Int(batch.lane.backend)].writes)
   Call { id, lane: batch.lane, keys: batch.keys.keys() }
+}
+
+fn unsent(batches: Map<BatchId, Batch>, id: BatchId) -> edit Batch {
+  edit batch = batches.get(id) else panic("a batch that's due is in the ledger")
+  if batch.sent_after is not none { panic("a batch comes due only once") }
+  batch
 }
 
 // Ends a call, and answers all of its lookups.
@@ -165,6 +191,13 @@ pub spec fn answers_once(before: Ledger, after: Ledger, answers: [Answer]) -> Bo
     } else {
       count == 1 and after.pending(id) is none
     }
+  }
+}
+
+// Nothing has happened to the backends, or to a call that was in flight.
+pub spec fn keeps_calls(before: Ledger, after: Ledger) -> Bool {
+  after.backends == before.backends and every id, batch in before.batches {
+    batch.sent_after is none or identical(after.batches.get(id), some(batch))
   }
 }
 

@@ -21,6 +21,8 @@ pub type Outcome =
   // The backend rejected a call that had only this key.
   | rejected
   | unavailable
+  | timed_out
+  | canceled
 
 pub data Answer { lookup: LookupId, outcome: Outcome }
 

@@ -25,3 +25,6 @@ pub type WriteCount = Size
 pub data Lookup { worker: WorkerId, lane: Lane, key: LookupKey, made_after: WriteCount }
 
 pub type KeyLimit = Int where it >= 1
+
+// A reading of the host's monotonic clock, counted from any start that it likes.
+pub type Time = Duration

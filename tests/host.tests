@@ -4,16 +4,20 @@ import /batcher { Batcher, Request, Settings }
 import /core/ledger { Call }
 import /core/reply { Answer, Reply }
 import /core/samples { bytes_of, customer, spelled }
-import /core/terms { BackendId, LookupId, WorkerId }
+import /core/terms { BackendId, LookupId, Time, WorkerId }
 
 pub const prices: BackendId = 0
 pub const stock: BackendId = 1
 
 pub data Host {
   batcher: Batcher = Batcher(),
+  now: Time = 0s,
   keys: Map<LookupId, Text> = Map(),
   // Every call so far, in the order that they were sent.
   calls: List<Call> = [],
+  // These are from the last poll.
+  timeouts: Text = "",
+  wake_at: Time? = none,
 }
 
 pub fn Host.new(max_keys: Int = 10) -> Host {
@@ -31,9 +35,10 @@ pub fn Host.ask(
   keys: Str,
   backend: BackendId = prices,
   is_private: Bool = false,
+  deadline: Time? = none,
 ) -> ignorable LookupId {
   for key in keys.words() {
-    id = @batcher.ask(worker, Request { backend, key: bytes_of(key), is_private })
+    id = @batcher.ask(worker, Request { backend, key: bytes_of(key), is_private, deadline })
     @keys[id] = key
   }
 
@@ -42,9 +47,16 @@ pub fn Host.ask(
 
 // Returns the new calls, as in "a b | ann: c".
 pub fn Host.poll(edit self) -> Text {
-  work = @batcher.poll()
+  work = @batcher.poll(@now)
+  @timeouts = @spelled_answers(work.answers)
+  @wake_at = work.wake_at
   @calls.extend(work.calls)
   work.calls.map(spelled_call).join(" | ")
+}
+
+pub fn Host.poll_at(edit self, time: Time) -> Text {
+  @now = time
+  @poll()
 }
 
 fn spelled_call(call: Call) -> Text {
@@ -63,6 +75,11 @@ pub fn Host.finish(edit self, position: Int, reply: Reply) -> Text {
 // Ends a call with a row for each of its keys.
 pub fn Host.succeed(edit self, position: Int) -> Text {
   @finish(position, :rows(@calls[position].keys))
+}
+
+pub fn Host.cancel(edit self, lookup: LookupId) -> Text {
+  answers = @batcher.cancel(lookup)
+  @spelled_answers(answers)
 }
 
 fn Host.spelled_answers(self, answers: [Answer]) -> Text {
