@@ -1,20 +1,108 @@
-// Tracks the host's workers, and who each is working for.
+// Tracks the host's workers, to tell who might still ask for more keys.
 
-import ../core/terms { Scope, WorkerId }
+import ../core/terms { BatchId, LookupId, Scope, WorkerId }
 
-pub type Workers { scopes: Map<WorkerId, Scope> = Map(), next_id: Size = 0 }
+// A lookup, and the batch that it was in when its worker began to wait.
+pub data Awaited { lookup: LookupId, batch: BatchId }
+
+// A worker that's away is blocked on something that the library can't see.
+pub type Activity = running | waiting(Awaited) | away
+
+type Worker { scope: Scope, activity: Activity }
+
+// The workers who could ask for data in one scope, apart from those who are away.
+type Crew { running: Set<WorkerId> = Set(), waiting: Map<BatchId, Set<WorkerId>> = Map() }
+
+fn Crew.enter(edit self, worker: WorkerId, activity: Activity) {
+  match activity {
+    :running => @running.add(worker)
+    :waiting(awaited) => @waiting.get_or_insert(awaited.batch, Set()).add(worker)
+    :away => {}
+  }
+}
+
+fn Crew.leave(edit self, worker: WorkerId, activity: Activity) {
+  match activity {
+    :running => @running.swap_remove(worker)
+    :waiting(awaited) => {
+      edit waiters = @waiting.get(awaited.batch) else panic("a waiting worker is in its crews")
+      waiters.swap_remove(worker)
+      if waiters.is_empty() { @waiting.swap_remove(awaited.batch) }
+    }
+    :away => {}
+  }
+}
+
+pub type Workers {
+  workers: Map<WorkerId, Worker> = Map(),
+  // A worker is in the crew for :everyone, and in its customer's.
+  crews: Map<Scope, Crew> = Map(),
+  sleepers: Map<LookupId, WorkerId> = Map(),
+  next_id: Size = 0,
+}
 
 pub fn Workers.new() -> Workers { Workers {} }
 
-pub fn Workers.is_empty(self) -> Bool { @scopes.is_empty() }
+pub fn Workers.is_empty(self) -> Bool {
+  @workers.is_empty() and @crews.is_empty() and @sleepers.is_empty()
+}
 
-pub fn Workers.scope_of(self, id: WorkerId) -> read Scope? { @scopes.get(id) }
+pub fn Workers.scope_of(self, id: WorkerId) -> read Scope? { (try @workers.get(id)).scope }
 
 pub fn Workers.start(edit self, take scope: Scope) -> WorkerId {
   id = WorkerId(@next_id)
   @next_id += 1
-  @scopes[id] = scope
+  @workers[id] = Worker { scope, activity: :away }
+  @set_activity(id, :running)
   id
 }
 
-pub fn Workers.finish(edit self, id: WorkerId) { @scopes.swap_remove(id) }
+pub fn Workers.finish(edit self, id: WorkerId) {
+  @set_activity(id, :away)
+  @workers.swap_remove(id)
+}
+
+// Counts the worker that was waiting for this lookup, if there is one, as running.
+pub fn Workers.wake(edit self, lookup: LookupId) {
+  if @sleepers.get(lookup) is some(id) { @set_activity(id, :running) }
+}
+
+pub fn Workers.set_activity(edit self, id: WorkerId, activity: Activity) {
+  edit worker = @workers.get(id) else panic("a worker's id is checked when it comes in")
+  previous = replace(edit worker.activity, activity)
+  if previous is :waiting(awaited) { @sleepers.swap_remove(awaited.lookup) }
+  if activity is :waiting(awaited) { @sleepers[awaited.lookup] = id }
+
+  update_crew(edit @crews, :everyone, id, previous, activity)
+  if worker.scope is not :everyone {
+    update_crew(edit @crews, worker.scope, id, previous, activity)
+  }
+}
+
+fn update_crew(
+  edit crews: Map<Scope, Crew>,
+  scope: Scope,
+  id: WorkerId,
+  from: Activity,
+  to: Activity,
+) {
+  edit crew = crews.get_or_insert(scope, Crew {})
+  crew.leave(id, from)
+  crew.enter(id, to)
+  if crew.running.is_empty() and crew.waiting.is_empty() { crews.swap_remove(scope) }
+}
+
+// Whether anyone who could ask for data in this scope is running.
+pub fn Workers.any_running(self, scope: Scope) -> Bool {
+  @crews.get(scope) is some(crew) and not crew.running.is_empty()
+}
+
+// Finds a batch that passes the test, among those that this scope's workers are waiting for.
+pub fn Workers.find_awaited(self, scope: Scope, passes: fn(BatchId) -> Bool) -> BatchId? {
+  crew = try @crews.get(scope)
+  for batch, _ in crew.waiting {
+    if passes(batch) { return batch }
+  }
+
+  none
+}
