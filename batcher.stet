@@ -16,12 +16,18 @@ import ./core/terms {
   BackendId, BatchId, KeyLimit, Lane, Lookup, LookupId, LookupKey, Scope, Time, WorkerId,
 }
 import ./timing/agenda { Agenda }
-import ./timing/workers { Workers }
+import ./timing/latency { Latency }
+import ./timing/planner { Pace, Planner }
+import ./timing/workers { Activity, Awaited, Workers }
 
 // What the library has to know about a backend.
 pub data Settings {
   // The most keys that one call may have.
   max_keys: Int,
+  // The longest that a lookup may be held back in the hope of more keys.
+  max_wait: Duration,
+  // How long a call is assumed to take, until one has been timed.
+  latency_guess: Duration,
 }
 
 pub data Request {
@@ -44,14 +50,20 @@ pub data Work {
 }
 
 // A mistake of the host's. The call that reports one changes nothing.
-pub type Misuse = invalid_settings | unknown_backend | unknown_worker | unknown_call | no_customer
+pub type Misuse =
+  | invalid_settings
+  | unknown_backend
+  | unknown_worker
+  | unknown_call
+  | no_customer
+  | not_own_lookup
 
 pub type Batcher {
   ledger: Ledger = Ledger(),
   directory: Directory = Directory(),
   workers: Workers = Workers(),
   deadlines: Agenda<LookupId> = Agenda(),
-  unsent: Deque<BatchId> = Deque(),
+  planner: Planner = Planner(),
 }
   // A lookup can only come or go in a method that accounts for it.
   claim every pub method except [ask, cancel, poll, finish_call] {
@@ -66,6 +78,7 @@ export fn Batcher.is_idle(self) -> Bool {
   @ledger.batches.is_empty()
     and @directory.is_empty()
     and @workers.is_empty()
+    and @planner.is_empty()
     and @deadlines.next_time() is none
 }
 
@@ -73,20 +86,58 @@ export fn Batcher.add_backend(edit self, settings: Settings) -> BackendId fails 
   claim if succeeds { @ledger.backends[Int(result)].max_keys == settings.max_keys }
 
   max_keys = KeyLimit.of(settings.max_keys) else fail :invalid_settings
-  @ledger.add_backend(max_keys)
+  if settings.max_wait < 0s or settings.latency_guess < 0s { fail :invalid_settings }
+
+  id = @ledger.add_backend(max_keys)
+  pace = Pace { max_wait: settings.max_wait, latency: Latency(settings.latency_guess) }
+  @planner.add_backend(id, pace)
+  id
 }
 
-// Registers a worker for a customer. One whose scope is :everyone can only ask for public data.
+// Registers a running worker for a customer. If its scope is :everyone, it can only ask for public
+// data.
 export fn Batcher.start_worker(edit self, scope: Scope) -> WorkerId { @workers.start(scope) }
 
 // Says that a worker will make no more lookups. Those that it has made are still answered.
 export fn Batcher.finish_worker(edit self, worker: WorkerId) fails Misuse {
-  if @workers.scope_of(worker) is none { fail :unknown_worker }
+  scope = @scope_of(worker)
   @workers.finish(worker)
+  @note_stopped(scope)
+}
+
+// Says that a worker is blocked, on one of its own lookups or else on something outside the
+// library. A lookup's answer unblocks it, so if there has already been one, this does nothing.
+export fn Batcher.block(edit self, worker: WorkerId, on: LookupId?) fails Misuse {
+  scope = @scope_of(worker)
+  var activity = Activity.away
+  if on is some(lookup) {
+    batch = @ledger.homes.get(lookup) else return
+    if @ledger.batch(batch).lookups[lookup].worker != worker { fail :not_own_lookup }
+    activity = :waiting(Awaited { lookup, batch })
+  }
+
+  @workers.set_activity(worker, activity)
+  @note_stopped(scope)
+}
+
+// Says that a worker is running again.
+export fn Batcher.unblock(edit self, worker: WorkerId) fails Misuse {
+  if @workers.scope_of(worker) is none { fail :unknown_worker }
+  @workers.set_activity(worker, :running)
+}
+
+fn Batcher.scope_of(self, worker: WorkerId) -> Scope fails Misuse {
+  @workers.scope_of(worker) else fail :unknown_worker
+}
+
+fn Batcher.note_stopped(edit self, own_scope: Scope) {
+  if not @workers.any_running(own_scope) { @planner.note_quiet(own_scope) }
+  if not @workers.any_running(:everyone) { @planner.note_quiet(:everyone) }
 }
 
 // Makes a lookup, which will get exactly one Answer.
-export fn Batcher.ask(edit self, worker: WorkerId, request: Request) -> LookupId fails Misuse {
+export fn Batcher.ask(edit self, worker: WorkerId, request: Request, now: Time) -> LookupId
+    fails Misuse {
   spec own_scope = (old @workers).scope_of(worker)
 
   claim succeeds
@@ -109,10 +160,16 @@ export fn Batcher.ask(edit self, worker: WorkerId, request: Request) -> LookupId
 
   lane = @lane_for(worker, request)
   lookup = Lookup { worker, lane, key: request.key, made_after: @ledger.writes(request.backend) }
-  home = @batch_to_join(lookup) else @open_batch(lookup.lane)
+  home = @batch_to_join(lookup, now) else @open_batch(lookup.lane, now)
   @directory.set_holder(lookup.lane, lookup.key, home)
   id = @ledger.join(home, lookup)
-  if request.deadline is some(deadline) { @deadlines.set(id, deadline) }
+
+  if @ledger.batch(home).is_full() { @planner.note_full(home) }
+  if request.deadline is some(deadline) {
+    @deadlines.set(id, deadline)
+    @planner.note_deadline(home, deadline)
+  }
+
   id
 }
 
@@ -124,22 +181,23 @@ fn Batcher.lane_for(self, worker: WorkerId, request: Request) -> Lane fails Misu
   Lane { backend: request.backend, scope }
 }
 
-// Prefers a batch that already has the key to the one that's gathering new keys.
-fn Batcher.batch_to_join(self, lookup: Lookup) -> BatchId? {
+// Prefers a batch that already has the key to the one that's gathering new keys. An overdue call
+// may be stuck, and sharing it would then fail every later lookup of its keys.
+fn Batcher.batch_to_join(self, lookup: Lookup, now: Time) -> BatchId? {
   if @directory.holder(lookup.lane, lookup.key) is some(holder) {
-    if @ledger.can_join(holder, lookup) { return holder }
+    if @ledger.can_join(holder, lookup) and not @planner.is_overdue(holder, now) { return holder }
   }
 
   gatherer = try @directory.gatherer(lookup.lane)
   if @ledger.can_join(gatherer, lookup) { gatherer } else { none }
 }
 
-fn Batcher.open_batch(edit self, lane: Lane) -> BatchId {
+fn Batcher.open_batch(edit self, lane: Lane, now: Time) -> BatchId {
   require @ledger.has_backend(lane.backend)
 
   id = @ledger.open(lane)
   @directory.start_gathering(lane, id)
-  @unsent.push_back(id)
+  @planner.open_window(id, lane, now)
   id
 }
 
@@ -173,8 +231,12 @@ export fn Batcher.poll(edit self, now: Time) -> Work {
   }
 
   answers = @time_out(now)
-  calls = @send_due()
-  Work { calls, answers, wake_at: @deadlines.next_time() }
+  calls = @send_due(now)
+  Work { calls, answers, wake_at: earlier(@deadlines.next_time(), @planner.next_review()) }
+}
+
+fn earlier(a: Time?, b: Time?) -> Time? {
+  if a is some(first) and b is some(second) { min(first, second) } else { a else b }
 }
 
 fn Batcher.time_out(edit self, now: Time) -> List<Answer> {
@@ -196,14 +258,14 @@ fn Batcher.time_out(edit self, now: Time) -> List<Answer> {
   answers
 }
 
-fn Batcher.send_due(edit self) -> List<Call> {
+fn Batcher.send_due(edit self, now: Time) -> List<Call> {
   claim keeps_lookups(old @ledger, @ledger) and keeps_calls(old @ledger, @ledger)
   claim every call in result {
     @ledger.describes(call) and not (old @ledger).is_in_flight(call.id)
   }
 
   var calls = List<Call>()
-  while @unsent.pop_front() is some(id) {
+  while @planner.pop_due(@workers, now) is some(id) {
     invariant keeps_lookups(old @ledger, @ledger) and keeps_calls(old @ledger, @ledger)
     invariant every sent in calls {
       @ledger.describes(sent) and not (old @ledger).is_in_flight(sent.id)
@@ -212,7 +274,10 @@ fn Batcher.send_due(edit self) -> List<Call> {
     lane = @ledger.batch(id).lane
     @directory.stop_gathering(lane, id)
     @directory.release(lane, @ledger.trim(id), id)
-    if @ledger.batches.has(id) { calls.push(@ledger.send(id)) }
+    if not @ledger.batches.has(id) { continue }
+
+    calls.push(@ledger.send(id))
+    @planner.note_sent(id, lane.backend, now)
   }
 
   calls
@@ -220,7 +285,8 @@ fn Batcher.send_due(edit self) -> List<Call> {
 
 // Reports how a call ended, and returns the answers to deliver. If a call with several keys was
 // rejected, there are none yet, and `poll` has a call for each half of it.
-export fn Batcher.finish_call(edit self, call: BatchId, reply: Reply) -> List<Answer> fails Misuse {
+export fn Batcher.finish_call(edit self, call: BatchId, reply: Reply, now: Time) -> List<Answer>
+    fails Misuse {
   spec is_retried =
     reply is :rejected and (old @ledger).batches.get(call) is some(sent) and sent.keys.size > 1
 
@@ -239,6 +305,7 @@ export fn Batcher.finish_call(edit self, call: BatchId, reply: Reply) -> List<An
   claim if succeeds and is_retried { result.is_empty() }
 
   if not @ledger.is_in_flight(call) { fail :unknown_call }
+  @planner.note_ended(call, reply is :rows(_), now)
   batch = @ledger.batch(call)
   @directory.release(batch.lane, batch.keys, call)
   if reply is :rejected and batch.keys.size > 1 {
@@ -258,8 +325,13 @@ fn Batcher.retry_in_halves(edit self, call: BatchId) {
   for id in @ledger.split(call) {
     half = @ledger.batch(id)
     for key in half.keys { @directory.set_holder(half.lane, key, id) }
-    @unsent.push_back(id)
+    @planner.make_ready(id)
   }
 }
 
-fn Batcher.note_answered(edit self, lookup: LookupId) { @deadlines.remove(lookup) }
+// A worker counts as running before the host has delivered its answer. So the lookups that one
+// answer leads to are held for those that the rest of the reply will.
+fn Batcher.note_answered(edit self, lookup: LookupId) {
+  @deadlines.remove(lookup)
+  @workers.wake(lookup)
+}

@@ -20,9 +20,10 @@ pub data Host {
   wake_at: Time? = none,
 }
 
-pub fn Host.new(max_keys: Int = 10) -> Host {
+pub fn Host.new(max_keys: Int = 10, max_wait: Duration = 0s) -> Host {
   var host = Host {}
-  for _ in [prices, stock] { _ = host.batcher.add_backend(Settings { max_keys }) }
+  settings = Settings { max_keys, max_wait, latency_guess: 10ms }
+  for _ in [prices, stock] { _ = host.batcher.add_backend(settings) }
   host
 }
 
@@ -38,7 +39,7 @@ pub fn Host.ask(
   deadline: Time? = none,
 ) -> ignorable LookupId {
   for key in keys.words() {
-    id = @batcher.ask(worker, Request { backend, key: bytes_of(key), is_private, deadline })
+    id = @batcher.ask(worker, Request { backend, key: bytes_of(key), is_private, deadline }, @now)
     @keys[id] = key
   }
 
@@ -68,7 +69,7 @@ fn spelled_call(call: Call) -> Text {
 
 // Ends the call at this position, and returns the answers, as in "a=row b=missing".
 pub fn Host.finish(edit self, position: Int, reply: Reply) -> Text {
-  answers = @batcher.finish_call(@calls[position].id, reply)
+  answers = @batcher.finish_call(@calls[position].id, reply, @now)
   @spelled_answers(answers)
 }
 

@@ -1,0 +1,179 @@
+// A backend here is assumed to take 10 ms, and so is allowed 30 ms until a call has been timed.
+
+import ./host { Host, stock }
+
+// Starts a worker that asks for these keys, and blocks on the last.
+fn Host.ask_and_block(edit self, name: Str, keys: Str, is_private: Bool = false) {
+  worker = @start(name)
+  @batcher.block(worker, @ask(worker, keys, is_private: is_private))
+}
+
+test "a batch is held until the last worker stops running" {
+  var host = Host(max_wait: 5ms)
+  bo = host.start("bo")
+  host.ask_and_block("ann", "a")
+  expect host.poll() == "" and host.wake_at == 5ms
+
+  lookup = host.ask(bo, "b")
+  match each("waits", "leaves", "finishes") {
+    "waits" => host.batcher.block(bo, lookup)
+    "leaves" => host.batcher.block(bo, none)
+    else => host.batcher.finish_worker(bo)
+  }
+
+  expect host.poll() == "a b" and host.wake_at is none
+}
+
+test "a busy worker holds a batch for no longer than max_wait from its first key" {
+  var host = Host(max_wait: 5ms)
+  ann = host.start("ann")
+  host.batcher.block(ann, none)
+  host.batcher.unblock(ann)
+  host.ask(ann, "a")
+  expect host.poll_at(5ms - 1us) == ""
+  host.ask(ann, "b")
+  expect host.poll_at(5ms) == "a b"
+}
+
+test "a full batch doesn't wait" {
+  var host = Host(max_keys: 2, max_wait: 5ms)
+  host.ask(host.start("ann"), "a b b c")
+  expect host.poll() == "a b"
+}
+
+test "a private batch waits only for its own customer's workers" {
+  var host = Host(max_wait: 5ms)
+  _ = host.start("bo")
+  sidebar = host.start("ann")
+  host.ask_and_block("ann", "a", is_private: true)
+  expect host.poll() == ""
+  host.batcher.finish_worker(sidebar)
+  expect host.poll() == "ann: a"
+}
+
+test "the tightest deadline sends a batch early enough for its reply" {
+  var host = Host(max_wait: 1s)
+  ann = host.start("ann")
+  host.ask(ann, "a", deadline: 100ms)
+  expect host.poll() == "" and host.wake_at == 70ms
+  host.ask(ann, "b", deadline: 50ms)
+  host.ask(ann, "c", deadline: 1_000_000h)
+  expect host.poll() == "" and host.wake_at == 20ms
+  expect host.poll_at(20ms) == "a b c"
+}
+
+test "a deadline that looks hopeless is still tried, at once" {
+  var host = Host(max_wait: 1s)
+  host.ask(host.start("ann"), "a", deadline: 1ms)
+  expect host.poll() == "a"
+}
+
+test "a reply's time is learned for its backend alone, and a failure's isn't" {
+  var host = Host(max_wait: 1s)
+  host.ask_and_block("ann", "a")
+  expect host.poll() == "a"
+  host.now = 2ms
+  has_worked = each(true, false)
+  _ = host.finish(0, if has_worked { :rows([]) } else { each(:rejected, :unavailable) })
+
+  bo = host.start("bo")
+  host.ask(bo, "b", deadline: 100ms)
+  expect host.poll() == "" and host.wake_at == if has_worked { 94ms } else { 70ms }
+  host.ask(bo, "b", stock, deadline: 90ms)
+  expect host.poll() == "" and host.wake_at == 60ms
+}
+
+test "the lookups that a reply's answers lead to share one call" {
+  var host = Host(max_wait: 5ms)
+  workers = [host.start("ann"), host.start("bo")]
+  for worker in workers { host.batcher.block(worker, host.ask(worker, "kit")) }
+  expect host.poll() == "kit"
+  expect host.succeed(0) == "kit=row kit=row"
+
+  host.batcher.block(workers[0], host.ask(workers[0], "nut"))
+  expect host.poll() == ""
+  host.batcher.block(workers[1], host.ask(workers[1], "bolt"))
+  expect host.poll() == "nut bolt"
+}
+
+test "a worker that waits for an answer that it already has is still running" {
+  var host = Host(max_wait: 5ms)
+  ann = host.start("ann")
+  answered = host.ask(ann, "a")
+  expect host.poll_at(5ms) == "a" and host.succeed(0) == "a=row"
+  host.ask(ann, "b")
+  host.batcher.block(ann, answered)
+  expect host.poll() == ""
+}
+
+// Ann is waiting for a call that was sent at 0 ms, and at this time Bo blocks on another key.
+fn second_round(time: Duration, max_wait: Duration, is_private: Bool = false) -> Host {
+  var host = Host(max_wait: max_wait)
+  host.ask_and_block("ann", "a")
+  _ = host.poll()
+  host.now = time
+  host.ask_and_block("bo", "b", is_private)
+  host
+}
+
+test "with everyone blocked, a batch waits for a reply that's expected within its window" {
+  var host = second_round(8ms, max_wait: 5ms)
+  expect host.poll() == "" and host.wake_at == 13ms
+  host.now = 10ms
+  expect host.succeed(0) == "a=row" and host.poll() == ""
+  host.batcher.block(0, host.ask(0, "c"))
+  expect host.poll() == "b c"
+}
+
+test "it doesn't wait for a reply that's expected later" {
+  var host = second_round(2ms, max_wait: 5ms)
+  expect host.poll() == "b"
+}
+
+test "it doesn't wait for a reply that wakes nobody who could add to it" {
+  var host = second_round(8ms, max_wait: 5ms, is_private: true)
+  expect host.poll() == "bo: b"
+}
+
+test "it stops waiting when the reply is overdue" {
+  var host = second_round(8ms, max_wait: 1s)
+  expect host.poll() == "" and host.wake_at == 30ms
+  expect host.poll_at(30ms) == "b"
+}
+
+test "it stops waiting when the call is split" {
+  var host = Host(max_wait: 1s)
+  host.ask_and_block("ann", "a b")
+  expect host.poll() == "a b"
+  host.now = 1ms
+  host.ask_and_block("bo", "c")
+  expect host.poll() == "" and host.finish(0, :rejected) == ""
+  expect host.poll() == "a | b | c"
+}
+
+test "a page's calls to two backends go side by side" {
+  var host = Host(max_wait: 1s)
+  ann = host.start("ann")
+  price = host.ask(ann, "a")
+  host.ask(ann, "b", stock)
+  host.batcher.block(ann, price)
+  expect host.poll() == "a | b"
+}
+
+test "a stuck call doesn't capture later lookups of its key" {
+  var host = Host()
+  host.ask_and_block("ann", "a")
+  expect host.poll() == "a"
+  host.now = 30ms
+  host.ask_and_block("bo", "a")
+  expect host.poll() == "a"
+  expect host.succeed(1) == "a=row" and host.succeed(0) == "a=row"
+}
+
+test "a worker can't block on another's lookup" {
+  var host = Host()
+  lookup = host.ask(host.start("ann"), "a")
+  expect host.batcher.block(host.start("bo"), lookup) fails :not_own_lookup
+}
+
+expect Host(max_wait: -1us) fails :invalid_settings
