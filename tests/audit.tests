@@ -1,0 +1,217 @@
+// Runs random histories through the exports, and audits each against the rules in NOTES.md. The
+// audit keeps its own records, and sees only what a host would.
+
+import random
+import /batcher { Batcher, Request, Settings }
+import /core/ledger { Call }
+import /core/reply { Answer, Reply }
+import /core/samples { customer }
+import /core/terms { BackendId, Lane, LookupId, Scope, Time, WorkerId }
+
+// A key is one byte. The backends reject any call with the first, and have no row for the second.
+const bad_key: u8 = 0
+const absent_key: u8 = 1
+const key_count = 7
+
+// An `order` is a place in the sequence of lookups, writes and calls.
+data Asked { worker: WorkerId, lane: Lane, key: u8, time: Time, deadline: Time?, order: Int }
+data Sent { call: Call, order: Int }
+data Write { backend: BackendId, order: Int }
+data Thread { scope: Scope, is_away: Bool = false, awaits: LookupId? = none }
+
+data Audit {
+  rng: random.Rng,
+  batcher: Batcher = Batcher(),
+  settings: List<Settings> = [],
+  now: Time = 0s,
+  wake_at: Time? = none,
+  order: Int = 0,
+  threads: Map<WorkerId, Thread> = Map(),
+  unanswered: Map<LookupId, Asked> = Map(),
+  in_flight: List<Sent> = [],
+  writes: List<Write> = [],
+}
+
+fn Audit.new(seed: u64) -> Audit {
+  var audit = Audit { rng: random.new(seed) }
+  for _ in 0..2 {
+    max_keys = 1 + audit.rng.below(5)
+    max_wait = audit.rng.below(4) * 3ms
+    settings = Settings { max_keys, max_wait, latency_guess: audit.rng.below(3) * 2ms }
+    _ = audit.batcher.add_backend(settings)
+    audit.settings.push(settings)
+  }
+
+  audit
+}
+
+fn Audit.next_order(edit self) -> Int {
+  @order += 1
+  @order
+}
+
+fn Audit.step(edit self) {
+  match @rng.below(16) {
+    0 => {
+      scope = [Scope.everyone, customer("ann"), customer("bo")][@rng.below(3)]
+      worker = @batcher.start_worker(scope)
+      @threads[worker] = Thread { scope }
+    }
+    1 => {
+      write = Write { backend: BackendId(@rng.below(2)), order: @next_order() }
+      @batcher.note_write(write.backend)
+      @writes.push(write)
+    }
+    2 => @cancel()
+    3 | 4 => @now += @rng.below(3) * 1ms
+    5 | 6 | 7 => @reply()
+    else => @work()
+  }
+}
+
+fn Audit.work(edit self) {
+  if @threads.is_empty() { return }
+  worker = @threads.key_at(@rng.below(@threads.size))
+  scope = @threads[worker].scope
+
+  match @rng.below(9) {
+    0 => {
+      @batcher.finish_worker(worker)
+      @threads.swap_remove(worker)
+    }
+    1 => {
+      @batcher.unblock(worker)
+      @threads[worker] = Thread { scope }
+    }
+    2 | 3 | 4 => {
+      awaits = @rng.choice(@unanswered.filter((_, asked) => asked.worker == worker).keys())
+      @batcher.block(worker, awaits)
+      @threads[worker] = Thread { scope, is_away: awaits is none, awaits }
+    }
+    else => @ask(worker, scope)
+  }
+}
+
+fn Audit.ask(edit self, worker: WorkerId, scope: Scope) {
+  backend = BackendId(@rng.below(2))
+  key = u8(@rng.below(key_count))
+  is_private = scope is not :everyone and @rng.below(2) == 0
+  deadline: Time? = if @rng.below(2) == 0 { none } else { @now + (@rng.below(30) - 1) * 1ms }
+  id = @batcher.ask(worker, Request { backend, key: [key], is_private, deadline }, @now)
+
+  lane = Lane { backend, scope: if is_private { scope } else { :everyone } }
+  asked = Asked { worker, lane, key, time: @now, deadline, order: @next_order() }
+  expect @unanswered.put(id, asked) is none
+}
+
+fn Audit.cancel(edit self) {
+  id = LookupId(@rng.below(@order + 1))
+  for answer in @batcher.cancel(id) {
+    expect answer == Answer { lookup: id, outcome: :canceled }
+    _ = @cross_off(answer)
+  }
+
+  expect not @unanswered.has(id)
+}
+
+fn Audit.cross_off(edit self, answer: Answer) -> Asked {
+  @unanswered.swap_remove(answer.lookup) else panic("a lookup was answered twice")
+}
+
+// Whether the rules let this call answer this lookup.
+fn Audit.may_serve(self, sent: Sent, asked: Asked) -> Bool {
+  is_stale = @writes.any(
+    write => write.backend == asked.lane.backend and sent.order < write.order < asked.order
+  )
+  sent.call.lane == asked.lane and sent.call.keys.has([asked.key]) and not is_stale
+}
+
+fn Audit.reply(edit self) {
+  if @in_flight.is_empty() { return }
+  sent = @in_flight.remove(@rng.below(@in_flight.size))
+  var rows = sent.call.keys.filter(key => key != [absent_key])
+  @rng.shuffle(edit rows)
+  is_down = @rng.below(8) == 0
+  reply: Reply = if is_down {
+    :unavailable
+  } else if rows.has([bad_key]) {
+    :rejected
+  } else {
+    :rows(rows)
+  }
+
+  for answer in @batcher.finish_call(sent.call.id, reply, @now) {
+    asked = @cross_off(answer)
+    expect @may_serve(sent, asked)
+    expect match answer.outcome {
+      :row(at) => reply is :rows(_) and rows[at] == [asked.key]
+      :missing => asked.key == absent_key
+      :rejected => asked.key == bad_key
+      :unavailable => is_down
+      :timed_out | :canceled => false
+    }
+  }
+}
+
+fn Audit.poll(edit self) {
+  work = @batcher.poll(@now)
+  @wake_at = work.wake_at
+  expect not @wakes_by(@now)
+  for answer in work.answers {
+    expect @cross_off(answer).deadline is some(deadline) and deadline <= @now
+  }
+
+  for call in work.calls {
+    @check_call(call)
+    sent = Sent { call, order: @next_order() }
+    @in_flight.push(sent)
+  }
+
+  for _, asked in @unanswered {
+    if asked.deadline is some(deadline) { expect @wakes_by(deadline) }
+    if not @in_flight.any(sent => @may_serve(sent, asked)) { @check_held(asked) }
+  }
+}
+
+fn Audit.wakes_by(self, time: Time) -> Bool { @wake_at is some(wake_at) and wake_at <= time }
+
+fn Audit.check_call(self, call: Call) {
+  expect 1 <= call.keys.size <= @settings[Int(call.lane.backend)].max_keys
+  expect Set.of(call.keys).size == call.keys.size
+  for key in call.keys {
+    expect @unanswered.any((_, asked) => asked.lane == call.lane and key == [asked.key])
+  }
+}
+
+// A lookup that's held back will be sent in time, and someone could still join it.
+fn Audit.check_held(self, asked: Asked) {
+  expect @wakes_by(asked.time + @settings[Int(asked.lane.backend)].max_wait)
+  if asked.deadline is some(deadline) { expect @wakes_by(deadline - 1ms) }
+
+  expect @threads.any((_, thread) => {
+    is_waiting = thread.awaits is some(id) and @unanswered.has(id)
+    may_run = not thread.is_away and not (is_waiting and @in_flight.is_empty())
+    may_run and (asked.lane.scope is :everyone or asked.lane.scope == thread.scope)
+  })
+}
+
+// Polls only as a host has to, until nothing is left to do.
+fn Audit.drain(edit self) {
+  loop {
+    @poll()
+    if @in_flight.is_empty() { @now = @wake_at else break } else { @reply() }
+  }
+}
+
+test "every rule holds, every lookup is answered, and nothing is left behind" (seed: u64) {
+  var audit = Audit(seed)
+  for _ in 0..400 {
+    audit.step()
+    if audit.rng.below(3) > 0 { audit.poll() }
+  }
+
+  audit.drain()
+  expect audit.unanswered.is_empty()
+  for worker in audit.threads.keys() { audit.batcher.finish_worker(worker) }
+  expect audit.batcher.is_idle()
+}
