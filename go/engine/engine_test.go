@@ -1,0 +1,76 @@
+package engine
+
+import (
+	"reflect"
+	"testing"
+	"time"
+)
+
+var start = time.Date(2027, 1, 1, 0, 0, 0, 0, time.UTC)
+
+func must[T any](value T, err error) T {
+	if err != nil {
+		panic(err)
+	}
+	return value
+}
+
+func errorOf[T any](_ T, err error) error { return err }
+
+func expect[T any](t *testing.T, got, want T) {
+	t.Helper()
+	if !reflect.DeepEqual(got, want) {
+		t.Fatalf("got %+v, want %+v", got, want)
+	}
+}
+
+func newEngine(t *testing.T) (*Engine, BackendID) {
+	e := must(New(start))
+	t.Cleanup(e.Close)
+	return e, must(e.AddBackend(Settings{MaxKeys: 10, MaxWait: time.Millisecond}))
+}
+
+func TestAnyBytesMakeTheRoundTrip(t *testing.T) {
+	e, prices := newEngine(t)
+	worker := must(e.StartWorker("\xffann"))
+	keys := []string{"", "a\x00b", "\xfe"}
+	for _, key := range keys {
+		must(e.Ask(worker, Request{Backend: prices, Key: key, Private: true}, start))
+	}
+	expect(t, must(e.Poll(start)).WakeAt, start.Add(time.Millisecond))
+	expect(t, e.FinishWorker(worker), nil)
+
+	calls := must(e.Poll(start)).Calls
+	expect(t, calls, []Call{{Backend: prices, Customer: "\xffann", Keys: keys}})
+	answers := must(e.CallSucceeded(calls[0].ID, []string{"\xfe", ""}, start))
+	expect(t, answers, []Answer{{0, Found, 1}, {1, Missing, 0}, {2, Found, 0}})
+	expect(t, must(e.IsIdle()), true)
+}
+
+func TestDeadlinesCenturiesAway(t *testing.T) {
+	e, prices := newEngine(t)
+	worker := must(e.StartWorker(""))
+	ask := func(years int) LookupID {
+		return must(e.Ask(worker, Request{Backend: prices, Deadline: start.AddDate(years, 0, 0)}, start))
+	}
+	past, future := ask(-900), ask(900)
+	expect(t, must(e.Poll(start)).Answers, []Answer{{Lookup: past, Outcome: TimedOut}})
+	expect(t, must(e.Cancel(past)), []Answer{})
+	expect(t, must(e.Cancel(future)), []Answer{{Lookup: future, Outcome: Canceled}})
+}
+
+func TestMistakesAreErrors(t *testing.T) {
+	e, prices := newEngine(t)
+	guest := must(e.StartWorker(""))
+	lookup := must(e.Ask(guest, Request{Backend: prices, Key: "a"}, start))
+
+	expect(t, errorOf(e.AddBackend(Settings{})), ErrInvalidSettings)
+	expect(t, e.NoteWrite(-1), ErrUnknownBackend)
+	expect(t, e.Unblock(99), ErrUnknownWorker)
+	expect(t, errorOf(e.CallRejected(0, start)), ErrUnknownCall)
+	expect(t, errorOf(e.Ask(guest, Request{Backend: prices, Private: true}, start)), ErrNoCustomer)
+	expect(t, e.BlockOn(must(e.StartWorker("bo")), lookup), ErrNotOwnLookup)
+
+	e.Close()
+	expect(t, errorOf(e.Poll(start)), ErrClosed)
+}
