@@ -2,7 +2,11 @@ import ./samples { customer, lane_of, lookup_of, spelled }
 
 fn batch_of(keys: Str, max_keys: KeyLimit) -> Batch {
   var batch = Batch(lane_of(:everyone), max_keys)
-  for id, key in keys.words().list() { batch.add(LookupId(id), lookup_of(key)) }
+  for id, key in keys.words().list() {
+    if not batch.accepts(lookup_of(key)) { panic("the keys don't fit") }
+    batch.add(LookupId(id), lookup_of(key))
+  }
+
   batch
 }
 

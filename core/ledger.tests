@@ -2,7 +2,12 @@ import ./samples { bytes_of, lane_of, lookup_of, spelled }
 
 fn Ledger.gather(edit self, keys: Str) -> BatchId {
   id = @open(lane_of(:everyone))
-  for key in keys.words() { _ = @join(id, lookup_of(key)) }
+  for key in keys.words() {
+    lookup = Lookup { ..lookup_of(key), made_after: @writes(0) }
+    if not @can_join(id, lookup) { panic("the keys don't fit") }
+    _ = @join(id, lookup)
+  }
+
   id
 }
 
