@@ -1,0 +1,113 @@
+// Package lookup lets goroutines ask for one key at a time, and makes bulk calls for them. The Stet
+// library makes every decision. This package adds a lock, a timer and a goroutine for each call.
+package lookup
+
+import (
+	"context"
+	"errors"
+	"sync"
+	"time"
+
+	"batcher/engine"
+)
+
+var (
+	// ErrMissing means that the backend's reply had no row for the key.
+	ErrMissing = errors.New("batcher: no such key")
+	// ErrUnavailable is for a Fetch to wrap when no key is to blame, so that the call isn't split.
+	ErrUnavailable = errors.New("batcher: backend unavailable")
+	// ErrClosed is given to each lookup that's pending at Close, or is made afterward.
+	ErrClosed = engine.ErrClosed
+)
+
+// Batcher is shared by a whole service, and is safe for concurrent use.
+type Batcher struct {
+	ctx  context.Context // Each Fetch gets this.
+	stop context.CancelFunc
+
+	mu      sync.Mutex
+	engine  *engine.Engine
+	senders map[engine.BackendID]func(engine.Call)
+	pending map[engine.LookupID]receiver
+	timer   *time.Timer
+	wakeAt  time.Time
+}
+
+// A receiver is a Pending of any type. The rows are a []Row of that type, or nil.
+type receiver interface {
+	receive(answer engine.Answer, rows any, callErr error)
+	fail(err error)
+}
+
+// New makes a Batcher with no backends. Close it to free its memory.
+func New() (*Batcher, error) {
+	e, err := engine.New(time.Now())
+	if err != nil {
+		return nil, err
+	}
+	b := &Batcher{
+		engine:  e,
+		senders: map[engine.BackendID]func(engine.Call){},
+		pending: map[engine.LookupID]receiver{},
+	}
+	b.ctx, b.stop = context.WithCancel(context.Background())
+	return b, nil
+}
+
+// Close fails each pending lookup with ErrClosed, and cancels the context of each Fetch.
+func (b *Batcher) Close() {
+	b.mu.Lock()
+	defer b.mu.Unlock()
+	b.engine.Close()
+	b.abandon(ErrClosed)
+}
+
+// report tells the engine of an event, and then does whatever has become due.
+func (b *Batcher) report(event func(now time.Time)) {
+	b.mu.Lock()
+	defer b.mu.Unlock()
+	now := time.Now()
+	event(now)
+
+	// Poll fails only if the engine is lost, so events can leave that case to be handled here.
+	work, err := b.engine.Poll(now)
+	if err != nil {
+		b.abandon(err)
+		return
+	}
+	b.deliver(work.Answers, nil, nil)
+	for _, call := range work.Calls {
+		go b.senders[call.Backend](call)
+	}
+	b.setTimer(work.WakeAt)
+}
+
+// deliver runs none of the service's code, so a lookup that an answer leads to can't reenter it.
+func (b *Batcher) deliver(answers []engine.Answer, rows any, callErr error) {
+	for _, answer := range answers {
+		b.pending[answer.Lookup].receive(answer, rows, callErr)
+		delete(b.pending, answer.Lookup)
+	}
+}
+
+func (b *Batcher) abandon(err error) {
+	for _, pending := range b.pending {
+		pending.fail(err)
+	}
+	clear(b.pending)
+	b.setTimer(time.Time{})
+	b.stop()
+}
+
+func (b *Batcher) setTimer(wakeAt time.Time) {
+	if wakeAt.Equal(b.wakeAt) {
+		return
+	}
+	b.wakeAt = wakeAt
+	if b.timer != nil {
+		b.timer.Stop()
+	}
+	if !wakeAt.IsZero() {
+		b.timer = time.AfterFunc(time.Until(wakeAt), func() { b.report(func(time.Time) {}) })
+	}
+}

@@ -1,0 +1,205 @@
+package lookup
+
+import (
+	"context"
+	"errors"
+	"fmt"
+	"runtime"
+	"slices"
+	"strings"
+	"sync"
+	"testing"
+	"testing/synctest"
+	"time"
+
+	"batcher/engine"
+)
+
+const (
+	latency = 10 * time.Millisecond
+	maxWait = 2 * time.Millisecond
+)
+
+var errBadKey, errRecalled = errors.New("bad key"), errors.New("recalled")
+
+func must[T any](value T, err error) T {
+	if err != nil {
+		panic(err)
+	}
+	return value
+}
+
+// A shop has one backend, whose values are "customer/key". Some keys make it misbehave.
+type shop struct {
+	*testing.T
+	*Batcher
+	prices *Backend[string]
+	opened time.Time
+
+	callsMu sync.Mutex
+	calls   []string
+}
+
+// inShop runs a test in simulated time, with a worker for Ann.
+func inShop(t *testing.T, test func(*shop, *Worker)) {
+	synctest.Test(t, func(t *testing.T) {
+		s := &shop{T: t, Batcher: must(New()), opened: time.Now()}
+		defer s.Close()
+		settings := Settings{MaxKeys: 8, MaxWait: maxWait, LatencyGuess: latency}
+		s.prices = must(NewBackend(s.Batcher, settings, s.fetch))
+		test(s, s.Start(t.Context(), "ann"))
+	})
+}
+
+func (s *shop) fetch(ctx context.Context, customer string, keys []string) ([]Row[string], error) {
+	slices.Sort(keys)
+	s.callsMu.Lock()
+	s.calls = append(s.calls, fmt.Sprint(time.Since(s.opened), keys))
+	s.callsMu.Unlock()
+	select {
+	case <-time.After(latency):
+	case <-ctx.Done():
+		return nil, ctx.Err()
+	}
+
+	var rows []Row[string]
+	for _, key := range keys {
+		switch key {
+		case "bad":
+			return nil, errBadKey
+		case "down":
+			return nil, fmt.Errorf("%w: status 503", ErrUnavailable)
+		case "panic":
+			panic("no such aisle")
+		case "exit":
+			runtime.Goexit()
+		case "recalled":
+			rows = append(rows, Row[string]{Key: key, Err: errRecalled})
+		case "absent":
+		default:
+			rows = append(rows, Row[string]{Key: key, Value: customer + "/" + key})
+		}
+	}
+	return rows, nil
+}
+
+func (s *shop) expect(p *Pending[string], want string, wantErr error) {
+	s.Helper()
+	if got, err := p.Wait(); got != want || !errors.Is(err, wantErr) {
+		s.Errorf("got %q, %v; want %q, %v", got, err, want, wantErr)
+	}
+}
+
+func (s *shop) expectCalls(want ...string) {
+	s.Helper()
+	synctest.Wait()
+	if !slices.Equal(s.calls, want) {
+		s.Errorf("got calls %q, want %q", s.calls, want)
+	}
+}
+
+func TestEachRoundOfAPageIsOneCall(t *testing.T) {
+	inShop(t, func(s *shop, ann *Worker) {
+		chain := func(key string) func(*Worker) {
+			return func(w *Worker) {
+				next := must(s.prices.Ask(w, key).Wait())
+				s.expect(s.prices.Ask(w, next), "//"+key, nil)
+			}
+		}
+		ann.Parallel(chain("b"), chain("a"), chain("b"))
+		s.expectCalls("0s [a b]", "10ms [/a /b]")
+	})
+}
+
+func TestAParentAddsToItsPartsBatch(t *testing.T) {
+	inShop(t, func(s *shop, ann *Worker) {
+		ann.Parallel(func(w *Worker) { s.prices.Ask(w, "a") })
+		s.expect(s.prices.Ask(ann, "b"), "/b", nil)
+		s.expectCalls("0s [a b]")
+	})
+}
+
+func TestOnlyARunningWorkerIsWaitedFor(t *testing.T) {
+	inShop(t, func(s *shop, ann *Worker) {
+		s.prices.Ask(ann, "a")
+		ann.Away(func() { time.Sleep(time.Second) })
+		s.prices.Ask(ann, "b")
+		time.Sleep(time.Second)
+		s.expectCalls("0s [a]", "1.002s [b]")
+	})
+}
+
+func TestEachKeyGetsItsOwnError(t *testing.T) {
+	inShop(t, func(s *shop, ann *Worker) {
+		asked := map[string]*Pending[string]{}
+		for _, key := range []string{"bad", "a", "panic", "absent", "exit", "recalled"} {
+			asked[key] = s.prices.AskPrivate(ann, key)
+		}
+		s.expect(asked["a"], "ann/a", nil)
+		s.expect(asked["bad"], "", errBadKey)
+		s.expect(asked["absent"], "", ErrMissing)
+		s.expect(asked["recalled"], "", errRecalled)
+		for key, want := range map[string]string{"panic": "no such aisle", "exit": "ended its goroutine"} {
+			if _, err := asked[key].Wait(); !strings.Contains(fmt.Sprint(err), want) {
+				s.Errorf("%s: got %v", key, err)
+			}
+		}
+	})
+}
+
+func TestAnOutageIsNotSplit(t *testing.T) {
+	inShop(t, func(s *shop, ann *Worker) {
+		s.prices.Ask(ann, "down")
+		s.expect(s.prices.Ask(ann, "a"), "", ErrUnavailable)
+		s.expectCalls("0s [a down]")
+	})
+}
+
+func TestAWriteEndsSharing(t *testing.T) {
+	inShop(t, func(s *shop, ann *Worker) {
+		for range 2 {
+			s.prices.Ask(ann, "a")
+			ann.Away(func() { time.Sleep(time.Millisecond) })
+		}
+		s.prices.NoteWrite()
+		s.expect(s.prices.Ask(ann, "a"), "/a", nil)
+		s.expectCalls("0s [a]", "2ms [a]")
+	})
+}
+
+func TestGivingUpSparesTheOthersInACall(t *testing.T) {
+	inShop(t, func(s *shop, ann *Worker) {
+		hurried, release := context.WithTimeout(s.Context(), latency/2)
+		defer release()
+		fickle, cancel := context.WithCancel(s.Context())
+		late := s.prices.Ask(s.Start(hurried, "bo"), "a")
+		dropped := s.prices.Ask(s.Start(fickle, "cy"), "a")
+		patient := s.prices.Ask(ann, "a")
+
+		cancel()
+		s.expect(dropped, "", context.Canceled)
+		s.expect(patient, "/a", nil)
+		s.expect(late, "", context.DeadlineExceeded)
+		s.expectCalls("0s [a]")
+	})
+}
+
+func TestMistakesReachTheLookup(t *testing.T) {
+	inShop(t, func(s *shop, ann *Worker) {
+		s.expect(s.prices.AskPrivate(s.Start(s.Context(), ""), "a"), "", engine.ErrNoCustomer)
+		ann.Done()
+		s.expect(s.prices.Ask(ann, "a"), "", engine.ErrUnknownWorker)
+	})
+}
+
+func TestCloseAnswersEverything(t *testing.T) {
+	inShop(t, func(s *shop, ann *Worker) {
+		sent := s.prices.Ask(ann, "a")
+		time.Sleep(2 * maxWait)
+		held := s.prices.Ask(ann, "b")
+		s.Close()
+		s.expect(sent, "", ErrClosed)
+		s.expect(held, "", ErrClosed)
+		s.expect(s.prices.Ask(s.Start(s.Context(), "bo"), "c"), "", ErrClosed)
+	})
+}

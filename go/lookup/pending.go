@@ -1,0 +1,62 @@
+package lookup
+
+import (
+	"context"
+	"time"
+
+	"batcher/engine"
+)
+
+// Pending is a lookup that has been made.
+type Pending[V any] struct {
+	worker *Worker
+	id     engine.LookupID
+	done   chan struct{} // This is closed once value and err are set.
+	value  V
+	err    error
+}
+
+// Wait blocks the worker that made the lookup, until it's answered or the worker's context ends.
+func (p *Pending[V]) Wait() (V, error) {
+	select {
+	case <-p.done:
+		return p.value, p.err
+	default:
+	}
+
+	b := p.worker.batcher
+	b.report(func(time.Time) { _ = b.engine.BlockOn(p.worker.id, p.id) })
+	select {
+	case <-p.done:
+	case <-p.worker.ctx.Done():
+		// If an answer gets there first, it stands.
+		b.report(func(time.Time) {
+			answers, _ := b.engine.Cancel(p.id)
+			b.deliver(answers, nil, nil)
+		})
+		<-p.done
+	}
+	return p.value, p.err
+}
+
+func (p *Pending[V]) receive(answer engine.Answer, rows any, callErr error) {
+	switch answer.Outcome {
+	case engine.Found:
+		row := rows.([]Row[V])[answer.Row]
+		p.value, p.err = row.Value, row.Err
+	case engine.Missing:
+		p.err = ErrMissing
+	case engine.Rejected, engine.Unavailable:
+		p.err = callErr
+	case engine.TimedOut:
+		p.err = context.DeadlineExceeded
+	case engine.Canceled:
+		p.err = p.worker.ctx.Err()
+	}
+	close(p.done)
+}
+
+func (p *Pending[V]) fail(err error) {
+	p.err = err
+	close(p.done)
+}

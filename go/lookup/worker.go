@@ -1,0 +1,74 @@
+package lookup
+
+import (
+	"context"
+	"sync"
+	"time"
+
+	"batcher/engine"
+)
+
+// Worker stands for one goroutine that makes lookups. While it's running, batches that it could
+// add to are held back for it.
+//
+// Its methods drop the engine's errors. Those mean that the worker is done or the engine is lost,
+// and the next lookup reports that.
+type Worker struct {
+	batcher  *Batcher
+	id       engine.WorkerID
+	ctx      context.Context
+	customer string
+}
+
+// Start registers a worker, whose lookups end when ctx does. The customer is empty for a guest.
+func (b *Batcher) Start(ctx context.Context, customer string) *Worker {
+	w := &Worker{batcher: b, ctx: ctx, customer: customer}
+	b.report(func(time.Time) { w.id, _ = b.engine.StartWorker(customer) })
+	return w
+}
+
+// Done says that the worker will make no more lookups.
+func (w *Worker) Done() {
+	w.batcher.report(func(time.Time) { _ = w.batcher.engine.FinishWorker(w.id) })
+}
+
+// Away runs something slow that makes no lookups, and holds no batch back meanwhile.
+func (w *Worker) Away(slow func()) {
+	b := w.batcher
+	b.report(func(time.Time) { _ = b.engine.Block(w.id) })
+	defer b.report(func(time.Time) { _ = b.engine.Unblock(w.id) })
+	slow()
+}
+
+// Parallel runs each part in a goroutine with a worker of its own, and waits for them all.
+func (w *Worker) Parallel(parts ...func(*Worker)) {
+	b := w.batcher
+
+	// All are registered before any runs, or the first to block would seem to be the only one.
+	children := make([]*Worker, len(parts))
+	for i := range children {
+		children[i] = b.Start(w.ctx, w.customer)
+	}
+
+	// Likewise the last part hands straight back to w, so there's no moment when nobody is running.
+	unfinished := len(parts)
+	finish := func(child *Worker) {
+		b.report(func(time.Time) {
+			_ = b.engine.FinishWorker(child.id)
+			if unfinished--; unfinished == 0 {
+				_ = b.engine.Unblock(w.id)
+			}
+		})
+	}
+
+	w.Away(func() {
+		var group sync.WaitGroup
+		for i, child := range children {
+			group.Go(func() {
+				defer finish(child)
+				parts[i](child)
+			})
+		}
+		group.Wait()
+	})
+}
