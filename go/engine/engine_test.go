@@ -1,7 +1,9 @@
 package engine
 
 import (
+	"errors"
 	"reflect"
+	"strings"
 	"testing"
 	"time"
 )
@@ -73,4 +75,13 @@ func TestMistakesAreErrors(t *testing.T) {
 
 	e.Close()
 	expect(t, errorOf(e.Poll(start)), ErrClosed)
+}
+
+func TestRunningOutOfMemoryLosesOnlyTheEngine(t *testing.T) {
+	e, prices := newEngine(t)
+	e.heap.limit = e.heap.size + 1<<20
+	huge := Request{Backend: prices, Key: strings.Repeat("k", 8<<20)}
+	_, err := e.Ask(must(e.StartWorker("")), huge, start)
+	expect(t, errors.Is(err, ErrStopped), true)
+	expect(t, errorOf(e.Poll(start)), err)
 }

@@ -1,0 +1,175 @@
+package lookup
+
+import (
+	"context"
+	"fmt"
+	"math/rand/v2"
+	"slices"
+	"strconv"
+	"sync"
+	"sync/atomic"
+	"testing"
+	"time"
+)
+
+// A reading says what the backend was asked, and how many writes it had seen by then.
+type reading struct {
+	customer, key string
+	version       int64
+}
+
+func readingsOf(customer string, keys []string, version int64) []Row[reading] {
+	var rows []Row[reading]
+	for _, key := range slices.Backward(keys) {
+		rows = append(rows, Row[reading]{Key: key, Value: reading{customer, key, version}})
+	}
+	return rows
+}
+
+// expectIdle waits for the calls whose lookups gave up, and checks that nothing is left behind.
+func expectIdle(t *testing.T, b *Batcher) {
+	for start := time.Now(); time.Since(start) < 30*time.Second; time.Sleep(time.Millisecond) {
+		b.mu.Lock()
+		idle := must(b.engine.IsIdle()) && len(b.pending) == 0
+		b.mu.Unlock()
+		if idle {
+			return
+		}
+	}
+	t.Error("the batcher never became idle")
+}
+
+func TestTheRulesHoldWhileCustomersRace(t *testing.T) {
+	const maxKeys = 7
+	b := must(New())
+	defer b.Close()
+	var version, answered atomic.Int64
+	settings := Settings{MaxKeys: maxKeys, MaxWait: time.Millisecond, LatencyGuess: time.Millisecond}
+	backend := must(NewBackend(b, settings,
+		func(_ context.Context, customer string, keys []string) ([]Row[reading], error) {
+			if len(keys) > maxKeys {
+				t.Errorf("a call has %d keys", len(keys))
+			}
+			rows := readingsOf(customer, keys, version.Load())
+			time.Sleep(rand.N(2 * time.Millisecond))
+			if slices.Contains(keys, "0") {
+				return nil, errBadKey
+			}
+			return rows, nil
+		}))
+
+	part := func(w *Worker) {
+		_, mayTimeOut := w.ctx.Deadline()
+		var written int64
+		for range 4 {
+			if rand.N(10) == 0 {
+				written = version.Add(1)
+				backend.NoteWrite()
+			}
+			key, owner, ask := strconv.Itoa(rand.N(20)), "", backend.Ask
+			if rand.N(2) == 0 {
+				owner, ask = w.customer, backend.AskPrivate
+			}
+			switch got, err := ask(w, key).Wait(); {
+			case err == nil && got.key == key && got.customer == owner && got.version >= written:
+				answered.Add(1)
+			case err == errBadKey && key == "0":
+			case err == context.DeadlineExceeded && mayTimeOut:
+			default:
+				t.Errorf("%q asked for %s after write %d, and got %+v, %v", owner, key, written, got, err)
+			}
+		}
+	}
+
+	var group sync.WaitGroup
+	for browser := range 32 {
+		group.Go(func() {
+			for page := range 30 {
+				ctx, cancel := t.Context(), func() {}
+				if page%3 == 0 {
+					ctx, cancel = context.WithTimeout(ctx, rand.N(8*time.Millisecond))
+				}
+				w := b.Start(ctx, fmt.Sprint("customer", browser%4))
+				w.Parallel(part, part, part, part)
+				w.Done()
+				cancel()
+			}
+		})
+	}
+	group.Wait()
+	expectIdle(t, b)
+	t.Logf("%d lookups got values, around %d writes", answered.Load(), version.Load())
+}
+
+// No call returns until all of the lookups have been made, so they're all pending at once.
+func TestALargeBacklog(t *testing.T) {
+	const lookups = 100_000
+	for _, shape := range []struct {
+		name                     string
+		customers, keys, maxKeys int
+	}{
+		{"one key", 1, 1, 100},
+		{"one call", 1, lookups, lookups},
+		{"many calls", 1, lookups, 100},
+		{"many customers", 5_000, lookups, 100},
+	} {
+		t.Run(shape.name, func(t *testing.T) {
+			b := must(New())
+			defer b.Close()
+			allAsked := make(chan struct{})
+			backend := must(NewBackend(b, Settings{MaxKeys: shape.maxKeys, MaxWait: time.Minute},
+				func(_ context.Context, customer string, keys []string) ([]Row[reading], error) {
+					<-allAsked
+					return readingsOf(customer, keys, 0), nil
+				}))
+			ctx, cancel := context.WithTimeout(t.Context(), time.Hour)
+			defer cancel()
+
+			workers := make([]*Worker, shape.customers)
+			for i := range workers {
+				workers[i] = b.Start(ctx, strconv.Itoa(i))
+			}
+			asked := make([]*Pending[reading], lookups)
+			for i := range asked {
+				asked[i] = backend.AskPrivate(workers[i%shape.customers], strconv.Itoa(i%shape.keys))
+			}
+			for _, w := range workers {
+				w.Done()
+			}
+			close(allAsked)
+
+			for i, p := range asked {
+				want := reading{customer: strconv.Itoa(i % shape.customers), key: strconv.Itoa(i % shape.keys)}
+				if got := must(p.Wait()); got != want {
+					t.Fatalf("got %+v, want %+v", got, want)
+				}
+			}
+			expectIdle(t, b)
+		})
+	}
+}
+
+// A page asks for 300 keys, half of them twice, from a backend that takes no time.
+func BenchmarkPage(bench *testing.B) {
+	b := must(New())
+	defer b.Close()
+	backend := must(NewBackend(b, Settings{MaxKeys: 100, MaxWait: maxWait},
+		func(_ context.Context, customer string, keys []string) ([]Row[reading], error) {
+			return readingsOf(customer, keys, 0), nil
+		}))
+	ctx, cancel := context.WithTimeout(bench.Context(), time.Hour)
+	defer cancel()
+
+	asked := make([]*Pending[reading], 450)
+	for bench.Loop() {
+		w := b.Start(ctx, "ann")
+		for i := range asked {
+			asked[i] = backend.Ask(w, strconv.Itoa(i*2/3))
+		}
+		for _, p := range asked {
+			must(p.Wait())
+		}
+		w.Done()
+	}
+	bench.ReportMetric(float64(bench.Elapsed())/float64(bench.N*len(asked)), "ns/lookup")
+}
