@@ -18,7 +18,7 @@ import ./core/terms {
 import ./timing/agenda { Agenda }
 import ./timing/latency { Latency }
 import ./timing/planner { Pace, Planner }
-import ./timing/workers { Activity, Awaited, Workers }
+import ./timing/workers { Activity, Awaited, Workers, keeps_scopes }
 
 // What the library has to know about a backend.
 pub data Settings {
@@ -70,6 +70,7 @@ pub type Batcher {
     keeps_lookups(old @ledger, @ledger)
   }
   claim every pub method { keeps_history(old @ledger, @ledger) }
+  claim every pub method { keeps_scopes(old @workers, @workers) }
 
 export fn Batcher.new() -> Batcher { Batcher {} }
 
@@ -96,7 +97,11 @@ export fn Batcher.add_backend(edit self, settings: Settings) -> BackendId fails 
 
 // Registers a running worker for a customer. If its scope is :everyone, it can only ask for public
 // data.
-export fn Batcher.start_worker(edit self, scope: Scope) -> WorkerId { @workers.start(scope) }
+export fn Batcher.start_worker(edit self, scope: Scope) -> WorkerId {
+  claim (old @workers).scope_of(result) is none and @workers.scope_of(result) == scope
+
+  @workers.start(scope)
+}
 
 // Says that a worker will make no more lookups. Those that it has made are still answered.
 export fn Batcher.finish_worker(edit self, worker: WorkerId) fails Misuse {

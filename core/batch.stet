@@ -40,8 +40,16 @@ pub fn Batch.add(edit self, id: LookupId, take lookup: Lookup) {
 
 pub fn Batch.remove(edit self, id: LookupId) { @lookups.swap_remove(id) }
 
+pub spec fn Batch.wants_every_key(self) -> Bool {
+  every key in @keys {
+    any _, lookup in @lookups { lookup.key == key }
+  }
+}
+
 // Removes and returns the keys that no lookup wants any more.
 pub fn Batch.drop_unwanted_keys(edit self) -> Set<LookupKey> {
+  claim @wants_every_key()
+
   var unwanted = copy @keys
   for _, lookup in @lookups { unwanted.swap_remove(lookup.key) }
   @keys.remove_all(unwanted)

@@ -104,6 +104,7 @@ pub fn Ledger.withdraw(edit self, id: LookupId) -> Bool {
 
 // Removes and returns an unsent batch's unwanted keys. If that leaves none, the batch goes too.
 pub fn Ledger.trim(edit self, id: BatchId) -> Set<LookupKey> {
+  claim if @batches.get(id) is some(trimmed) { trimmed.wants_every_key() }
   claim keeps_lookups(old self, self) and keeps_calls(old self, self)
 
   edit batch = unsent(edit @batches, id)
@@ -113,6 +114,7 @@ pub fn Ledger.trim(edit self, id: BatchId) -> Set<LookupKey> {
 }
 
 pub fn Ledger.send(edit self, id: BatchId) -> Call {
+  proved require @batches.get(id) is some(trimmed) and trimmed.wants_every_key()
   claim keeps_lookups(old self, self) and keeps_calls(old self, self)
   claim @describes(result) and not (old self).is_in_flight(result.id)
 
@@ -224,13 +226,14 @@ pub spec fn Ledger.is_answer_from(self, call: BatchId, reply: Reply, answer: Ans
     and is_outcome_for(lookup.key, answer.outcome, reply)
 }
 
-// The call has just been sent, fits its backend, and has the lane and the key of each of its
-// lookups.
+// The call has just been sent and fits its backend. Its lookups are all in its lane, and it has
+// exactly their keys.
 pub spec fn Ledger.describes(self, call: Call) -> Bool {
   @batches.get(call.id) is some(batch)
     and @backends.get(Int(call.lane.backend)) is some(backend)
     and batch.sent_after == backend.writes
     and call.keys.size <= backend.max_keys
     and call.keys == batch.keys.keys()
+    and batch.wants_every_key()
     and every _, lookup in batch.lookups { lookup.lane == call.lane and call.keys.has(lookup.key) }
 }

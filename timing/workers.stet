@@ -40,6 +40,7 @@ pub type Workers {
   sleepers: Map<LookupId, WorkerId> = Map(),
   next_id: Size = 0,
 }
+  claim every id, _ in @workers { Int(id) < @next_id }
 
 pub fn Workers.new() -> Workers { Workers {} }
 
@@ -105,4 +106,11 @@ pub fn Workers.find_awaited(self, scope: Scope, passes: fn(BatchId) -> Bool) -> 
   }
 
   none
+}
+
+// No worker has changed its customer.
+pub spec fn keeps_scopes(before: Workers, after: Workers) -> Bool {
+  every id: WorkerId {
+    if before.scope_of(id) is some(scope) and after.scope_of(id) is some(later) { later == scope }
+  }
 }
