@@ -172,7 +172,7 @@ export fn Batcher.ask(edit self, worker: WorkerId, request: Request, now: Time) 
   if @ledger.batch(home).is_full() { @planner.note_full(home) }
   if request.deadline is some(deadline) {
     @deadlines.set(id, deadline)
-    @planner.note_deadline(home, deadline)
+    @planner.note_deadline(home, deadline, now)
   }
 
   id

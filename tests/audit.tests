@@ -186,7 +186,9 @@ fn Audit.check_call(self, call: Call) {
 // A lookup that's held back will be sent in time, and someone could still join it.
 fn Audit.check_held(self, asked: Asked) {
   expect @wakes_by(asked.time + @settings[Int(asked.lane.backend)].max_wait)
-  if asked.deadline is some(deadline) { expect @wakes_by(deadline - 1ms) }
+  if asked.deadline is some(deadline) {
+    expect @wakes_by(max(deadline - 1ms, asked.time + (deadline - asked.time) / 20))
+  }
 
   expect @threads.any((_, thread) => {
     is_waiting = thread.awaits is some(id) and @unanswered.has(id)

@@ -62,10 +62,15 @@ test "the tightest deadline sends a batch early enough for its reply" {
   expect host.poll_at(20ms) == "a b c"
 }
 
-test "a deadline that looks hopeless is still tried, at once" {
+test "deadlines that look hopeless are still tried, and still share a call" {
   var host = Host(max_wait: 1s)
-  host.ask(host.start("ann"), "a", deadline: 1ms)
-  expect host.poll() == "a"
+  ann = host.start("ann")
+  for key in ["a", "b", "c"] {
+    host.ask(ann, key, deadline: 8ms)
+    expect host.poll() == "" and host.wake_at == 400us
+  }
+
+  expect host.poll_at(400us) == "a b c"
 }
 
 test "a reply's time is learned for its backend alone, and a failure's isn't" {

@@ -5,6 +5,11 @@ import ./agenda { Agenda }
 import ./latency { Latency }
 import ./workers { Workers }
 
+// However tight its deadline, a lookup may be held for one part in this many of its time. Otherwise
+// a backend that slowed down would get a call for each key, just when it could least cope with
+// that.
+const tight_deadline_parts = 20
+
 pub data Pace { max_wait: Duration, latency: Latency }
 
 // The time for which a batch may gather keys.
@@ -50,10 +55,11 @@ pub fn Planner.open_window(edit self, id: BatchId, lane: Lane, now: Time) {
   @review_soon(id)
 }
 
-// Makes sure that the batch leaves in time for its reply to meet this deadline.
-pub fn Planner.note_deadline(edit self, id: BatchId, deadline: Time) {
+// Has the batch leave in time for its reply to meet this deadline.
+pub fn Planner.note_deadline(edit self, id: BatchId, deadline: Time, now: Time) {
   backend = @windows.get(id)?.lane.backend else return
-  latest = deadline - @pace(backend).latency.allowance()
+  in_time = deadline - @pace(backend).latency.allowance()
+  latest = max(in_time, now + (deadline - now) / tight_deadline_parts)
   if latest < @windows[id].closes_at {
     @windows[id].closes_at = latest
     @review_soon(id)

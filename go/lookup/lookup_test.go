@@ -180,7 +180,7 @@ func TestGivingUpSparesTheOthersInACall(t *testing.T) {
 		s.expect(dropped, "", context.Canceled)
 		s.expect(patient, "/a", nil)
 		s.expect(late, "", context.DeadlineExceeded)
-		s.expectCalls("0s [a]")
+		s.expectCalls("250µs [a]")
 	})
 }
 
