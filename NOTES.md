@@ -16,3 +16,22 @@
 5. No call mixes different customers' private data.
 6. A lookup is held back only while waiting could help. It leaves in time for its deadline, or if
    that's too tight, within a twentieth of its time.
+
+## Other rules
+- Nothing is cached. A lookup shares a call that's unsent or in flight, and never a finished one.
+- A call is allowed its backend's typical time plus four deviations, or plus 1 ms if that's more. After
+  that it's overdue, and new lookups neither share it nor wait for it.
+- Only calls that return rows are timed. All sizes of call share one estimate for each backend.
+- Both halves of a rejected call are sent at once, and take no new keys. If all n keys are bad, that's
+  2n - 1 calls. Deadlines keep running meanwhile, so a bad key can make another lookup time out.
+- A bad key isn't remembered, so it can spoil a later batch too.
+- A call whose backend is unavailable fails all of its lookups, and isn't retried.
+- A row for a key that nobody asked for is ignored. If a key has several rows, the last one counts.
+- A lookup that times out or is canceled leaves its call running. If the batch is still unsent, a key
+  that nobody else wants is left out.
+- A reply that's reported after a deadline, but before the next poll, still answers the lookup.
+- A lookup with no deadline waits for as long as its call takes.
+- A lookup is still answered after its worker has finished.
+- The number of calls in flight isn't limited, as the service owns the connections.
+- Keys and customers are compared byte for byte. In Go, an empty customer is a guest, whose private
+  lookups are refused.
