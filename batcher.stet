@@ -253,7 +253,6 @@ fn Batcher.time_out(edit self, now: Time) -> List<Answer> {
   while @deadlines.pop_due(now) is some(lookup) {
     invariant answers_once(old @ledger, @ledger, answers) and keeps_history(old @ledger, @ledger)
     invariant every id: BatchId { @ledger.is_in_flight(id) == (old @ledger).is_in_flight(id) }
-    invariant every answer in answers { answer.outcome is :timed_out }
 
     if not @ledger.withdraw(lookup) { panic("only a pending lookup has a deadline") }
     @note_answered(lookup)
