@@ -27,6 +27,13 @@ test "rows are matched by key, whatever their order, and stray ones are ignored"
   expect ledger.homes.is_empty() and ledger.batches.is_empty()
 }
 
+test "a key's last row is the one that counts" {
+  var ledger = one_backend()
+  call = ledger.send(ledger.gather("a b"))
+  answers = ledger.settle(call.id, :rows(["a", "b", "a", "a", "b"].map(key => bytes_of(key))))
+  expect answers.map(answer => answer.outcome) == [:row(3), :row(4)]
+}
+
 test "an outage fails the lookups of that call alone" {
   var ledger = one_backend()
   other = ledger.gather("a")

@@ -30,13 +30,17 @@ pub data Answer { lookup: LookupId, outcome: Outcome }
 pub spec fn is_outcome_for(key: [u8], outcome: Outcome, reply: Reply) -> Bool {
   match reply {
     :rows(keys) => match outcome {
-      :row(at) => at < keys.size and keys[at] == key
+      :row(at) => is_last_row_for(key, at, keys)
       :missing => every found in keys { found != key }
       else => false
     }
     :rejected => outcome is :rejected
     :unavailable => outcome is :unavailable
   }
+}
+
+spec fn is_last_row_for(key: [u8], at: Size, keys: [LookupKey]) -> Bool {
+  at < keys.size and keys[at] == key and every later in at + 1..keys.size { keys[later] != key }
 }
 
 // Returns an answer for each lookup in the batch.
@@ -64,7 +68,7 @@ pub fn answers_to(batch: Batch, reply: Reply) -> List<Answer> {
 }
 
 fn positions(keys: [LookupKey]) -> Map<LookupKey, Size> {
-  claim every key, at in result { at < keys.size and keys[at] == key }
+  claim every key, at in result { is_last_row_for(key, at, keys) }
   claim every key in keys { result.has(key) }
 
   var found = Map<LookupKey, Size>()

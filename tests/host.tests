@@ -20,10 +20,12 @@ pub data Host {
   wake_at: Time? = none,
 }
 
-pub fn Host.new(max_keys: Int = 10, max_wait: Duration = 0s) -> Host {
+pub fn Host.new(max_keys: Int = 10, max_wait: Duration = 0s, stock_guess: Duration = 10ms) -> Host {
   var host = Host {}
-  settings = Settings { max_keys, max_wait, latency_guess: 10ms }
-  for _ in [prices, stock] { _ = host.batcher.add_backend(settings) }
+  for latency_guess in [10ms, stock_guess] {
+    _ = host.batcher.add_backend(Settings { max_keys, max_wait, latency_guess })
+  }
+
   host
 }
 

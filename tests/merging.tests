@@ -15,6 +15,15 @@ test "a call is cut at the size limit, and duplicates take no room" {
   expect host.poll() == "a b | c d | e"
 }
 
+test "sending a full batch leaves the next one gathering" {
+  var host = Host(max_keys: 2, max_wait: 5ms)
+  ann = host.start("ann")
+  host.ask(ann, "a b c")
+  expect host.poll() == "a b"
+  host.ask(ann, "d")
+  expect host.poll() == "c d"
+}
+
 test "one key is never merged across customers or backends" {
   var host = Host()
   ann = host.start("ann")

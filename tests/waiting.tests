@@ -175,6 +175,32 @@ test "a stuck call doesn't capture later lookups of its key" {
   expect host.succeed(1) == "a=row" and host.succeed(0) == "a=row"
 }
 
+test "a call is overdue by its own backend's allowance" {
+  var host = Host(stock_guess: 2ms)
+  ann = host.start("ann")
+  host.ask(ann, "a", stock)
+  host.ask(ann, "b")
+  expect host.poll() == "a | b"
+
+  for (time, calls) in [(6ms - 1us, ""), (6ms, "a")] {
+    host.now = time
+    host.ask(ann, "a", stock)
+    host.ask(ann, "b")
+    expect host.poll() == calls
+  }
+}
+
+test "a reply is expected by its own backend's typical time, and not the held batch's" {
+  (stock_guess, time, calls) = each((4ms, 1ms, ""), (20ms, 8ms, "b"))
+  var host = Host(max_wait: 5ms, stock_guess: stock_guess)
+  ann = host.start("ann")
+  host.batcher.block(ann, host.ask(ann, "a", stock))
+  expect host.poll() == "a"
+  host.now = time
+  host.ask_and_block("bo", "b")
+  expect host.poll() == calls
+}
+
 test "a worker can't block on another's lookup" {
   var host = Host()
   lookup = host.ask(host.start("ann"), "a")
