@@ -329,6 +329,7 @@ fn Batcher.retry_in_halves(edit self, call: BatchId) {
   for id in @ledger.split(call) {
     half = @ledger.batch(id)
     for key in half.keys { @directory.set_holder(half.lane, key, id) }
+    for lookup, _ in half.lookups { @workers.note_moved(lookup, id) }
     @planner.make_ready(id)
   }
 }

@@ -156,6 +156,18 @@ test "it stops waiting when the call is split" {
   expect host.poll() == "a | b | c"
 }
 
+test "it waits for the half of a split call that a worker is now waiting for" {
+  var host = Host(max_wait: 1s)
+  host.ask_and_block("ann", "a b")
+  expect host.poll() == "a b" and host.finish(0, :rejected) == "" and host.poll() == "a | b"
+  host.now = 1ms
+  host.ask_and_block("bo", "c")
+  expect host.poll() == "" and host.wake_at == 30ms
+  expect host.finish(2, :rejected) == "b=rejected" and host.poll() == ""
+  host.batcher.block(0, host.ask(0, "d"))
+  expect host.poll() == "c d"
+}
+
 test "a page's calls to two backends go side by side" {
   var host = Host(max_wait: 1s)
   ann = host.start("ann")

@@ -2,7 +2,7 @@
 
 import ../core/terms { BatchId, LookupId, Scope, WorkerId }
 
-// A lookup, and the batch that it was in when its worker began to wait.
+// A lookup, and the batch that it's in.
 pub data Awaited { lookup: LookupId, batch: BatchId }
 
 // A worker that's away is blocked on something that the library can't see.
@@ -66,6 +66,11 @@ pub fn Workers.finish(edit self, id: WorkerId) {
 // Counts the worker that was waiting for this lookup, if there is one, as running.
 pub fn Workers.wake(edit self, lookup: LookupId) {
   if @sleepers.get(lookup) is some(id) { @set_activity(id, :running) }
+}
+
+// Has the worker that's waiting for this lookup, if there is one, wait for its new batch.
+pub fn Workers.note_moved(edit self, lookup: LookupId, batch: BatchId) {
+  if @sleepers.get(lookup) is some(id) { @set_activity(id, :waiting(Awaited { lookup, batch })) }
 }
 
 pub fn Workers.set_activity(edit self, id: WorkerId, activity: Activity) {
