@@ -20,7 +20,8 @@
 ## Other rules
 - Nothing is cached. A lookup shares a call that's unsent or in flight, and never a finished one.
 - A call is allowed its backend's typical time plus four deviations, or plus 1 ms if that's more. After
-  that it's overdue, and new lookups neither share it nor wait for it.
+  that it's overdue, and new lookups neither share it nor wait for it. Once a key has gone to a new
+  batch for that reason, the old call isn't shared for it again, even if the allowance grows.
 - Only calls that return rows are timed. All sizes of call share one estimate for each backend.
 - Both halves of a rejected call are sent at once, and take no new keys. If all n keys are bad, that's
   2n - 1 calls. Deadlines keep running meanwhile, so a bad key can make another lookup time out.

@@ -165,8 +165,7 @@ export fn Batcher.ask(edit self, worker: WorkerId, request: Request, now: Time) 
 
   lane = @lane_for(worker, request)
   lookup = Lookup { worker, lane, key: request.key, made_after: @ledger.writes(request.backend) }
-  home = @batch_to_join(lookup, now) else @open_batch(lookup.lane, now)
-  @directory.set_holder(lookup.lane, lookup.key, home)
+  home = @batch_to_share(lookup, now) else @batch_for_new_key(lookup, now)
   id = @ledger.join(home, lookup)
 
   if @ledger.batch(home).is_full() { @planner.note_full(home) }
@@ -186,15 +185,25 @@ fn Batcher.lane_for(self, worker: WorkerId, request: Request) -> Lane fails Misu
   Lane { backend: request.backend, scope }
 }
 
-// Prefers a batch that already has the key to the one that's gathering new keys. An overdue call
-// may be stuck, and sharing it would then fail every later lookup of its keys.
-fn Batcher.batch_to_join(self, lookup: Lookup, now: Time) -> BatchId? {
-  if @directory.holder(lookup.lane, lookup.key) is some(holder) {
-    if @ledger.can_join(holder, lookup) and not @planner.is_overdue(holder, now) { return holder }
+// Finds a batch that already has the key. An overdue call may be stuck, and sharing it would then
+// fail every later lookup of its keys.
+fn Batcher.batch_to_share(self, lookup: Lookup, now: Time) -> BatchId? {
+  @directory.find_holder(lookup.lane, lookup.key, holder => {
+    @ledger.can_join(holder, lookup) and not @planner.is_overdue(holder, now)
+  })
+}
+
+// Lists the key under the batch that's gathering, or under a new one if that has no room.
+fn Batcher.batch_for_new_key(edit self, lookup: Lookup, now: Time) -> BatchId {
+  require @ledger.has_backend(lookup.lane.backend)
+
+  home = match @directory.gatherer(lookup.lane) {
+    some(gatherer) if @ledger.can_join(gatherer, lookup) => gatherer
+    else => @open_batch(lookup.lane, now)
   }
 
-  gatherer = try @directory.gatherer(lookup.lane)
-  if @ledger.can_join(gatherer, lookup) { gatherer } else { none }
+  @directory.replace_holders(lookup.lane, lookup.key, home)
+  home
 }
 
 fn Batcher.open_batch(edit self, lane: Lane, now: Time) -> BatchId {
@@ -328,7 +337,7 @@ fn Batcher.retry_in_halves(edit self, call: BatchId) {
 
   for id in @ledger.split(call) {
     half = @ledger.batch(id)
-    for key in half.keys { @directory.set_holder(half.lane, key, id) }
+    for key in half.keys { @directory.add_holder(half.lane, key, id) }
     for lookup, _ in half.lookups { @workers.note_moved(lookup, id) }
     @planner.make_ready(id)
   }

@@ -3,8 +3,9 @@
 import ./terms { BatchId, Lane, LookupKey }
 
 pub type Directory {
-  // The latest batch to take each key.
-  holders: Map<Lane, Map<LookupKey, BatchId>> = Map(),
+  // The batches that have each key, oldest first. There are several only if a call was split after
+  // a later batch had taken the key.
+  holders: Map<Lane, Map<LookupKey, List<BatchId>>> = Map(),
   // The unsent batch that each lane's new keys go to.
   gatherers: Map<Lane, BatchId> = Map(),
 }
@@ -13,23 +14,32 @@ pub fn Directory.new() -> Directory { Directory {} }
 
 pub fn Directory.is_empty(self) -> Bool { @holders.is_empty() and @gatherers.is_empty() }
 
-pub fn Directory.holder(self, lane: Lane, key: [u8]) -> BatchId? {
-  (try @holders.get(lane)).get(key)
+// Finds the latest batch to take the key, among those that pass the test.
+pub fn Directory.find_holder(self, lane: Lane, key: [u8], passes: fn(BatchId) -> Bool) -> BatchId? {
+  holders = try @holders.get(lane)?.get(key)
+  holders[try holders.find_last_where(passes)]
 }
 
-pub fn Directory.set_holder(edit self, lane: Lane, key: [u8], batch: BatchId) {
-  @holders.get_or_insert(lane, Map())[key] = batch
+// Lists the batch in place of any others. They've just been passed over, and keeping them would
+// have each later lookup try every call that's stuck.
+pub fn Directory.replace_holders(edit self, lane: Lane, key: [u8], batch: BatchId) {
+  @holders.get_or_insert(lane, Map())[key] = [batch]
 }
 
-// Forgets that the batch holds these keys. One that a later batch has taken stays listed under
-// that.
+pub fn Directory.add_holder(edit self, lane: Lane, key: [u8], batch: BatchId) {
+  @holders.get_or_insert(lane, Map()).get_or_insert(key, []).push(batch)
+}
+
+// Forgets that the batch holds these keys. Any other batch that holds one stays listed.
 pub fn Directory.release(edit self, lane: Lane, keys: Set<LookupKey>, batch: BatchId) {
-  edit holders = @holders.get(lane) else return
+  edit by_key = @holders.get(lane) else return
   for key in keys {
-    if holders.get(key) == batch { holders.swap_remove(key) }
+    edit holders = by_key.get(key) else continue
+    holders.retain(holder => holder != batch)
+    if holders.is_empty() { by_key.swap_remove(key) }
   }
 
-  if holders.is_empty() { @holders.swap_remove(lane) }
+  if by_key.is_empty() { @holders.swap_remove(lane) }
 }
 
 pub fn Directory.gatherer(self, lane: Lane) -> BatchId? { @gatherers.get(lane) }

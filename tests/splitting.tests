@@ -51,3 +51,35 @@ test "halves stay private, and take duplicates after a write but no new keys" {
   expect host.poll() == "ann: a | ann: b | ann: c"
   expect host.succeed(1) == "a=row a=row"
 }
+
+test "a key that's in both a half and a later call can share whichever is left" {
+  var host = Host()
+  ann = host.start("ann")
+  host.ask(ann, "a b")
+  expect host.poll() == "a b"
+  host.batcher.note_write(prices)
+  host.ask(ann, "a")
+  expect host.poll() == "a"
+  expect host.finish(0, :rejected) == "" and host.poll() == "a | b"
+
+  (ended, left) = each((1, 2), (2, 1))
+  expect host.succeed(ended) == "a=row"
+  host.ask(ann, "a")
+  expect host.poll() == ""
+  expect host.succeed(left) == "a=row a=row"
+}
+
+test "a half that's sent first doesn't hide a key from the batch that's gathering" {
+  var host = Host(max_wait: 5ms)
+  ann = host.start("ann")
+  host.ask(ann, "a b")
+  expect host.poll_at(5ms) == "a b"
+  host.batcher.note_write(prices)
+  host.ask(ann, "a")
+  expect host.finish(0, :rejected) == "" and host.poll() == "a | b"
+
+  host.batcher.note_write(prices)
+  expect host.poll_at(10ms) == "a"
+  host.ask(ann, "a")
+  expect host.poll_at(15ms) == ""
+}
