@@ -23,6 +23,10 @@
   that it's overdue, and new lookups neither share it nor wait for it. Once a key has gone to a new
   batch for that reason, the old call isn't shared for it again, even if the allowance grows.
 - Only calls that return rows are timed. All sizes of call share one estimate for each backend.
+- A batch's time to leave is set by the estimate when each lookup joins it. It never moves later, even
+  if the lookup that set it gives up. A key that nobody wants takes up room until the batch leaves.
+- A batch that's held for a call may keep to the time that the call was allowed then, even if another
+  reply shortens the estimate. Thinking again about every batch at each reply would cost too much.
 - Both halves of a rejected call are sent at once, and take no new keys. If all n keys are bad, that's
   2n - 1 calls. Deadlines keep running meanwhile, so a bad key can make another lookup time out.
 - A bad key isn't remembered, so it can spoil a later batch too.

@@ -1,5 +1,6 @@
 // Runs random histories through the exports, and audits each against the rules in NOTES.md. The
-// audit keeps its own records, and sees only what a host would.
+// audit keeps its own records, and sees only what a host would. Those records catch harm, such as a
+// wrong or stale answer. A model catches waste, such as a needless call or a needless wait.
 
 import random
 import /batcher { Batcher, Request, Settings }
@@ -7,6 +8,7 @@ import /core/ledger { Call }
 import /core/reply { Answer, Reply }
 import /core/samples { customer }
 import /core/terms { BackendId, Lane, LookupId, Scope, Time, WorkerId }
+import ./model { Model, Thread }
 
 // A key is one byte. The backends reject any call with the first, and have no row for the second.
 const bad_key: u8 = 0
@@ -14,14 +16,24 @@ const absent_key: u8 = 1
 const key_count = 7
 
 // An `order` is a place in the sequence of lookups, writes and calls.
-data Asked { worker: WorkerId, lane: Lane, key: u8, time: Time, deadline: Time?, order: Int }
+data Asked {
+  worker: WorkerId,
+  lane: Lane,
+  key: u8,
+  time: Time,
+  deadline: Time?,
+  // How long its backend was allowed for a call at that time.
+  allowance: Duration,
+  order: Int,
+}
+
 data Sent { call: Call, order: Int }
 data Write { backend: BackendId, order: Int }
-data Thread { scope: Scope, is_away: Bool = false, awaits: LookupId? = none }
 
 data Audit {
   rng: random.Rng,
   batcher: Batcher = Batcher(),
+  model: Model = Model(),
   settings: List<Settings> = [],
   now: Time = 0s,
   wake_at: Time? = none,
@@ -39,6 +51,7 @@ fn Audit.new(seed: u64) -> Audit {
     max_wait = audit.rng.below(4) * 3ms
     settings = Settings { max_keys, max_wait, latency_guess: audit.rng.below(3) * 2ms }
     _ = audit.batcher.add_backend(settings)
+    audit.model.add_backend(settings)
     audit.settings.push(settings)
   }
 
@@ -60,6 +73,7 @@ fn Audit.step(edit self) {
     1 => {
       write = Write { backend: BackendId(@rng.below(2)), order: @next_order() }
       @batcher.note_write(write.backend)
+      @model.note_write(write.backend)
       @writes.push(write)
     }
     2 => @cancel()
@@ -100,8 +114,10 @@ fn Audit.ask(edit self, worker: WorkerId, scope: Scope) {
   id = @batcher.ask(worker, Request { backend, key: [key], is_private, deadline }, @now)
 
   lane = Lane { backend, scope: if is_private { scope } else { :everyone } }
-  asked = Asked { worker, lane, key, time: @now, deadline, order: @next_order() }
+  allowance = @model.allowance(lane)
+  asked = Asked { worker, lane, key, time: @now, deadline, allowance, order: @next_order() }
   expect @unanswered.put(id, asked) is none
+  @model.ask(id, lane, [key], deadline, @now)
 }
 
 fn Audit.cancel(edit self) {
@@ -115,6 +131,7 @@ fn Audit.cancel(edit self) {
 }
 
 fn Audit.cross_off(edit self, answer: Answer) -> Asked {
+  @model.withdraw(answer.lookup)
   @unanswered.swap_remove(answer.lookup) else panic("a lookup was answered twice")
 }
 
@@ -130,6 +147,9 @@ fn Audit.reply(edit self) {
   if @in_flight.is_empty() { return }
   sent = @in_flight.remove(@rng.below(@in_flight.size))
   var rows = sent.call.keys.filter(key => key != [absent_key])
+
+  // A backend may repeat a row, or add one that nobody asked for.
+  for _ in 0..@rng.below(3) { rows.push([u8(2 + @rng.below(key_count))]) }
   @rng.shuffle(edit rows)
   is_down = @rng.below(8) == 0
   reply: Reply = if is_down {
@@ -140,11 +160,14 @@ fn Audit.reply(edit self) {
     :rows(rows)
   }
 
-  for answer in @batcher.finish_call(sent.call.id, reply, @now) {
+  answers = @batcher.finish_call(sent.call.id, reply, @now)
+  expected = @model.finish_call(sent.call.id, reply, @now)
+  expect Set.of(answers.map(answer => answer.lookup)) == expected
+  for answer in answers {
     asked = @cross_off(answer)
     expect @may_serve(sent, asked)
     expect match answer.outcome {
-      :row(at) => reply is :rows(_) and rows[at] == [asked.key]
+      :row(at) => reply is :rows(_) and rows.find_last_where(key => key == [asked.key]) == at
       :missing => asked.key == absent_key
       :rejected => asked.key == bad_key
       :unavailable => is_down
@@ -154,6 +177,7 @@ fn Audit.reply(edit self) {
 }
 
 fn Audit.poll(edit self) {
+  @settle_doubts()
   work = @batcher.poll(@now)
   @wake_at = work.wake_at
   expect not @wakes_by(@now)
@@ -161,6 +185,7 @@ fn Audit.poll(edit self) {
     expect @cross_off(answer).deadline is some(deadline) and deadline <= @now
   }
 
+  @model.check_poll(work.calls, work.wake_at, @threads.values(), @now)
   for call in work.calls {
     @check_call(call)
     sent = Sent { call, order: @next_order() }
@@ -170,6 +195,14 @@ fn Audit.poll(edit self) {
   for _, asked in @unanswered {
     if asked.deadline is some(deadline) { expect @wakes_by(deadline) }
     if not @in_flight.any(sent => @may_serve(sent, asked)) { @check_held(asked) }
+  }
+}
+
+// A worker that comes and goes has the library think again, by what it expects now.
+fn Audit.settle_doubts(edit self) {
+  for scope in @model.doubtful_scopes(@threads.values(), @now) {
+    passer_by = @batcher.start_worker(scope)
+    @batcher.finish_worker(passer_by)
   }
 }
 
@@ -183,11 +216,12 @@ fn Audit.check_call(self, call: Call) {
   }
 }
 
-// A lookup that's held back will be sent in time, and someone could still join it.
+// A lookup that's held back will be sent in time for its backend to reply, and someone could still
+// join it.
 fn Audit.check_held(self, asked: Asked) {
   expect @wakes_by(asked.time + @settings[Int(asked.lane.backend)].max_wait)
   if asked.deadline is some(deadline) {
-    expect @wakes_by(max(deadline - 1ms, asked.time + (deadline - asked.time) / 20))
+    expect @wakes_by(max(deadline - asked.allowance, asked.time + (deadline - asked.time) / 20))
   }
 
   expect @threads.any((_, thread) => {

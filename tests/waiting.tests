@@ -131,7 +131,7 @@ test "with everyone blocked, a batch waits for a reply that's expected within it
 }
 
 test "it doesn't wait for a reply that's expected later" {
-  var host = second_round(2ms, max_wait: 5ms)
+  var host = second_round(each(2ms, 5ms), max_wait: 5ms)
   expect host.poll() == "b"
 }
 
@@ -144,6 +144,19 @@ test "it stops waiting when the reply is overdue" {
   var host = second_round(8ms, max_wait: 1s)
   expect host.poll() == "" and host.wake_at == 30ms
   expect host.poll_at(30ms) == "b"
+}
+
+test "it keeps to the time that it had allowed, when another reply changes the estimate" {
+  var host = second_round(0s, max_wait: 1s)
+  expect host.poll() == "b"
+  host.now = 1ms
+  host.ask_and_block("cy", "c")
+  expect host.poll() == "" and host.wake_at == 30ms
+
+  host.now = 2ms
+  host.batcher.finish_worker(1)
+  expect host.poll() == "" and host.succeed(1) == "b=row"
+  expect host.poll() == "" and host.wake_at == 30ms
 }
 
 test "it stops waiting when the call is split" {

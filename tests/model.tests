@@ -1,0 +1,210 @@
+// A slow, plain model of which lookups share a call and when it leaves, written from README.md and
+// NOTES.md. It has no indexes or agendas, and looks at everything on each poll. It shares no code
+// with the library, so that a slip there can't change both.
+
+import /batcher { Settings }
+import /core/ledger { Call }
+import /core/reply { Reply }
+import /core/terms { BackendId, BatchId, Lane, LookupId, LookupKey, Scope, Time }
+
+pub data Thread { scope: Scope, is_away: Bool = false, awaits: LookupId? = none }
+
+data Backend { settings: Settings, typical: Duration, deviation: Duration, is_timed: Bool = false }
+
+fn Backend.allowance(self) -> Duration { @typical + max(@deviation * 4, 1ms) }
+
+fn Backend.learn(edit self, took: Duration) {
+  if @is_timed {
+    @deviation += ((took - @typical).abs() - @deviation) / 4
+    @typical += (took - @typical) / 8
+  } else {
+    self = Backend { settings: @settings, typical: took, deviation: took / 2, is_timed: true }
+  }
+}
+
+data Batch {
+  lane: Lane,
+  opened_at: Time,
+  leaves_by: Time,
+  keys: List<LookupKey> = [],
+  lookups: Map<LookupId, LookupKey> = Map(),
+  is_half: Bool = false,
+  sent_at: Time? = none,
+  // A write has been reported since it was sent.
+  is_stale: Bool = false,
+  // A lookup of each of these keys has found nothing to share, so the batch has lost it for good.
+  passed_over: List<LookupKey> = [],
+  // Each call that has been worth waiting for, and the latest that it was thought to be due.
+  hopes: Map<BatchId, Time> = Map(),
+}
+
+// Batches are numbered in the order that they're opened, as the library's are.
+pub type Model {
+  backends: List<Backend> = [],
+  batches: Map<BatchId, Batch> = Map(),
+  opened: Int = 0,
+}
+
+pub fn Model.new() -> Model { Model {} }
+
+pub fn Model.add_backend(edit self, settings: Settings) {
+  guess = settings.latency_guess
+  @backends.push(Backend { settings, typical: guess, deviation: guess / 2 })
+}
+
+fn Model.backend(self, lane: Lane) -> Backend { @backends[Int(lane.backend)] }
+
+pub fn Model.allowance(self, lane: Lane) -> Duration { @backend(lane).allowance() }
+
+fn Model.open(edit self, take batch: Batch) -> ignorable BatchId {
+  @batches[BatchId(@opened)] = batch
+  @opened += 1
+  BatchId(@opened - 1)
+}
+
+fn Model.newest(self, passes: fn(Batch) -> Bool) -> BatchId? {
+  @batches.filter((_, batch) => passes(batch)).keys().max()
+}
+
+// The latest that a lookup made now may leave.
+fn Model.leaves_by(self, lane: Lane, deadline: Time?, now: Time) -> Time {
+  backend = @backend(lane)
+  limit = now + backend.settings.max_wait
+  due = deadline else return limit
+  min(limit, max(due - backend.allowance(), now + (due - now) / 20))
+}
+
+fn Model.is_gathering(self, batch: Batch) -> Bool {
+  has_room = batch.keys.size < @backend(batch.lane).settings.max_keys
+  batch.sent_at is none and not batch.is_half and has_room
+}
+
+fn Model.can_share(self, batch: Batch, key: LookupKey, now: Time) -> Bool {
+  is_overdue = batch.sent_at is some(sent_at) and now >= sent_at + @allowance(batch.lane)
+  batch.keys.has(key) and not (batch.is_stale or is_overdue or batch.passed_over.has(key))
+}
+
+pub fn Model.ask(edit self, id: LookupId, lane: Lane, key: LookupKey, deadline: Time?, now: Time) {
+  leaves_by = @leaves_by(lane, deadline, now)
+  shared = @newest(batch => batch.lane == lane and @can_share(batch, key, now))
+  if shared is none {
+    for _, edit batch in @batches {
+      if batch.lane == lane and batch.sent_at is not none { batch.passed_over.push(key) }
+    }
+  }
+
+  gathering = @newest(batch => batch.lane == lane and @is_gathering(batch))
+  home = shared else gathering else @open(Batch { lane, opened_at: now, leaves_by })
+  edit batch = @batches[home]
+  batch.keys.push_unique(key)
+  batch.lookups[id] = key
+  batch.leaves_by = min(batch.leaves_by, leaves_by)
+}
+
+pub fn Model.note_write(edit self, backend: BackendId) {
+  for _, edit batch in @batches {
+    if batch.lane.backend == backend and batch.sent_at is not none { batch.is_stale = true }
+  }
+}
+
+// Forgets a lookup that has timed out or been canceled.
+pub fn Model.withdraw(edit self, id: LookupId) {
+  for _, edit batch in @batches { batch.lookups.swap_remove(id) }
+}
+
+// Returns the lookups that the reply should answer.
+pub fn Model.finish_call(edit self, id: BatchId, reply: Reply, now: Time) -> Set<LookupId> {
+  batch = @batches.swap_remove(id) else panic("the model has every call")
+  if reply is :rows(_) and batch.sent_at is some(sent_at) {
+    @backends[Int(batch.lane.backend)].learn(now - sent_at)
+  }
+
+  if reply is not :rejected or batch.keys.size == 1 { return Set.of(batch.lookups.keys()) }
+  middle = batch.keys.size / 2
+  for keys in [batch.keys[..middle], batch.keys[middle..]] {
+    lookups = batch.lookups.filter((_, key) => keys.has(key))
+    @open(Batch { lane: batch.lane, opened_at: now, leaves_by: now, keys, lookups, is_half: true })
+  }
+
+  Set()
+}
+
+fn Model.home_of(self, lookup: LookupId?) -> BatchId? {
+  id = try lookup
+  @newest(batch => batch.lookups.has(id))
+}
+
+// A batch may stay while something could bring it more keys, and has to leave when that ends.
+data Hold { is_needed: Bool, until: Time }
+
+// Returns none if the batch has to leave now. Leaving is optional in one case: it was held for a
+// call, and another reply has since changed what's expected of that call.
+fn Model.hold(edit self, id: BatchId, threads: [Thread], now: Time) -> Hold? {
+  batch = copy @batches[id]
+  if not @is_gathering(batch) or now >= batch.leaves_by { return none }
+
+  crew = threads.filter(thread => {
+    not thread.is_away and (batch.lane.scope is :everyone or batch.lane.scope == thread.scope)
+  })
+
+  awaited = crew.filter_map(thread => @home_of(thread.awaits))
+  if awaited.size < crew.size { return Hold { is_needed: true, until: batch.leaves_by } }
+
+  var is_needed = false
+  for call in awaited {
+    sent_at = @batches[call].sent_at else continue
+    backend = @backend(@batches[call].lane)
+    overdue_at = sent_at + backend.allowance()
+    is_expected = sent_at + backend.typical < batch.leaves_by and now < overdue_at
+    if sent_at < batch.opened_at and is_expected {
+      is_needed = true
+      @batches[id].hopes[call] = max(batch.hopes.get(call) else now, overdue_at)
+    }
+  }
+
+  last_hope = try awaited.filter_map(call => @batches[id].hopes.get(call)).max()
+  if now < last_hope { Hold { is_needed, until: min(last_hope, batch.leaves_by) } } else { none }
+}
+
+fn Model.unsent(self) -> List<BatchId> {
+  @batches.filter((_, batch) => batch.sent_at is none).keys()
+}
+
+// The scopes that have a batch which may stay or leave, and which would leave unseen since nobody
+// wants its keys.
+pub fn Model.doubtful_scopes(edit self, threads: [Thread], now: Time) -> List<Scope> {
+  var scopes = List<Scope>()
+  for id in @unsent() {
+    if @batches[id].lookups.is_empty() and @hold(id, threads, now)?.is_needed == false {
+      scopes.push(@batches[id].lane.scope)
+    }
+  }
+
+  scopes
+}
+
+// Checks that a poll sent exactly the batches that it should have, and will come back for the rest.
+pub fn Model.check_poll(edit self, calls: [Call], wake_at: Time?, threads: [Thread], now: Time) {
+  unsent = @unsent()
+  expect calls.all(call => unsent.has(call.id))
+
+  var leaving = List<BatchId>()
+  for id in unsent {
+    is_seen_to_stay = not @batches[id].lookups.is_empty() and not calls.any(call => call.id == id)
+    if @hold(id, threads, now) is some(hold) and (hold.is_needed or is_seen_to_stay) {
+      expect wake_at is some(time) and time <= hold.until
+    } else if @batches[id].lookups.is_empty() {
+      @batches.swap_remove(id)
+    } else {
+      leaving.push(id)
+    }
+  }
+
+  expect calls.map(call => call.id).sorted() == leaving.sorted()
+  for call in calls {
+    edit batch = @batches[call.id]
+    expect call.lane == batch.lane and Set.of(call.keys) == Set.of(batch.lookups.values())
+    batch.keys = call.keys
+    batch.sent_at = now
+  }
+}
