@@ -1,28 +1,60 @@
 // A time for each of some ids, with the earliest at hand.
 
-import sorted { SortedSet }
+import sorted { SortedMap }
 import ../core/terms { Time }
 
-pub type Agenda<Id: Key + Ordered + Plain> { times: Map<Id, Time>, order: SortedSet<(Time, Id)> }
+pub type Agenda<Id: Key + Ordered + Plain> {
+  pub readonly times: Map<Id, Time>,
+  order: SortedMap<(Time, Id), ()>,
+}
+  claim @order.is_valid()
+  claim every id, time in @times { @order.has((time, id)) }
+  claim every entry in @order.entries() { @times.get(entry.key.1) == entry.key.0 }
 
-pub fn Agenda.new() -> Agenda<Id> { Agenda { times: Map(), order: SortedSet() } }
+pub fn Agenda.new() -> Agenda<Id> {
+  claim result.times.is_empty()
+
+  Agenda { times: Map(), order: SortedMap() }
+}
 
 // Replaces any time that the id had.
 pub fn Agenda.set(edit self, id: Id, time: Time) {
-  @remove(id)
-  @times[id] = time
-  _ = @order.add((time, id))
+  claim @times.get(id) == time
+  claim every other: Id { other == id or @times.get(other) == (old @times).get(other) }
+
+  if @times.put(id, time) is some(previous) { _ = @order.remove((previous, id)) }
+  _ = @order.put((time, id), ())
 }
 
 pub fn Agenda.remove(edit self, id: Id) {
+  claim not @times.has(id)
+  claim every other: Id { other == id or @times.get(other) == (old @times).get(other) }
+
   if @times.swap_remove(id) is some(time) { _ = @order.remove((time, id)) }
 }
 
-pub fn Agenda.next_time(self) -> Time? { (try @order.first()).0 }
+pub fn Agenda.next_time(self) -> Time? {
+  claim every _, time in @times { result is some(next) and next <= time }
+  claim if result is some(next) {
+    any _, time in @times { time == next }
+  }
+
+  (try @order.first()).key.0
+}
 
 // Removes and returns the earliest id whose time has come. The lower id wins a tie.
 pub fn Agenda.pop_due(edit self, now: Time) -> Id? {
-  (time, id) = try @order.first()
+  claim if result is some(id) {
+    (old @times).get(id) is some(time) and time <= now and not @times.has(id)
+  } else {
+    every _, time in @times { time > now }
+  }
+
+  claim every other: Id {
+    result == other or @times.get(other) == (old @times).get(other)
+  }
+
+  (time, id) = (try @order.first()).key
   if time > now { return none }
   @remove(id)
   id
