@@ -65,12 +65,27 @@ pub type Batcher {
   deadlines: Agenda<LookupId> = Agenda(),
   planner: Planner = Planner(),
 }
+  claim every id, _ in @deadlines.times { @ledger.homes.has(id) }
   // A lookup can only come or go in a method that accounts for it.
   claim every pub method except [ask, cancel, poll, finish_call] {
     keeps_lookups(old @ledger, @ledger)
   }
   claim every pub method { keeps_history(old @ledger, @ledger) }
   claim every pub method { keeps_scopes(old @workers, @workers) }
+  claim every pub method { keeps_deadlines(old self, self) }
+
+// Each lookup that's still pending has the deadline that it had, or still has none.
+spec fn keeps_deadlines(before: Batcher, after: Batcher) -> Bool {
+  every id, _ in before.ledger.homes {
+    if after.ledger.homes.has(id) {
+      after.deadlines.times.get(id) == before.deadlines.times.get(id)
+    }
+  }
+}
+
+spec fn Batcher.is_late(self, lookup: LookupId, now: Time) -> Bool {
+  @deadlines.times.get(lookup) is some(deadline) and deadline <= now
+}
 
 export fn Batcher.new() -> Batcher { Batcher {} }
 
@@ -163,6 +178,8 @@ export fn Batcher.ask(edit self, worker: WorkerId, request: Request, now: Time) 
       }
   }
 
+  claim if succeeds { @deadlines.times.get(result) == request.deadline }
+
   lane = @lane_for(worker, request)
   lookup = Lookup { worker, lane, key: request.key, made_after: @ledger.writes(request.backend) }
   home = @batch_to_share(lookup, now) else @batch_for_new_key(lookup, now)
@@ -232,14 +249,19 @@ export fn Batcher.cancel(edit self, lookup: LookupId) -> List<Answer> {
   claim every answer in result { answer.lookup == lookup and answer.outcome is :canceled }
 
   if not @ledger.withdraw(lookup) { return [] }
-  @note_answered(lookup)
-  [Answer { lookup, outcome: :canceled }]
+  answer = Answer { lookup, outcome: :canceled }
+  note_answered(edit @deadlines, edit @workers, [answer])
+  [answer]
 }
 
 // Returns the work that's due. Call this after reporting anything, and when `wake_at` comes.
 export fn Batcher.poll(edit self, now: Time) -> Work {
   claim answers_once(old @ledger, @ledger, result.answers)
   claim every answer in result.answers { answer.outcome is :timed_out }
+
+  // A lookup times out exactly when its deadline has come, and the host is woken for that.
+  claim every id, _ in old @ledger.homes { @ledger.homes.has(id) != (old self).is_late(id, now) }
+  claim every _, deadline in @deadlines.times { result.wake_at is some(time) and time <= deadline }
   claim every call in result.calls {
     @ledger.describes(call) and not (old @ledger).is_in_flight(call.id)
   }
@@ -257,17 +279,25 @@ fn Batcher.time_out(edit self, now: Time) -> List<Answer> {
   claim answers_once(old @ledger, @ledger, result) and keeps_history(old @ledger, @ledger)
   claim every id: BatchId { @ledger.is_in_flight(id) == (old @ledger).is_in_flight(id) }
   claim every answer in result { answer.outcome is :timed_out }
+  claim every id, _ in old @ledger.homes { @ledger.homes.has(id) != (old self).is_late(id, now) }
+  claim keeps_deadlines(old self, self)
 
   var answers = List<Answer>()
   while @deadlines.pop_due(now) is some(lookup) {
     invariant answers_once(old @ledger, @ledger, answers) and keeps_history(old @ledger, @ledger)
     invariant every id: BatchId { @ledger.is_in_flight(id) == (old @ledger).is_in_flight(id) }
+    invariant every id, _ in old @ledger.homes {
+      @ledger.homes.has(id) or (old self).is_late(id, now)
+    }
+
+    invariant keeps_deadlines(old self, self)
+    invariant every id, _ in @deadlines.times { @ledger.homes.has(id) }
 
     if not @ledger.withdraw(lookup) { panic("only a pending lookup has a deadline") }
-    @note_answered(lookup)
     answers.push(Answer { lookup, outcome: :timed_out })
   }
 
+  note_answered(edit @deadlines, edit @workers, answers)
   answers
 }
 
@@ -327,7 +357,7 @@ export fn Batcher.finish_call(edit self, call: BatchId, reply: Reply, now: Time)
   }
 
   answers = @ledger.settle(call, reply)
-  for answer in answers { @note_answered(answer.lookup) }
+  note_answered(edit @deadlines, edit @workers, answers)
   answers
 }
 
@@ -345,7 +375,26 @@ fn Batcher.retry_in_halves(edit self, call: BatchId) {
 
 // A worker counts as running before the host has delivered its answer. So the lookups that one
 // answer leads to are held for those that the rest of the reply will.
-fn Batcher.note_answered(edit self, lookup: LookupId) {
-  @deadlines.remove(lookup)
-  @workers.wake(lookup)
+fn note_answered(edit deadlines: Agenda<LookupId>, edit workers: Workers, answers: [Answer]) {
+  claim keeps_scopes(old workers, workers)
+  claim every id: LookupId {
+    if answers.count(answer => answer.lookup == id) > 0 {
+      not deadlines.times.has(id)
+    } else {
+      deadlines.times.get(id) == (old deadlines).times.get(id)
+    }
+  }
+
+  for at, answer in answers {
+    invariant every id: LookupId {
+      if answers[..at].count(done => done.lookup == id) > 0 {
+        not deadlines.times.has(id)
+      } else {
+        deadlines.times.get(id) == (old deadlines).times.get(id)
+      }
+    }
+
+    deadlines.remove(answer.lookup)
+    workers.wake(answer.lookup)
+  }
 }
