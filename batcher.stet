@@ -9,7 +9,8 @@ must only panic explicitly
 
 import ./core/directory { Directory }
 import ./core/ledger {
-  Call, Ledger, adds_lookup, answers_once, keeps_calls, keeps_history, keeps_lookups,
+  Call, Ledger, adds_lookup, answers_once, ends_call, halves_call, keeps_calls, keeps_flights,
+  keeps_history, keeps_homes, keeps_lookups, reports_calls,
 }
 import ./core/reply { Answer, Reply }
 import ./core/terms {
@@ -70,6 +71,8 @@ pub type Batcher {
   claim every pub method except [ask, cancel, poll, finish_call] {
     keeps_lookups(old @ledger, @ledger)
   }
+  claim every pub method except [poll, finish_call] { keeps_flights(old @ledger, @ledger) }
+  claim every pub method except [finish_call] { keeps_homes(old @ledger, @ledger) }
   claim every pub method { keeps_history(old @ledger, @ledger) }
   claim every pub method { keeps_scopes(old @workers, @workers) }
   claim every pub method { keeps_deadlines(old self, self) }
@@ -266,6 +269,8 @@ export fn Batcher.poll(edit self, now: Time) -> Work {
     @ledger.describes(call) and not (old @ledger).is_in_flight(call.id)
   }
 
+  claim reports_calls(old @ledger, @ledger, result.calls)
+
   answers = @time_out(now)
   calls = @send_due(now)
   Work { calls, answers, wake_at: earlier(@deadlines.next_time(), @planner.next_review()) }
@@ -277,7 +282,7 @@ fn earlier(a: Time?, b: Time?) -> Time? {
 
 fn Batcher.time_out(edit self, now: Time) -> List<Answer> {
   claim answers_once(old @ledger, @ledger, result) and keeps_history(old @ledger, @ledger)
-  claim every id: BatchId { @ledger.is_in_flight(id) == (old @ledger).is_in_flight(id) }
+  claim keeps_flights(old @ledger, @ledger) and keeps_homes(old @ledger, @ledger)
   claim every answer in result { answer.outcome is :timed_out }
   claim every id, _ in old @ledger.homes { @ledger.homes.has(id) != (old self).is_late(id, now) }
   claim keeps_deadlines(old self, self)
@@ -285,7 +290,7 @@ fn Batcher.time_out(edit self, now: Time) -> List<Answer> {
   var answers = List<Answer>()
   while @deadlines.pop_due(now) is some(lookup) {
     invariant answers_once(old @ledger, @ledger, answers) and keeps_history(old @ledger, @ledger)
-    invariant every id: BatchId { @ledger.is_in_flight(id) == (old @ledger).is_in_flight(id) }
+    invariant keeps_flights(old @ledger, @ledger) and keeps_homes(old @ledger, @ledger)
     invariant every id, _ in old @ledger.homes {
       @ledger.homes.has(id) or (old self).is_late(id, now)
     }
@@ -303,6 +308,7 @@ fn Batcher.time_out(edit self, now: Time) -> List<Answer> {
 
 fn Batcher.send_due(edit self, now: Time) -> List<Call> {
   claim keeps_lookups(old @ledger, @ledger) and keeps_calls(old @ledger, @ledger)
+  claim keeps_homes(old @ledger, @ledger) and reports_calls(old @ledger, @ledger, result)
   claim every call in result {
     @ledger.describes(call) and not (old @ledger).is_in_flight(call.id)
   }
@@ -310,6 +316,7 @@ fn Batcher.send_due(edit self, now: Time) -> List<Call> {
   var calls = List<Call>()
   while @planner.pop_due(@workers, now) is some(id) {
     invariant keeps_lookups(old @ledger, @ledger) and keeps_calls(old @ledger, @ledger)
+    invariant keeps_homes(old @ledger, @ledger) and reports_calls(old @ledger, @ledger, calls)
     invariant every sent in calls {
       @ledger.describes(sent) and not (old @ledger).is_in_flight(sent.id)
     }
@@ -345,7 +352,12 @@ export fn Batcher.finish_call(edit self, call: BatchId, reply: Reply, now: Time)
   }
 
   // Nobody is given an error that another key may have caused.
-  claim if succeeds and is_retried { result.is_empty() }
+  claim if succeeds and is_retried {
+    result.is_empty() and halves_call(old @ledger, @ledger, call)
+  }
+
+  claim if succeeds and not is_retried { keeps_homes(old @ledger, @ledger) }
+  claim if succeeds { ends_call(old @ledger, @ledger, call) }
 
   if not @ledger.is_in_flight(call) { fail :unknown_call }
   @planner.note_ended(call, reply is :rows(_), now)
@@ -361,9 +373,9 @@ export fn Batcher.finish_call(edit self, call: BatchId, reply: Reply, now: Time)
   answers
 }
 
-// The halves take duplicates but no new keys, which the bad key would only delay.
 fn Batcher.retry_in_halves(edit self, call: BatchId) {
   claim keeps_lookups(old @ledger, @ledger) and keeps_history(old @ledger, @ledger)
+  claim halves_call(old @ledger, @ledger, call) and ends_call(old @ledger, @ledger, call)
 
   for id in @ledger.split(call) {
     half = @ledger.batch(id)

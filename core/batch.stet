@@ -62,9 +62,11 @@ pub fn Batch.mark_sent(edit self, writes: WriteCount) {
   @sent_after = writes
 }
 
-// Divides the keys between two unsent batches. Each lookup goes with its key.
+// Divides the keys between two unsent batches. Each lookup goes with its key. The halves are full,
+// so they take duplicates but no new keys, which the bad key would only delay.
 pub fn Batch.halves(self) -> (Batch, Batch) {
-  claim result.0.keys.size <= @keys.size / 2 and result.1.keys.size <= @keys.size.ceil_div(2)
+  require @keys.size > 1
+  claim result.0.max_keys <= @keys.size / 2 and result.1.max_keys <= @keys.size.ceil_div(2)
   claim every id: LookupId {
     if result.0.lookups.has(id) {
       result.0.lookups.get(id) == @lookups.get(id) and not result.1.lookups.has(id)
@@ -75,12 +77,13 @@ pub fn Batch.halves(self) -> (Batch, Batch) {
 
   keys = @keys.keys()
   middle = keys.size / 2
-  (@narrowed_to(Set.of(keys[..middle])), @narrowed_to(Set.of(keys[middle..])))
+  (@narrowed_to(keys[..middle]), @narrowed_to(keys[middle..]))
 }
 
-fn Batch.narrowed_to(self, take keys: Set<LookupKey>) -> Batch {
-  proved require keys.size <= @max_keys
+fn Batch.narrowed_to(self, kept: [LookupKey]) -> Batch {
+  require not kept.is_empty()
 
+  keys = Set.of(kept)
   lookups = @lookups.filter((_, lookup) => keys.has(lookup.key))
-  Batch { lane: @lane, max_keys: @max_keys, keys, lookups }
+  Batch { lane: @lane, max_keys: kept.size, keys, lookups }
 }

@@ -24,10 +24,10 @@ pub type Ledger {
   claim every home, batch in @batches {
     Int(home) < @next_batch and every id, _ in batch.lookups { @homes.get(id) == home }
   }
-  // Each batch goes by its own backend's size limit and count of writes.
+  // Each batch goes by its own backend's size limit and count of writes. A half has a lower limit.
   claim every _, batch in @batches {
     @backends.get(Int(batch.lane.backend)) is some(backend)
-      and batch.max_keys == backend.max_keys
+      and batch.max_keys <= backend.max_keys
       and every _, lookup in batch.lookups { lookup.made_after <= backend.writes }
   }
 
@@ -68,6 +68,7 @@ pub fn Ledger.can_join(self, id: BatchId, lookup: Lookup) -> Bool {
 pub fn Ledger.open(edit self, lane: Lane) -> BatchId {
   require @has_backend(lane.backend)
   claim keeps_lookups(old self, self)
+  claim @batches[result].max_keys == @backends[Int(lane.backend)].max_keys
 
   id = take_id(edit @next_batch)
   @batches[id] = Batch(lane, @backends[Int(lane.backend)].max_keys)
@@ -95,7 +96,8 @@ pub fn Ledger.join(edit self, home: BatchId, take lookup: Lookup) -> LookupId {
 pub fn Ledger.withdraw(edit self, id: LookupId) -> Bool {
   claim result == ((old self).pending(id) is not none) and @pending(id) is none
   claim every other: LookupId { other == id or @pending(other) == (old self).pending(other) }
-  claim keeps_history(old self, self)
+  claim keeps_history(old self, self) and keeps_flights(old self, self)
+  claim keeps_homes(old self, self)
 
   home = @homes.swap_remove(id) else return false
   @batches[home].remove(id)
@@ -106,6 +108,7 @@ pub fn Ledger.withdraw(edit self, id: LookupId) -> Bool {
 pub fn Ledger.trim(edit self, id: BatchId) -> Set<LookupKey> {
   claim if @batches.get(id) is some(trimmed) { trimmed.wants_every_key() }
   claim keeps_lookups(old self, self) and keeps_calls(old self, self)
+  claim keeps_homes(old self, self) and keeps_flights(old self, self)
 
   edit batch = unsent(edit @batches, id)
   unwanted = batch.drop_unwanted_keys()
@@ -117,6 +120,10 @@ pub fn Ledger.send(edit self, id: BatchId) -> Call {
   proved require @batches.get(id) is some(trimmed) and trimmed.wants_every_key()
   claim keeps_lookups(old self, self) and keeps_calls(old self, self)
   claim @describes(result) and not (old self).is_in_flight(result.id)
+  claim keeps_homes(old self, self) and result.id == id
+  claim every other: BatchId {
+    other == id or @is_in_flight(other) == (old self).is_in_flight(other)
+  }
 
   edit batch = unsent(edit @batches, id)
   batch.mark_sent(@backends[Int(batch.lane.backend)].writes)
@@ -134,6 +141,7 @@ pub fn Ledger.settle(edit self, id: BatchId, reply: Reply) -> List<Answer> {
   claim answers_once(old self, self, result) and keeps_history(old self, self)
   claim every answer in result { (old self).is_answer_from(id, reply, answer) }
   claim every lookup, home in old @homes { @homes.has(lookup) == (home != id) }
+  claim keeps_homes(old self, self) and ends_call(old self, self, id)
 
   batch = @batches.swap_remove(id) else panic("only a call in flight is settled")
   for lookup, _ in batch.lookups { @homes.swap_remove(lookup) }
@@ -143,8 +151,10 @@ pub fn Ledger.settle(edit self, id: BatchId, reply: Reply) -> List<Answer> {
 // Ends a call without answering it, and moves its lookups to two new batches.
 pub fn Ledger.split(edit self, id: BatchId) -> [BatchId; 2] {
   claim keeps_lookups(old self, self) and keeps_history(old self, self)
+  claim halves_call(old self, self, id) and ends_call(old self, self, id)
 
   batch = @batches.swap_remove(id) else panic("only a call in flight is split")
+  if batch.keys.size < 2 { panic("only a call with several keys is split") }
   (first, second) = batch.halves()
   first_id = take_id(edit @next_batch)
   second_id = take_id(edit @next_batch)
@@ -200,6 +210,57 @@ pub spec fn answers_once(before: Ledger, after: Ledger, answers: [Answer]) -> Bo
 pub spec fn keeps_calls(before: Ledger, after: Ledger) -> Bool {
   after.backends == before.backends and every id, batch in before.batches {
     batch.sent_after is none or identical(after.batches.get(id), some(batch))
+  }
+}
+
+// No call has been sent or has ended.
+pub spec fn keeps_flights(before: Ledger, after: Ledger) -> Bool {
+  every id: BatchId { after.is_in_flight(id) == before.is_in_flight(id) }
+}
+
+// No call has ended, and the list has each one that's been sent, once.
+pub spec fn reports_calls(before: Ledger, after: Ledger, calls: [Call]) -> Bool {
+  every id: BatchId {
+    count = calls.count(call => call.id == id)
+    if after.is_in_flight(id) == before.is_in_flight(id) {
+      count == 0
+    } else {
+      count == 1 and after.is_in_flight(id)
+    }
+  }
+}
+
+// This call has ended, and no other has been sent or has ended.
+pub spec fn ends_call(before: Ledger, after: Ledger, call: BatchId) -> Bool {
+  every id: BatchId {
+    after.is_in_flight(id) == (before.is_in_flight(id) and id != call)
+  }
+}
+
+// Each lookup that's still pending is in the same batch, which has the same size limit.
+pub spec fn keeps_homes(before: Ledger, after: Ledger) -> Bool {
+  every id, home in before.homes {
+    if after.homes.has(id) { stays(before, after, id, home) }
+  }
+}
+
+spec fn stays(before: Ledger, after: Ledger, id: LookupId, home: BatchId) -> Bool {
+  after.homes.get(id) == home
+    and after.batches.get(home)?.max_keys == before.batches.get(home)?.max_keys
+}
+
+// Each of the call's lookups is now in a batch that can have at most half as many keys, so its
+// retries come to an end. The other lookups stay where they were.
+pub spec fn halves_call(before: Ledger, after: Ledger, call: BatchId) -> Bool {
+  every id, home in before.homes {
+    if home == call {
+      after.homes.get(id) is some(new_home)
+        and after.batches.get(new_home) is some(half)
+        and before.batches.get(call) is some(whole)
+        and half.max_keys <= whole.keys.size.ceil_div(2)
+    } else {
+      stays(before, after, id, home)
+    }
   }
 }
 
