@@ -9,8 +9,8 @@ must only panic explicitly
 
 import ./core/directory { Directory }
 import ./core/ledger {
-  Call, Ledger, adds_lookup, answers_once, ends_call, halves_call, keeps_calls, keeps_flights,
-  keeps_history, keeps_homes, keeps_lookups, reports_calls,
+  Call, Ledger, adds_lookup, answers_once, ends_call, halves_call, keeps_batches, keeps_calls,
+  keeps_flights, keeps_history, keeps_homes, keeps_lookups, reports_calls,
 }
 import ./core/reply { Answer, Reply }
 import ./core/terms {
@@ -18,7 +18,9 @@ import ./core/terms {
 }
 import ./timing/agenda { Agenda }
 import ./timing/latency { Latency }
-import ./timing/planner { Pace, Planner }
+import ./timing/planner {
+  Pace, Planner, delays_nothing, keeps_max_waits, keeps_paces, only_hastens,
+}
 import ./timing/workers { Activity, Awaited, Workers, keeps_scopes }
 
 // What the library has to know about a backend.
@@ -67,6 +69,7 @@ pub type Batcher {
   planner: Planner = Planner(),
 }
   claim every id, _ in @deadlines.times { @ledger.homes.has(id) }
+  claim @planner.covers(@ledger)
   // A lookup can only come or go in a method that accounts for it.
   claim every pub method except [ask, cancel, poll, finish_call] {
     keeps_lookups(old @ledger, @ledger)
@@ -75,7 +78,22 @@ pub type Batcher {
   claim every pub method except [finish_call] { keeps_homes(old @ledger, @ledger) }
   claim every pub method { keeps_history(old @ledger, @ledger) }
   claim every pub method { keeps_scopes(old @workers, @workers) }
-  claim every pub method { keeps_deadlines(old self, self) }
+  claim every pub method {
+    keeps_deadlines(old self, self) and delays_no_lookup(old self, self)
+  }
+  claim every pub method { keeps_max_waits(old @planner, @planner) }
+
+// The latest that a lookup will leave, if it's being held for more keys.
+spec fn Batcher.held_until(self, lookup: LookupId) -> Time? {
+  @planner.held_until(try @ledger.homes.get(lookup))
+}
+
+// No lookup that was pending has begun to be held, or is held for longer than it was.
+spec fn delays_no_lookup(before: Batcher, after: Batcher) -> Bool {
+  every id, _ in before.ledger.homes {
+    if after.held_until(id) is some(time) { before.held_until(id) is some(limit) and time <= limit }
+  }
+}
 
 // Each lookup that's still pending has the deadline that it had, or still has none.
 spec fn keeps_deadlines(before: Batcher, after: Batcher) -> Bool {
@@ -103,6 +121,9 @@ export fn Batcher.is_idle(self) -> Bool {
 
 export fn Batcher.add_backend(edit self, settings: Settings) -> BackendId fails Misuse {
   claim if succeeds { @ledger.backends[Int(result)].max_keys == settings.max_keys }
+  claim if succeeds { @planner.pace_of(result)?.max_wait == settings.max_wait }
+  claim succeeds
+    == (settings.max_keys >= 1 and settings.max_wait >= 0s and settings.latency_guess >= 0s)
 
   max_keys = KeyLimit.of(settings.max_keys) else fail :invalid_settings
   if settings.max_wait < 0s or settings.latency_guess < 0s { fail :invalid_settings }
@@ -182,19 +203,56 @@ export fn Batcher.ask(edit self, worker: WorkerId, request: Request, now: Time) 
   }
 
   claim if succeeds { @deadlines.times.get(result) == request.deadline }
+  claim if succeeds and @held_until(result) is some(time) {
+    (old @planner).pace_of(request.backend) is some(pace)
+      and pace.allows(time, request.deadline, now)
+  }
 
   lane = @lane_for(worker, request)
   lookup = Lookup { worker, lane, key: request.key, made_after: @ledger.writes(request.backend) }
-  home = @batch_to_share(lookup, now) else @batch_for_new_key(lookup, now)
-  id = @ledger.join(home, lookup)
+  home = @home_for(lookup, now)
+  @join(home, lookup, request.deadline, now)
+}
 
-  if @ledger.batch(home).is_full() { @planner.note_full(home) }
-  if request.deadline is some(deadline) {
-    @deadlines.set(id, deadline)
-    @planner.note_deadline(home, deadline, now)
+fn Batcher.join(
+  edit self,
+  home: BatchId,
+  take lookup: Lookup,
+  deadline: Time?,
+  now: Time,
+) -> LookupId {
+  proved require @ledger.can_join(home, lookup)
+  proved require lookup.made_after == @ledger.writes(lookup.lane.backend)
+  claim adds_lookup(old @ledger, @ledger, result) and @ledger.pending(result) == old lookup
+  claim keeps_batches(old @ledger, @ledger) and only_hastens(old @planner, @planner)
+  claim disturbs_nothing(old self, self) and @deadlines.times.get(result) == deadline
+  claim if @held_until(result) is some(time) {
+    @planner.pace_of(old lookup.lane.backend) is some(pace) and pace.allows(time, deadline, now)
   }
 
+  id = @ledger.join(home, lookup)
+  if @ledger.batch(home).is_full() { @planner.note_full(home) }
+  @planner.note_lookup(home, deadline, now)
+  if deadline is some(due) { @deadlines.set(id, due) }
   id
+}
+
+spec fn disturbs_nothing(before: Batcher, after: Batcher) -> Bool {
+  after.ledger.backends == before.ledger.backends
+    and keeps_flights(before.ledger, after.ledger)
+    and keeps_homes(before.ledger, after.ledger)
+    and keeps_history(before.ledger, after.ledger)
+    and keeps_deadlines(before, after)
+    and delays_no_lookup(before, after)
+    and keeps_paces(before.planner, after.planner)
+}
+
+fn Batcher.home_for(edit self, lookup: Lookup, now: Time) -> BatchId {
+  require @ledger.has_backend(lookup.lane.backend)
+  claim @ledger.can_join(result, lookup)
+  claim keeps_lookups(old @ledger, @ledger) and disturbs_nothing(old self, self)
+
+  @batch_to_share(lookup, now) else @batch_for_new_key(lookup, now)
 }
 
 fn Batcher.lane_for(self, worker: WorkerId, request: Request) -> Lane fails Misuse {
@@ -271,6 +329,14 @@ export fn Batcher.poll(edit self, now: Time) -> Work {
 
   claim reports_calls(old @ledger, @ledger, result.calls)
 
+  // Every other lookup is in a call, or the host will be woken by the time that it has to leave.
+  claim every id, home in @ledger.homes {
+    @ledger.is_in_flight(home)
+      or (@held_until(id) is some(limit) and result.wake_at is some(time) and time <= limit)
+  }
+
+  claim if result.wake_at is some(time) { time > now }
+
   answers = @time_out(now)
   calls = @send_due(now)
   Work { calls, answers, wake_at: earlier(@deadlines.next_time(), @planner.next_review()) }
@@ -309,6 +375,9 @@ fn Batcher.time_out(edit self, now: Time) -> List<Answer> {
 fn Batcher.send_due(edit self, now: Time) -> List<Call> {
   claim keeps_lookups(old @ledger, @ledger) and keeps_calls(old @ledger, @ledger)
   claim keeps_homes(old @ledger, @ledger) and reports_calls(old @ledger, @ledger, result)
+  claim @planner.is_settled(now)
+    and delays_nothing(old @planner, @planner)
+    and keeps_max_waits(old @planner, @planner)
   claim every call in result {
     @ledger.describes(call) and not (old @ledger).is_in_flight(call.id)
   }
@@ -317,6 +386,8 @@ fn Batcher.send_due(edit self, now: Time) -> List<Call> {
   while @planner.pop_due(@workers, now) is some(id) {
     invariant keeps_lookups(old @ledger, @ledger) and keeps_calls(old @ledger, @ledger)
     invariant keeps_homes(old @ledger, @ledger) and reports_calls(old @ledger, @ledger, calls)
+    invariant delays_nothing(old @planner, @planner) and keeps_max_waits(old @planner, @planner)
+    invariant @planner.covers(@ledger)
     invariant every sent in calls {
       @ledger.describes(sent) and not (old @ledger).is_in_flight(sent.id)
     }
@@ -374,14 +445,26 @@ export fn Batcher.finish_call(edit self, call: BatchId, reply: Reply, now: Time)
 }
 
 fn Batcher.retry_in_halves(edit self, call: BatchId) {
+  proved require @ledger.is_in_flight(call)
   claim keeps_lookups(old @ledger, @ledger) and keeps_history(old @ledger, @ledger)
   claim halves_call(old @ledger, @ledger, call) and ends_call(old @ledger, @ledger, call)
+  claim delays_no_lookup(old self, self) and keeps_paces(old @planner, @planner)
 
-  for id in @ledger.split(call) {
+  halves = @ledger.split(call)
+  @planner.make_ready(halves[0])
+  @planner.make_ready(halves[1])
+  prove delays_nothing(old @planner, @planner)
+  prove every id: BatchId {
+    if @planner.held_until(id) is not none {
+      (old @ledger).is_unsent(id)
+        and identical(@ledger.batches.get(id), (old @ledger).batches.get(id))
+    }
+  }
+
+  for id in halves {
     half = @ledger.batch(id)
     for key in half.keys { @directory.add_holder(half.lane, key, id) }
     for lookup, _ in half.lookups { @workers.note_moved(lookup, id) }
-    @planner.make_ready(id)
   }
 }
 

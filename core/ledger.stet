@@ -60,6 +60,10 @@ pub fn Ledger.is_in_flight(self, id: BatchId) -> Bool {
   @batches.get(id) is some(batch) and batch.sent_after is not none
 }
 
+pub spec fn Ledger.is_unsent(self, id: BatchId) -> Bool {
+  @batches.get(id) is some(batch) and batch.sent_after is none
+}
+
 pub fn Ledger.can_join(self, id: BatchId, lookup: Lookup) -> Bool {
   @batches.get(id) is some(batch) and batch.accepts(lookup)
 }
@@ -84,6 +88,8 @@ pub fn Ledger.join(edit self, home: BatchId, take lookup: Lookup) -> LookupId {
   proved require @can_join(home, lookup)
   proved require lookup.made_after == @writes(lookup.lane.backend)
   claim adds_lookup(old self, self, result) and @pending(result) == old lookup
+  claim @homes.get(result) == home and keeps_homes(old self, self)
+  claim keeps_batches(old self, self) and keeps_history(old self, self)
 
   id = LookupId(@next_lookup)
   @next_lookup += 1
@@ -152,6 +158,20 @@ pub fn Ledger.settle(edit self, id: BatchId, reply: Reply) -> List<Answer> {
 pub fn Ledger.split(edit self, id: BatchId) -> [BatchId; 2] {
   claim keeps_lookups(old self, self) and keeps_history(old self, self)
   claim halves_call(old self, self, id) and ends_call(old self, self, id)
+  claim result[0] != result[1]
+  claim every other: BatchId {
+    if other == result[0] or other == result[1] {
+      @is_unsent(other) and not (old @batches).has(other)
+    } else if other == id {
+      not @batches.has(other)
+    } else {
+      identical(@batches.get(other), (old @batches).get(other))
+    }
+  }
+
+  claim every lookup, home in old @homes {
+    home != id or @homes.get(lookup) == result[0] or @homes.get(lookup) == result[1]
+  }
 
   batch = @batches.swap_remove(id) else panic("only a call in flight is split")
   if batch.keys.size < 2 { panic("only a call with several keys is split") }
@@ -210,6 +230,14 @@ pub spec fn answers_once(before: Ledger, after: Ledger, answers: [Answer]) -> Bo
 pub spec fn keeps_calls(before: Ledger, after: Ledger) -> Bool {
   after.backends == before.backends and every id, batch in before.batches {
     batch.sent_after is none or identical(after.batches.get(id), some(batch))
+  }
+}
+
+// No batch has come, gone, been sent or changed its lane.
+pub spec fn keeps_batches(before: Ledger, after: Ledger) -> Bool {
+  after.backends == before.backends and keeps_flights(before, after) and every id: BatchId {
+    after.is_unsent(id) == before.is_unsent(id)
+      and after.batches.get(id)?.lane == before.batches.get(id)?.lane
   }
 }
 

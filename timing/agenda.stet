@@ -42,20 +42,20 @@ pub fn Agenda.next_time(self) -> Time? {
   (try @order.first()).key.0
 }
 
-// Removes and returns the earliest id whose time has come. The lower id wins a tie.
-pub fn Agenda.pop_due(edit self, now: Time) -> Id? {
+// Returns the earliest id whose time has come. The lower id wins a tie.
+pub fn Agenda.first_due(self, now: Time) -> Id? {
   claim if result is some(id) {
-    (old @times).get(id) is some(time) and time <= now and not @times.has(id)
+    @times.get(id) is some(time) and time <= now
   } else {
     every _, time in @times { time > now }
   }
 
-  claim every other: Id {
-    result == other or @times.get(other) == (old @times).get(other)
-  }
-
   (time, id) = (try @order.first()).key
-  if time > now { return none }
+  if time <= now { id } else { none }
+}
+
+pub fn Agenda.pop_due(edit self, now: Time) -> Id? {
+  id = try @first_due(now)
   @remove(id)
   id
 }

@@ -1,5 +1,6 @@
 // Decides when to send each batch.
 
+import ../core/ledger { Ledger }
 import ../core/terms { BackendId, BatchId, Lane, Scope, Time }
 import ./agenda { Agenda }
 import ./latency { Latency }
@@ -12,8 +13,28 @@ const tight_deadline_parts = 20
 
 pub data Pace { max_wait: Duration, latency: Latency }
 
+// Whether a lookup that's made now may be held until this time.
+pub spec fn Pace.allows(self, time: Time, deadline: Time?, now: Time) -> Bool {
+  time <= now + @max_wait
+    and if deadline is some(due) {
+      time <= due - @latency.allowance() or time <= now + (due - now) / 20
+    }
+}
+
+fn Pace.latest_start(self, deadline: Time?, now: Time) -> Time {
+  claim @allows(result, deadline, now)
+
+  due = deadline else return now + @max_wait
+  in_time = due - @latency.allowance()
+  min(now + @max_wait, max(in_time, now + (due - now) / tight_deadline_parts))
+}
+
 // The time for which a batch may gather keys.
 type Window { lane: Lane, opened_at: Time, closes_at: Time }
+
+// A time that has always come, and that puts the oldest batch first. A deadline that had already
+// passed can close a window before it opened.
+fn Window.soon(self) -> Time { min(@opened_at, @closes_at) }
 
 type Flight {
   backend: BackendId,
@@ -31,6 +52,54 @@ pub type Planner {
   gathering: Map<Scope, Set<BatchId>> = Map(),
   reviews: Agenda<BatchId> = Agenda(),
   flights: Map<BatchId, Flight> = Map(),
+}
+  // Each batch is thought about again before its window has closed.
+  claim every id, window in @windows {
+    @reviews.times.get(id) is some(time) and time <= window.closes_at
+  }
+  claim every id, _ in @reviews.times { @windows.has(id) }
+  // No batch comes due twice.
+  claim every id: BatchId {
+    @ready.count(other => other == id) <= if @windows.has(id) { 0 } else { 1 }
+  }
+
+// The latest that a batch will leave, if it's being held for more keys.
+pub spec fn Planner.held_until(self, id: BatchId) -> Time? { @windows.get(id)?.closes_at }
+
+// Whether `pop_due` has yet to return this batch.
+pub spec fn Planner.will_send(self, id: BatchId) -> Bool { @windows.has(id) or @ready.has(id) }
+
+pub spec fn Planner.pace_of(self, backend: BackendId) -> Pace? { @paces.get(backend) }
+
+// The planner will send exactly the ledger's unsent batches, each by its own backend's pace.
+pub spec fn Planner.covers(self, ledger: Ledger) -> Bool {
+  (every id: BatchId { @will_send(id) == ledger.is_unsent(id) })
+    and (every id, window in @windows { ledger.batches.get(id)?.lane == window.lane })
+    and every id: BackendId { @paces.has(id) == ledger.has_backend(id) }
+}
+
+// No batch has begun to be held, or is held for longer than it was.
+pub spec fn delays_nothing(before: Planner, after: Planner) -> Bool {
+  every id, window in after.windows {
+    before.windows.get(id) is some(earlier)
+      and window.closes_at <= earlier.closes_at
+      and window.lane == earlier.lane
+  }
+}
+
+// The same batches will be sent, at the same pace, and none of them later than it would have been.
+pub spec fn only_hastens(before: Planner, after: Planner) -> Bool {
+  delays_nothing(before, after)
+    and keeps_paces(before, after)
+    and every id: BatchId { after.will_send(id) == before.will_send(id) }
+}
+
+pub spec fn keeps_paces(before: Planner, after: Planner) -> Bool {
+  identical(after.paces, before.paces)
+}
+
+pub spec fn keeps_max_waits(before: Planner, after: Planner) -> Bool {
+  every id, pace in before.paces { after.paces.get(id)?.max_wait == pace.max_wait }
 }
 
 pub fn Planner.new() -> Planner { Planner {} }
@@ -50,24 +119,37 @@ fn Planner.pace(self, backend: BackendId) -> edit Pace {
 }
 
 pub fn Planner.open_window(edit self, id: BatchId, lane: Lane, now: Time) {
-  @windows[id] = Window { lane, opened_at: now, closes_at: now + @pace(lane.backend).max_wait }
+  proved require not @will_send(id)
+
+  window = Window { lane, opened_at: now, closes_at: now + @pace(lane.backend).max_wait }
+  @reviews.set(id, window.soon())
+  @windows[id] = window
   @gathering.get_or_insert(lane.scope, Set()).add(id)
-  @review_soon(id)
 }
 
-// Has the batch leave in time for its reply to meet this deadline.
-pub fn Planner.note_deadline(edit self, id: BatchId, deadline: Time, now: Time) {
+// Has the batch leave within max_wait, and in time for its reply to meet any deadline.
+pub fn Planner.note_lookup(edit self, id: BatchId, deadline: Time?, now: Time) {
+  claim only_hastens(old self, self)
+  claim if @windows.get(id) is some(window) {
+    @pace_of(window.lane.backend) is some(pace) and pace.allows(window.closes_at, deadline, now)
+  }
+
   backend = @windows.get(id)?.lane.backend else return
-  in_time = deadline - @pace(backend).latency.allowance()
-  latest = max(in_time, now + (deadline - now) / tight_deadline_parts)
+  latest = @pace(backend).latest_start(deadline, now)
   if latest < @windows[id].closes_at {
     @windows[id].closes_at = latest
-    @review_soon(id)
+    @reviews.set(id, @windows[id].soon())
   }
 }
 
 // Ends any wait for more keys, so that the next poll sends the batch.
 pub fn Planner.make_ready(edit self, id: BatchId) {
+  proved require @held_until(id) is not none or not @will_send(id)
+  claim @held_until(id) is none and delays_nothing(old self, self) and keeps_paces(old self, self)
+  claim every other: BatchId {
+    @will_send(other) == (other == id or (old self).will_send(other))
+  }
+
   @ready.push_back(id)
   window = @windows.swap_remove(id) else return
   @reviews.remove(id)
@@ -77,11 +159,15 @@ pub fn Planner.make_ready(edit self, id: BatchId) {
 }
 
 pub fn Planner.note_full(edit self, id: BatchId) {
+  claim only_hastens(old self, self) and @held_until(id) is none
+
   if @windows.has(id) { @make_ready(id) }
 }
 
 // Says that nobody who could add to this scope's batches is running any more.
 pub fn Planner.note_quiet(edit self, scope: Scope) {
+  claim identical(self, Planner { ..old self, reviews: @reviews })
+
   batches = @gathering.get(scope) else return
   for id in batches.keys() { @review_soon(id) }
 }
@@ -93,6 +179,11 @@ pub fn Planner.note_sent(edit self, id: BatchId, backend: BackendId, now: Time) 
 // Only a call that worked is learned from, since a quick refusal says nothing of how long rows
 // take.
 pub fn Planner.note_ended(edit self, id: BatchId, has_rows: Bool, now: Time) {
+  claim identical(@windows, old @windows) and identical(@ready, old @ready)
+  claim every backend: BackendId {
+    @pace_of(backend)?.max_wait == (old self).pace_of(backend)?.max_wait
+  }
+
   flight = @flights.swap_remove(id) else panic("each call was noted when it was sent")
   if has_rows { @pace(flight.backend).latency.learn(now - flight.sent_at) }
   for follower in flight.followers { @review_soon(follower) }
@@ -107,16 +198,42 @@ fn Planner.overdue_at(self, flight: Flight) -> Time {
   flight.sent_at + @pace(flight.backend).latency.allowance()
 }
 
-// The time that a window opened has always come, and using it puts the oldest batch first.
 fn Planner.review_soon(edit self, id: BatchId) {
-  if @windows.get(id) is some(window) { @reviews.set(id, window.opened_at) }
+  if @windows.get(id) is some(window) { @reviews.set(id, window.soon()) }
 }
 
-pub fn Planner.next_review(self) -> Time? { @reviews.next_time() }
+pub fn Planner.next_review(self) -> Time? {
+  claim every id: BatchId {
+    if @held_until(id) is some(limit) { result is some(time) and time <= limit }
+  }
+
+  @reviews.next_time()
+}
+
+// Nothing is ready, and nothing has to be thought about until later.
+pub spec fn Planner.is_settled(self, now: Time) -> Bool {
+  @ready.is_empty() and every _, time in @reviews.times { time > now }
+}
 
 // Returns the next batch that should be sent now.
 pub fn Planner.pop_due(edit self, workers: Workers, now: Time) -> BatchId? {
-  while @reviews.pop_due(now) is some(id) { @review(id, workers, now) }
+  claim if result is none { @is_settled(now) }
+  claim every id: BatchId {
+    if result == id {
+      (old self).will_send(id) and not @will_send(id)
+    } else {
+      @will_send(id) == (old self).will_send(id)
+    }
+  }
+
+  claim delays_nothing(old self, self) and keeps_paces(old self, self)
+
+  while @reviews.first_due(now) is some(id) {
+    invariant only_hastens(old self, self)
+
+    @review(id, workers, now)
+  }
+
   @ready.pop_front()
 }
 
