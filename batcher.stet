@@ -4,13 +4,14 @@
 // happens, and gets back the calls to make and the answers to deliver. So it's free to make more
 // lookups while it delivers an answer.
 
-// A panic would lose every lookup that's pending.
+// A panic would lose every lookup that's pending. So each index, sum and `never` is proved, and no
+// module calls `panic`.
 must only panic explicitly
 
 import ./core/directory { Directory }
 import ./core/ledger {
-  Call, Ledger, adds_lookup, answers_once, ends_call, halves_call, keeps_batches, keeps_calls,
-  keeps_flights, keeps_history, keeps_homes, keeps_lookups, reports_calls,
+  Call, Ledger, adds_lookup, answers_once, changes_only, ends_call, halves_call, keeps_batches,
+  keeps_calls, keeps_flights, keeps_history, keeps_homes, keeps_lookups, reports_calls,
 }
 import ./core/reply { Answer, Reply }
 import ./core/terms {
@@ -364,7 +365,7 @@ fn Batcher.time_out(edit self, now: Time) -> List<Answer> {
     invariant keeps_deadlines(old self, self)
     invariant every id, _ in @deadlines.times { @ledger.homes.has(id) }
 
-    if not @ledger.withdraw(lookup) { panic("only a pending lookup has a deadline") }
+    if not @ledger.withdraw(lookup) { never }
     answers.push(Answer { lookup, outcome: :timed_out })
   }
 
@@ -392,6 +393,13 @@ fn Batcher.send_due(edit self, now: Time) -> List<Call> {
       @ledger.describes(sent) and not (old @ledger).is_in_flight(sent.id)
     }
 
+    spec before = @ledger
+    prove before.is_unsent(id) and not @planner.will_send(id)
+    prove every other: BatchId {
+      other == id or @planner.will_send(other) == before.is_unsent(other)
+    }
+
+    prove every other: BatchId { @planner.has_flight(other) == before.is_in_flight(other) }
     lane = @ledger.batch(id).lane
     @directory.stop_gathering(lane, id)
     @directory.release(lane, @ledger.trim(id), id)
@@ -399,6 +407,7 @@ fn Batcher.send_due(edit self, now: Time) -> List<Call> {
 
     calls.push(@ledger.send(id))
     @planner.note_sent(id, lane.backend, now)
+    prove changes_only(before, @ledger, id) and @ledger.is_in_flight(id)
   }
 
   calls
@@ -431,25 +440,26 @@ export fn Batcher.finish_call(edit self, call: BatchId, reply: Reply, now: Time)
   claim if succeeds { ends_call(old @ledger, @ledger, call) }
 
   if not @ledger.is_in_flight(call) { fail :unknown_call }
-  @planner.note_ended(call, reply is :rows(_), now)
   batch = @ledger.batch(call)
   @directory.release(batch.lane, batch.keys, call)
   if reply is :rejected and batch.keys.size > 1 {
-    @retry_in_halves(call)
+    @retry_in_halves(call, now)
     return []
   }
 
+  @planner.note_ended(call, reply is :rows(_), now)
   answers = @ledger.settle(call, reply)
   note_answered(edit @deadlines, edit @workers, answers)
   answers
 }
 
-fn Batcher.retry_in_halves(edit self, call: BatchId) {
-  proved require @ledger.is_in_flight(call)
+fn Batcher.retry_in_halves(edit self, call: BatchId, now: Time) {
+  proved require @ledger.is_in_flight(call) and @ledger.batches[call].keys.size > 1
   claim keeps_lookups(old @ledger, @ledger) and keeps_history(old @ledger, @ledger)
   claim halves_call(old @ledger, @ledger, call) and ends_call(old @ledger, @ledger, call)
-  claim delays_no_lookup(old self, self) and keeps_paces(old @planner, @planner)
+  claim delays_no_lookup(old self, self) and keeps_max_waits(old @planner, @planner)
 
+  @planner.note_ended(call, has_rows: false, now: now)
   halves = @ledger.split(call)
   @planner.make_ready(halves[0])
   @planner.make_ready(halves[1])

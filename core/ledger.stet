@@ -53,7 +53,9 @@ pub fn Ledger.note_write(edit self, backend: BackendId) {
 }
 
 pub fn Ledger.batch(self, id: BatchId) -> read Batch {
-  @batches.get(id) else panic("a batch's id isn't used after it has ended")
+  require @batches.has(id)
+
+  @batches[id]
 }
 
 pub fn Ledger.is_in_flight(self, id: BatchId) -> Bool {
@@ -112,50 +114,46 @@ pub fn Ledger.withdraw(edit self, id: LookupId) -> Bool {
 
 // Removes and returns an unsent batch's unwanted keys. If that leaves none, the batch goes too.
 pub fn Ledger.trim(edit self, id: BatchId) -> Set<LookupKey> {
+  proved require @is_unsent(id)
   claim if @batches.get(id) is some(trimmed) { trimmed.wants_every_key() }
   claim keeps_lookups(old self, self) and keeps_calls(old self, self)
   claim keeps_homes(old self, self) and keeps_flights(old self, self)
+  claim changes_only(old self, self, id)
 
-  edit batch = unsent(edit @batches, id)
+  edit batch = @batches[id]
   unwanted = batch.drop_unwanted_keys()
   if batch.lookups.is_empty() { @batches.swap_remove(id) }
   unwanted
 }
 
 pub fn Ledger.send(edit self, id: BatchId) -> Call {
-  proved require @batches.get(id) is some(trimmed) and trimmed.wants_every_key()
+  proved require @is_unsent(id) and @batches[id].wants_every_key()
   claim keeps_lookups(old self, self) and keeps_calls(old self, self)
   claim @describes(result) and not (old self).is_in_flight(result.id)
-  claim keeps_homes(old self, self) and result.id == id
-  claim every other: BatchId {
-    other == id or @is_in_flight(other) == (old self).is_in_flight(other)
-  }
+  claim keeps_homes(old self, self) and changes_only(old self, self, id) and result.id == id
 
-  edit batch = unsent(edit @batches, id)
+  edit batch = @batches[id]
   batch.mark_sent(@backends[Int(batch.lane.backend)].writes)
   Call { id, lane: batch.lane, keys: batch.keys.keys() }
 }
 
-fn unsent(batches: Map<BatchId, Batch>, id: BatchId) -> edit Batch {
-  edit batch = batches.get(id) else panic("a batch that's due is in the ledger")
-  if batch.sent_after is not none { panic("a batch comes due only once") }
-  batch
-}
-
 // Ends a call, and answers all of its lookups.
 pub fn Ledger.settle(edit self, id: BatchId, reply: Reply) -> List<Answer> {
+  proved require @is_in_flight(id)
   claim answers_once(old self, self, result) and keeps_history(old self, self)
   claim every answer in result { (old self).is_answer_from(id, reply, answer) }
   claim every lookup, home in old @homes { @homes.has(lookup) == (home != id) }
   claim keeps_homes(old self, self) and ends_call(old self, self, id)
+  claim changes_only(old self, self, id) and not @batches.has(id)
 
-  batch = @batches.swap_remove(id) else panic("only a call in flight is settled")
+  batch = @batches.swap_remove(id) else never
   for lookup, _ in batch.lookups { @homes.swap_remove(lookup) }
   answers_to(batch, reply)
 }
 
 // Ends a call without answering it, and moves its lookups to two new batches.
 pub fn Ledger.split(edit self, id: BatchId) -> [BatchId; 2] {
+  proved require @is_in_flight(id) and @batches[id].keys.size > 1
   claim keeps_lookups(old self, self) and keeps_history(old self, self)
   claim halves_call(old self, self, id) and ends_call(old self, self, id)
   claim result[0] != result[1]
@@ -173,8 +171,7 @@ pub fn Ledger.split(edit self, id: BatchId) -> [BatchId; 2] {
     home != id or @homes.get(lookup) == result[0] or @homes.get(lookup) == result[1]
   }
 
-  batch = @batches.swap_remove(id) else panic("only a call in flight is split")
-  if batch.keys.size < 2 { panic("only a call with several keys is split") }
+  batch = @batches.swap_remove(id) else never
   (first, second) = batch.halves()
   first_id = take_id(edit @next_batch)
   second_id = take_id(edit @next_batch)
@@ -230,6 +227,13 @@ pub spec fn answers_once(before: Ledger, after: Ledger, answers: [Answer]) -> Bo
 pub spec fn keeps_calls(before: Ledger, after: Ledger) -> Bool {
   after.backends == before.backends and every id, batch in before.batches {
     batch.sent_after is none or identical(after.batches.get(id), some(batch))
+  }
+}
+
+// Nothing has happened to the backends, or to any other batch.
+pub spec fn changes_only(before: Ledger, after: Ledger, id: BatchId) -> Bool {
+  after.backends == before.backends and every other: BatchId {
+    other == id or identical(after.batches.get(other), before.batches.get(other))
   }
 }
 

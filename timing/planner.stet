@@ -58,6 +58,12 @@ pub type Planner {
     @reviews.times.get(id) is some(time) and time <= window.closes_at
   }
   claim every id, _ in @reviews.times { @windows.has(id) }
+  claim every id, window in @windows {
+    @paces.has(window.lane.backend)
+      and @gathering.get(window.lane.scope) is some(ids)
+      and ids.has(id)
+  }
+  claim every _, flight in @flights { @paces.has(flight.backend) }
   // No batch comes due twice.
   claim every id: BatchId {
     @ready.count(other => other == id) <= if @windows.has(id) { 0 } else { 1 }
@@ -69,11 +75,15 @@ pub spec fn Planner.held_until(self, id: BatchId) -> Time? { @windows.get(id)?.c
 // Whether `pop_due` has yet to return this batch.
 pub spec fn Planner.will_send(self, id: BatchId) -> Bool { @windows.has(id) or @ready.has(id) }
 
+pub spec fn Planner.has_flight(self, id: BatchId) -> Bool { @flights.has(id) }
+
 pub spec fn Planner.pace_of(self, backend: BackendId) -> Pace? { @paces.get(backend) }
 
-// The planner will send exactly the ledger's unsent batches, each by its own backend's pace.
+// The planner will send exactly the ledger's unsent batches, each by its own backend's pace, and
+// knows of exactly its calls.
 pub spec fn Planner.covers(self, ledger: Ledger) -> Bool {
   (every id: BatchId { @will_send(id) == ledger.is_unsent(id) })
+    and (every id: BatchId { @has_flight(id) == ledger.is_in_flight(id) })
     and (every id, window in @windows { ledger.batches.get(id)?.lane == window.lane })
     and every id: BackendId { @paces.has(id) == ledger.has_backend(id) }
 }
@@ -89,9 +99,9 @@ pub spec fn delays_nothing(before: Planner, after: Planner) -> Bool {
 
 // The same batches will be sent, at the same pace, and none of them later than it would have been.
 pub spec fn only_hastens(before: Planner, after: Planner) -> Bool {
-  delays_nothing(before, after)
-    and keeps_paces(before, after)
-    and every id: BatchId { after.will_send(id) == before.will_send(id) }
+  delays_nothing(before, after) and keeps_paces(before, after) and every id: BatchId {
+    after.will_send(id) == before.will_send(id) and after.has_flight(id) == before.has_flight(id)
+  }
 }
 
 pub spec fn keeps_paces(before: Planner, after: Planner) -> Bool {
@@ -114,14 +124,10 @@ pub fn Planner.is_empty(self) -> Bool {
 
 pub fn Planner.add_backend(edit self, id: BackendId, pace: Pace) { @paces[id] = pace }
 
-fn Planner.pace(self, backend: BackendId) -> edit Pace {
-  @paces.get(backend) else panic("a backend's id is checked when it comes in")
-}
-
 pub fn Planner.open_window(edit self, id: BatchId, lane: Lane, now: Time) {
-  proved require not @will_send(id)
+  proved require not @will_send(id) and @pace_of(lane.backend) is not none
 
-  window = Window { lane, opened_at: now, closes_at: now + @pace(lane.backend).max_wait }
+  window = Window { lane, opened_at: now, closes_at: now + @paces[lane.backend].max_wait }
   @reviews.set(id, window.soon())
   @windows[id] = window
   @gathering.get_or_insert(lane.scope, Set()).add(id)
@@ -135,7 +141,7 @@ pub fn Planner.note_lookup(edit self, id: BatchId, deadline: Time?, now: Time) {
   }
 
   backend = @windows.get(id)?.lane.backend else return
-  latest = @pace(backend).latest_start(deadline, now)
+  latest = @paces[backend].latest_start(deadline, now)
   if latest < @windows[id].closes_at {
     @windows[id].closes_at = latest
     @reviews.set(id, @windows[id].soon())
@@ -153,7 +159,7 @@ pub fn Planner.make_ready(edit self, id: BatchId) {
   @ready.push_back(id)
   window = @windows.swap_remove(id) else return
   @reviews.remove(id)
-  edit batches = @gathering.get(window.lane.scope) else panic("a window is listed by its scope")
+  edit batches = @gathering.get(window.lane.scope) else never
   batches.swap_remove(id)
   if batches.is_empty() { @gathering.swap_remove(window.lane.scope) }
 }
@@ -173,19 +179,26 @@ pub fn Planner.note_quiet(edit self, scope: Scope) {
 }
 
 pub fn Planner.note_sent(edit self, id: BatchId, backend: BackendId, now: Time) {
+  proved require @pace_of(backend) is not none
+
   @flights[id] = Flight { backend, sent_at: now }
 }
 
 // Only a call that worked is learned from, since a quick refusal says nothing of how long rows
 // take.
 pub fn Planner.note_ended(edit self, id: BatchId, has_rows: Bool, now: Time) {
+  proved require @has_flight(id)
+  claim every other: BatchId {
+    @has_flight(other) == ((old self).has_flight(other) and other != id)
+  }
+
   claim identical(@windows, old @windows) and identical(@ready, old @ready)
   claim every backend: BackendId {
     @pace_of(backend)?.max_wait == (old self).pace_of(backend)?.max_wait
   }
 
-  flight = @flights.swap_remove(id) else panic("each call was noted when it was sent")
-  if has_rows { @pace(flight.backend).latency.learn(now - flight.sent_at) }
+  flight = @flights.swap_remove(id) else never
+  if has_rows { @paces[flight.backend].latency.learn(now - flight.sent_at) }
   for follower in flight.followers { @review_soon(follower) }
 }
 
@@ -195,7 +208,9 @@ pub fn Planner.is_overdue(self, id: BatchId, now: Time) -> Bool {
 }
 
 fn Planner.overdue_at(self, flight: Flight) -> Time {
-  flight.sent_at + @pace(flight.backend).latency.allowance()
+  require @paces.has(flight.backend)
+
+  flight.sent_at + @paces[flight.backend].latency.allowance()
 }
 
 fn Planner.review_soon(edit self, id: BatchId) {
@@ -226,6 +241,7 @@ pub fn Planner.pop_due(edit self, workers: Workers, now: Time) -> BatchId? {
     }
   }
 
+  claim every id: BatchId { @has_flight(id) == (old self).has_flight(id) }
   claim delays_nothing(old self, self) and keeps_paces(old self, self)
 
   while @reviews.first_due(now) is some(id) {
@@ -239,7 +255,9 @@ pub fn Planner.pop_due(edit self, workers: Workers, now: Time) -> BatchId? {
 
 // Holds a batch while its window is open and more keys may be coming.
 fn Planner.review(edit self, id: BatchId, workers: Workers, now: Time) {
-  window = @windows.get(id) else panic("only a batch with a window is reviewed")
+  require @windows.has(id)
+
+  window = @windows[id]
   scope = window.lane.scope
   if now >= window.closes_at {
     @make_ready(id)
@@ -247,8 +265,7 @@ fn Planner.review(edit self, id: BatchId, workers: Workers, now: Time) {
     @reviews.set(id, window.closes_at)
   } else if workers.find_awaited(scope, call => @is_worth_waiting_for(call, window, now))
       is some(leader) {
-    edit flight = @flights.get(leader) else panic("only a call in flight is worth waiting for")
-    flight.followers.add(id)
+    @flights[leader].followers.add(id)
     @reviews.set(id, min(window.closes_at, @overdue_at(@flights[leader])))
   } else {
     @make_ready(id)
@@ -259,6 +276,6 @@ fn Planner.review(edit self, id: BatchId, workers: Workers, now: Time) {
 // earlier round of lookups, or a page's calls to two backends would go one after the other.
 fn Planner.is_worth_waiting_for(self, call: BatchId, window: Window, now: Time) -> Bool {
   flight = @flights.get(call) else return false
-  expected_at = flight.sent_at + @pace(flight.backend).latency.typical
+  expected_at = flight.sent_at + @paces[flight.backend].latency.typical
   flight.sent_at < window.opened_at and expected_at < window.closes_at and now < @overdue_at(flight)
 }

@@ -22,10 +22,12 @@ fn Crew.enter(edit self, worker: WorkerId, activity: Activity) {
 }
 
 fn Crew.leave(edit self, worker: WorkerId, activity: Activity) {
+  proved require if activity is :waiting(awaited) { @waiting.has(awaited.batch) }
+
   match activity {
     :running => @running.swap_remove(worker)
     :waiting(awaited) => {
-      edit waiters = @waiting.get(awaited.batch) else panic("a waiting worker is in its crews")
+      edit waiters = @waiting.get(awaited.batch) else never
       waiters.swap_remove(worker)
       if waiters.is_empty() { @waiting.swap_remove(awaited.batch) }
     }
@@ -41,6 +43,21 @@ pub type Workers {
   next_id: Size = 0,
 }
   claim every id, _ in @workers { Int(id) < @next_id }
+  claim every lookup, id in @sleepers {
+    @workers.get(id) is some(worker)
+      and worker.activity is :waiting(awaited)
+      and awaited.lookup == lookup
+  }
+  claim every id, worker in @workers {
+    if worker.activity is :waiting(awaited) {
+      is_waiting(@crews, :everyone, awaited.batch, id)
+        and is_waiting(@crews, worker.scope, awaited.batch, id)
+    }
+  }
+
+spec fn is_waiting(crews: Map<Scope, Crew>, scope: Scope, batch: BatchId, id: WorkerId) -> Bool {
+  crews.get(scope) is some(crew) and crew.waiting.get(batch) is some(waiters) and waiters.has(id)
+}
 
 pub fn Workers.new() -> Workers { Workers {} }
 
@@ -59,6 +76,8 @@ pub fn Workers.start(edit self, take scope: Scope) -> WorkerId {
 }
 
 pub fn Workers.finish(edit self, id: WorkerId) {
+  proved require @scope_of(id) is not none
+
   @set_activity(id, :away)
   @workers.swap_remove(id)
 }
@@ -74,7 +93,9 @@ pub fn Workers.note_moved(edit self, lookup: LookupId, batch: BatchId) {
 }
 
 pub fn Workers.set_activity(edit self, id: WorkerId, activity: Activity) {
-  edit worker = @workers.get(id) else panic("a worker's id is checked when it comes in")
+  proved require @scope_of(id) is not none
+
+  edit worker = @workers[id]
   previous = replace(edit worker.activity, activity)
   if previous is :waiting(awaited) { @sleepers.swap_remove(awaited.lookup) }
   if activity is :waiting(awaited) { @sleepers[awaited.lookup] = id }
@@ -92,6 +113,14 @@ fn update_crew(
   from: Activity,
   to: Activity,
 ) {
+  proved require if from is :waiting(awaited) { is_waiting(crews, scope, awaited.batch, id) }
+  claim if to is :waiting(awaited) { is_waiting(crews, scope, awaited.batch, id) }
+  claim every other_scope: Scope, batch: BatchId, other: WorkerId {
+    if (other != id or other_scope != scope) and is_waiting(old crews, other_scope, batch, other) {
+      is_waiting(crews, other_scope, batch, other)
+    }
+  }
+
   edit crew = crews.get_or_insert(scope, Crew {})
   crew.leave(id, from)
   crew.enter(id, to)
