@@ -8,6 +8,9 @@
 // module calls `panic`.
 must only panic explicitly
 
+// A call that never returned would block every goroutine, since the host holds its lock.
+must terminate
+
 import ./core/directory { Directory }
 import ./core/ledger {
   Call, Ledger, adds_lookup, answers_once, changes_only, ends_call, halves_call, keeps_batches,
@@ -356,6 +359,7 @@ fn Batcher.time_out(edit self, now: Time) -> List<Answer> {
 
   var answers = List<Answer>()
   while @deadlines.pop_due(now) is some(lookup) {
+    decreases @deadlines.count_due(now)
     invariant answers_once(old @ledger, @ledger, answers) and keeps_history(old @ledger, @ledger)
     invariant keeps_flights(old @ledger, @ledger) and keeps_homes(old @ledger, @ledger)
     invariant every id, _ in old @ledger.homes {
@@ -385,6 +389,7 @@ fn Batcher.send_due(edit self, now: Time) -> List<Call> {
 
   var calls = List<Call>()
   while @planner.pop_due(@workers, now) is some(id) {
+    decreases @planner.count_unsent()
     invariant keeps_lookups(old @ledger, @ledger) and keeps_calls(old @ledger, @ledger)
     invariant keeps_homes(old @ledger, @ledger) and reports_calls(old @ledger, @ledger, calls)
     invariant delays_nothing(old @planner, @planner) and keeps_max_waits(old @planner, @planner)

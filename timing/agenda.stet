@@ -11,6 +11,12 @@ pub type Agenda<Id: Key + Ordered + Plain> {
   claim every id, time in @times { @order.has((time, id)) }
   claim every entry in @order.entries() { @times.get(entry.key.1) == entry.key.0 }
 
+pub spec fn Agenda.count_due(self, now: Time) -> Int { @times.values().count(time => time <= now) }
+
+pub spec fn Agenda.is_due(self, id: Id, now: Time) -> Bool {
+  @times.get(id) is some(time) and time <= now
+}
+
 pub fn Agenda.new() -> Agenda<Id> {
   claim result.times.is_empty()
 
@@ -21,6 +27,9 @@ pub fn Agenda.new() -> Agenda<Id> {
 pub fn Agenda.set(edit self, id: Id, time: Time) {
   claim @times.get(id) == time
   claim every other: Id { other == id or @times.get(other) == (old @times).get(other) }
+  claim every now: Time {
+    if (old self).is_due(id, now) and time > now { @count_due(now) < (old self).count_due(now) }
+  }
 
   if @times.put(id, time) is some(previous) { _ = @order.remove((previous, id)) }
   _ = @order.put((time, id), ())
@@ -29,6 +38,9 @@ pub fn Agenda.set(edit self, id: Id, time: Time) {
 pub fn Agenda.remove(edit self, id: Id) {
   claim not @times.has(id)
   claim every other: Id { other == id or @times.get(other) == (old @times).get(other) }
+  claim every now: Time {
+    if (old self).is_due(id, now) { @count_due(now) < (old self).count_due(now) }
+  }
 
   if @times.swap_remove(id) is some(time) { _ = @order.remove((time, id)) }
 }
@@ -45,7 +57,7 @@ pub fn Agenda.next_time(self) -> Time? {
 // Returns the earliest id whose time has come. The lower id wins a tie.
 pub fn Agenda.first_due(self, now: Time) -> Id? {
   claim if result is some(id) {
-    @times.get(id) is some(time) and time <= now
+    @is_due(id, now)
   } else {
     every _, time in @times { time > now }
   }

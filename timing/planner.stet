@@ -75,6 +75,8 @@ pub spec fn Planner.held_until(self, id: BatchId) -> Time? { @windows.get(id)?.c
 // Whether `pop_due` has yet to return this batch.
 pub spec fn Planner.will_send(self, id: BatchId) -> Bool { @windows.has(id) or @ready.has(id) }
 
+pub spec fn Planner.count_unsent(self) -> Int { @windows.size + @ready.size }
+
 pub spec fn Planner.has_flight(self, id: BatchId) -> Bool { @flights.has(id) }
 
 pub spec fn Planner.pace_of(self, backend: BackendId) -> Pace? { @paces.get(backend) }
@@ -232,7 +234,7 @@ pub spec fn Planner.is_settled(self, now: Time) -> Bool {
 
 // Returns the next batch that should be sent now.
 pub fn Planner.pop_due(edit self, workers: Workers, now: Time) -> BatchId? {
-  claim if result is none { @is_settled(now) }
+  claim if result is none { @is_settled(now) } else { @count_unsent() < (old self).count_unsent() }
   claim every id: BatchId {
     if result == id {
       (old self).will_send(id) and not @will_send(id)
@@ -245,7 +247,8 @@ pub fn Planner.pop_due(edit self, workers: Workers, now: Time) -> BatchId? {
   claim delays_nothing(old self, self) and keeps_paces(old self, self)
 
   while @reviews.first_due(now) is some(id) {
-    invariant only_hastens(old self, self)
+    decreases @reviews.count_due(now)
+    invariant only_hastens(old self, self) and @count_unsent() == (old self).count_unsent()
 
     @review(id, workers, now)
   }
