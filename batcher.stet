@@ -72,14 +72,17 @@ pub type Batcher {
   deadlines: Agenda<LookupId> = Agenda(),
   planner: Planner = Planner(),
 }
+  // The deadlines and the planner agree with the ledger.
   claim every id, _ in @deadlines.times { @ledger.homes.has(id) }
   claim @planner.covers(@ledger)
   // A lookup can only come or go in a method that accounts for it.
   claim every pub method except [ask, cancel, poll, finish_call] {
     keeps_lookups(old @ledger, @ledger)
   }
+  // Likewise for a call.
   claim every pub method except [poll, finish_call] { keeps_flights(old @ledger, @ledger) }
   claim every pub method except [finish_call] { keeps_homes(old @ledger, @ledger) }
+  // What `ask` and `add_backend` promise isn't undone later.
   claim every pub method { keeps_history(old @ledger, @ledger) }
   claim every pub method { keeps_scopes(old @workers, @workers) }
   claim every pub method {
@@ -108,6 +111,17 @@ spec fn keeps_deadlines(before: Batcher, after: Batcher) -> Bool {
   }
 }
 
+// What each step of `ask` leaves alone.
+spec fn disturbs_nothing(before: Batcher, after: Batcher) -> Bool {
+  after.ledger.backends == before.ledger.backends
+    and keeps_flights(before.ledger, after.ledger)
+    and keeps_homes(before.ledger, after.ledger)
+    and keeps_history(before.ledger, after.ledger)
+    and keeps_deadlines(before, after)
+    and delays_no_lookup(before, after)
+    and keeps_paces(before.planner, after.planner)
+}
+
 spec fn Batcher.is_late(self, lookup: LookupId, now: Time) -> Bool {
   @deadlines.times.get(lookup) is some(deadline) and deadline <= now
 }
@@ -128,6 +142,7 @@ export fn Batcher.add_backend(edit self, settings: Settings) -> BackendId fails 
   claim if succeeds { @planner.pace_of(result)?.max_wait == settings.max_wait }
   claim succeeds
     == (settings.max_keys >= 1 and settings.max_wait >= 0s and settings.latency_guess >= 0s)
+  claim if fails { identical(self, old self) }
 
   max_keys = KeyLimit.of(settings.max_keys) else fail :invalid_settings
   if settings.max_wait < 0s or settings.latency_guess < 0s { fail :invalid_settings }
@@ -148,6 +163,10 @@ export fn Batcher.start_worker(edit self, scope: Scope) -> WorkerId {
 
 // Says that a worker will make no more lookups. Those that it has made are still answered.
 export fn Batcher.finish_worker(edit self, worker: WorkerId) fails Misuse {
+  claim succeeds == ((old @workers).scope_of(worker) is not none)
+  claim @workers.scope_of(worker) is none
+  claim if fails { identical(self, old self) }
+
   scope = @scope_of(worker)
   @workers.finish(worker)
   @note_stopped(scope)
@@ -156,6 +175,12 @@ export fn Batcher.finish_worker(edit self, worker: WorkerId) fails Misuse {
 // Says that a worker is blocked, on one of its own lookups or else on something outside the
 // library. A lookup's answer unblocks it, so if there has already been one, this does nothing.
 export fn Batcher.block(edit self, worker: WorkerId, on: LookupId?) fails Misuse {
+  spec is_anothers =
+    on is some(id) and (old @ledger).pending(id) is some(made) and made.worker != worker
+
+  claim succeeds == ((old @workers).scope_of(worker) is not none and not is_anothers)
+  claim if fails { identical(self, old self) }
+
   scope = @scope_of(worker)
   var activity = Activity.away
   if on is some(lookup) {
@@ -170,6 +195,9 @@ export fn Batcher.block(edit self, worker: WorkerId, on: LookupId?) fails Misuse
 
 // Says that a worker is running again.
 export fn Batcher.unblock(edit self, worker: WorkerId) fails Misuse {
+  claim succeeds == ((old @workers).scope_of(worker) is not none)
+  claim if fails { identical(self, old self) }
+
   if @workers.scope_of(worker) is none { fail :unknown_worker }
   @workers.set_activity(worker, :running)
 }
@@ -196,6 +224,7 @@ export fn Batcher.ask(edit self, worker: WorkerId, request: Request, now: Time) 
   claim if succeeds { adds_lookup(old @ledger, @ledger, result) }
   claim if succeeds {
     @ledger.pending(result) is some(made)
+      and made.worker == worker
       and made.key == request.key
       and made.made_after == @ledger.backends[Int(request.backend)].writes
       and made.lane.backend == request.backend
@@ -239,16 +268,6 @@ fn Batcher.join(
   @planner.note_lookup(home, deadline, now)
   if deadline is some(due) { @deadlines.set(id, due) }
   id
-}
-
-spec fn disturbs_nothing(before: Batcher, after: Batcher) -> Bool {
-  after.ledger.backends == before.ledger.backends
-    and keeps_flights(before.ledger, after.ledger)
-    and keeps_homes(before.ledger, after.ledger)
-    and keeps_history(before.ledger, after.ledger)
-    and keeps_deadlines(before, after)
-    and delays_no_lookup(before, after)
-    and keeps_paces(before.planner, after.planner)
 }
 
 fn Batcher.home_for(edit self, lookup: Lookup, now: Time) -> BatchId {
@@ -304,6 +323,8 @@ export fn Batcher.note_write(edit self, backend: BackendId) fails Misuse {
     @ledger.backends[Int(backend)].writes > (old @ledger).backends[Int(backend)].writes
   }
 
+  claim if fails { identical(self, old self) }
+
   if not @ledger.has_backend(backend) { fail :unknown_backend }
   @ledger.note_write(backend)
 }
@@ -327,13 +348,15 @@ export fn Batcher.poll(edit self, now: Time) -> Work {
   // A lookup times out exactly when its deadline has come, and the host is woken for that.
   claim every id, _ in old @ledger.homes { @ledger.homes.has(id) != (old self).is_late(id, now) }
   claim every _, deadline in @deadlines.times { result.wake_at is some(time) and time <= deadline }
+
   claim every call in result.calls {
     @ledger.describes(call) and not (old @ledger).is_in_flight(call.id)
   }
 
   claim reports_calls(old @ledger, @ledger, result.calls)
 
-  // Every other lookup is in a call, or the host will be woken by the time that it has to leave.
+  // Each lookup that's left is in a call, or the host will be woken by the time that it has to
+  // leave.
   claim every id, home in @ledger.homes {
     @ledger.is_in_flight(home)
       or (@held_until(id) is some(limit) and result.wake_at is some(time) and time <= limit)

@@ -142,9 +142,12 @@ pub fn Workers.find_awaited(self, scope: Scope, passes: fn(BatchId) -> Bool) -> 
   none
 }
 
-// No worker has changed its customer.
+// No worker has changed its customer, and no id has been used again. Otherwise a goroutine could
+// ask for another customer's data.
 pub spec fn keeps_scopes(before: Workers, after: Workers) -> Bool {
-  every id: WorkerId {
-    if before.scope_of(id) is some(scope) and after.scope_of(id) is some(later) { later == scope }
+  after.next_id >= before.next_id and every id: WorkerId {
+    if Int(id) < before.next_id and after.scope_of(id) is some(scope) {
+      before.scope_of(id) == scope
+    }
   }
 }
