@@ -203,3 +203,86 @@ func TestCloseAnswersEverything(t *testing.T) {
 		s.expect(s.prices.Ask(s.Start(s.Context(), "bo"), "c"), "", ErrClosed)
 	})
 }
+
+func TestEachBackendKeepsItsOwnLimitValuesAndWrites(t *testing.T) {
+	inShop(t, func(s *shop, ann *Worker) {
+		stock := must(NewBackend(s.Batcher, Settings{MaxKeys: 1, LatencyGuess: latency},
+			func(ctx context.Context, customer string, keys []string) ([]Row[int], error) {
+				_, err := s.fetch(ctx, customer, []string{"stock:" + strings.Join(keys, ",")})
+				return []Row[int]{{Key: keys[0], Value: len(keys[0])}}, err
+			}))
+		pause := func() { ann.Away(func() { time.Sleep(time.Millisecond) }) }
+
+		s.prices.Ask(ann, "a")
+		s.prices.Ask(ann, "bb")
+		pause()
+		stock.Ask(ann, "a")
+		pause()
+		stock.Ask(ann, "bb")
+		pause()
+		stock.NoteWrite()
+		price, left := s.prices.Ask(ann, "bb"), stock.Ask(ann, "bb")
+
+		s.expect(price, "/bb", nil)
+		if got := must(left.Wait()); got != 2 {
+			s.Errorf("got %d in stock", got)
+		}
+		s.expectCalls("0s [a bb]", "1ms [stock:a]", "2ms [stock:bb]", "3ms [stock:bb]")
+	})
+}
+
+func TestCancelingEndsAWaitForACallInFlight(t *testing.T) {
+	inShop(t, func(s *shop, ann *Worker) {
+		ann.Done()
+		ctx, cancel := context.WithCancel(s.Context())
+		time.AfterFunc(latency/2, cancel)
+		s.expect(s.prices.Ask(s.Start(ctx, "bo"), "a"), "", context.Canceled)
+		if waited := time.Since(s.opened); waited != latency/2 {
+			s.Errorf("waited for %v", waited)
+		}
+		s.expectCalls("0s [a]")
+	})
+}
+
+func TestAWorkerFromAnotherBatcherIsRefused(t *testing.T) {
+	inShop(t, func(s *shop, ann *Worker) {
+		other := must(New())
+		defer other.Close()
+		stranger := other.Start(s.Context(), "bo")
+		if stranger.id != ann.id {
+			s.Fatal("the stranger has to have Ann's id, to be mistaken for her")
+		}
+
+		for _, ask := range []func(*Worker, string) *Pending[string]{s.prices.Ask, s.prices.AskPrivate} {
+			func() {
+				defer func() {
+					if reason := recover(); !strings.Contains(fmt.Sprint(reason), "different Batchers") {
+						s.Errorf("got the panic %v", reason)
+					}
+				}()
+				ask(stranger, "a")
+			}()
+		}
+		s.expect(s.prices.AskPrivate(ann, "b"), "ann/b", nil)
+		s.expectCalls("0s [b]")
+	})
+}
+
+func TestCloseCancelsEachFetch(t *testing.T) {
+	inShop(t, func(s *shop, ann *Worker) {
+		ended := false
+		stuck := must(NewBackend(s.Batcher, Settings{MaxKeys: 1},
+			func(ctx context.Context, _ string, _ []string) ([]Row[string], error) {
+				<-ctx.Done()
+				ended = true
+				return nil, ctx.Err()
+			}))
+		p := stuck.Ask(ann, "a")
+		s.Close()
+		synctest.Wait()
+		s.expect(p, "", ErrClosed)
+		if !ended {
+			s.Error("the Fetch is still running")
+		}
+	})
+}
