@@ -10,6 +10,7 @@ import "C"
 import (
 	_ "embed"
 	"fmt"
+	"math"
 	"runtime"
 	"time"
 	"unsafe"
@@ -170,7 +171,7 @@ func (e *Engine) Poll(now time.Time) (Work, error) {
 	}
 	work := Work{Calls: copyCalls(&out.calls), Answers: copyAnswers(&out.answers)}
 	if out.wake_at.is_some {
-		work.WakeAt = e.start.Add(time.Duration(out.wake_at.value) * time.Microsecond)
+		work.WakeAt = e.timeAt(out.wake_at.value)
 	}
 	return work, e.try(func() status { return C.batcher_try_drop_Work(e.heap, &out) })
 }
@@ -215,6 +216,12 @@ func (e *Engine) takeAnswers(list *C.batcher_AnswerList) ([]Answer, error) {
 }
 
 func (e *Engine) clock(t time.Time) C.batcher_Duration { return micros(t.Sub(e.start)) }
+
+// timeAt undoes clock. The library counts further than a Duration's 292 years, and a time that
+// wrapped into the past would have the service poll without pause.
+func (e *Engine) timeAt(reading C.batcher_Duration) time.Time {
+	return e.start.Add(time.Duration(min(reading, micros(math.MaxInt64))) * time.Microsecond)
+}
 
 // tell makes a call that has no result.
 func (e *Engine) tell(call func(*C.batcher_NothingOrMisuse) status) error {

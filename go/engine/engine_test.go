@@ -2,6 +2,7 @@ package engine
 
 import (
 	"errors"
+	"math"
 	"reflect"
 	"strings"
 	"testing"
@@ -59,6 +60,16 @@ func TestDeadlinesCenturiesAway(t *testing.T) {
 	expect(t, must(e.Poll(start)).Answers, []Answer{{Lookup: past, Outcome: TimedOut}})
 	expect(t, must(e.Cancel(past)), []Answer{})
 	expect(t, must(e.Cancel(future)), []Answer{{Lookup: future, Outcome: Canceled}})
+}
+
+func TestTheLongestMaxWaitWakesInTheFuture(t *testing.T) {
+	e, _ := newEngine(t)
+	patient := must(e.AddBackend(Settings{MaxKeys: 10, MaxWait: math.MaxInt64}))
+	now := start.Add(time.Hour)
+	must(e.Ask(must(e.StartWorker("")), Request{Backend: patient}, now))
+	if wakeAt := must(e.Poll(now)).WakeAt; wakeAt.Before(now.AddDate(200, 0, 0)) {
+		t.Fatalf("got %v", wakeAt)
+	}
 }
 
 func TestMistakesAreErrors(t *testing.T) {
