@@ -119,6 +119,18 @@ func TestAParentAddsToItsPartsBatch(t *testing.T) {
 	})
 }
 
+func TestAPartHasItsParentsCustomerAndContext(t *testing.T) {
+	inShop(t, func(s *shop, _ *Worker) {
+		ctx, cancel := context.WithCancel(s.Context())
+		defer cancel()
+		s.Start(ctx, "bo").Parallel(func(w *Worker) {
+			s.expect(s.prices.AskPrivate(w, "a"), "bo/a", nil)
+			cancel()
+			s.expect(s.prices.Ask(w, "b"), "", context.Canceled)
+		})
+	})
+}
+
 func TestOnlyARunningWorkerIsWaitedFor(t *testing.T) {
 	inShop(t, func(s *shop, ann *Worker) {
 		s.prices.Ask(ann, "a")

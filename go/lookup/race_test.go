@@ -70,13 +70,13 @@ func (a *aisle) write() {
 }
 
 // ask makes a random lookup, and returns a function that waits for its answer and checks it.
-func (c *crowd) ask(w *Worker, a *aisle) func() {
+func (c *crowd) ask(w *Worker, customer string, a *aisle) func() {
 	if rand.N(10) == 0 {
 		a.write()
 	}
 	key, owner, ask := strconv.Itoa(rand.N(12)), "", a.Ask
 	if rand.N(2) == 0 {
-		owner, ask = w.customer, a.AskPrivate
+		owner, ask = customer, a.AskPrivate
 	}
 	written, isTooLate := a.noted.Load(), c.closed.Load() || w.ctx.Err() != nil
 	p := ask(w, key)
@@ -105,7 +105,7 @@ func (c *crowd) ask(w *Worker, a *aisle) func() {
 func (c *crowd) browse(ctx context.Context, customer string) {
 	part := func(w *Worker) {
 		for range 2 {
-			checkPrice, checkStock := c.ask(w, c.aisles[0]), c.ask(w, c.aisles[1])
+			checkPrice, checkStock := c.ask(w, customer, c.aisles[0]), c.ask(w, customer, c.aisles[1])
 			checkStock()
 			checkPrice()
 		}
