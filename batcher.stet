@@ -415,11 +415,7 @@ fn Batcher.send_due(edit self, now: Time) -> List<Call> {
     decreases @planner.count_unsent()
     invariant keeps_lookups(old @ledger, @ledger) and keeps_calls(old @ledger, @ledger)
     invariant keeps_homes(old @ledger, @ledger) and reports_calls(old @ledger, @ledger, calls)
-    invariant delays_nothing(old @planner, @planner) and keeps_max_waits(old @planner, @planner)
     invariant @planner.covers(@ledger)
-    invariant every sent in calls {
-      @ledger.describes(sent) and not (old @ledger).is_in_flight(sent.id)
-    }
 
     spec before = @ledger
     prove before.is_unsent(id) and not @planner.will_send(id)

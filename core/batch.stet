@@ -67,6 +67,8 @@ pub fn Batch.mark_sent(edit self, writes: WriteCount) {
 pub fn Batch.halves(self) -> (Batch, Batch) {
   require @keys.size > 1
   claim result.0.max_keys <= @keys.size / 2 and result.1.max_keys <= @keys.size.ceil_div(2)
+  claim result.0.max_keys < @max_keys and result.1.max_keys < @max_keys
+  claim result.0.lane == @lane and result.1.lane == @lane
   claim every id: LookupId {
     if result.0.lookups.has(id) {
       result.0.lookups.get(id) == @lookups.get(id) and not result.1.lookups.has(id)
