@@ -7,6 +7,9 @@
   answer them with that customer's prices.
 - **Should a tight deadline turn batching off?** Here it doesn't, since a backend that slowed down
   would then get a call for each key. The price is the twentieth in rule 6.
+- **Should a held batch follow a changing estimate?** Here rule 6 goes by the estimate of a backend's
+  response time when a lookup joins, or when a wait for a call begins. Thinking again about every
+  batch at each reply would cost too much, and `MaxWait` bounds the harm.
 
 ## Rules that must always hold
 1. Each lookup gets exactly one answer or error.
@@ -26,7 +29,7 @@
 - A batch's time to leave is set by the estimate when each lookup joins it. It never moves later, even
   if the lookup that set it gives up. A key that nobody wants takes up room until the batch leaves.
 - A batch that's held for a call may keep to the time that the call was allowed then, even if another
-  reply shortens the estimate. Thinking again about every batch at each reply would cost too much.
+  reply changes the estimate.
 - Both halves of a rejected call are sent at once, and take no new keys. If all n keys are bad, that's
   2n - 1 calls. Deadlines keep running meanwhile, so a bad key can make another lookup time out.
 - A bad key isn't remembered, so it can spoil a later batch too.
@@ -34,6 +37,8 @@
 - A row for a key that nobody asked for is ignored. If a key has several rows, the last one counts.
 - A lookup that times out or is canceled leaves its call running. If the batch is still unsent, a key
   that nobody else wants is left out.
+- In Go, canceling a context withdraws a lookup only when it's waited for. Until then it can still be
+  sent and answered.
 - A reply that's reported after a deadline, but before the next poll, still answers the lookup.
 - A lookup with no deadline waits for as long as its call takes.
 - A lookup is still answered after its worker has finished.

@@ -85,25 +85,43 @@ A batch leaves at the first of these:
 
 ## What's proved, and what's tested
 
-These are proved of the Stet library, for any sequence of calls that return:
+These are proved of the Stet library, for any sequence of calls:
 - No lookup is answered twice, or dropped without an answer. A reply answers every lookup that's
-  still in its call, unless the call is split.
-- A lookup's row is one for its own key, and it's told "missing" only if the reply has none. It's
-  told "rejected" only if a call with just its key was.
+  still in its call, unless the call is split. Each split halves the most keys that a lookup's call
+  can have, so its retries come to an end.
+- After a poll, each pending lookup is either in a call that the host was given once, or held with a
+  time to leave, by which the host is told to poll again. That poll sends it.
+- That time is within `MaxWait` of the lookup. It also leaves the backend's allowance before any
+  deadline, or else is within a twentieth of the lookup's time. The allowance is the library's
+  estimate when the lookup was made, and working that out is only tested.
+- A poll times out exactly the lookups whose deadline has come, and the host is told to poll by each
+  deadline. One with no deadline never times out.
+- A lookup's row is the last one for its own key, and it's told "missing" only if the reply has none.
+  It's told "rejected" only if a call with just its key was.
 - A lookup made after a reported write never shares a call to that backend sent before the write.
 - No call has more keys than its backend allows.
-- A call's lookups are all public or all one customer's, and it has only their keys.
-- No index or sum can fail, apart from counters that run out after 2^56.
+- A call's lookups are all public or all one customer's, and it has only their keys. A worker keeps
+  its customer, and its id is never given to another.
+- Only a host's mistake is refused, and that changes nothing.
+- Every call into the library ends. No index, sum or search of its records can fail, apart from
+  counters that run out after 2^56. The insides of Stet's own collections are taken on trust.
 
-These are only tested, by examples and by an audit of random histories (tests/):
-- That duplicates are merged, and that every batch does get sent.
-- When a batch is sent, when a lookup times out, and how response times are learned.
+So each lookup gets exactly one answer, if the host polls when it should and reports the end of
+each call. That go/lookup does so is only tested, and it relies on each Fetch returning.
+
+These are only tested, by examples and by an audit that compares random histories with a plain model
+(tests/):
+- That a lookup shares a batch or a call whenever it may.
+- That a batch is held while waiting could help, and leaves as soon as it's full or waiting can't.
+- How response times are learned, and when a call is overdue.
 - That nothing is left in memory afterward.
 
-All of the Go code is only tested. That includes customers who race, under Go's race detector.
+All of the Go code is only tested. That includes customers who race through two backends while they
+write, cancel and close, under Go's race detector.
 
-The library checks at run time that its records agree with each other. If they don't, or it runs out
-of memory, each pending and later lookup gets `engine.ErrStopped`, and the process carries on.
+If the library runs out of memory, each pending and later lookup gets `engine.ErrStopped`, and the
+process carries on. That a worker belongs to the backend's Batcher is checked on every lookup, which
+panics if it doesn't.
 
 ## Cost
 
@@ -118,6 +136,7 @@ at each call that they're waiting for, which took 50 µs with 20,000 calls stuck
 | batcher.stet | The exports, and what each guarantees |
 | core/ | Batches, and the ledger that keeps each lookup until it's answered |
 | timing/ | Workers, response times, and the decision to send |
+| tests/ | Examples, the audit and its model |
 | go/engine, go/lookup | The cgo binding, and the API for goroutines |
 | go/cmd/productpage | The demo |
 | test/hosts.sh | Builds the library, and runs the Go tests and the demo |
