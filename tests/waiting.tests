@@ -190,6 +190,18 @@ test "a page's calls to two backends go side by side" {
   expect host.poll() == "a | b"
 }
 
+test "a page that fills a call doesn't wait for its reply before sending the rest" {
+  var host = Host(max_keys: 2, max_wait: 1s)
+  ann = host.start("ann")
+  first = host.ask(ann, "a b")
+  expect host.poll() == "a b"
+  host.now = 1us
+  host.ask(ann, "c")
+  host.ask(ann, "d", stock)
+  host.batcher.block(ann, first)
+  expect host.poll() == "c | d"
+}
+
 test "a stuck call doesn't capture later lookups of its key" {
   var host = Host()
   host.ask_and_block("ann", "a")
