@@ -81,7 +81,8 @@ A batch leaves at the first of these:
 - It has been open for `MaxWait`.
 - A deadline leaves only enough time for the call, going by the backend's recent response times. If
   time is tight from the start, the lookup is held for up to a twentieth of it.
-- Every worker who could add to it is blocked, and no earlier call is expected to wake one in time.
+- Every worker who could add to it is blocked, and no answer to an earlier round of lookups is
+  expected to wake one in time. A round ends whenever they're all blocked.
 
 ## What's proved, and what's tested
 

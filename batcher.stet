@@ -206,6 +206,12 @@ fn Batcher.scope_of(self, worker: WorkerId) -> Scope fails Misuse {
   @workers.scope_of(worker) else fail :unknown_worker
 }
 
+fn Batcher.note_asking(edit self, own_scope: Scope) {
+  lookup = LookupId(@ledger.next_lookup)
+  if @workers.any_running(own_scope) { @planner.note_busy(own_scope, lookup) }
+  if @workers.any_running(:everyone) { @planner.note_busy(:everyone, lookup) }
+}
+
 fn Batcher.note_stopped(edit self, own_scope: Scope) {
   if not @workers.any_running(own_scope) { @planner.note_quiet(own_scope) }
   if not @workers.any_running(:everyone) { @planner.note_quiet(:everyone) }
@@ -242,6 +248,7 @@ export fn Batcher.ask(edit self, worker: WorkerId, request: Request, now: Time) 
   }
 
   lane = @lane_for(worker, request)
+  @note_asking(@scope_of(worker))
   lookup = Lookup { worker, lane, key: request.key, made_after: @ledger.writes(request.backend) }
   home = @home_for(lookup, now)
   @join(home, lookup, request.deadline, now)
@@ -312,7 +319,7 @@ fn Batcher.open_batch(edit self, lane: Lane, now: Time) -> BatchId {
 
   id = @ledger.open(lane)
   @directory.start_gathering(lane, id)
-  @planner.open_window(id, lane, now)
+  @planner.open_window(id, lane, LookupId(@ledger.next_lookup), now)
   id
 }
 

@@ -81,6 +81,8 @@ fn Audit.step(edit self) {
     5 | 6 | 7 => @reply()
     else => @work()
   }
+
+  @model.end_rounds(@threads.values())
 }
 
 fn Audit.work(edit self) {
@@ -117,6 +119,7 @@ fn Audit.ask(edit self, worker: WorkerId, scope: Scope) {
   allowance = @model.allowance(lane)
   asked = Asked { worker, lane, key, time: @now, deadline, allowance, order: @next_order() }
   expect @unanswered.put(id, asked) is none
+  @model.begin_rounds(scope, id)
   @model.ask(id, lane, [key], deadline, @now)
 }
 

@@ -24,6 +24,8 @@ fn Backend.learn(edit self, took: Duration) {
 
 data Batch {
   lane: Lane,
+  // The first lookup in the round that opened it.
+  round: LookupId,
   opened_at: Time,
   leaves_by: Time,
   keys: List<LookupKey> = [],
@@ -43,6 +45,8 @@ pub type Model {
   backends: List<Backend> = [],
   batches: Map<BatchId, Batch> = Map(),
   opened: Int = 0,
+  // The first lookup in each round that's still going on.
+  rounds: Map<Scope, LookupId> = Map(),
 }
 
 pub fn Model.new() -> Model { Model {} }
@@ -84,6 +88,16 @@ fn Model.can_share(self, batch: Batch, key: LookupKey, now: Time) -> Bool {
   batch.keys.has(key) and not (batch.is_stale or is_overdue or batch.passed_over.has(key))
 }
 
+pub fn Model.begin_rounds(edit self, asker: Scope, id: LookupId) {
+  for scope in [asker, :everyone] { _ = @rounds.get_or_insert(scope, id) }
+}
+
+// A round is over once everyone who could add to its batches has stopped.
+pub fn Model.end_rounds(edit self, threads: [Thread]) {
+  running = threads.filter(thread => not thread.is_away and @home_of(thread.awaits) is none)
+  @rounds.retain((scope, _) => running.any(thread => scope is :everyone or scope == thread.scope))
+}
+
 pub fn Model.ask(edit self, id: LookupId, lane: Lane, key: LookupKey, deadline: Time?, now: Time) {
   leaves_by = @leaves_by(lane, deadline, now)
   shared = @newest(batch => batch.lane == lane and @can_share(batch, key, now))
@@ -94,7 +108,8 @@ pub fn Model.ask(edit self, id: LookupId, lane: Lane, key: LookupKey, deadline: 
   }
 
   gathering = @newest(batch => batch.lane == lane and @is_gathering(batch))
-  home = shared else gathering else @open(Batch { lane, opened_at: now, leaves_by })
+  round = @rounds[lane.scope]
+  home = shared else gathering else @open(Batch { lane, round, opened_at: now, leaves_by })
   edit batch = @batches[home]
   batch.keys.push_unique(key)
   batch.lookups[id] = key
@@ -123,7 +138,15 @@ pub fn Model.finish_call(edit self, id: BatchId, reply: Reply, now: Time) -> Set
   middle = batch.keys.size / 2
   for keys in [batch.keys[..middle], batch.keys[middle..]] {
     lookups = batch.lookups.filter((_, key) => keys.has(key))
-    @open(Batch { lane: batch.lane, opened_at: now, leaves_by: now, keys, lookups, is_half: true })
+    @open(Batch {
+      lane: batch.lane,
+      round: batch.round,
+      opened_at: now,
+      leaves_by: now,
+      keys,
+      lookups,
+      is_half: true,
+    })
   }
 
   Set()
@@ -147,9 +170,10 @@ fn Model.hold(edit self, id: BatchId, threads: [Thread], now: Time) -> Hold? {
     not thread.is_away and (batch.lane.scope is :everyone or batch.lane.scope == thread.scope)
   })
 
-  awaited = crew.filter_map(thread => @home_of(thread.awaits))
-  if awaited.size < crew.size { return Hold { is_needed: true, until: batch.leaves_by } }
+  lookups = crew.filter_map(thread => thread.awaits).filter(lookup => @home_of(lookup) is not none)
+  if lookups.size < crew.size { return Hold { is_needed: true, until: batch.leaves_by } }
 
+  awaited = lookups.filter(lookup => lookup < batch.round).filter_map(lookup => @home_of(lookup))
   var is_needed = false
   for call in awaited {
     sent_at = @batches[call].sent_at else continue

@@ -202,6 +202,18 @@ test "a page that fills a call doesn't wait for its reply before sending the res
   expect host.poll() == "c | d"
 }
 
+test "a page that shares a call doesn't wait for its reply before sending the rest" {
+  var host = Host(max_wait: 1s)
+  host.ask_and_block("bo", "a")
+  expect host.poll() == "a"
+  host.now = 1ms
+  ann = host.start("ann")
+  shared = host.ask(ann, "a")
+  host.ask(ann, "b", is_private: true)
+  host.batcher.block(ann, shared)
+  expect host.poll() == "ann: b"
+}
+
 test "a stuck call doesn't capture later lookups of its key" {
   var host = Host()
   host.ask_and_block("ann", "a")

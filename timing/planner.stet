@@ -1,7 +1,7 @@
 // Decides when to send each batch.
 
 import ../core/ledger { Ledger }
-import ../core/terms { BackendId, BatchId, Lane, Scope, Time }
+import ../core/terms { BackendId, BatchId, Lane, LookupId, Scope, Time }
 import ./agenda { Agenda }
 import ./latency { Latency }
 import ./workers { Workers }
@@ -29,8 +29,12 @@ fn Pace.latest_start(self, deadline: Time?, now: Time) -> Time {
   min(now + @max_wait, max(in_time, now + (due - now) / tight_deadline_parts))
 }
 
+// A round of lookups lasts until none of a scope's workers is running. It's known by its first
+// lookup, so those of earlier rounds have lower ids.
+type Round = LookupId
+
 // The time for which a batch may gather keys.
-type Window { lane: Lane, opened_at: Time, closes_at: Time }
+type Window { lane: Lane, round: Round, opened_at: Time, closes_at: Time }
 
 // A time that has always come, and that puts the oldest batch first. A deadline that had already
 // passed can close a window before it opened.
@@ -52,6 +56,7 @@ pub type Planner {
   gathering: Map<Scope, Set<BatchId>> = Map(),
   reviews: Agenda<BatchId> = Agenda(),
   flights: Map<BatchId, Flight> = Map(),
+  rounds: Map<Scope, Round> = Map(),
 }
   // Each batch is thought about again before its window has closed.
   claim every id, window in @windows {
@@ -122,14 +127,17 @@ pub fn Planner.is_empty(self) -> Bool {
     and @gathering.is_empty()
     and @next_review() is none
     and @flights.is_empty()
+    and @rounds.is_empty()
 }
 
 pub fn Planner.add_backend(edit self, id: BackendId, pace: Pace) { @paces[id] = pace }
 
-pub fn Planner.open_window(edit self, id: BatchId, lane: Lane, now: Time) {
+pub fn Planner.open_window(edit self, id: BatchId, lane: Lane, opener: LookupId, now: Time) {
   proved require not @will_send(id) and @pace_of(lane.backend) is not none
 
-  window = Window { lane, opened_at: now, closes_at: now + @paces[lane.backend].max_wait }
+  round = @rounds.get(lane.scope) else opener
+  closes_at = now + @paces[lane.backend].max_wait
+  window = Window { lane, round, opened_at: now, closes_at }
   @reviews.set(id, window.soon())
   @windows[id] = window
   @gathering.get_or_insert(lane.scope, Set()).add(id)
@@ -172,10 +180,16 @@ pub fn Planner.note_full(edit self, id: BatchId) {
   if @windows.has(id) { @make_ready(id) }
 }
 
+// Says that a lookup is being made while someone who could add to this scope's batches is running.
+pub fn Planner.note_busy(edit self, scope: Scope, lookup: LookupId) {
+  _ = @rounds.get_or_insert(scope, lookup)
+}
+
 // Says that nobody who could add to this scope's batches is running any more.
 pub fn Planner.note_quiet(edit self, scope: Scope) {
-  claim identical(self, Planner { ..old self, reviews: @reviews })
+  claim identical(self, Planner { ..old self, reviews: @reviews, rounds: @rounds })
 
+  @rounds.swap_remove(scope)
   batches = @gathering.get(scope) else return
   for id in batches.keys() { @review_soon(id) }
 }
@@ -261,13 +275,11 @@ fn Planner.review(edit self, id: BatchId, workers: Workers, now: Time) {
   require @windows.has(id)
 
   window = @windows[id]
-  scope = window.lane.scope
   if now >= window.closes_at {
     @make_ready(id)
-  } else if workers.any_running(scope) {
+  } else if workers.any_running(window.lane.scope) {
     @reviews.set(id, window.closes_at)
-  } else if workers.find_awaited(scope, call => @is_worth_waiting_for(call, window, now))
-      is some(leader) {
+  } else if @find_leader(window, workers, now) is some(leader) {
     @flights[leader].followers.add(id)
     @reviews.set(id, min(window.closes_at, @overdue_at(@flights[leader])))
   } else {
@@ -275,8 +287,15 @@ fn Planner.review(edit self, id: BatchId, workers: Workers, now: Time) {
   }
 }
 
-// Whether a call is likely to wake its workers before the window closes. It has to be from an
-// earlier round of lookups, or a page's calls to two backends would go one after the other.
+// Finds a call to hold the batch for. A worker has to be waiting on it for a lookup from an earlier
+// round, or a page that needs several calls would make one after the other.
+fn Planner.find_leader(self, window: Window, workers: Workers, now: Time) -> BatchId? {
+  workers.find_awaited(window.lane.scope, window.round, call => {
+    @is_worth_waiting_for(call, window, now)
+  })
+}
+
+// Whether a call left before the window opened, and is likely to wake its workers before it closes.
 fn Planner.is_worth_waiting_for(self, call: BatchId, window: Window, now: Time) -> Bool {
   flight = @flights.get(call) else return false
   expected_at = flight.sent_at + @paces[flight.backend].latency.typical

@@ -11,12 +11,12 @@ pub type Activity = running | waiting(Awaited) | away
 type Worker { scope: Scope, activity: Activity }
 
 // The workers who could ask for data in one scope, apart from those who are away.
-type Crew { running: Set<WorkerId> = Set(), waiting: Map<BatchId, Set<WorkerId>> = Map() }
+type Crew { running: Set<WorkerId> = Set(), waiting: Map<BatchId, Map<WorkerId, LookupId>> = Map() }
 
 fn Crew.enter(edit self, worker: WorkerId, activity: Activity) {
   match activity {
     :running => @running.add(worker)
-    :waiting(awaited) => @waiting.get_or_insert(awaited.batch, Set()).add(worker)
+    :waiting(awaited) => @waiting.get_or_insert(awaited.batch, Map())[worker] = awaited.lookup
     :away => {}
   }
 }
@@ -133,10 +133,16 @@ pub fn Workers.any_running(self, scope: Scope) -> Bool {
 }
 
 // Finds a batch that passes the test, among those that this scope's workers are waiting for.
-pub fn Workers.find_awaited(self, scope: Scope, passes: fn(BatchId) -> Bool) -> BatchId? {
+// Only a wait for a lookup that was made before the given one counts.
+pub fn Workers.find_awaited(
+  self,
+  scope: Scope,
+  made_before: LookupId,
+  passes: fn(BatchId) -> Bool,
+) -> BatchId? {
   crew = try @crews.get(scope)
-  for batch, _ in crew.waiting {
-    if passes(batch) { return batch }
+  for batch, waiters in crew.waiting {
+    if passes(batch) and waiters.any((_, lookup) => lookup < made_before) { return batch }
   }
 
   none
