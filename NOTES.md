@@ -40,6 +40,7 @@
 - In Go, canceling a context withdraws a lookup only when it's waited for. Until then it can still be
   sent and answered.
 - A reply that's reported after a deadline, but before the next poll, still answers the lookup.
+- A deadline is measured when the lookup is made, so setting the wall clock later doesn't move it.
 - A lookup with no deadline waits for as long as its call takes.
 - A lookup is still answered after its worker has finished.
 - The number of calls in flight isn't limited, as the service owns the connections.

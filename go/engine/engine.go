@@ -31,7 +31,8 @@ type Engine struct {
 
 type status = C.batcher_TryStatus
 
-// New makes an engine whose clock starts at now. Close it to free its memory.
+// New makes an engine whose clock starts at now. Close it to free its memory. Here and in each
+// method, now should come straight from time.Now, so that it never goes backward.
 func New(now time.Time) (*Engine, error) {
 	e := &Engine{
 		heap:    (*C.batcher_Heap)(C.calloc(1, C.sizeof_batcher_Heap)),
@@ -131,7 +132,8 @@ func (e *Engine) Ask(worker WorkerID, request Request, now time.Time) (LookupID,
 		is_private: C.bool(request.Private),
 	}
 	if !request.Deadline.IsZero() {
-		in.deadline = C.batcher_DurationOrNone{is_some: true, value: e.clock(request.Deadline)}
+		deadline := micros(request.Deadline.Sub(e.startAsOf(now)))
+		in.deadline = C.batcher_DurationOrNone{is_some: true, value: deadline}
 	}
 	var out C.batcher_IntOrMisuse_
 	err := e.try(func() status {
@@ -171,7 +173,7 @@ func (e *Engine) Poll(now time.Time) (Work, error) {
 	}
 	work := Work{Calls: copyCalls(&out.calls), Answers: copyAnswers(&out.answers)}
 	if out.wake_at.is_some {
-		work.WakeAt = e.timeAt(out.wake_at.value)
+		work.WakeAt = e.timeAt(out.wake_at.value, now)
 	}
 	return work, e.try(func() status { return C.batcher_try_drop_Work(e.heap, &out) })
 }
@@ -215,12 +217,16 @@ func (e *Engine) takeAnswers(list *C.batcher_AnswerList) ([]Answer, error) {
 	return answers, e.try(func() status { return C.batcher_try_drop_AnswerList(e.heap, list) })
 }
 
-func (e *Engine) clock(t time.Time) C.batcher_Duration { return micros(t.Sub(e.start)) }
+func (e *Engine) clock(now time.Time) C.batcher_Duration { return micros(now.Sub(e.start)) }
+
+// startAsOf gives the engine's start by the wall clock as it's set now. Go falls back on that clock
+// for a time with no monotonic reading, so other times have to be measured from here.
+func (e *Engine) startAsOf(now time.Time) time.Time { return now.Add(e.start.Sub(now)) }
 
 // timeAt undoes clock. The library counts further than a Duration's 292 years, and a time that
 // wrapped into the past would have the service poll without pause.
-func (e *Engine) timeAt(reading C.batcher_Duration) time.Time {
-	return e.start.Add(time.Duration(min(reading, micros(math.MaxInt64))) * time.Microsecond)
+func (e *Engine) timeAt(reading C.batcher_Duration, now time.Time) time.Time {
+	return e.startAsOf(now).Add(time.Duration(min(reading, micros(math.MaxInt64))) * time.Microsecond)
 }
 
 // tell makes a call that has no result.
