@@ -1,6 +1,8 @@
 package lookup
 
 import (
+	"math/rand/v2"
+	"strconv"
 	"testing"
 	"time"
 )
@@ -26,4 +28,49 @@ func TestAPartThatWaitsForItsParentsLookupLeavesTheParentAway(t *testing.T) {
 		})
 		s.expectCalls("2ms [a]", "12ms [b]", "22ms [c]")
 	})
+}
+
+// timeToAnswer has another customer make one lookup.
+func (s *shop) timeToAnswer() time.Duration {
+	bo, began := s.Start(s.Context(), "bo"), time.Now()
+	defer bo.Done()
+	s.expect(s.prices.Ask(bo, "probe"), "/probe", nil)
+	return time.Since(began)
+}
+
+// Each page nests Away, Parallel and Wait at random, and runs in one goroutine at a time.
+func TestAPageHoldsBatchesBackExactlyWhileItCouldAsk(t *testing.T) {
+	for seed := range uint64(300) {
+		inShop(t, func(s *shop, ann *Worker) {
+			rng := rand.New(rand.NewPCG(seed, 0))
+			var latest *Pending[string]
+			var run func(w *Worker, isAway bool, depth int)
+			run = func(w *Worker, isAway bool, depth int) {
+				for range rng.IntN(depth + 1) {
+					if !isAway {
+						latest = s.prices.AskPrivate(w, strconv.Itoa(rng.Int()))
+					}
+					switch rng.IntN(4) {
+					case 0:
+						w.Away(func() { run(w, true, depth-1) })
+					case 1:
+						w.Parallel(func(part *Worker) { run(part, false, depth-1) })
+					case 2:
+						w.Parallel()
+					case 3:
+						must(latest.Wait())
+					}
+				}
+
+				want := latency + maxWait
+				if isAway {
+					want = latency
+				}
+				if took := s.timeToAnswer(); took != want {
+					s.Errorf("seed %d: a lookup took %v, want %v", seed, took, want)
+				}
+			}
+			run(ann, false, 4)
+		})
+	}
 }
