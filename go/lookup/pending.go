@@ -25,7 +25,12 @@ func (p *Pending[V]) Wait() (V, error) {
 	}
 
 	b := p.worker.batcher
-	b.report(func(time.Time) { _ = b.engine.BlockOn(p.worker.id, p.id) })
+	b.report(func(time.Time) {
+		// The answer would count a worker as running, so one that's away has to stay that way.
+		if p.worker.absences == 0 {
+			_ = b.engine.BlockOn(p.worker.id, p.id)
+		}
+	})
 	select {
 	case <-p.done:
 	case <-p.worker.ctx.Done():

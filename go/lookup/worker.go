@@ -18,6 +18,7 @@ type Worker struct {
 	id       engine.WorkerID
 	ctx      context.Context
 	customer string
+	absences int // How many calls of Away and Parallel it's inside. The Batcher's lock guards this.
 }
 
 // Start registers a worker, whose lookups end when ctx does. The customer is empty for a guest.
@@ -34,14 +35,27 @@ func (w *Worker) Done() {
 
 // Away runs something slow that makes no lookups, and holds no batch back meanwhile.
 func (w *Worker) Away(slow func()) {
-	b := w.batcher
-	b.report(func(time.Time) { _ = b.engine.Block(w.id) })
-	defer b.report(func(time.Time) { _ = b.engine.Unblock(w.id) })
+	w.batcher.report(w.leave)
+	defer w.batcher.report(w.comeBack)
 	slow()
+}
+
+func (w *Worker) leave(time.Time) {
+	w.absences++
+	_ = w.batcher.engine.Block(w.id)
+}
+
+func (w *Worker) comeBack(time.Time) {
+	if w.absences--; w.absences == 0 {
+		_ = w.batcher.engine.Unblock(w.id)
+	}
 }
 
 // Parallel runs each part in a goroutine with a worker of its own, and waits for them all.
 func (w *Worker) Parallel(parts ...func(*Worker)) {
+	if len(parts) == 0 {
+		return
+	}
 	b := w.batcher
 
 	// All are registered before any runs, or the first to block would seem to be the only one.
@@ -53,22 +67,21 @@ func (w *Worker) Parallel(parts ...func(*Worker)) {
 	// Likewise the last part hands straight back to w, so there's no moment when nobody is running.
 	unfinished := len(parts)
 	finish := func(child *Worker) {
-		b.report(func(time.Time) {
+		b.report(func(now time.Time) {
 			_ = b.engine.FinishWorker(child.id)
 			if unfinished--; unfinished == 0 {
-				_ = b.engine.Unblock(w.id)
+				w.comeBack(now)
 			}
 		})
 	}
 
-	w.Away(func() {
-		var group sync.WaitGroup
-		for i, child := range children {
-			group.Go(func() {
-				defer finish(child)
-				parts[i](child)
-			})
-		}
-		group.Wait()
-	})
+	b.report(w.leave)
+	var group sync.WaitGroup
+	for i, child := range children {
+		group.Go(func() {
+			defer finish(child)
+			parts[i](child)
+		})
+	}
+	group.Wait()
 }
