@@ -100,7 +100,7 @@ These are proved of the Stet library, for any sequence of calls:
 - A lookup's row is the last one for its own key, and it's told "missing" only if the reply has none.
   It's told "rejected" only if a call with just its key was.
 - A lookup made after a reported write never shares a call to that backend sent before the write.
-- No call has more keys than its backend allows.
+- No call has more keys than its backend allows, and no two backends are given the same id.
 - A call's lookups are all public or all one customer's, and it has only their keys. A worker keeps
   its customer, and its id is never given to another.
 - Only a host's mistake is refused, and that changes nothing.

@@ -138,6 +138,7 @@ export fn Batcher.is_idle(self) -> Bool {
 }
 
 export fn Batcher.add_backend(edit self, settings: Settings) -> BackendId fails Misuse {
+  claim if succeeds { not (old @ledger).has_backend(result) }
   claim if succeeds { @ledger.backends[Int(result)].max_keys == settings.max_keys }
   claim if succeeds { @planner.pace_of(result)?.max_wait == settings.max_wait }
   claim succeeds
