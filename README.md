@@ -114,6 +114,7 @@ These are only tested, by examples and by an audit that compares random historie
 (tests/):
 - That a lookup shares a batch or a call whenever it may.
 - That a batch is held while waiting could help, and leaves as soon as it's full or waiting can't.
+  So the calls that a page needs at once go side by side.
 - How response times are learned, and when a call is overdue.
 - That nothing is left in memory afterward.
 
@@ -128,7 +129,7 @@ panics if it doesn't.
 
 A lookup takes about 2 µs from Go, mostly under the Batcher's one lock (`go test -bench . ./lookup`),
 or about 6 µs with two million pending. When every worker is blocked, deciding whether to wait looks
-at each call that they're waiting for, which took 50 µs with 20,000 calls stuck.
+at each call that they're waiting for, which takes up to 200 µs with 20,000 calls stuck.
 
 ## Where things are
 
@@ -137,7 +138,7 @@ at each call that they're waiting for, which took 50 µs with 20,000 calls stuck
 | batcher.stet | The exports, and what each guarantees |
 | core/ | Batches, and the ledger that keeps each lookup until it's answered |
 | timing/ | Workers, response times, and the decision to send |
-| tests/ | Examples, the audit and its model |
+| tests/ | Examples, random pages, the audit and its model |
 | go/engine, go/lookup | The cgo binding, and the API for goroutines |
 | go/cmd/productpage | The demo |
 | test/hosts.sh | Builds the library, and runs the Go tests and the demo |

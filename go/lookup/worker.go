@@ -21,7 +21,8 @@ type Worker struct {
 	absences int // How many calls of Away and Parallel it's inside. The Batcher's lock guards this.
 }
 
-// Start registers a worker, whose lookups end when ctx does. The customer is empty for a guest.
+// Start registers a worker. Its lookups time out at ctx's deadline, and canceling ctx ends each one
+// that's waited for. The customer is empty for a guest.
 func (b *Batcher) Start(ctx context.Context, customer string) *Worker {
 	w := &Worker{batcher: b, ctx: ctx, customer: customer}
 	b.report(func(time.Time) { w.id, _ = b.engine.StartWorker(customer) })
