@@ -84,6 +84,9 @@ A batch leaves at the first of these:
 - Every worker who could add to it is blocked, and no answer to an earlier round of lookups is
   expected to wake one in time. A round ends whenever they're all blocked.
 
+A backend has one estimate for all sizes of call. So a call that's much slower than recent ones, such
+as a large one after many small ones, can miss a deadline by having been held, for `MaxWait` at most.
+
 ## What's proved, and what's tested
 
 These are proved of the Stet library, for any sequence of calls:
