@@ -42,12 +42,21 @@ type shop struct {
 
 // inShop runs a test in simulated time, with a worker for Ann.
 func inShop(t *testing.T, test func(*shop, *Worker)) {
+	settings := Settings{MaxKeys: 8, MaxWait: maxWait, LatencyGuess: latency}
+	inShopWith(t, settings, func(s *shop) { test(s, s.Start(s.Context(), "ann")) })
+}
+
+// inPatientShop has no worker yet, and holds a batch for longer than a call takes.
+func inPatientShop(t *testing.T, test func(*shop)) {
+	inShopWith(t, Settings{MaxKeys: 100, MaxWait: 50 * time.Millisecond, LatencyGuess: latency}, test)
+}
+
+func inShopWith(t *testing.T, settings Settings, test func(*shop)) {
 	synctest.Test(t, func(t *testing.T) {
 		s := &shop{T: t, Batcher: must(New()), opened: time.Now()}
 		defer s.Close()
-		settings := Settings{MaxKeys: 8, MaxWait: maxWait, LatencyGuess: latency}
 		s.prices = must(NewBackend(s.Batcher, settings, s.fetch))
-		test(s, s.Start(t.Context(), "ann"))
+		test(s)
 	})
 }
 
@@ -95,6 +104,13 @@ func (s *shop) expectCalls(want ...string) {
 	synctest.Wait()
 	if !slices.Equal(s.calls, want) {
 		s.Errorf("got calls %q, want %q", s.calls, want)
+	}
+}
+
+func (s *shop) expectTime(want time.Duration) {
+	s.Helper()
+	if got := time.Since(s.opened); got != want {
+		s.Errorf("the time is %v, want %v", got, want)
 	}
 }
 
