@@ -4,8 +4,6 @@
 - **Should canceling a context withdraw all of its lookups at once?** Here Go withdraws one only when
   it's waited for. Until then it's still sent and retried, so a canceled page of 99 keys made 195
   calls to a backend that rejected everything. The alternative is to watch each context.
-- **Should a part's panic reach the caller of `Parallel`?** Here it ends the process, as in any
-  goroutine, even under a server that recovers from a handler's panics.
 
 ## Rules that must always hold
 1. Each lookup gets exactly one answer or error.
@@ -16,6 +14,8 @@
 5. No call mixes different customers' private data.
 6. A lookup is held back only while waiting could help. It leaves in time for its deadline, by its
    backend's estimate, or if that's too tight, within a twentieth of its time.
+7. One page's panic never fails another page's lookup, if the service recovers from its handlers'
+   panics.
 
 ## Other rules
 - A write covers one whole backend, with all of its keys and customers. One that changes two backends
@@ -42,6 +42,9 @@
   that nobody else wants is left out.
 - In Go, a worker that waits for another's lookup, as a part may for its parent's, still counts as
   running. So that lookup can be held for all of `MaxWait`.
+- A part's panic cancels nothing, and its lookups are still answered.
+- The first panic is the first to end one of that Parallel's own parts. So one inside a nested
+  Parallel counts from when that Parallel ends.
 - A reply that's reported after a deadline, but before the next poll, still answers the lookup.
 - A deadline is measured when the lookup is made, so setting the wall clock later doesn't move it.
 - A lookup with no deadline waits for as long as its call takes.

@@ -71,6 +71,10 @@ func main() {
 | Do something slow without holding batches back | `worker.Away(func() { … })` |
 | Have later lookups see a write | `prices.NoteWrite()`, once the write has ended |
 
+If a part panics, `Parallel` lets the others finish, and then panics in its caller with a
+`*lookup.PartPanic`. That has the `Value` and `Stack` of the first part to panic, even through nested
+Parallels, and printing it shows both.
+
 A service with its own event loop can use go/engine instead. That has no goroutines or timers: you
 report each event, and `Poll` says what to send and when to poll again.
 

@@ -93,22 +93,23 @@ func (backend *Backend[V]) NoteWrite() {
 // send makes a call, and reports how it ended even if the Fetch never returns normally.
 func (backend *Backend[V]) send(call engine.Call) {
 	var rows []Row[V]
+	var isUnavailable bool
 	err := errors.New("batcher: Fetch ended its goroutine")
 	defer func() {
 		if reason := recover(); reason != nil {
 			err = fmt.Errorf("batcher: Fetch panicked: %v\n%s", reason, debug.Stack())
 		}
-		backend.finish(call.ID, rows, err)
+		backend.finish(call.ID, rows, err, isUnavailable)
 	}()
 	rows, err = backend.fetch(backend.batcher.ctx, call.Customer, call.Keys)
+	isUnavailable = errors.Is(err, ErrUnavailable) // This runs the error's methods, which may panic too.
 }
 
-func (backend *Backend[V]) finish(call engine.CallID, rows []Row[V], callErr error) {
+func (backend *Backend[V]) finish(call engine.CallID, rows []Row[V], callErr error, isUnavailable bool) {
 	keys := make([]string, len(rows))
 	for i, row := range rows {
 		keys[i] = row.Key
 	}
-	isUnavailable := errors.Is(callErr, ErrUnavailable)
 
 	b := backend.batcher
 	b.report(func(now time.Time) {

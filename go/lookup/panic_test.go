@@ -1,7 +1,9 @@
 package lookup
 
 import (
+	"bytes"
 	"context"
+	"errors"
 	"fmt"
 	"math/rand/v2"
 	"net/url"
@@ -19,10 +21,13 @@ func recovered(handler func()) (reason any) {
 }
 
 // expectPanic checks that a recovered panic gives this value, and a stack with this function in it.
-func (s *shop) expectPanic(reason any, value, function string) {
+func (s *shop) expectPanic(reason, value any, function string) {
 	s.Helper()
-	if text := fmt.Sprint(reason); !strings.Contains(text, value) || !strings.Contains(text, function) {
-		s.Errorf("recovered %v, want %q from %s", reason, value, function)
+	if p, ok := reason.(*PartPanic); !ok || p.Value != value || !bytes.Contains(p.Stack, []byte(function)) {
+		s.Errorf("recovered %v, want %v from %s", reason, value, function)
+	}
+	if log := fmt.Sprint(reason); !strings.Contains(log, fmt.Sprint(value)) || !strings.Contains(log, function) {
+		s.Errorf("a log would show %s, want %v from %s", log, value, function)
 	}
 }
 
@@ -66,6 +71,15 @@ func TestTheFirstPanicPassesThroughNestedParallels(t *testing.T) {
 	})
 }
 
+func TestAnErrorThatAPartPanicsWithCanBeMatched(t *testing.T) {
+	inShop(t, func(s *shop, ann *Worker) {
+		reason := recovered(func() { ann.Parallel(func(*Worker) { panic(errRecalled) }) })
+		if err, _ := reason.(error); !errors.Is(err, errRecalled) {
+			s.Errorf("recovered %v", reason)
+		}
+	})
+}
+
 // A nil pointer in an error isn't a nil error, and this one panics when it's unwrapped.
 func TestAFetchsErrorThatPanicsFailsOnlyItsLookup(t *testing.T) {
 	inShop(t, func(s *shop, ann *Worker) {
@@ -89,7 +103,7 @@ type widget struct {
 
 // Each delay is a different power of two, so no two widgets can panic at the same time.
 func drawWidget(rng *rand.Rand, delays *[]int, depth int) *widget {
-	w := &widget{delay: 1 << (*delays)[0], recovers: rng.IntN(4) == 0}
+	w := &widget{delay: time.Microsecond << (*delays)[0], recovers: rng.IntN(4) == 0}
 	*delays = (*delays)[1:]
 	for range rng.IntN(depth + 1) {
 		w.parts = append(w.parts, drawWidget(rng, delays, depth-1))
@@ -118,7 +132,7 @@ func outcome(parts []*widget) (took time.Duration, first *widget) {
 	return took, first
 }
 
-func (w *widget) String() string { return fmt.Sprintf("widget<%d>", w.delay) }
+func (w *widget) String() string { return fmt.Sprintf("widget<%v>", w.delay) }
 
 func (w *widget) blowUp() { panic(w) }
 
@@ -156,7 +170,7 @@ func TestHoweverItsPartsEndAPageGetsTheFirstPanicAndCarriesOn(t *testing.T) {
 			took, culprit := outcome(widgets)
 			s.expectTime(took)
 			if culprit != nil {
-				s.expectPanic(reason, culprit.String(), "blowUp")
+				s.expectPanic(reason, culprit, "blowUp")
 			} else if reason != nil {
 				s.Errorf("recovered %v", reason)
 			}

@@ -3,6 +3,7 @@ package lookup
 import (
 	"context"
 	"sync"
+	"sync/atomic"
 	"time"
 
 	"batcher/engine"
@@ -52,7 +53,8 @@ func (w *Worker) comeBack(time.Time) {
 	}
 }
 
-// Parallel runs each part in a goroutine with a worker of its own, and waits for them all.
+// Parallel runs each part in a goroutine with a worker of its own, and waits for them all. If any
+// panicked, it then panics with a *PartPanic for the first that did.
 func (w *Worker) Parallel(parts ...func(*Worker)) {
 	if len(parts) == 0 {
 		return
@@ -78,11 +80,20 @@ func (w *Worker) Parallel(parts ...func(*Worker)) {
 
 	b.report(w.leave)
 	var group sync.WaitGroup
+	var firstPanic atomic.Pointer[PartPanic]
 	for i, child := range children {
 		group.Go(func() {
 			defer finish(child)
+			defer func() {
+				if reason := recover(); reason != nil {
+					firstPanic.CompareAndSwap(nil, partPanicOf(reason))
+				}
+			}()
 			parts[i](child)
 		})
 	}
 	group.Wait()
+	if p := firstPanic.Load(); p != nil {
+		panic(p)
+	}
 }
