@@ -73,9 +73,10 @@ func (s *shop) fetch(ctx context.Context, customer string, keys []string) ([]Row
 
 	var rows []Row[string]
 	for _, key := range keys {
-		switch key {
-		case "bad":
+		if strings.HasPrefix(key, "bad") {
 			return nil, errBadKey
+		}
+		switch key {
 		case "down":
 			return nil, fmt.Errorf("%w: status 503", ErrUnavailable)
 		case "panic":
