@@ -3,8 +3,10 @@ package lookup
 import (
 	"context"
 	"fmt"
+	"runtime"
 	"testing"
 	"time"
+	"weak"
 )
 
 // startFickle starts a worker that can be canceled.
@@ -98,5 +100,36 @@ func TestAnAnswerThatCameBeforeCancelingStands(t *testing.T) {
 		time.Sleep(10 * time.Millisecond)
 		cancel()
 		s.expect(tea, "/tea", nil)
+	})
+}
+
+func TestAFinishedPageIsForgottenThoughItsContextLivesOn(t *testing.T) {
+	inPatientShop(t, func(s *shop) {
+		// Each page's context has a value of its own, and the pages overlap.
+		var sessions []weak.Pointer[[64]byte]
+		var previous *Worker
+		for i := range 6 {
+			session := new([64]byte)
+			sessions = append(sessions, weak.Make(session))
+			w := s.Start(context.WithValue(s.Context(), s, session), "ann")
+			if previous != nil {
+				previous.Done()
+			}
+			w.Parallel(func(part *Worker) { s.prices.Ask(part, fmt.Sprint(i)) })
+			previous = w
+		}
+		last := s.Start(s.Context(), "bo")
+		previous.Done()
+		previous = nil
+		time.Sleep(time.Second)
+
+		runtime.GC()
+		for i, session := range sessions {
+			if session.Value() != nil {
+				s.Errorf("page %d is still in memory", i)
+			}
+		}
+		last.Done()
+		expectIdle(s.T, s.Batcher)
 	})
 }
