@@ -1,12 +1,10 @@
 # Notes
 
 ## Open questions
-- **Should canceling a context withdraw all of its lookups at once?** Here Go withdraws one only when
-  it's waited for. Until then it's still sent and retried, so a canceled page of 99 keys made 195
-  calls to a backend that rejected everything. The alternative is to watch each context.
+None.
 
 ## Rules that must always hold
-1. Each lookup gets exactly one answer or error.
+1. Each lookup gets exactly one answer or error, however its page ends.
 2. That answer or error is for the lookup's own key. A lookup is never given the error of someone
    else's bad key, though the search for that key may delay it past its deadline.
 3. A lookup made after a write never shares a call that was sent before that write.
@@ -14,8 +12,9 @@
 5. No call mixes different customers' private data.
 6. A lookup is held back only while waiting could help. It leaves in time for its deadline, by its
    backend's estimate, or if that's too tight, within a twentieth of its time.
-7. One page's panic never fails another page's lookup, if the service recovers from its handlers'
-   panics.
+7. One page's panic or canceling never fails another page's lookup, if the service recovers from its
+   handlers' panics.
+8. No batch is held for a worker whose context has ended.
 
 ## Other rules
 - A write covers one whole backend, with all of its keys and customers. One that changes two backends
@@ -38,8 +37,10 @@
 - A Fetch that times out is split like any that fails, unless it wraps `ErrUnavailable`.
 - A call whose backend is unavailable fails all of its lookups, and isn't retried.
 - A row for a key that nobody asked for is ignored. If a key has several rows, the last one counts.
-- A lookup that times out or is canceled leaves its call running. If the batch is still unsent, a key
-  that nobody else wants is left out.
+- A lookup that times out or is canceled leaves its call running. A key that nobody else wants is
+  neither sent nor retried.
+- Go tells of a cancel through another goroutine. Whatever that context's own workers do next sees it
+  at once, but a batch that something else sends in those microseconds may still have their keys.
 - In Go, a worker that waits for another's lookup, as a part may for its parent's, still counts as
   running. So that lookup can be held for all of `MaxWait`.
 - A part's panic cancels nothing, and its lookups are still answered.
@@ -48,7 +49,7 @@
 - A reply that's reported after a deadline, but before the next poll, still answers the lookup.
 - A deadline is measured when the lookup is made, so setting the wall clock later doesn't move it.
 - A lookup with no deadline waits for as long as its call takes.
-- A lookup is still answered after its worker has finished.
+- A lookup is still answered after its worker has finished, unless its context ends first.
 - The number of calls in flight isn't limited, as the service owns the connections.
 - Keys and customers are compared byte for byte. In Go, an empty customer is a guest, whose private
   lookups are refused.

@@ -71,6 +71,10 @@ func main() {
 | Do something slow without holding batches back | `worker.Away(func() { … })` |
 | Have later lookups see a write | `prices.NoteWrite()`, once the write has ended |
 
+When a worker's context ends, by canceling or by its deadline, each of its unanswered lookups gets the
+context's error, whether or not anyone waits for it, and even after `Done`. The worker can ask for
+nothing more, and holds no batch back. A call in flight runs on.
+
 If a part panics, `Parallel` lets the others finish, and then panics in its caller with a
 `*lookup.PartPanic`. That has the `Value` and `Stack` of the first part to panic, even through nested
 Parallels, and printing it shows both.

@@ -65,20 +65,20 @@ func (backend *Backend[V]) ask(w *Worker, request engine.Request) *Pending[V] {
 		panic("batcher: the worker and the backend belong to different Batchers")
 	}
 	p := &Pending[V]{worker: w, done: make(chan struct{})}
-	if err := w.ctx.Err(); err != nil {
-		p.fail(err)
-		return p
-	}
 	if deadline, ok := w.ctx.Deadline(); ok {
 		request.Deadline = deadline
 	}
-	b.report(func(now time.Time) {
-		var err error
-		if p.id, err = b.engine.Ask(w.id, request, now); err != nil {
+	w.report(func(now time.Time) {
+		err := w.ctx.Err()
+		if err == nil {
+			p.id, err = b.engine.Ask(w.id, request, now)
+		}
+		if err != nil {
 			p.fail(err)
 			return
 		}
 		b.pending[p.id] = p
+		w.watch.lookups[p.id] = struct{}{}
 	})
 	return p
 }

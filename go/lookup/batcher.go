@@ -1,5 +1,6 @@
 // Package lookup lets goroutines ask for one key at a time, and makes bulk calls for them. The Stet
-// library makes every decision. This package adds a lock, a timer and a goroutine for each call.
+// library makes every decision. This package adds a lock, a timer, and a goroutine for each call
+// and for each context that's in use.
 package lookup
 
 import (
@@ -29,6 +30,7 @@ type Batcher struct {
 	engine  *engine.Engine
 	senders map[engine.BackendID]func(engine.Call)
 	pending map[engine.LookupID]receiver
+	watches map[<-chan struct{}]*watch
 	timer   *time.Timer
 	wakeAt  time.Time
 }
@@ -37,6 +39,7 @@ type Batcher struct {
 type receiver interface {
 	receive(answer engine.Answer, rows any, callErr error)
 	fail(err error)
+	watch() *watch
 }
 
 // New makes a Batcher with no backends. Close it to free its memory.
@@ -49,6 +52,7 @@ func New() (*Batcher, error) {
 		engine:  e,
 		senders: map[engine.BackendID]func(engine.Call){},
 		pending: map[engine.LookupID]receiver{},
+		watches: map[<-chan struct{}]*watch{},
 	}
 	b.ctx, b.stop = context.WithCancel(context.Background())
 	return b, nil
@@ -85,8 +89,11 @@ func (b *Batcher) report(event func(now time.Time)) {
 // deliver runs none of the service's code, so a lookup that an answer leads to can't reenter it.
 func (b *Batcher) deliver(answers []engine.Answer, rows any, callErr error) {
 	for _, answer := range answers {
-		b.pending[answer.Lookup].receive(answer, rows, callErr)
+		pending := b.pending[answer.Lookup]
+		pending.receive(answer, rows, callErr)
 		delete(b.pending, answer.Lookup)
+		delete(pending.watch().lookups, answer.Lookup)
+		b.dropIfEmpty(pending.watch())
 	}
 }
 
@@ -95,6 +102,10 @@ func (b *Batcher) abandon(err error) {
 		pending.fail(err)
 	}
 	clear(b.pending)
+	for _, watch := range b.watches {
+		clear(watch.lookups)
+		b.drop(watch)
+	}
 	b.setTimer(time.Time{})
 	b.stop()
 }

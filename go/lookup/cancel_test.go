@@ -103,6 +103,18 @@ func TestAnAnswerThatCameBeforeCancelingStands(t *testing.T) {
 	})
 }
 
+func TestAReplyThatComesJustAfterCancelingIsTooLate(t *testing.T) {
+	inPatientShop(t, func(s *shop) {
+		ann, cancel := s.startFickle("ann")
+		backend := must(NewBackend(s.Batcher, Settings{MaxKeys: 1},
+			func(context.Context, string, []string) ([]Row[string], error) {
+				cancel()
+				return []Row[string]{{Key: "tea", Value: "/tea"}}, nil
+			}))
+		s.expect(backend.Ask(ann, "tea"), "", context.Canceled)
+	})
+}
+
 func TestAFinishedPageIsForgottenThoughItsContextLivesOn(t *testing.T) {
 	inPatientShop(t, func(s *shop) {
 		// Each page's context has a value of its own, and the pages overlap.

@@ -25,26 +25,21 @@ func (p *Pending[V]) Wait() (V, error) {
 	}
 
 	b := p.worker.batcher
-	b.report(func(time.Time) {
+	p.worker.report(func(time.Time) {
 		// The answer would count a worker as running, so one that's away has to stay that way.
 		if p.worker.absences == 0 {
 			_ = b.engine.BlockOn(p.worker.id, p.id)
 		}
 	})
-	select {
-	case <-p.done:
-	case <-p.worker.ctx.Done():
-		// If an answer gets there first, it stands.
-		b.report(func(time.Time) {
-			answers, _ := b.engine.Cancel(p.id)
-			b.deliver(answers, nil, nil)
-		})
-		<-p.done
-	}
+	<-p.done
 	return p.value, p.err
 }
 
 func (p *Pending[V]) receive(answer engine.Answer, rows any, callErr error) {
+	// A reply can come after a cancel, and still get the lock before the watch does.
+	if p.worker.ctx.Err() == context.Canceled {
+		answer.Outcome = engine.Canceled
+	}
 	switch answer.Outcome {
 	case engine.Found:
 		row := rows.([]Row[V])[answer.Row]
@@ -60,6 +55,8 @@ func (p *Pending[V]) receive(answer engine.Answer, rows any, callErr error) {
 	}
 	close(p.done)
 }
+
+func (p *Pending[V]) watch() *watch { return p.worker.watch }
 
 func (p *Pending[V]) fail(err error) {
 	p.err = err

@@ -18,27 +18,43 @@ type Worker struct {
 	batcher  *Batcher
 	id       engine.WorkerID
 	ctx      context.Context
+	watch    *watch
 	customer string
 	absences int // How many calls of Away and Parallel it's inside. The Batcher's lock guards this.
 }
 
-// Start registers a worker. Its lookups time out at ctx's deadline, and canceling ctx ends each one
-// that's waited for. The customer is empty for a guest.
+// Start registers a worker. When ctx ends, each of its unanswered lookups gets ctx's error, even
+// after Done, and it holds no batch back any more. The customer is empty for a guest.
 func (b *Batcher) Start(ctx context.Context, customer string) *Worker {
 	w := &Worker{batcher: b, ctx: ctx, customer: customer}
-	b.report(func(time.Time) { w.id, _ = b.engine.StartWorker(customer) })
+	ended := ctx.Done()
+	b.report(func(time.Time) {
+		w.id, _ = b.engine.StartWorker(customer)
+		w.watch = b.watchFor(ended)
+		w.watch.workers[w.id] = struct{}{}
+		b.endIfDue(w.watch)
+	})
 	return w
+}
+
+// report tells the engine of something that the worker did. Its watch may not have heard yet that
+// the context has ended, and the event mustn't send keys that the worker has given up on.
+func (w *Worker) report(event func(now time.Time)) {
+	w.batcher.report(func(now time.Time) {
+		w.batcher.endIfDue(w.watch)
+		event(now)
+	})
 }
 
 // Done says that the worker will make no more lookups.
 func (w *Worker) Done() {
-	w.batcher.report(func(time.Time) { _ = w.batcher.engine.FinishWorker(w.id) })
+	w.report(func(time.Time) { w.batcher.finishWorker(w.watch, w.id) })
 }
 
 // Away runs something slow that makes no lookups, and holds no batch back meanwhile.
 func (w *Worker) Away(slow func()) {
-	w.batcher.report(w.leave)
-	defer w.batcher.report(w.comeBack)
+	w.report(w.leave)
+	defer w.report(w.comeBack)
 	slow()
 }
 
@@ -70,15 +86,15 @@ func (w *Worker) Parallel(parts ...func(*Worker)) {
 	// Likewise the last part hands straight back to w, so there's no moment when nobody is running.
 	unfinished := len(parts)
 	finish := func(child *Worker) {
-		b.report(func(now time.Time) {
-			_ = b.engine.FinishWorker(child.id)
+		child.report(func(now time.Time) {
+			b.finishWorker(child.watch, child.id)
 			if unfinished--; unfinished == 0 {
 				w.comeBack(now)
 			}
 		})
 	}
 
-	b.report(w.leave)
+	w.report(w.leave)
 	var group sync.WaitGroup
 	var firstPanic atomic.Pointer[PartPanic]
 	for i, child := range children {
