@@ -101,6 +101,27 @@ test "the lookups that a reply's answers lead to share one call" {
   expect host.poll() == "nut bolt"
 }
 
+test "parts that wait for their parent's lookup are blocked, and its answer wakes them together" {
+  var host = Host(max_wait: 50ms)
+  parent = host.start("ann")
+  tea = host.ask(parent, "tea", is_private: each(false, true))
+  parts = [host.start("ann"), host.start("ann")]
+  if each(false, true) {
+    host.batcher.block(parent, none)
+  } else {
+    host.batcher.finish_worker(parent)
+  }
+
+  for part in parts { host.batcher.block(part, tea) }
+  expect host.poll().ends_with("tea") and host.succeed(0) == "tea=row"
+
+  first = each(0, 1)
+  host.batcher.block(parts[first], host.ask(parts[first], "jam"))
+  expect host.poll() == ""
+  host.batcher.block(parts[1 - first], host.ask(parts[1 - first], "ham"))
+  expect host.poll() == "jam ham"
+}
+
 test "a worker that waits for an answer that it already has is still running" {
   var host = Host(max_wait: 5ms)
   ann = host.start("ann")
