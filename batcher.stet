@@ -89,6 +89,31 @@ pub type Batcher {
     keeps_deadlines(old self, self) and delays_no_lookup(old self, self)
   }
   claim every pub method { keeps_max_waits(old @planner, @planner) }
+  // A worker never waits for an answer that has already come, and only the host or an answer ends a
+  // wait.
+  claim every id: WorkerId {
+    if @workers.awaited_by(id) is some(lookup) { @ledger.homes.has(lookup) }
+  }
+  claim every pub method except [start_worker, finish_worker, block, unblock] {
+    wakes_only_the_answered(old self, self)
+  }
+
+// All who waited for a lookup that's now answered are running. The rest are doing what they were.
+spec fn wakes_only_the_answered(before: Batcher, after: Batcher) -> Bool {
+  every id: WorkerId {
+    match before.workers.awaited_by(id) {
+      some(lookup) if after.ledger.homes.has(lookup) => after.workers.awaited_by(id) == lookup
+      some(_) => after.workers.activity_of(id) is some(:running)
+      none => after.workers.activity_of(id) == before.workers.activity_of(id)
+    }
+  }
+}
+
+spec fn leaves_other_workers(before: Batcher, after: Batcher, worker: WorkerId) -> Bool {
+  every id: WorkerId {
+    id == worker or after.workers.activity_of(id) == before.workers.activity_of(id)
+  }
+}
 
 // The latest that a lookup will leave, if it's being held for more keys.
 spec fn Batcher.held_until(self, lookup: LookupId) -> Time? {
@@ -158,6 +183,7 @@ export fn Batcher.add_backend(edit self, settings: Settings) -> BackendId fails 
 // data.
 export fn Batcher.start_worker(edit self, scope: Scope) -> WorkerId {
   claim (old @workers).scope_of(result) is none and @workers.scope_of(result) == scope
+  claim leaves_other_workers(old self, self, result)
 
   @workers.start(scope)
 }
@@ -165,7 +191,7 @@ export fn Batcher.start_worker(edit self, scope: Scope) -> WorkerId {
 // Says that a worker will make no more lookups. Those that it has made are still answered.
 export fn Batcher.finish_worker(edit self, worker: WorkerId) fails Misuse {
   claim succeeds == ((old @workers).scope_of(worker) is not none)
-  claim @workers.scope_of(worker) is none
+  claim @workers.scope_of(worker) is none and leaves_other_workers(old self, self, worker)
   claim if fails { identical(self, old self) }
 
   scope = @scope_of(worker)
@@ -180,6 +206,16 @@ export fn Batcher.block(edit self, worker: WorkerId, on: LookupId?) fails Misuse
     on is some(id) and (old @ledger).pending(id) is some(made) and made.worker != worker
 
   claim succeeds == ((old @workers).scope_of(worker) is not none and not is_anothers)
+  claim leaves_other_workers(old self, self, worker)
+
+  // A worker can wait for any lookup of its page, whichever part made it.
+  claim if on is some(id)
+      and (old @ledger).pending(id) is some(made)
+      and (old @workers).scope_of(worker) is some(scope)
+      and (old @workers).scope_of(made.worker) == scope {
+    succeeds and @workers.awaited_by(worker) == id
+  }
+
   claim if fails { identical(self, old self) }
 
   scope = @scope_of(worker)
@@ -197,6 +233,7 @@ export fn Batcher.block(edit self, worker: WorkerId, on: LookupId?) fails Misuse
 // Says that a worker is running again.
 export fn Batcher.unblock(edit self, worker: WorkerId) fails Misuse {
   claim succeeds == ((old @workers).scope_of(worker) is not none)
+  claim leaves_other_workers(old self, self, worker)
   claim if fails { identical(self, old self) }
 
   if @workers.scope_of(worker) is none { fail :unknown_worker }

@@ -17,7 +17,7 @@ const key_count = 7
 
 // An `order` is a place in the sequence of lookups, writes and calls.
 data Asked {
-  worker: WorkerId,
+  asker: Scope,
   lane: Lane,
   key: u8,
   time: Time,
@@ -100,7 +100,7 @@ fn Audit.work(edit self) {
       @threads[worker] = Thread { scope }
     }
     2 | 3 | 4 => {
-      awaits = @rng.choice(@unanswered.filter((_, asked) => asked.worker == worker).keys())
+      awaits = @rng.choice(@unanswered.filter((_, asked) => asked.asker == scope).keys())
       @batcher.block(worker, awaits)
       @threads[worker] = Thread { scope, is_away: awaits is none, awaits }
     }
@@ -117,7 +117,7 @@ fn Audit.ask(edit self, worker: WorkerId, scope: Scope) {
 
   lane = Lane { backend, scope: if is_private { scope } else { :everyone } }
   allowance = @model.allowance(lane)
-  asked = Asked { worker, lane, key, time: @now, deadline, allowance, order: @next_order() }
+  asked = Asked { asker: scope, lane, key, time: @now, deadline, allowance, order: @next_order() }
   expect @unanswered.put(id, asked) is none
   @model.begin_rounds(scope, id)
   @model.ask(id, lane, [key], deadline, @now)

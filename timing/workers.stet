@@ -67,6 +67,12 @@ pub fn Workers.is_empty(self) -> Bool {
 
 pub fn Workers.scope_of(self, id: WorkerId) -> read Scope? { (try @workers.get(id)).scope }
 
+pub spec fn Workers.activity_of(self, id: WorkerId) -> Activity? { @workers.get(id)?.activity }
+
+pub spec fn Workers.awaited_by(self, id: WorkerId) -> LookupId? {
+  if @activity_of(id) is some(:waiting(awaited)) { awaited.lookup } else { none }
+}
+
 pub fn Workers.start(edit self, take scope: Scope) -> WorkerId {
   id = WorkerId(@next_id)
   @next_id += 1

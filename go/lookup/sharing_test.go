@@ -2,6 +2,8 @@ package lookup
 
 import (
 	"context"
+	"fmt"
+	"math/rand/v2"
 	"testing"
 	"time"
 )
@@ -48,4 +50,57 @@ func TestCancelingEndsEachPartsWaitForASharedLookup(t *testing.T) {
 		time.Sleep(time.Second)
 		s.expectCalls("0s [tea]")
 	})
+}
+
+// A slot passes a lookup from the part that makes it to any that want it.
+type slot struct {
+	key     string
+	isAsked chan struct{}
+	pending *Pending[string]
+}
+
+// In each round, every part asks for a key, and then waits for a lookup that any part has just made.
+// It may do that from inside a Parallel of its own.
+func TestAPageTakesOneCallARoundWhicheverLookupsItsPartsWaitFor(t *testing.T) {
+	for seed := range uint64(200) {
+		inPatientShop(t, func(s *shop) {
+			rng := rand.New(rand.NewPCG(seed, 0))
+			slots := make([][]slot, 1+rng.IntN(4))
+			parts := make([]func(*Worker), 1+rng.IntN(5))
+			calls := []string{"0s [tea]"}
+			for round := range slots {
+				var keys []string
+				for i := range parts {
+					keys = append(keys, fmt.Sprint(round, "-", i))
+					slots[round] = append(slots[round], slot{key: keys[i], isAsked: make(chan struct{})})
+				}
+				calls = append(calls, fmt.Sprint(time.Duration(round+1)*latency, keys))
+			}
+
+			ann := s.Start(s.Context(), "ann")
+			tea := s.prices.Ask(ann, "tea")
+			for i := range parts {
+				rng := rand.New(rand.NewPCG(seed, uint64(i)+1))
+				parts[i] = func(w *Worker) {
+					s.expectAs(w, tea, "/tea", nil)
+					for _, round := range slots {
+						own, wanted := &round[i], &round[rng.IntN(len(round))]
+						own.pending = s.prices.Ask(w, own.key)
+						close(own.isAsked)
+						<-wanted.isAsked
+						wait := func(w *Worker) { s.expectAs(w, wanted.pending, "/"+wanted.key, nil) }
+						if rng.IntN(3) == 0 {
+							w.Parallel(wait, wait)
+						} else {
+							wait(w)
+						}
+					}
+				}
+			}
+			ann.Parallel(parts...)
+			if s.expectCalls(calls...); s.Failed() {
+				s.Fatalf("with seed %d", seed)
+			}
+		})
+	}
 }
