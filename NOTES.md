@@ -41,11 +41,8 @@ None.
   neither sent nor retried.
 - Go tells of a cancel through another goroutine. Whatever that context's own workers do next sees it
   at once, but a batch that something else sends in those microseconds may still have their keys.
-- In Go, a worker that waits for another's lookup, as a part may for its parent's, still counts as
-  running. So that lookup can be held for all of `MaxWait`.
-- A part's panic cancels nothing, and its lookups are still answered.
-- The first panic is the first to end one of that Parallel's own parts. So one inside a nested
-  Parallel counts from when that Parallel ends.
+- A worker can block on a lookup that any worker made for the same customer, and all guests count as
+  one. `WaitAs` still gives another customer's answer, but its worker counts as running meanwhile.
 - A reply that's reported after a deadline, but before the next poll, still answers the lookup.
 - A deadline is measured when the lookup is made, so setting the wall clock later doesn't move it.
 - A lookup with no deadline waits for as long as its call takes.

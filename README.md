@@ -68,8 +68,21 @@ func main() {
 |-|-|
 | Ask for the customer's own data | `prices.AskPrivate(worker, key)` |
 | Build parts of a page side by side | `worker.Parallel(parts...)` |
+| Wait for a lookup that another part of the page made | `pending.WaitAs(worker)` |
 | Do something slow without holding batches back | `worker.Away(func() { … })` |
 | Have later lookups see a write | `prices.NoteWrite()`, once the write has ended |
+
+`Wait` can't tell who is calling it, so it counts the worker that made the lookup as blocked. A part
+that waits for its parent's lookup, or another part's, needs `WaitAs`. Otherwise it still counts as
+running, and can hold that very lookup back for all of `MaxWait`.
+
+```go
+product := prices.Ask(worker, "tea")
+worker.Parallel(func(part *lookup.Worker) {
+	fmt.Println(product.WaitAs(part))           // The parent made this lookup.
+	fmt.Println(prices.Ask(part, "jam").Wait()) // The part made this one.
+})
+```
 
 When a worker's context ends, by canceling or by its deadline, each of its unanswered lookups gets the
 context's error, whether or not anyone waits for it, and even after `Done`. The worker can ask for
@@ -114,6 +127,9 @@ These are proved of the Stet library, for any sequence of calls:
 - No call has more keys than its backend allows, and no two backends are given the same id.
 - A call's lookups are all public or all one customer's, and it has only their keys. A worker keeps
   its customer, and its id is never given to another.
+- A worker can block on any pending lookup that was made for its customer. Whatever answers a lookup
+  marks all who were blocked on it as running, in that same step, and nobody else. That batches are
+  held and sent by those marks is only tested.
 - Only a host's mistake is refused, and that changes nothing.
 - Every call into the library ends. No index, sum or search of its records can fail, apart from
   counters that run out after 2^56. The insides of Stet's own collections are taken on trust.
@@ -129,8 +145,9 @@ These are only tested, by examples and by an audit that compares random historie
 - How response times are learned, and when a call is overdue.
 - That nothing is left in memory afterward.
 
-All of the Go code is only tested. That includes customers who race through two backends while they
-write, cancel and close, under Go's race detector.
+All of the Go code is only tested. That includes what a part's panic and the end of a context do, on
+random pages, and customers who race through two backends while they write, cancel and close, under
+Go's race detector.
 
 If the library runs out of memory, each pending and later lookup gets `engine.ErrStopped`, and the
 process carries on. That a worker belongs to the backend's Batcher is checked on every lookup, which

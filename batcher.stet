@@ -25,7 +25,7 @@ import ./timing/latency { Latency }
 import ./timing/planner {
   Pace, Planner, delays_nothing, keeps_max_waits, keeps_paces, only_hastens,
 }
-import ./timing/workers { Activity, Awaited, Workers, keeps_scopes }
+import ./timing/workers { Activity, Awaited, Workers, keeps_scopes, keeps_waits }
 
 // What the library has to know about a backend.
 pub data Settings {
@@ -199,30 +199,27 @@ export fn Batcher.finish_worker(edit self, worker: WorkerId) fails Misuse {
   @note_stopped(scope)
 }
 
-// Says that a worker is blocked, on one of its own lookups or else on something outside the
-// library. A lookup's answer unblocks it, so if there has already been one, this does nothing.
+// Says that a worker is blocked, on a lookup or else on something outside the library. Any worker
+// with the same customer may have made the lookup. Its answer unblocks all who wait for it, so if
+// there has already been one, this does nothing.
 export fn Batcher.block(edit self, worker: WorkerId, on: LookupId?) fails Misuse {
+  spec own_scope = (old @workers).scope_of(worker)
   spec is_anothers =
-    on is some(id) and (old @ledger).pending(id) is some(made) and made.worker != worker
+    on is some(id) and (old @ledger).pending(id) is some(made) and made.asker != own_scope
 
-  claim succeeds == ((old @workers).scope_of(worker) is not none and not is_anothers)
-  claim leaves_other_workers(old self, self, worker)
-
-  // A worker can wait for any lookup of its page, whichever part made it.
-  claim if on is some(id)
-      and (old @ledger).pending(id) is some(made)
-      and (old @workers).scope_of(worker) is some(scope)
-      and (old @workers).scope_of(made.worker) == scope {
-    succeeds and @workers.awaited_by(worker) == id
+  claim succeeds == (own_scope is not none and not is_anothers)
+  claim if succeeds and on is some(id) and @ledger.homes.has(id) {
+    @workers.awaited_by(worker) == id
   }
 
+  claim leaves_other_workers(old self, self, worker)
   claim if fails { identical(self, old self) }
 
   scope = @scope_of(worker)
   var activity = Activity.away
   if on is some(lookup) {
     batch = @ledger.homes.get(lookup) else return
-    if @ledger.batch(batch).lookups[lookup].worker != worker { fail :not_own_lookup }
+    if @ledger.batch(batch).lookups[lookup].asker != scope { fail :not_own_lookup }
     activity = :waiting(Awaited { lookup, batch })
   }
 
@@ -268,7 +265,7 @@ export fn Batcher.ask(edit self, worker: WorkerId, request: Request, now: Time) 
   claim if succeeds { adds_lookup(old @ledger, @ledger, result) }
   claim if succeeds {
     @ledger.pending(result) is some(made)
-      and made.worker == worker
+      and made.asker == own_scope
       and made.key == request.key
       and made.made_after == @ledger.backends[Int(request.backend)].writes
       and made.lane.backend == request.backend
@@ -286,8 +283,9 @@ export fn Batcher.ask(edit self, worker: WorkerId, request: Request, now: Time) 
   }
 
   lane = @lane_for(worker, request)
-  @note_asking(@scope_of(worker))
-  lookup = Lookup { worker, lane, key: request.key, made_after: @ledger.writes(request.backend) }
+  asker = @scope_of(worker)
+  @note_asking(asker)
+  lookup = Lookup { asker, lane, key: request.key, made_after: @ledger.writes(request.backend) }
   home = @home_for(lookup, now)
   @join(home, lookup, request.deadline, now)
 }
@@ -423,7 +421,8 @@ fn Batcher.time_out(edit self, now: Time) -> List<Answer> {
   claim keeps_flights(old @ledger, @ledger) and keeps_homes(old @ledger, @ledger)
   claim every answer in result { answer.outcome is :timed_out }
   claim every id, _ in old @ledger.homes { @ledger.homes.has(id) != (old self).is_late(id, now) }
-  claim keeps_deadlines(old self, self)
+  claim keeps_deadlines(old self, self) and every _, deadline in @deadlines.times { deadline > now }
+  claim keeps_scopes(old @workers, @workers) and wakes_only_the_answered(old self, self)
 
   var answers = List<Answer>()
   while @deadlines.pop_due(now) is some(lookup) {
@@ -527,6 +526,7 @@ fn Batcher.retry_in_halves(edit self, call: BatchId, now: Time) {
   claim keeps_lookups(old @ledger, @ledger) and keeps_history(old @ledger, @ledger)
   claim halves_call(old @ledger, @ledger, call) and ends_call(old @ledger, @ledger, call)
   claim delays_no_lookup(old self, self) and keeps_max_waits(old @planner, @planner)
+  claim keeps_scopes(old @workers, @workers) and keeps_waits(old @workers, @workers)
 
   @planner.note_ended(call, has_rows: false, now: now)
   halves = @ledger.split(call)
@@ -541,16 +541,33 @@ fn Batcher.retry_in_halves(edit self, call: BatchId, now: Time) {
   }
 
   for id in halves {
+    invariant keeps_scopes(old @workers, @workers) and keeps_waits(old @workers, @workers)
+
     half = @ledger.batch(id)
     for key in half.keys { @directory.add_holder(half.lane, key, id) }
-    for lookup, _ in half.lookups { @workers.note_moved(lookup, id) }
+    for lookup, _ in half.lookups {
+      invariant keeps_scopes(old @workers, @workers) and keeps_waits(old @workers, @workers)
+
+      @workers.note_moved(lookup, id)
+    }
+  }
+}
+
+spec fn wakes_for(answers: [Answer], before: Workers, after: Workers) -> Bool {
+  every id: WorkerId {
+    if before.awaited_by(id) is some(lookup)
+        and answers.count(answer => answer.lookup == lookup) > 0 {
+      after.activity_of(id) is some(:running)
+    } else {
+      after.activity_of(id) == before.activity_of(id)
+    }
   }
 }
 
 // A worker counts as running before the host has delivered its answer. So the lookups that one
 // answer leads to are held for those that the rest of the reply will.
 fn note_answered(edit deadlines: Agenda<LookupId>, edit workers: Workers, answers: [Answer]) {
-  claim keeps_scopes(old workers, workers)
+  claim keeps_scopes(old workers, workers) and wakes_for(answers, old workers, workers)
   claim every id: LookupId {
     if answers.count(answer => answer.lookup == id) > 0 {
       not deadlines.times.has(id)
@@ -560,6 +577,7 @@ fn note_answered(edit deadlines: Agenda<LookupId>, edit workers: Workers, answer
   }
 
   for at, answer in answers {
+    invariant keeps_scopes(old workers, workers) and wakes_for(answers[..at], old workers, workers)
     invariant every id: LookupId {
       if answers[..at].count(done => done.lookup == id) > 0 {
         not deadlines.times.has(id)

@@ -1,6 +1,6 @@
 // Values for the tests to share.
 
-import ./terms { BackendId, Lane, Lookup, Scope, WorkerId }
+import ./terms { BackendId, Lane, Lookup, Scope }
 
 pub fn bytes_of(text: Str) -> List<u8> { copy text.bytes }
 
@@ -9,7 +9,7 @@ pub fn customer(name: Str) -> Scope { :customer(bytes_of(name)) }
 pub fn lane_of(take scope: Scope) -> Lane { Lane { backend: BackendId(0), scope } }
 
 pub fn lookup_of(key: Str, take scope: Scope = :everyone) -> Lookup {
-  Lookup { worker: WorkerId(0), lane: lane_of(scope), key: bytes_of(key), made_after: 0 }
+  Lookup { asker: scope, lane: lane_of(scope), key: bytes_of(key), made_after: 0 }
 }
 
 // Writes keys as one text, with spaces between them.

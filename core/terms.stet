@@ -22,7 +22,8 @@ pub data Lane { backend: BackendId, scope: Scope }
 // How many writes had been reported for a backend when something happened.
 pub type WriteCount = Size
 
-pub data Lookup { worker: WorkerId, lane: Lane, key: LookupKey, made_after: WriteCount }
+// `asker` is the scope of the worker that made it, who may have finished since.
+pub data Lookup { asker: Scope, lane: Lane, key: LookupKey, made_after: WriteCount }
 
 pub type KeyLimit = Int where it >= 1
 

@@ -271,7 +271,7 @@ test "a reply is expected by its own backend's typical time, and not the held ba
   expect host.poll() == calls
 }
 
-test "a worker can't block on another's lookup" {
+test "a worker can't block on another customer's lookup" {
   var host = Host()
   lookup = host.ask(host.start("ann"), "a")
   expect host.batcher.block(host.start("bo"), lookup) fails :not_own_lookup

@@ -39,14 +39,13 @@ pub type Workers {
   workers: Map<WorkerId, Worker> = Map(),
   // A worker is in the crew for :everyone, and in its customer's.
   crews: Map<Scope, Crew> = Map(),
-  sleepers: Map<LookupId, WorkerId> = Map(),
+  // Who is waiting for each lookup.
+  sleepers: Map<LookupId, Set<WorkerId>> = Map(),
   next_id: Size = 0,
 }
   claim every id, _ in @workers { Int(id) < @next_id }
-  claim every lookup, id in @sleepers {
-    @workers.get(id) is some(worker)
-      and worker.activity is :waiting(awaited)
-      and awaited.lookup == lookup
+  claim every lookup: LookupId, id: WorkerId {
+    is_asleep(@sleepers, lookup, id) == (@awaited_by(id) == lookup)
   }
   claim every id, worker in @workers {
     if worker.activity is :waiting(awaited) {
@@ -57,6 +56,10 @@ pub type Workers {
 
 spec fn is_waiting(crews: Map<Scope, Crew>, scope: Scope, batch: BatchId, id: WorkerId) -> Bool {
   crews.get(scope) is some(crew) and crew.waiting.get(batch) is some(waiters) and waiters.has(id)
+}
+
+spec fn is_asleep(sleepers: Map<LookupId, Set<WorkerId>>, lookup: LookupId, id: WorkerId) -> Bool {
+  sleepers.get(lookup) is some(ids) and ids.has(id)
 }
 
 pub fn Workers.new() -> Workers { Workers {} }
@@ -88,23 +91,52 @@ pub fn Workers.finish(edit self, id: WorkerId) {
   @workers.swap_remove(id)
 }
 
-// Counts the worker that was waiting for this lookup, if there is one, as running.
+// Counts all who were waiting for this lookup as running.
 pub fn Workers.wake(edit self, lookup: LookupId) {
-  if @sleepers.get(lookup) is some(id) { @set_activity(id, :running) }
+  claim keeps_scopes(old self, self) and changes_waiters(old self, self, lookup, :running)
+
+  @set_waiters_activity(lookup, :running)
 }
 
-// Has the worker that's waiting for this lookup, if there is one, wait for its new batch.
+// Has all who are waiting for this lookup wait for its new batch.
 pub fn Workers.note_moved(edit self, lookup: LookupId, batch: BatchId) {
-  if @sleepers.get(lookup) is some(id) { @set_activity(id, :waiting(Awaited { lookup, batch })) }
+  claim keeps_scopes(old self, self) and keeps_waits(old self, self)
+
+  @set_waiters_activity(lookup, :waiting(Awaited { lookup, batch }))
+}
+
+fn Workers.set_waiters_activity(edit self, lookup: LookupId, activity: Activity) {
+  claim keeps_scopes(old self, self) and changes_waiters(old self, self, lookup, activity)
+
+  waiters = copy (@sleepers.get(lookup) else return)
+  for id in waiters {
+    invariant keeps_scopes(old self, self)
+    invariant every other: WorkerId {
+      is_done = waiters.has(other) and not _rest.has(other)
+      @activity_of(other) == if is_done { some(activity) } else { (old self).activity_of(other) }
+    }
+
+    @set_activity(id, activity)
+  }
 }
 
 pub fn Workers.set_activity(edit self, id: WorkerId, activity: Activity) {
   proved require @scope_of(id) is not none
+  claim @activity_of(id) == activity and @next_id == old @next_id
+  claim every other: WorkerId {
+    @scope_of(other) == (old self).scope_of(other)
+      and (other == id or @activity_of(other) == (old self).activity_of(other))
+  }
 
   edit worker = @workers[id]
   previous = replace(edit worker.activity, activity)
-  if previous is :waiting(awaited) { @sleepers.swap_remove(awaited.lookup) }
-  if activity is :waiting(awaited) { @sleepers[awaited.lookup] = id }
+  if previous is :waiting(awaited) {
+    edit waiters = @sleepers.get(awaited.lookup) else never
+    waiters.swap_remove(id)
+    if waiters.is_empty() { @sleepers.swap_remove(awaited.lookup) }
+  }
+
+  if activity is :waiting(awaited) { @sleepers.get_or_insert(awaited.lookup, Set()).add(id) }
 
   update_crew(edit @crews, :everyone, id, previous, activity)
   if worker.scope is not :everyone {
@@ -152,6 +184,27 @@ pub fn Workers.find_awaited(
   }
 
   none
+}
+
+// All who were waiting for the lookup have this activity now, and the rest are as they were.
+pub spec fn changes_waiters(
+  before: Workers,
+  after: Workers,
+  lookup: LookupId,
+  to: Activity,
+) -> Bool {
+  every id: WorkerId {
+    after.activity_of(id)
+      == if before.awaited_by(id) == lookup { some(to) } else { before.activity_of(id) }
+  }
+}
+
+// Each worker is doing what it was, though a lookup that it waits for may be in another batch.
+pub spec fn keeps_waits(before: Workers, after: Workers) -> Bool {
+  every id: WorkerId {
+    after.awaited_by(id) == before.awaited_by(id)
+      and (before.awaited_by(id) is not none or after.activity_of(id) == before.activity_of(id))
+  }
 }
 
 // No worker has changed its customer, and no id has been used again. Otherwise a goroutine could

@@ -101,7 +101,8 @@ func (e *Engine) FinishWorker(worker WorkerID) error {
 	})
 }
 
-// BlockOn says that a worker is blocked until one of its own lookups is answered.
+// BlockOn says that a worker is blocked until a lookup is answered. Any worker with the same
+// customer may have made it, and several may wait for it.
 func (e *Engine) BlockOn(worker WorkerID, lookup LookupID) error {
 	return e.block(worker, C.batcher_IntOrNone{is_some: true, value: C.int64_t(lookup)})
 }

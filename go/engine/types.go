@@ -71,7 +71,7 @@ var (
 	ErrUnknownWorker   = errors.New("batcher: unknown or finished worker")
 	ErrUnknownCall     = errors.New("batcher: that call isn't in flight")
 	ErrNoCustomer      = errors.New("batcher: a private lookup needs a customer")
-	ErrNotOwnLookup    = errors.New("batcher: a worker can only block on its own lookup")
+	ErrNotOwnLookup    = errors.New("batcher: a worker can only block on its own customer's lookup")
 )
 
 // After either of these, an Engine has lost its lookups and refuses everything.

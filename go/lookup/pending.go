@@ -16,19 +16,26 @@ type Pending[V any] struct {
 	err    error
 }
 
-// Wait blocks the worker that made the lookup, until it's answered or the worker's context ends.
-func (p *Pending[V]) Wait() (V, error) {
+// Wait blocks the worker that made the lookup, until it's answered or the worker's context ends. Any
+// other worker should use WaitAs.
+func (p *Pending[V]) Wait() (V, error) { return p.WaitAs(p.worker) }
+
+// WaitAs gives what Wait gives, and counts w as the worker that's blocked. Any part of w's page may
+// have made the lookup.
+func (p *Pending[V]) WaitAs(w *Worker) (V, error) {
+	if w.batcher != p.worker.batcher {
+		panic("batcher: the worker and the lookup belong to different Batchers")
+	}
 	select {
 	case <-p.done:
 		return p.value, p.err
 	default:
 	}
 
-	b := p.worker.batcher
-	p.worker.report(func(time.Time) {
+	w.report(func(time.Time) {
 		// The answer would count a worker as running, so one that's away has to stay that way.
-		if p.worker.absences == 0 {
-			_ = b.engine.BlockOn(p.worker.id, p.id)
+		if w.absences == 0 {
+			_ = w.batcher.engine.BlockOn(w.id, p.id)
 		}
 	})
 	<-p.done

@@ -4,16 +4,14 @@ import (
 	"context"
 	"fmt"
 	"math/rand/v2"
+	"strings"
 	"testing"
 	"time"
 )
 
-// waitAs is the best that a part can do, as Wait can't be told who is waiting.
-func waitAs(p *Pending[string], _ *Worker) (string, error) { return p.Wait() }
-
 func (s *shop) expectAs(w *Worker, p *Pending[string], want string, wantErr error) {
 	s.Helper()
-	if got, err := waitAs(p, w); got != want || err != wantErr {
+	if got, err := p.WaitAs(w); got != want || err != wantErr {
 		s.Errorf("got %q, %v; want %q, %v", got, err, want, wantErr)
 	}
 }
@@ -49,6 +47,41 @@ func TestCancelingEndsEachPartsWaitForASharedLookup(t *testing.T) {
 		ann.Parallel(then("jam"), then("ham"))
 		time.Sleep(time.Second)
 		s.expectCalls("0s [tea]")
+	})
+}
+
+func TestAPartThatWaitsWhileAwayStaysAway(t *testing.T) {
+	inPatientShop(t, func(s *shop) {
+		ann := s.Start(s.Context(), "ann")
+		tea := s.prices.Ask(ann, "tea")
+		ann.Parallel(func(w *Worker) {
+			w.Away(func() {
+				s.expectAs(w, tea, "/tea", nil)
+				s.timeToAnswer()
+			})
+		})
+		s.expectCalls("0s [tea]", "10ms [probe]")
+	})
+}
+
+func TestWaitingForAnotherCustomersLookupBlocksNobody(t *testing.T) {
+	inPatientShop(t, func(s *shop) {
+		ann, bo := s.Start(s.Context(), "ann"), s.Start(s.Context(), "bo")
+		tea := s.prices.Ask(ann, "tea")
+		ann.Done()
+		s.expectAs(bo, tea, "/tea", nil)
+		s.expectCalls("50ms [tea]")
+	})
+}
+
+func TestAWaiterFromAnotherBatcherIsRefused(t *testing.T) {
+	inShop(t, func(s *shop, ann *Worker) {
+		other := must(New())
+		defer other.Close()
+		reason := recovered(func() { s.prices.Ask(ann, "a").WaitAs(other.Start(s.Context(), "ann")) })
+		if !strings.Contains(fmt.Sprint(reason), "different Batchers") {
+			s.Errorf("got the panic %v", reason)
+		}
 	})
 }
 
