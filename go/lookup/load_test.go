@@ -149,6 +149,61 @@ func TestALargeBacklog(t *testing.T) {
 	}
 }
 
+// The backend answers nothing until every lookup has been canceled.
+func TestCancelingALargeBacklog(t *testing.T) {
+	const lookups = 100_000
+	for _, shape := range []struct {
+		name         string
+		pages, parts int
+	}{
+		{"one page", 1, 0},
+		{"many pages", 5_000, 0},
+		{"many waiters", 1, 5_000},
+	} {
+		t.Run(shape.name, func(t *testing.T) {
+			b := must(New())
+			defer b.Close()
+			allCanceled := make(chan struct{})
+			backend := must(NewBackend(b, Settings{MaxKeys: 1_000, MaxWait: time.Minute},
+				func(context.Context, string, []string) ([]Row[reading], error) {
+					<-allCanceled
+					return nil, errBadKey
+				}))
+			ctx, cancel := context.WithCancel(t.Context())
+			defer cancel()
+
+			workers := make([]*Worker, shape.pages)
+			for i := range workers {
+				own, release := context.WithCancel(ctx)
+				defer release()
+				workers[i] = b.Start(own, "ann")
+			}
+			asked := make([]*Pending[reading], lookups)
+			for i := range asked {
+				asked[i] = backend.Ask(workers[i%shape.pages], strconv.Itoa(i))
+			}
+			var started atomic.Int64
+			workers[0].Parallel(slices.Repeat([]func(*Worker){func(part *Worker) {
+				if started.Add(1) == int64(shape.parts) {
+					cancel()
+				}
+				if _, err := asked[0].WaitAs(part); err != context.Canceled {
+					t.Errorf("a part got %v", err)
+				}
+			}}, shape.parts)...)
+			cancel()
+
+			for _, p := range asked {
+				if _, err := p.Wait(); err != context.Canceled {
+					t.Fatalf("got %v", err)
+				}
+			}
+			close(allCanceled)
+			expectIdle(t, b)
+		})
+	}
+}
+
 // A page asks for 300 keys, half of them twice, from a backend that takes no time.
 func BenchmarkPage(bench *testing.B) {
 	b := must(New())

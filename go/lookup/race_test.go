@@ -69,8 +69,8 @@ func (a *aisle) write() {
 	a.noted.Store(version)
 }
 
-// ask makes a random lookup, and returns a function that waits for its answer and checks it.
-func (c *crowd) ask(w *Worker, customer string, a *aisle) func() {
+// ask makes a random lookup, and returns a function that has a worker wait for it and check it.
+func (c *crowd) ask(w *Worker, customer string, a *aisle) func(*Worker) {
 	if rand.N(10) == 0 {
 		a.write()
 	}
@@ -81,8 +81,8 @@ func (c *crowd) ask(w *Worker, customer string, a *aisle) func() {
 	written, isTooLate := a.noted.Load(), c.closed.Load() || w.ctx.Err() != nil
 	p := ask(w, key)
 
-	return func() {
-		got, err := p.Wait()
+	return func(waiter *Worker) {
+		got, err := p.WaitAs(waiter)
 		isOwn := got.key == key && got.customer == a.name+"/"+owner
 		switch {
 		case err == nil && isOwn && got.version >= written && !isTooLate:
@@ -106,8 +106,8 @@ func (c *crowd) browse(ctx context.Context, customer string) {
 	part := func(w *Worker) {
 		for range 2 {
 			checkPrice, checkStock := c.ask(w, customer, c.aisles[0]), c.ask(w, customer, c.aisles[1])
-			checkStock()
-			checkPrice()
+			checkStock(w)
+			checkPrice(w)
 		}
 	}
 	w := c.Start(ctx, customer)
@@ -149,6 +149,37 @@ func TestCustomersCancelWhileOthersRace(t *testing.T) {
 	if c.values.Load() == 0 || c.canceled.Load() == 0 {
 		t.Errorf("%d lookups got values, and %d were canceled", c.values.Load(), c.canceled.Load())
 	}
+}
+
+// Every answer is checked as above, so a page that's left alone has to get all of its values.
+func TestPagesPanicCancelAndShareWhileOthersRace(t *testing.T) {
+	c := newCrowd(t)
+	c.race(func(customer string) {
+		for page := range 30 {
+			ctx, cancel := context.WithCancel(t.Context())
+			if page%3 == 0 {
+				time.AfterFunc(rand.N(4*time.Millisecond), cancel)
+			}
+			w := c.Start(ctx, customer)
+			checkShared := c.ask(w, customer, c.aisles[0])
+			var checkOrphan func(*Worker)
+			reason := recovered(func() {
+				defer w.Done()
+				w.Parallel(checkShared, checkShared, func(part *Worker) {
+					checkOrphan = c.ask(part, customer, c.aisles[1])
+					if page%2 == 0 {
+						brokenWidget(part)
+					}
+				})
+			})
+			if (reason != nil) != (page%2 == 0) {
+				t.Errorf("page %d recovered %v", page, reason)
+			}
+			checkOrphan(w)
+			cancel()
+		}
+	})
+	expectIdle(t, c.Batcher)
 }
 
 func TestCloseWhileCustomersRace(t *testing.T) {
