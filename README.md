@@ -150,14 +150,15 @@ random pages, and customers who race through two backends while they write, canc
 Go's race detector.
 
 If the library runs out of memory, each pending and later lookup gets `engine.ErrStopped`, and the
-process carries on. That a worker belongs to the backend's Batcher is checked on every lookup, which
-panics if it doesn't.
+process carries on. That a worker belongs to the backend's Batcher is checked on every lookup and
+`WaitAs`, which panic if it doesn't.
 
 ## Cost
 
 A lookup takes about 2 µs from Go, mostly under the Batcher's one lock (`go test -bench . ./lookup`),
-or about 6 µs with two million pending. When every worker is blocked, deciding whether to wait looks
-at each call that they're waiting for, which takes up to 200 µs with 20,000 calls stuck.
+or about 7 µs with two million pending. Watching a worker's context costs about as much as one more
+lookup. When every worker is blocked, deciding whether to wait looks at each call that they're
+waiting for, which takes up to 200 µs with 20,000 calls stuck.
 
 ## Where things are
 

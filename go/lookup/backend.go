@@ -78,7 +78,7 @@ func (backend *Backend[V]) ask(w *Worker, request engine.Request) *Pending[V] {
 			return
 		}
 		b.pending[p.id] = p
-		w.watch.lookups[p.id] = struct{}{}
+		w.unanswered[p.id] = struct{}{}
 	})
 	return p
 }

@@ -1,6 +1,6 @@
 // Package lookup lets goroutines ask for one key at a time, and makes bulk calls for them. The Stet
-// library makes every decision. This package adds a lock, a timer, and a goroutine for each call
-// and for each context that's in use.
+// library makes every decision. This package adds a lock, a timer and a goroutine for each call,
+// and watches each worker's context.
 package lookup
 
 import (
@@ -30,7 +30,7 @@ type Batcher struct {
 	engine  *engine.Engine
 	senders map[engine.BackendID]func(engine.Call)
 	pending map[engine.LookupID]receiver
-	watches map[<-chan struct{}]*watch
+	watched watchList
 	timer   *time.Timer
 	wakeAt  time.Time
 }
@@ -39,7 +39,7 @@ type Batcher struct {
 type receiver interface {
 	receive(answer engine.Answer, rows any, callErr error)
 	fail(err error)
-	watch() *watch
+	asker() *Worker
 }
 
 // New makes a Batcher with no backends. Close it to free its memory.
@@ -52,7 +52,7 @@ func New() (*Batcher, error) {
 		engine:  e,
 		senders: map[engine.BackendID]func(engine.Call){},
 		pending: map[engine.LookupID]receiver{},
-		watches: map[<-chan struct{}]*watch{},
+		watched: watchList{},
 	}
 	b.ctx, b.stop = context.WithCancel(context.Background())
 	return b, nil
@@ -92,8 +92,8 @@ func (b *Batcher) deliver(answers []engine.Answer, rows any, callErr error) {
 		pending := b.pending[answer.Lookup]
 		pending.receive(answer, rows, callErr)
 		delete(b.pending, answer.Lookup)
-		delete(pending.watch().lookups, answer.Lookup)
-		b.dropIfEmpty(pending.watch())
+		delete(pending.asker().unanswered, answer.Lookup)
+		b.watched.removeIfSettled(pending.asker())
 	}
 }
 
@@ -102,9 +102,10 @@ func (b *Batcher) abandon(err error) {
 		pending.fail(err)
 	}
 	clear(b.pending)
-	for _, watch := range b.watches {
-		clear(watch.lookups)
-		b.drop(watch)
+	for _, workers := range b.watched {
+		for w := range workers {
+			b.watched.remove(w)
+		}
 	}
 	b.setTimer(time.Time{})
 	b.stop()

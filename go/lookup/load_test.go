@@ -30,7 +30,7 @@ func readingsOf(customer string, keys []string, version int64) []Row[reading] {
 func expectIdle(t *testing.T, b *Batcher) {
 	for start := time.Now(); time.Since(start) < 30*time.Second; time.Sleep(time.Millisecond) {
 		b.mu.Lock()
-		idle := must(b.engine.IsIdle()) && len(b.pending) == 0 && len(b.watches) == 0
+		idle := must(b.engine.IsIdle()) && len(b.pending) == 0 && len(b.watched) == 0
 		b.mu.Unlock()
 		if idle {
 			return

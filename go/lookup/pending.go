@@ -43,7 +43,7 @@ func (p *Pending[V]) WaitAs(w *Worker) (V, error) {
 }
 
 func (p *Pending[V]) receive(answer engine.Answer, rows any, callErr error) {
-	// A reply can come after a cancel, and still get the lock before the watch does.
+	// A reply can come after a cancel, and still get the lock before the news of it does.
 	if p.worker.ctx.Err() == context.Canceled {
 		answer.Outcome = engine.Canceled
 	}
@@ -63,7 +63,7 @@ func (p *Pending[V]) receive(answer engine.Answer, rows any, callErr error) {
 	close(p.done)
 }
 
-func (p *Pending[V]) watch() *watch { return p.worker.watch }
+func (p *Pending[V]) asker() *Worker { return p.worker }
 
 func (p *Pending[V]) fail(err error) {
 	p.err = err

@@ -1,77 +1,44 @@
 package lookup
 
-import (
-	"time"
-
-	"batcher/engine"
-)
-
-// A watch has the unfinished workers and unanswered lookups of one context, and lasts only while
-// there are any. It ends them all in one step, or finishing one worker could send another's keys.
+// A worker is watched from Start until it's finished and all of its lookups are answered. Workers
+// are listed by their context's Done channel, so that those who share one end in the same step.
+// Otherwise finishing one of them could send another's keys.
 //
-// It knows its context only by the Done channel. Pages may share that for as long as the service
-// runs, and context.AfterFunc would keep the first page's values all that time.
-type watch struct {
-	ended   <-chan struct{}
-	dropped chan struct{}
-	workers map[engine.WorkerID]struct{}
-	lookups map[engine.LookupID]struct{}
+// Everything here needs the Batcher's lock.
+type watchList map[<-chan struct{}]map[*Worker]struct{}
+
+func (list watchList) add(w *Worker) {
+	if list[w.ended] == nil {
+		list[w.ended] = map[*Worker]struct{}{}
+	}
+	list[w.ended][w] = struct{}{}
 }
 
-func (b *Batcher) watchFor(ended <-chan struct{}) *watch {
-	if w := b.watches[ended]; w != nil {
-		return w
+func (list watchList) remove(w *Worker) {
+	w.stopWatching()
+	if delete(list[w.ended], w); len(list[w.ended]) == 0 {
+		delete(list, w.ended)
 	}
-	w := &watch{
-		ended:   ended,
-		dropped: make(chan struct{}),
-		workers: map[engine.WorkerID]struct{}{},
-		lookups: map[engine.LookupID]struct{}{},
-	}
-	b.watches[ended] = w
-	if ended != nil {
-		go func() {
-			select {
-			case <-ended:
-				b.report(func(time.Time) { b.endIfDue(w) })
-			case <-w.dropped:
-			}
-		}()
-	}
-	return w
 }
 
-// endIfDue cancels the watch's lookups and finishes its workers, if its context has ended.
-func (b *Batcher) endIfDue(w *watch) {
+func (list watchList) removeIfSettled(w *Worker) {
+	if w.isFinished && len(w.unanswered) == 0 {
+		list.remove(w)
+	}
+}
+
+// endIfDue finishes a context's workers and cancels their lookups, if it has ended.
+func (b *Batcher) endIfDue(ended <-chan struct{}) {
 	select {
-	case <-w.ended:
+	case <-ended:
 	default:
 		return
 	}
-	for id := range w.lookups {
-		answers, _ := b.engine.Cancel(id)
-		b.deliver(answers, nil, nil)
-	}
-	for id := range w.workers {
-		b.finishWorker(w, id)
-	}
-}
-
-func (b *Batcher) finishWorker(w *watch, id engine.WorkerID) {
-	_ = b.engine.FinishWorker(id)
-	delete(w.workers, id)
-	b.dropIfEmpty(w)
-}
-
-func (b *Batcher) dropIfEmpty(w *watch) {
-	if len(w.workers) == 0 && len(w.lookups) == 0 {
-		b.drop(w)
-	}
-}
-
-func (b *Batcher) drop(w *watch) {
-	if b.watches[w.ended] == w {
-		delete(b.watches, w.ended)
-		close(w.dropped)
+	for w := range b.watched[ended] {
+		for id := range w.unanswered {
+			answers, _ := b.engine.Cancel(id)
+			b.deliver(answers, nil, nil)
+		}
+		w.finish()
 	}
 }

@@ -15,40 +15,51 @@ import (
 // Its methods drop the engine's errors. Those mean that the worker is done or the engine is lost,
 // and the next lookup reports that.
 type Worker struct {
-	batcher  *Batcher
-	id       engine.WorkerID
-	ctx      context.Context
-	watch    *watch
-	customer string
-	absences int // How many calls of Away and Parallel it's inside. The Batcher's lock guards this.
+	batcher      *Batcher
+	id           engine.WorkerID
+	ctx          context.Context
+	ended        <-chan struct{} // This is ctx.Done().
+	stopWatching func() bool
+	customer     string
+
+	// The Batcher's lock guards these.
+	absences   int // How many calls of Away and Parallel it's inside.
+	unanswered map[engine.LookupID]struct{}
+	isFinished bool
 }
 
 // Start registers a worker. When ctx ends, each of its unanswered lookups gets ctx's error, even
 // after Done, and it holds no batch back any more. The customer is empty for a guest.
 func (b *Batcher) Start(ctx context.Context, customer string) *Worker {
-	w := &Worker{batcher: b, ctx: ctx, customer: customer}
-	ended := ctx.Done()
+	w := &Worker{batcher: b, ctx: ctx, ended: ctx.Done(), customer: customer}
+	w.unanswered = map[engine.LookupID]struct{}{}
+	w.stopWatching = context.AfterFunc(ctx, func() { w.report(func(time.Time) {}) })
 	b.report(func(time.Time) {
 		w.id, _ = b.engine.StartWorker(customer)
-		w.watch = b.watchFor(ended)
-		w.watch.workers[w.id] = struct{}{}
-		b.endIfDue(w.watch)
+		b.watched.add(w)
+		b.endIfDue(w.ended)
 	})
 	return w
 }
 
-// report tells the engine of something that the worker did. Its watch may not have heard yet that
-// the context has ended, and the event mustn't send keys that the worker has given up on.
+// report tells the engine of something that the worker did. It looks at the context first, since
+// AfterFunc may not have run yet, and the event mustn't send keys that the worker has given up on.
 func (w *Worker) report(event func(now time.Time)) {
 	w.batcher.report(func(now time.Time) {
-		w.batcher.endIfDue(w.watch)
+		w.batcher.endIfDue(w.ended)
 		event(now)
 	})
 }
 
 // Done says that the worker will make no more lookups.
 func (w *Worker) Done() {
-	w.report(func(time.Time) { w.batcher.finishWorker(w.watch, w.id) })
+	w.report(func(time.Time) { w.finish() })
+}
+
+func (w *Worker) finish() {
+	_ = w.batcher.engine.FinishWorker(w.id)
+	w.isFinished = true
+	w.batcher.watched.removeIfSettled(w)
 }
 
 // Away runs something slow that makes no lookups, and holds no batch back meanwhile.
@@ -87,7 +98,7 @@ func (w *Worker) Parallel(parts ...func(*Worker)) {
 	unfinished := len(parts)
 	finish := func(child *Worker) {
 		child.report(func(now time.Time) {
-			b.finishWorker(child.watch, child.id)
+			child.finish()
 			if unfinished--; unfinished == 0 {
 				w.comeBack(now)
 			}
