@@ -43,6 +43,9 @@ None.
   at once, but a batch that something else sends in those microseconds may still have their keys.
 - A worker can block on a lookup that any worker made for the same customer, and all guests count as
   one. `WaitAs` still gives another customer's answer, but its worker counts as running meanwhile.
+- A part's panic cancels nothing, and its lookups are still answered.
+- The first panic is the first to end one of that Parallel's own parts. So one inside a nested
+  Parallel counts from when that Parallel ends.
 - A reply that's reported after a deadline, but before the next poll, still answers the lookup.
 - A deadline is measured when the lookup is made, so setting the wall clock later doesn't move it.
 - A lookup with no deadline waits for as long as its call takes.
