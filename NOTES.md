@@ -1,7 +1,9 @@
 # Notes
 
 ## Open questions
-None.
+- A call was sent before a rest, and ends after the trial is over. Does it touch the new count of
+  three? The ticket says only that it never starts, lengthens or ends a rest or a trial. For now, it
+  doesn't count if it's unavailable, and it does reset the count if it returns rows.
 
 ## Rules that must always hold
 1. Each lookup gets exactly one answer or error, however its page ends.
@@ -10,11 +12,16 @@ None.
 3. A lookup made after a write never shares a call that was sent before that write.
 4. No call has more keys than its backend allows.
 5. No call mixes different customers' private data.
-6. A lookup is held back only while waiting could help. It leaves in time for its deadline, by its
-   backend's estimate, or if that's too tight, within a twentieth of its time.
+6. A lookup is held for more keys only while waiting could help. If its backend has room, it leaves in
+   time for its deadline, by the backend's estimate, or if that's too tight, within a twentieth of its
+   time.
 7. One page's panic or canceling never fails another page's lookup, if the service recovers from its
    handlers' panics.
 8. No batch is held for a worker whose context has ended.
+9. A backend never has more calls in flight than MaxCalls, and is sent none while it rests.
+10. No batch waits in line while its backend could take it.
+11. A bad key never starts a rest.
+12. One backend's limit or rest never applies to another's calls.
 
 ## Other rules
 - A write covers one whole backend, with all of its keys and customers. One that changes two backends
@@ -31,8 +38,8 @@ None.
   if the lookup that set it gives up. A key that nobody wants takes up room until the batch leaves.
 - A held batch may keep to an older estimate. If it's held for a call, that's the time that the call
   was allowed when the wait began, even if another reply changes the estimate.
-- Both halves of a rejected call are sent at once, and take no new keys. If all n keys are bad, that's
-  2n - 1 calls.
+- Both halves of a rejected call are sent as soon as there's room, and take no new keys. If all n keys
+  are bad, that's 2n - 1 calls.
 - A bad key isn't remembered, so each page that asks for it pays for a whole search.
 - A Fetch that times out is split like any that fails, unless it wraps `ErrUnavailable`.
 - A call whose backend is unavailable fails all of its lookups, and isn't retried.
@@ -50,6 +57,18 @@ None.
 - A deadline is measured when the lookup is made, so setting the wall clock later doesn't move it.
 - A lookup with no deadline waits for as long as its call takes.
 - A lookup is still answered after its worker has finished, unless its context ends first.
-- The number of calls in flight isn't limited, as the service owns the connections.
+- A call counts toward MaxCalls until it ends, even if it's private, a half, overdue or unwanted.
+- Batches that come due in the same poll all join the line before any of them leaves it.
+- The halves of a half keep its place too, so they leave before the second half of the first call.
+- A batch in line that nobody wants is dropped at once, and a later lookup doesn't get its place.
+- Time in line isn't response time, and no batch is held for the answers to one that's in line.
+- A call that succeeds with no rows, or with an error in each row, counts as returning rows.
+- During a rest, a new lookup fails even if a call in flight has its key.
+- A call that's rejected during a rest gives the rest's error if it has several keys, and its own if it
+  has one. If it's rejected after the rest, it's split as usual, and its halves are new calls.
+- A call that was sent before a rest never again starts, lengthens or ends a rest or a trial.
+- A rest's errors come from the next poll, even if the rest is over by then. A lookup whose deadline
+  has come by that poll times out instead.
+- In Go, Rest is rounded up to a whole microsecond.
 - Keys and customers are compared byte for byte. In Go, an empty customer is a guest, whose private
   lookups are refused.
