@@ -1,10 +1,11 @@
 // The lookups that share one bulk call.
 
-import ./terms { KeyLimit, Lane, Lookup, LookupId, LookupKey, WriteCount }
+import ./terms { BatchId, KeyLimit, Lane, Lookup, LookupId, LookupKey, Place, WriteCount }
 
 pub type Batch {
   pub readonly lane: Lane,
   pub readonly max_keys: KeyLimit,
+  pub readonly place: Place,
   // A key stays when its lookups leave, so a batch that was sent knows what the backend was asked.
   pub readonly keys: Set<LookupKey> = Set(),
   pub readonly lookups: Map<LookupId, Lookup> = Map(),
@@ -12,13 +13,16 @@ pub type Batch {
   pub readonly sent_after: WriteCount? = none,
 }
   claim @keys.size <= @max_keys
+  claim @place.1 + @max_keys <= Int.max_value()
   claim every _, lookup in @lookups { lookup.lane == @lane and @keys.has(lookup.key) }
   // No lookup was made after a write that the call was sent before.
   claim if @sent_after is some(writes) {
     every _, lookup in @lookups { lookup.made_after <= writes }
   }
 
-pub fn Batch.new(take lane: Lane, max_keys: KeyLimit) -> Batch { Batch { lane, max_keys } }
+pub fn Batch.new(id: BatchId, take lane: Lane, max_keys: KeyLimit) -> Batch {
+  Batch { lane, max_keys, place: (id, 0) }
+}
 
 pub fn Batch.is_full(self) -> Bool { @keys.size >= @max_keys }
 
@@ -79,13 +83,15 @@ pub fn Batch.halves(self) -> (Batch, Batch) {
 
   keys = @keys.keys()
   middle = keys.size / 2
-  (@narrowed_to(keys[..middle]), @narrowed_to(keys[middle..]))
+  (opened, ahead) = @place
+  (@narrowed_to(keys[..middle], @place), @narrowed_to(keys[middle..], (opened, ahead + middle)))
 }
 
-fn Batch.narrowed_to(self, kept: [LookupKey]) -> Batch {
+fn Batch.narrowed_to(self, kept: [LookupKey], place: Place) -> Batch {
   require not kept.is_empty()
+  proved require place.1 + kept.size <= Int.max_value()
 
   keys = Set.of(kept)
   lookups = @lookups.filter((_, lookup) => keys.has(lookup.key))
-  Batch { lane: @lane, max_keys: kept.size, keys, lookups }
+  Batch { lane: @lane, max_keys: kept.size, place, keys, lookups }
 }

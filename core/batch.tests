@@ -1,7 +1,7 @@
 import ./samples { customer, lane_of, lookup_of, spelled }
 
 fn batch_of(keys: Str, max_keys: KeyLimit) -> Batch {
-  var batch = Batch(lane_of(:everyone), max_keys)
+  var batch = Batch(0, lane_of(:everyone), max_keys)
   for id, key in keys.words().list() {
     if not batch.accepts(lookup_of(key)) { panic("the keys don't fit") }
     batch.add(LookupId(id), lookup_of(key))
@@ -25,8 +25,17 @@ test "a batch that was sent takes only the keys that it has" {
 }
 
 test "a customer's batch takes nobody else's lookups" {
-  batch = Batch(lane_of(customer("ann")), 2)
+  batch = Batch(0, lane_of(customer("ann")), 2)
   expect batch.accepts(lookup_of("a", customer("ann")))
   expect not batch.accepts(lookup_of("a", customer("bo")))
   expect not batch.accepts(lookup_of("a"))
+}
+
+test "halves keep their call's place, first half first, however often they're split" {
+  (first, second) = batch_of("a b c d e", 5).halves()
+  (a, b) = first.halves()
+  (c, rest) = second.halves()
+  (d, e) = rest.halves()
+  expect a.place < b.place < second.place
+  expect c.place < d.place < e.place < Batch(1, lane_of(:everyone), 5).place
 }

@@ -77,7 +77,7 @@ pub fn Ledger.open(edit self, lane: Lane) -> BatchId {
   claim @batches[result].max_keys == @backends[Int(lane.backend)].max_keys
 
   id = take_id(edit @next_batch)
-  @batches[id] = Batch(lane, @backends[Int(lane.backend)].max_keys)
+  @batches[id] = Batch(id, lane, @backends[Int(lane.backend)].max_keys)
   id
 }
 

@@ -9,6 +9,10 @@ pub type LookupId = distinct Int
 // A batch is sent at most once, so its id also names the call that carries it.
 pub type BatchId = distinct Int
 
+// Where a batch stands when several are waiting to be sent, lowest first. It has the batch that was
+// opened for the keys, and how many of that batch's keys went to halves ahead of this one.
+pub type Place = (BatchId, Int)
+
 // Keys and customers are compared byte for byte. They aren't Text, as a Go string needn't be UTF-8.
 pub type LookupKey = List<u8>
 pub type Customer = List<u8>
