@@ -21,6 +21,7 @@ import ./core/terms {
   BackendId, BatchId, KeyLimit, Lane, Lookup, LookupId, LookupKey, Scope, Time, WorkerId,
 }
 import ./timing/agenda { Agenda }
+import ./timing/gate { CallLimit, Gate }
 import ./timing/latency { Latency }
 import ./timing/planner {
   Pace, Planner, delays_nothing, keeps_max_waits, keeps_paces, only_hastens,
@@ -35,6 +36,8 @@ pub data Settings {
   max_wait: Duration,
   // How long a call is assumed to take, until one has been timed.
   latency_guess: Duration,
+  // The most calls that may be in flight, or zero for no limit. It outranks max_wait and deadlines.
+  max_calls: Int = 0,
 }
 
 pub data Request {
@@ -71,6 +74,9 @@ pub type Batcher {
   workers: Workers = Workers(),
   deadlines: Agenda<LookupId> = Agenda(),
   planner: Planner = Planner(),
+  gates: Map<BackendId, Gate> = Map(),
+  // The backends whose lines may be able to move, so that a poll needn't look at the others.
+  stirred: Set<BackendId> = Set(),
 }
   // The deadlines and the planner agree with the ledger.
   claim every id, _ in @deadlines.times { @ledger.homes.has(id) }
@@ -159,6 +165,7 @@ export fn Batcher.is_idle(self) -> Bool {
     and @directory.is_empty()
     and @workers.is_empty()
     and @planner.is_empty()
+    and @gates.all((_, gate) => gate.is_empty())
     and @deadlines.next_time() is none
 }
 
@@ -167,15 +174,20 @@ export fn Batcher.add_backend(edit self, settings: Settings) -> BackendId fails 
   claim if succeeds { @ledger.backends[Int(result)].max_keys == settings.max_keys }
   claim if succeeds { @planner.pace_of(result)?.max_wait == settings.max_wait }
   claim succeeds
-    == (settings.max_keys >= 1 and settings.max_wait >= 0s and settings.latency_guess >= 0s)
+    == (settings.max_keys >= 1
+      and settings.max_wait >= 0s
+      and settings.latency_guess >= 0s
+      and settings.max_calls >= 0)
   claim if fails { identical(self, old self) }
 
   max_keys = KeyLimit.of(settings.max_keys) else fail :invalid_settings
+  max_calls = CallLimit.of(settings.max_calls) else fail :invalid_settings
   if settings.max_wait < 0s or settings.latency_guess < 0s { fail :invalid_settings }
 
   id = @ledger.add_backend(max_keys)
   pace = Pace { max_wait: settings.max_wait, latency: Latency(settings.latency_guess) }
   @planner.add_backend(id, pace)
+  @gates[id] = Gate(max_calls)
   id
 }
 
@@ -377,10 +389,39 @@ export fn Batcher.cancel(edit self, lookup: LookupId) -> List<Answer> {
   claim answers_once(old @ledger, @ledger, result) and @ledger.pending(lookup) is none
   claim every answer in result { answer.lookup == lookup and answer.outcome is :canceled }
 
-  if not @ledger.withdraw(lookup) { return [] }
+  if not withdraw(edit @ledger, edit @directory, edit @gates, lookup) { return [] }
   answer = Answer { lookup, outcome: :canceled }
   note_answered(edit @deadlines, edit @workers, [answer])
   [answer]
+}
+
+// Takes a lookup out of its batch, and drops that if it's in line and nobody else wants it. Returns
+// whether the lookup was pending.
+fn withdraw(
+  edit ledger: Ledger,
+  edit directory: Directory,
+  edit gates: Map<BackendId, Gate>,
+  lookup: LookupId,
+) -> Bool {
+  home = ledger.homes.get(lookup) else return false
+  _ = ledger.withdraw(lookup)
+  batch = ledger.batch(home)
+  if batch.lookups.is_empty() and gates[batch.lane.backend].line.has(home) {
+    gates[batch.lane.backend].leave_line(home)
+    trim(edit ledger, edit directory, home)
+  }
+
+  true
+}
+
+// Closes an unsent batch to new keys, and leaves out those that nobody wants. If that's all of
+// them, the batch goes too.
+fn trim(edit ledger: Ledger, edit directory: Directory, id: BatchId) {
+  proved require ledger.is_unsent(id)
+
+  lane = ledger.batch(id).lane
+  directory.stop_gathering(lane, id)
+  directory.release(lane, ledger.trim(id), id)
 }
 
 // Returns the work that's due. Call this after reporting anything, and when `wake_at` comes.
@@ -408,7 +449,8 @@ export fn Batcher.poll(edit self, now: Time) -> Work {
   claim if result.wake_at is some(time) { time > now }
 
   answers = @time_out(now)
-  calls = @send_due(now)
+  var calls = @send_due(now)
+  calls.append(@send_from_lines(now))
   Work { calls, answers, wake_at: earlier(@deadlines.next_time(), @planner.next_review()) }
 }
 
@@ -436,7 +478,7 @@ fn Batcher.time_out(edit self, now: Time) -> List<Answer> {
     invariant keeps_deadlines(old self, self)
     invariant every id, _ in @deadlines.times { @ledger.homes.has(id) }
 
-    if not @ledger.withdraw(lookup) { never }
+    if not withdraw(edit @ledger, edit @directory, edit @gates, lookup) { never }
     answers.push(Answer { lookup, outcome: :timed_out })
   }
 
@@ -444,6 +486,8 @@ fn Batcher.time_out(edit self, now: Time) -> List<Answer> {
   answers
 }
 
+// Sends each batch that's due, unless its backend makes batches take turns. Those all get in line
+// before any leaves it, so that the oldest goes first.
 fn Batcher.send_due(edit self, now: Time) -> List<Call> {
   claim keeps_lookups(old @ledger, @ledger) and keeps_calls(old @ledger, @ledger)
   claim keeps_homes(old @ledger, @ledger) and reports_calls(old @ledger, @ledger, result)
@@ -468,17 +512,48 @@ fn Batcher.send_due(edit self, now: Time) -> List<Call> {
     }
 
     prove every other: BatchId { @planner.has_flight(other) == before.is_in_flight(other) }
-    lane = @ledger.batch(id).lane
-    @directory.stop_gathering(lane, id)
-    @directory.release(lane, @ledger.trim(id), id)
-    if not @ledger.batches.has(id) { continue }
-
-    calls.push(@ledger.send(id))
-    @planner.note_sent(id, lane.backend, now)
-    prove changes_only(before, @ledger, id) and @ledger.is_in_flight(id)
+    batch = @ledger.batch(id)
+    backend = batch.lane.backend
+    if batch.lookups.is_empty() {
+      trim(edit @ledger, edit @directory, id)
+    } else if @gates[backend].is_wide_open() {
+      calls.push(send(edit @ledger, edit @directory, edit @planner, edit @gates[backend], id, now))
+    } else {
+      @gates[backend].line_up(id, batch.place)
+      @stirred.add(backend)
+    }
   }
 
   calls
+}
+
+fn Batcher.send_from_lines(edit self, now: Time) -> List<Call> {
+  var calls = List<Call>()
+  for backend in @stirred {
+    while @gates[backend].pop_next() is some(id) {
+      decreases @gates[backend].line.places.size
+
+      calls.push(send(edit @ledger, edit @directory, edit @planner, edit @gates[backend], id, now))
+    }
+  }
+
+  @stirred.clear()
+  calls
+}
+
+fn send(
+  edit ledger: Ledger,
+  edit directory: Directory,
+  edit planner: Planner,
+  edit gate: Gate,
+  id: BatchId,
+  now: Time,
+) -> Call {
+  trim(edit ledger, edit directory, id)
+  call = ledger.send(id)
+  planner.note_sent(id, call.lane.backend, now)
+  gate.note_sent(id)
+  call
 }
 
 // Reports how a call ended, and returns the answers to deliver. If a call with several keys was
@@ -510,6 +585,9 @@ export fn Batcher.finish_call(edit self, call: BatchId, reply: Reply, now: Time)
   if not @ledger.is_in_flight(call) { fail :unknown_call }
   batch = @ledger.batch(call)
   @directory.release(batch.lane, batch.keys, call)
+  backend = batch.lane.backend
+  @gates[backend].note_ended(call)
+  if not @gates[backend].line.is_empty() { @stirred.add(backend) }
   if reply is :rejected and batch.keys.size > 1 {
     @retry_in_halves(call, now)
     return []

@@ -20,10 +20,15 @@ pub data Host {
   wake_at: Time? = none,
 }
 
-pub fn Host.new(max_keys: Int = 10, max_wait: Duration = 0s, stock_guess: Duration = 10ms) -> Host {
+pub fn Host.new(
+  max_keys: Int = 10,
+  max_wait: Duration = 0s,
+  stock_guess: Duration = 10ms,
+  max_calls: Int = 0,
+) -> Host {
   var host = Host {}
   for latency_guess in [10ms, stock_guess] {
-    _ = host.batcher.add_backend(Settings { max_keys, max_wait, latency_guess })
+    _ = host.batcher.add_backend(Settings { max_keys, max_wait, latency_guess, max_calls })
   }
 
   host
