@@ -44,12 +44,15 @@ data Audit {
   writes: List<Write> = [],
 }
 
-fn Audit.new(seed: u64) -> Audit {
+// Each backend gets a limit up to `most_calls`, or none.
+fn Audit.new(seed: u64, most_calls: Int = 0) -> Audit {
   var audit = Audit { rng: random.new(seed) }
   for _ in 0..2 {
     max_keys = 1 + audit.rng.below(5)
     max_wait = audit.rng.below(4) * 3ms
-    settings = Settings { max_keys, max_wait, latency_guess: audit.rng.below(3) * 2ms }
+    latency_guess = audit.rng.below(3) * 2ms
+    max_calls = audit.rng.below(most_calls + 1)
+    settings = Settings { max_keys, max_wait, latency_guess, max_calls }
     _ = audit.batcher.add_backend(settings)
     audit.model.add_backend(settings)
     audit.settings.push(settings)
@@ -197,8 +200,14 @@ fn Audit.poll(edit self) {
 
   for _, asked in @unanswered {
     if asked.deadline is some(deadline) { expect @wakes_by(deadline) }
-    if not @in_flight.any(sent => @may_serve(sent, asked)) { @check_held(asked) }
+    is_sent = @in_flight.any(sent => @may_serve(sent, asked))
+    if not is_sent and @has_room(asked.lane.backend) { @check_held(asked) }
   }
+}
+
+fn Audit.has_room(self, backend: BackendId) -> Bool {
+  limit = @settings[Int(backend)].max_calls
+  limit == 0 or @in_flight.count(sent => sent.call.lane.backend == backend) < limit
 }
 
 // A worker that comes and goes has the library think again, by what it expects now.
@@ -212,6 +221,7 @@ fn Audit.settle_doubts(edit self) {
 fn Audit.wakes_by(self, time: Time) -> Bool { @wake_at is some(wake_at) and wake_at <= time }
 
 fn Audit.check_call(self, call: Call) {
+  expect @has_room(call.lane.backend)
   expect 1 <= call.keys.size <= @settings[Int(call.lane.backend)].max_keys
   expect Set.of(call.keys).size == call.keys.size
   for key in call.keys {
@@ -242,15 +252,24 @@ fn Audit.drain(edit self) {
   }
 }
 
-test "every rule holds, every lookup is answered, and nothing is left behind" (seed: u64) {
-  var audit = Audit(seed)
+fn Audit.run(edit self) {
   for _ in 0..400 {
-    audit.step()
-    if audit.rng.below(3) > 0 { audit.poll() }
+    @step()
+    if @rng.below(3) > 0 { @poll() }
   }
 
-  audit.drain()
-  expect audit.unanswered.is_empty()
-  for worker in audit.threads.keys() { audit.batcher.finish_worker(worker) }
-  expect audit.batcher.is_idle()
+  @drain()
+  expect @unanswered.is_empty()
+  for worker in @threads.keys() { @batcher.finish_worker(worker) }
+  expect @batcher.is_idle()
+}
+
+test "every rule holds, every lookup is answered, and nothing is left behind" (seed: u64) {
+  var audit = Audit(seed)
+  audit.run()
+}
+
+test "the same goes when backends limit their calls" (seed: u64) {
+  var audit = Audit(seed, most_calls: 3)
+  audit.run()
 }

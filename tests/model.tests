@@ -24,6 +24,8 @@ fn Backend.learn(edit self, took: Duration) {
 
 data Batch {
   lane: Lane,
+  // The number of the batch that was opened, and then which half this took at each split.
+  place: List<Int>,
   // The first lookup in the round that opened it.
   round: LookupId,
   opened_at: Time,
@@ -31,6 +33,7 @@ data Batch {
   keys: List<LookupKey> = [],
   lookups: Map<LookupId, LookupKey> = Map(),
   is_half: Bool = false,
+  is_in_line: Bool = false,
   sent_at: Time? = none,
   // A write has been reported since it was sent.
   is_stale: Bool = false,
@@ -109,7 +112,9 @@ pub fn Model.ask(edit self, id: LookupId, lane: Lane, key: LookupKey, deadline: 
 
   gathering = @newest(batch => batch.lane == lane and @is_gathering(batch))
   round = @rounds[lane.scope]
-  home = shared else gathering else @open(Batch { lane, round, opened_at: now, leaves_by })
+  home = shared
+    else gathering
+    else @open(Batch { lane, place: [@opened], round, opened_at: now, leaves_by })
   edit batch = @batches[home]
   batch.keys.push_unique(key)
   batch.lookups[id] = key
@@ -125,6 +130,7 @@ pub fn Model.note_write(edit self, backend: BackendId) {
 // Forgets a lookup that has timed out or been canceled.
 pub fn Model.withdraw(edit self, id: LookupId) {
   for _, edit batch in @batches { batch.lookups.swap_remove(id) }
+  @batches.retain((_, batch) => not (batch.is_in_line and batch.lookups.is_empty()))
 }
 
 // Returns the lookups that the reply should answer.
@@ -136,10 +142,11 @@ pub fn Model.finish_call(edit self, id: BatchId, reply: Reply, now: Time) -> Set
 
   if reply is not :rejected or batch.keys.size == 1 { return Set.of(batch.lookups.keys()) }
   middle = batch.keys.size / 2
-  for keys in [batch.keys[..middle], batch.keys[middle..]] {
+  for half, keys in [batch.keys[..middle], batch.keys[middle..]] {
     lookups = batch.lookups.filter((_, key) => keys.has(key))
     @open(Batch {
       lane: batch.lane,
+      place: batch.place + [half],
       round: batch.round,
       opened_at: now,
       leaves_by: now,
@@ -164,7 +171,7 @@ data Hold { is_needed: Bool, until: Time }
 // call, and another reply has since changed what's expected of that call.
 fn Model.hold(edit self, id: BatchId, threads: [Thread], now: Time) -> Hold? {
   batch = copy @batches[id]
-  if not @is_gathering(batch) or now >= batch.leaves_by { return none }
+  if batch.is_in_line or not @is_gathering(batch) or now >= batch.leaves_by { return none }
 
   crew = threads.filter(thread => {
     not thread.is_away and (batch.lane.scope is :everyone or batch.lane.scope == thread.scope)
@@ -194,12 +201,23 @@ fn Model.unsent(self) -> List<BatchId> {
   @batches.filter((_, batch) => batch.sent_at is none).keys()
 }
 
-// The scopes that have a batch which may stay or leave, and which would leave unseen since nobody
-// wants its keys.
+fn Model.has_room(self, lane: Lane) -> Bool {
+  limit = @backend(lane).settings.max_calls
+  calls =
+    @batches.count((_, batch) => batch.lane.backend == lane.backend and batch.sent_at is not none)
+  limit == 0 or calls < limit
+}
+
+// Whether the batch could stop being held without a call to show for it.
+fn Model.may_leave_unseen(self, batch: Batch) -> Bool {
+  batch.lookups.is_empty() or @backend(batch.lane).settings.max_calls > 0
+}
+
+// The scopes that have a batch which may stay or leave, and which might leave unseen.
 pub fn Model.doubtful_scopes(edit self, threads: [Thread], now: Time) -> List<Scope> {
   var scopes = List<Scope>()
   for id in @unsent() {
-    if @batches[id].lookups.is_empty() and @hold(id, threads, now)?.is_needed == false {
+    if @may_leave_unseen(@batches[id]) and @hold(id, threads, now)?.is_needed == false {
       scopes.push(@batches[id].lane.scope)
     }
   }
@@ -212,14 +230,24 @@ pub fn Model.check_poll(edit self, calls: [Call], wake_at: Time?, threads: [Thre
   unsent = @unsent()
   expect calls.all(call => unsent.has(call.id))
 
-  var leaving = List<BatchId>()
+  var line = List<BatchId>()
   for id in unsent {
-    is_seen_to_stay = not @batches[id].lookups.is_empty() and not calls.any(call => call.id == id)
+    is_seen_to_stay = not @may_leave_unseen(@batches[id]) and not calls.any(call => call.id == id)
     if @hold(id, threads, now) is some(hold) and (hold.is_needed or is_seen_to_stay) {
       expect wake_at is some(time) and time <= hold.until
     } else if @batches[id].lookups.is_empty() {
       @batches.swap_remove(id)
     } else {
+      line.push(id)
+    }
+  }
+
+  var leaving = List<BatchId>()
+  for id in line.sorted_by(id => @batches[id].place) {
+    has_room = @has_room(@batches[id].lane)
+    @batches[id].is_in_line = not has_room
+    if has_room {
+      @batches[id].sent_at = now
       leaving.push(id)
     }
   }
@@ -229,6 +257,5 @@ pub fn Model.check_poll(edit self, calls: [Call], wake_at: Time?, threads: [Thre
     edit batch = @batches[call.id]
     expect call.lane == batch.lane and Set.of(call.keys) == Set.of(batch.lookups.values())
     batch.keys = call.keys
-    batch.sent_at = now
   }
 }
