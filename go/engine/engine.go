@@ -70,6 +70,7 @@ func (e *Engine) AddBackend(settings Settings) (BackendID, error) {
 		max_keys:      C.int64_t(settings.MaxKeys),
 		max_wait:      micros(settings.MaxWait),
 		latency_guess: micros(settings.LatencyGuess),
+		max_calls:     C.int64_t(settings.MaxCalls),
 	}
 	var out C.batcher_IntOrMisuse
 	err := e.try(func() status {

@@ -78,6 +78,7 @@ func TestMistakesAreErrors(t *testing.T) {
 	lookup := must(e.Ask(guest, Request{Backend: prices, Key: "a"}, start))
 
 	expect(t, errorOf(e.AddBackend(Settings{})), ErrInvalidSettings)
+	expect(t, errorOf(e.AddBackend(Settings{MaxKeys: 1, MaxCalls: -1})), ErrInvalidSettings)
 	expect(t, e.NoteWrite(-1), ErrUnknownBackend)
 	expect(t, e.Unblock(99), ErrUnknownWorker)
 	expect(t, errorOf(e.CallRejected(0, start)), ErrUnknownCall)

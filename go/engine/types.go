@@ -20,6 +20,9 @@ type Settings struct {
 	MaxWait time.Duration
 	// LatencyGuess is how long a call is assumed to take, until one has been timed.
 	LatencyGuess time.Duration
+	// MaxCalls is the most calls that may be in flight, or zero for no limit. A batch that finds no
+	// room waits in line, even past MaxWait or a deadline.
+	MaxCalls int
 }
 
 // Request asks for one key.
@@ -66,7 +69,7 @@ type Work struct {
 
 // These report a caller's mistake, and nothing has changed.
 var (
-	ErrInvalidSettings = errors.New("batcher: MaxKeys must be positive, and no time may be negative")
+	ErrInvalidSettings = errors.New("batcher: MaxKeys must be positive, and no setting may be negative")
 	ErrUnknownBackend  = errors.New("batcher: unknown backend")
 	ErrUnknownWorker   = errors.New("batcher: unknown or finished worker")
 	ErrUnknownCall     = errors.New("batcher: that call isn't in flight")
