@@ -11,6 +11,7 @@ must only panic explicitly
 // A call that never returned would block every goroutine, since the host holds its lock.
 must terminate
 
+import ./core/batch { Batch }
 import ./core/directory { Directory }
 import ./core/ledger {
   Call, Ledger, adds_lookup, answers_once, changes_only, ends_call, halves_call, keeps_batches,
@@ -230,9 +231,11 @@ export fn Batcher.block(edit self, worker: WorkerId, on: LookupId?) fails Misuse
   scope = @scope_of(worker)
   var activity = Activity.away
   if on is some(lookup) {
-    batch = @ledger.homes.get(lookup) else return
-    if @ledger.batch(batch).lookups[lookup].asker != scope { fail :not_own_lookup }
-    activity = :waiting(Awaited { lookup, batch })
+    home = @ledger.homes.get(lookup) else return
+    batch = @ledger.batch(home)
+    if batch.lookups[lookup].asker != scope { fail :not_own_lookup }
+    is_in_line = @gates[batch.lane.backend].line.has(home)
+    activity = :waiting(Awaited { lookup, batch: if is_in_line { none } else { home } })
   }
 
   @workers.set_activity(worker, activity)
@@ -521,6 +524,7 @@ fn Batcher.send_due(edit self, now: Time) -> List<Call> {
     } else {
       @gates[backend].line_up(id, batch.place)
       @stirred.add(backend)
+      move_waiters(edit @workers, batch, none)
     }
   }
 
@@ -533,6 +537,7 @@ fn Batcher.send_from_lines(edit self, now: Time) -> List<Call> {
     while @gates[backend].pop_next() is some(id) {
       decreases @gates[backend].line.places.size
 
+      move_waiters(edit @workers, @ledger.batch(id), id)
       calls.push(send(edit @ledger, edit @directory, edit @planner, edit @gates[backend], id, now))
     }
   }
@@ -623,11 +628,17 @@ fn Batcher.retry_in_halves(edit self, call: BatchId, now: Time) {
 
     half = @ledger.batch(id)
     for key in half.keys { @directory.add_holder(half.lane, key, id) }
-    for lookup, _ in half.lookups {
-      invariant keeps_scopes(old @workers, @workers) and keeps_waits(old @workers, @workers)
+    move_waiters(edit @workers, half, id)
+  }
+}
 
-      @workers.note_moved(lookup, id)
-    }
+fn move_waiters(edit workers: Workers, batch: Batch, to: BatchId?) {
+  claim keeps_scopes(old workers, workers) and keeps_waits(old workers, workers)
+
+  for lookup, _ in batch.lookups {
+    invariant keeps_scopes(old workers, workers) and keeps_waits(old workers, workers)
+
+    workers.note_moved(lookup, to)
   }
 }
 

@@ -2,8 +2,9 @@
 
 import ../core/terms { BatchId, LookupId, Scope, WorkerId }
 
-// A lookup, and the batch that it's in.
-pub data Awaited { lookup: LookupId, batch: BatchId }
+// A lookup, and the batch that it's in. That's none while the batch is in line, so that a search of
+// the awaited batches skips a whole line in one step.
+pub data Awaited { lookup: LookupId, batch: BatchId? }
 
 // A worker that's away is blocked on something that the library can't see.
 pub type Activity = running | waiting(Awaited) | away
@@ -11,7 +12,10 @@ pub type Activity = running | waiting(Awaited) | away
 type Worker { scope: Scope, activity: Activity }
 
 // The workers who could ask for data in one scope, apart from those who are away.
-type Crew { running: Set<WorkerId> = Set(), waiting: Map<BatchId, Map<WorkerId, LookupId>> = Map() }
+type Crew {
+  running: Set<WorkerId> = Set(),
+  waiting: Map<BatchId?, Map<WorkerId, LookupId>> = Map(),
+}
 
 fn Crew.enter(edit self, worker: WorkerId, activity: Activity) {
   match activity {
@@ -54,7 +58,7 @@ pub type Workers {
     }
   }
 
-spec fn is_waiting(crews: Map<Scope, Crew>, scope: Scope, batch: BatchId, id: WorkerId) -> Bool {
+spec fn is_waiting(crews: Map<Scope, Crew>, scope: Scope, batch: BatchId?, id: WorkerId) -> Bool {
   crews.get(scope) is some(crew) and crew.waiting.get(batch) is some(waiters) and waiters.has(id)
 }
 
@@ -99,7 +103,7 @@ pub fn Workers.wake(edit self, lookup: LookupId) {
 }
 
 // Has all who are waiting for this lookup wait for its new batch.
-pub fn Workers.note_moved(edit self, lookup: LookupId, batch: BatchId) {
+pub fn Workers.note_moved(edit self, lookup: LookupId, batch: BatchId?) {
   claim keeps_scopes(old self, self) and keeps_waits(old self, self)
 
   @set_waiters_activity(lookup, :waiting(Awaited { lookup, batch }))
@@ -153,7 +157,7 @@ fn update_crew(
 ) {
   proved require if from is :waiting(awaited) { is_waiting(crews, scope, awaited.batch, id) }
   claim if to is :waiting(awaited) { is_waiting(crews, scope, awaited.batch, id) }
-  claim every other_scope: Scope, batch: BatchId, other: WorkerId {
+  claim every other_scope: Scope, batch: BatchId?, other: WorkerId {
     if (other != id or other_scope != scope) and is_waiting(old crews, other_scope, batch, other) {
       is_waiting(crews, other_scope, batch, other)
     }
@@ -179,7 +183,8 @@ pub fn Workers.find_awaited(
   passes: fn(BatchId) -> Bool,
 ) -> BatchId? {
   crew = try @crews.get(scope)
-  for batch, waiters in crew.waiting {
+  for awaited, waiters in crew.waiting {
+    batch = awaited else continue
     if passes(batch) and waiters.any((_, lookup) => lookup < made_before) { return batch }
   }
 

@@ -1,0 +1,80 @@
+package engine
+
+import (
+	"math"
+	"strconv"
+	"testing"
+	"time"
+)
+
+// A jam is a backend whose one call never ends.
+type jam struct {
+	*Engine
+	backend BackendID
+	pages   int
+}
+
+func newJam(t *testing.T) *jam {
+	j := &jam{Engine: must(New(start))}
+	t.Cleanup(j.Close)
+	j.backend = must(j.AddBackend(Settings{MaxKeys: 2, MaxWait: time.Second, MaxCalls: 1}))
+	j.addPage(t, start, time.Time{}, "a")
+	return j
+}
+
+// addPage has a new worker ask for keys of its own, and block on the last.
+func (j *jam) addPage(t *testing.T, now, deadline time.Time, keys ...string) WorkerID {
+	j.pages++
+	worker := must(j.StartWorker(""))
+	var last LookupID
+	for _, key := range keys {
+		request := Request{Backend: j.backend, Key: key + strconv.Itoa(j.pages), Deadline: deadline}
+		last = must(j.Ask(worker, request, now))
+	}
+	expect(t, j.BlockOn(worker, last), nil)
+	expect(t, len(must(j.Poll(now)).Calls) == 1, j.pages == 1)
+	return worker
+}
+
+// timePages gives the best of several tries, since the machine may be busy.
+func (j *jam) timePages(t *testing.T) time.Duration {
+	best := time.Duration(math.MaxInt64)
+	for range 20 {
+		began := time.Now()
+		for range 50 {
+			j.addPage(t, start, time.Time{}, "a")
+		}
+		best = min(best, time.Since(began))
+	}
+	return best
+}
+
+func TestALongLineDoesNotSlowALookup(t *testing.T) {
+	j := newJam(t)
+	short := j.timePages(t)
+	for range 100_000 {
+		j.addPage(t, start, time.Time{}, "a", "b")
+	}
+	if long := j.timePages(t); long > 5*short {
+		t.Errorf("pages took %v with a short line, and %v with a long one", short, long)
+	}
+}
+
+func TestAnHoursHangDoesNotFillMemory(t *testing.T) {
+	j := newJam(t)
+	var sizes []uint64
+	for second := range 3600 {
+		now := start.Add(time.Duration(second) * time.Second)
+		var workers []WorkerID
+		for range 5 {
+			workers = append(workers, j.addPage(t, now, now.Add(time.Second), "a", "b", "c"))
+		}
+		for _, worker := range workers {
+			expect(t, j.FinishWorker(worker), nil)
+		}
+		sizes = append(sizes, uint64(j.heap.size))
+	}
+	if sizes[3599] > 2*sizes[59] {
+		t.Errorf("the heap had %d bytes after a minute, and %d after an hour", sizes[59], sizes[3599])
+	}
+}
