@@ -39,6 +39,8 @@ pub data Settings {
   latency_guess: Duration,
   // The most calls that may be in flight, or zero for no limit. It outranks max_wait and deadlines.
   max_calls: Int = 0,
+  // How long to leave the backend alone once it's down, or zero to go on calling it.
+  rest: Duration = 0s,
 }
 
 pub data Request {
@@ -54,7 +56,7 @@ pub data Request {
 pub data Work {
   // Each of these counts as sent from now on, and has to end in `finish_call`.
   calls: List<Call>,
-  // The lookups that have timed out.
+  // The lookups that have timed out, or that a rest has turned away.
   answers: List<Answer>,
   // When to poll again, if nothing happens before then.
   wake_at: Time?,
@@ -78,6 +80,8 @@ pub type Batcher {
   gates: Map<BackendId, Gate> = Map(),
   // The backends whose lines may be able to move, so that a poll needn't look at the others.
   stirred: Set<BackendId> = Set(),
+  // The lookups that the next poll will answer with :resting, unless they've had an answer by then.
+  turned_away: Set<LookupId> = Set(),
 }
   // The deadlines and the planner agree with the ledger.
   claim every id, _ in @deadlines.times { @ledger.homes.has(id) }
@@ -167,6 +171,7 @@ export fn Batcher.is_idle(self) -> Bool {
     and @workers.is_empty()
     and @planner.is_empty()
     and @gates.all((_, gate) => gate.is_empty())
+    and @turned_away.is_empty()
     and @deadlines.next_time() is none
 }
 
@@ -178,17 +183,20 @@ export fn Batcher.add_backend(edit self, settings: Settings) -> BackendId fails 
     == (settings.max_keys >= 1
       and settings.max_wait >= 0s
       and settings.latency_guess >= 0s
-      and settings.max_calls >= 0)
+      and settings.max_calls >= 0
+      and settings.rest >= 0s)
   claim if fails { identical(self, old self) }
 
   max_keys = KeyLimit.of(settings.max_keys) else fail :invalid_settings
   max_calls = CallLimit.of(settings.max_calls) else fail :invalid_settings
-  if settings.max_wait < 0s or settings.latency_guess < 0s { fail :invalid_settings }
+  if settings.max_wait < 0s or settings.latency_guess < 0s or settings.rest < 0s {
+    fail :invalid_settings
+  }
 
   id = @ledger.add_backend(max_keys)
   pace = Pace { max_wait: settings.max_wait, latency: Latency(settings.latency_guess) }
   @planner.add_backend(id, pace)
-  @gates[id] = Gate(max_calls)
+  @gates[id] = Gate(max_calls, settings.rest)
   id
 }
 
@@ -300,9 +308,16 @@ export fn Batcher.ask(edit self, worker: WorkerId, request: Request, now: Time) 
   lane = @lane_for(worker, request)
   asker = @scope_of(worker)
   @note_asking(asker)
+  @end_rest_if_due(request.backend, now)
   lookup = Lookup { asker, lane, key: request.key, made_after: @ledger.writes(request.backend) }
   home = @home_for(lookup, now)
   @join(home, lookup, request.deadline, now)
+}
+
+fn Batcher.end_rest_if_due(edit self, backend: BackendId, now: Time) {
+  proved require @ledger.has_backend(backend)
+
+  if @gates[backend].end_rest_if_due(now) { @stirred.add(backend) }
 }
 
 fn Batcher.join(
@@ -321,7 +336,9 @@ fn Batcher.join(
     @planner.pace_of(old lookup.lane.backend) is some(pace) and pace.allows(time, deadline, now)
   }
 
+  is_resting = @gates[lookup.lane.backend].is_resting()
   id = @ledger.join(home, lookup)
+  if is_resting { @turned_away.add(id) }
   if @ledger.batch(home).is_full() { @planner.note_full(home) }
   @planner.note_lookup(home, deadline, now)
   if deadline is some(due) { @deadlines.set(id, due) }
@@ -333,7 +350,17 @@ fn Batcher.home_for(edit self, lookup: Lookup, now: Time) -> BatchId {
   claim @ledger.can_join(result, lookup)
   claim keeps_lookups(old @ledger, @ledger) and disturbs_nothing(old self, self)
 
+  if @gates[lookup.lane.backend].is_resting() { return @open_unlisted_batch(lookup.lane) }
   @batch_to_share(lookup, now) else @batch_for_new_key(lookup, now)
+}
+
+// Keeps a lookup until the poll that turns it away. No other can find this batch.
+fn Batcher.open_unlisted_batch(edit self, lane: Lane) -> BatchId {
+  require @ledger.has_backend(lane.backend)
+
+  id = @ledger.open(lane)
+  @planner.make_ready(id)
+  id
 }
 
 fn Batcher.lane_for(self, worker: WorkerId, request: Request) -> Lane fails Misuse {
@@ -451,7 +478,8 @@ export fn Batcher.poll(edit self, now: Time) -> Work {
 
   claim if result.wake_at is some(time) { time > now }
 
-  answers = @time_out(now)
+  var answers = @time_out(now)
+  answers.append(@answer_turned_away())
   var calls = @send_due(now)
   calls.append(@send_from_lines(now))
   Work { calls, answers, wake_at: earlier(@deadlines.next_time(), @planner.next_review()) }
@@ -483,6 +511,18 @@ fn Batcher.time_out(edit self, now: Time) -> List<Answer> {
 
     if not withdraw(edit @ledger, edit @directory, edit @gates, lookup) { never }
     answers.push(Answer { lookup, outcome: :timed_out })
+  }
+
+  note_answered(edit @deadlines, edit @workers, answers)
+  answers
+}
+
+fn Batcher.answer_turned_away(edit self) -> List<Answer> {
+  var answers = List<Answer>()
+  for lookup in replace(edit @turned_away, Set()) {
+    if withdraw(edit @ledger, edit @directory, edit @gates, lookup) {
+      answers.push(Answer { lookup, outcome: :resting })
+    }
   }
 
   note_answered(edit @deadlines, edit @workers, answers)
@@ -533,7 +573,7 @@ fn Batcher.send_due(edit self, now: Time) -> List<Call> {
 
 fn Batcher.send_from_lines(edit self, now: Time) -> List<Call> {
   var calls = List<Call>()
-  for backend in @stirred {
+  for backend in replace(edit @stirred, Set()) {
     while @gates[backend].pop_next() is some(id) {
       decreases @gates[backend].line.places.size
 
@@ -542,7 +582,6 @@ fn Batcher.send_from_lines(edit self, now: Time) -> List<Call> {
     }
   }
 
-  @stirred.clear()
   calls
 }
 
@@ -562,7 +601,8 @@ fn send(
 }
 
 // Reports how a call ended, and returns the answers to deliver. If a call with several keys was
-// rejected, there are none yet, and `poll` has a call for each half of it.
+// rejected, there are none yet, and `poll` has a call for each half of it. Any answers that a rest
+// gives come from `poll` too.
 export fn Batcher.finish_call(edit self, call: BatchId, reply: Reply, now: Time) -> List<Answer>
     fails Misuse {
   spec is_retried =
@@ -588,20 +628,39 @@ export fn Batcher.finish_call(edit self, call: BatchId, reply: Reply, now: Time)
   claim if succeeds { ends_call(old @ledger, @ledger, call) }
 
   if not @ledger.is_in_flight(call) { fail :unknown_call }
+  backend = @ledger.batch(call).lane.backend
+  @end_rest_if_due(backend, now)
+  @judge_backend(backend, call, reply, now)
+
   batch = @ledger.batch(call)
   @directory.release(batch.lane, batch.keys, call)
-  backend = batch.lane.backend
-  @gates[backend].note_ended(call)
-  if not @gates[backend].line.is_empty() { @stirred.add(backend) }
   if reply is :rejected and batch.keys.size > 1 {
     @retry_in_halves(call, now)
     return []
   }
 
   @planner.note_ended(call, reply is :rows(_), now)
+  @gates[backend].note_ended(call)
   answers = @ledger.settle(call, reply)
   note_answered(edit @deadlines, edit @workers, answers)
   answers
+}
+
+// If the reply starts a rest, this turns away every lookup that's unsent. Their batches take no
+// others, even if the rest is over before the next poll.
+fn Batcher.judge_backend(edit self, backend: BackendId, call: BatchId, reply: Reply, now: Time) {
+  proved require @ledger.has_backend(backend)
+
+  if not @gates[backend].line.is_empty() { @stirred.add(backend) }
+  if not @gates[backend].note_reply(call, reply, now) { return }
+
+  for id in @planner.unsent() + @gates[backend].line.places.keys() {
+    batch = @ledger.batch(id)
+    if batch.lane.backend != backend { continue }
+    @directory.stop_gathering(batch.lane, id)
+    @directory.release(batch.lane, batch.keys, id)
+    @turned_away.extend(batch.lookups.keys())
+  }
 }
 
 fn Batcher.retry_in_halves(edit self, call: BatchId, now: Time) {
@@ -611,7 +670,9 @@ fn Batcher.retry_in_halves(edit self, call: BatchId, now: Time) {
   claim delays_no_lookup(old self, self) and keeps_max_waits(old @planner, @planner)
   claim keeps_scopes(old @workers, @workers) and keeps_waits(old @workers, @workers)
 
+  backend = @ledger.batch(call).lane.backend
   @planner.note_ended(call, has_rows: false, now: now)
+  @gates[backend].note_ended(call)
   halves = @ledger.split(call)
   @planner.make_ready(halves[0])
   @planner.make_ready(halves[1])
@@ -627,8 +688,12 @@ fn Batcher.retry_in_halves(edit self, call: BatchId, now: Time) {
     invariant keeps_scopes(old @workers, @workers) and keeps_waits(old @workers, @workers)
 
     half = @ledger.batch(id)
-    for key in half.keys { @directory.add_holder(half.lane, key, id) }
     move_waiters(edit @workers, half, id)
+    if @gates[backend].is_resting() {
+      @turned_away.extend(half.lookups.keys())
+    } else {
+      for key in half.keys { @directory.add_holder(half.lane, key, id) }
+    }
   }
 }
 

@@ -23,6 +23,8 @@ pub type Outcome =
   | unavailable
   | timed_out
   | canceled
+  // The backend is unavailable, and is being left alone. No call gave this answer.
+  | resting
 
 pub data Answer { lookup: LookupId, outcome: Outcome }
 

@@ -177,7 +177,7 @@ fn Audit.reply(edit self) {
       :missing => asked.key == absent_key
       :rejected => asked.key == bad_key
       :unavailable => is_down
-      :timed_out | :canceled => false
+      :timed_out | :canceled | :resting => false
     }
   }
 }

@@ -17,6 +17,7 @@ pub data Host {
   calls: List<Call> = [],
   // These are from the last poll.
   timeouts: Text = "",
+  turned_away: Text = "",
   wake_at: Time? = none,
 }
 
@@ -25,10 +26,11 @@ pub fn Host.new(
   max_wait: Duration = 0s,
   stock_guess: Duration = 10ms,
   max_calls: Int = 0,
+  rest: Duration = 0s,
 ) -> Host {
   var host = Host {}
   for latency_guess in [10ms, stock_guess] {
-    _ = host.batcher.add_backend(Settings { max_keys, max_wait, latency_guess, max_calls })
+    _ = host.batcher.add_backend(Settings { max_keys, max_wait, latency_guess, max_calls, rest })
   }
 
   host
@@ -56,7 +58,8 @@ pub fn Host.ask(
 // Returns the new calls, as in "a b | ann: c".
 pub fn Host.poll(edit self) -> Text {
   work = @batcher.poll(@now)
-  @timeouts = @spelled_answers(work.answers)
+  @timeouts = @spelled_answers(work.answers.filter(answer => answer.outcome is not :resting))
+  @turned_away = @spelled_answers(work.answers.filter(answer => answer.outcome is :resting))
   @wake_at = work.wake_at
   @calls.extend(work.calls)
   work.calls.map(spelled_call).join(" | ")

@@ -130,6 +130,13 @@ pub fn Planner.is_empty(self) -> Bool {
     and @rounds.is_empty()
 }
 
+// The batches that `pop_due` has yet to return.
+pub fn Planner.unsent(self) -> List<BatchId> {
+  claim every id: BatchId { result.has(id) == @will_send(id) }
+
+  @windows.keys() + @ready.map(id => id)
+}
+
 pub fn Planner.add_backend(edit self, id: BackendId, pace: Pace) { @paces[id] = pace }
 
 pub fn Planner.open_window(edit self, id: BatchId, lane: Lane, opener: LookupId, now: Time) {
