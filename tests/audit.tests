@@ -32,6 +32,8 @@ data Write { backend: BackendId, order: Int }
 
 data Audit {
   rng: random.Rng,
+  // One call in this many ends as unavailable.
+  outage_odds: Int = 8,
   batcher: Batcher = Batcher(),
   model: Model = Model(),
   settings: List<Settings> = [],
@@ -42,17 +44,20 @@ data Audit {
   unanswered: Map<LookupId, Asked> = Map(),
   in_flight: List<Sent> = [],
   writes: List<Write> = [],
+  // The backend of each call that has ended as unavailable.
+  outages: List<BackendId> = [],
 }
 
-// Each backend gets a limit up to `most_calls`, or none.
-fn Audit.new(seed: u64, most_calls: Int = 0) -> Audit {
+// Each backend gets a limit up to `most_calls` or none, and likewise a rest.
+fn Audit.new(seed: u64, most_calls: Int = 0, longest_rest_ms: Int = 0) -> Audit {
   var audit = Audit { rng: random.new(seed) }
   for _ in 0..2 {
     max_keys = 1 + audit.rng.below(5)
     max_wait = audit.rng.below(4) * 3ms
     latency_guess = audit.rng.below(3) * 2ms
     max_calls = audit.rng.below(most_calls + 1)
-    settings = Settings { max_keys, max_wait, latency_guess, max_calls }
+    rest = audit.rng.below(longest_rest_ms + 1) * 1ms
+    settings = Settings { max_keys, max_wait, latency_guess, max_calls, rest }
     _ = audit.batcher.add_backend(settings)
     audit.model.add_backend(settings)
     audit.settings.push(settings)
@@ -157,7 +162,8 @@ fn Audit.reply(edit self) {
   // A backend may repeat a row, or add one that nobody asked for.
   for _ in 0..@rng.below(3) { rows.push([u8(2 + @rng.below(key_count))]) }
   @rng.shuffle(edit rows)
-  is_down = @rng.below(8) == 0
+  is_down = @rng.below(@outage_odds) == 0
+  if is_down { @outages.push(sent.call.lane.backend) }
   reply: Reply = if is_down {
     :unavailable
   } else if rows.has([bad_key]) {
@@ -187,8 +193,15 @@ fn Audit.poll(edit self) {
   work = @batcher.poll(@now)
   @wake_at = work.wake_at
   expect not @wakes_by(@now)
-  for answer in work.answers {
+  for answer in work.answers.filter(answer => answer.outcome is not :resting) {
     expect @cross_off(answer).deadline is some(deadline) and deadline <= @now
+  }
+
+  turned_away = work.answers.filter(answer => answer.outcome is :resting)
+  expect Set.of(turned_away.map(answer => answer.lookup)) == @model.take_turned_away()
+  for answer in turned_away {
+    backend = @cross_off(answer).lane.backend
+    expect @settings[Int(backend)].rest > 0s and @outages.count(down => down == backend) >= 3
   }
 
   @model.check_poll(work.calls, work.wake_at, @threads.values(), @now)
@@ -201,11 +214,11 @@ fn Audit.poll(edit self) {
   for _, asked in @unanswered {
     if asked.deadline is some(deadline) { expect @wakes_by(deadline) }
     is_sent = @in_flight.any(sent => @may_serve(sent, asked))
-    if not is_sent and @has_room(asked.lane.backend) { @check_held(asked) }
+    if not is_sent and @model.has_room(asked.lane, @now) { @check_held(asked) }
   }
 }
 
-fn Audit.has_room(self, backend: BackendId) -> Bool {
+fn Audit.is_under_limit(self, backend: BackendId) -> Bool {
   limit = @settings[Int(backend)].max_calls
   limit == 0 or @in_flight.count(sent => sent.call.lane.backend == backend) < limit
 }
@@ -221,7 +234,7 @@ fn Audit.settle_doubts(edit self) {
 fn Audit.wakes_by(self, time: Time) -> Bool { @wake_at is some(wake_at) and wake_at <= time }
 
 fn Audit.check_call(self, call: Call) {
-  expect @has_room(call.lane.backend)
+  expect @is_under_limit(call.lane.backend)
   expect 1 <= call.keys.size <= @settings[Int(call.lane.backend)].max_keys
   expect Set.of(call.keys).size == call.keys.size
   for key in call.keys {
@@ -271,5 +284,11 @@ test "every rule holds, every lookup is answered, and nothing is left behind" (s
 
 test "the same goes when backends limit their calls" (seed: u64) {
   var audit = Audit(seed, most_calls: 3)
+  audit.run()
+}
+
+test "the same goes when backends often fail, and rest" (seed: u64) {
+  var audit = Audit(seed, most_calls: 3, longest_rest_ms: 5)
+  audit.outage_odds = 1 + audit.rng.below(3)
   audit.run()
 }

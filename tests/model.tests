@@ -9,7 +9,18 @@ import /core/terms { BackendId, BatchId, Lane, LookupId, LookupKey, Scope, Time 
 
 pub data Thread { scope: Scope, is_away: Bool = false, awaits: LookupId? = none }
 
-data Backend { settings: Settings, typical: Duration, deviation: Duration, is_timed: Bool = false }
+data Backend {
+  settings: Settings,
+  typical: Duration,
+  deviation: Duration,
+  is_timed: Bool = false,
+  // The calls that have ended as unavailable since one returned rows.
+  failures: Int = 0,
+  // This stays set after that time, for as long as the trial lasts.
+  rests_until: Time? = none,
+}
+
+fn Backend.is_resting(self, now: Time) -> Bool { @rests_until is some(until) and now < until }
 
 fn Backend.allowance(self) -> Duration { @typical + max(@deviation * 4, 1ms) }
 
@@ -18,7 +29,7 @@ fn Backend.learn(edit self, took: Duration) {
     @deviation += ((took - @typical).abs() - @deviation) / 4
     @typical += (took - @typical) / 8
   } else {
-    self = Backend { settings: @settings, typical: took, deviation: took / 2, is_timed: true }
+    self = Backend { ..self, typical: took, deviation: took / 2, is_timed: true }
   }
 }
 
@@ -35,6 +46,10 @@ data Batch {
   is_half: Bool = false,
   is_in_line: Bool = false,
   sent_at: Time? = none,
+  // A rest has started since it was sent.
+  is_old: Bool = false,
+  // The next poll should give its lookups the rest's error.
+  is_turned_away: Bool = false,
   // A write has been reported since it was sent.
   is_stale: Bool = false,
   // A lookup of each of these keys has found nothing to share, so the batch has lost it for good.
@@ -83,12 +98,13 @@ fn Model.leaves_by(self, lane: Lane, deadline: Time?, now: Time) -> Time {
 
 fn Model.is_gathering(self, batch: Batch) -> Bool {
   has_room = batch.keys.size < @backend(batch.lane).settings.max_keys
-  batch.sent_at is none and not batch.is_half and has_room
+  batch.sent_at is none and not batch.is_half and not batch.is_turned_away and has_room
 }
 
 fn Model.can_share(self, batch: Batch, key: LookupKey, now: Time) -> Bool {
   is_overdue = batch.sent_at is some(sent_at) and now >= sent_at + @allowance(batch.lane)
-  batch.keys.has(key) and not (batch.is_stale or is_overdue or batch.passed_over.has(key))
+  is_closed = batch.is_stale or is_overdue or batch.is_turned_away
+  batch.keys.has(key) and not is_closed and not batch.passed_over.has(key)
 }
 
 pub fn Model.begin_rounds(edit self, asker: Scope, id: LookupId) {
@@ -103,6 +119,13 @@ pub fn Model.end_rounds(edit self, threads: [Thread]) {
 
 pub fn Model.ask(edit self, id: LookupId, lane: Lane, key: LookupKey, deadline: Time?, now: Time) {
   leaves_by = @leaves_by(lane, deadline, now)
+  round = @rounds[lane.scope]
+  fresh = Batch { lane, place: [@opened], round, opened_at: now, leaves_by }
+  if @backend(lane).is_resting(now) {
+    @open(Batch { ..fresh, lookups: Map.of_pairs([(id, key)]), is_turned_away: true })
+    return
+  }
+
   shared = @newest(batch => batch.lane == lane and @can_share(batch, key, now))
   if shared is none {
     for _, edit batch in @batches {
@@ -111,10 +134,7 @@ pub fn Model.ask(edit self, id: LookupId, lane: Lane, key: LookupKey, deadline: 
   }
 
   gathering = @newest(batch => batch.lane == lane and @is_gathering(batch))
-  round = @rounds[lane.scope]
-  home = shared
-    else gathering
-    else @open(Batch { lane, place: [@opened], round, opened_at: now, leaves_by })
+  home = shared else gathering else @open(fresh)
   edit batch = @batches[home]
   batch.keys.push_unique(key)
   batch.lookups[id] = key
@@ -140,6 +160,7 @@ pub fn Model.finish_call(edit self, id: BatchId, reply: Reply, now: Time) -> Set
     @backends[Int(batch.lane.backend)].learn(now - sent_at)
   }
 
+  @judge(batch, reply, now)
   if reply is not :rejected or batch.keys.size == 1 { return Set.of(batch.lookups.keys()) }
   middle = batch.keys.size / 2
   for half, keys in [batch.keys[..middle], batch.keys[middle..]] {
@@ -153,10 +174,36 @@ pub fn Model.finish_call(edit self, id: BatchId, reply: Reply, now: Time) -> Set
       keys,
       lookups,
       is_half: true,
+      is_turned_away: @backend(batch.lane).is_resting(now),
     })
   }
 
   Set()
+}
+
+fn Model.judge(edit self, call: Batch, reply: Reply, now: Time) {
+  edit backend = @backends[Int(call.lane.backend)]
+  if reply is :rows(_) { backend.failures = 0 }
+  if call.is_old { return }
+  if reply is :rows(_) { backend.rests_until = none }
+  if reply is not :unavailable { return }
+
+  backend.failures += 1
+  if backend.settings.rest > 0s and (backend.failures == 3 or backend.rests_until is not none) {
+    backend.rests_until = now + backend.settings.rest
+    for _, edit batch in @batches {
+      if batch.lane.backend != call.lane.backend { continue }
+      if batch.sent_at is none { batch.is_turned_away = true } else { batch.is_old = true }
+    }
+  }
+}
+
+// Forgets the batches that a rest has turned away, and returns their lookups.
+pub fn Model.take_turned_away(edit self) -> Set<LookupId> {
+  lookups =
+    @batches.values().filter(batch => batch.is_turned_away).flat_map(batch => batch.lookups.keys())
+  @batches.retain((_, batch) => not batch.is_turned_away)
+  Set.of(lookups)
 }
 
 fn Model.home_of(self, lookup: LookupId?) -> BatchId? {
@@ -201,16 +248,19 @@ fn Model.unsent(self) -> List<BatchId> {
   @batches.filter((_, batch) => batch.sent_at is none).keys()
 }
 
-fn Model.has_room(self, lane: Lane) -> Bool {
-  limit = @backend(lane).settings.max_calls
-  calls =
-    @batches.count((_, batch) => batch.lane.backend == lane.backend and batch.sent_at is not none)
-  limit == 0 or calls < limit
+pub fn Model.has_room(self, lane: Lane, now: Time) -> Bool {
+  backend = @backend(lane)
+  calls = @batches.values()
+    .filter(batch => batch.lane.backend == lane.backend and batch.sent_at is not none)
+  is_under_limit = backend.settings.max_calls == 0 or calls.size < backend.settings.max_calls
+  is_trial_free = backend.rests_until is none or calls.all(call => call.is_old)
+  is_under_limit and is_trial_free and not backend.is_resting(now)
 }
 
 // Whether the batch could stop being held without a call to show for it.
 fn Model.may_leave_unseen(self, batch: Batch) -> Bool {
-  batch.lookups.is_empty() or @backend(batch.lane).settings.max_calls > 0
+  backend = @backend(batch.lane)
+  batch.lookups.is_empty() or backend.settings.max_calls > 0 or backend.rests_until is not none
 }
 
 // The scopes that have a batch which may stay or leave, and which might leave unseen.
@@ -244,7 +294,7 @@ pub fn Model.check_poll(edit self, calls: [Call], wake_at: Time?, threads: [Thre
 
   var leaving = List<BatchId>()
   for id in line.sorted_by(id => @batches[id].place) {
-    has_room = @has_room(@batches[id].lane)
+    has_room = @has_room(@batches[id].lane, now)
     @batches[id].is_in_line = not has_room
     if has_room {
       @batches[id].sent_at = now
