@@ -8,6 +8,7 @@ package engine
 import "C"
 
 import (
+	"cmp"
 	_ "embed"
 	"fmt"
 	"math"
@@ -71,6 +72,7 @@ func (e *Engine) AddBackend(settings Settings) (BackendID, error) {
 		max_wait:      micros(settings.MaxWait),
 		latency_guess: micros(settings.LatencyGuess),
 		max_calls:     C.int64_t(settings.MaxCalls),
+		rest:          microsAwayFromZero(settings.Rest),
 	}
 	var out C.batcher_IntOrMisuse
 	err := e.try(func() status {
@@ -190,12 +192,13 @@ func (e *Engine) CallSucceeded(call CallID, rowKeys []string, now time.Time) ([]
 }
 
 // CallRejected ends a call that failed, perhaps because of one key. If it had several, there are
-// no answers yet, and Poll has a call for each half.
+// no answers yet, and Poll has a call for each half, or during a rest, the answers.
 func (e *Engine) CallRejected(call CallID, now time.Time) ([]Answer, error) {
 	return e.finishCall(call, &C.batcher_Reply{kind: C.batcher_Reply_rejected}, now)
 }
 
-// CallUnavailable ends a call that failed through no fault of its keys.
+// CallUnavailable ends a call that failed through no fault of its keys. If that starts a rest, Poll
+// has the answers for the lookups that were unsent.
 func (e *Engine) CallUnavailable(call CallID, now time.Time) ([]Answer, error) {
 	return e.finishCall(call, &C.batcher_Reply{kind: C.batcher_Reply_unavailable}, now)
 }
@@ -269,6 +272,7 @@ var outcomes = [...]Outcome{
 	C.batcher_Outcome_unavailable: Unavailable,
 	C.batcher_Outcome_timed_out:   TimedOut,
 	C.batcher_Outcome_canceled:    Canceled,
+	C.batcher_Outcome_resting:     Resting,
 }
 
 // unwrap reads a union that holds either a T or a misuse, unless the call itself gave err.
@@ -284,6 +288,11 @@ func unwrap[T any](err error, ok bool, union unsafe.Pointer) (T, error) {
 }
 
 func micros(d time.Duration) C.batcher_Duration { return C.batcher_Duration(d.Microseconds()) }
+
+// microsAwayFromZero is for a setting whose zero means off.
+func microsAwayFromZero(d time.Duration) C.batcher_Duration {
+	return micros(d) + C.batcher_Duration(cmp.Compare(d%time.Microsecond, 0))
+}
 
 // lend lets the library read a string in place, for as long as it's pinned.
 func lend(pins *runtime.Pinner, s string) C.batcher_U8List {

@@ -72,6 +72,21 @@ func TestTheLongestMaxWaitWakesInTheFuture(t *testing.T) {
 	}
 }
 
+func TestTheShortestAndLongestRestsTurnLookupsAway(t *testing.T) {
+	for rest, last := range map[time.Duration]time.Time{1: start, math.MaxInt64: start.AddDate(200, 0, 0)} {
+		e, _ := newEngine(t)
+		shaky := must(e.AddBackend(Settings{MaxKeys: 1, Rest: rest}))
+		worker := must(e.StartWorker(""))
+		for range 3 {
+			lookup := must(e.Ask(worker, Request{Backend: shaky}, start))
+			answers := must(e.CallUnavailable(must(e.Poll(start)).Calls[0].ID, start))
+			expect(t, answers, []Answer{{Lookup: lookup, Outcome: Unavailable}})
+		}
+		lookup := must(e.Ask(worker, Request{Backend: shaky}, last))
+		expect(t, must(e.Poll(last)), Work{Calls: []Call{}, Answers: []Answer{{Lookup: lookup, Outcome: Resting}}})
+	}
+}
+
 func TestMistakesAreErrors(t *testing.T) {
 	e, prices := newEngine(t)
 	guest := must(e.StartWorker(""))
@@ -79,6 +94,7 @@ func TestMistakesAreErrors(t *testing.T) {
 
 	expect(t, errorOf(e.AddBackend(Settings{})), ErrInvalidSettings)
 	expect(t, errorOf(e.AddBackend(Settings{MaxKeys: 1, MaxCalls: -1})), ErrInvalidSettings)
+	expect(t, errorOf(e.AddBackend(Settings{MaxKeys: 1, Rest: -time.Nanosecond})), ErrInvalidSettings)
 	expect(t, e.NoteWrite(-1), ErrUnknownBackend)
 	expect(t, e.Unblock(99), ErrUnknownWorker)
 	expect(t, errorOf(e.CallRejected(0, start)), ErrUnknownCall)

@@ -23,6 +23,9 @@ type Settings struct {
 	// MaxCalls is the most calls that may be in flight, or zero for no limit. A batch that finds no
 	// room waits in line, even past MaxWait or a deadline.
 	MaxCalls int
+	// Rest is how long to leave the backend alone once three calls have ended as unavailable, with
+	// none returning rows in between. Zero means that it's never left alone.
+	Rest time.Duration
 }
 
 // Request asks for one key.
@@ -51,6 +54,7 @@ const (
 	Unavailable                // The backend was down.
 	TimedOut
 	Canceled
+	Resting // The backend is unavailable and is being left alone, so no call gave this answer.
 )
 
 // Answer ends a lookup.
@@ -63,7 +67,7 @@ type Answer struct {
 // Work is what the service has to do next.
 type Work struct {
 	Calls   []Call    // Each has to end in CallSucceeded, CallRejected or CallUnavailable.
-	Answers []Answer  // The lookups that have timed out.
+	Answers []Answer  // The lookups that have timed out, or that a rest has turned away.
 	WakeAt  time.Time // When to poll again if nothing happens first. Zero means never.
 }
 

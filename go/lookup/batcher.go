@@ -6,6 +6,7 @@ package lookup
 import (
 	"context"
 	"errors"
+	"fmt"
 	"sync"
 	"time"
 
@@ -16,7 +17,10 @@ var (
 	// ErrMissing means that the backend's reply had no row for the key.
 	ErrMissing = errors.New("batcher: no such key")
 	// ErrUnavailable is for a Fetch to wrap when no key is to blame, so that the call isn't split.
+	// Only such an error can start a rest.
 	ErrUnavailable = errors.New("batcher: backend unavailable")
+	// ErrResting is given in place of a call while a backend rests. It wraps ErrUnavailable.
+	ErrResting = fmt.Errorf("%w: resting after repeated failures", ErrUnavailable)
 	// ErrClosed is given to each lookup that's pending at Close, or is made afterward.
 	ErrClosed = engine.ErrClosed
 )

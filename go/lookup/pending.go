@@ -55,6 +55,8 @@ func (p *Pending[V]) receive(answer engine.Answer, rows any, callErr error) {
 		p.err = ErrMissing
 	case engine.Rejected, engine.Unavailable:
 		p.err = callErr
+	case engine.Resting:
+		p.err = ErrResting
 	case engine.TimedOut:
 		p.err = context.DeadlineExceeded
 	case engine.Canceled:

@@ -1,0 +1,80 @@
+package lookup
+
+import (
+	"context"
+	"errors"
+	"fmt"
+	"slices"
+	"testing"
+	"time"
+)
+
+var errDown = fmt.Errorf("%w: status 503", ErrUnavailable)
+
+// addShaky replaces prices with a backend that rests for 100 ms. A call takes its usual time, and
+// then fails with any error that trouble returns.
+func (s *shop) addShaky(maxCalls int, trouble func(keys []string) error) {
+	settings := small(maxCalls)
+	settings.Rest = 100 * ms
+	s.prices = must(NewBackend(s.Batcher, settings,
+		func(ctx context.Context, customer string, keys []string) ([]Row[string], error) {
+			rows, err := s.fetch(ctx, customer, keys)
+			if err == nil {
+				err = trouble(keys)
+			}
+			return rows, err
+		}))
+}
+
+func TestARestsErrorIsUnavailableButNotACalls(t *testing.T) {
+	if !errors.Is(ErrResting, ErrUnavailable) || errors.Is(errDown, ErrResting) {
+		t.Error("ErrResting should be one kind of ErrUnavailable")
+	}
+}
+
+func TestABackendThatStaysDownRestsAgain(t *testing.T) {
+	inPatientShop(t, func(s *shop) {
+		s.addShaky(1, func([]string) error { return errDown })
+		s.run(
+			pageView{keys: "a b c d e f g h i j", want: slices.Concat(
+				failures(2, 10*ms, errDown), failures(2, 20*ms, errDown), failures(2, 30*ms, errDown),
+				failures(4, 30*ms, ErrResting))},
+			pageView{at: 129 * ms, keys: "k", want: failures(1, 129*ms, ErrResting)},
+			pageView{at: 130 * ms, keys: "l", want: failures(1, 140*ms, errDown)},
+			pageView{at: 239 * ms, keys: "m", want: failures(1, 239*ms, ErrResting)},
+		)
+		s.expectCalls("0s [a b]", "10ms [c d]", "20ms [e f]", "130ms [l]")
+	})
+}
+
+func TestABackendThatRecoversPassesItsTrial(t *testing.T) {
+	inPatientShop(t, func(s *shop) {
+		s.addShaky(0, func(keys []string) error {
+			switch {
+			case time.Since(s.opened) > 110*ms:
+				return nil
+			case slices.Contains(keys, "h"):
+				time.Sleep(10 * ms)
+				return errBadKey
+			}
+			return errDown
+		})
+		s.run(
+			pageView{keys: "a b c d e f g h", want: append(failures(6, 10*ms, errDown), failures(2, 20*ms, ErrResting)...)},
+			pageView{at: 110 * ms, keys: "a b c d e f", want: values(120*ms, 120*ms, 130*ms, 130*ms, 130*ms, 130*ms)},
+		)
+		s.expectCallsInAnyOrder("0s [a b]", "0s [c d]", "0s [e f]", "0s [g h]", "110ms [a b]", "120ms [c d]", "120ms [e f]")
+	})
+}
+
+func TestBadKeysStartNoRest(t *testing.T) {
+	inPatientShop(t, func(s *shop) {
+		s.addShaky(1, func([]string) error { return nil })
+		views := []pageView{{at: 80 * ms, keys: "a", want: values(90 * ms)}}
+		for at := 0 * ms; at < 80*ms; at += 20 * ms {
+			views = append(views, pageView{at: at, keys: "bad", want: failures(1, at+10*ms, errBadKey)})
+		}
+		s.run(views...)
+		s.expectCalls("0s [bad]", "20ms [bad]", "40ms [bad]", "60ms [bad]", "80ms [a]")
+	})
+}
