@@ -77,7 +77,8 @@ pub type Batcher {
   workers: Workers = Workers(),
   deadlines: Agenda<LookupId> = Agenda(),
   planner: Planner = Planner(),
-  gates: Map<BackendId, Gate> = Map(),
+  // A backend's id is the position of its gate.
+  gates: List<Gate> = [],
   // The backends whose lines may be able to move, so that a poll needn't look at the others.
   stirred: Set<BackendId> = Set(),
   // The lookups that the next poll will answer with :resting, unless they've had an answer by then.
@@ -170,7 +171,7 @@ export fn Batcher.is_idle(self) -> Bool {
     and @directory.is_empty()
     and @workers.is_empty()
     and @planner.is_empty()
-    and @gates.all((_, gate) => gate.is_empty())
+    and @gates.all(gate => gate.is_empty())
     and @turned_away.is_empty()
     and @deadlines.next_time() is none
 }
@@ -196,7 +197,7 @@ export fn Batcher.add_backend(edit self, settings: Settings) -> BackendId fails 
   id = @ledger.add_backend(max_keys)
   pace = Pace { max_wait: settings.max_wait, latency: Latency(settings.latency_guess) }
   @planner.add_backend(id, pace)
-  @gates[id] = Gate(max_calls, settings.rest)
+  @gates.push(Gate(max_calls, settings.rest))
   id
 }
 
@@ -242,7 +243,7 @@ export fn Batcher.block(edit self, worker: WorkerId, on: LookupId?) fails Misuse
     home = @ledger.homes.get(lookup) else return
     batch = @ledger.batch(home)
     if batch.lookups[lookup].asker != scope { fail :not_own_lookup }
-    is_in_line = @gates[batch.lane.backend].line.has(home)
+    is_in_line = @gates[Int(batch.lane.backend)].line.has(home)
     activity = :waiting(Awaited { lookup, batch: if is_in_line { none } else { home } })
   }
 
@@ -317,7 +318,7 @@ export fn Batcher.ask(edit self, worker: WorkerId, request: Request, now: Time) 
 fn Batcher.end_rest_if_due(edit self, backend: BackendId, now: Time) {
   proved require @ledger.has_backend(backend)
 
-  if @gates[backend].end_rest_if_due(now) { @stirred.add(backend) }
+  if @gates[Int(backend)].end_rest_if_due(now) { @stirred.add(backend) }
 }
 
 fn Batcher.join(
@@ -336,7 +337,7 @@ fn Batcher.join(
     @planner.pace_of(old lookup.lane.backend) is some(pace) and pace.allows(time, deadline, now)
   }
 
-  is_resting = @gates[lookup.lane.backend].is_resting()
+  is_resting = @gates[Int(lookup.lane.backend)].is_resting()
   id = @ledger.join(home, lookup)
   if is_resting { @turned_away.add(id) }
   if @ledger.batch(home).is_full() { @planner.note_full(home) }
@@ -350,7 +351,7 @@ fn Batcher.home_for(edit self, lookup: Lookup, now: Time) -> BatchId {
   claim @ledger.can_join(result, lookup)
   claim keeps_lookups(old @ledger, @ledger) and disturbs_nothing(old self, self)
 
-  if @gates[lookup.lane.backend].is_resting() { return @open_unlisted_batch(lookup.lane) }
+  if @gates[Int(lookup.lane.backend)].is_resting() { return @open_unlisted_batch(lookup.lane) }
   @batch_to_share(lookup, now) else @batch_for_new_key(lookup, now)
 }
 
@@ -430,14 +431,14 @@ export fn Batcher.cancel(edit self, lookup: LookupId) -> List<Answer> {
 fn withdraw(
   edit ledger: Ledger,
   edit directory: Directory,
-  edit gates: Map<BackendId, Gate>,
+  edit gates: [Gate],
   lookup: LookupId,
 ) -> Bool {
   home = ledger.homes.get(lookup) else return false
   _ = ledger.withdraw(lookup)
   batch = ledger.batch(home)
-  if batch.lookups.is_empty() and gates[batch.lane.backend].line.has(home) {
-    gates[batch.lane.backend].leave_line(home)
+  if batch.lookups.is_empty() and gates[Int(batch.lane.backend)].line.has(home) {
+    gates[Int(batch.lane.backend)].leave_line(home)
     trim(edit ledger, edit directory, home)
   }
 
@@ -479,9 +480,9 @@ export fn Batcher.poll(edit self, now: Time) -> Work {
   claim if result.wake_at is some(time) { time > now }
 
   var answers = @time_out(now)
-  answers.append(@answer_turned_away())
+  if not @turned_away.is_empty() { answers.append(@answer_turned_away()) }
   var calls = @send_due(now)
-  calls.append(@send_from_lines(now))
+  if not @stirred.is_empty() { calls.append(@send_from_lines(now)) }
   Work { calls, answers, wake_at: earlier(@deadlines.next_time(), @planner.next_review()) }
 }
 
@@ -559,10 +560,12 @@ fn Batcher.send_due(edit self, now: Time) -> List<Call> {
     backend = batch.lane.backend
     if batch.lookups.is_empty() {
       trim(edit @ledger, edit @directory, id)
-    } else if @gates[backend].is_wide_open() {
-      calls.push(send(edit @ledger, edit @directory, edit @planner, edit @gates[backend], id, now))
+    } else if @gates[Int(backend)].is_wide_open() {
+      calls.push(
+        send(edit @ledger, edit @directory, edit @planner, edit @gates[Int(backend)], id, now)
+      )
     } else {
-      @gates[backend].line_up(id, batch.place)
+      @gates[Int(backend)].line_up(id, batch.place)
       @stirred.add(backend)
       move_waiters(edit @workers, batch, none)
     }
@@ -574,11 +577,13 @@ fn Batcher.send_due(edit self, now: Time) -> List<Call> {
 fn Batcher.send_from_lines(edit self, now: Time) -> List<Call> {
   var calls = List<Call>()
   for backend in replace(edit @stirred, Set()) {
-    while @gates[backend].pop_next() is some(id) {
-      decreases @gates[backend].line.places.size
+    while @gates[Int(backend)].pop_next() is some(id) {
+      decreases @gates[Int(backend)].line.places.size
 
       move_waiters(edit @workers, @ledger.batch(id), id)
-      calls.push(send(edit @ledger, edit @directory, edit @planner, edit @gates[backend], id, now))
+      calls.push(
+        send(edit @ledger, edit @directory, edit @planner, edit @gates[Int(backend)], id, now)
+      )
     }
   }
 
@@ -640,7 +645,7 @@ export fn Batcher.finish_call(edit self, call: BatchId, reply: Reply, now: Time)
   }
 
   @planner.note_ended(call, reply is :rows(_), now)
-  @gates[backend].note_ended(call)
+  @gates[Int(backend)].note_ended(call)
   answers = @ledger.settle(call, reply)
   note_answered(edit @deadlines, edit @workers, answers)
   answers
@@ -651,10 +656,10 @@ export fn Batcher.finish_call(edit self, call: BatchId, reply: Reply, now: Time)
 fn Batcher.judge_backend(edit self, backend: BackendId, call: BatchId, reply: Reply, now: Time) {
   proved require @ledger.has_backend(backend)
 
-  if not @gates[backend].line.is_empty() { @stirred.add(backend) }
-  if not @gates[backend].note_reply(call, reply, now) { return }
+  if not @gates[Int(backend)].line.is_empty() { @stirred.add(backend) }
+  if not @gates[Int(backend)].note_reply(call, reply, now) { return }
 
-  for id in @planner.unsent() + @gates[backend].line.places.keys() {
+  for id in @planner.unsent() + @gates[Int(backend)].line.places.keys() {
     batch = @ledger.batch(id)
     if batch.lane.backend != backend { continue }
     @directory.stop_gathering(batch.lane, id)
@@ -672,7 +677,7 @@ fn Batcher.retry_in_halves(edit self, call: BatchId, now: Time) {
 
   backend = @ledger.batch(call).lane.backend
   @planner.note_ended(call, has_rows: false, now: now)
-  @gates[backend].note_ended(call)
+  @gates[Int(backend)].note_ended(call)
   halves = @ledger.split(call)
   @planner.make_ready(halves[0])
   @planner.make_ready(halves[1])
@@ -689,7 +694,7 @@ fn Batcher.retry_in_halves(edit self, call: BatchId, now: Time) {
 
     half = @ledger.batch(id)
     move_waiters(edit @workers, half, id)
-    if @gates[backend].is_resting() {
+    if @gates[Int(backend)].is_resting() {
       @turned_away.extend(half.lookups.keys())
     } else {
       for key in half.keys { @directory.add_holder(half.lane, key, id) }

@@ -23,8 +23,8 @@ pub type Gate {
   pub readonly health: Health = :well(0),
   // The backend's calls that are in flight.
   pub readonly calls: Set<BatchId> = Set(),
-  // Those that were sent since the last rest began. The others are old news.
-  pub readonly new_calls: Set<BatchId> = Set(),
+  // Those of them that were sent before a rest.
+  pub readonly old_calls: Set<BatchId> = Set(),
   pub readonly line: Line = Line(),
 }
   claim @max_calls == 0 or @calls.size <= @max_calls
@@ -32,7 +32,7 @@ pub type Gate {
 pub fn Gate.new(max_calls: CallLimit, rest: Duration) -> Gate { Gate { max_calls, rest } }
 
 pub fn Gate.is_empty(self) -> Bool {
-  @calls.is_empty() and @new_calls.is_empty() and @line.is_empty()
+  @calls.is_empty() and @old_calls.is_empty() and @line.is_empty()
 }
 
 pub fn Gate.is_resting(self) -> Bool { @health is :resting(_) }
@@ -42,7 +42,7 @@ pub fn Gate.has_room(self) -> Bool {
   match @health {
     :well(_) => true
     :resting(_) => false
-    :on_trial => @new_calls.is_empty()
+    :on_trial => @calls.size <= @old_calls.size
   }
 }
 
@@ -71,12 +71,11 @@ pub fn Gate.note_sent(edit self, id: BatchId) {
   proved require @has_room()
 
   @calls.add(id)
-  @new_calls.add(id)
 }
 
 pub fn Gate.note_ended(edit self, id: BatchId) {
   @calls.swap_remove(id)
-  @new_calls.swap_remove(id)
+  @old_calls.swap_remove(id)
 }
 
 // Starts the trial if a rest is over, and returns whether it did. Nothing waits for a rest to end,
@@ -89,7 +88,7 @@ pub fn Gate.end_rest_if_due(edit self, now: Time) -> Bool {
 
 // Judges the backend by a call that's about to end, and returns whether that starts a rest.
 pub fn Gate.note_reply(edit self, id: BatchId, reply: Reply, now: Time) -> Bool {
-  is_new = @new_calls.has(id)
+  is_new = not @old_calls.has(id)
   if reply is :rows(_) and (is_new or @health is :well(_)) { @health = :well(0) }
   if reply is not :unavailable or not is_new or @rest == 0s { return false }
 
@@ -99,6 +98,6 @@ pub fn Gate.note_reply(edit self, id: BatchId, reply: Reply, now: Time) -> Bool 
   }
 
   @health = :resting(now + @rest)
-  @new_calls.clear()
+  @old_calls = @calls
   true
 }
