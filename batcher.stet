@@ -17,15 +17,18 @@ import ./core/ledger {
   Call, Ledger, adds_lookup, answers_once, changes_only, ends_call, halves_call, keeps_batches,
   keeps_calls, keeps_flights, keeps_history, keeps_homes, keeps_lookups, reports_calls,
 }
-import ./core/reply { Answer, Reply }
+import ./core/reply { Answer, Outcome, Reply }
 import ./core/terms {
   BackendId, BatchId, KeyLimit, Lane, Lookup, LookupId, LookupKey, Scope, Time, WorkerId,
 }
 import ./timing/agenda { Agenda }
-import ./timing/gate { CallLimit, Gate }
+import ./timing/gate {
+  CallLimit, Gate, covers_ended_call, gates_cover, honors_rests, is_in_line, keeps_health,
+  keeps_limits, only_shortens_lines, starts_no_rest,
+}
 import ./timing/latency { Latency }
 import ./timing/planner {
-  Pace, Planner, delays_nothing, keeps_max_waits, keeps_paces, only_hastens,
+  Pace, Planner, delays_nothing, keeps_max_waits, keeps_paces, keeps_schedule, only_hastens,
 }
 import ./timing/workers { Activity, Awaited, Workers, keeps_scopes, keeps_waits }
 
@@ -84,9 +87,21 @@ pub type Batcher {
   // The lookups that the next poll will answer with :resting, unless they've had an answer by then.
   turned_away: Set<LookupId> = Set(),
 }
-  // The deadlines and the planner agree with the ledger.
+  // The deadlines, the planner and the gates agree with the ledger.
   claim every id, _ in @deadlines.times { @ledger.homes.has(id) }
   claim @planner.covers(@ledger)
+  claim gates_cover(@gates, @ledger)
+  claim tracks_unsent(@planner, @gates, @ledger)
+  claim lists_stirred(@gates, @stirred)
+  // A backend that rests has no lookup waiting to be sent.
+  claim every id, home in @ledger.homes {
+    if is_stranded(@gates, @ledger, home) { @turned_away.has(id) }
+  }
+  claim every pub method { keeps_limits(old @gates, @gates) }
+  claim every pub method except [ask, finish_call] { keeps_health(old @gates, @gates) }
+  claim every pub method except [ask, poll, finish_call] {
+    identical(@turned_away, old @turned_away)
+  }
   // A lookup can only come or go in a method that accounts for it.
   claim every pub method except [ask, cancel, poll, finish_call] {
     keeps_lookups(old @ledger, @ledger)
@@ -109,6 +124,45 @@ pub type Batcher {
   claim every pub method except [start_worker, finish_worker, block, unblock] {
     wakes_only_the_answered(old self, self)
   }
+
+// Each unsent batch is either with the planner or in its backend's line.
+spec fn tracks_unsent(planner: Planner, gates: [Gate], ledger: Ledger) -> Bool {
+  every id: BatchId {
+    if ledger.is_unsent(id) { planner.will_send(id) != is_in_line(gates, ledger, id) }
+  }
+}
+
+// No line that could move is overlooked.
+spec fn lists_stirred(gates: [Gate], stirred: Set<BackendId>) -> Bool {
+  (every backend in stirred { 0 <= Int(backend) < gates.size })
+    and every at, gate in gates { not gate.can_move() or stirred.has(BackendId(at)) }
+}
+
+// Whether the batch is unsent, and its backend is resting.
+spec fn is_stranded(gates: [Gate], ledger: Ledger, id: BatchId) -> Bool {
+  ledger.is_unsent(id)
+    and ledger.backend_of(id) is some(backend)
+    and gates.get(Int(backend)) is some(gate)
+    and gate.is_resting()
+}
+
+// Nobody is turned away except by their own backend's rest, and never from a call in flight.
+spec fn turns_away_only_the_stranded(before: Batcher, after: Batcher) -> Bool {
+  every id in after.turned_away {
+    before.turned_away.has(id)
+      or (after.ledger.homes.get(id) is some(home) and is_stranded(after.gates, after.ledger, home))
+  }
+}
+
+// Whether the batch is in line behind a call in flight, whose end will lead to another poll.
+spec fn Batcher.waits_for_room(self, id: BatchId) -> Bool {
+  @ledger.backend_of(id) is some(backend)
+    and @gates.get(Int(backend)) is some(gate)
+    and gate.line.has(id)
+    and not gate.calls.is_empty()
+    and ((gate.max_calls > 0 and gate.calls.size == gate.max_calls)
+      or (gate.health is :on_trial and gate.calls.size > gate.old_calls.size))
+}
 
 // All who waited for a lookup that's now answered are running. The rest are doing what they were.
 spec fn wakes_only_the_answered(before: Batcher, after: Batcher) -> Bool {
@@ -157,6 +211,7 @@ spec fn disturbs_nothing(before: Batcher, after: Batcher) -> Bool {
     and keeps_deadlines(before, after)
     and delays_no_lookup(before, after)
     and keeps_paces(before.planner, after.planner)
+    and identical(after.gates, before.gates)
 }
 
 spec fn Batcher.is_late(self, lookup: LookupId, now: Time) -> Bool {
@@ -180,6 +235,11 @@ export fn Batcher.add_backend(edit self, settings: Settings) -> BackendId fails 
   claim if succeeds { not (old @ledger).has_backend(result) }
   claim if succeeds { @ledger.backends[Int(result)].max_keys == settings.max_keys }
   claim if succeeds { @planner.pace_of(result)?.max_wait == settings.max_wait }
+  claim if succeeds {
+    gate = @gates[Int(result)]
+    gate.max_calls == settings.max_calls and gate.rest == settings.rest and gate.health == :well(0)
+  }
+
   claim succeeds
     == (settings.max_keys >= 1
       and settings.max_wait >= 0s
@@ -306,6 +366,15 @@ export fn Batcher.ask(edit self, worker: WorkerId, request: Request, now: Time) 
       and pace.allows(time, request.deadline, now)
   }
 
+  claim honors_rests(old @gates, @gates, request.backend, now)
+    and starts_no_rest(old @gates, @gates)
+  claim turns_away_only_the_stranded(old self, self) and @turned_away.has_all(old @turned_away)
+  claim if succeeds {
+    was_resting = (old @gates)[Int(request.backend)].health is :resting(until) and now < until
+    @gates[Int(request.backend)].is_resting() == was_resting
+      and if was_resting { @turned_away.has(result) }
+  }
+
   lane = @lane_for(worker, request)
   asker = @scope_of(worker)
   @note_asking(asker)
@@ -333,6 +402,13 @@ fn Batcher.join(
   claim adds_lookup(old @ledger, @ledger, result) and @ledger.pending(result) == old lookup
   claim keeps_batches(old @ledger, @ledger) and only_hastens(old @planner, @planner)
   claim disturbs_nothing(old self, self) and @deadlines.times.get(result) == deadline
+  claim @ledger.homes.get(result) == home
+  claim every id: LookupId {
+    @turned_away.has(id)
+      == ((old @turned_away).has(id)
+        or (id == result and @gates[Int(old lookup.lane.backend)].is_resting()))
+  }
+
   claim if @held_until(result) is some(time) {
     @planner.pace_of(old lookup.lane.backend) is some(pace) and pace.allows(time, deadline, now)
   }
@@ -350,6 +426,8 @@ fn Batcher.home_for(edit self, lookup: Lookup, now: Time) -> BatchId {
   require @ledger.has_backend(lookup.lane.backend)
   claim @ledger.can_join(result, lookup)
   claim keeps_lookups(old @ledger, @ledger) and disturbs_nothing(old self, self)
+  claim identical(@turned_away, old @turned_away)
+  claim if @gates[Int(lookup.lane.backend)].is_resting() { @ledger.is_unsent(result) }
 
   if @gates[Int(lookup.lane.backend)].is_resting() { return @open_unlisted_batch(lookup.lane) }
   @batch_to_share(lookup, now) else @batch_for_new_key(lookup, now)
@@ -434,6 +512,18 @@ fn withdraw(
   edit gates: [Gate],
   lookup: LookupId,
 ) -> Bool {
+  proved require gates_cover(gates, ledger)
+  claim result == ((old ledger).pending(lookup) is not none) and ledger.pending(lookup) is none
+  claim every other: LookupId {
+    other == lookup or ledger.pending(other) == (old ledger).pending(other)
+  }
+
+  claim ledger.next_lookup == old ledger.next_lookup
+  claim keeps_history(old ledger, ledger) and keeps_flights(old ledger, ledger)
+  claim keeps_homes(old ledger, ledger) and gates_cover(gates, ledger)
+  claim only_shortens_lines(old gates, gates)
+    and drops_only_from_lines(old gates, old ledger, gates, ledger)
+
   home = ledger.homes.get(lookup) else return false
   _ = ledger.withdraw(lookup)
   batch = ledger.batch(home)
@@ -443,6 +533,24 @@ fn withdraw(
   }
 
   true
+}
+
+// No batch has come, been sent, changed its lane or left its line, though one in line may be gone.
+spec fn drops_only_from_lines(
+  gates: [Gate],
+  ledger: Ledger,
+  later_gates: [Gate],
+  later: Ledger,
+) -> Bool {
+  later.backends == ledger.backends and every id: BatchId {
+    if later.batches.has(id) {
+      later.is_unsent(id) == ledger.is_unsent(id)
+        and later.batches.get(id)?.lane == ledger.batches.get(id)?.lane
+        and is_in_line(later_gates, later, id) == is_in_line(gates, ledger, id)
+    } else {
+      not ledger.batches.has(id) or is_in_line(gates, ledger, id)
+    }
+  }
 }
 
 // Closes an unsent batch to new keys, and leaves out those that nobody wants. If that's all of
@@ -458,10 +566,18 @@ fn trim(edit ledger: Ledger, edit directory: Directory, id: BatchId) {
 // Returns the work that's due. Call this after reporting anything, and when `wake_at` comes.
 export fn Batcher.poll(edit self, now: Time) -> Work {
   claim answers_once(old @ledger, @ledger, result.answers)
-  claim every answer in result.answers { answer.outcome is :timed_out }
+  claim every answer in result.answers {
+    answer.outcome
+      == if (old self).is_late(answer.lookup, now) { Outcome.timed_out } else { :resting }
+  }
 
-  // A lookup times out exactly when its deadline has come, and the host is woken for that.
-  claim every id, _ in old @ledger.homes { @ledger.homes.has(id) != (old self).is_late(id, now) }
+  // A lookup is answered exactly when its deadline has come or a rest has turned it away, and the
+  // host is woken for each deadline.
+  claim every id, _ in old @ledger.homes {
+    @ledger.homes.has(id) != ((old self).is_late(id, now) or (old @turned_away).has(id))
+  }
+
+  claim @turned_away.is_empty()
   claim every _, deadline in @deadlines.times { result.wake_at is some(time) and time <= deadline }
 
   claim every call in result.calls {
@@ -469,34 +585,85 @@ export fn Batcher.poll(edit self, now: Time) -> Work {
   }
 
   claim reports_calls(old @ledger, @ledger, result.calls)
+  claim every call in result.calls { not (old @gates)[Int(call.lane.backend)].is_resting() }
 
-  // Each lookup that's left is in a call, or the host will be woken by the time that it has to
-  // leave.
+  // Each lookup that's left is in a call, or its backend has no room, or the host will be woken by
+  // the time that it has to leave.
   claim every id, home in @ledger.homes {
     @ledger.is_in_flight(home)
+      or @waits_for_room(home)
       or (@held_until(id) is some(limit) and result.wake_at is some(time) and time <= limit)
   }
 
   claim if result.wake_at is some(time) { time > now }
 
-  var answers = @time_out(now)
-  if not @turned_away.is_empty() { answers.append(@answer_turned_away()) }
-  var calls = @send_due(now)
-  if not @stirred.is_empty() { calls.append(@send_from_lines(now)) }
+  answers = @answer_due(now)
+  spec answered = @ledger
+  calls = @send_all(now)
+  prove every id: LookupId { @ledger.homes.has(id) == answered.homes.has(id) }
+  prove keeps_history(answered, @ledger)
+  prove keeps_history(old @ledger, @ledger)
+  proof waits_only_for_room(self)
+  prove if @planner.next_review() is some(time) { time > now }
+  prove if @deadlines.next_time() is some(time) { time > now }
   Work { calls, answers, wake_at: earlier(@deadlines.next_time(), @planner.next_review()) }
+}
+
+// Once a poll has done its work, a batch that's in line is there for want of room.
+proof fn waits_only_for_room(batcher: Batcher) {
+  require batcher.stirred.is_empty() and batcher.turned_away.is_empty()
+  claim every _, home in batcher.ledger.homes {
+    batcher.ledger.is_in_flight(home)
+      or batcher.planner.will_send(home)
+      or batcher.waits_for_room(home)
+  }
 }
 
 fn earlier(a: Time?, b: Time?) -> Time? {
   if a is some(first) and b is some(second) { min(first, second) } else { a else b }
 }
 
+fn Batcher.answer_due(edit self, now: Time) -> List<Answer> {
+  claim withdraws(old self, self, result) and @turned_away.is_empty()
+  claim every _, deadline in @deadlines.times { deadline > now }
+  claim every answer in result {
+    answer.outcome
+      == if (old self).is_late(answer.lookup, now) { Outcome.timed_out } else { :resting }
+  }
+
+  claim every id, _ in old @ledger.homes {
+    @ledger.homes.has(id) != ((old self).is_late(id, now) or (old @turned_away).has(id))
+  }
+
+  var answers = @time_out(now)
+  prove every id, _ in @ledger.homes {
+    (old @ledger).homes.has(id) and not (old self).is_late(id, now)
+  }
+
+  if not @turned_away.is_empty() { answers.append(@answer_turned_away()) }
+  answers
+}
+
+// These lookups have had their answers without a reply, and the others are as they were.
+spec fn withdraws(before: Batcher, after: Batcher, answers: [Answer]) -> Bool {
+  answers_once(before.ledger, after.ledger, answers)
+    and keeps_history(before.ledger, after.ledger)
+    and keeps_flights(before.ledger, after.ledger)
+    and keeps_homes(before.ledger, after.ledger)
+    and keeps_deadlines(before, after)
+    and keeps_health(before.gates, after.gates)
+    and keeps_scopes(before.workers, after.workers)
+    and wakes_only_the_answered(before, after)
+}
+
 fn Batcher.time_out(edit self, now: Time) -> List<Answer> {
-  claim answers_once(old @ledger, @ledger, result) and keeps_history(old @ledger, @ledger)
-  claim keeps_flights(old @ledger, @ledger) and keeps_homes(old @ledger, @ledger)
-  claim every answer in result { answer.outcome is :timed_out }
+  claim withdraws(old self, self, result)
+  claim every answer in result {
+    answer.outcome is :timed_out and (old self).is_late(answer.lookup, now)
+  }
+
   claim every id, _ in old @ledger.homes { @ledger.homes.has(id) != (old self).is_late(id, now) }
-  claim keeps_deadlines(old self, self) and every _, deadline in @deadlines.times { deadline > now }
-  claim keeps_scopes(old @workers, @workers) and wakes_only_the_answered(old self, self)
+  claim every _, deadline in @deadlines.times { deadline > now }
 
   var answers = List<Answer>()
   while @deadlines.pop_due(now) is some(lookup) {
@@ -507,63 +674,125 @@ fn Batcher.time_out(edit self, now: Time) -> List<Answer> {
       @ledger.homes.has(id) or (old self).is_late(id, now)
     }
 
+    invariant every answer in answers {
+      answer.outcome is :timed_out and (old self).is_late(answer.lookup, now)
+    }
+
     invariant keeps_deadlines(old self, self)
     invariant every id, _ in @deadlines.times { @ledger.homes.has(id) }
+    invariant gates_cover(@gates, @ledger) and only_shortens_lines(old @gates, @gates)
+    invariant drops_only_from_lines(old @gates, old @ledger, @gates, @ledger)
 
+    prove @ledger.pending(lookup) is not none
     if not withdraw(edit @ledger, edit @directory, edit @gates, lookup) { never }
     answers.push(Answer { lookup, outcome: :timed_out })
   }
 
+  proof stays_stirred(old @gates, @gates, @stirred)
   note_answered(edit @deadlines, edit @workers, answers)
   answers
 }
 
 fn Batcher.answer_turned_away(edit self) -> List<Answer> {
+  claim withdraws(old self, self, result) and @turned_away.is_empty()
+  claim every answer in result {
+    answer.outcome is :resting and (old @ledger).homes.has(answer.lookup)
+  }
+
+  claim every id, _ in old @ledger.homes { @ledger.homes.has(id) != (old @turned_away).has(id) }
+  claim every id, deadline in @deadlines.times { (old @deadlines).times.get(id) == deadline }
+
   var answers = List<Answer>()
-  for lookup in replace(edit @turned_away, Set()) {
+  lookups = replace(edit @turned_away, Set())
+  for lookup in lookups {
+    invariant answers_once(old @ledger, @ledger, answers) and keeps_history(old @ledger, @ledger)
+    invariant keeps_flights(old @ledger, @ledger) and keeps_homes(old @ledger, @ledger)
+    invariant every answer in answers {
+      answer.outcome is :resting and (old @ledger).homes.has(answer.lookup)
+    }
+
+    invariant every id, _ in old @ledger.homes {
+      @ledger.homes.has(id) != (lookups.has(id) and not _rest.has(id))
+    }
+
+    invariant gates_cover(@gates, @ledger) and only_shortens_lines(old @gates, @gates)
+    invariant drops_only_from_lines(old @gates, old @ledger, @gates, @ledger)
+
     if withdraw(edit @ledger, edit @directory, edit @gates, lookup) {
       answers.push(Answer { lookup, outcome: :resting })
     }
   }
 
+  proof stays_stirred(old @gates, @gates, @stirred)
+  prove every id, home in @ledger.homes {
+    (old @ledger).homes.get(id) == home and not lookups.has(id)
+  }
+
+  prove every id: BatchId {
+    if is_stranded(@gates, @ledger, id) { is_stranded(old @gates, old @ledger, id) }
+  }
+
+  prove every _, home in @ledger.homes { not is_stranded(@gates, @ledger, home) }
   note_answered(edit @deadlines, edit @workers, answers)
   answers
+}
+
+proof fn stays_stirred(before: [Gate], after: [Gate], stirred: Set<BackendId>) {
+  require lists_stirred(before, stirred) and only_shortens_lines(before, after)
+  claim lists_stirred(after, stirred)
+}
+
+// These calls have been sent, none of them to a backend that's resting, and no lookup has come or
+// gone.
+spec fn sends(before: Ledger, after: Ledger, gates: [Gate], calls: [Call]) -> Bool {
+  keeps_lookups(before, after)
+    and keeps_calls(before, after)
+    and keeps_homes(before, after)
+    and reports_calls(before, after, calls)
+    and every call in calls {
+      after.describes(call)
+        and not before.is_in_flight(call.id)
+        and gates.get(Int(call.lane.backend)) is some(gate)
+        and not gate.is_resting()
+    }
+}
+
+fn Batcher.send_all(edit self, now: Time) -> List<Call> {
+  claim sends(old @ledger, @ledger, old @gates, result) and keeps_health(old @gates, @gates)
+  claim keeps_scopes(old @workers, @workers) and keeps_waits(old @workers, @workers)
+  claim @planner.is_settled(now) and @stirred.is_empty()
+  claim delays_nothing(old @planner, @planner) and keeps_max_waits(old @planner, @planner)
+
+  var calls = @send_due(now)
+  if not @stirred.is_empty() { calls.append(@send_from_lines(now)) }
+  calls
 }
 
 // Sends each batch that's due, unless its backend makes batches take turns. Those all get in line
 // before any leaves it, so that the oldest goes first.
 fn Batcher.send_due(edit self, now: Time) -> List<Call> {
-  claim keeps_lookups(old @ledger, @ledger) and keeps_calls(old @ledger, @ledger)
-  claim keeps_homes(old @ledger, @ledger) and reports_calls(old @ledger, @ledger, result)
+  claim sends(old @ledger, @ledger, old @gates, result) and keeps_health(old @gates, @gates)
+  claim keeps_scopes(old @workers, @workers) and keeps_waits(old @workers, @workers)
   claim @planner.is_settled(now)
     and delays_nothing(old @planner, @planner)
     and keeps_max_waits(old @planner, @planner)
-  claim every call in result {
-    @ledger.describes(call) and not (old @ledger).is_in_flight(call.id)
-  }
 
   var calls = List<Call>()
   while @planner.pop_due(@workers, now) is some(id) {
     decreases @planner.count_unsent()
-    invariant keeps_lookups(old @ledger, @ledger) and keeps_calls(old @ledger, @ledger)
-    invariant keeps_homes(old @ledger, @ledger) and reports_calls(old @ledger, @ledger, calls)
-    invariant @planner.covers(@ledger)
+    invariant sends(old @ledger, @ledger, old @gates, calls) and keeps_health(old @gates, @gates)
+    invariant keeps_scopes(old @workers, @workers) and keeps_waits(old @workers, @workers)
+    invariant delays_nothing(old @planner, @planner) and keeps_paces(old @planner, @planner)
+    invariant @planner.covers(@ledger) and gates_cover(@gates, @ledger)
+    invariant tracks_unsent(@planner, @gates, @ledger) and lists_stirred(@gates, @stirred)
 
-    spec before = @ledger
-    prove before.is_unsent(id) and not @planner.will_send(id)
-    prove every other: BatchId {
-      other == id or @planner.will_send(other) == before.is_unsent(other)
-    }
-
-    prove every other: BatchId { @planner.has_flight(other) == before.is_in_flight(other) }
     batch = @ledger.batch(id)
     backend = batch.lane.backend
     if batch.lookups.is_empty() {
       trim(edit @ledger, edit @directory, id)
     } else if @gates[Int(backend)].is_wide_open() {
-      calls.push(
-        send(edit @ledger, edit @directory, edit @planner, edit @gates[Int(backend)], id, now)
-      )
+      @gates[Int(backend)].note_sent(id)
+      calls.push(send(edit @ledger, edit @directory, edit @planner, id, now))
     } else {
       @gates[Int(backend)].line_up(id, batch.place)
       @stirred.add(backend)
@@ -575,33 +804,98 @@ fn Batcher.send_due(edit self, now: Time) -> List<Call> {
 }
 
 fn Batcher.send_from_lines(edit self, now: Time) -> List<Call> {
-  var calls = List<Call>()
-  for backend in replace(edit @stirred, Set()) {
-    while @gates[Int(backend)].pop_next() is some(id) {
-      decreases @gates[Int(backend)].line.places.size
+  claim sends(old @ledger, @ledger, old @gates, result) and moves_lines(old self, self)
+  claim @stirred.is_empty()
 
-      move_waiters(edit @workers, @ledger.batch(id), id)
-      calls.push(
-        send(edit @ledger, edit @directory, edit @planner, edit @gates[Int(backend)], id, now)
-      )
+  var calls = List<Call>()
+  while not @stirred.is_empty() {
+    decreases @stirred.size
+    invariant sends(old @ledger, @ledger, old @gates, calls) and moves_lines(old self, self)
+
+    backend = @stirred.key_at(0)
+    spec stirred = @stirred
+    while @send_from_line(backend, now) is some(call) {
+      decreases @gates[Int(backend)].line.places.size
+      invariant sends(old @ledger, @ledger, old @gates, calls) and moves_lines(old self, self)
+      invariant identical(@stirred, stirred)
+
+      calls.push(call)
     }
+
+    @stirred.swap_remove(backend)
   }
 
   calls
+}
+
+// What sending from a line leaves alone.
+spec fn moves_lines(before: Batcher, after: Batcher) -> Bool {
+  keeps_health(before.gates, after.gates)
+    and keeps_scopes(before.workers, after.workers)
+    and keeps_waits(before.workers, after.workers)
+    and keeps_schedule(before.planner, after.planner)
+}
+
+// Sends the first batch in a backend's line, if there's room for it.
+fn Batcher.send_from_line(edit self, backend: BackendId, now: Time) -> Call? {
+  proved require @stirred.has(backend)
+  claim moves_lines(old self, self) and identical(@stirred, old @stirred)
+  claim if result is some(call) {
+    sends(old @ledger, @ledger, old @gates, [call])
+      and @gates[Int(backend)].line.places.size < (old @gates)[Int(backend)].line.places.size
+  } else {
+    identical(self, old self) and not @gates[Int(backend)].can_move()
+  }
+
+  id = try @gates[Int(backend)].next_to_leave()
+  prove @gates[Int(backend)].line.has(id)
+  prove @ledger.backend_of(id) == backend
+  prove every at, gate in @gates { at == Int(backend) or not gate.line.has(id) }
+  @gates[Int(backend)].leave_line(id)
+  prove not @gates[Int(backend)].line.has(id)
+  prove @gates[Int(backend)].line.places.size < (old @gates)[Int(backend)].line.places.size
+  @gates[Int(backend)].note_sent(id)
+  prove every at, gate in @gates { at == Int(backend) or identical(gate, (old @gates)[at]) }
+  prove every other: BatchId {
+    @gates[Int(backend)].line.has(other)
+      == (other != id and (old @gates)[Int(backend)].line.has(other))
+  }
+
+  move_waiters(edit @workers, @ledger.batch(id), id)
+  call = send(edit @ledger, edit @directory, edit @planner, id, now)
+  prove every at, gate in @gates {
+    every other, _ in gate.line.places { other != id and (old @gates)[at].line.has(other) }
+  }
+
+  prove every other: BatchId {
+    other == id
+      or (@ledger.is_unsent(other) == (old @ledger).is_unsent(other)
+        and @ledger.is_wanted(other) == (old @ledger).is_wanted(other)
+        and @ledger.backend_of(other) == (old @ledger).backend_of(other))
+  }
+
+  call
 }
 
 fn send(
   edit ledger: Ledger,
   edit directory: Directory,
   edit planner: Planner,
-  edit gate: Gate,
   id: BatchId,
   now: Time,
 ) -> Call {
+  proved require ledger.is_unsent(id) and ledger.is_wanted(id)
+  proved require planner.covers(ledger) and not planner.will_send(id)
+  claim keeps_lookups(old ledger, ledger) and keeps_calls(old ledger, ledger)
+  claim keeps_homes(old ledger, ledger) and changes_only(old ledger, ledger, id)
+  claim ledger.describes(result) and result.id == id and ledger.is_in_flight(id)
+  claim ledger.backend_of(id) == result.lane.backend
+    and (old ledger).backend_of(id) == result.lane.backend
+  claim planner.covers(ledger) and keeps_schedule(old planner, planner)
+
   trim(edit ledger, edit directory, id)
   call = ledger.send(id)
   planner.note_sent(id, call.lane.backend, now)
-  gate.note_sent(id)
   call
 }
 
@@ -632,8 +926,17 @@ export fn Batcher.finish_call(edit self, call: BatchId, reply: Reply, now: Time)
   claim if succeeds and not is_retried { keeps_homes(old @ledger, @ledger) }
   claim if succeeds { ends_call(old @ledger, @ledger, call) }
 
+  // A bad key never starts a rest, and a reply says nothing of any other backend.
+  claim reply is :unavailable or starts_no_rest(old @gates, @gates)
+  claim if (old @ledger).backend_of(call) is some(called) {
+    honors_rests(old @gates, @gates, called, now)
+  }
+
+  claim turns_away_only_the_stranded(old self, self) and @turned_away.has_all(old @turned_away)
+
   if not @ledger.is_in_flight(call) { fail :unknown_call }
   backend = @ledger.batch(call).lane.backend
+  if not @gates[Int(backend)].line.is_empty() { @stirred.add(backend) }
   @end_rest_if_due(backend, now)
   @judge_backend(backend, call, reply, now)
 
@@ -644,9 +947,12 @@ export fn Batcher.finish_call(edit self, call: BatchId, reply: Reply, now: Time)
     return []
   }
 
+  spec gates_before = @gates
+  spec ledger_before = @ledger
   @planner.note_ended(call, reply is :rows(_), now)
   @gates[Int(backend)].note_ended(call)
   answers = @ledger.settle(call, reply)
+  proof covers_ended_call(gates_before, ledger_before, @gates, @ledger, call)
   note_answered(edit @deadlines, edit @workers, answers)
   answers
 }
@@ -654,12 +960,25 @@ export fn Batcher.finish_call(edit self, call: BatchId, reply: Reply, now: Time)
 // If the reply starts a rest, this turns away every lookup that's unsent. Their batches take no
 // others, even if the rest is over before the next poll.
 fn Batcher.judge_backend(edit self, backend: BackendId, call: BatchId, reply: Reply, now: Time) {
-  proved require @ledger.has_backend(backend)
+  proved require @ledger.is_in_flight(call) and @ledger.backend_of(call) == backend
+  proved require @gates[Int(backend)].line.is_empty() or @stirred.has(backend)
+  claim @gates[Int(backend)].line.is_empty() or @stirred.has(backend)
+  claim honors_rests(old @gates, @gates, backend, now)
+  claim reply is :unavailable or starts_no_rest(old @gates, @gates)
+  claim turns_away_only_the_stranded(old self, self) and @turned_away.has_all(old @turned_away)
 
-  if not @gates[Int(backend)].line.is_empty() { @stirred.add(backend) }
   if not @gates[Int(backend)].note_reply(call, reply, now) { return }
 
-  for id in @planner.unsent() + @gates[Int(backend)].line.places.keys() {
+  unsent = @planner.unsent() + @gates[Int(backend)].line.places.keys()
+  for at, id in unsent {
+    invariant every lookup: LookupId {
+      @turned_away.has(lookup)
+        == ((old @turned_away).has(lookup)
+          or (@ledger.homes.get(lookup) is some(home)
+            and unsent[..at].has(home)
+            and @ledger.backend_of(home) == backend))
+    }
+
     batch = @ledger.batch(id)
     if batch.lane.backend != backend { continue }
     @directory.stop_gathering(batch.lane, id)
@@ -668,17 +987,38 @@ fn Batcher.judge_backend(edit self, backend: BackendId, call: BatchId, reply: Re
   }
 }
 
+// During a rest, the halves only keep their lookups until the poll that turns them away.
 fn Batcher.retry_in_halves(edit self, call: BatchId, now: Time) {
   proved require @ledger.is_in_flight(call) and @ledger.batches[call].keys.size > 1
+  proved require @ledger.backend_of(call) is some(called)
+    and (@gates[Int(called)].line.is_empty() or @stirred.has(called))
+  claim keeps_health(old @gates, @gates) and @turned_away.has_all(old @turned_away)
+  claim turns_away_only_the_stranded(old self, self)
   claim keeps_lookups(old @ledger, @ledger) and keeps_history(old @ledger, @ledger)
   claim halves_call(old @ledger, @ledger, call) and ends_call(old @ledger, @ledger, call)
   claim delays_no_lookup(old self, self) and keeps_max_waits(old @planner, @planner)
   claim keeps_scopes(old @workers, @workers) and keeps_waits(old @workers, @workers)
 
   backend = @ledger.batch(call).lane.backend
+  is_resting = @gates[Int(backend)].is_resting()
+  if is_resting { @turned_away.extend(@ledger.batch(call).lookups.keys()) }
   @planner.note_ended(call, has_rows: false, now: now)
   @gates[Int(backend)].note_ended(call)
   halves = @ledger.split(call)
+  proof covers_ended_call(old @gates, old @ledger, @gates, @ledger, call)
+  prove every id, home in old @ledger.homes {
+    if home == call {
+      @ledger.homes.get(id) is some(half)
+        and @ledger.is_unsent(half)
+        and @ledger.backend_of(half) == backend
+    }
+  }
+
+  prove every id: LookupId {
+    @turned_away.has(id)
+      == ((old @turned_away).has(id) or (is_resting and (old @ledger).homes.get(id) == call))
+  }
+
   @planner.make_ready(halves[0])
   @planner.make_ready(halves[1])
   prove delays_nothing(old @planner, @planner)
@@ -694,11 +1034,8 @@ fn Batcher.retry_in_halves(edit self, call: BatchId, now: Time) {
 
     half = @ledger.batch(id)
     move_waiters(edit @workers, half, id)
-    if @gates[Int(backend)].is_resting() {
-      @turned_away.extend(half.lookups.keys())
-    } else {
-      for key in half.keys { @directory.add_holder(half.lane, key, id) }
-    }
+    if is_resting { continue }
+    for key in half.keys { @directory.add_holder(half.lane, key, id) }
   }
 }
 

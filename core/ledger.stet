@@ -66,6 +66,12 @@ pub spec fn Ledger.is_unsent(self, id: BatchId) -> Bool {
   @batches.get(id) is some(batch) and batch.sent_after is none
 }
 
+pub spec fn Ledger.backend_of(self, id: BatchId) -> BackendId? { @batches.get(id)?.lane.backend }
+
+pub spec fn Ledger.is_wanted(self, id: BatchId) -> Bool {
+  @batches.get(id) is some(batch) and not batch.lookups.is_empty()
+}
+
 pub fn Ledger.can_join(self, id: BatchId, lookup: Lookup) -> Bool {
   @batches.get(id) is some(batch) and batch.accepts(lookup)
 }
@@ -105,7 +111,7 @@ pub fn Ledger.withdraw(edit self, id: LookupId) -> Bool {
   claim result == ((old self).pending(id) is not none) and @pending(id) is none
   claim every other: LookupId { other == id or @pending(other) == (old self).pending(other) }
   claim keeps_history(old self, self) and keeps_flights(old self, self)
-  claim keeps_homes(old self, self)
+  claim keeps_homes(old self, self) and keeps_batches(old self, self)
 
   home = @homes.swap_remove(id) else return false
   @batches[home].remove(id)
@@ -116,6 +122,7 @@ pub fn Ledger.withdraw(edit self, id: LookupId) -> Bool {
 pub fn Ledger.trim(edit self, id: BatchId) -> Set<LookupKey> {
   proved require @is_unsent(id)
   claim if @batches.get(id) is some(trimmed) { trimmed.wants_every_key() }
+  claim @batches.has(id) == (old self).is_wanted(id)
   claim keeps_lookups(old self, self) and keeps_calls(old self, self)
   claim keeps_homes(old self, self) and keeps_flights(old self, self)
   claim changes_only(old self, self, id)
@@ -156,10 +163,12 @@ pub fn Ledger.split(edit self, id: BatchId) -> [BatchId; 2] {
   proved require @is_in_flight(id) and @batches[id].keys.size > 1
   claim keeps_lookups(old self, self) and keeps_history(old self, self)
   claim halves_call(old self, self, id) and ends_call(old self, self, id)
-  claim result[0] != result[1]
+  claim result[0] != result[1] and @backends == old @backends
   claim every other: BatchId {
     if other == result[0] or other == result[1] {
-      @is_unsent(other) and not (old @batches).has(other)
+      @is_unsent(other)
+        and not (old @batches).has(other)
+        and @backend_of(other) == (old self).backend_of(id)
     } else if other == id {
       not @batches.has(other)
     } else {

@@ -1,7 +1,8 @@
 // Decides whether a backend can take another call, and keeps the batches that have to wait.
 
+import ../core/ledger { Ledger, ends_call }
 import ../core/reply { Reply }
-import ../core/terms { BatchId, Place, Time }
+import ../core/terms { BackendId, BatchId, Place, Time }
 import ./line { Line }
 
 // Zero means that there's no limit.
@@ -28,6 +29,13 @@ pub type Gate {
   pub readonly line: Line = Line(),
 }
   claim @max_calls == 0 or @calls.size <= @max_calls
+  claim @rest != 0s or @health is :well(_)
+  claim every id in @old_calls { @calls.has(id) }
+  // A backend has no new call in flight during a rest, and at most one on trial.
+  claim if @health is :resting(_) {
+    @calls.size == @old_calls.size and every id in @calls { @old_calls.has(id) }
+  }
+  claim if @health is :on_trial { @calls.size <= @old_calls.size + 1 }
 
 pub fn Gate.new(max_calls: CallLimit, rest: Duration) -> Gate { Gate { max_calls, rest } }
 
@@ -46,6 +54,8 @@ pub fn Gate.has_room(self) -> Bool {
   }
 }
 
+pub spec fn Gate.can_move(self) -> Bool { @has_room() and not @line.is_empty() }
+
 // Whether there's room for any number of calls, so that a batch needn't take its turn.
 pub fn Gate.is_wide_open(self) -> Bool {
   @max_calls == 0 and @health is :well(_) and @line.is_empty()
@@ -59,12 +69,9 @@ pub fn Gate.line_up(edit self, id: BatchId, place: Place) {
 
 pub fn Gate.leave_line(edit self, id: BatchId) { @line.remove(id) }
 
-// Takes the first batch out of the line, if there's room for it.
-pub fn Gate.pop_next(edit self) -> BatchId? {
-  if not @has_room() { return none }
-  id = try @line.first()
-  @line.remove(id)
-  id
+// The first batch in line, if there's room for it.
+pub fn Gate.next_to_leave(self) -> BatchId? {
+  if @has_room() { @line.first() } else { none }
 }
 
 pub fn Gate.note_sent(edit self, id: BatchId) {
@@ -88,6 +95,12 @@ pub fn Gate.end_rest_if_due(edit self, now: Time) -> Bool {
 
 // Judges the backend by a call that's about to end, and returns whether that starts a rest.
 pub fn Gate.note_reply(edit self, id: BatchId, reply: Reply, now: Time) -> Bool {
+  proved require @calls.has(id)
+  claim identical(self, Gate { ..old self, health: @health, old_calls: @old_calls })
+  claim result == (@is_resting() and not (old self).is_resting())
+  claim if result { reply is :unavailable and @health == :resting(now + @rest) }
+  claim if (old self).is_resting() { @health == old @health }
+
   is_new = not @old_calls.has(id)
   if reply is :rows(_) and (is_new or @health is :well(_)) { @health = :well(0) }
   if reply is not :unavailable or not is_new or @rest == 0s { return false }
@@ -100,4 +113,87 @@ pub fn Gate.note_reply(edit self, id: BatchId, reply: Reply, now: Time) -> Bool 
   @health = :resting(now + @rest)
   @old_calls = @calls
   true
+}
+
+// There's a gate for each backend, which knows of exactly its calls. Its line has only that
+// backend's unsent batches, and somebody wants each of them.
+pub spec fn gates_cover(gates: [Gate], ledger: Ledger) -> Bool {
+  gates.size == ledger.backends.size and every at, gate in gates {
+    (every id: BatchId {
+      gate.calls.has(id) == (ledger.is_in_flight(id) and ledger.backend_of(id) == BackendId(at))
+    })
+      and every id, _ in gate.line.places {
+        ledger.is_unsent(id) and ledger.backend_of(id) == BackendId(at) and ledger.is_wanted(id)
+      }
+  }
+}
+
+pub spec fn is_in_line(gates: [Gate], ledger: Ledger, id: BatchId) -> Bool {
+  ledger.backend_of(id) is some(backend)
+    and gates.get(Int(backend)) is some(gate)
+    and gate.line.has(id)
+}
+
+pub spec fn keeps_limits(before: [Gate], after: [Gate]) -> Bool {
+  every at, gate in before {
+    after.get(at) is some(later) and later.max_calls == gate.max_calls and later.rest == gate.rest
+  }
+}
+
+pub spec fn keeps_health(before: [Gate], after: [Gate]) -> Bool {
+  keeps_limits(before, after) and every at, gate in before { after[at].health == gate.health }
+}
+
+// Nothing has happened, except that batches may have left a line.
+pub spec fn only_shortens_lines(before: [Gate], after: [Gate]) -> Bool {
+  after.size == before.size and every at, gate in before {
+    later = after[at]
+    identical(later, Gate { ..gate, line: later.line })
+      and every id, _ in later.line.places { gate.line.has(id) }
+  }
+}
+
+// No other backend's health has changed, and this one's rest hasn't ended early or been lengthened.
+pub spec fn honors_rests(before: [Gate], after: [Gate], backend: BackendId, now: Time) -> Bool {
+  keeps_limits(before, after) and every at, gate in before {
+    if at != Int(backend) or (gate.health is :resting(until) and now < until) {
+      after[at].health == gate.health
+    }
+  }
+}
+
+pub spec fn starts_no_rest(before: [Gate], after: [Gate]) -> Bool {
+  keeps_limits(before, after) and every at, gate in before {
+    if after[at].is_resting() { after[at].health == gate.health }
+  }
+}
+
+// Only this call has left its gate, and nothing else has happened to any.
+pub spec fn frees_room(before: [Gate], after: [Gate], backend: BackendId, call: BatchId) -> Bool {
+  after.size == before.size and keeps_health(before, after) and every at, gate in before {
+    if at == Int(backend) {
+      identical(after[at].line, gate.line) and every id: BatchId {
+        after[at].calls.has(id) == (gate.calls.has(id) and id != call)
+      }
+    } else {
+      identical(after[at], gate)
+    }
+  }
+}
+
+pub proof fn covers_ended_call(
+  gates: [Gate],
+  ledger: Ledger,
+  later_gates: [Gate],
+  later: Ledger,
+  call: BatchId,
+) {
+  require gates_cover(gates, ledger) and ledger.is_in_flight(call)
+  require ledger.backend_of(call) is some(backend) and frees_room(gates, later_gates, backend, call)
+  require later.backends == ledger.backends and ends_call(ledger, later, call)
+  require every id, batch in ledger.batches {
+    id == call or identical(later.batches.get(id), some(batch))
+  }
+
+  claim gates_cover(later_gates, later)
 }

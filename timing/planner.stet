@@ -86,10 +86,10 @@ pub spec fn Planner.has_flight(self, id: BatchId) -> Bool { @flights.has(id) }
 
 pub spec fn Planner.pace_of(self, backend: BackendId) -> Pace? { @paces.get(backend) }
 
-// The planner will send exactly the ledger's unsent batches, each by its own backend's pace, and
-// knows of exactly its calls.
+// The planner will send only the ledger's unsent batches, each by its own backend's pace, and knows
+// of exactly its calls.
 pub spec fn Planner.covers(self, ledger: Ledger) -> Bool {
-  (every id: BatchId { @will_send(id) == ledger.is_unsent(id) })
+  (every id: BatchId { not @will_send(id) or ledger.is_unsent(id) })
     and (every id: BatchId { @has_flight(id) == ledger.is_in_flight(id) })
     and (every id, window in @windows { ledger.batches.get(id)?.lane == window.lane })
     and every id: BackendId { @paces.has(id) == ledger.has_backend(id) }
@@ -113,6 +113,11 @@ pub spec fn only_hastens(before: Planner, after: Planner) -> Bool {
 
 pub spec fn keeps_paces(before: Planner, after: Planner) -> Bool {
   identical(after.paces, before.paces)
+}
+
+// Nothing has changed but the calls in flight.
+pub spec fn keeps_schedule(before: Planner, after: Planner) -> Bool {
+  identical(after, Planner { ..before, flights: after.flights })
 }
 
 pub spec fn keeps_max_waits(before: Planner, after: Planner) -> Bool {
