@@ -782,7 +782,6 @@ fn Batcher.send_due(edit self, now: Time) -> List<Call> {
     decreases @planner.count_unsent()
     invariant sends(old @ledger, @ledger, old @gates, calls) and keeps_health(old @gates, @gates)
     invariant keeps_scopes(old @workers, @workers) and keeps_waits(old @workers, @workers)
-    invariant delays_nothing(old @planner, @planner) and keeps_paces(old @planner, @planner)
     invariant @planner.covers(@ledger) and gates_cover(@gates, @ledger)
     invariant tracks_unsent(@planner, @gates, @ledger) and lists_stirred(@gates, @stirred)
 
@@ -1042,11 +1041,7 @@ fn Batcher.retry_in_halves(edit self, call: BatchId, now: Time) {
 fn move_waiters(edit workers: Workers, batch: Batch, to: BatchId?) {
   claim keeps_scopes(old workers, workers) and keeps_waits(old workers, workers)
 
-  for lookup, _ in batch.lookups {
-    invariant keeps_scopes(old workers, workers) and keeps_waits(old workers, workers)
-
-    workers.note_moved(lookup, to)
-  }
+  for lookup, _ in batch.lookups { workers.note_moved(lookup, to) }
 }
 
 spec fn wakes_for(answers: [Answer], before: Workers, after: Workers) -> Bool {
