@@ -47,6 +47,7 @@ func main() {
 	defer batcher.Close()
 	prices, err := lookup.NewBackend(batcher, lookup.Settings{
 		MaxKeys: 100, MaxWait: 5 * time.Millisecond, LatencyGuess: 20 * time.Millisecond,
+		MaxCalls: 32, Rest: 500 * time.Millisecond, // See "When a backend struggles".
 	}, fetchPrices)
 	if err != nil {
 		log.Fatal(err)
@@ -97,7 +98,7 @@ report each event, and `Poll` says what to send and when to poll again.
 
 ## When a batch is sent
 
-A batch leaves at the first of these:
+If its backend has room, a batch leaves at the first of these:
 - It's full, or it's half of a failed call.
 - It has been open for `MaxWait`.
 - A deadline leaves only enough time for the call, going by the backend's recent response times. If
@@ -108,19 +109,70 @@ A batch leaves at the first of these:
 A backend has one estimate for all sizes of call. So a call that's much slower than recent ones, such
 as a large one after many small ones, can miss a deadline by having been held, for `MaxWait` at most.
 
+## When a backend struggles
+
+Two settings keep a backend from being flooded, in go/lookup and go/engine alike. For each, zero means
+off, and a negative value is refused. Neither ever applies to another backend's calls.
+
+**`MaxCalls` is the most calls in flight.** A call counts until it ends, even if nobody wants it any
+more. A batch that finds no room waits in line, where it takes new keys until it's full, and is
+dropped if all of its lookups give up. The batch that was opened first leaves first, and the halves of
+a failed call keep its place.
+
+Set it to two or three times the most calls that you see at once on a good day, and no higher than
+your connection pool, where calls would only queue again. A backend serves at most `MaxCalls` calls
+in each response time, so with too low a limit the line never clears.
+
+**`Rest` is how long to leave the backend alone once it's down.** That's when three calls have ended
+with `ErrUnavailable`, and none has returned rows in between. Each lookup that isn't in a call then
+fails at once, and so does each new one until `Rest` has passed. After that the backend is on trial,
+with one new call at a time. One that returns rows ends the trial, and one that's unavailable starts
+another rest.
+
+Set it to several times the backend's response time, and no longer than you can bear to go on failing
+after it has recovered. A backend that stays down gets about one call in each rest.
+
+```go
+switch _, err := prices.Ask(worker, "tea").Wait(); {
+case errors.Is(err, lookup.ErrResting): // The backend is being left alone.
+case errors.Is(err, lookup.ErrUnavailable): // A call failed. ErrResting would match this too.
+}
+```
+
+In go/engine, a rest's answers come from `Poll`, and have the outcome `Resting`.
+
+The settings change these promises:
+- The limit and a trial outrank `MaxWait` and deadlines. A lookup can wait in line for longer than
+  `MaxWait`, and can time out without ever being sent.
+- A page's calls, and the halves of a failed one, go side by side only while there's room. So the
+  search for one page's bad key can delay the others.
+- During a rest a lookup fails though its key is good, and even if the backend has recovered. A failed
+  call isn't split then, and if it had several keys, its lookups get `ErrResting`.
+- A Fetch that never returns keeps its room for good, and on trial that stops the whole backend. So
+  give each a timeout, and don't have it wait for a lookup from its own backend.
+
+**An outage that isn't marked as unavailable looks like bad keys, so only `MaxCalls` restrains it.**
+Each call is split down to single keys, and no rest starts.
+
 ## What's proved, and what's tested
 
 These are proved of the Stet library, for any sequence of calls:
 - No lookup is answered twice, or dropped without an answer. A reply answers every lookup that's
   still in its call, unless the call is split. Each split halves the most keys that a lookup's call
   can have, so its retries come to an end.
-- After a poll, each pending lookup is either in a call that the host was given once, or held with a
-  time to leave, by which the host is told to poll again. That poll sends it.
+- After a poll, each pending lookup is in a call that the host was given once, or in line, or held
+  with a time to leave, by which the host is told to poll again. That poll ends the hold for good.
 - That time is within `MaxWait` of the lookup. It also leaves the backend's allowance before any
   deadline, or else is within a twentieth of the lookup's time. The allowance is the library's
   estimate when the lookup was made, and working that out is only tested.
 - A poll times out exactly the lookups whose deadline has come, and the host is told to poll by each
   deadline. One with no deadline never times out.
+- A backend never has more calls in flight than `MaxCalls`. After a poll, a batch is in line only if
+  its own backend has that many, or has a trial call in flight. Some lookup wants each batch in line.
+- A backend is sent no call while it rests, and has at most one new call in flight on trial. A rest
+  lasts for `Rest`, and only an unavailable call of that backend's can start one, so a bad key can't.
+- A lookup gets the rest's error only if it was unsent while its own backend rested. Each such lookup
+  gets it from the next poll, unless it's canceled or times out.
 - A lookup's row is the last one for its own key, and it's told "missing" only if the reply has none.
   It's told "rejected" only if a call with just its key was.
 - A lookup made after a reported write never shares a call to that backend sent before the write.
@@ -142,12 +194,15 @@ These are only tested, by examples and by an audit that compares random historie
 - That a lookup shares a batch or a call whenever it may.
 - That a batch is held while waiting could help, and leaves as soon as it's full or waiting can't.
   So the calls that a page needs at once go side by side.
+- The order in which batches leave a line.
+- That it's the third unavailable call that starts a rest, which calls end a trial, and that a call
+  from before a rest does neither.
 - How response times are learned, and when a call is overdue.
 - That nothing is left in memory afterward.
 
 All of the Go code is only tested. That includes what a part's panic and the end of a context do, on
-random pages, and customers who race through two backends while they write, cancel and close, under
-Go's race detector.
+random pages, and customers who race through two backends while they write, cancel and close, or
+while one backend keeps going down, under Go's race detector.
 
 If the library runs out of memory, each pending and later lookup gets `engine.ErrStopped`, and the
 process carries on. That a worker belongs to the backend's Batcher is checked on every lookup and
@@ -158,7 +213,8 @@ process carries on. That a worker belongs to the backend's Batcher is checked on
 A lookup takes about 2 µs from Go, mostly under the Batcher's one lock (`go test -bench . ./lookup`),
 or about 7 µs with two million pending. Watching a worker's context costs about as much as one more
 lookup. When every worker is blocked, deciding whether to wait looks at each call that they're
-waiting for, which takes up to 200 µs with 20,000 calls stuck.
+waiting for, which takes up to 200 µs with 20,000 calls stuck. It skips the batches in line, so a
+long line doesn't slow it.
 
 ## Where things are
 
@@ -166,7 +222,7 @@ waiting for, which takes up to 200 µs with 20,000 calls stuck.
 |-|-|
 | batcher.stet | The exports, and what each guarantees |
 | core/ | Batches, and the ledger that keeps each lookup until it's answered |
-| timing/ | Workers, response times, and the decision to send |
+| timing/ | Workers, response times, the decision to send, and each backend's line and rest |
 | tests/ | Examples, random pages, the audit and its model |
 | go/engine, go/lookup | The cgo binding, and the API for goroutines |
 | go/cmd/productpage | The demo |
