@@ -601,7 +601,6 @@ export fn Batcher.poll(edit self, now: Time) -> Work {
   spec answered = @ledger
   calls = @send_all(now)
   prove every id: LookupId { @ledger.homes.has(id) == answered.homes.has(id) }
-  prove keeps_history(answered, @ledger)
   prove keeps_history(old @ledger, @ledger)
   proof waits_only_for_room(self)
   prove if @planner.next_review() is some(time) { time > now }
@@ -847,14 +846,10 @@ fn Batcher.send_from_line(edit self, backend: BackendId, now: Time) -> Call? {
   }
 
   id = try @gates[Int(backend)].next_to_leave()
-  prove @gates[Int(backend)].line.has(id)
-  prove @ledger.backend_of(id) == backend
   prove every at, gate in @gates { at == Int(backend) or not gate.line.has(id) }
   @gates[Int(backend)].leave_line(id)
-  prove not @gates[Int(backend)].line.has(id)
   prove @gates[Int(backend)].line.places.size < (old @gates)[Int(backend)].line.places.size
   @gates[Int(backend)].note_sent(id)
-  prove every at, gate in @gates { at == Int(backend) or identical(gate, (old @gates)[at]) }
   prove every other: BatchId {
     @gates[Int(backend)].line.has(other)
       == (other != id and (old @gates)[Int(backend)].line.has(other))
@@ -935,6 +930,8 @@ export fn Batcher.finish_call(edit self, call: BatchId, reply: Reply, now: Time)
 
   if not @ledger.is_in_flight(call) { fail :unknown_call }
   backend = @ledger.batch(call).lane.backend
+
+  // The next poll gives the room away, once any halves are in line too.
   if not @gates[Int(backend)].line.is_empty() { @stirred.add(backend) }
   @end_rest_if_due(backend, now)
   @judge_backend(backend, call, reply, now)

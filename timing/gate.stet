@@ -154,10 +154,13 @@ pub spec fn only_shortens_lines(before: [Gate], after: [Gate]) -> Bool {
 }
 
 // No other backend's health has changed, and this one's rest hasn't ended early or been lengthened.
+// Any new rest is a whole one.
 pub spec fn honors_rests(before: [Gate], after: [Gate], backend: BackendId, now: Time) -> Bool {
   keeps_limits(before, after) and every at, gate in before {
     if at != Int(backend) or (gate.health is :resting(until) and now < until) {
       after[at].health == gate.health
+    } else if after[at].is_resting() {
+      after[at].health == gate.health or after[at].health == :resting(now + gate.rest)
     }
   }
 }
