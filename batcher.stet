@@ -1015,6 +1015,13 @@ fn Batcher.retry_in_halves(edit self, call: BatchId, now: Time) {
       == ((old @turned_away).has(id) or (is_resting and (old @ledger).homes.get(id) == call))
   }
 
+  // The other lookups are where they were, so a rest strands only this call's.
+  prove every id, home in @ledger.homes {
+    (old @ledger).homes.get(id) == call
+      or ((old @ledger).homes.get(id) == home
+        and is_stranded(@gates, @ledger, home) == is_stranded(old @gates, old @ledger, home))
+  }
+
   @planner.make_ready(halves[0])
   @planner.make_ready(halves[1])
   prove delays_nothing(old @planner, @planner)
