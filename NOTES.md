@@ -1,16 +1,15 @@
 # Notes
 
 ## Open questions
-- A call was sent before a rest, and ends after the trial is over. Does it touch the new count of
-  three? The ticket says only that it never starts, lengthens or ends a rest or a trial. For now, it
-  doesn't count if it's unavailable, and it does reset the count if it returns rows.
+None.
 
 ## Rules that must always hold
 1. Each lookup gets exactly one answer or error, however its page ends.
 2. That answer or error is for the lookup's own key. A lookup is never given the error of someone
    else's bad key, though the search for that key may delay it past its deadline.
 3. A lookup made after a write never shares a call that was sent before that write.
-4. No call has more keys than its backend allows.
+4. No call has more keys than its backend allows when it's sent, even if its batch was gathered, or
+   first tried, under a higher MaxKeys.
 5. No call mixes different customers' private data.
 6. A lookup is held for more keys only while waiting could help. If its backend has room, it leaves in
    time for its deadline, by the backend's estimate, or if that's too tight, within a twentieth of its
@@ -22,6 +21,8 @@
 10. No batch waits in line while its backend could take it.
 11. A bad key never starts a rest.
 12. One backend's limit or rest never applies to another's calls.
+13. A change of MaxKeys never cancels or fails a lookup.
+14. A refused change changes nothing, and one backend's change never applies to another.
 
 ## Other rules
 - A write covers one whole backend, with all of its keys and customers. One that changes two backends
@@ -39,7 +40,7 @@
 - A held batch may keep to an older estimate. If it's held for a call, that's the time that the call
   was allowed when the wait began, even if another reply changes the estimate.
 - Both halves of a rejected call are sent as soon as there's room, and take no new keys. If all n keys
-  are bad, that's 2n - 1 calls.
+  are bad, that's 2n - 1 calls, or fewer if MaxKeys is lowered meanwhile.
 - A bad key isn't remembered, so each page that asks for it pays for a whole search.
 - A Fetch that times out is split like any that fails, unless it wraps `ErrUnavailable`.
 - A call whose backend is unavailable fails all of its lookups, and isn't retried.
@@ -66,9 +67,18 @@
 - During a rest, a new lookup fails even if a call in flight has its key.
 - A call that's rejected during a rest gives the rest's error if it has several keys, and its own if it
   has one. If it's rejected after the rest, it's split as usual, and its halves are new calls.
-- A call that was sent before a rest never again starts, lengthens or ends a rest or a trial.
+- A call that was sent before a rest never again starts, lengthens or ends a rest or a trial. Once the
+  trial is over, it doesn't count if it's unavailable, and it resets the count if it returns rows.
 - A rest's errors come from the next poll, even if the rest is over by then. A lookup whose deadline
   has come by that poll times out instead.
 - In Go, Rest is rounded up to a whole microsecond.
+- A held batch that has as many keys as a new MaxKeys, or more, is full, and none of it is held any
+  longer. A batch that has been full isn't held again after a raise.
+- A batch or a half that's too large stays whole until its turn to leave, so a raise before then spares
+  it. Its unwanted keys are left out first. If it's still too large, it's cut in two, and so is each
+  part in its turn. The first part fills half of the calls that are needed, rounded down.
+- Those parts keep the batch's place, take no new keys, and aren't put together again after a raise.
+- After a raise, only the newest batch of public keys, or of a customer's, takes more, even if it was
+  full and in line. Earlier batches in line aren't topped up or merged.
 - Keys and customers are compared byte for byte. In Go, an empty customer is a guest, whose private
   lookups are refused.
