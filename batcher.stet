@@ -416,7 +416,7 @@ fn Batcher.join(
   is_resting = @gates[Int(lookup.lane.backend)].is_resting()
   id = @ledger.join(home, lookup)
   if is_resting { @turned_away.add(id) }
-  if @ledger.batch(home).is_full() { @planner.note_full(home) }
+  if @ledger.is_full(home) { @planner.note_full(home) }
   @planner.note_lookup(home, deadline, now)
   if deadline is some(due) { @deadlines.set(id, due) }
   id

@@ -4,7 +4,9 @@ import ./terms { BatchId, KeyLimit, Lane, Lookup, LookupId, LookupKey, Place, Wr
 
 pub type Batch {
   pub readonly lane: Lane,
-  pub readonly max_keys: KeyLimit,
+  // Only a part of a split batch has a limit of its own. The backend's may change, so it isn't kept
+  // here.
+  pub readonly own_limit: KeyLimit = Int.max_value(),
   pub readonly place: Place,
   // A key stays when its lookups leave, so a batch that was sent knows what the backend was asked.
   pub readonly keys: Set<LookupKey> = Set(),
@@ -12,31 +14,29 @@ pub type Batch {
   // This is none until the batch is sent.
   pub readonly sent_after: WriteCount? = none,
 }
-  claim @keys.size <= @max_keys
-  claim @place.1 + @max_keys <= Int.max_value()
+  claim @keys.size <= @own_limit
+  claim @place.1 + @own_limit <= Int.max_value()
   claim every _, lookup in @lookups { lookup.lane == @lane and @keys.has(lookup.key) }
   // No lookup was made after a write that the call was sent before.
   claim if @sent_after is some(writes) {
     every _, lookup in @lookups { lookup.made_after <= writes }
   }
 
-pub fn Batch.new(id: BatchId, take lane: Lane, max_keys: KeyLimit) -> Batch {
-  Batch { lane, max_keys, place: (id, 0) }
-}
+pub fn Batch.new(id: BatchId, take lane: Lane) -> Batch { Batch { lane, place: (id, 0) } }
 
-pub fn Batch.is_full(self) -> Bool { @keys.size >= @max_keys }
+pub fn Batch.is_full(self, max_keys: KeyLimit) -> Bool { @keys.size >= min(max_keys, @own_limit) }
 
 // A duplicate takes no room. It can share a call in flight, unless there's been a write since.
-pub fn Batch.accepts(self, lookup: Lookup) -> Bool {
+pub fn Batch.accepts(self, lookup: Lookup, max_keys: KeyLimit) -> Bool {
   if lookup.lane != @lane { return false }
   match @sent_after {
     some(writes) => @keys.has(lookup.key) and lookup.made_after <= writes
-    none => @keys.has(lookup.key) or not @is_full()
+    none => @keys.has(lookup.key) or not @is_full(max_keys)
   }
 }
 
 pub fn Batch.add(edit self, id: LookupId, take lookup: Lookup) {
-  proved require @accepts(lookup)
+  proved require @accepts(lookup, @own_limit)
 
   @keys.add(lookup.key)
   @lookups[id] = lookup
@@ -70,8 +70,8 @@ pub fn Batch.mark_sent(edit self, writes: WriteCount) {
 // so they take duplicates but no new keys, which the bad key would only delay.
 pub fn Batch.halves(self) -> (Batch, Batch) {
   require @keys.size > 1
-  claim result.0.max_keys <= @keys.size / 2 and result.1.max_keys <= @keys.size.ceil_div(2)
-  claim result.0.max_keys < @max_keys and result.1.max_keys < @max_keys
+  claim result.0.own_limit <= @keys.size / 2 and result.1.own_limit <= @keys.size.ceil_div(2)
+  claim result.0.own_limit < @own_limit and result.1.own_limit < @own_limit
   claim result.0.lane == @lane and result.1.lane == @lane
   claim every id: LookupId {
     if result.0.lookups.has(id) {
@@ -93,5 +93,5 @@ fn Batch.narrowed_to(self, kept: [LookupKey], place: Place) -> Batch {
 
   keys = Set.of(kept)
   lookups = @lookups.filter((_, lookup) => keys.has(lookup.key))
-  Batch { lane: @lane, max_keys: kept.size, place, keys, lookups }
+  Batch { lane: @lane, own_limit: kept.size, place, keys, lookups }
 }

@@ -24,10 +24,9 @@ pub type Ledger {
   claim every home, batch in @batches {
     Int(home) < @next_batch and every id, _ in batch.lookups { @homes.get(id) == home }
   }
-  // Each batch goes by its own backend's size limit and count of writes. A half has a lower limit.
+  // Each batch goes by its own backend's count of writes.
   claim every _, batch in @batches {
     @backends.get(Int(batch.lane.backend)) is some(backend)
-      and batch.max_keys <= backend.max_keys
       and every _, lookup in batch.lookups { lookup.made_after <= backend.writes }
   }
 
@@ -39,6 +38,12 @@ pub fn Ledger.add_backend(edit self, max_keys: KeyLimit) -> BackendId {
 }
 
 pub fn Ledger.has_backend(self, id: BackendId) -> Bool { 0 <= Int(id) < @backends.size }
+
+pub fn Ledger.max_keys(self, backend: BackendId) -> KeyLimit {
+  require @has_backend(backend)
+
+  @backends[Int(backend)].max_keys
+}
 
 pub fn Ledger.writes(self, backend: BackendId) -> WriteCount {
   require @has_backend(backend)
@@ -73,17 +78,21 @@ pub spec fn Ledger.is_wanted(self, id: BatchId) -> Bool {
 }
 
 pub fn Ledger.can_join(self, id: BatchId, lookup: Lookup) -> Bool {
-  @batches.get(id) is some(batch) and batch.accepts(lookup)
+  @batches.get(id) is some(batch) and batch.accepts(lookup, @max_keys(batch.lane.backend))
+}
+
+pub fn Ledger.is_full(self, id: BatchId) -> Bool {
+  @batches.get(id) is some(batch) and batch.is_full(@max_keys(batch.lane.backend))
 }
 
 // Starts an empty batch.
 pub fn Ledger.open(edit self, lane: Lane) -> BatchId {
   require @has_backend(lane.backend)
   claim keeps_lookups(old self, self)
-  claim @batches[result].max_keys == @backends[Int(lane.backend)].max_keys
+  claim @batches[result].own_limit == Int.max_value()
 
   id = take_id(edit @next_batch)
-  @batches[id] = Batch(id, lane, @backends[Int(lane.backend)].max_keys)
+  @batches[id] = Batch(id, lane)
   id
 }
 
@@ -278,7 +287,7 @@ pub spec fn ends_call(before: Ledger, after: Ledger, call: BatchId) -> Bool {
   }
 }
 
-// Each lookup that's still pending is in the same batch, which has the same size limit.
+// Each lookup that's still pending is in the same batch, whose own limit is the same.
 pub spec fn keeps_homes(before: Ledger, after: Ledger) -> Bool {
   every id, home in before.homes {
     if after.homes.has(id) { stays(before, after, id, home) }
@@ -287,7 +296,7 @@ pub spec fn keeps_homes(before: Ledger, after: Ledger) -> Bool {
 
 spec fn stays(before: Ledger, after: Ledger, id: LookupId, home: BatchId) -> Bool {
   after.homes.get(id) == home
-    and after.batches.get(home)?.max_keys == before.batches.get(home)?.max_keys
+    and after.batches.get(home)?.own_limit == before.batches.get(home)?.own_limit
 }
 
 // Each of the call's lookups is now in a batch that can have at most half as many keys, so its
@@ -298,7 +307,7 @@ pub spec fn halves_call(before: Ledger, after: Ledger, call: BatchId) -> Bool {
       after.homes.get(id) is some(new_home)
         and after.batches.get(new_home) is some(half)
         and before.batches.get(call) is some(whole)
-        and half.max_keys <= whole.keys.size.ceil_div(2)
+        and half.own_limit <= whole.keys.size.ceil_div(2)
     } else {
       stays(before, after, id, home)
     }
