@@ -1000,7 +1000,7 @@ fn Batcher.retry_in_halves(edit self, call: BatchId, now: Time) {
   if is_resting { @turned_away.extend(@ledger.batch(call).lookups.keys()) }
   @planner.note_ended(call, has_rows: false, now: now)
   @gates[Int(backend)].note_ended(call)
-  halves = @ledger.split(call)
+  halves = @ledger.split(call, @ledger.batch(call).keys.size / 2)
   proof covers_ended_call(old @gates, old @ledger, @gates, @ledger, call)
   prove every id, home in old @ledger.homes {
     if home == call {

@@ -66,11 +66,11 @@ pub fn Batch.mark_sent(edit self, writes: WriteCount) {
   @sent_after = writes
 }
 
-// Divides the keys between two unsent batches. Each lookup goes with its key. The halves are full,
-// so they take duplicates but no new keys, which the bad key would only delay.
-pub fn Batch.halves(self) -> (Batch, Batch) {
-  require @keys.size > 1
-  claim result.0.own_limit <= @keys.size / 2 and result.1.own_limit <= @keys.size.ceil_div(2)
+// Divides the keys between two unsent batches, at this position. Each lookup goes with its key. The
+// parts are full, so they take duplicates but no new keys, which a bad key would only delay.
+pub fn Batch.split(self, middle: Int) -> (Batch, Batch) {
+  require 0 < middle < @keys.size
+  claim result.0.own_limit == middle and result.1.own_limit == @keys.size - middle
   claim result.0.own_limit < @own_limit and result.1.own_limit < @own_limit
   claim result.0.lane == @lane and result.1.lane == @lane
   claim every id: LookupId {
@@ -82,7 +82,6 @@ pub fn Batch.halves(self) -> (Batch, Batch) {
   }
 
   keys = @keys.keys()
-  middle = keys.size / 2
   (opened, ahead) = @place
   (@narrowed_to(keys[..middle], @place), @narrowed_to(keys[middle..], (opened, ahead + middle)))
 }

@@ -20,7 +20,7 @@ test "duplicates share a key, even in a full batch" {
 test "a batch goes by the limit that it's given, but a half stays full" {
   batch = batch_of("a b", 2)
   expect batch.accepts(lookup_of("c"), 3) and batch.accepts(lookup_of("b"), 1)
-  expect not batch.halves().0.accepts(lookup_of("c"), 3)
+  expect not batch.split(1).0.accepts(lookup_of("c"), 3)
 }
 
 test "a batch that was sent takes only the keys that it has" {
@@ -38,10 +38,10 @@ test "a customer's batch takes nobody else's lookups" {
 }
 
 test "halves keep their call's place, first half first, however often they're split" {
-  (first, second) = batch_of("a b c d e", 5).halves()
-  (a, b) = first.halves()
-  (c, rest) = second.halves()
-  (d, e) = rest.halves()
+  (first, second) = batch_of("a b c d e", 5).split(2)
+  (a, b) = first.split(1)
+  (c, rest) = second.split(1)
+  (d, e) = rest.split(1)
   expect a.place < b.place < second.place
   expect c.place < d.place < e.place < Batch(1, lane_of(:everyone)).place
 }

@@ -167,11 +167,13 @@ pub fn Ledger.settle(edit self, id: BatchId, reply: Reply) -> List<Answer> {
   answers_to(batch, reply)
 }
 
-// Ends a call without answering it, and moves its lookups to two new batches.
-pub fn Ledger.split(edit self, id: BatchId) -> [BatchId; 2] {
-  proved require @is_in_flight(id) and @batches[id].keys.size > 1
+// Moves a batch's lookups to two new ones. If it's a call, that ends without answering them.
+pub fn Ledger.split(edit self, id: BatchId, middle: Int) -> [BatchId; 2] {
+  proved require @batches.has(id) and 0 < middle < @batches[id].keys.size
   claim keeps_lookups(old self, self) and keeps_history(old self, self)
-  claim halves_call(old self, self, id) and ends_call(old self, self, id)
+  claim @batches[result[0]].own_limit == middle
+    and @batches[result[1]].own_limit == (old @batches)[id].keys.size - middle
+  claim ends_call(old self, self, id)
   claim result[0] != result[1] and @backends == old @backends
   claim every other: BatchId {
     if other == result[0] or other == result[1] {
@@ -190,7 +192,7 @@ pub fn Ledger.split(edit self, id: BatchId) -> [BatchId; 2] {
   }
 
   batch = @batches.swap_remove(id) else never
-  (first, second) = batch.halves()
+  (first, second) = batch.split(middle)
   first_id = take_id(edit @next_batch)
   second_id = take_id(edit @next_batch)
 

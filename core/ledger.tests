@@ -41,3 +41,11 @@ test "an outage fails the lookups of that call alone" {
   expect ledger.settle(call.id, :unavailable) == [Answer { lookup: 1, outcome: :unavailable }]
   expect ledger.homes.values() == [other]
 }
+
+test "an unsent batch can be split unevenly, and each lookup goes with its key" {
+  var ledger = one_backend()
+  parts = ledger.split(ledger.gather("a b c d a"), 3)
+  expect ledger.homes.values() == [parts[0], parts[0], parts[0], parts[1], parts[0]]
+  expect spelled(ledger.send(parts[0]).keys) == "a b c"
+  expect spelled(ledger.send(parts[1]).keys) == "d"
+}

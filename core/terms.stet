@@ -10,7 +10,7 @@ pub type LookupId = distinct Int
 pub type BatchId = distinct Int
 
 // Where a batch stands when several are waiting to be sent, lowest first. It has the batch that was
-// opened for the keys, and how many of that batch's keys went to halves ahead of this one.
+// opened for the keys, and how many of that batch's keys went to parts ahead of this one.
 pub type Place = (BatchId, Int)
 
 // Keys and customers are compared byte for byte. They aren't Text, as a Go string needn't be UTF-8.
