@@ -11,7 +11,7 @@ must only panic explicitly
 // A call that never returned would block every goroutine, since the host holds its lock.
 must terminate
 
-import ./core/batch { Batch }
+import ./core/batch { Batch, cut_point }
 import ./core/directory { Directory }
 import ./core/ledger {
   Call, Ledger, adds_lookup, answers_once, changes_only, ends_call, halves_call, keeps_batches,
@@ -34,7 +34,7 @@ import ./timing/workers { Activity, Awaited, Workers, keeps_scopes, keeps_waits 
 
 // What the library has to know about a backend.
 pub data Settings {
-  // The most keys that one call may have.
+  // The most keys that one call may have, until `set_max_keys` changes it.
   max_keys: Int,
   // The longest that a lookup may be held back in the hope of more keys.
   max_wait: Duration,
@@ -259,6 +259,20 @@ export fn Batcher.add_backend(edit self, settings: Settings) -> BackendId fails 
   @planner.add_backend(id, pace)
   @gates.push(Gate(max_calls, settings.rest))
   id
+}
+
+// Changes the most keys that a backend's calls may have from now on. Those in flight run on, and an
+// unsent batch that's now too large is split when its turn comes.
+export fn Batcher.set_max_keys(edit self, backend: BackendId, max_keys: Int) fails Misuse {
+  if not @ledger.has_backend(backend) { fail :unknown_backend }
+  limit = KeyLimit.of(max_keys) else fail :invalid_settings
+  if limit == @ledger.max_keys(backend) { return }
+
+  @ledger.set_max_keys(backend, limit)
+  for id in @planner.unsent() {
+    batch = @ledger.batch(id)
+    if batch.lane.backend == backend and batch.is_full(limit) { @planner.note_full(id) }
+  }
 }
 
 // Registers a running worker for a customer. If its scope is :everyone, it can only ask for public
@@ -768,7 +782,8 @@ fn Batcher.send_all(edit self, now: Time) -> List<Call> {
 }
 
 // Sends each batch that's due, unless its backend makes batches take turns. Those all get in line
-// before any leaves it, so that the oldest goes first.
+// before any leaves it, so that the oldest goes first. So does one that's too large, to be split
+// there.
 fn Batcher.send_due(edit self, now: Time) -> List<Call> {
   claim sends(old @ledger, @ledger, old @gates, result) and keeps_health(old @gates, @gates)
   claim keeps_scopes(old @workers, @workers) and keeps_waits(old @workers, @workers)
@@ -788,7 +803,7 @@ fn Batcher.send_due(edit self, now: Time) -> List<Call> {
     backend = batch.lane.backend
     if batch.lookups.is_empty() {
       trim(edit @ledger, edit @directory, id)
-    } else if @gates[Int(backend)].is_wide_open() {
+    } else if @gates[Int(backend)].is_wide_open() and @ledger.fits(id) {
       @gates[Int(backend)].note_sent(id)
       calls.push(send(edit @ledger, edit @directory, edit @planner, id, now))
     } else {
@@ -834,7 +849,7 @@ spec fn moves_lines(before: Batcher, after: Batcher) -> Bool {
     and keeps_schedule(before.planner, after.planner)
 }
 
-// Sends the first batch in a backend's line, if there's room for it.
+// Sends the first batch in a backend's line, or as much of it as fits, if there's room for a call.
 fn Batcher.send_from_line(edit self, backend: BackendId, now: Time) -> Call? {
   proved require @stirred.has(backend)
   claim moves_lines(old self, self) and identical(@stirred, old @stirred)
@@ -845,7 +860,8 @@ fn Batcher.send_from_line(edit self, backend: BackendId, now: Time) -> Call? {
     identical(self, old self) and not @gates[Int(backend)].can_move()
   }
 
-  id = try @gates[Int(backend)].next_to_leave()
+  first = try @gates[Int(backend)].next_to_leave()
+  id = if @ledger.fits(first) { first } else { @cut_to_fit(backend, first) }
   prove every at, gate in @gates { at == Int(backend) or not gate.line.has(id) }
   @gates[Int(backend)].leave_line(id)
   prove @gates[Int(backend)].line.places.size < (old @gates)[Int(backend)].line.places.size
@@ -869,6 +885,35 @@ fn Batcher.send_from_line(edit self, backend: BackendId, now: Time) -> Call? {
   }
 
   call
+}
+
+// Returns a batch with as many of this one's wanted keys as a call can take. The rest stay in line.
+fn Batcher.cut_to_fit(edit self, backend: BackendId, whole: BatchId) -> BatchId {
+  trim(edit @ledger, edit @directory, whole)
+  var first = whole
+  while not @ledger.fits(first) {
+    decreases @ledger.batches[first].keys.size
+
+    first = @split_in_line(backend, first)
+  }
+
+  first
+}
+
+// Gives a batch's place in line to its two parts, and returns the first.
+fn Batcher.split_in_line(edit self, backend: BackendId, id: BatchId) -> BatchId {
+  batch = @ledger.batch(id)
+  middle = cut_point(batch.keys.size, @ledger.max_keys(backend))
+  @directory.release(batch.lane, batch.keys, id)
+  @gates[Int(backend)].leave_line(id)
+  parts = @ledger.split(id, middle)
+  for part_id in parts {
+    part = @ledger.batch(part_id)
+    @gates[Int(backend)].line_up(part_id, part.place)
+    for key in part.keys { @directory.add_holder(part.lane, key, part_id) }
+  }
+
+  parts[0]
 }
 
 fn send(

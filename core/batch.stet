@@ -86,6 +86,15 @@ pub fn Batch.split(self, middle: Int) -> (Batch, Batch) {
   (@narrowed_to(keys[..middle], @place), @narrowed_to(keys[middle..], (opened, ahead + middle)))
 }
 
+// Where to split keys that are too many for one call. The first part fills whole calls, so the
+// split costs no extra one. It's about half, so that a huge batch isn't copied once for each call.
+pub fn cut_point(keys: Size, max_keys: KeyLimit) -> Int {
+  require keys > max_keys
+  claim 0 < result < keys
+
+  keys.ceil_div(max_keys) / 2 * max_keys
+}
+
 fn Batch.narrowed_to(self, kept: [LookupKey], place: Place) -> Batch {
   require not kept.is_empty()
   proved require place.1 + kept.size <= Int.max_value()

@@ -45,6 +45,12 @@ pub fn Ledger.max_keys(self, backend: BackendId) -> KeyLimit {
   @backends[Int(backend)].max_keys
 }
 
+pub fn Ledger.set_max_keys(edit self, backend: BackendId, max_keys: KeyLimit) {
+  require @has_backend(backend)
+
+  @backends[Int(backend)].max_keys = max_keys
+}
+
 pub fn Ledger.writes(self, backend: BackendId) -> WriteCount {
   require @has_backend(backend)
 
@@ -83,6 +89,11 @@ pub fn Ledger.can_join(self, id: BatchId, lookup: Lookup) -> Bool {
 
 pub fn Ledger.is_full(self, id: BatchId) -> Bool {
   @batches.get(id) is some(batch) and batch.is_full(@max_keys(batch.lane.backend))
+}
+
+// Whether one call can take the batch. It may not, once the backend's limit has been lowered.
+pub fn Ledger.fits(self, id: BatchId) -> Bool {
+  @batches.get(id) is some(batch) and batch.keys.size <= @max_keys(batch.lane.backend)
 }
 
 // Starts an empty batch.
@@ -143,7 +154,7 @@ pub fn Ledger.trim(edit self, id: BatchId) -> Set<LookupKey> {
 }
 
 pub fn Ledger.send(edit self, id: BatchId) -> Call {
-  proved require @is_unsent(id) and @batches[id].wants_every_key()
+  proved require @is_unsent(id) and @fits(id) and @batches[id].wants_every_key()
   claim keeps_lookups(old self, self) and keeps_calls(old self, self)
   claim @describes(result) and not (old self).is_in_flight(result.id)
   claim keeps_homes(old self, self) and changes_only(old self, self, id) and result.id == id
