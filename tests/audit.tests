@@ -34,6 +34,7 @@ data Audit {
   rng: random.Rng,
   // One call in this many ends as unavailable.
   outage_odds: Int = 8,
+  changes_max_keys: Bool = false,
   batcher: Batcher = Batcher(),
   model: Model = Model(),
   settings: List<Settings> = [],
@@ -129,6 +130,27 @@ fn Audit.ask(edit self, worker: WorkerId, scope: Scope) {
   expect @unanswered.put(id, asked) is none
   @model.begin_rounds(scope, id)
   @model.ask(id, lane, [key], deadline, @now)
+}
+
+fn Audit.set_max_keys(edit self) {
+  backend = BackendId(@rng.below(2))
+  max_keys = [0, 1, 1, 2, 2, 3, 4, key_count, key_count, key_count][@rng.below(10)]
+  if max_keys == 0 {
+    expect @batcher.set_max_keys(backend, max_keys) fails :invalid_settings
+    return
+  }
+
+  @batcher.set_max_keys(backend, max_keys)
+  @model.set_max_keys(backend, max_keys, @now)
+  @settings[Int(backend)].max_keys = max_keys
+}
+
+// Lookups that come one at a time seldom make a batch large enough to be split several times.
+fn Audit.ask_for_many(edit self) {
+  worker = @batcher.start_worker(:everyone)
+  for _ in 0..8 { @ask(worker, :everyone) }
+  @batcher.finish_worker(worker)
+  @model.end_rounds(@threads.values())
 }
 
 fn Audit.cancel(edit self) {
@@ -268,6 +290,11 @@ fn Audit.drain(edit self) {
 fn Audit.run(edit self) {
   for _ in 0..400 {
     @step()
+    if @changes_max_keys {
+      if @rng.below(20) == 0 { @ask_for_many() }
+      while @rng.below(4) == 0 { @set_max_keys() }
+    }
+
     if @rng.below(3) > 0 { @poll() }
   }
 
@@ -290,5 +317,12 @@ test "the same goes when backends limit their calls" (seed: u64) {
 test "the same goes when backends often fail, and rest" (seed: u64) {
   var audit = Audit(seed, most_calls: 3, longest_rest_ms: 5)
   audit.outage_odds = 1 + audit.rng.below(3)
+  audit.run()
+}
+
+test "the same goes when MaxKeys keeps changing" (seed: u64) {
+  var audit = Audit(seed, most_calls: 2, longest_rest_ms: 2)
+  audit.outage_odds = 2 + audit.rng.below(7)
+  audit.changes_max_keys = true
   audit.run()
 }

@@ -35,7 +35,7 @@ fn Backend.learn(edit self, took: Duration) {
 
 data Batch {
   lane: Lane,
-  // The number of the batch that was opened, and then which half this took at each split.
+  // The number of the batch that was opened, and then which part this took at each split.
   place: List<Int>,
   // The first lookup in the round that opened it.
   round: LookupId,
@@ -43,7 +43,8 @@ data Batch {
   leaves_by: Time,
   keys: List<LookupKey> = [],
   lookups: Map<LookupId, LookupKey> = Map(),
-  is_half: Bool = false,
+  // It takes no new keys, being a part of a split batch, or no longer the newest in its lane.
+  is_sealed: Bool = false,
   is_in_line: Bool = false,
   sent_at: Time? = none,
   // A rest has started since it was sent.
@@ -74,6 +75,15 @@ pub fn Model.add_backend(edit self, settings: Settings) {
   @backends.push(Backend { settings, typical: guess, deviation: guess / 2 })
 }
 
+pub fn Model.set_max_keys(edit self, backend: BackendId, max_keys: Int, now: Time) {
+  // A batch that has been full isn't held again.
+  for id in @unsent() {
+    if not @is_gathering(@batches[id]) { @batches[id].leaves_by = now }
+  }
+
+  @backends[Int(backend)].settings.max_keys = max_keys
+}
+
 fn Model.backend(self, lane: Lane) -> Backend { @backends[Int(lane.backend)] }
 
 pub fn Model.allowance(self, lane: Lane) -> Duration { @backend(lane).allowance() }
@@ -98,7 +108,7 @@ fn Model.leaves_by(self, lane: Lane, deadline: Time?, now: Time) -> Time {
 
 fn Model.is_gathering(self, batch: Batch) -> Bool {
   has_room = batch.keys.size < @backend(batch.lane).settings.max_keys
-  batch.sent_at is none and not batch.is_half and not batch.is_turned_away and has_room
+  batch.sent_at is none and not batch.is_sealed and not batch.is_turned_away and has_room
 }
 
 fn Model.can_share(self, batch: Batch, key: LookupKey, now: Time) -> Bool {
@@ -134,6 +144,12 @@ pub fn Model.ask(edit self, id: LookupId, lane: Lane, key: LookupKey, deadline: 
   }
 
   gathering = @newest(batch => batch.lane == lane and @is_gathering(batch))
+  if shared is none and gathering is none {
+    for _, edit batch in @batches {
+      if batch.lane == lane { batch.is_sealed = true }
+    }
+  }
+
   home = shared else gathering else @open(fresh)
   edit batch = @batches[home]
   batch.keys.push_unique(key)
@@ -173,7 +189,7 @@ pub fn Model.finish_call(edit self, id: BatchId, reply: Reply, now: Time) -> Set
       leaves_by: now,
       keys,
       lookups,
-      is_half: true,
+      is_sealed: true,
       is_turned_away: @backend(batch.lane).is_resting(now),
     })
   }
@@ -275,13 +291,41 @@ pub fn Model.doubtful_scopes(edit self, threads: [Thread], now: Time) -> List<Sc
   scopes
 }
 
+// Sends as much of a batch as there's room for, and returns the calls. The rest waits in line.
+fn Model.take_turn(edit self, id: BatchId, now: Time) -> List<BatchId> {
+  batch = copy @batches[id]
+  @batches[id].is_in_line = not @has_room(batch.lane, now)
+  if @batches[id].is_in_line { return [] }
+
+  wanted = batch.keys.filter(key => batch.lookups.values().has(key))
+  max_keys = @backend(batch.lane).settings.max_keys
+  calls_needed = wanted.chunks(max_keys).count()
+  if calls_needed == 1 {
+    @batches[id].sent_at = now
+    return [id]
+  }
+
+  @batches.swap_remove(id)
+  middle = max_keys * (calls_needed / 2)
+  var parts = List<BatchId>()
+  for part, keys in [wanted[..middle], wanted[middle..]] {
+    lookups = batch.lookups.filter((_, key) => keys.has(key))
+    parts.push(@open(Batch {
+      ..batch,
+      place: batch.place + [part],
+      keys,
+      lookups,
+      is_sealed: true,
+    }))
+  }
+
+  parts.flat_map(part => @take_turn(part, now))
+}
+
 // Checks that a poll sent exactly the batches that it should have, and will come back for the rest.
 pub fn Model.check_poll(edit self, calls: [Call], wake_at: Time?, threads: [Thread], now: Time) {
-  unsent = @unsent()
-  expect calls.all(call => unsent.has(call.id))
-
   var line = List<BatchId>()
-  for id in unsent {
+  for id in @unsent() {
     is_seen_to_stay = not @may_leave_unseen(@batches[id]) and not calls.any(call => call.id == id)
     if @hold(id, threads, now) is some(hold) and (hold.is_needed or is_seen_to_stay) {
       expect wake_at is some(time) and time <= hold.until
@@ -292,16 +336,13 @@ pub fn Model.check_poll(edit self, calls: [Call], wake_at: Time?, threads: [Thre
     }
   }
 
-  var leaving = List<BatchId>()
-  for id in line.sorted_by(id => @batches[id].place) {
-    has_room = @has_room(@batches[id].lane, now)
-    @batches[id].is_in_line = not has_room
-    if has_room {
-      @batches[id].sent_at = now
-      leaving.push(id)
-    }
-  }
+  // Either backend may go first. Taking them in the library's order gives the parts the same ids.
+  line.sort_by(id => {
+    backend = @batches[id].lane.backend
+    (calls.find_last_where(call => call.lane.backend == backend) else 0, @batches[id].place)
+  })
 
+  leaving = line.flat_map(id => @take_turn(id, now))
   expect calls.map(call => call.id).sorted() == leaving.sorted()
   for call in calls {
     edit batch = @batches[call.id]
