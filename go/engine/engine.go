@@ -81,6 +81,14 @@ func (e *Engine) AddBackend(settings Settings) (BackendID, error) {
 	return unwrap[BackendID](err, out.kind == C.batcher_IntOrMisuse_ok, unsafe.Pointer(&out.anon0))
 }
 
+// SetMaxKeys changes the most keys that a backend's calls may have, from the next Poll on. It may
+// fill a batch that's being held, so call Poll afterward.
+func (e *Engine) SetMaxKeys(backend BackendID, maxKeys int) error {
+	return e.tell(func(out *C.batcher_NothingOrMisuse) status {
+		return C.batcher_try_Batcher_set_max_keys(e.heap, e.batcher, C.int64_t(backend), C.int64_t(maxKeys), out)
+	})
+}
+
 // StartWorker registers a running worker. With no customer, it can only ask for public data.
 func (e *Engine) StartWorker(customer string) (WorkerID, error) {
 	var pins runtime.Pinner

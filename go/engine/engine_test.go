@@ -87,6 +87,17 @@ func TestTheShortestAndLongestRestsTurnLookupsAway(t *testing.T) {
 	}
 }
 
+func TestTheNextPollGoesByANewMaxKeys(t *testing.T) {
+	e, prices := newEngine(t)
+	worker := must(e.StartWorker(""))
+	for _, key := range []string{"a", "b", "c"} {
+		must(e.Ask(worker, Request{Backend: prices, Key: key}, start))
+	}
+	expect(t, must(e.Poll(start)).Calls, []Call{})
+	expect(t, e.SetMaxKeys(prices, 2), nil)
+	expect(t, must(e.Poll(start)).Calls, []Call{{ID: 1, Keys: []string{"a", "b"}}, {ID: 2, Keys: []string{"c"}}})
+}
+
 func TestMistakesAreErrors(t *testing.T) {
 	e, prices := newEngine(t)
 	guest := must(e.StartWorker(""))
@@ -95,6 +106,8 @@ func TestMistakesAreErrors(t *testing.T) {
 	expect(t, errorOf(e.AddBackend(Settings{})), ErrInvalidSettings)
 	expect(t, errorOf(e.AddBackend(Settings{MaxKeys: 1, MaxCalls: -1})), ErrInvalidSettings)
 	expect(t, errorOf(e.AddBackend(Settings{MaxKeys: 1, Rest: -time.Nanosecond})), ErrInvalidSettings)
+	expect(t, e.SetMaxKeys(prices, 0), ErrInvalidSettings)
+	expect(t, e.SetMaxKeys(prices+1, 1), ErrUnknownBackend)
 	expect(t, e.NoteWrite(-1), ErrUnknownBackend)
 	expect(t, e.Unblock(99), ErrUnknownWorker)
 	expect(t, errorOf(e.CallRejected(0, start)), ErrUnknownCall)

@@ -14,7 +14,7 @@ type (
 
 // Settings is what the library has to know about a backend.
 type Settings struct {
-	// MaxKeys is the most keys that one call may have.
+	// MaxKeys is the most keys that one call may have, until SetMaxKeys changes it.
 	MaxKeys int
 	// MaxWait is the longest that a lookup may be held back in the hope of more keys.
 	MaxWait time.Duration

@@ -90,6 +90,15 @@ func (backend *Backend[V]) NoteWrite() {
 	b.report(func(time.Time) { _ = b.engine.NoteWrite(backend.id) })
 }
 
+// SetMaxKeys changes the most keys that the backend's calls may have from now on. It doesn't wait for
+// the calls in flight, which include any whose Fetch is just about to start. A value below 1 gets
+// engine.ErrInvalidSettings, and changes nothing.
+func (backend *Backend[V]) SetMaxKeys(maxKeys int) (err error) {
+	b := backend.batcher
+	b.report(func(time.Time) { err = b.engine.SetMaxKeys(backend.id, maxKeys) })
+	return err
+}
+
 // send makes a call, and reports how it ended even if the Fetch never returns normally.
 func (backend *Backend[V]) send(call engine.Call) {
 	var rows []Row[V]

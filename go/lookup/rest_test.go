@@ -13,8 +13,7 @@ var errDown = fmt.Errorf("%w: status 503", ErrUnavailable)
 
 // addShaky replaces prices with a backend that rests for 100 ms. A call takes its usual time, and
 // then fails with any error that trouble returns.
-func (s *shop) addShaky(maxCalls int, trouble func(keys []string) error) {
-	settings := small(maxCalls)
+func (s *shop) addShaky(settings Settings, trouble func(keys []string) error) {
 	settings.Rest = 100 * ms
 	s.prices = must(NewBackend(s.Batcher, settings,
 		func(ctx context.Context, customer string, keys []string) ([]Row[string], error) {
@@ -34,7 +33,7 @@ func TestARestsErrorIsUnavailableButNotACalls(t *testing.T) {
 
 func TestABackendThatStaysDownRestsAgain(t *testing.T) {
 	inPatientShop(t, func(s *shop) {
-		s.addShaky(1, func([]string) error { return errDown })
+		s.addShaky(small(1), func([]string) error { return errDown })
 		s.run(
 			pageView{keys: "a b c d e f g h i j", want: slices.Concat(
 				failures(2, 10*ms, errDown), failures(2, 20*ms, errDown), failures(2, 30*ms, errDown),
@@ -49,7 +48,7 @@ func TestABackendThatStaysDownRestsAgain(t *testing.T) {
 
 func TestABackendThatRecoversPassesItsTrial(t *testing.T) {
 	inPatientShop(t, func(s *shop) {
-		s.addShaky(0, func(keys []string) error {
+		s.addShaky(small(0), func(keys []string) error {
 			switch {
 			case time.Since(s.opened) > 110*ms:
 				return nil
@@ -69,7 +68,7 @@ func TestABackendThatRecoversPassesItsTrial(t *testing.T) {
 
 func TestBadKeysStartNoRest(t *testing.T) {
 	inPatientShop(t, func(s *shop) {
-		s.addShaky(1, func([]string) error { return nil })
+		s.addShaky(small(1), func([]string) error { return nil })
 		views := []pageView{{at: 80 * ms, keys: "a", want: values(90 * ms)}}
 		for at := 0 * ms; at < 80*ms; at += 20 * ms {
 			views = append(views, pageView{at: at, keys: "bad", want: failures(1, at+10*ms, errBadKey)})

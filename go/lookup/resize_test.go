@@ -1,0 +1,136 @@
+package lookup
+
+import (
+	"testing"
+	"time"
+
+	"batcher/engine"
+)
+
+func sized(maxKeys int) Settings {
+	return Settings{MaxKeys: maxKeys, MaxWait: 5 * ms, LatencyGuess: latency}
+}
+
+func (s *shop) resize(maxKeys int, wantErr error) {
+	s.Helper()
+	if err := s.prices.SetMaxKeys(maxKeys); err != wantErr {
+		s.Errorf("a change to %d got %v, want %v", maxKeys, err, wantErr)
+	}
+}
+
+func (s *shop) resizeAt(at time.Duration, maxKeys int) {
+	time.AfterFunc(at, func() { s.resize(maxKeys, nil) })
+}
+
+func TestLaterPagesGoByARaisedMaxKeys(t *testing.T) {
+	inShopWith(t, sized(2), func(s *shop) {
+		s.resizeAt(20*ms, 4)
+		s.run(
+			pageView{keys: "a b c d", want: values(10*ms, 10*ms, 10*ms, 10*ms)},
+			pageView{at: 30 * ms, keys: "a b c d e", want: values(40*ms, 40*ms, 40*ms, 40*ms, 40*ms)},
+		)
+		s.expectCallsInAnyOrder("0s [a b]", "0s [c d]", "30ms [a b c d]", "30ms [e]")
+	})
+}
+
+func TestPrivateLookupsGoByALoweredMaxKeys(t *testing.T) {
+	inShopWith(t, sized(4), func(s *shop) {
+		s.resize(2, nil)
+		s.run(pageView{customer: "ann", keys: "a b c d e", want: values(10*ms, 10*ms, 10*ms, 10*ms, 10*ms)})
+		s.expectCallsInAnyOrder("0s [a b]", "0s [c d]", "0s [e]")
+	})
+}
+
+func TestAHeldBatchFillsUpToARaisedMaxKeys(t *testing.T) {
+	for asksForC, want := range map[bool]string{true: "3ms [a b c]", false: "5ms [a b]"} {
+		inShopWith(t, sized(2), func(s *shop) {
+			s.resizeAt(ms, 3)
+			ann := s.Start(s.Context(), "ann")
+			s.prices.Ask(ann, "a")
+			time.Sleep(2 * ms)
+			s.prices.Ask(ann, "b")
+			time.Sleep(ms)
+			if asksForC {
+				s.prices.Ask(ann, "c")
+			}
+			time.Sleep(5 * ms)
+			ann.Done()
+			s.run()
+			s.expectCalls(want)
+		})
+	}
+}
+
+func TestACallInFlightIsSharedAfterAChange(t *testing.T) {
+	inShopWith(t, sized(4), func(s *shop) {
+		s.resizeAt(2*ms, 2)
+		s.run(
+			pageView{keys: "a b", want: values(10*ms, 10*ms)},
+			pageView{at: 3 * ms, keys: "b c d e", want: values(10*ms, 13*ms, 13*ms, 13*ms)},
+		)
+		s.expectCallsInAnyOrder("0s [a b]", "3ms [c d]", "3ms [e]")
+	})
+}
+
+func TestARefusedChangeChangesNothing(t *testing.T) {
+	inShopWith(t, sized(2), func(s *shop) {
+		s.resize(0, engine.ErrInvalidSettings)
+		s.resize(-1, engine.ErrInvalidSettings)
+		s.resize(2, nil)
+		s.run(pageView{keys: "a b c", want: values(10*ms, 10*ms, 10*ms)})
+		s.expectCallsInAnyOrder("0s [a b]", "0s [c]")
+		s.Close()
+		s.resize(3, ErrClosed)
+	})
+}
+
+func TestAChangeIsForOneBackend(t *testing.T) {
+	inShopWith(t, sized(2), func(s *shop) {
+		warehouse := &shop{T: s.T, opened: s.opened}
+		stock := must(NewBackend(s.Batcher, sized(2), warehouse.fetch))
+		s.resize(3, nil)
+		w := s.Start(s.Context(), "")
+		keys := []string{"a", "b", "c"}
+		var asked []*Pending[string]
+		for _, key := range keys {
+			asked = append(asked, s.prices.Ask(w, key), stock.Ask(w, key))
+		}
+		for i, p := range asked {
+			s.expect(p, "/"+keys[i/2], nil)
+		}
+		w.Done()
+		s.expectCalls("0s [a b c]")
+		warehouse.expectCallsInAnyOrder("0s [a b]", "0s [c]")
+	})
+}
+
+func TestAChangeKeepsARestAndItsTrial(t *testing.T) {
+	inPatientShop(t, func(s *shop) {
+		s.addShaky(sized(2), func([]string) error {
+			if time.Since(s.opened) > 110*ms {
+				return nil
+			}
+			return errDown
+		})
+		s.resizeAt(50*ms, 3)
+		s.run(
+			pageView{keys: "a b c d e f", want: failures(6, 10*ms, errDown)},
+			pageView{at: 109 * ms, keys: "a", want: failures(1, 109*ms, ErrResting)},
+			pageView{at: 110 * ms, keys: "a b c d e f", want: values(120*ms, 120*ms, 120*ms, 130*ms, 130*ms, 130*ms)},
+		)
+		s.expectCallsInAnyOrder("0s [a b]", "0s [c d]", "0s [e f]", "110ms [a b c]", "120ms [d e f]")
+	})
+}
+
+func TestAChangeSendsTheBatchThatItOverfills(t *testing.T) {
+	inShopWith(t, sized(4), func(s *shop) {
+		ann := s.Start(s.Context(), "ann")
+		for _, key := range []string{"a", "b", "c"} {
+			s.prices.Ask(ann, key)
+		}
+		s.resizeAt(ms, 2)
+		time.AfterFunc(8*ms, ann.Done)
+		s.run()
+		s.expectCallsInAnyOrder("1ms [a b]", "1ms [c]")
+	})
+}
