@@ -78,3 +78,26 @@ func TestAnHoursHangDoesNotFillMemory(t *testing.T) {
 		t.Errorf("the heap had %d bytes after a minute, and %d after an hour", sizes[59], sizes[3599])
 	}
 }
+
+// Taking one call at a time off the front would copy this batch 100,000 times.
+func TestAHugeBatchIsCutToSingleKeys(t *testing.T) {
+	const lookups = 100_000
+	for _, maxCalls := range []int{0, 8} {
+		e, _ := newEngine(t)
+		backend := must(e.AddBackend(Settings{MaxKeys: math.MaxInt, MaxWait: time.Hour, MaxCalls: maxCalls}))
+		worker := must(e.StartWorker(""))
+		for i := range lookups {
+			must(e.Ask(worker, Request{Backend: backend, Key: strconv.Itoa(i)}, start))
+		}
+		expect(t, e.SetMaxKeys(backend, 1), nil)
+
+		var calls []Call
+		for i := range lookups {
+			calls = append(calls, must(e.Poll(start)).Calls...)
+			expect(t, calls[i].Keys, []string{strconv.Itoa(i)})
+			expect(t, must(e.CallSucceeded(calls[i].ID, calls[i].Keys, start)), []Answer{{LookupID(i), Found, 0}})
+		}
+		expect(t, e.FinishWorker(worker), nil)
+		expect(t, must(e.IsIdle()), true)
+	}
+}

@@ -182,6 +182,22 @@ func TestPagesPanicCancelAndShareWhileOthersRace(t *testing.T) {
 	expectIdle(t, c.Batcher)
 }
 
+// Each change is within its aisle's first limit, so one that reached the other aisle would show.
+func TestMaxKeysChangesWhileCustomersRace(t *testing.T) {
+	c := newCrowd(t)
+	c.race(func(customer string) {
+		for range 30 {
+			for i, highest := range []int{7, 3} {
+				if err := c.aisles[i].SetMaxKeys(1 + rand.N(highest)); err != nil {
+					t.Error(err)
+				}
+			}
+			c.browse(t.Context(), customer)
+		}
+	})
+	expectIdle(t, c.Batcher)
+}
+
 func TestCloseWhileCustomersRace(t *testing.T) {
 	for round := range 20 {
 		c := newCrowd(t)
