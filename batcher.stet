@@ -15,7 +15,8 @@ import ./core/batch { Batch, cut_point }
 import ./core/directory { Directory }
 import ./core/ledger {
   Call, Ledger, adds_lookup, answers_once, changes_only, ends_call, halves_call, keeps_batches,
-  keeps_calls, keeps_flights, keeps_history, keeps_homes, keeps_lookups, reports_calls,
+  keeps_calls, keeps_flights, keeps_history, keeps_homes, keeps_lookups, narrows_twice,
+  only_narrows, reports_calls,
 }
 import ./core/reply { Answer, Outcome, Reply }
 import ./core/terms {
@@ -108,9 +109,9 @@ pub type Batcher {
   }
   // Likewise for a call.
   claim every pub method except [poll, finish_call] { keeps_flights(old @ledger, @ledger) }
-  claim every pub method except [finish_call] { keeps_homes(old @ledger, @ledger) }
-  // What `ask` and `add_backend` promise isn't undone later.
-  claim every pub method { keeps_history(old @ledger, @ledger) }
+  claim every pub method except [poll, finish_call] { keeps_homes(old @ledger, @ledger) }
+  // What `ask`, `add_backend` and `set_max_keys` promise isn't undone later.
+  claim every pub method except [set_max_keys] { keeps_history(old @ledger, @ledger) }
   claim every pub method { keeps_scopes(old @workers, @workers) }
   claim every pub method {
     keeps_deadlines(old self, self) and delays_no_lookup(old self, self)
@@ -264,12 +265,52 @@ export fn Batcher.add_backend(edit self, settings: Settings) -> BackendId fails 
 // Changes the most keys that a backend's calls may have from now on. Those in flight run on, and an
 // unsent batch that's now too large is split when its turn comes.
 export fn Batcher.set_max_keys(edit self, backend: BackendId, max_keys: Int) fails Misuse {
+  claim succeeds == ((old @ledger).has_backend(backend) and max_keys >= 1)
+  claim if fails or (old @ledger).backends[Int(backend)].max_keys == max_keys {
+    identical(self, old self)
+  }
+
+  // Only this backend's limit changes, and that isn't a write.
+  claim @ledger.backends.size == old @ledger.backends.size
+  claim if succeeds {
+    every at, was in old @ledger.backends {
+      @ledger.backends[at].writes == was.writes
+        and @ledger.backends[at].max_keys
+          == if at == Int(backend) { max_keys } else { was.max_keys }
+    }
+  }
+
+  // No lookup, call, line, rest or response time is touched.
+  claim identical(self, Batcher { ..old self, ledger: @ledger, planner: @planner })
+  claim identical(@ledger.batches, old @ledger.batches) and only_hastens(old @planner, @planner)
+
+  // A batch is held for just as long as it was, unless it's this backend's and is now full.
+  claim if succeeds and (old @ledger).backends[Int(backend)].max_keys != max_keys {
+    every id, batch in @ledger.batches {
+      if batch.lane.backend == backend and batch.is_full(max_keys) {
+        @planner.held_until(id) is none
+      } else {
+        @planner.held_until(id) == (old @planner).held_until(id)
+      }
+    }
+  }
+
   if not @ledger.has_backend(backend) { fail :unknown_backend }
   limit = KeyLimit.of(max_keys) else fail :invalid_settings
   if limit == @ledger.max_keys(backend) { return }
 
   @ledger.set_max_keys(backend, limit)
-  for id in @planner.unsent() {
+  unsent = @planner.unsent()
+  for at, id in unsent {
+    invariant only_hastens(old @planner, @planner)
+    invariant every other, batch in @ledger.batches {
+      if unsent[..at].has(other) and batch.lane.backend == backend and batch.is_full(limit) {
+        @planner.held_until(other) is none
+      } else {
+        @planner.held_until(other) == (old @planner).held_until(other)
+      }
+    }
+
     batch = @ledger.batch(id)
     if batch.lane.backend == backend and batch.is_full(limit) { @planner.note_full(id) }
   }
@@ -450,6 +491,7 @@ fn Batcher.home_for(edit self, lookup: Lookup, now: Time) -> BatchId {
 // Keeps a lookup until the poll that turns it away. No other can find this batch.
 fn Batcher.open_unlisted_batch(edit self, lane: Lane) -> BatchId {
   require @ledger.has_backend(lane.backend)
+  claim disturbs_nothing(old self, self)
 
   id = @ledger.open(lane)
   @planner.make_ready(id)
@@ -475,6 +517,8 @@ fn Batcher.batch_to_share(self, lookup: Lookup, now: Time) -> BatchId? {
 // Lists the key under the batch that's gathering, or under a new one if that has no room.
 fn Batcher.batch_for_new_key(edit self, lookup: Lookup, now: Time) -> BatchId {
   require @ledger.has_backend(lookup.lane.backend)
+  claim @ledger.can_join(result, lookup)
+  claim keeps_lookups(old @ledger, @ledger) and disturbs_nothing(old self, self)
 
   home = match @directory.gatherer(lookup.lane) {
     some(gatherer) if @ledger.can_join(gatherer, lookup) => gatherer
@@ -571,6 +615,18 @@ spec fn drops_only_from_lines(
 // them, the batch goes too.
 fn trim(edit ledger: Ledger, edit directory: Directory, id: BatchId) {
   proved require ledger.is_unsent(id)
+  claim ledger.batches.has(id) == (old ledger).is_wanted(id)
+  claim if ledger.batches.get(id) is some(batch) {
+    batch.wants_every_key()
+      and ledger.is_unsent(id)
+      and ledger.is_wanted(id)
+      and batch.lane == (old ledger).batches[id].lane
+      and (ledger.fits(id) or not (old ledger).fits(id))
+  }
+
+  claim keeps_lookups(old ledger, ledger) and keeps_calls(old ledger, ledger)
+  claim keeps_homes(old ledger, ledger) and keeps_flights(old ledger, ledger)
+  claim changes_only(old ledger, ledger, id)
 
   lane = ledger.batch(id).lane
   directory.stop_gathering(lane, id)
@@ -598,7 +654,7 @@ export fn Batcher.poll(edit self, now: Time) -> Work {
     @ledger.describes(call) and not (old @ledger).is_in_flight(call.id)
   }
 
-  claim reports_calls(old @ledger, @ledger, result.calls)
+  claim reports_calls(old @ledger, @ledger, result.calls) and only_narrows(old @ledger, @ledger)
   claim every call in result.calls { not (old @gates)[Int(call.lane.backend)].is_resting() }
 
   // Each lookup that's left is in a call, or its backend has no room, or the host will be woken by
@@ -760,7 +816,8 @@ proof fn stays_stirred(before: [Gate], after: [Gate], stirred: Set<BackendId>) {
 spec fn sends(before: Ledger, after: Ledger, gates: [Gate], calls: [Call]) -> Bool {
   keeps_lookups(before, after)
     and keeps_calls(before, after)
-    and keeps_homes(before, after)
+    and (every id: LookupId { after.homes.has(id) == before.homes.has(id) })
+    and only_narrows(before, after)
     and reports_calls(before, after, calls)
     and every call in calls {
       after.describes(call)
@@ -770,10 +827,26 @@ spec fn sends(before: Ledger, after: Ledger, gates: [Gate], calls: [Call]) -> Bo
     }
 }
 
+proof fn sends_more(
+  first: Ledger,
+  second: Ledger,
+  third: Ledger,
+  gates: [Gate],
+  calls: [Call],
+  more: [Call],
+) {
+  require sends(first, second, gates, calls) and sends(second, third, gates, more)
+  claim sends(first, third, gates, calls + more)
+
+  narrows_twice(first, second, third)
+  prove every call in calls { third.describes(call) }
+  prove every call in more { not first.is_in_flight(call.id) }
+}
+
 fn Batcher.send_all(edit self, now: Time) -> List<Call> {
   claim sends(old @ledger, @ledger, old @gates, result) and keeps_health(old @gates, @gates)
   claim keeps_scopes(old @workers, @workers) and keeps_waits(old @workers, @workers)
-  claim @planner.is_settled(now) and @stirred.is_empty()
+  claim @planner.is_settled(now) and @stirred.is_empty() and delays_no_lookup(old self, self)
   claim delays_nothing(old @planner, @planner) and keeps_max_waits(old @planner, @planner)
 
   var calls = @send_due(now)
@@ -787,6 +860,7 @@ fn Batcher.send_all(edit self, now: Time) -> List<Call> {
 fn Batcher.send_due(edit self, now: Time) -> List<Call> {
   claim sends(old @ledger, @ledger, old @gates, result) and keeps_health(old @gates, @gates)
   claim keeps_scopes(old @workers, @workers) and keeps_waits(old @workers, @workers)
+  claim keeps_homes(old @ledger, @ledger)
   claim @planner.is_settled(now)
     and delays_nothing(old @planner, @planner)
     and keeps_max_waits(old @planner, @planner)
@@ -796,20 +870,25 @@ fn Batcher.send_due(edit self, now: Time) -> List<Call> {
     decreases @planner.count_unsent()
     invariant sends(old @ledger, @ledger, old @gates, calls) and keeps_health(old @gates, @gates)
     invariant keeps_scopes(old @workers, @workers) and keeps_waits(old @workers, @workers)
+    invariant keeps_homes(old @ledger, @ledger)
     invariant @planner.covers(@ledger) and gates_cover(@gates, @ledger)
     invariant tracks_unsent(@planner, @gates, @ledger) and lists_stirred(@gates, @stirred)
 
     batch = @ledger.batch(id)
     backend = batch.lane.backend
+    prove every gate in @gates { not gate.line.has(id) and not gate.calls.has(id) }
     if batch.lookups.is_empty() {
       trim(edit @ledger, edit @directory, id)
+      prove gates_cover(@gates, @ledger)
     } else if @gates[Int(backend)].is_wide_open() and @ledger.fits(id) {
       @gates[Int(backend)].note_sent(id)
       calls.push(send(edit @ledger, edit @directory, edit @planner, id, now))
+      prove gates_cover(@gates, @ledger)
     } else {
       @gates[Int(backend)].line_up(id, batch.place)
       @stirred.add(backend)
       move_waiters(edit @workers, batch, none)
+      prove gates_cover(@gates, @ledger)
     }
   }
 
@@ -827,11 +906,31 @@ fn Batcher.send_from_lines(edit self, now: Time) -> List<Call> {
 
     backend = @stirred.key_at(0)
     spec stirred = @stirred
-    while @send_from_line(backend, now) is some(call) {
-      decreases @gates[Int(backend)].line.places.size
-      invariant sends(old @ledger, @ledger, old @gates, calls) and moves_lines(old self, self)
-      invariant identical(@stirred, stirred)
 
+    // A split lengthens the line, but each call leaves fewer lookups to be sent.
+    spec var unsent = @ledger.homes.keys()
+    spec var before = @ledger
+    while @send_from_line(backend, now) is some(call) {
+      decreases unsent.size
+      invariant every id, home in @ledger.homes { @ledger.is_in_flight(home) or unsent.has(id) }
+      invariant sends(old @ledger, @ledger, old @gates, calls) and moves_lines(old self, self)
+      invariant identical(@stirred, stirred) and identical(@ledger, before)
+
+      spec sent = @ledger.batches[call.id].lookups.key_at(0)
+      prove @ledger.homes.get(sent) == call.id and @ledger.is_in_flight(call.id)
+      prove unsent.has(sent)
+      prove every id, home in @ledger.homes {
+        before.homes.get(id) is some(was)
+          and (before.is_unsent(was) or (was == home and @ledger.is_in_flight(home)))
+      }
+
+      prove every id, home in @ledger.homes {
+        @ledger.is_in_flight(home) or (unsent.has(id) and id != sent)
+      }
+
+      spec unsent = unsent.filter(id => id != sent)
+      proof sends_more(old @ledger, before, @ledger, old @gates, calls, [call])
+      spec before = @ledger
       calls.push(call)
     }
 
@@ -847,6 +946,20 @@ spec fn moves_lines(before: Batcher, after: Batcher) -> Bool {
     and keeps_scopes(before.workers, after.workers)
     and keeps_waits(before.workers, after.workers)
     and keeps_schedule(before.planner, after.planner)
+    and delays_no_lookup(before, after)
+}
+
+// The batch is in this backend's line, and there's room for a call.
+spec fn Batcher.may_leave(self, backend: BackendId, id: BatchId) -> Bool {
+  @stirred.has(backend)
+    and @gates.get(Int(backend)) is some(gate)
+    and gate.has_room()
+    and gate.line.has(id)
+}
+
+// Batches may have been split, but nothing has been sent.
+spec fn only_splits(before: Batcher, after: Batcher) -> Bool {
+  sends(before.ledger, after.ledger, before.gates, []) and moves_lines(before, after)
 }
 
 // Sends the first batch in a backend's line, or as much of it as fits, if there's room for a call.
@@ -855,16 +968,26 @@ fn Batcher.send_from_line(edit self, backend: BackendId, now: Time) -> Call? {
   claim moves_lines(old self, self) and identical(@stirred, old @stirred)
   claim if result is some(call) {
     sends(old @ledger, @ledger, old @gates, [call])
-      and @gates[Int(backend)].line.places.size < (old @gates)[Int(backend)].line.places.size
+      and @ledger.is_wanted(call.id)
+      and every id, home in old @ledger.homes {
+        if @ledger.homes.get(id) == call.id { (old @ledger).is_unsent(home) }
+      }
   } else {
     identical(self, old self) and not @gates[Int(backend)].can_move()
   }
 
   first = try @gates[Int(backend)].next_to_leave()
   id = if @ledger.fits(first) { first } else { @cut_to_fit(backend, first) }
+  @send_whole(backend, id, now)
+}
+
+fn Batcher.send_whole(edit self, backend: BackendId, id: BatchId, now: Time) -> Call {
+  proved require @may_leave(backend, id) and @ledger.fits(id)
+  claim moves_lines(old self, self) and identical(@stirred, old @stirred)
+  claim sends(old @ledger, @ledger, old @gates, [result]) and @ledger.is_wanted(result.id)
+
   prove every at, gate in @gates { at == Int(backend) or not gate.line.has(id) }
   @gates[Int(backend)].leave_line(id)
-  prove @gates[Int(backend)].line.places.size < (old @gates)[Int(backend)].line.places.size
   @gates[Int(backend)].note_sent(id)
   prove every other: BatchId {
     @gates[Int(backend)].line.has(other)
@@ -889,12 +1012,19 @@ fn Batcher.send_from_line(edit self, backend: BackendId, now: Time) -> Call? {
 
 // Returns a batch with as many of this one's wanted keys as a call can take. The rest stay in line.
 fn Batcher.cut_to_fit(edit self, backend: BackendId, whole: BatchId) -> BatchId {
+  proved require @may_leave(backend, whole)
+  claim only_splits(old self, self) and @may_leave(backend, result) and @ledger.fits(result)
+
   trim(edit @ledger, edit @directory, whole)
   var first = whole
   while not @ledger.fits(first) {
     decreases @ledger.batches[first].keys.size
+    invariant only_splits(old self, self) and @may_leave(backend, first)
+    invariant @ledger.batches.get(first) is some(batch) and batch.wants_every_key()
 
+    spec before = @ledger
     first = @split_in_line(backend, first)
+    proof narrows_twice(old @ledger, before, @ledger)
   }
 
   first
@@ -902,14 +1032,30 @@ fn Batcher.cut_to_fit(edit self, backend: BackendId, whole: BatchId) -> BatchId 
 
 // Gives a batch's place in line to its two parts, and returns the first.
 fn Batcher.split_in_line(edit self, backend: BackendId, id: BatchId) -> BatchId {
+  proved require @may_leave(backend, id) and not @ledger.fits(id)
+  proved require @ledger.batches[id].wants_every_key()
+  claim only_splits(old self, self) and @may_leave(backend, result)
+  claim @ledger.batches.get(result) is some(first)
+    and first.wants_every_key()
+    and first.keys.size < (old @ledger).batches[id].keys.size
+
   batch = @ledger.batch(id)
   middle = cut_point(batch.keys.size, @ledger.max_keys(backend))
   @directory.release(batch.lane, batch.keys, id)
-  @gates[Int(backend)].leave_line(id)
+  prove @ledger.is_unsent(id) and @ledger.backend_of(id) == backend and not @planner.will_send(id)
   parts = @ledger.split(id, middle)
+  prove not (old @ledger).batches.has(parts[0]) and not (old @ledger).batches.has(parts[1])
+  prove not (old @gates)[Int(backend)].line.has(parts[0])
+    and not (old @gates)[Int(backend)].line.has(parts[1])
+  prove keeps_flights(old @ledger, @ledger) and keeps_calls(old @ledger, @ledger)
+  prove only_narrows(old @ledger, @ledger)
+  prove @planner.covers(@ledger)
+  places = [@ledger.batch(parts[0]).place, @ledger.batch(parts[1]).place]
+  @gates[Int(backend)].replace_in_line(id, parts, places)
+  prove gates_cover(@gates, @ledger)
+  prove tracks_unsent(@planner, @gates, @ledger)
   for part_id in parts {
     part = @ledger.batch(part_id)
-    @gates[Int(backend)].line_up(part_id, part.place)
     for key in part.keys { @directory.add_holder(part.lane, key, part_id) }
   }
 
@@ -923,7 +1069,7 @@ fn send(
   id: BatchId,
   now: Time,
 ) -> Call {
-  proved require ledger.is_unsent(id) and ledger.is_wanted(id)
+  proved require ledger.is_unsent(id) and ledger.is_wanted(id) and ledger.fits(id)
   proved require planner.covers(ledger) and not planner.will_send(id)
   claim keeps_lookups(old ledger, ledger) and keeps_calls(old ledger, ledger)
   claim keeps_homes(old ledger, ledger) and changes_only(old ledger, ledger, id)

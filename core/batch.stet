@@ -52,7 +52,7 @@ pub spec fn Batch.wants_every_key(self) -> Bool {
 
 // Removes and returns the keys that no lookup wants any more.
 pub fn Batch.drop_unwanted_keys(edit self) -> Set<LookupKey> {
-  claim @wants_every_key()
+  claim @wants_every_key() and @keys.size <= old @keys.size
 
   var unwanted = copy @keys
   for _, lookup in @lookups { unwanted.swap_remove(lookup.key) }
@@ -72,6 +72,11 @@ pub fn Batch.split(self, middle: Int) -> (Batch, Batch) {
   require 0 < middle < @keys.size
   claim result.0.own_limit == middle and result.1.own_limit == @keys.size - middle
   claim result.0.own_limit < @own_limit and result.1.own_limit < @own_limit
+  claim if @wants_every_key() {
+    not result.0.lookups.is_empty() and not result.1.lookups.is_empty()
+  }
+
+  claim if @wants_every_key() { result.0.wants_every_key() }
   claim result.0.lane == @lane and result.1.lane == @lane
   claim every id: LookupId {
     if result.0.lookups.has(id) {
@@ -82,6 +87,8 @@ pub fn Batch.split(self, middle: Int) -> (Batch, Batch) {
   }
 
   keys = @keys.keys()
+  prove every key in @keys { keys[..middle].has(key) != keys[middle..].has(key) }
+  prove @keys.has(keys[0]) and @keys.has(keys[middle])
   (opened, ahead) = @place
   (@narrowed_to(keys[..middle], @place), @narrowed_to(keys[middle..], (opened, ahead + middle)))
 }
@@ -90,7 +97,7 @@ pub fn Batch.split(self, middle: Int) -> (Batch, Batch) {
 // split costs no extra one. It's about half, so that a huge batch isn't copied once for each call.
 pub fn cut_point(keys: Size, max_keys: KeyLimit) -> Int {
   require keys > max_keys
-  claim 0 < result < keys
+  claim 0 < result < keys and result % max_keys == 0
 
   keys.ceil_div(max_keys) / 2 * max_keys
 }
@@ -98,6 +105,13 @@ pub fn cut_point(keys: Size, max_keys: KeyLimit) -> Int {
 fn Batch.narrowed_to(self, kept: [LookupKey], place: Place) -> Batch {
   require not kept.is_empty()
   proved require place.1 + kept.size <= Int.max_value()
+  claim every id: LookupId {
+    if @lookups.get(id) is some(lookup) and kept.has(lookup.key) {
+      result.lookups.get(id) == lookup
+    } else {
+      not result.lookups.has(id)
+    }
+  }
 
   keys = Set.of(kept)
   lookups = @lookups.filter((_, lookup) => keys.has(lookup.key))

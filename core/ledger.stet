@@ -143,6 +143,7 @@ pub fn Ledger.trim(edit self, id: BatchId) -> Set<LookupKey> {
   proved require @is_unsent(id)
   claim if @batches.get(id) is some(trimmed) { trimmed.wants_every_key() }
   claim @batches.has(id) == (old self).is_wanted(id)
+  claim if @batches.has(id) and (old self).fits(id) { @fits(id) }
   claim keeps_lookups(old self, self) and keeps_calls(old self, self)
   claim keeps_homes(old self, self) and keeps_flights(old self, self)
   claim changes_only(old self, self, id)
@@ -184,6 +185,10 @@ pub fn Ledger.split(edit self, id: BatchId, middle: Int) -> [BatchId; 2] {
   claim keeps_lookups(old self, self) and keeps_history(old self, self)
   claim @batches[result[0]].own_limit == middle
     and @batches[result[1]].own_limit == (old @batches)[id].keys.size - middle
+  claim if (old @batches)[id].wants_every_key() {
+    @is_wanted(result[0]) and @is_wanted(result[1]) and @batches[result[0]].wants_every_key()
+  }
+
   claim ends_call(old self, self, id)
   claim result[0] != result[1] and @backends == old @backends
   claim every other: BatchId {
@@ -199,7 +204,11 @@ pub fn Ledger.split(edit self, id: BatchId, middle: Int) -> [BatchId; 2] {
   }
 
   claim every lookup, home in old @homes {
-    home != id or @homes.get(lookup) == result[0] or @homes.get(lookup) == result[1]
+    if home == id {
+      @homes.get(lookup) == result[0] or @homes.get(lookup) == result[1]
+    } else {
+      stays(old self, self, lookup, home)
+    }
   }
 
   batch = @batches.swap_remove(id) else never
@@ -310,6 +319,26 @@ pub spec fn keeps_homes(before: Ledger, after: Ledger) -> Bool {
 spec fn stays(before: Ledger, after: Ledger, id: LookupId, home: BatchId) -> Bool {
   after.homes.get(id) == home
     and after.batches.get(home)?.own_limit == before.batches.get(home)?.own_limit
+}
+
+// Any pending lookup that has moved was unsent, and is in a smaller part of its batch,
+// so it's no further from the end of its retries.
+pub spec fn only_narrows(before: Ledger, after: Ledger) -> Bool {
+  every id, home in before.homes {
+    not after.homes.has(id)
+      or stays(before, after, id, home)
+      or (before.is_unsent(home)
+        and after.homes.get(id) is some(new_home)
+        and after.batches.get(new_home) is some(part)
+        and part.own_limit < before.batches[home].own_limit)
+  }
+}
+
+pub proof fn narrows_twice(first: Ledger, second: Ledger, third: Ledger) {
+  require only_narrows(first, second) and only_narrows(second, third)
+  require every id: LookupId { second.homes.has(id) == first.homes.has(id) }
+  require keeps_calls(first, second)
+  claim only_narrows(first, third)
 }
 
 // Each of the call's lookups is now in a batch that can have at most half as many keys, so its

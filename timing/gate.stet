@@ -69,6 +69,20 @@ pub fn Gate.line_up(edit self, id: BatchId, place: Place) {
 
 pub fn Gate.leave_line(edit self, id: BatchId) { @line.remove(id) }
 
+// Puts the two parts of a batch in line instead of it.
+pub fn Gate.replace_in_line(edit self, id: BatchId, parts: [BatchId; 2], places: [Place; 2]) {
+  proved require parts[0] != parts[1] and not @line.has(parts[0]) and not @line.has(parts[1])
+  claim identical(self, Gate { ..old self, line: @line })
+  claim every other: BatchId {
+    @line.has(other)
+      == (other == parts[0] or other == parts[1] or (other != id and (old @line).has(other)))
+  }
+
+  @line.remove(id)
+  @line.add(parts[0], places[0])
+  @line.add(parts[1], places[1])
+}
+
 // The first batch in line, if there's room for it.
 pub fn Gate.next_to_leave(self) -> BatchId? {
   if @has_room() { @line.first() } else { none }
