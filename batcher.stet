@@ -839,8 +839,6 @@ proof fn sends_more(
   claim sends(first, third, gates, calls + more)
 
   narrows_twice(first, second, third)
-  prove every call in calls { third.describes(call) }
-  prove every call in more { not first.is_in_flight(call.id) }
 }
 
 fn Batcher.send_all(edit self, now: Time) -> List<Call> {
