@@ -72,6 +72,7 @@ func main() {
 | Wait for a lookup that another part of the page made | `pending.WaitAs(worker)` |
 | Do something slow without holding batches back | `worker.Away(func() { … })` |
 | Have later lookups see a write | `prices.NoteWrite()`, once the write has ended |
+| Change the size of a backend's calls | `prices.SetMaxKeys(n)` |
 
 `Wait` can't tell who is calling it, so it counts the worker that made the lookup as blocked. A part
 that waits for its parent's lookup, or another part's, needs `WaitAs`. Otherwise it still counts as
@@ -108,6 +109,28 @@ If its backend has room, a batch leaves at the first of these:
 
 A backend has one estimate for all sizes of call. So a call that's much slower than recent ones, such
 as a large one after many small ones, can miss a deadline by having been held, for `MaxWait` at most.
+
+## Changing MaxKeys
+
+A backend's `MaxKeys` can go up or down at any time, from any goroutine. Setting the value that it
+already has changes nothing, so you can apply your configuration as often as you like.
+
+```go
+if err := prices.SetMaxKeys(config.PriceBatchSize); err != nil {
+	log.Print(err) // A value below 1 is refused, and the old one stays.
+}
+```
+
+In go/engine, call `SetMaxKeys(backend, n)` and then `Poll`. That refuses an unknown backend too.
+
+- Every call that's sent from then on goes by the new value, whether it's public or private.
+- After a raise, a batch that's being held goes on filling, and keeps its time to leave.
+- After a lowering, a batch that has that many keys or more is full. One that's too large leaves as
+  several calls, which keep its place in line. So does half of a failed call.
+- Calls in flight run on, and are shared as before. `SetMaxKeys` doesn't wait for them, so the Fetch
+  of one that was sent just before may start just after, with the old number of keys.
+- The backend keeps its other settings, its response times, its count of unavailable calls, and any
+  rest or trial.
 
 ## When a backend struggles
 
@@ -158,8 +181,8 @@ Each call is split down to single keys, and no rest starts.
 
 These are proved of the Stet library, for any sequence of calls:
 - No lookup is answered twice, or dropped without an answer. A reply answers every lookup that's
-  still in its call, unless the call is split. Each split halves the most keys that a lookup's call
-  can have, so its retries come to an end.
+  still in its call, unless the call is split. That halves the most keys that a lookup's call can
+  have, even if `MaxKeys` is raised, so its retries come to an end.
 - After a poll, each pending lookup is in a call that the host was given once, or in line, or held
   with a time to leave, by which the host is told to poll again. That poll ends the hold for good.
 - That time is within `MaxWait` of the lookup. It also leaves the backend's allowance before any
@@ -176,7 +199,11 @@ These are proved of the Stet library, for any sequence of calls:
 - A lookup's row is the last one for its own key, and it's told "missing" only if the reply has none.
   It's told "rejected" only if a call with just its key was.
 - A lookup made after a reported write never shares a call to that backend sent before the write.
-- No call has more keys than its backend allows, and no two backends are given the same id.
+- No call has more keys than its backend's `MaxKeys` at the poll that sends it, and no two backends
+  are given the same id.
+- A change of `MaxKeys` sets that one backend's value, and ends the hold of its batches that are now
+  full. It touches no other hold, and no lookup, call, line, rest, response time or count of writes.
+  Setting the same value changes nothing. Telling which batches are full is only tested.
 - A call's lookups are all public or all one customer's, and it has only their keys. A worker keeps
   its customer, and its id is never given to another.
 - A worker can block on any pending lookup that was made for its customer. Whatever answers a lookup
@@ -195,14 +222,15 @@ These are only tested, by examples and by an audit that compares random historie
 - That a batch is held while waiting could help, and leaves as soon as it's full or waiting can't.
   So the calls that a page needs at once go side by side.
 - The order in which batches leave a line.
+- That a batch fills up to a raised `MaxKeys`, and that one that's too large takes the fewest calls.
 - That it's the third unavailable call that starts a rest, which calls end a trial, and that a call
   from before a rest does neither.
 - How response times are learned, and when a call is overdue.
 - That nothing is left in memory afterward.
 
 All of the Go code is only tested. That includes what a part's panic and the end of a context do, on
-random pages, and customers who race through two backends while they write, cancel and close, or
-while one backend keeps going down, under Go's race detector.
+random pages, and customers who race through two backends while they write, cancel, close and change
+`MaxKeys`, or while one backend keeps going down, under Go's race detector.
 
 If the library runs out of memory, each pending and later lookup gets `engine.ErrStopped`, and the
 process carries on. That a worker belongs to the backend's Batcher is checked on every lookup and
@@ -215,6 +243,9 @@ or about 7 µs with two million pending. Watching a worker's context costs about
 lookup. When every worker is blocked, deciding whether to wait looks at each call that they're
 waiting for, which takes up to 200 µs with 20,000 calls stuck. It skips the batches in line, so a
 long line doesn't slow it.
+
+A change of `MaxKeys` looks at each batch that's being held, and none in line. A batch that's too large
+is split under the lock when its turn comes, which took 10 µs a key for two million cut to single keys.
 
 ## Where things are
 
