@@ -179,53 +179,66 @@ Each call is split down to single keys, and no rest starts.
 
 ## What's proved, and what's tested
 
-These are proved of the Stet library, for any sequence of calls:
+These are proved of the Stet library, for any sequence of calls. The *host* is the code that reports
+events to it and polls it: go/lookup, or your own event loop.
+
+**Answers**
 - No lookup is answered twice, or dropped without an answer. A reply answers every lookup that's
-  still in its call, unless the call is split. That halves the most keys that a lookup's call can
-  have, even if `MaxKeys` is raised, so its retries come to an end.
-- After a poll, each pending lookup is in a call that the host was given once, or in line, or held
-  with a time to leave, by which the host is told to poll again. That poll ends the hold for good.
-- That time is within `MaxWait` of the lookup. It also leaves the backend's allowance before any
-  deadline, or else is within a twentieth of the lookup's time. The allowance is the library's
-  estimate when the lookup was made, and working that out is only tested.
-- A poll times out exactly the lookups whose deadline has come, and the host is told to poll by each
-  deadline. One with no deadline never times out.
-- A backend never has more calls in flight than `MaxCalls`. After a poll, a batch is in line only if
-  its own backend has that many, or has a trial call in flight. Some lookup wants each batch in line.
-- A backend is sent no call while it rests, and has at most one new call in flight on trial. A rest
-  lasts for `Rest`, and only an unavailable call of that backend's can start one, so a bad key can't.
-- A lookup gets the rest's error only if it was unsent while its own backend rested. Each such lookup
-  gets it from the next poll, unless it's canceled or times out.
+  still in its call, unless the call is split.
+- Each split halves the most keys that a lookup's call can have, even if `MaxKeys` is raised. So its
+  retries come to an end.
 - A lookup's row is the last one for its own key, and it's told "missing" only if the reply has none.
   It's told "rejected" only if a call with just its key was.
 - A lookup made after a reported write never shares a call to that backend sent before the write.
-- No call has more keys than its backend's `MaxKeys` at the poll that sends it, and no two backends
-  are given the same id.
-- A change of `MaxKeys` sets that one backend's value, and ends the hold of its batches that are now
-  full. It touches no other hold, and no lookup, call, line, rest, response time or count of writes.
-  Setting the same value changes nothing. Telling which batches are full is only tested.
 - A call's lookups are all public or all one customer's, and it has only their keys. A worker keeps
   its customer, and its id is never given to another.
-- A worker can block on any pending lookup that was made for its customer. Whatever answers a lookup
-  marks all who were blocked on it as running, in that same step, and nobody else. That batches are
-  held and sent by those marks is only tested.
-- Only a host's mistake is refused, and that changes nothing.
+
+**Waiting**
+- After a poll, each pending lookup is in a call, in line, or held for more keys. The host is given
+  each call once.
+- The host is told when to poll, and that poll ends a hold for good. That time is within `MaxWait` of
+  the lookup. It also leaves time for the call before any deadline, by the backend's estimate when the
+  lookup was made, or else is within a twentieth of the lookup's time.
+- A poll times out exactly the lookups whose deadline has come, and the host is told to poll by each
+  deadline. One with no deadline never times out.
+- A worker can block on any pending lookup that was made for its customer. An answer marks all who
+  were blocked on it as running, at once, and nobody else.
+
+**Limits and rests**
+- No call has more keys than its backend's `MaxKeys` at the poll that sends it.
+- A change of `MaxKeys` sets that one backend's value, and ends the hold of its batches that are now
+  full. It touches no other hold, and no lookup, call, line, rest, response time or count of writes.
+  Setting the same value changes nothing.
+- A backend never has more calls in flight than `MaxCalls`. After a poll, a batch is in line only if
+  its own backend has that many, or has a trial call in flight. Some lookup wants each batch in line.
+- Only a call that's reported as unavailable can start a rest, and only for its own backend. So a bad
+  key can't, unless your Fetch reports it that way.
+- During a rest the backend is sent no call. New lookups are turned away for exactly `Rest`.
+- The rest's error goes only to lookups that were waiting to be sent or retried when their own backend
+  rested. Each gets it from the next poll, unless it's canceled or times out.
+
+**Safety**
+- Only a host's mistake is refused, and that changes nothing. No two backends are given the same id.
 - Every call into the library ends. No index, sum or search of its records can fail, apart from
   counters that run out after 2^56. The insides of Stet's own collections are taken on trust.
 
-So each lookup gets exactly one answer, if the host polls when it should and reports the end of
-each call. That go/lookup does so is only tested, and it relies on each Fetch returning.
+So each lookup gets exactly one answer, on two conditions that are only tested. A batch in line has to
+get its turn. And the host has to poll when it should and report the end of each call, which go/lookup
+does as long as each Fetch returns.
 
 These are only tested, by examples and by an audit that compares random histories with a plain model
 (tests/):
 - That a lookup shares a batch or a call whenever it may.
-- That a batch is held while waiting could help, and leaves as soon as it's full or waiting can't.
-  So the calls that a page needs at once go side by side.
-- The order in which batches leave a line.
-- That a batch fills up to a raised `MaxKeys`, and that one that's too large takes the fewest calls.
-- That it's the third unavailable call that starts a rest, which calls end a trial, and that a call
-  from before a rest does neither.
-- How response times are learned, and when a call is overdue.
+- That a batch is held while waiting could help, going by who's running, and leaves as soon as it's
+  full or waiting can't. So the calls that a page needs at once go side by side.
+- That the oldest batch leaves a line first, so that none is passed over for ever.
+- Which batches count as full, that one fills up to a raised `MaxKeys`, and that one that's too large
+  takes the fewest calls.
+- That it's the third unavailable call that starts a rest, and that a call which is rejected after the
+  rest is split as usual.
+- Trials: that one follows each rest, that it has one new call at a time, and which calls end it.
+- That a call from before a rest neither starts another nor ends the trial.
+- How response times are estimated, and when a call is overdue.
 - That nothing is left in memory afterward.
 
 All of the Go code is only tested. That includes what a part's panic and the end of a context do, on
