@@ -77,3 +77,76 @@ Each of these slips, made in a scratch copy, left all 304 claims proved. The tes
 - Each trial call counts as one from before the rest, so that any number can be in flight.
 - The newest batch leaves a line first, so that a lookup could wait for ever.
 - A call that's rejected after a rest is over gets the rest's error.
+
+## 2027-01-09, a second review, of commit 234386a
+
+The code is the same as in the review above, so its bugs and gaps still stand.
+
+### What was tried
+All of it ran from Go, against a release built as README.md says. Only what's listed below went wrong.
+- go/engine, from 30,000 random event loops that ask again while they deliver answers, poll late, and
+  add backends as they run. Each of 9 million lookups had one right answer, and each engine ended idle.
+- Pages of several steps, and deadlines, on the real clock and with response times that vary.
+- Nil dereferences in parts and Fetches under the CPU profiler and `cgocheck2`, and a real lack of memory.
+- 100,000 open Batchers, 4,000 backends in one, and an hour's hang.
+- Contexts with causes, with no cancel, or with extreme deadlines. Negative settings. A vendored build.
+
+### Bugs
+
+**1. After its first step, a page that fills a call can wait for that call before sending the rest.**
+
+Input: `stock` and `prices` each have MaxKeys 100, MaxWait 50 ms and LatencyGuess 10 ms. One page runs
+150 parts. As in the demo, each waits for its own key's stock, and then for its price. Each call takes
+10 ms, except that the stock call with 50 keys takes 10.1 ms. Time is simulated.
+
+Right answer: the page ends at 20.1 ms. Every price has been asked for by 10.1 ms, and none depends on
+another. README.md says that "the calls that a page needs at once go side by side". The wait does fit
+its definition of a round, but the same wait in a page's first step was mended as a bug (07e4684).
+
+What it did:
+- 100 prices left at 10 ms, and the other 50 at 20 ms. The page took 30 ms, and saved no call. If both
+  stock replies come at the same instant, it takes 20 ms.
+- With a third step and a deadline of 35 ms, 17 of 20 pages had lookups time out. With MaxWait 5 ms,
+  all 20 ended at 30.1 ms.
+- On the real clock, with two steps and calls of 9 to 11 ms, 65 of 200 pages took over 27 ms. With
+  MaxWait 5 ms, or with only 100 parts, none did.
+
+**2. A service that vendors its modules can't be built.** This is minor, as it shows at once.
+
+Input: build the library and add it to a module, both as README.md says. Then run `go mod vendor` and
+`go build`.
+
+Right answer: it builds, as it does without vendor/. README.md names no such limit.
+
+What it did: "fatal error: lib/batcher.h: No such file or directory".
+
+**3. A MaxWait of -1 is accepted, and turns batching off.** This is minor too.
+
+Input: `NewBackend` with `Settings{MaxKeys: 100, MaxWait: -1}`, which a Go programmer might write to mean
+no limit. A page then asks for 100 keys.
+
+Right answer: `ErrInvalidSettings`, which says that "no setting may be negative". A Rest of -1 gets it,
+and so does a MaxWait of -1 µs.
+
+What it did: gave no error, and made 100 calls of one key each. A LatencyGuess of -1 is accepted too.
+
+### For the owner to decide
+These follow the rules as written, but could hurt a user. MaxKeys is 100, calls take 10 ms and time is
+simulated, unless it says otherwise.
+1. **A page's early lookups can be held for the time that its later ones need.** Each page made three
+   lookups in turn, within 100 ms, with MaxWait 50 ms. Alone, it took 30 ms. With one other worker
+   running, 100 of 100 timed out. So did pages with 70 ms, at README.md's MaxWait 5 ms and calls of 20 ms.
+2. **A lookup that's held up to its deadline fails on a small delay.** On the real clock, with MaxWait
+   50 ms and a deadline of 35 ms, 69 of 1,200 timed out while another worker ran, and 1 of 800 otherwise.
+   The share went from 1% to 14% between runs. README.md warns only of a call that's "much slower".
+3. **A backend that sheds a tenth of its calls can fail over a third of its lookups.** At 1,000 calls a
+   second, each unavailable with a chance of 1 in 10, a Rest of 500 ms turned away 17,820 of 60,000
+   lookups. Another 4,227 got their call's error. If failures took only 1 ms, it turned away 1,500.
+4. **One large page can time out everyone else.** With README.md's settings and calls of 20 ms, Eve asked
+   for 200,000 private keys. Ann's one public lookup waited behind them, and timed out after 1 s.
+5. **One slow reply lets a stuck call capture its key.** On a quiet backend, one call took 30 s, and the
+   next never returned. The backend was well after that, but each lookup of that key timed out for 34 s.
+6. **With no real limit on keys, a hang fills memory.** MaxKeys was `math.MaxInt` and MaxCalls 1, with
+   1,000 new keys a second that each gave up after 100 ms. An hour took 600 MB, or 6 MB at MaxKeys 100.
+7. **A lookup can get `DeadlineExceeded` just before its context ends.** On the real clock, `ctx.Err()`
+   was still nil after 57 of 500 timeouts. A handler that checks it would blame the backend.
