@@ -1,0 +1,113 @@
+package lookup
+
+import (
+	"context"
+	"strconv"
+	"sync"
+	"sync/atomic"
+	"testing"
+	"time"
+)
+
+// overload has pages come evenly for 20 s, each with 100 ms for one private key. It returns how many
+// of those that start in the second ten seconds get their value.
+func overload(t *testing.T, settings Settings, pagesPerSecond int) int {
+	var answered atomic.Int64
+	inShopWith(t, settings, func(s *shop) {
+		var pages sync.WaitGroup
+		for page := range 20 * pagesPerSecond {
+			at := time.Duration(page) * time.Second / time.Duration(pagesPerSecond)
+			time.Sleep(time.Until(s.opened.Add(at)))
+			pages.Go(func() {
+				ctx, cancel := context.WithTimeout(s.Context(), 100*ms)
+				defer cancel()
+				w := s.Start(ctx, strconv.Itoa(page))
+				defer w.Done()
+				if _, err := s.prices.AskPrivate(w, "tea").Wait(); err == nil && at >= 10*time.Second {
+					answered.Add(1)
+				}
+			})
+		}
+		pages.Wait()
+		expectIdle(s.T, s.Batcher)
+	})
+	return int(answered.Load())
+}
+
+func TestOnlyTheExcessOfAnOverloadFails(t *testing.T) {
+	settings := Settings{MaxKeys: 100, MaxWait: 50 * ms, LatencyGuess: latency, MaxCalls: 4}
+	for pagesPerSecond, want := range map[int]int{384: 3840, 416: 3900, 800: 3900} {
+		if got := overload(t, settings, pagesPerSecond); got < want {
+			t.Errorf("at %d pages a second, %d got a value; want at least %d", pagesPerSecond, got, want)
+		}
+	}
+}
+
+// inSteadyShop takes one call at a time, and has answered enough of them to allow each 11 ms.
+func inSteadyShop(t *testing.T, test func(*shop)) {
+	inShopWith(t, Settings{MaxKeys: 100, MaxWait: ms, LatencyGuess: latency, MaxCalls: 1}, func(s *shop) {
+		w := s.Start(s.Context(), "")
+		for range 50 {
+			must(s.prices.Ask(w, "tea").Wait())
+		}
+		w.Done()
+		s.opened, s.calls = time.Now(), nil
+		test(s)
+	})
+}
+
+// until gives a context whose deadline is this long after the shop opened.
+func (s *shop) until(deadline time.Duration) context.Context {
+	ctx, cancel := context.WithDeadline(s.Context(), s.opened.Add(deadline))
+	s.Cleanup(cancel)
+	return ctx
+}
+
+func timeout(at time.Duration) []ending { return failures(1, at, context.DeadlineExceeded) }
+
+func TestABatchThatIsTooLateIsPassedOver(t *testing.T) {
+	inSteadyShop(t, func(s *shop) {
+		s.run(
+			pageView{customer: "ann", keys: "a", want: values(10 * ms)},
+			pageView{at: ms, ctx: s.until(15 * ms), customer: "bo", keys: "b", want: timeout(15 * ms)},
+			pageView{at: 2 * ms, ctx: s.until(100 * ms), customer: "cy", keys: "c", want: values(20 * ms)},
+			pageView{at: 3 * ms, customer: "di", keys: "d", want: values(30 * ms)},
+		)
+		s.expectCalls("0s [a]", "10ms [c]", "20ms [d]")
+	})
+}
+
+func TestABatchWithJustEnoughTimeKeepsItsTurn(t *testing.T) {
+	inSteadyShop(t, func(s *shop) {
+		s.run(
+			pageView{customer: "ann", keys: "a", want: values(10 * ms)},
+			pageView{at: ms, ctx: s.until(21 * ms), customer: "bo", keys: "b", want: values(20 * ms)},
+			pageView{at: 2 * ms, ctx: s.until(100 * ms), customer: "cy", keys: "c", want: values(30 * ms)},
+			pageView{at: 3 * ms, customer: "di", keys: "d", want: values(40 * ms)},
+		)
+		s.expectCalls("0s [a]", "10ms [b]", "20ms [c]", "30ms [d]")
+	})
+}
+
+func TestABatchThatIsTooLateLeavesIfNoOtherCan(t *testing.T) {
+	inSteadyShop(t, func(s *shop) {
+		s.run(
+			pageView{customer: "ann", keys: "a", want: values(10 * ms)},
+			pageView{at: ms, ctx: s.until(15 * ms), customer: "bo", keys: "b", want: timeout(15 * ms)},
+		)
+		s.expectCalls("0s [a]", "10ms [b]")
+	})
+}
+
+func TestABatchThatWasPassedOverKeepsItsPlaceAndTakesKeys(t *testing.T) {
+	inSteadyShop(t, func(s *shop) {
+		s.run(
+			pageView{customer: "ann", keys: "a", want: values(10 * ms)},
+			pageView{at: ms, ctx: s.until(15 * ms), keys: "b", want: timeout(15 * ms)},
+			pageView{at: 2 * ms, ctx: s.until(100 * ms), customer: "cy", keys: "c", want: values(20 * ms)},
+			pageView{at: 3 * ms, customer: "di", keys: "d", want: values(40 * ms)},
+			pageView{at: 12 * ms, keys: "e", want: values(30 * ms)},
+		)
+		s.expectCalls("0s [a]", "10ms [c]", "20ms [e]", "30ms [d]")
+	})
+}
