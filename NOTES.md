@@ -18,7 +18,8 @@ None.
    handlers' panics.
 8. No batch is held for a worker whose context has ended.
 9. A backend never has more calls in flight than MaxCalls, and is sent none while it rests.
-10. No batch waits in line while its backend could take it.
+10. No batch waits in line while its backend could take it, and one with a lookup that has no deadline
+    is never passed over.
 11. A bad key never starts a rest.
 12. One backend's limit or rest never applies to another's calls.
 13. A change of MaxKeys never cancels or fails a lookup.
@@ -60,6 +61,8 @@ None.
 - A lookup is still answered after its worker has finished, unless its context ends first.
 - A call counts toward MaxCalls until it ends, even if it's private, a half, overdue or unwanted.
 - Batches that come due in the same poll all join the line before any of them leaves it.
+- A batch in line is judged when there's room and its turn has come. Once it's found too late, it counts
+  as too late until a lookup joins it or it's split, even if the estimate falls meanwhile.
 - The halves of a half keep its place too, so they leave before the second half of the first call.
 - A batch in line that nobody wants is dropped at once, and a later lookup doesn't get its place.
 - Time in line isn't response time, and no batch is held for the answers to one that's in line.

@@ -142,6 +142,12 @@ more. A batch that finds no room waits in line, where it takes new keys until it
 dropped if all of its lookups give up. The batch that was opened first leaves first, and the halves of
 a failed call keep its place.
 
+A batch in line is *too late* if each of its unanswered lookups has a deadline, with less time left
+than a call is allowed by the backend's estimate. It's passed over for the first batch that isn't, so
+in an overload only the excess fails. It keeps its place and still takes keys, and its lookups time out
+at their deadlines. If every batch is too late, the first leaves. So this can't help when every deadline
+is shorter than a call is allowed, which is its typical time plus four deviations, or at least 1 ms more.
+
 Set it to two or three times the most calls that you see at once on a good day, and no higher than
 your connection pool, where calls would only queue again. A backend serves at most `MaxCalls` calls
 in each response time, so with too low a limit the line never clears.
@@ -231,7 +237,7 @@ These are only tested, by examples and by an audit that compares random historie
 - That a lookup shares a batch or a call whenever it may.
 - That a batch is held while waiting could help, going by who's running, and leaves as soon as it's
   full or waiting can't. So the calls that a page needs at once go side by side.
-- That the oldest batch leaves a line first, so that none is passed over for ever.
+- That the oldest batch that isn't too late leaves a line first, so that none waits for ever.
 - Which batches count as full, that one fills up to a raised `MaxKeys`, and that one that's too large
   takes the fewest calls.
 - That it's the third unavailable call that starts a rest, and that a call which is rejected after the
@@ -255,7 +261,8 @@ A lookup takes about 2 µs from Go, mostly under the Batcher's one lock (`go tes
 or about 7 µs with two million pending. Watching a worker's context costs about as much as one more
 lookup. When every worker is blocked, deciding whether to wait looks at each call that they're
 waiting for, which takes up to 200 µs with 20,000 calls stuck. It skips the batches in line, so a
-long line doesn't slow it.
+long line doesn't slow it. Judging whether a batch is too late looks at its lookups, and isn't done
+again until another joins it.
 
 A change of `MaxKeys` looks at each batch that's being held, and none in line. A batch that's too large
 is split under the lock when its turn comes, which took 10 µs a key for two million cut to single keys.

@@ -436,6 +436,7 @@ export fn Batcher.ask(edit self, worker: WorkerId, request: Request, now: Time) 
   @end_rest_if_due(request.backend, now)
   lookup = Lookup { asker, lane, key: request.key, made_after: @ledger.writes(request.backend) }
   home = @home_for(lookup, now)
+  @gates[Int(request.backend)].reconsider(home)
   @join(home, lookup, request.deadline, now)
 }
 
@@ -960,7 +961,7 @@ spec fn only_splits(before: Batcher, after: Batcher) -> Bool {
   sends(before.ledger, after.ledger, before.gates, []) and moves_lines(before, after)
 }
 
-// Sends the first batch in a backend's line, or as much of it as fits, if there's room for a call.
+// Sends the next batch in a backend's line, or as much of it as fits, if there's room for a call.
 fn Batcher.send_from_line(edit self, backend: BackendId, now: Time) -> Call? {
   proved require @stirred.has(backend)
   claim moves_lines(old self, self) and identical(@stirred, old @stirred)
@@ -974,9 +975,39 @@ fn Batcher.send_from_line(edit self, backend: BackendId, now: Time) -> Call? {
     identical(self, old self) and not @gates[Int(backend)].can_move()
   }
 
-  first = try @gates[Int(backend)].next_to_leave()
-  id = if @ledger.fits(first) { first } else { @cut_to_fit(backend, first) }
+  if not @gates[Int(backend)].can_move() { return none }
+  next = @next_to_leave(backend, now)
+  id = if @ledger.fits(next) { next } else { @cut_to_fit(backend, next, now) }
   @send_whole(backend, id, now)
+}
+
+// Returns the first batch in line that isn't too late, or the very first if they all are. One that
+// has been passed over isn't judged again, so a long line costs no more for each call.
+fn Batcher.next_to_leave(edit self, backend: BackendId, now: Time) -> BatchId {
+  proved require @stirred.has(backend) and @gates[Int(backend)].can_move()
+  claim only_splits(old self, self) and @may_leave(backend, result)
+
+  loop {
+    decreases @gates[Int(backend)].line.contenders.size
+
+    first = @gates[Int(backend)].line.first() else never
+    if @gates[Int(backend)].line.is_passed_over(first) { return first }
+    if not @pass_over_if_too_late(backend, first, now) { return first }
+  }
+}
+
+// A batch is too late if a call that left now wouldn't be allowed its time by any of its lookups.
+// Returns whether it is.
+fn Batcher.pass_over_if_too_late(edit self, backend: BackendId, id: BatchId, now: Time) -> Bool {
+  proved require @may_leave(backend, id)
+
+  allowance = @planner.allowance(backend)
+  is_too_late = @ledger.batch(id).lookups.all((lookup, _) => {
+    @deadlines.times.get(lookup) is some(deadline) and deadline - now < allowance
+  })
+
+  if is_too_late { @gates[Int(backend)].pass_over(id) }
+  is_too_late
 }
 
 fn Batcher.send_whole(edit self, backend: BackendId, id: BatchId, now: Time) -> Call {
@@ -1008,34 +1039,41 @@ fn Batcher.send_whole(edit self, backend: BackendId, id: BatchId, now: Time) -> 
   call
 }
 
-// Returns a batch with as many of this one's wanted keys as a call can take. The rest stay in line.
-fn Batcher.cut_to_fit(edit self, backend: BackendId, whole: BatchId) -> BatchId {
+// Splits a batch until the part that should leave next fits in a call, and returns that. The other
+// parts stay in line.
+fn Batcher.cut_to_fit(edit self, backend: BackendId, whole: BatchId, now: Time) -> BatchId {
   proved require @may_leave(backend, whole)
   claim only_splits(old self, self) and @may_leave(backend, result) and @ledger.fits(result)
 
   trim(edit @ledger, edit @directory, whole)
-  var first = whole
-  while not @ledger.fits(first) {
-    decreases @ledger.batches[first].keys.size
-    invariant only_splits(old self, self) and @may_leave(backend, first)
-    invariant @ledger.batches.get(first) is some(batch) and batch.wants_every_key()
+  var next = whole
+  while not @ledger.fits(next) {
+    decreases @ledger.batches[next].keys.size
+    invariant only_splits(old self, self) and @may_leave(backend, next)
+    invariant @ledger.batches.get(next) is some(batch) and batch.wants_every_key()
 
     spec before = @ledger
-    first = @split_in_line(backend, first)
+    [first, second] = @split_in_line(backend, next)
     proof narrows_twice(old @ledger, before, @ledger)
+    next = first
+    if @pass_over_if_too_late(backend, first, now) {
+      if not @pass_over_if_too_late(backend, second, now) { next = second }
+    }
   }
 
-  first
+  next
 }
 
-// Gives a batch's place in line to its two parts, and returns the first.
-fn Batcher.split_in_line(edit self, backend: BackendId, id: BatchId) -> BatchId {
+// Gives a batch's place in line to its two parts, and returns them.
+fn Batcher.split_in_line(edit self, backend: BackendId, id: BatchId) -> [BatchId; 2] {
   proved require @may_leave(backend, id) and not @ledger.fits(id)
   proved require @ledger.batches[id].wants_every_key()
-  claim only_splits(old self, self) and @may_leave(backend, result)
-  claim @ledger.batches.get(result) is some(first)
-    and first.wants_every_key()
-    and first.keys.size < (old @ledger).batches[id].keys.size
+  claim only_splits(old self, self)
+  claim every part in result {
+    @may_leave(backend, part)
+      and @ledger.batches[part].wants_every_key()
+      and @ledger.batches[part].keys.size < (old @ledger).batches[id].keys.size
+  }
 
   batch = @ledger.batch(id)
   middle = cut_point(batch.keys.size, @ledger.max_keys(backend))
@@ -1057,7 +1095,7 @@ fn Batcher.split_in_line(edit self, backend: BackendId, id: BatchId) -> BatchId 
     for key in part.keys { @directory.add_holder(part.lane, key, part_id) }
   }
 
-  parts[0]
+  parts
 }
 
 fn send(

@@ -76,7 +76,7 @@ pub fn Batch.split(self, middle: Int) -> (Batch, Batch) {
     not result.0.lookups.is_empty() and not result.1.lookups.is_empty()
   }
 
-  claim if @wants_every_key() { result.0.wants_every_key() }
+  claim if @wants_every_key() { result.0.wants_every_key() and result.1.wants_every_key() }
   claim result.0.lane == @lane and result.1.lane == @lane
   claim every id: LookupId {
     if result.0.lookups.has(id) {

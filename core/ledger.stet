@@ -186,7 +186,10 @@ pub fn Ledger.split(edit self, id: BatchId, middle: Int) -> [BatchId; 2] {
   claim @batches[result[0]].own_limit == middle
     and @batches[result[1]].own_limit == (old @batches)[id].keys.size - middle
   claim if (old @batches)[id].wants_every_key() {
-    @is_wanted(result[0]) and @is_wanted(result[1]) and @batches[result[0]].wants_every_key()
+    @is_wanted(result[0])
+      and @is_wanted(result[1])
+      and @batches[result[0]].wants_every_key()
+      and @batches[result[1]].wants_every_key()
   }
 
   claim ends_call(old self, self, id)

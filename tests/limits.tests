@@ -123,6 +123,56 @@ test "a batch in line that nobody wants is dropped at once, and its place with i
   expect host.succeed(0) == "x=row" and host.poll() == "ann: b"
 }
 
+// Until a call returns rows, the next is allowed 30 ms.
+test "a batch is too late only if none of its unanswered lookups has time" {
+  var host = busy_host()
+  ann = host.start("ann")
+  host.ask(ann, "a", deadline: 30ms - 1us)
+  patient = host.ask(ann, "b", deadline: each(some(30ms), none))
+  host.ask(ann, "c")
+  expect host.poll() == ""
+
+  gives_up = each(false, true)
+  if gives_up { expect host.cancel(patient) == "b=canceled" }
+  _ = host.finish(0, :unavailable)
+  expect host.poll() == if gives_up { "c" } else { "a b" }
+}
+
+test "a batch that was passed over gets its turn back when a lookup shares its key" {
+  var host = busy_host(max_keys: 1)
+  ann = host.start("ann")
+  host.ask(ann, "a", deadline: 5ms)
+  host.ask(ann, "b c")
+  _ = host.finish(0, :unavailable)
+  expect host.poll() == "b" and host.wake_at == 5ms
+  host.ask(ann, "a")
+  _ = host.finish(1, :unavailable)
+  expect host.poll() == "a"
+}
+
+test "a half that's too late is passed over, and is still sent if there's room in time" {
+  var host = Host(max_keys: 2, max_calls: 1)
+  ann = host.start("ann")
+  host.ask(ann, "a", deadline: 5ms)
+  host.ask(ann, "b c")
+  expect host.poll() == "a b" and host.finish(0, :rejected) == ""
+  expect host.poll() == "b" and host.finish(1, :rejected) == "b=rejected"
+  expect host.poll() == "c" and host.finish(2, :rejected) == "c=rejected"
+  expect host.poll() == "a"
+}
+
+test "the parts of a batch that was too large are judged one by one" {
+  var host = busy_host(max_keys: 4)
+  ann = host.start("ann")
+  host.ask(ann, "a b c", deadline: 5ms)
+  host.ask(ann, "d e")
+  host.batcher.set_max_keys(prices, 1)
+  for position, key in ["d", "e", "a", "b", "c"] {
+    _ = host.finish(position, :unavailable)
+    expect host.poll() == key
+  }
+}
+
 test "time in line isn't response time" {
   var host = busy_host(max_wait: 1h)
   ann = host.start("ann")

@@ -46,6 +46,8 @@ data Batch {
   // It takes no new keys, being a part of a split batch, or no longer the newest in its lane.
   is_sealed: Bool = false,
   is_in_line: Bool = false,
+  // It has been found too late in line, and no lookup has joined it since.
+  is_too_late: Bool = false,
   sent_at: Time? = none,
   // A rest has started since it was sent.
   is_old: Bool = false,
@@ -64,6 +66,7 @@ pub type Model {
   backends: List<Backend> = [],
   batches: Map<BatchId, Batch> = Map(),
   opened: Int = 0,
+  deadlines: Map<LookupId, Time> = Map(),
   // The first lookup in each round that's still going on.
   rounds: Map<Scope, LookupId> = Map(),
 }
@@ -128,6 +131,7 @@ pub fn Model.end_rounds(edit self, threads: [Thread]) {
 }
 
 pub fn Model.ask(edit self, id: LookupId, lane: Lane, key: LookupKey, deadline: Time?, now: Time) {
+  if deadline is some(due) { @deadlines[id] = due }
   leaves_by = @leaves_by(lane, deadline, now)
   round = @rounds[lane.scope]
   fresh = Batch { lane, place: [@opened], round, opened_at: now, leaves_by }
@@ -154,6 +158,7 @@ pub fn Model.ask(edit self, id: LookupId, lane: Lane, key: LookupKey, deadline: 
   edit batch = @batches[home]
   batch.keys.push_unique(key)
   batch.lookups[id] = key
+  batch.is_too_late = false
   batch.leaves_by = min(batch.leaves_by, leaves_by)
 }
 
@@ -291,40 +296,54 @@ pub fn Model.doubtful_scopes(edit self, threads: [Thread], now: Time) -> List<Sc
   scopes
 }
 
-// Sends as much of a batch as there's room for, and returns the calls. The rest waits in line.
-fn Model.take_turn(edit self, id: BatchId, now: Time) -> List<BatchId> {
-  batch = copy @batches[id]
-  @batches[id].is_in_line = not @has_room(batch.lane, now)
-  if @batches[id].is_in_line { return [] }
+// The batch whose turn it is, if the backend has room and a line.
+fn Model.next_in_line(edit self, backend: BackendId, now: Time) -> BatchId? {
+  line = @batches
+    .filter((_, batch) => batch.is_in_line and batch.lane.backend == backend)
+    .keys()
+    .sorted_by(id => @batches[id].place)
+  lane = @batches[try line.first()].lane
+  if not @has_room(lane, now) { return none }
 
+  ends_by = now + @allowance(lane)
+  for id in line {
+    if @batches[id].lookups.all(
+      (lookup, _) => @deadlines.get(lookup) is some(due) and due < ends_by
+    ) {
+      @batches[id].is_too_late = true
+    }
+
+    if not @batches[id].is_too_late { return id }
+  }
+
+  line[0]
+}
+
+// Sends a batch and returns true, or else cuts it in two parts that stay in line.
+fn Model.take_turn(edit self, id: BatchId, now: Time) -> Bool {
+  batch = copy @batches[id]
   wanted = batch.keys.filter(key => batch.lookups.values().has(key))
   max_keys = @backend(batch.lane).settings.max_keys
   calls_needed = wanted.chunks(max_keys).count()
   if calls_needed == 1 {
+    @batches[id].is_in_line = false
     @batches[id].sent_at = now
-    return [id]
+    return true
   }
 
   @batches.swap_remove(id)
   middle = max_keys * (calls_needed / 2)
-  var parts = List<BatchId>()
   for part, keys in [wanted[..middle], wanted[middle..]] {
     lookups = batch.lookups.filter((_, key) => keys.has(key))
-    parts.push(@open(Batch {
-      ..batch,
-      place: batch.place + [part],
-      keys,
-      lookups,
-      is_sealed: true,
-    }))
+    place = batch.place + [part]
+    @open(Batch { ..batch, place, keys, lookups, is_sealed: true, is_too_late: false })
   }
 
-  parts.flat_map(part => @take_turn(part, now))
+  false
 }
 
 // Checks that a poll sent exactly the batches that it should have, and will come back for the rest.
 pub fn Model.check_poll(edit self, calls: [Call], wake_at: Time?, threads: [Thread], now: Time) {
-  var line = List<BatchId>()
   for id in @unsent() {
     is_seen_to_stay = not @may_leave_unseen(@batches[id]) and not calls.any(call => call.id == id)
     if @hold(id, threads, now) is some(hold) and (hold.is_needed or is_seen_to_stay) {
@@ -332,17 +351,21 @@ pub fn Model.check_poll(edit self, calls: [Call], wake_at: Time?, threads: [Thre
     } else if @batches[id].lookups.is_empty() {
       @batches.swap_remove(id)
     } else {
-      line.push(id)
+      @batches[id].is_in_line = true
     }
   }
 
   // Either backend may go first. Taking them in the library's order gives the parts the same ids.
-  line.sort_by(id => {
-    backend = @batches[id].lane.backend
-    (calls.find_last_where(call => call.lane.backend == backend) else 0, @batches[id].place)
-  })
+  backends = List
+    .filled_by(@backends.size, at => BackendId(at))
+    .sorted_by(backend => calls.find_last_where(call => call.lane.backend == backend) else 0)
+  var leaving = List<BatchId>()
+  for backend in backends {
+    while @next_in_line(backend, now) is some(id) {
+      if @take_turn(id, now) { leaving.push(id) }
+    }
+  }
 
-  leaving = line.flat_map(id => @take_turn(id, now))
   expect calls.map(call => call.id).sorted() == leaving.sorted()
   for call in calls {
     edit batch = @batches[call.id]

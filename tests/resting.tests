@@ -43,6 +43,15 @@ test "a negative rest is refused, and no rest is none" {
   expect host.poll() == "a b | c"
 }
 
+test "a trial goes to the first batch that isn't too late" {
+  var host = new_host()
+  host.go_down()
+  host.now = 100ms
+  host.ask(ann, "a b", deadline: 105ms)
+  host.ask(ann, "c")
+  expect host.poll() == "c"
+}
+
 test "a rest takes three unavailable calls, which rows interrupt and a rejection doesn't" {
   var host = new_host()
   host.end_calls([:unavailable, :unavailable, :rows([]), :unavailable, :rejected, :rejected])

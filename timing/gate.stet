@@ -54,7 +54,7 @@ pub fn Gate.has_room(self) -> Bool {
   }
 }
 
-pub spec fn Gate.can_move(self) -> Bool { @has_room() and not @line.is_empty() }
+pub fn Gate.can_move(self) -> Bool { @has_room() and not @line.is_empty() }
 
 // Whether there's room for any number of calls, so that a batch needn't take its turn.
 pub fn Gate.is_wide_open(self) -> Bool {
@@ -83,9 +83,15 @@ pub fn Gate.replace_in_line(edit self, id: BatchId, parts: [BatchId; 2], places:
   @line.add(parts[1], places[1])
 }
 
-// The first batch in line, if there's room for it.
-pub fn Gate.next_to_leave(self) -> BatchId? {
-  if @has_room() { @line.first() } else { none }
+pub fn Gate.pass_over(edit self, id: BatchId) {
+  proved require @line.has(id)
+
+  @line.set_passed_over(id, true)
+}
+
+// Has a batch judged again in its turn, if it was passed over.
+pub fn Gate.reconsider(edit self, id: BatchId) {
+  if @line.is_passed_over(id) { @line.set_passed_over(id, false) }
 }
 
 pub fn Gate.note_sent(edit self, id: BatchId) {

@@ -5,11 +5,17 @@ import ../core/terms { BatchId, Place }
 
 pub type Line {
   pub readonly places: Map<BatchId, Place> = Map(),
-  order: SortedMap<(Place, BatchId), ()> = SortedMap(),
+  // Those that haven't been passed over. They all go before any that has.
+  pub readonly contenders: Set<BatchId> = Set(),
+  // Each key starts with whether its batch has been passed over.
+  order: SortedMap<(Bool, Place, BatchId), ()> = SortedMap(),
 }
   claim @order.is_valid()
-  claim every id, place in @places { @order.has((place, id)) }
-  claim every entry in @order.entries() { @places.get(entry.key.1) == entry.key.0 }
+  claim every id in @contenders { @places.has(id) }
+  claim every id, place in @places { @order.has((not @contenders.has(id), place, id)) }
+  claim every entry in @order.entries() {
+    @places.get(entry.key.2) == entry.key.1 and @contenders.has(entry.key.2) != entry.key.0
+  }
 
 pub fn Line.new() -> Line {
   claim result.places.is_empty()
@@ -18,6 +24,8 @@ pub fn Line.new() -> Line {
 }
 
 pub fn Line.has(self, id: BatchId) -> Bool { @places.has(id) }
+
+pub fn Line.is_passed_over(self, id: BatchId) -> Bool { @has(id) and not @contenders.has(id) }
 
 pub fn Line.is_empty(self) -> Bool { @places.is_empty() }
 
@@ -29,7 +37,8 @@ pub fn Line.add(edit self, id: BatchId, place: Place) {
   }
 
   @places[id] = place
-  _ = @order.put((place, id), ())
+  @contenders.add(id)
+  _ = @order.put((false, place, id), ())
 }
 
 pub fn Line.remove(edit self, id: BatchId) {
@@ -38,17 +47,31 @@ pub fn Line.remove(edit self, id: BatchId) {
     other == id or @places.get(other) == (old @places).get(other)
   }
 
-  if @places.swap_remove(id) is some(place) { _ = @order.remove((place, id)) }
+  place = @places.swap_remove(id) else return
+  was_contender = @contenders.swap_remove(id)
+  _ = @order.remove((not was_contender, place, id))
+}
+
+// The batch keeps its place either way.
+pub fn Line.set_passed_over(edit self, id: BatchId, is_passed_over: Bool) {
+  proved require @has(id)
+
+  place = @places[id]
+  _ = @order.remove((not @contenders.has(id), place, id))
+  _ = @order.put((is_passed_over, place, id), ())
+  if is_passed_over { @contenders.swap_remove(id) } else { @contenders.add(id) }
 }
 
 pub fn Line.first(self) -> BatchId? {
   claim if result is some(id) {
-    @places.get(id) is some(lowest) and every _, place in @places { lowest <= place }
+    @places.get(id) is some(lowest) and every other, place in @places {
+      (@is_passed_over(id), lowest) <= (@is_passed_over(other), place)
+    }
   } else {
     @is_empty()
   }
 
-  (try @order.first()).key.1
+  (try @order.first()).key.2
 }
 
 test "the batch with the lowest place is first, whenever it joined" {
@@ -64,4 +87,17 @@ test "the batch with the lowest place is first, whenever it joined" {
   }
 
   expect line.first() is none and line.is_empty()
+}
+
+test "batches that were passed over come after the rest, and keep their places" {
+  var line = Line()
+  for id in 0..4 { line.add(BatchId(id), (BatchId(id), 0)) }
+  for id in [2, 1, 0] { line.set_passed_over(BatchId(id), true) }
+  line.set_passed_over(1, false)
+  for id in [1, 3, 0, 2] {
+    expect line.first() == BatchId(id)
+    line.remove(BatchId(id))
+  }
+
+  expect line.first() is none and line.contenders.is_empty()
 }

@@ -230,6 +230,13 @@ pub fn Planner.note_ended(edit self, id: BatchId, has_rows: Bool, now: Time) {
   for follower in flight.followers { @review_soon(follower) }
 }
 
+// How long a call to this backend is allowed, by the latest estimate.
+pub fn Planner.allowance(self, backend: BackendId) -> Duration {
+  require @paces.has(backend)
+
+  @paces[backend].latency.allowance()
+}
+
 // Whether this is a call that should have been answered by now.
 pub fn Planner.is_overdue(self, id: BatchId, now: Time) -> Bool {
   @flights.get(id) is some(flight) and now >= @overdue_at(flight)
@@ -238,7 +245,7 @@ pub fn Planner.is_overdue(self, id: BatchId, now: Time) -> Bool {
 fn Planner.overdue_at(self, flight: Flight) -> Time {
   require @paces.has(flight.backend)
 
-  flight.sent_at + @paces[flight.backend].latency.allowance()
+  flight.sent_at + @allowance(flight.backend)
 }
 
 fn Planner.review_soon(edit self, id: BatchId) {

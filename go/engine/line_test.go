@@ -60,6 +60,36 @@ func TestALongLineDoesNotSlowALookup(t *testing.T) {
 	}
 }
 
+// timeTurns passes over some batches, and then times lookups that each take a turn ahead of them.
+func timeTurns(t *testing.T, tooLate int) time.Duration {
+	e, _ := newEngine(t)
+	backend := must(e.AddBackend(Settings{MaxKeys: 1, LatencyGuess: time.Second, MaxCalls: 1}))
+	worker := must(e.StartWorker(""))
+	for i := range tooLate {
+		request := Request{Backend: backend, Key: strconv.Itoa(i), Deadline: start.Add(time.Second)}
+		must(e.Ask(worker, request, start))
+	}
+
+	best := time.Duration(math.MaxInt64)
+	for range 20 {
+		began := time.Now()
+		for range 50 {
+			must(e.Ask(worker, Request{Backend: backend, Key: "patient"}, start))
+			call := must(e.Poll(start)).Calls[0]
+			expect(t, call.Keys, []string{"patient"})
+			must(e.CallUnavailable(call.ID, start))
+		}
+		best = min(best, time.Since(began))
+	}
+	return best
+}
+
+func TestBatchesThatWerePassedOverDoNotSlowALookup(t *testing.T) {
+	if short, long := timeTurns(t, 10), timeTurns(t, 100_000); long > 5*short {
+		t.Errorf("turns took %v with a short line, and %v with a long one", short, long)
+	}
+}
+
 func TestAnHoursHangDoesNotFillMemory(t *testing.T) {
 	j := newJam(t)
 	var sizes []uint64
