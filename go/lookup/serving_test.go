@@ -2,6 +2,9 @@ package lookup
 
 import (
 	"context"
+	"math/rand/v2"
+	"strconv"
+	"sync"
 	"testing"
 	"time"
 )
@@ -39,4 +42,68 @@ func TestABulkCallsOwnLookupIsNotHeldForIt(t *testing.T) {
 
 func TestNorIsOneThatIsTwoCallsDeep(t *testing.T) {
 	inPatientShop(t, func(s *shop) { s.expectTeaAfter(26*ms, s.addRelay(8*ms, s.addRelay(8*ms, s.prices))) })
+}
+
+// askPromptly takes some steps, itself or in parts, and expects none to take longer than a call.
+func (s *shop) askPromptly(w *Worker, rng *rand.Rand) {
+	for range 1 + rng.IntN(2) {
+		if rng.IntN(4) == 0 {
+			seeds := [2]uint64{rng.Uint64(), rng.Uint64()}
+			w.Parallel(
+				func(part *Worker) { s.askPromptly(part, rand.New(rand.NewPCG(seeds[0], 0))) },
+				func(part *Worker) { s.askPromptly(part, rand.New(rand.NewPCG(seeds[1], 0))) },
+			)
+			continue
+		}
+		ask, began := s.prices.Ask, time.Now()
+		if rng.IntN(3) == 0 {
+			ask = s.prices.AskPrivate
+		}
+		must(ask(w, strconv.Itoa(rng.IntN(20))).Wait())
+		if took := time.Since(began); took > latency {
+			s.Errorf("a bulk call's lookup took %v", took)
+		}
+	}
+}
+
+// No worker here runs for any time, so a lookup can only be slow by being held for a call's answers.
+// Pages overlap, so a bulk call's lookup may join a batch that's already being held.
+func TestNoLookupThatServesACallWaitsForAnother(t *testing.T) {
+	for seed := range uint64(100) {
+		inPatientShop(t, func(s *shop) {
+			fetch := func(ctx context.Context, _ string, keys []string) ([]Row[string], error) {
+				rng := rand.New(rand.NewPCG(seed, uint64(must(strconv.Atoi(keys[0])))))
+				timed, cancel := context.WithTimeout(ctx, time.Minute)
+				defer cancel()
+				time.Sleep(time.Duration(rng.IntN(9000)) * time.Microsecond)
+				w := s.Start([]context.Context{ctx, timed, context.WithoutCancel(timed)}[rng.IntN(3)], "ann")
+				defer w.Done()
+				s.askPromptly(w, rng)
+				return nil, nil
+			}
+			other := must(New())
+			defer other.Close()
+			settings := Settings{MaxKeys: 3, MaxWait: 50 * ms, LatencyGuess: latency}
+			backends := []*Backend[string]{
+				s.prices, must(NewBackend(s.Batcher, settings, fetch)), must(NewBackend(other, settings, fetch)),
+			}
+
+			rng := rand.New(rand.NewPCG(seed, 0))
+			var pages sync.WaitGroup
+			for page := range 10 {
+				backend := backends[rng.IntN(len(backends))]
+				pages.Go(func() {
+					w := backend.batcher.Start(s.Context(), "ann")
+					defer w.Done()
+					_, _ = backend.Ask(w, strconv.Itoa(page)).Wait()
+				})
+				time.Sleep(time.Duration(rng.IntN(15)) * ms)
+			}
+			pages.Wait()
+			expectIdle(s.T, s.Batcher)
+		})
+		if t.Failed() {
+			t.Fatalf("with seed %d", seed)
+		}
+	}
 }
