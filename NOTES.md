@@ -24,6 +24,7 @@ None.
 12. One backend's limit or rest never applies to another's calls.
 13. A change of MaxKeys never cancels or fails a lookup.
 14. A refused change changes nothing, and one backend's change never applies to another.
+15. A lookup that's made to serve a call is never held for that call's answers.
 
 ## Other rules
 - A write covers one whole backend, with all of its keys and customers. One that changes two backends
@@ -40,6 +41,8 @@ None.
   if the lookup that set it gives up. A key that nobody wants takes up room until the batch leaves.
 - A held batch may keep to an older estimate. If it's held for a call, that's the time that the call
   was allowed when the wait began, even if another reply changes the estimate.
+- A worker serves a call if its context came from any Batcher's Fetch, even one that has ended. A batch
+  that it has added to is never again held for answers, even if its lookup gives up.
 - Both halves of a rejected call are sent as soon as there's room, and take no new keys. If all n keys
   are bad, that's 2n - 1 calls, or fewer if MaxKeys is lowered meanwhile.
 - A bad key isn't remembered, so each page that asks for it pays for a whole search.

@@ -110,6 +110,29 @@ If its backend has room, a batch leaves at the first of these:
 A backend has one estimate for all sizes of call. So a call that's much slower than recent ones, such
 as a large one after many small ones, can miss a deadline by having been held, for `MaxWait` at most.
 
+## Lookups inside a bulk call
+
+A Fetch can look things up in another backend. Start its worker with the context that it was given, or
+one derived from that:
+
+```go
+func fetchOffers(ctx context.Context, customer string, skus []string) ([]lookup.Row[int], error) {
+	ctx, cancel := context.WithTimeout(ctx, time.Second)
+	defer cancel()
+	worker := batcher.Start(ctx, customer)
+	defer worker.Done()
+	price, err := prices.Ask(worker, skus[0]).Wait()
+	…
+}
+```
+
+That worker *serves* the call, and so do its parts. Their lookups may be held while workers are
+running, but never for any call's answers. In go/engine, start each such worker, parts included, with
+`StartServingWorker(customer)` in place of `StartWorker(customer)`.
+
+The library can't know this of a worker with an unrelated context, such as `context.Background()`. Its
+lookups can be held, for up to `MaxWait`, for the answers to the very call that's waiting for them.
+
 ## Changing MaxKeys
 
 A backend's `MaxKeys` can go up or down at any time, from any goroutine. Setting the value that it
@@ -237,6 +260,7 @@ These are only tested, by examples and by an audit that compares random historie
 - That a lookup shares a batch or a call whenever it may.
 - That a batch is held while waiting could help, going by who's running, and leaves as soon as it's
   full or waiting can't. So the calls that a page needs at once go side by side.
+- That a lookup which serves a call is never held for any call's answers.
 - That the oldest batch that isn't too late leaves a line first, so that none waits for ever.
 - Which batches count as full, that one fills up to a raised `MaxKeys`, and that one that's too large
   takes the fewest calls.

@@ -317,12 +317,13 @@ export fn Batcher.set_max_keys(edit self, backend: BackendId, max_keys: Int) fai
 }
 
 // Registers a running worker for a customer. If its scope is :everyone, it can only ask for public
-// data.
-export fn Batcher.start_worker(edit self, scope: Scope) -> WorkerId {
+// data. If it makes lookups for a bulk call, say that it serves one, and they'll never be held for
+// any call's answers.
+export fn Batcher.start_worker(edit self, scope: Scope, serves_call: Bool = false) -> WorkerId {
   claim (old @workers).scope_of(result) is none and @workers.scope_of(result) == scope
   claim leaves_other_workers(old self, self, result)
 
-  @workers.start(scope)
+  @workers.start(scope, serves_call)
 }
 
 // Says that a worker will make no more lookups. Those that it has made are still answered.
@@ -437,6 +438,7 @@ export fn Batcher.ask(edit self, worker: WorkerId, request: Request, now: Time) 
   lookup = Lookup { asker, lane, key: request.key, made_after: @ledger.writes(request.backend) }
   home = @home_for(lookup, now)
   @gates[Int(request.backend)].reconsider(home)
+  if @workers.serves_call(worker) { @planner.note_serving(home) }
   @join(home, lookup, request.deadline, now)
 }
 

@@ -18,6 +18,7 @@ const key_count = 7
 // An `order` is a place in the sequence of lookups, writes and calls.
 data Asked {
   asker: Scope,
+  serves_call: Bool,
   lane: Lane,
   key: u8,
   time: Time,
@@ -76,8 +77,7 @@ fn Audit.step(edit self) {
   match @rng.below(16) {
     0 => {
       scope = [Scope.everyone, customer("ann"), customer("bo")][@rng.below(3)]
-      worker = @batcher.start_worker(scope)
-      @threads[worker] = Thread { scope }
+      _ = @start(scope)
     }
     1 => {
       write = Write { backend: BackendId(@rng.below(2)), order: @next_order() }
@@ -94,10 +94,17 @@ fn Audit.step(edit self) {
   @model.end_rounds(@threads.values())
 }
 
+fn Audit.start(edit self, scope: Scope) -> WorkerId {
+  serves_call = @rng.below(5) == 0
+  worker = @batcher.start_worker(scope, serves_call)
+  @threads[worker] = Thread { scope, serves_call }
+  worker
+}
+
 fn Audit.work(edit self) {
   if @threads.is_empty() { return }
   worker = @threads.key_at(@rng.below(@threads.size))
-  scope = @threads[worker].scope
+  thread = @threads[worker]
 
   match @rng.below(9) {
     0 => {
@@ -106,18 +113,19 @@ fn Audit.work(edit self) {
     }
     1 => {
       @batcher.unblock(worker)
-      @threads[worker] = Thread { scope }
+      @threads[worker] = Thread { ..thread, is_away: false, awaits: none }
     }
     2 | 3 | 4 => {
-      awaits = @rng.choice(@unanswered.filter((_, asked) => asked.asker == scope).keys())
+      awaits = @rng.choice(@unanswered.filter((_, asked) => asked.asker == thread.scope).keys())
       @batcher.block(worker, awaits)
-      @threads[worker] = Thread { scope, is_away: awaits is none, awaits }
+      @threads[worker] = Thread { ..thread, is_away: awaits is none, awaits }
     }
-    else => @ask(worker, scope)
+    else => @ask(worker)
   }
 }
 
-fn Audit.ask(edit self, worker: WorkerId, scope: Scope) {
+fn Audit.ask(edit self, worker: WorkerId) {
+  Thread { scope, serves_call, .. } = copy @threads[worker]
   backend = BackendId(@rng.below(2))
   key = u8(@rng.below(key_count))
   is_private = scope is not :everyone and @rng.below(2) == 0
@@ -126,10 +134,20 @@ fn Audit.ask(edit self, worker: WorkerId, scope: Scope) {
 
   lane = Lane { backend, scope: if is_private { scope } else { :everyone } }
   allowance = @model.allowance(lane)
-  asked = Asked { asker: scope, lane, key, time: @now, deadline, allowance, order: @next_order() }
+  asked = Asked {
+    asker: scope,
+    serves_call,
+    lane,
+    key,
+    time: @now,
+    deadline,
+    allowance,
+    order: @next_order(),
+  }
+
   expect @unanswered.put(id, asked) is none
   @model.begin_rounds(scope, id)
-  @model.ask(id, lane, [key], deadline, @now)
+  @model.ask(id, @threads[worker], lane, [key], deadline, @now)
 }
 
 fn Audit.set_max_keys(edit self) {
@@ -147,9 +165,10 @@ fn Audit.set_max_keys(edit self) {
 
 // Lookups that come one at a time seldom make a batch large enough to be split several times.
 fn Audit.ask_for_many(edit self) {
-  worker = @batcher.start_worker(:everyone)
-  for _ in 0..8 { @ask(worker, :everyone) }
+  worker = @start(:everyone)
+  for _ in 0..8 { @ask(worker) }
   @batcher.finish_worker(worker)
+  @threads.swap_remove(worker)
   @model.end_rounds(@threads.values())
 }
 
@@ -265,7 +284,7 @@ fn Audit.check_call(self, call: Call) {
 }
 
 // A lookup that's held back will be sent in time for its backend to reply, and someone could still
-// join it.
+// join it. If it serves a call, that someone isn't waiting for an answer.
 fn Audit.check_held(self, asked: Asked) {
   expect @wakes_by(asked.time + @settings[Int(asked.lane.backend)].max_wait)
   if asked.deadline is some(deadline) {
@@ -274,7 +293,8 @@ fn Audit.check_held(self, asked: Asked) {
 
   expect @threads.any((_, thread) => {
     is_waiting = thread.awaits is some(id) and @unanswered.has(id)
-    may_run = not thread.is_away and not (is_waiting and @in_flight.is_empty())
+    may_run =
+      not thread.is_away and not (is_waiting and (asked.serves_call or @in_flight.is_empty()))
     may_run and (asked.lane.scope is :everyone or asked.lane.scope == thread.scope)
   })
 }

@@ -36,7 +36,9 @@ pub fn Host.new(
   host
 }
 
-pub fn Host.start(edit self, name: Str) -> WorkerId { @batcher.start_worker(customer(name)) }
+pub fn Host.start(edit self, name: Str, serves_call: Bool = false) -> WorkerId {
+  @batcher.start_worker(customer(name), serves_call)
+}
 
 // Asks for each word as a key, and returns the last lookup.
 pub fn Host.ask(

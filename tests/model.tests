@@ -7,7 +7,7 @@ import /core/ledger { Call }
 import /core/reply { Reply }
 import /core/terms { BackendId, BatchId, Lane, LookupId, LookupKey, Scope, Time }
 
-pub data Thread { scope: Scope, is_away: Bool = false, awaits: LookupId? = none }
+pub data Thread { scope: Scope, serves_call: Bool, is_away: Bool = false, awaits: LookupId? = none }
 
 data Backend {
   settings: Settings,
@@ -45,6 +45,8 @@ data Batch {
   lookups: Map<LookupId, LookupKey> = Map(),
   // It takes no new keys, being a part of a split batch, or no longer the newest in its lane.
   is_sealed: Bool = false,
+  // A worker that serves a call has made one of its lookups.
+  serves_call: Bool = false,
   is_in_line: Bool = false,
   // It has been found too late in line, and no lookup has joined it since.
   is_too_late: Bool = false,
@@ -130,7 +132,15 @@ pub fn Model.end_rounds(edit self, threads: [Thread]) {
   @rounds.retain((scope, _) => running.any(thread => scope is :everyone or scope == thread.scope))
 }
 
-pub fn Model.ask(edit self, id: LookupId, lane: Lane, key: LookupKey, deadline: Time?, now: Time) {
+pub fn Model.ask(
+  edit self,
+  id: LookupId,
+  asker: Thread,
+  lane: Lane,
+  key: LookupKey,
+  deadline: Time?,
+  now: Time,
+) {
   if deadline is some(due) { @deadlines[id] = due }
   leaves_by = @leaves_by(lane, deadline, now)
   round = @rounds[lane.scope]
@@ -159,6 +169,7 @@ pub fn Model.ask(edit self, id: LookupId, lane: Lane, key: LookupKey, deadline: 
   batch.keys.push_unique(key)
   batch.lookups[id] = key
   batch.is_too_late = false
+  if asker.serves_call { batch.serves_call = true }
   batch.leaves_by = min(batch.leaves_by, leaves_by)
 }
 
@@ -247,6 +258,7 @@ fn Model.hold(edit self, id: BatchId, threads: [Thread], now: Time) -> Hold? {
 
   lookups = crew.filter_map(thread => thread.awaits).filter(lookup => @home_of(lookup) is not none)
   if lookups.size < crew.size { return Hold { is_needed: true, until: batch.leaves_by } }
+  if batch.serves_call { return none }
 
   awaited = lookups.filter(lookup => lookup < batch.round).filter_map(lookup => @home_of(lookup))
   var is_needed = false

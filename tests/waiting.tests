@@ -180,6 +180,26 @@ test "it keeps to the time that it had allowed, when another reply changes the e
   expect host.poll() == "" and host.wake_at == 30ms
 }
 
+test "it stops waiting when a lookup that serves a call joins it, but not while a worker runs" {
+  var host = second_round(8ms, max_wait: 5ms)
+  expect host.poll() == ""
+  server = host.start("cy", serves_call: true)
+  key = each("b", "c")
+  lookup = host.ask(server, key)
+  expect host.poll() == ""
+  host.batcher.block(server, lookup)
+  expect host.poll() == if key == "b" { "b" } else { "b c" }
+}
+
+test "it stops waiting even if the worker that serves a call asked while it was away" {
+  var host = second_round(8ms, max_wait: 5ms)
+  server = host.start("cy", serves_call: true)
+  host.batcher.block(server, none)
+  expect host.poll() == ""
+  host.ask(server, "c")
+  expect host.poll() == "b c"
+}
+
 test "it stops waiting when the call is split" {
   var host = Host(max_wait: 1s)
   host.ask_and_block("ann", "a b")

@@ -34,7 +34,14 @@ fn Pace.latest_start(self, deadline: Time?, now: Time) -> Time {
 type Round = LookupId
 
 // The time for which a batch may gather keys.
-type Window { lane: Lane, round: Round, opened_at: Time, closes_at: Time }
+type Window {
+  lane: Lane,
+  round: Round,
+  opened_at: Time,
+  closes_at: Time,
+  // Whether a bulk call has made one of the batch's lookups.
+  serves_call: Bool = false,
+}
 
 // A time that has always come, and that puts the oldest batch first. A deadline that had already
 // passed can close a window before it opened.
@@ -168,6 +175,16 @@ pub fn Planner.note_lookup(edit self, id: BatchId, deadline: Time?, now: Time) {
     @windows[id].closes_at = latest
     @reviews.set(id, @windows[id].soon())
   }
+}
+
+// Says that a bulk call needs the batch. That call can't end until the batch does, and nor can any
+// that it serves in turn, so the batch is no longer held for anyone's answers.
+pub fn Planner.note_serving(edit self, id: BatchId) {
+  claim only_hastens(old self, self)
+
+  edit window = @windows.get(id) else return
+  window.serves_call = true
+  @review_soon(id)
 }
 
 // Ends any wait for more keys, so that the next poll sends the batch.
@@ -309,6 +326,7 @@ fn Planner.review(edit self, id: BatchId, workers: Workers, now: Time) {
 // Finds a call to hold the batch for. A worker has to be waiting on it for a lookup from an earlier
 // round, or a page that needs several calls would make one after the other.
 fn Planner.find_leader(self, window: Window, workers: Workers, now: Time) -> BatchId? {
+  if window.serves_call { return none }
   workers.find_awaited(window.lane.scope, window.round, call => {
     @is_worth_waiting_for(call, window, now)
   })

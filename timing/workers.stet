@@ -9,7 +9,7 @@ pub data Awaited { lookup: LookupId, batch: BatchId? }
 // A worker that's away is blocked on something that the library can't see.
 pub type Activity = running | waiting(Awaited) | away
 
-type Worker { scope: Scope, activity: Activity }
+type Worker { scope: Scope, activity: Activity, serves_call: Bool }
 
 // The workers who could ask for data in one scope, apart from those who are away.
 type Crew {
@@ -74,16 +74,18 @@ pub fn Workers.is_empty(self) -> Bool {
 
 pub fn Workers.scope_of(self, id: WorkerId) -> read Scope? { (try @workers.get(id)).scope }
 
+pub fn Workers.serves_call(self, id: WorkerId) -> Bool { @workers.get(id)?.serves_call == true }
+
 pub spec fn Workers.activity_of(self, id: WorkerId) -> Activity? { @workers.get(id)?.activity }
 
 pub spec fn Workers.awaited_by(self, id: WorkerId) -> LookupId? {
   if @activity_of(id) is some(:waiting(awaited)) { awaited.lookup } else { none }
 }
 
-pub fn Workers.start(edit self, take scope: Scope) -> WorkerId {
+pub fn Workers.start(edit self, take scope: Scope, serves_call: Bool = false) -> WorkerId {
   id = WorkerId(@next_id)
   @next_id += 1
-  @workers[id] = Worker { scope, activity: :away }
+  @workers[id] = Worker { scope, activity: :away, serves_call }
   @set_activity(id, :running)
   id
 }

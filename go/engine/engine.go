@@ -91,6 +91,16 @@ func (e *Engine) SetMaxKeys(backend BackendID, maxKeys int) error {
 
 // StartWorker registers a running worker. With no customer, it can only ask for public data.
 func (e *Engine) StartWorker(customer string) (WorkerID, error) {
+	return e.startWorker(customer, false)
+}
+
+// StartServingWorker is StartWorker for a worker that makes lookups for a bulk call. Those are never
+// held for any call's answers, which may be waiting for them.
+func (e *Engine) StartServingWorker(customer string) (WorkerID, error) {
+	return e.startWorker(customer, true)
+}
+
+func (e *Engine) startWorker(customer string, servesCall bool) (WorkerID, error) {
 	var pins runtime.Pinner
 	defer pins.Unpin()
 	scope := &C.batcher_Scope{kind: C.batcher_Scope_everyone}
@@ -100,7 +110,7 @@ func (e *Engine) StartWorker(customer string) (WorkerID, error) {
 	}
 	var id C.int64_t
 	err := e.try(func() status {
-		return C.batcher_try_Batcher_start_worker(e.heap, e.batcher, scope, &id)
+		return C.batcher_try_Batcher_start_worker(e.heap, e.batcher, scope, C.bool(servesCall), &id)
 	})
 	return WorkerID(id), err
 }

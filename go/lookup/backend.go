@@ -22,7 +22,8 @@ type Row[V any] struct {
 }
 
 // Fetch makes one bulk call, and may return its rows in any order. The customer is empty for public
-// data. A call serves many requests, so ctx has none of their deadlines: give it a timeout.
+// data. A call serves many requests, so ctx has none of their deadlines: give it a timeout. To look
+// something up in another backend, start the worker with ctx, or a context derived from it.
 //
 // After an error or a panic, each half of the keys is tried again, unless the error wraps
 // ErrUnavailable.

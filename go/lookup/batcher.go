@@ -39,6 +39,10 @@ type Batcher struct {
 	wakeAt  time.Time
 }
 
+// inCall is the key that marks a Fetch's context, and so any that's derived from it. All Batchers
+// share it, since their calls may serve each other's.
+type inCall struct{}
+
 // A receiver is a Pending of any type. The rows are a []Row of that type, or nil.
 type receiver interface {
 	receive(answer engine.Answer, rows any, callErr error)
@@ -58,7 +62,7 @@ func New() (*Batcher, error) {
 		pending: map[engine.LookupID]receiver{},
 		watched: watchList{},
 	}
-	b.ctx, b.stop = context.WithCancel(context.Background())
+	b.ctx, b.stop = context.WithCancel(context.WithValue(context.Background(), inCall{}, true))
 	return b, nil
 }
 

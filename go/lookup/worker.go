@@ -30,12 +30,19 @@ type Worker struct {
 
 // Start registers a worker. When ctx ends, each of its unanswered lookups gets ctx's error, even
 // after Done, and it holds no batch back any more. The customer is empty for a guest.
+//
+// If ctx is a Fetch's, or is derived from one, the worker serves that call, and its lookups are never
+// held for any call's answers.
 func (b *Batcher) Start(ctx context.Context, customer string) *Worker {
 	w := &Worker{batcher: b, ctx: ctx, ended: ctx.Done(), customer: customer}
 	w.unanswered = map[engine.LookupID]struct{}{}
 	w.stopWatching = context.AfterFunc(ctx, func() { w.report(func(time.Time) {}) })
+	start := b.engine.StartWorker
+	if ctx.Value(inCall{}) != nil {
+		start = b.engine.StartServingWorker
+	}
 	b.report(func(time.Time) {
-		w.id, _ = b.engine.StartWorker(customer)
+		w.id, _ = start(customer)
 		b.watched.add(w)
 		b.endIfDue(w.ended)
 	})
