@@ -3,6 +3,7 @@ package lookup
 import (
 	"context"
 	"fmt"
+	"math/rand/v2"
 	"strconv"
 	"testing"
 	"time"
@@ -87,4 +88,72 @@ func TestAStepWaitsForThePreviousStepsSlowerReply(t *testing.T) {
 		s.runParts(s.Context(), 60, s.inTurn(stock, s.addTimed("prices", 100, steadily)))
 		s.expectCallsInAnyOrder("0s stock 40", "0s stock 20", "10.1ms prices 60")
 	})
+}
+
+// A page's parts all take the same steps, and each call takes a slightly different time. A step may
+// use several backends, or an earlier step's, and a part may take it in a part of its own.
+func TestEachStepTakesOneRoundTripAndTheFewestCalls(t *testing.T) {
+	const spread = 200 * time.Microsecond
+	for seed := range uint64(200) {
+		inPatientShop(t, func(s *shop) {
+			rng := rand.New(rand.NewPCG(seed, 0))
+			jittery := func(keys []string) time.Duration {
+				rng := rand.New(rand.NewPCG(seed, uint64(must(strconv.Atoi(keys[0])))))
+				return latency + time.Duration(rng.Int64N(spread.Microseconds()))*time.Microsecond
+			}
+			parts, fewestCalls := 1+rng.IntN(20), 0
+			var backends []*Backend[string]
+			var callsNeeded []int
+			for range 3 {
+				maxKeys := 1 + rng.IntN(12)
+				backends = append(backends, s.addTimed("any", maxKeys, jittery))
+				callsNeeded = append(callsNeeded, (parts+maxKeys-1)/maxKeys)
+			}
+
+			steps := make([]func(*Worker, string), 1+rng.IntN(4))
+			goesAway := rng.IntN(4) == 0
+			for i := range steps {
+				used, isPrivate, isNested := rng.Perm(3)[:1+rng.IntN(2)], rng.IntN(2) == 0, rng.IntN(3) == 0
+				for _, at := range used {
+					fewestCalls += callsNeeded[at]
+				}
+				step := func(w *Worker, key string) {
+					var asked []*Pending[string]
+					for _, at := range used {
+						ask := backends[at].Ask
+						if isPrivate {
+							ask = backends[at].AskPrivate
+						}
+						asked = append(asked, ask(w, key))
+					}
+					for _, p := range asked {
+						s.expect(p, key, nil)
+					}
+				}
+				steps[i] = step
+				if isNested {
+					steps[i] = func(w *Worker, key string) { w.Parallel(func(part *Worker) { step(part, key) }) }
+				}
+			}
+
+			s.runParts(s.Context(), parts, func(w *Worker, key string) {
+				for _, step := range steps {
+					if goesAway {
+						w.Away(func() { time.Sleep(spread) })
+					}
+					step(w, key)
+				}
+			})
+			if took := time.Since(s.opened); took > time.Duration(len(steps))*(latency+2*spread) {
+				t.Errorf("%d steps took %v", len(steps), took)
+			}
+			// No batch is held for a part that's away.
+			if !goesAway && len(s.calls) != fewestCalls {
+				t.Errorf("got calls %q, want %d", s.calls, fewestCalls)
+			}
+		})
+		if t.Failed() {
+			t.Fatalf("with seed %d", seed)
+		}
+	}
 }
