@@ -41,6 +41,11 @@ None.
   if the lookup that set it gives up. A key that nobody wants takes up room until the batch leaves.
 - A held batch may keep to an older estimate. If it's held for a call, that's the time that the call
   was allowed when the wait began, even if another reply changes the estimate.
+- A worker's step goes up only when it blocks on an unanswered lookup. One that starts, or comes back
+  from `Away` or `Parallel`, catches up to the latest step of its customer's workers since none of them
+  was running. A guest goes by all workers. So pages that run at the same moment can share a step.
+- A call is at the latest step of the lookups that it was sent for. A batch is held for it only if that's
+  earlier than the step of each lookup that has joined the batch, leaving out those in a first step.
 - A worker serves a call if its context came from any Batcher's Fetch, even one that has ended. A batch
   that it has added to is never again held for answers, even if its lookup gives up.
 - Both halves of a rejected call are sent as soon as there's room, and take no new keys. If all n keys

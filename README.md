@@ -107,6 +107,15 @@ If its backend has room, a batch leaves at the first of these:
 - Every worker who could add to it is blocked, and no answer to an earlier round of lookups is
   expected to wake one in time. A round ends whenever they're all blocked.
 
+**After a page's first step, its keys wait only for the answers to an earlier step.** A lookup is one
+*step* past those that its worker has blocked on, and parts share their steps with their parent. So a
+page's prices wait for its slower stock reply, but never for another call of its prices.
+
+The limit is that steps are only counted, as nobody knows what a worker will ask for next. A step can
+wait for an earlier step's reply that brings it no keys, even another page's. Parts that reach the same
+backend after different numbers of steps may take a call each. And a lookup in a first step can be
+held for any earlier round.
+
 A backend has one estimate for all sizes of call. So a call that's much slower than recent ones, such
 as a large one after many small ones, can miss a deadline by having been held, for `MaxWait` at most.
 
@@ -259,7 +268,7 @@ These are only tested, by examples and by an audit that compares random historie
 (tests/):
 - That a lookup shares a batch or a call whenever it may.
 - That a batch is held while waiting could help, going by who's running, and leaves as soon as it's
-  full or waiting can't. So the calls that a page needs at once go side by side.
+  full or waiting can't. So the calls that a page needs at once go side by side, in each of its steps.
 - That a lookup which serves a call is never held for any call's answers.
 - That the oldest batch that isn't too late leaves a line first, so that none waits for ever.
 - Which batches count as full, that one fills up to a raised `MaxKeys`, and that one that's too large

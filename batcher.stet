@@ -361,6 +361,7 @@ export fn Batcher.block(edit self, worker: WorkerId, on: LookupId?) fails Misuse
     if batch.lookups[lookup].asker != scope { fail :not_own_lookup }
     is_in_line = @gates[Int(batch.lane.backend)].line.has(home)
     activity = :waiting(Awaited { lookup, batch: if is_in_line { none } else { home } })
+    @workers.step_past(worker, batch.lookups[lookup].step)
   }
 
   @workers.set_activity(worker, activity)
@@ -435,10 +436,12 @@ export fn Batcher.ask(edit self, worker: WorkerId, request: Request, now: Time) 
   asker = @scope_of(worker)
   @note_asking(asker)
   @end_rest_if_due(request.backend, now)
-  lookup = Lookup { asker, lane, key: request.key, made_after: @ledger.writes(request.backend) }
+  step = @workers.step_of(worker)
+  made_after = @ledger.writes(request.backend)
+  lookup = Lookup { asker, lane, key: request.key, made_after, step }
   home = @home_for(lookup, now)
   @gates[Int(request.backend)].reconsider(home)
-  if @workers.serves_call(worker) { @planner.note_serving(home) }
+  @planner.note_asker(home, step, @workers.serves_call(worker))
   @join(home, lookup, request.deadline, now)
 }
 
@@ -1118,7 +1121,7 @@ fn send(
 
   trim(edit ledger, edit directory, id)
   call = ledger.send(id)
-  planner.note_sent(id, call.lane.backend, now)
+  planner.note_sent(id, call.lane.backend, ledger.batch(id).latest_step(), now)
   call
 }
 

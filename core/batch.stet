@@ -1,6 +1,6 @@
 // The lookups that share one bulk call.
 
-import ./terms { BatchId, KeyLimit, Lane, Lookup, LookupId, LookupKey, Place, WriteCount }
+import ./terms { BatchId, KeyLimit, Lane, Lookup, LookupId, LookupKey, Place, Step, WriteCount }
 
 pub type Batch {
   pub readonly lane: Lane,
@@ -43,6 +43,12 @@ pub fn Batch.add(edit self, id: LookupId, take lookup: Lookup) {
 }
 
 pub fn Batch.remove(edit self, id: LookupId) { @lookups.swap_remove(id) }
+
+pub fn Batch.latest_step(self) -> Step {
+  var latest: Step = 0
+  for _, lookup in @lookups { latest = max(latest, lookup.step) }
+  latest
+}
 
 pub spec fn Batch.wants_every_key(self) -> Bool {
   every key in @keys {

@@ -26,8 +26,11 @@ pub data Lane { backend: BackendId, scope: Scope }
 // How many writes had been reported for a backend when something happened.
 pub type WriteCount = Size
 
+// How many answers had to come, one after another, before a lookup could be made.
+pub type Step = Size
+
 // `asker` is the scope of the worker that made it, who may have finished since.
-pub data Lookup { asker: Scope, lane: Lane, key: LookupKey, made_after: WriteCount }
+pub data Lookup { asker: Scope, lane: Lane, key: LookupKey, made_after: WriteCount, step: Step = 0 }
 
 pub type KeyLimit = Int where it >= 1
 

@@ -97,7 +97,7 @@ fn Audit.step(edit self) {
 fn Audit.start(edit self, scope: Scope) -> WorkerId {
   serves_call = @rng.below(5) == 0
   worker = @batcher.start_worker(scope, serves_call)
-  @threads[worker] = Thread { scope, serves_call }
+  @threads[worker] = Thread { scope, serves_call, step: @model.running_step(scope) }
   worker
 }
 
@@ -113,12 +113,14 @@ fn Audit.work(edit self) {
     }
     1 => {
       @batcher.unblock(worker)
-      @threads[worker] = Thread { ..thread, is_away: false, awaits: none }
+      step = max(thread.step, if thread.is_away { @model.running_step(thread.scope) } else { 0 })
+      @threads[worker] = Thread { ..thread, step, is_away: false, awaits: none }
     }
     2 | 3 | 4 => {
       awaits = @rng.choice(@unanswered.filter((_, asked) => asked.asker == thread.scope).keys())
       @batcher.block(worker, awaits)
-      @threads[worker] = Thread { ..thread, is_away: awaits is none, awaits }
+      step = max(thread.step, if awaits is some(lookup) { @model.step_of(lookup) + 1 } else { 0 })
+      @threads[worker] = Thread { ..thread, step, is_away: awaits is none, awaits }
     }
     else => @ask(worker)
   }
@@ -245,6 +247,7 @@ fn Audit.poll(edit self) {
     expect @settings[Int(backend)].rest > 0s and @outages.count(down => down == backend) >= 3
   }
 
+  @model.end_rounds(@threads.values())
   @model.check_poll(work.calls, work.wake_at, @threads.values(), @now)
   for call in work.calls {
     @check_call(call)

@@ -7,7 +7,13 @@ import /core/ledger { Call }
 import /core/reply { Reply }
 import /core/terms { BackendId, BatchId, Lane, LookupId, LookupKey, Scope, Time }
 
-pub data Thread { scope: Scope, serves_call: Bool, is_away: Bool = false, awaits: LookupId? = none }
+pub data Thread {
+  scope: Scope,
+  serves_call: Bool,
+  step: Int,
+  is_away: Bool = false,
+  awaits: LookupId? = none,
+}
 
 data Backend {
   settings: Settings,
@@ -47,6 +53,8 @@ data Batch {
   is_sealed: Bool = false,
   // A worker that serves a call has made one of its lookups.
   serves_call: Bool = false,
+  // The step of each lookup that has joined it. Once it's sent, those that it was sent for.
+  steps: List<Int> = [],
   is_in_line: Bool = false,
   // It has been found too late in line, and no lookup has joined it since.
   is_too_late: Bool = false,
@@ -69,6 +77,9 @@ pub type Model {
   batches: Map<BatchId, Batch> = Map(),
   opened: Int = 0,
   deadlines: Map<LookupId, Time> = Map(),
+  steps: Map<LookupId, Int> = Map(),
+  // The steps at which each scope's workers have run, since none was running.
+  running_steps: Map<Scope, List<Int>> = Map(),
   // The first lookup in each round that's still going on.
   rounds: Map<Scope, LookupId> = Map(),
 }
@@ -130,7 +141,20 @@ pub fn Model.begin_rounds(edit self, asker: Scope, id: LookupId) {
 pub fn Model.end_rounds(edit self, threads: [Thread]) {
   running = threads.filter(thread => not thread.is_away and @home_of(thread.awaits) is none)
   @rounds.retain((scope, _) => running.any(thread => scope is :everyone or scope == thread.scope))
+  @running_steps.retain(
+    (scope, _) => running.any(thread => scope is :everyone or scope == thread.scope)
+  )
+  for thread in running {
+    for scope in [thread.scope, :everyone] {
+      @running_steps.get_or_insert(scope, []).push_unique(thread.step)
+    }
+  }
 }
+
+// The step that a worker catches up to, when it starts or comes back.
+pub fn Model.running_step(self, scope: Scope) -> Int { @running_steps.get(scope)?.max() else 0 }
+
+pub fn Model.step_of(self, lookup: LookupId) -> Int { @steps[lookup] }
 
 pub fn Model.ask(
   edit self,
@@ -142,6 +166,7 @@ pub fn Model.ask(
   now: Time,
 ) {
   if deadline is some(due) { @deadlines[id] = due }
+  @steps[id] = asker.step
   leaves_by = @leaves_by(lane, deadline, now)
   round = @rounds[lane.scope]
   fresh = Batch { lane, place: [@opened], round, opened_at: now, leaves_by }
@@ -169,6 +194,7 @@ pub fn Model.ask(
   batch.keys.push_unique(key)
   batch.lookups[id] = key
   batch.is_too_late = false
+  if batch.sent_at is none { batch.steps.push(asker.step) }
   if asker.serves_call { batch.serves_call = true }
   batch.leaves_by = min(batch.leaves_by, leaves_by)
 }
@@ -260,7 +286,12 @@ fn Model.hold(edit self, id: BatchId, threads: [Thread], now: Time) -> Hold? {
   if lookups.size < crew.size { return Hold { is_needed: true, until: batch.leaves_by } }
   if batch.serves_call { return none }
 
-  awaited = lookups.filter(lookup => lookup < batch.round).filter_map(lookup => @home_of(lookup))
+  awaited = lookups
+    .filter(lookup => lookup < batch.round)
+    .filter_map(lookup => @home_of(lookup))
+    .filter(
+      call => batch.steps.all(own => own == 0 or @batches[call].steps.all(step => step < own))
+    )
   var is_needed = false
   for call in awaited {
     sent_at = @batches[call].sent_at else continue
@@ -340,6 +371,7 @@ fn Model.take_turn(edit self, id: BatchId, now: Time) -> Bool {
   if calls_needed == 1 {
     @batches[id].is_in_line = false
     @batches[id].sent_at = now
+    @batches[id].steps = batch.lookups.map((lookup, _) => @steps[lookup])
     return true
   }
 

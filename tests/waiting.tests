@@ -243,6 +243,41 @@ test "a page that fills a call doesn't wait for its reply before sending the res
   expect host.poll() == "c | d"
 }
 
+// Two of Ann's parts are waiting for a price each, and the first has just had its answer.
+fn second_step() -> Host {
+  var host = Host(max_keys: 2, max_wait: 1s)
+  for keys in ["a b", "c"] { host.ask_and_block("ann", keys) }
+  _ = host.poll()
+  host.now = 10ms
+  _ = host.succeed(0)
+  host
+}
+
+test "a step's keys wait for the previous step's reply, but not for their own step's" {
+  var host = second_step()
+  host.batcher.block(0, host.ask(0, "d e f", stock))
+  expect host.poll() == "d e"
+  host.now = 11ms
+  expect host.poll() == "" and host.succeed(1) == "c=row"
+  host.batcher.block(1, host.ask(1, "g h", stock))
+  expect host.poll() == "f g | h"
+}
+
+test "a step's calls go side by side, though another page's first step shares their batches" {
+  var host = second_step()
+  host.batcher.block(0, host.ask(0, "d", stock))
+  bo = host.start("bo")
+  host.batcher.block(bo, host.ask(bo, "e", stock))
+  expect host.poll() == "d e"
+
+  host.now = 11ms
+  cy = host.start("cy")
+  host.batcher.block(cy, host.ask(cy, "f", stock))
+  expect host.poll() == "" and host.succeed(1) == "c=row"
+  host.batcher.block(1, host.ask(1, "f", stock))
+  expect host.poll() == "f"
+}
+
 test "a page that shares a call doesn't wait for its reply before sending the rest" {
   var host = Host(max_wait: 1s)
   host.ask_and_block("bo", "a")

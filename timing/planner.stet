@@ -1,7 +1,7 @@
 // Decides when to send each batch.
 
 import ../core/ledger { Ledger }
-import ../core/terms { BackendId, BatchId, Lane, LookupId, Scope, Time }
+import ../core/terms { BackendId, BatchId, Lane, LookupId, Scope, Step, Time }
 import ./agenda { Agenda }
 import ./latency { Latency }
 import ./workers { Workers }
@@ -39,8 +39,8 @@ type Window {
   round: Round,
   opened_at: Time,
   closes_at: Time,
-  // Whether a bulk call has made one of the batch's lookups.
-  serves_call: Bool = false,
+  // The batch is held only for the answers to a call whose step is below this.
+  step_limit: Int = Int.max_value(),
 }
 
 // A time that has always come, and that puts the oldest batch first. A deadline that had already
@@ -49,6 +49,8 @@ fn Window.soon(self) -> Time { min(@opened_at, @closes_at) }
 
 type Flight {
   backend: BackendId,
+  // The latest step of the lookups that it was sent for.
+  step: Step,
   sent_at: Time,
   // The batches that have been held for the lookups that this call's answers may lead to.
   followers: Set<BatchId> = Set(),
@@ -177,14 +179,19 @@ pub fn Planner.note_lookup(edit self, id: BatchId, deadline: Time?, now: Time) {
   }
 }
 
-// Says that a bulk call needs the batch. That call can't end until the batch does, and nor can any
-// that it serves in turn, so the batch is no longer held for anyone's answers.
-pub fn Planner.note_serving(edit self, id: BatchId) {
+// Narrows the calls that a batch may be held for, by who is adding to it. A lookup that serves a
+// call waits for none, since any of them may be waiting for it. One that's past its first step
+// waits only for an earlier step, since its own step's calls should go side by side.
+pub fn Planner.note_asker(edit self, id: BatchId, step: Step, serves_call: Bool) {
   claim only_hastens(old self, self)
 
+  if step == 0 and not serves_call { return }
+  limit = if serves_call { 0 } else { step }
   edit window = @windows.get(id) else return
-  window.serves_call = true
-  @review_soon(id)
+  if limit < window.step_limit {
+    window.step_limit = limit
+    @review_soon(id)
+  }
 }
 
 // Ends any wait for more keys, so that the next poll sends the batch.
@@ -223,10 +230,10 @@ pub fn Planner.note_quiet(edit self, scope: Scope) {
   for id in batches.keys() { @review_soon(id) }
 }
 
-pub fn Planner.note_sent(edit self, id: BatchId, backend: BackendId, now: Time) {
+pub fn Planner.note_sent(edit self, id: BatchId, backend: BackendId, step: Step, now: Time) {
   proved require @pace_of(backend) is not none
 
-  @flights[id] = Flight { backend, sent_at: now }
+  @flights[id] = Flight { backend, step, sent_at: now }
 }
 
 // Only a call that worked is learned from, since a quick refusal says nothing of how long rows
@@ -326,15 +333,16 @@ fn Planner.review(edit self, id: BatchId, workers: Workers, now: Time) {
 // Finds a call to hold the batch for. A worker has to be waiting on it for a lookup from an earlier
 // round, or a page that needs several calls would make one after the other.
 fn Planner.find_leader(self, window: Window, workers: Workers, now: Time) -> BatchId? {
-  if window.serves_call { return none }
   workers.find_awaited(window.lane.scope, window.round, call => {
     @is_worth_waiting_for(call, window, now)
   })
 }
 
-// Whether a call left before the window opened, and is likely to wake its workers before it closes.
+// Whether a call is of an early enough step, left before the window opened, and is likely to wake
+// its workers before it closes.
 fn Planner.is_worth_waiting_for(self, call: BatchId, window: Window, now: Time) -> Bool {
   flight = @flights.get(call) else return false
+  if flight.step >= window.step_limit { return false }
   expected_at = flight.sent_at + @paces[flight.backend].latency.typical
   flight.sent_at < window.opened_at and expected_at < window.closes_at and now < @overdue_at(flight)
 }

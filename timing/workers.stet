@@ -1,6 +1,6 @@
 // Tracks the host's workers, to tell who might still ask for more keys.
 
-import ../core/terms { BatchId, LookupId, Scope, WorkerId }
+import ../core/terms { BatchId, LookupId, Scope, Step, WorkerId }
 
 // A lookup, and the batch that it's in. That's none while the batch is in line, so that a search of
 // the awaited batches skips a whole line in one step.
@@ -9,11 +9,14 @@ pub data Awaited { lookup: LookupId, batch: BatchId? }
 // A worker that's away is blocked on something that the library can't see.
 pub type Activity = running | waiting(Awaited) | away
 
-type Worker { scope: Scope, activity: Activity, serves_call: Bool }
+// `step` is that of its next lookup.
+type Worker { scope: Scope, activity: Activity, serves_call: Bool, step: Step = 0 }
 
 // The workers who could ask for data in one scope, apart from those who are away.
 type Crew {
   running: Set<WorkerId> = Set(),
+  // The latest step of any who have run since nobody was running.
+  step: Step = 0,
   waiting: Map<BatchId?, Map<WorkerId, LookupId>> = Map(),
 }
 
@@ -75,6 +78,22 @@ pub fn Workers.is_empty(self) -> Bool {
 pub fn Workers.scope_of(self, id: WorkerId) -> read Scope? { (try @workers.get(id)).scope }
 
 pub fn Workers.serves_call(self, id: WorkerId) -> Bool { @workers.get(id)?.serves_call == true }
+
+pub fn Workers.step_of(self, id: WorkerId) -> Step {
+  proved require @scope_of(id) is not none
+
+  @workers[id].step
+}
+
+// Says that a worker's next lookup has to come after the answer to one of this step.
+pub fn Workers.step_past(edit self, id: WorkerId, step: Step) {
+  proved require @scope_of(id) is not none
+
+  edit worker = @workers[id]
+  if worker.step > step { return }
+  worker.step = step
+  worker.step += 1
+}
 
 pub spec fn Workers.activity_of(self, id: WorkerId) -> Activity? { @workers.get(id)?.activity }
 
@@ -144,9 +163,16 @@ pub fn Workers.set_activity(edit self, id: WorkerId, activity: Activity) {
 
   if activity is :waiting(awaited) { @sleepers.get_or_insert(awaited.lookup, Set()).add(id) }
 
-  update_crew(edit @crews, :everyone, id, previous, activity)
+  // A part that starts goes on from its parent's step, and a parent that comes back from its
+  // parts'. The library isn't told who is whose, so it goes by the customer's workers who are
+  // running.
+  if previous is :away and activity is :running and @crews.get(worker.scope) is some(crew) {
+    worker.step = max(worker.step, crew.step)
+  }
+
+  update_crew(edit @crews, :everyone, id, worker.step, previous, activity)
   if worker.scope is not :everyone {
-    update_crew(edit @crews, worker.scope, id, previous, activity)
+    update_crew(edit @crews, worker.scope, id, worker.step, previous, activity)
   }
 }
 
@@ -154,6 +180,7 @@ fn update_crew(
   edit crews: Map<Scope, Crew>,
   scope: Scope,
   id: WorkerId,
+  step: Step,
   from: Activity,
   to: Activity,
 ) {
@@ -168,6 +195,8 @@ fn update_crew(
   edit crew = crews.get_or_insert(scope, Crew {})
   crew.leave(id, from)
   crew.enter(id, to)
+  if to is :running { crew.step = max(crew.step, step) }
+  if crew.running.is_empty() { crew.step = 0 }
   if crew.running.is_empty() and crew.waiting.is_empty() { crews.swap_remove(scope) }
 }
 

@@ -101,14 +101,15 @@ func (w *Worker) Parallel(parts ...func(*Worker)) {
 		children[i] = b.Start(w.ctx, w.customer)
 	}
 
-	// Likewise the last part hands straight back to w, so there's no moment when nobody is running.
+	// Likewise the last part hands straight back to w, so there's no moment when nobody is running,
+	// and w goes on from the step that its parts have reached.
 	unfinished := len(parts)
 	finish := func(child *Worker) {
 		child.report(func(now time.Time) {
-			child.finish()
 			if unfinished--; unfinished == 0 {
 				w.comeBack(now)
 			}
+			child.finish()
 		})
 	}
 
