@@ -16,6 +16,7 @@ go test ./...
 ```
 
 To use it from your own module, run `go mod edit -require batcher@v0.0.0 -replace batcher=PATH/go`.
+If you vendor your modules, run `go mod vendor` after each build of the library.
 
 ## Use it
 
@@ -311,3 +312,4 @@ is split under the lock when its turn comes, which took 10 µs a key for two mil
 | go/engine, go/lookup | The cgo binding, and the API for goroutines |
 | go/cmd/productpage | The demo |
 | test/hosts.sh | Builds the library, and runs the Go tests and the demo |
+| test/vendor.sh | Runs the example above in a module that vendors the library |

@@ -9,7 +9,7 @@ import "C"
 
 import (
 	"cmp"
-	_ "embed"
+	"embed"
 	"fmt"
 	"math"
 	"runtime"
@@ -17,10 +17,11 @@ import (
 	"unsafe"
 )
 
-// Embedding the archive is what makes Go's build cache notice a new one.
+// Embedding the library's files is what makes Go's build cache notice new ones, and go mod vendor copy
+// them. The linker leaves this unused copy out of the program.
 //
-//go:embed lib/libbatcher.a
-var _ string
+//go:embed lib
+var _ embed.FS
 
 // Engine is one batcher. Only one goroutine may use it at a time.
 type Engine struct {
