@@ -82,7 +82,8 @@ None.
   trial is over, it doesn't count if it's unavailable, and it resets the count if it returns rows.
 - A rest's errors come from the next poll, even if the rest is over by then. A lookup whose deadline
   has come by that poll times out instead.
-- In Go, Rest is rounded up to a whole microsecond.
+- In Go, Rest is rounded up to a whole microsecond, and MaxWait and LatencyGuess down. A negative setting
+  is refused, however small.
 - A held batch that has as many keys as a new MaxKeys, or more, is full, and none of it is held any
   longer. A batch that has been full isn't held again after a raise.
 - A batch or a half that's too large stays whole until its turn to leave, so a raise before then spares

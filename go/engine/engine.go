@@ -8,7 +8,6 @@ package engine
 import "C"
 
 import (
-	"cmp"
 	"embed"
 	"fmt"
 	"math"
@@ -73,7 +72,7 @@ func (e *Engine) AddBackend(settings Settings) (BackendID, error) {
 		max_wait:      micros(settings.MaxWait),
 		latency_guess: micros(settings.LatencyGuess),
 		max_calls:     C.int64_t(settings.MaxCalls),
-		rest:          microsAwayFromZero(settings.Rest),
+		rest:          microsRoundedUp(settings.Rest),
 	}
 	var out C.batcher_IntOrMisuse
 	err := e.try(func() status {
@@ -306,11 +305,21 @@ func unwrap[T any](err error, ok bool, union unsafe.Pointer) (T, error) {
 	return *(*T)(union), nil
 }
 
-func micros(d time.Duration) C.batcher_Duration { return C.batcher_Duration(d.Microseconds()) }
+// micros rounds down, so that the library sees any negative time as negative.
+func micros(d time.Duration) C.batcher_Duration {
+	whole := C.batcher_Duration(d.Microseconds())
+	if d%time.Microsecond < 0 {
+		whole--
+	}
+	return whole
+}
 
-// microsAwayFromZero is for a setting whose zero means off.
-func microsAwayFromZero(d time.Duration) C.batcher_Duration {
-	return micros(d) + C.batcher_Duration(cmp.Compare(d%time.Microsecond, 0))
+// microsRoundedUp is for a setting whose zero means off. A negative one stays negative.
+func microsRoundedUp(d time.Duration) C.batcher_Duration {
+	if d%time.Microsecond > 0 {
+		return micros(d) + 1
+	}
+	return micros(d)
 }
 
 // lend lets the library read a string in place, for as long as it's pinned.
