@@ -250,6 +250,8 @@ events to it and polls it: go/lookup, or your own event loop.
   Setting the same value changes nothing.
 - A backend never has more calls in flight than `MaxCalls`. After a poll, a batch is in line only if
   its own backend has that many, or has a trial call in flight. Some lookup wants each batch in line.
+- A batch that has a lookup with no deadline is never passed over in line, even if it was too late
+  before that lookup joined it.
 - Only a call that's reported as unavailable can start a rest, and only for its own backend. So a bad
   key can't, unless your Fetch reports it that way.
 - During a rest the backend is sent no call. New lookups are turned away for exactly `Rest`.
@@ -271,7 +273,8 @@ These are only tested, by examples and by an audit that compares random historie
 - That a batch is held while waiting could help, going by who's running, and leaves as soon as it's
   full or waiting can't. So the calls that a page needs at once go side by side, in each of its steps.
 - That a lookup which serves a call is never held for any call's answers.
-- That the oldest batch that isn't too late leaves a line first, so that none waits for ever.
+- Which batches with deadlines are too late, and that the oldest of the others leaves a line first, so
+  that none waits for ever.
 - Which batches count as full, that one fills up to a raised `MaxKeys`, and that one that's too large
   takes the fewest calls.
 - That it's the third unavailable call that starts a rest, and that a call which is rejected after the

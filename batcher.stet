@@ -25,7 +25,7 @@ import ./core/terms {
 import ./timing/agenda { Agenda }
 import ./timing/gate {
   CallLimit, Gate, covers_ended_call, gates_cover, honors_rests, is_in_line, keeps_health,
-  keeps_limits, only_shortens_lines, starts_no_rest,
+  keeps_limits, keeps_lines, only_shortens_lines, passes_over_no_more, starts_no_rest,
 }
 import ./timing/latency { Latency }
 import ./timing/planner {
@@ -94,6 +94,7 @@ pub type Batcher {
   claim gates_cover(@gates, @ledger)
   claim tracks_unsent(@planner, @gates, @ledger)
   claim lists_stirred(@gates, @stirred)
+  claim spares_the_patient(@gates, @ledger, @deadlines)
   // A backend that rests has no lookup waiting to be sent.
   claim every id, home in @ledger.homes {
     if is_stranded(@gates, @ledger, home) { @turned_away.has(id) }
@@ -137,6 +138,15 @@ spec fn tracks_unsent(planner: Planner, gates: [Gate], ledger: Ledger) -> Bool {
 spec fn lists_stirred(gates: [Gate], stirred: Set<BackendId>) -> Bool {
   (every backend in stirred { 0 <= Int(backend) < gates.size })
     and every at, gate in gates { not gate.can_move() or stirred.has(BackendId(at)) }
+}
+
+// No batch that's passed over has a lookup with no deadline.
+spec fn spares_the_patient(gates: [Gate], ledger: Ledger, deadlines: Agenda<LookupId>) -> Bool {
+  every gate in gates {
+    every id, home in ledger.homes {
+      if gate.line.is_passed_over(home) { deadlines.times.has(id) }
+    }
+  }
 }
 
 // Whether the batch is unsent, and its backend is resting.
@@ -459,6 +469,7 @@ fn Batcher.join(
   now: Time,
 ) -> LookupId {
   proved require @ledger.can_join(home, lookup)
+  proved require every gate in @gates { not gate.line.is_passed_over(home) }
   proved require lookup.made_after == @ledger.writes(lookup.lane.backend)
   claim adds_lookup(old @ledger, @ledger, result) and @ledger.pending(result) == old lookup
   claim keeps_batches(old @ledger, @ledger) and only_hastens(old @planner, @planner)
@@ -476,6 +487,9 @@ fn Batcher.join(
 
   is_resting = @gates[Int(lookup.lane.backend)].is_resting()
   id = @ledger.join(home, lookup)
+
+  // The batches are as they were, and what follows only hastens them.
+  prove @planner.covers(@ledger)
   if is_resting { @turned_away.add(id) }
   if @ledger.is_full(home) { @planner.note_full(home) }
   @planner.note_lookup(home, deadline, now)
@@ -565,6 +579,8 @@ export fn Batcher.cancel(edit self, lookup: LookupId) -> List<Answer> {
   if not withdraw(edit @ledger, edit @directory, edit @gates, lookup) { return [] }
   answer = Answer { lookup, outcome: :canceled }
   note_answered(edit @deadlines, edit @workers, [answer])
+  prove every id, home in @ledger.homes { (old @ledger).homes.get(id) == home and id != lookup }
+  proof still_spares(old self, @gates, @ledger, @deadlines)
   [answer]
 }
 
@@ -765,6 +781,8 @@ fn Batcher.time_out(edit self, now: Time) -> List<Answer> {
 
   proof stays_stirred(old @gates, @gates, @stirred)
   note_answered(edit @deadlines, edit @workers, answers)
+  prove every id, home in @ledger.homes { (old @ledger).homes.get(id) == home }
+  proof still_spares(old self, @gates, @ledger, @deadlines)
   answers
 }
 
@@ -810,6 +828,18 @@ fn Batcher.answer_turned_away(edit self) -> List<Answer> {
   prove every _, home in @ledger.homes { not is_stranded(@gates, @ledger, home) }
   note_answered(edit @deadlines, edit @workers, answers)
   answers
+}
+
+proof fn still_spares(before: Batcher, gates: [Gate], ledger: Ledger, deadlines: Agenda<LookupId>) {
+  require only_shortens_lines(before.gates, gates)
+  require every id, home in ledger.homes {
+    before.ledger.homes.get(id) == home
+      and deadlines.times.get(id) == before.deadlines.times.get(id)
+  }
+
+  claim spares_the_patient(gates, ledger, deadlines)
+
+  prove every at, gate in gates { passes_over_no_more(before.gates[at].line, gate.line) }
 }
 
 proof fn stays_stirred(before: [Gate], after: [Gate], stirred: Set<BackendId>) {
@@ -877,6 +907,7 @@ fn Batcher.send_due(edit self, now: Time) -> List<Call> {
     invariant keeps_homes(old @ledger, @ledger)
     invariant @planner.covers(@ledger) and gates_cover(@gates, @ledger)
     invariant tracks_unsent(@planner, @gates, @ledger) and lists_stirred(@gates, @stirred)
+    invariant every at, gate in @gates { passes_over_no_more((old @gates)[at].line, gate.line) }
 
     batch = @ledger.batch(id)
     backend = batch.lane.backend
@@ -966,6 +997,12 @@ spec fn only_splits(before: Batcher, after: Batcher) -> Bool {
   sends(before.ledger, after.ledger, before.gates, []) and moves_lines(before, after)
 }
 
+// Batches may have been passed over, and nothing else has happened.
+spec fn only_judges(before: Batcher, after: Batcher) -> Bool {
+  identical(after, Batcher { ..before, gates: after.gates })
+    and keeps_lines(before.gates, after.gates)
+}
+
 // Sends the next batch in a backend's line, or as much of it as fits, if there's room for a call.
 fn Batcher.send_from_line(edit self, backend: BackendId, now: Time) -> Call? {
   proved require @stirred.has(backend)
@@ -990,10 +1027,17 @@ fn Batcher.send_from_line(edit self, backend: BackendId, now: Time) -> Call? {
 // has been passed over isn't judged again, so a long line costs no more for each call.
 fn Batcher.next_to_leave(edit self, backend: BackendId, now: Time) -> BatchId {
   proved require @stirred.has(backend) and @gates[Int(backend)].can_move()
-  claim only_splits(old self, self) and @may_leave(backend, result)
+  claim only_judges(old self, self) and @may_leave(backend, result)
+
+  // A lookup with no deadline never loses its turn.
+  claim every id, home in @ledger.homes {
+    places = @gates[Int(backend)].line.places
+    if places.get(home) is some(place) and place < places[result] { @deadlines.times.has(id) }
+  }
 
   loop {
     decreases @gates[Int(backend)].line.contenders.size
+    invariant only_judges(old self, self)
 
     first = @gates[Int(backend)].line.first() else never
     if @gates[Int(backend)].line.is_passed_over(first) { return first }
@@ -1005,6 +1049,22 @@ fn Batcher.next_to_leave(edit self, backend: BackendId, now: Time) -> BatchId {
 // Returns whether it is.
 fn Batcher.pass_over_if_too_late(edit self, backend: BackendId, id: BatchId, now: Time) -> Bool {
   proved require @may_leave(backend, id)
+  claim only_judges(old self, self)
+  claim if result and not (old @gates)[Int(backend)].line.is_passed_over(id) {
+    @gates[Int(backend)].line.contenders.size < (old @gates)[Int(backend)].line.contenders.size
+  }
+
+  claim if result {
+    @gates[Int(backend)].line.is_passed_over(id)
+  } else {
+    identical(self, old self)
+  }
+
+  claim every other: BatchId {
+    if (old @gates)[Int(backend)].line.is_passed_over(other) {
+      @gates[Int(backend)].line.is_passed_over(other)
+    }
+  }
 
   allowance = @planner.allowance(backend)
   is_too_late = @ledger.batch(id).lookups.all((lookup, _) => {
@@ -1058,15 +1118,31 @@ fn Batcher.cut_to_fit(edit self, backend: BackendId, whole: BatchId, now: Time) 
     invariant @ledger.batches.get(next) is some(batch) and batch.wants_every_key()
 
     spec before = @ledger
+    spec size = @ledger.batches[next].keys.size
     [first, second] = @split_in_line(backend, next)
     proof narrows_twice(old @ledger, before, @ledger)
-    next = first
-    if @pass_over_if_too_late(backend, first, now) {
-      if not @pass_over_if_too_late(backend, second, now) { next = second }
-    }
+    prove delays_no_lookup(old self, self)
+    next = @part_to_leave(backend, first, second, now)
+    prove @ledger.batches[next].keys.size < size
   }
 
   next
+}
+
+// Chooses between the two parts of a batch whose turn it was, as `next_to_leave` would.
+fn Batcher.part_to_leave(
+  edit self,
+  backend: BackendId,
+  first: BatchId,
+  second: BatchId,
+  now: Time,
+) -> BatchId {
+  proved require @may_leave(backend, first) and @may_leave(backend, second)
+  claim only_judges(old self, self) and (result == first or result == second)
+  claim result == first or @gates[Int(backend)].line.is_passed_over(first)
+
+  if not @pass_over_if_too_late(backend, first, now) { return first }
+  if @pass_over_if_too_late(backend, second, now) { first } else { second }
 }
 
 // Gives a batch's place in line to its two parts, and returns them.
@@ -1074,10 +1150,11 @@ fn Batcher.split_in_line(edit self, backend: BackendId, id: BatchId) -> [BatchId
   proved require @may_leave(backend, id) and not @ledger.fits(id)
   proved require @ledger.batches[id].wants_every_key()
   claim only_splits(old self, self)
-  claim every part in result {
-    @may_leave(backend, part)
-      and @ledger.batches[part].wants_every_key()
-      and @ledger.batches[part].keys.size < (old @ledger).batches[id].keys.size
+  claim every part_id in result {
+    @may_leave(backend, part_id)
+      and @ledger.batches.get(part_id) is some(part)
+      and part.wants_every_key()
+      and part.keys.size < (old @ledger).batches[id].keys.size
   }
 
   batch = @ledger.batch(id)
@@ -1212,6 +1289,13 @@ fn Batcher.judge_backend(edit self, backend: BackendId, call: BatchId, reply: Re
     @directory.stop_gathering(batch.lane, id)
     @directory.release(batch.lane, batch.keys, id)
     @turned_away.extend(batch.lookups.keys())
+  }
+
+  // Only this backend has begun to rest, and the loop has seen each of its unsent batches.
+  prove every id: BatchId {
+    if is_stranded(@gates, @ledger, id) and not is_stranded(old @gates, @ledger, id) {
+      @ledger.backend_of(id) == backend and unsent.has(id)
+    }
   }
 }
 

@@ -82,7 +82,8 @@ pub fn Batch.split(self, middle: Int) -> (Batch, Batch) {
     not result.0.lookups.is_empty() and not result.1.lookups.is_empty()
   }
 
-  claim if @wants_every_key() { result.0.wants_every_key() and result.1.wants_every_key() }
+  claim if @wants_every_key() { result.0.wants_every_key() }
+  claim if @wants_every_key() { result.1.wants_every_key() }
   claim result.0.lane == @lane and result.1.lane == @lane
   claim every id: LookupId {
     if result.0.lookups.has(id) {
@@ -95,6 +96,8 @@ pub fn Batch.split(self, middle: Int) -> (Batch, Batch) {
   keys = @keys.keys()
   prove every key in @keys { keys[..middle].has(key) != keys[middle..].has(key) }
   prove @keys.has(keys[0]) and @keys.has(keys[middle])
+  prove every key in keys[..middle] { @keys.has(key) }
+  prove every key in keys[middle..] { @keys.has(key) }
   (opened, ahead) = @place
   (@narrowed_to(keys[..middle], @place), @narrowed_to(keys[middle..], (opened, ahead + middle)))
 }
@@ -111,6 +114,7 @@ pub fn cut_point(keys: Size, max_keys: KeyLimit) -> Int {
 fn Batch.narrowed_to(self, kept: [LookupKey], place: Place) -> Batch {
   require not kept.is_empty()
   proved require place.1 + kept.size <= Int.max_value()
+  claim if @wants_every_key() and every key in kept { @keys.has(key) } { result.wants_every_key() }
   claim every id: LookupId {
     if @lookups.get(id) is some(lookup) and kept.has(lookup.key) {
       result.lookups.get(id) == lookup

@@ -73,6 +73,7 @@ pub fn Gate.leave_line(edit self, id: BatchId) { @line.remove(id) }
 pub fn Gate.replace_in_line(edit self, id: BatchId, parts: [BatchId; 2], places: [Place; 2]) {
   proved require parts[0] != parts[1] and not @line.has(parts[0]) and not @line.has(parts[1])
   claim identical(self, Gate { ..old self, line: @line })
+  claim passes_over_no_more(old @line, @line)
   claim every other: BatchId {
     @line.has(other)
       == (other == parts[0] or other == parts[1] or (other != id and (old @line).has(other)))
@@ -169,7 +170,23 @@ pub spec fn only_shortens_lines(before: [Gate], after: [Gate]) -> Bool {
   after.size == before.size and every at, gate in before {
     later = after[at]
     identical(later, Gate { ..gate, line: later.line })
+      and passes_over_no_more(gate.line, later.line)
       and every id, _ in later.line.places { gate.line.has(id) }
+  }
+}
+
+pub spec fn passes_over_no_more(before: Line, after: Line) -> Bool {
+  every id: BatchId {
+    if after.is_passed_over(id) { before.is_passed_over(id) }
+  }
+}
+
+// Nothing has happened, except that batches may have been passed over or reconsidered.
+pub spec fn keeps_lines(before: [Gate], after: [Gate]) -> Bool {
+  after.size == before.size and every at, gate in before {
+    later = after[at]
+    identical(later, Gate { ..gate, line: later.line })
+      and identical(later.line.places, gate.line.places)
   }
 }
 

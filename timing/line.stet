@@ -32,6 +32,7 @@ pub fn Line.is_empty(self) -> Bool { @places.is_empty() }
 pub fn Line.add(edit self, id: BatchId, place: Place) {
   proved require not @has(id)
   claim @places.get(id) == place
+  claim every other: BatchId { @is_passed_over(other) == (old self).is_passed_over(other) }
   claim every other: BatchId {
     other == id or @places.get(other) == (old @places).get(other)
   }
@@ -44,6 +45,10 @@ pub fn Line.add(edit self, id: BatchId, place: Place) {
 pub fn Line.remove(edit self, id: BatchId) {
   claim not @has(id) and if (old self).has(id) { @places.size < old @places.size }
   claim every other: BatchId {
+    if @is_passed_over(other) { (old self).is_passed_over(other) }
+  }
+
+  claim every other: BatchId {
     other == id or @places.get(other) == (old @places).get(other)
   }
 
@@ -55,6 +60,15 @@ pub fn Line.remove(edit self, id: BatchId) {
 // The batch keeps its place either way.
 pub fn Line.set_passed_over(edit self, id: BatchId, is_passed_over: Bool) {
   proved require @has(id)
+  claim identical(@places, old @places)
+  claim every other: BatchId {
+    @is_passed_over(other)
+      == if other == id { is_passed_over } else { (old self).is_passed_over(other) }
+  }
+
+  claim if is_passed_over and not (old self).is_passed_over(id) {
+    @contenders.size < old @contenders.size
+  }
 
   place = @places[id]
   _ = @order.remove((not @contenders.has(id), place, id))
