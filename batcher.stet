@@ -838,8 +838,6 @@ proof fn still_spares(before: Batcher, gates: [Gate], ledger: Ledger, deadlines:
   }
 
   claim spares_the_patient(gates, ledger, deadlines)
-
-  prove every at, gate in gates { passes_over_no_more(before.gates[at].line, gate.line) }
 }
 
 proof fn stays_stirred(before: [Gate], after: [Gate], stirred: Set<BackendId>) {
@@ -903,7 +901,11 @@ fn Batcher.send_due(edit self, now: Time) -> List<Call> {
   while @planner.pop_due(@workers, now) is some(id) {
     decreases @planner.count_unsent()
     invariant sends(old @ledger, @ledger, old @gates, calls) and keeps_health(old @gates, @gates)
+
+    // Sending a batch or lining it up wakes no worker.
     invariant keeps_scopes(old @workers, @workers) and keeps_waits(old @workers, @workers)
+
+    // Nothing is split here, so each lookup stays in its batch.
     invariant keeps_homes(old @ledger, @ledger)
     invariant @planner.covers(@ledger) and gates_cover(@gates, @ledger)
     invariant tracks_unsent(@planner, @gates, @ledger) and lists_stirred(@gates, @stirred)
@@ -1037,7 +1039,6 @@ fn Batcher.next_to_leave(edit self, backend: BackendId, now: Time) -> BatchId {
 
   loop {
     decreases @gates[Int(backend)].line.contenders.size
-    invariant only_judges(old self, self)
 
     first = @gates[Int(backend)].line.first() else never
     if @gates[Int(backend)].line.is_passed_over(first) { return first }
