@@ -298,8 +298,8 @@ A lookup takes about 2 µs from Go, mostly under the Batcher's one lock (`go tes
 or about 7 µs with two million pending. Watching a worker's context costs about as much as one more
 lookup. When every worker is blocked, deciding whether to wait looks at each call that they're
 waiting for, which takes up to 200 µs with 20,000 calls stuck. It skips the batches in line, so a
-long line doesn't slow it. Judging whether a batch is too late looks at its lookups, and isn't done
-again until another joins it.
+long line doesn't slow it. Judging whether a batch is too late looks at its lookups. After that, it
+looks again only if another joins and the latest deadline so far would leave enough time.
 
 A change of `MaxKeys` looks at each batch that's being held, and none in line. A batch that's too large
 is split under the lock when its turn comes, which took 10 µs a key for two million cut to single keys.

@@ -25,9 +25,10 @@ import ./core/terms {
 import ./timing/agenda { Agenda }
 import ./timing/gate {
   CallLimit, Gate, covers_ended_call, gates_cover, honors_rests, is_in_line, keeps_health,
-  keeps_limits, keeps_lines, only_shortens_lines, passes_over_no_more, starts_no_rest,
+  keeps_limits, keeps_lines, only_shortens_lines, starts_no_rest,
 }
 import ./timing/latency { Latency }
+import ./timing/line { judges_no_more }
 import ./timing/planner {
   Pace, Planner, delays_nothing, keeps_max_waits, keeps_paces, keeps_schedule, only_hastens,
 }
@@ -140,11 +141,12 @@ spec fn lists_stirred(gates: [Gate], stirred: Set<BackendId>) -> Bool {
     and every at, gate in gates { not gate.can_move() or stirred.has(BackendId(at)) }
 }
 
-// No batch that's passed over has a lookup with no deadline.
+// A line has a last deadline for each batch that it passes over, and none for a batch that has a
+// lookup with no deadline.
 spec fn spares_the_patient(gates: [Gate], ledger: Ledger, deadlines: Agenda<LookupId>) -> Bool {
   every gate in gates {
     every id, home in ledger.homes {
-      if gate.line.is_passed_over(home) { deadlines.times.has(id) }
+      if gate.line.last_deadlines.has(home) { deadlines.times.has(id) }
     }
   }
 }
@@ -450,7 +452,10 @@ export fn Batcher.ask(edit self, worker: WorkerId, request: Request, now: Time) 
   made_after = @ledger.writes(request.backend)
   lookup = Lookup { asker, lane, key: request.key, made_after, step }
   home = @home_for(lookup, now)
-  @gates[Int(request.backend)].reconsider(home)
+  spec gates = @gates
+  prove honors_rests(old @gates, gates, request.backend, now)
+  @gates[Int(request.backend)].note_joined(home, request.deadline)
+  prove keeps_health(gates, @gates)
   @planner.note_asker(home, step, @workers.serves_call(worker))
   @join(home, lookup, request.deadline, now)
 }
@@ -469,7 +474,10 @@ fn Batcher.join(
   now: Time,
 ) -> LookupId {
   proved require @ledger.can_join(home, lookup)
-  proved require every gate in @gates { not gate.line.is_passed_over(home) }
+  proved require if deadline is none {
+    every gate in @gates { not gate.line.last_deadlines.has(home) }
+  }
+
   proved require lookup.made_after == @ledger.writes(lookup.lane.backend)
   claim adds_lookup(old @ledger, @ledger, result) and @ledger.pending(result) == old lookup
   claim keeps_batches(old @ledger, @ledger) and only_hastens(old @planner, @planner)
@@ -909,7 +917,7 @@ fn Batcher.send_due(edit self, now: Time) -> List<Call> {
     invariant keeps_homes(old @ledger, @ledger)
     invariant @planner.covers(@ledger) and gates_cover(@gates, @ledger)
     invariant tracks_unsent(@planner, @gates, @ledger) and lists_stirred(@gates, @stirred)
-    invariant every at, gate in @gates { passes_over_no_more((old @gates)[at].line, gate.line) }
+    invariant every at, gate in @gates { judges_no_more((old @gates)[at].line, gate.line) }
 
     batch = @ledger.batch(id)
     backend = batch.lane.backend
@@ -920,11 +928,13 @@ fn Batcher.send_due(edit self, now: Time) -> List<Call> {
     } else if @gates[Int(backend)].is_wide_open() and @ledger.fits(id) {
       @gates[Int(backend)].note_sent(id)
       calls.push(send(edit @ledger, edit @directory, edit @planner, id, now))
+      prove tracks_unsent(@planner, @gates, @ledger)
       prove gates_cover(@gates, @ledger)
     } else {
       @gates[Int(backend)].line_up(id, batch.place)
       @stirred.add(backend)
       move_waiters(edit @workers, batch, none)
+      prove tracks_unsent(@planner, @gates, @ledger)
       prove gates_cover(@gates, @ledger)
     }
   }
@@ -1067,13 +1077,27 @@ fn Batcher.pass_over_if_too_late(edit self, backend: BackendId, id: BatchId, now
     }
   }
 
-  allowance = @planner.allowance(backend)
-  is_too_late = @ledger.batch(id).lookups.all((lookup, _) => {
-    @deadlines.times.get(lookup) is some(deadline) and deadline - now < allowance
-  })
+  ends_by = now + @planner.allowance(backend)
+  last_deadline = match @gates[Int(backend)].line.last_deadlines.get(id) {
+    some(known) if known < ends_by => known
+    else => @last_deadline(id, now) else return false
+  }
 
-  if is_too_late { @gates[Int(backend)].pass_over(id) }
-  is_too_late
+  if last_deadline >= ends_by { return false }
+  @gates[Int(backend)].pass_over(id, last_deadline)
+  true
+}
+
+// When all of a batch's lookups will have timed out, or none if one of them never will.
+fn Batcher.last_deadline(self, id: BatchId, now: Time) -> Time? {
+  proved require @ledger.batches.has(id)
+  claim if result is not none {
+    every lookup, _ in @ledger.batches[id].lookups { @deadlines.times.has(lookup) }
+  }
+
+  var last = now
+  for lookup, _ in @ledger.batch(id).lookups { last = max(last, try @deadlines.times.get(lookup)) }
+  last
 }
 
 fn Batcher.send_whole(edit self, backend: BackendId, id: BatchId, now: Time) -> Call {
@@ -1333,6 +1357,10 @@ fn Batcher.retry_in_halves(edit self, call: BatchId, now: Time) {
   }
 
   // The other lookups are where they were, so a rest strands only this call's.
+  prove every id, _ in @ledger.homes {
+    @ledger.pending(id) is not none and (old @ledger).homes.has(id)
+  }
+
   prove every id, home in @ledger.homes {
     (old @ledger).homes.get(id) == call
       or ((old @ledger).homes.get(id) == home

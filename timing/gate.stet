@@ -3,7 +3,7 @@
 import ../core/ledger { Ledger, ends_call }
 import ../core/reply { Reply }
 import ../core/terms { BackendId, BatchId, Place, Time }
-import ./line { Line }
+import ./line { Line, judges_no_more }
 
 // Zero means that there's no limit.
 pub type CallLimit = Int where it >= 0
@@ -73,7 +73,7 @@ pub fn Gate.leave_line(edit self, id: BatchId) { @line.remove(id) }
 pub fn Gate.replace_in_line(edit self, id: BatchId, parts: [BatchId; 2], places: [Place; 2]) {
   proved require parts[0] != parts[1] and not @line.has(parts[0]) and not @line.has(parts[1])
   claim identical(self, Gate { ..old self, line: @line })
-  claim passes_over_no_more(old @line, @line)
+  claim judges_no_more(old @line, @line)
   claim every other: BatchId {
     @line.has(other)
       == (other == parts[0] or other == parts[1] or (other != id and (old @line).has(other)))
@@ -84,16 +84,13 @@ pub fn Gate.replace_in_line(edit self, id: BatchId, parts: [BatchId; 2], places:
   @line.add(parts[1], places[1])
 }
 
-pub fn Gate.pass_over(edit self, id: BatchId) {
+pub fn Gate.pass_over(edit self, id: BatchId, last_deadline: Time) {
   proved require @line.has(id)
 
-  @line.set_passed_over(id, true)
+  @line.pass_over(id, last_deadline)
 }
 
-// Has a batch judged again in its turn, if it was passed over.
-pub fn Gate.reconsider(edit self, id: BatchId) {
-  if @line.is_passed_over(id) { @line.set_passed_over(id, false) }
-}
+pub fn Gate.note_joined(edit self, id: BatchId, deadline: Time?) { @line.note_joined(id, deadline) }
 
 pub fn Gate.note_sent(edit self, id: BatchId) {
   proved require @has_room()
@@ -170,18 +167,12 @@ pub spec fn only_shortens_lines(before: [Gate], after: [Gate]) -> Bool {
   after.size == before.size and every at, gate in before {
     later = after[at]
     identical(later, Gate { ..gate, line: later.line })
-      and passes_over_no_more(gate.line, later.line)
+      and judges_no_more(gate.line, later.line)
       and every id, _ in later.line.places { gate.line.has(id) }
   }
 }
 
-pub spec fn passes_over_no_more(before: Line, after: Line) -> Bool {
-  every id: BatchId {
-    if after.is_passed_over(id) { before.is_passed_over(id) }
-  }
-}
-
-// Nothing has happened, except that batches may have been passed over or reconsidered.
+// Nothing has happened, except that batches may have been passed over.
 pub spec fn keeps_lines(before: [Gate], after: [Gate]) -> Bool {
   after.size == before.size and every at, gate in before {
     later = after[at]

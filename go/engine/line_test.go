@@ -60,20 +60,25 @@ func TestALongLineDoesNotSlowALookup(t *testing.T) {
 	}
 }
 
-// timeTurns passes over some batches, and then times lookups that each take a turn ahead of them.
-func timeTurns(t *testing.T, tooLate int) time.Duration {
+// timeTurns makes lookups of some keys that are too late. It then times lookups that each take a turn
+// ahead of those, while more that are too late join the first batch.
+func timeTurns(t *testing.T, tooLate, keys int) time.Duration {
 	e, _ := newEngine(t)
 	backend := must(e.AddBackend(Settings{MaxKeys: 1, LatencyGuess: time.Second, MaxCalls: 1}))
 	worker := must(e.StartWorker(""))
-	for i := range tooLate {
-		request := Request{Backend: backend, Key: strconv.Itoa(i), Deadline: start.Add(time.Second)}
+	askTooLate := func(key int) {
+		request := Request{Backend: backend, Key: strconv.Itoa(key), Deadline: start.Add(time.Second)}
 		must(e.Ask(worker, request, start))
+	}
+	for i := range tooLate {
+		askTooLate(i % keys)
 	}
 
 	best := time.Duration(math.MaxInt64)
 	for range 20 {
 		began := time.Now()
 		for range 50 {
+			askTooLate(0)
 			must(e.Ask(worker, Request{Backend: backend, Key: "patient"}, start))
 			call := must(e.Poll(start)).Calls[0]
 			expect(t, call.Keys, []string{"patient"})
@@ -85,8 +90,11 @@ func timeTurns(t *testing.T, tooLate int) time.Duration {
 }
 
 func TestBatchesThatWerePassedOverDoNotSlowALookup(t *testing.T) {
-	if short, long := timeTurns(t, 10), timeTurns(t, 100_000); long > 5*short {
-		t.Errorf("turns took %v with a short line, and %v with a long one", short, long)
+	few := timeTurns(t, 10, 10)
+	for _, keys := range []int{100_000, 1} {
+		if many := timeTurns(t, 100_000, keys); many > 5*few {
+			t.Errorf("turns took %v past a few lookups, and %v past many of %d keys", few, many, keys)
+		}
 	}
 }
 
