@@ -110,7 +110,7 @@ If its backend has room, a batch leaves at the first of these:
 
 **After a page's first step, its keys wait only for the answers to an earlier step.** A lookup is one
 *step* past those that its worker has blocked on, and parts share their steps with their parent. So a
-page's prices wait for its slower stock reply, but never for another call of its prices.
+page's prices wait for its slower stock reply, but not for the call that has the rest of its prices.
 
 The limit is that steps are only counted, as nobody knows what a worker will ask for next. A step can
 wait for an earlier step's reply that brings it no keys, even another page's. Parts that reach the same
@@ -131,8 +131,17 @@ func fetchOffers(ctx context.Context, customer string, skus []string) ([]lookup.
 	defer cancel()
 	worker := batcher.Start(ctx, customer)
 	defer worker.Done()
-	price, err := prices.Ask(worker, skus[0]).Wait()
-	…
+
+	var asked []*lookup.Pending[int]
+	for _, sku := range skus {
+		asked = append(asked, prices.Ask(worker, sku))
+	}
+	rows := make([]lookup.Row[int], len(skus))
+	for i, sku := range skus {
+		price, err := asked[i].Wait()
+		rows[i] = lookup.Row[int]{Key: sku, Value: price * 9 / 10, Err: err}
+	}
+	return rows, nil
 }
 ```
 
@@ -175,15 +184,15 @@ more. A batch that finds no room waits in line, where it takes new keys until it
 dropped if all of its lookups give up. The batch that was opened first leaves first, and the halves of
 a failed call keep its place.
 
-A batch in line is *too late* if each of its unanswered lookups has a deadline, with less time left
-than a call is allowed by the backend's estimate. It's passed over for the first batch that isn't, so
-in an overload only the excess fails. It keeps its place and still takes keys, and its lookups time out
-at their deadlines. If every batch is too late, the first leaves. So this can't help when every deadline
-is shorter than a call is allowed, which is its typical time plus four deviations, or at least 1 ms more.
-
 Set it to two or three times the most calls that you see at once on a good day, and no higher than
 your connection pool, where calls would only queue again. A backend serves at most `MaxCalls` calls
 in each response time, so with too low a limit the line never clears.
+
+A batch in line is *too late* if each of its unanswered lookups has a deadline, with less time left
+than a call is allowed: the backend's typical time plus four deviations, or plus 1 ms if that's more.
+It's passed over for the first batch that isn't, so in an overload only the excess fails. It keeps its
+place and still takes keys, and its lookups time out at their deadlines. If every batch is too late,
+the first leaves. So this can't help when every deadline is shorter than a call is allowed.
 
 **`Rest` is how long to leave the backend alone once it's down.** That's when three calls have ended
 with `ErrUnavailable`, and none has returned rows in between. Each lookup that isn't in a call then
@@ -250,8 +259,8 @@ events to it and polls it: go/lookup, or your own event loop.
   Setting the same value changes nothing.
 - A backend never has more calls in flight than `MaxCalls`. After a poll, a batch is in line only if
   its own backend has that many, or has a trial call in flight. Some lookup wants each batch in line.
-- A batch that has a lookup with no deadline is never passed over in line, even if it was too late
-  before that lookup joined it.
+- A batch that has a lookup with no deadline never counts as too late, even if it did before that
+  lookup joined it. The order in which batches leave a line is only tested.
 - Only a call that's reported as unavailable can start a rest, and only for its own backend. So a bad
   key can't, unless your Fetch reports it that way.
 - During a rest the backend is sent no call. New lookups are turned away for exactly `Rest`.
