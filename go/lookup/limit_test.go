@@ -151,3 +151,12 @@ func TestEachBackendHasOneLineForAllCustomers(t *testing.T) {
 		s.expectCalls("0s [a]", "4ms [x]", "10ms [a]", "20ms [b]")
 	})
 }
+
+func TestCloseAnswersALineAndSendsNoneOfIt(t *testing.T) {
+	inShopWith(t, small(1), func(s *shop) {
+		time.AfterFunc(5*ms, s.Close)
+		s.serve(pageView{keys: "a b c d e", want: failures(5, 5*ms, ErrClosed)})
+		time.Sleep(time.Second)
+		s.expectCalls("0s [a b]")
+	})
+}

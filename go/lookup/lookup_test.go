@@ -46,10 +46,11 @@ func inShop(t *testing.T, test func(*shop, *Worker)) {
 	inShopWith(t, settings, func(s *shop) { test(s, s.Start(s.Context(), "ann")) })
 }
 
-// inPatientShop has no worker yet, and holds a batch for longer than a call takes.
-func inPatientShop(t *testing.T, test func(*shop)) {
-	inShopWith(t, Settings{MaxKeys: 100, MaxWait: 50 * time.Millisecond, LatencyGuess: latency}, test)
-}
+// patient is a backend that holds a batch for longer than a call takes.
+var patient = Settings{MaxKeys: 100, MaxWait: 50 * ms, LatencyGuess: latency}
+
+// inPatientShop has no worker yet.
+func inPatientShop(t *testing.T, test func(*shop)) { inShopWith(t, patient, test) }
 
 func inShopWith(t *testing.T, settings Settings, test func(*shop)) {
 	synctest.Test(t, func(t *testing.T) {
@@ -203,11 +204,11 @@ func TestGivingUpSparesTheOthersInACall(t *testing.T) {
 		fickle, cancel := context.WithCancel(s.Context())
 		late := s.prices.Ask(s.Start(hurried, "bo"), "a")
 		dropped := s.prices.Ask(s.Start(fickle, "cy"), "a")
-		patient := s.prices.Ask(ann, "a")
+		kept := s.prices.Ask(ann, "a")
 
 		cancel()
 		s.expect(dropped, "", context.Canceled)
-		s.expect(patient, "/a", nil)
+		s.expect(kept, "/a", nil)
 		s.expect(late, "", context.DeadlineExceeded)
 		s.expectCalls("250µs [a]")
 	})

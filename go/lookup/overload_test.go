@@ -111,3 +111,17 @@ func TestABatchThatWasPassedOverKeepsItsPlaceAndTakesKeys(t *testing.T) {
 		s.expectCalls("0s [a]", "10ms [c]", "20ms [e]", "30ms [d]")
 	})
 }
+
+func TestABatchIsTooLateOnceItsPatientLookupIsCanceled(t *testing.T) {
+	inShopWith(t, small(1), func(s *shop) {
+		fickle, cancel := context.WithCancel(s.Context())
+		time.AfterFunc(5*ms, cancel)
+		s.run(
+			pageView{keys: "x", want: values(10 * ms)},
+			pageView{at: ms, ctx: s.until(25 * ms), keys: "b", want: timeout(25 * ms)},
+			pageView{at: 2 * ms, ctx: fickle, keys: "d", want: failures(1, 5*ms, context.Canceled)},
+			pageView{at: 3 * ms, customer: "cy", keys: "c", want: values(20 * ms)},
+		)
+		s.expectCalls("0s [x]", "10ms [c]", "20ms [b]")
+	})
+}

@@ -1,6 +1,7 @@
 package lookup
 
 import (
+	"slices"
 	"testing"
 	"time"
 
@@ -132,5 +133,31 @@ func TestAChangeSendsTheBatchThatItOverfills(t *testing.T) {
 		time.AfterFunc(8*ms, ann.Done)
 		s.run()
 		s.expectCallsInAnyOrder("1ms [a b]", "1ms [c]")
+	})
+}
+
+func TestABadKeyIsFoundInThePartOfABatchThatWasCut(t *testing.T) {
+	inShopWith(t, Settings{MaxKeys: 5, MaxWait: ms, LatencyGuess: latency, MaxCalls: 1}, func(s *shop) {
+		s.resizeAt(3*ms, 2)
+		s.run(
+			pageView{keys: "x", want: values(10 * ms)},
+			pageView{at: ms, keys: "a bad c d e", want: slices.Concat(
+				values(30*ms), failures(1, 40*ms, errBadKey), values(50*ms, 50*ms, 60*ms))},
+			pageView{at: 2 * ms, keys: "f", want: values(70 * ms)},
+		)
+		s.expectCalls("0s [x]", "10ms [a bad]", "20ms [a]", "30ms [bad]", "40ms [c d]", "50ms [e]", "60ms [f]")
+	})
+}
+
+func TestAfterAWriteOnlyTheUnsentPartOfABatchIsShared(t *testing.T) {
+	inShopWith(t, Settings{MaxKeys: 4, MaxWait: ms, LatencyGuess: latency, MaxCalls: 1}, func(s *shop) {
+		s.resizeAt(2*ms, 2)
+		time.AfterFunc(12*ms, s.prices.NoteWrite)
+		s.run(
+			pageView{keys: "x", want: values(10 * ms)},
+			pageView{at: ms, keys: "a b c d", want: values(20*ms, 20*ms, 30*ms, 30*ms)},
+			pageView{at: 13 * ms, keys: "a c", want: values(40*ms, 40*ms)},
+		)
+		s.expectCalls("0s [x]", "10ms [a b]", "20ms [c d]", "30ms [a]")
 	})
 }

@@ -5,6 +5,7 @@ import (
 	"errors"
 	"fmt"
 	"slices"
+	"sync/atomic"
 	"testing"
 	"time"
 )
@@ -76,4 +77,55 @@ func TestBadKeysStartNoRest(t *testing.T) {
 		s.run(views...)
 		s.expectCalls("0s [bad]", "20ms [bad]", "40ms [bad]", "60ms [bad]", "80ms [a]")
 	})
+}
+
+func TestARestTurnsAwayBatchesThatWereCutOrPassedOver(t *testing.T) {
+	inPatientShop(t, func(s *shop) {
+		s.addShaky(Settings{MaxKeys: 3, MaxWait: ms, LatencyGuess: latency, MaxCalls: 1}, func([]string) error {
+			if time.Since(s.opened) >= 110*ms {
+				return nil
+			}
+			return errDown
+		})
+		s.resizeAt(3*ms, 1)
+		s.run(
+			pageView{keys: "x", want: failures(1, 10*ms, errDown)},
+			pageView{at: ms, ctx: s.until(35 * ms), customer: "bo", keys: "p", want: failures(1, 30*ms, ErrResting)},
+			pageView{at: 2 * ms, keys: "a b c", want: []ending{{20 * ms, errDown}, {30 * ms, errDown}, {30 * ms, ErrResting}}},
+			pageView{at: 130 * ms, keys: "c", want: values(140 * ms)},
+		)
+		s.expectCalls("0s [x]", "10ms [a]", "20ms [b]", "130ms [c]")
+	})
+}
+
+func TestARestReachesABackendThatReliesOnItOnlyThroughItsOwnError(t *testing.T) {
+	for returnsError, wantCalls := range map[bool]int64{false: 4, true: 3} {
+		inPatientShop(t, func(s *shop) {
+			settings := small(1)
+			settings.Rest = 100 * ms
+			s.addShaky(settings, func([]string) error { return errDown })
+			var calls atomic.Int64
+			offers := must(NewBackend(s.Batcher, settings,
+				func(ctx context.Context, _ string, keys []string) ([]Row[string], error) {
+					calls.Add(1)
+					w := s.Start(ctx, "")
+					defer w.Done()
+					value, err := s.prices.Ask(w, keys[0]).Wait()
+					if returnsError {
+						return nil, err
+					}
+					return []Row[string]{{Key: keys[0], Value: value, Err: err}}, nil
+				}))
+			s.run(
+				pageView{backend: offers, keys: "a", want: failures(1, 10*ms, errDown)},
+				pageView{at: 20 * ms, backend: offers, keys: "b", want: failures(1, 30*ms, errDown)},
+				pageView{at: 40 * ms, backend: offers, keys: "c", want: failures(1, 50*ms, errDown)},
+				pageView{at: 60 * ms, backend: offers, keys: "d", want: failures(1, 60*ms, ErrResting)},
+			)
+			s.expectCalls("0s [a]", "20ms [b]", "40ms [c]")
+			if calls.Load() != wantCalls {
+				s.Errorf("offers had %d calls, want %d", calls.Load(), wantCalls)
+			}
+		})
+	}
 }

@@ -10,8 +10,7 @@ import (
 )
 
 // addRelay adds a backend whose bulk call works for a while, and then looks its key up in another.
-func (s *shop) addRelay(work time.Duration, next *Backend[string]) *Backend[string] {
-	settings := Settings{MaxKeys: 100, MaxWait: 50 * ms, LatencyGuess: latency}
+func (s *shop) addRelay(settings Settings, work time.Duration, next *Backend[string]) *Backend[string] {
 	return must(NewBackend(s.Batcher, settings,
 		func(ctx context.Context, _ string, keys []string) ([]Row[string], error) {
 			ctx, cancel := context.WithTimeout(ctx, time.Second)
@@ -36,12 +35,25 @@ func (s *shop) expectTeaAfter(took time.Duration, backend *Backend[string]) {
 
 func TestABulkCallsOwnLookupIsNotHeldForIt(t *testing.T) {
 	for _, work := range []time.Duration{ms / 10, 8 * ms} {
-		inPatientShop(t, func(s *shop) { s.expectTeaAfter(work+latency, s.addRelay(work, s.prices)) })
+		inPatientShop(t, func(s *shop) { s.expectTeaAfter(work+latency, s.addRelay(patient, work, s.prices)) })
 	}
 }
 
 func TestNorIsOneThatIsTwoCallsDeep(t *testing.T) {
-	inPatientShop(t, func(s *shop) { s.expectTeaAfter(26*ms, s.addRelay(8*ms, s.addRelay(8*ms, s.prices))) })
+	inPatientShop(t, func(s *shop) {
+		s.expectTeaAfter(26*ms, s.addRelay(patient, 8*ms, s.addRelay(patient, 8*ms, s.prices)))
+	})
+}
+
+func TestABulkCallsOwnLookupWaitsItsTurnInLine(t *testing.T) {
+	inShopWith(t, small(1), func(s *shop) {
+		s.run(
+			pageView{keys: "x", want: values(10 * ms)},
+			pageView{at: ms, customer: "bo", keys: "b", want: values(20 * ms)},
+			pageView{at: 3 * ms, backend: s.addRelay(small(1), 0, s.prices), keys: "tea", want: values(30 * ms)},
+		)
+		s.expectCalls("0s [x]", "10ms [b]", "20ms [tea]")
+	})
 }
 
 // askPromptly takes some steps, itself or in parts, and expects none to take longer than a call.
