@@ -11,6 +11,8 @@ must only panic explicitly
 // A call that never returned would block every goroutine, since the host holds its lock.
 must terminate
 
+part jobs/blocking, jobs/guarantees, jobs/joining
+
 import ./core/batch { Batch, cut_point }
 import ./core/directory { Directory }
 import ./core/ledger {
@@ -127,109 +129,6 @@ pub type Batcher {
   claim every pub method except [start_worker, finish_worker, block, unblock] {
     wakes_only_the_answered(old self, self)
   }
-
-// Each unsent batch is either with the planner or in its backend's line.
-spec fn tracks_unsent(planner: Planner, gates: [Gate], ledger: Ledger) -> Bool {
-  every id: BatchId {
-    if ledger.is_unsent(id) { planner.will_send(id) != is_in_line(gates, ledger, id) }
-  }
-}
-
-// No line that could move is overlooked.
-spec fn lists_stirred(gates: [Gate], stirred: Set<BackendId>) -> Bool {
-  (every backend in stirred { 0 <= Int(backend) < gates.size })
-    and every at, gate in gates { not gate.can_move() or stirred.has(BackendId(at)) }
-}
-
-// A line has a last deadline for each batch that it passes over, and none for a batch that has a
-// lookup with no deadline.
-spec fn spares_the_patient(gates: [Gate], ledger: Ledger, deadlines: Agenda<LookupId>) -> Bool {
-  every gate in gates {
-    every id, home in ledger.homes {
-      if gate.line.last_deadlines.has(home) { deadlines.times.has(id) }
-    }
-  }
-}
-
-// Whether the batch is unsent, and its backend is resting.
-spec fn is_stranded(gates: [Gate], ledger: Ledger, id: BatchId) -> Bool {
-  ledger.is_unsent(id)
-    and ledger.backend_of(id) is some(backend)
-    and gates.get(Int(backend)) is some(gate)
-    and gate.is_resting()
-}
-
-// Nobody is turned away except by their own backend's rest, and never from a call in flight.
-spec fn turns_away_only_the_stranded(before: Batcher, after: Batcher) -> Bool {
-  every id in after.turned_away {
-    before.turned_away.has(id)
-      or (after.ledger.homes.get(id) is some(home) and is_stranded(after.gates, after.ledger, home))
-  }
-}
-
-// Whether the batch is in line behind a call in flight, whose end will lead to another poll.
-spec fn Batcher.waits_for_room(self, id: BatchId) -> Bool {
-  @ledger.backend_of(id) is some(backend)
-    and @gates.get(Int(backend)) is some(gate)
-    and gate.line.has(id)
-    and not gate.calls.is_empty()
-    and ((gate.max_calls > 0 and gate.calls.size == gate.max_calls)
-      or (gate.health is :on_trial and gate.calls.size > gate.old_calls.size))
-}
-
-// All who waited for a lookup that's now answered are running. The rest are doing what they were.
-spec fn wakes_only_the_answered(before: Batcher, after: Batcher) -> Bool {
-  every id: WorkerId {
-    match before.workers.awaited_by(id) {
-      some(lookup) if after.ledger.homes.has(lookup) => after.workers.awaited_by(id) == lookup
-      some(_) => after.workers.activity_of(id) is some(:running)
-      none => after.workers.activity_of(id) == before.workers.activity_of(id)
-    }
-  }
-}
-
-spec fn leaves_other_workers(before: Batcher, after: Batcher, worker: WorkerId) -> Bool {
-  every id: WorkerId {
-    id == worker or after.workers.activity_of(id) == before.workers.activity_of(id)
-  }
-}
-
-// The latest that a lookup will leave, if it's being held for more keys.
-spec fn Batcher.held_until(self, lookup: LookupId) -> Time? {
-  @planner.held_until(try @ledger.homes.get(lookup))
-}
-
-// No lookup that was pending has begun to be held, or is held for longer than it was.
-spec fn delays_no_lookup(before: Batcher, after: Batcher) -> Bool {
-  every id, _ in before.ledger.homes {
-    if after.held_until(id) is some(time) { before.held_until(id) is some(limit) and time <= limit }
-  }
-}
-
-// Each lookup that's still pending has the deadline that it had, or still has none.
-spec fn keeps_deadlines(before: Batcher, after: Batcher) -> Bool {
-  every id, _ in before.ledger.homes {
-    if after.ledger.homes.has(id) {
-      after.deadlines.times.get(id) == before.deadlines.times.get(id)
-    }
-  }
-}
-
-// What each step of `ask` leaves alone.
-spec fn disturbs_nothing(before: Batcher, after: Batcher) -> Bool {
-  after.ledger.backends == before.ledger.backends
-    and keeps_flights(before.ledger, after.ledger)
-    and keeps_homes(before.ledger, after.ledger)
-    and keeps_history(before.ledger, after.ledger)
-    and keeps_deadlines(before, after)
-    and delays_no_lookup(before, after)
-    and keeps_paces(before.planner, after.planner)
-    and identical(after.gates, before.gates)
-}
-
-spec fn Batcher.is_late(self, lookup: LookupId, now: Time) -> Bool {
-  @deadlines.times.get(lookup) is some(deadline) and deadline <= now
-}
 
 export fn Batcher.new() -> Batcher { Batcher {} }
 
@@ -390,21 +289,6 @@ export fn Batcher.unblock(edit self, worker: WorkerId) fails Misuse {
   @workers.set_activity(worker, :running)
 }
 
-fn Batcher.scope_of(self, worker: WorkerId) -> Scope fails Misuse {
-  @workers.scope_of(worker) else fail :unknown_worker
-}
-
-fn Batcher.note_asking(edit self, own_scope: Scope) {
-  lookup = LookupId(@ledger.next_lookup)
-  if @workers.any_running(own_scope) { @planner.note_busy(own_scope, lookup) }
-  if @workers.any_running(:everyone) { @planner.note_busy(:everyone, lookup) }
-}
-
-fn Batcher.note_stopped(edit self, own_scope: Scope) {
-  if not @workers.any_running(own_scope) { @planner.note_quiet(own_scope) }
-  if not @workers.any_running(:everyone) { @planner.note_quiet(:everyone) }
-}
-
 // Makes a lookup, which will get exactly one Answer.
 export fn Batcher.ask(edit self, worker: WorkerId, request: Request, now: Time) -> LookupId
     fails Misuse {
@@ -466,56 +350,6 @@ fn Batcher.end_rest_if_due(edit self, backend: BackendId, now: Time) {
   if @gates[Int(backend)].end_rest_if_due(now) { @stirred.add(backend) }
 }
 
-fn Batcher.join(
-  edit self,
-  home: BatchId,
-  take lookup: Lookup,
-  deadline: Time?,
-  now: Time,
-) -> LookupId {
-  proved require @ledger.can_join(home, lookup)
-  proved require if deadline is none {
-    every gate in @gates { not gate.line.last_deadlines.has(home) }
-  }
-
-  proved require lookup.made_after == @ledger.writes(lookup.lane.backend)
-  claim adds_lookup(old @ledger, @ledger, result) and @ledger.pending(result) == old lookup
-  claim keeps_batches(old @ledger, @ledger) and only_hastens(old @planner, @planner)
-  claim disturbs_nothing(old self, self) and @deadlines.times.get(result) == deadline
-  claim @ledger.homes.get(result) == home
-  claim every id: LookupId {
-    @turned_away.has(id)
-      == ((old @turned_away).has(id)
-        or (id == result and @gates[Int(old lookup.lane.backend)].is_resting()))
-  }
-
-  claim if @held_until(result) is some(time) {
-    @planner.pace_of(old lookup.lane.backend) is some(pace) and pace.allows(time, deadline, now)
-  }
-
-  is_resting = @gates[Int(lookup.lane.backend)].is_resting()
-  id = @ledger.join(home, lookup)
-
-  // The batches are as they were, and what follows only hastens them.
-  prove @planner.covers(@ledger)
-  if is_resting { @turned_away.add(id) }
-  if @ledger.is_full(home) { @planner.note_full(home) }
-  @planner.note_lookup(home, deadline, now)
-  if deadline is some(due) { @deadlines.set(id, due) }
-  id
-}
-
-fn Batcher.home_for(edit self, lookup: Lookup, now: Time) -> BatchId {
-  require @ledger.has_backend(lookup.lane.backend)
-  claim @ledger.can_join(result, lookup)
-  claim keeps_lookups(old @ledger, @ledger) and disturbs_nothing(old self, self)
-  claim identical(@turned_away, old @turned_away)
-  claim if @gates[Int(lookup.lane.backend)].is_resting() { @ledger.is_unsent(result) }
-
-  if @gates[Int(lookup.lane.backend)].is_resting() { return @open_unlisted_batch(lookup.lane) }
-  @batch_to_share(lookup, now) else @batch_for_new_key(lookup, now)
-}
-
 // Keeps a lookup until the poll that turns it away. No other can find this batch.
 fn Batcher.open_unlisted_batch(edit self, lane: Lane) -> BatchId {
   require @ledger.has_backend(lane.backend)
@@ -523,46 +357,6 @@ fn Batcher.open_unlisted_batch(edit self, lane: Lane) -> BatchId {
 
   id = @ledger.open(lane)
   @planner.make_ready(id)
-  id
-}
-
-fn Batcher.lane_for(self, worker: WorkerId, request: Request) -> Lane fails Misuse {
-  if not @ledger.has_backend(request.backend) { fail :unknown_backend }
-  scope = @workers.scope_of(worker) else fail :unknown_worker
-  if not request.is_private { return Lane { backend: request.backend, scope: :everyone } }
-  if scope is :everyone { fail :no_customer }
-  Lane { backend: request.backend, scope }
-}
-
-// Finds a batch that already has the key. An overdue call may be stuck, and sharing it would then
-// fail every later lookup of its keys.
-fn Batcher.batch_to_share(self, lookup: Lookup, now: Time) -> BatchId? {
-  @directory.find_holder(lookup.lane, lookup.key, holder => {
-    @ledger.can_join(holder, lookup) and not @planner.is_overdue(holder, now)
-  })
-}
-
-// Lists the key under the batch that's gathering, or under a new one if that has no room.
-fn Batcher.batch_for_new_key(edit self, lookup: Lookup, now: Time) -> BatchId {
-  require @ledger.has_backend(lookup.lane.backend)
-  claim @ledger.can_join(result, lookup)
-  claim keeps_lookups(old @ledger, @ledger) and disturbs_nothing(old self, self)
-
-  home = match @directory.gatherer(lookup.lane) {
-    some(gatherer) if @ledger.can_join(gatherer, lookup) => gatherer
-    else => @open_batch(lookup.lane, now)
-  }
-
-  @directory.replace_holders(lookup.lane, lookup.key, home)
-  home
-}
-
-fn Batcher.open_batch(edit self, lane: Lane, now: Time) -> BatchId {
-  require @ledger.has_backend(lane.backend)
-
-  id = @ledger.open(lane)
-  @directory.start_gathering(lane, id)
-  @planner.open_window(id, lane, LookupId(@ledger.next_lookup), now)
   id
 }
 
@@ -1385,12 +1179,6 @@ fn Batcher.retry_in_halves(edit self, call: BatchId, now: Time) {
     if is_resting { continue }
     for key in half.keys { @directory.add_holder(half.lane, key, id) }
   }
-}
-
-fn move_waiters(edit workers: Workers, batch: Batch, to: BatchId?) {
-  claim keeps_scopes(old workers, workers) and keeps_waits(old workers, workers)
-
-  for lookup, _ in batch.lookups { workers.note_moved(lookup, to) }
 }
 
 spec fn wakes_for(answers: [Answer], before: Workers, after: Workers) -> Bool {
