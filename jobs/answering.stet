@@ -1,0 +1,221 @@
+// Answers lookups: by a reply, or without one when they time out, are canceled or are turned away.
+
+part of batcher
+
+fn Batcher.answer_due(edit self, now: Time) -> List<Answer> {
+  claim withdraws(old self, self, result) and @turned_away.is_empty()
+  claim every _, deadline in @deadlines.times { deadline > now }
+  claim every answer in result {
+    answer.outcome
+      == if (old self).is_late(answer.lookup, now) { Outcome.timed_out } else { :resting }
+  }
+
+  claim every id, _ in old @ledger.homes {
+    @ledger.homes.has(id) != ((old self).is_late(id, now) or (old @turned_away).has(id))
+  }
+
+  var answers = @time_out(now)
+  prove every id, _ in @ledger.homes {
+    (old @ledger).homes.has(id) and not (old self).is_late(id, now)
+  }
+
+  if not @turned_away.is_empty() { answers.append(@answer_turned_away()) }
+  answers
+}
+
+fn Batcher.time_out(edit self, now: Time) -> List<Answer> {
+  claim withdraws(old self, self, result)
+  claim every answer in result {
+    answer.outcome is :timed_out and (old self).is_late(answer.lookup, now)
+  }
+
+  claim every id, _ in old @ledger.homes { @ledger.homes.has(id) != (old self).is_late(id, now) }
+  claim every _, deadline in @deadlines.times { deadline > now }
+
+  var answers = List<Answer>()
+  while @deadlines.pop_due(now) is some(lookup) {
+    decreases @deadlines.count_due(now)
+    invariant answers_once(old @ledger, @ledger, answers) and keeps_history(old @ledger, @ledger)
+    invariant keeps_flights(old @ledger, @ledger) and keeps_homes(old @ledger, @ledger)
+    invariant every id, _ in old @ledger.homes {
+      @ledger.homes.has(id) or (old self).is_late(id, now)
+    }
+
+    invariant every answer in answers {
+      answer.outcome is :timed_out and (old self).is_late(answer.lookup, now)
+    }
+
+    invariant keeps_deadlines(old self, self)
+    invariant every id, _ in @deadlines.times { @ledger.homes.has(id) }
+    invariant gates_cover(@gates, @ledger) and only_shortens_lines(old @gates, @gates)
+    invariant drops_only_from_lines(old @gates, old @ledger, @gates, @ledger)
+
+    prove @ledger.pending(lookup) is not none
+    if not withdraw(edit @ledger, edit @directory, edit @gates, lookup) { never }
+    answers.push(Answer { lookup, outcome: :timed_out })
+  }
+
+  proof stays_stirred(old @gates, @gates, @stirred)
+  note_answered(edit @deadlines, edit @workers, answers)
+  prove every id, home in @ledger.homes { (old @ledger).homes.get(id) == home }
+  proof still_spares(old self, @gates, @ledger, @deadlines)
+  answers
+}
+
+fn Batcher.answer_turned_away(edit self) -> List<Answer> {
+  claim withdraws(old self, self, result) and @turned_away.is_empty()
+  claim every answer in result {
+    answer.outcome is :resting and (old @ledger).homes.has(answer.lookup)
+  }
+
+  claim every id, _ in old @ledger.homes { @ledger.homes.has(id) != (old @turned_away).has(id) }
+  claim every id, deadline in @deadlines.times { (old @deadlines).times.get(id) == deadline }
+
+  var answers = List<Answer>()
+  lookups = replace(edit @turned_away, Set())
+  for lookup in lookups {
+    invariant answers_once(old @ledger, @ledger, answers) and keeps_history(old @ledger, @ledger)
+    invariant keeps_flights(old @ledger, @ledger) and keeps_homes(old @ledger, @ledger)
+    invariant every answer in answers {
+      answer.outcome is :resting and (old @ledger).homes.has(answer.lookup)
+    }
+
+    invariant every id, _ in old @ledger.homes {
+      @ledger.homes.has(id) != (lookups.has(id) and not _rest.has(id))
+    }
+
+    invariant gates_cover(@gates, @ledger) and only_shortens_lines(old @gates, @gates)
+    invariant drops_only_from_lines(old @gates, old @ledger, @gates, @ledger)
+
+    if withdraw(edit @ledger, edit @directory, edit @gates, lookup) {
+      answers.push(Answer { lookup, outcome: :resting })
+    }
+  }
+
+  proof stays_stirred(old @gates, @gates, @stirred)
+  prove every id, home in @ledger.homes {
+    (old @ledger).homes.get(id) == home and not lookups.has(id)
+  }
+
+  prove every id: BatchId {
+    if is_stranded(@gates, @ledger, id) { is_stranded(old @gates, old @ledger, id) }
+  }
+
+  prove every _, home in @ledger.homes { not is_stranded(@gates, @ledger, home) }
+  note_answered(edit @deadlines, edit @workers, answers)
+  answers
+}
+
+// Takes a lookup out of its batch, and drops that if it's in line and nobody else wants it. Returns
+// whether the lookup was pending.
+fn withdraw(
+  edit ledger: Ledger,
+  edit directory: Directory,
+  edit gates: [Gate],
+  lookup: LookupId,
+) -> Bool {
+  proved require gates_cover(gates, ledger)
+  claim result == ((old ledger).pending(lookup) is not none) and ledger.pending(lookup) is none
+  claim every other: LookupId {
+    other == lookup or ledger.pending(other) == (old ledger).pending(other)
+  }
+
+  claim ledger.next_lookup == old ledger.next_lookup
+  claim keeps_history(old ledger, ledger) and keeps_flights(old ledger, ledger)
+  claim keeps_homes(old ledger, ledger) and gates_cover(gates, ledger)
+  claim only_shortens_lines(old gates, gates)
+    and drops_only_from_lines(old gates, old ledger, gates, ledger)
+
+  home = ledger.homes.get(lookup) else return false
+  _ = ledger.withdraw(lookup)
+  batch = ledger.batch(home)
+  if batch.lookups.is_empty() and gates[Int(batch.lane.backend)].line.has(home) {
+    gates[Int(batch.lane.backend)].leave_line(home)
+    trim(edit ledger, edit directory, home)
+  }
+
+  true
+}
+
+// A worker counts as running before the host has delivered its answer. So the lookups that one
+// answer leads to are held for those that the rest of the reply will.
+fn note_answered(edit deadlines: Agenda<LookupId>, edit workers: Workers, answers: [Answer]) {
+  claim keeps_scopes(old workers, workers) and wakes_for(answers, old workers, workers)
+  claim every id: LookupId {
+    if answers.count(answer => answer.lookup == id) > 0 {
+      not deadlines.times.has(id)
+    } else {
+      deadlines.times.get(id) == (old deadlines).times.get(id)
+    }
+  }
+
+  for at, answer in answers {
+    invariant keeps_scopes(old workers, workers) and wakes_for(answers[..at], old workers, workers)
+    invariant every id: LookupId {
+      if answers[..at].count(done => done.lookup == id) > 0 {
+        not deadlines.times.has(id)
+      } else {
+        deadlines.times.get(id) == (old deadlines).times.get(id)
+      }
+    }
+
+    deadlines.remove(answer.lookup)
+    workers.wake(answer.lookup)
+  }
+}
+
+// These lookups have had their answers without a reply, and the others are as they were.
+spec fn withdraws(before: Batcher, after: Batcher, answers: [Answer]) -> Bool {
+  answers_once(before.ledger, after.ledger, answers)
+    and keeps_history(before.ledger, after.ledger)
+    and keeps_flights(before.ledger, after.ledger)
+    and keeps_homes(before.ledger, after.ledger)
+    and keeps_deadlines(before, after)
+    and keeps_health(before.gates, after.gates)
+    and keeps_scopes(before.workers, after.workers)
+    and wakes_only_the_answered(before, after)
+}
+
+// No batch has come, been sent, changed its lane or left its line, though one in line may be gone.
+spec fn drops_only_from_lines(
+  gates: [Gate],
+  ledger: Ledger,
+  later_gates: [Gate],
+  later: Ledger,
+) -> Bool {
+  later.backends == ledger.backends and every id: BatchId {
+    if later.batches.has(id) {
+      later.is_unsent(id) == ledger.is_unsent(id)
+        and later.batches.get(id)?.lane == ledger.batches.get(id)?.lane
+        and is_in_line(later_gates, later, id) == is_in_line(gates, ledger, id)
+    } else {
+      not ledger.batches.has(id) or is_in_line(gates, ledger, id)
+    }
+  }
+}
+
+spec fn wakes_for(answers: [Answer], before: Workers, after: Workers) -> Bool {
+  every id: WorkerId {
+    if before.awaited_by(id) is some(lookup)
+        and answers.count(answer => answer.lookup == lookup) > 0 {
+      after.activity_of(id) is some(:running)
+    } else {
+      after.activity_of(id) == before.activity_of(id)
+    }
+  }
+}
+
+proof fn still_spares(before: Batcher, gates: [Gate], ledger: Ledger, deadlines: Agenda<LookupId>) {
+  require only_shortens_lines(before.gates, gates)
+  require every id, home in ledger.homes {
+    before.ledger.homes.get(id) == home
+      and deadlines.times.get(id) == before.deadlines.times.get(id)
+  }
+
+  claim spares_the_patient(gates, ledger, deadlines)
+}
+
+proof fn stays_stirred(before: [Gate], after: [Gate], stirred: Set<BackendId>) {
+  require lists_stirred(before, stirred) and only_shortens_lines(before, after)
+  claim lists_stirred(after, stirred)
+}
