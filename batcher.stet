@@ -11,7 +11,8 @@ must only panic explicitly
 // A call that never returned would block every goroutine, since the host holds its lock.
 must terminate
 
-part jobs/answering, jobs/blocking, jobs/guarantees, jobs/joining, jobs/resting
+part jobs/answering, jobs/blocking, jobs/guarantees, jobs/joining
+part jobs/lines, jobs/resting, jobs/sending, jobs/splitting
 
 import ./core/batch { Batch, cut_point }
 import ./core/directory { Directory }
@@ -370,28 +371,6 @@ export fn Batcher.cancel(edit self, lookup: LookupId) -> List<Answer> {
   [answer]
 }
 
-// Closes an unsent batch to new keys, and leaves out those that nobody wants. If that's all of
-// them, the batch goes too.
-fn trim(edit ledger: Ledger, edit directory: Directory, id: BatchId) {
-  proved require ledger.is_unsent(id)
-  claim ledger.batches.has(id) == (old ledger).is_wanted(id)
-  claim if ledger.batches.get(id) is some(batch) {
-    batch.wants_every_key()
-      and ledger.is_unsent(id)
-      and ledger.is_wanted(id)
-      and batch.lane == (old ledger).batches[id].lane
-      and (ledger.fits(id) or not (old ledger).fits(id))
-  }
-
-  claim keeps_lookups(old ledger, ledger) and keeps_calls(old ledger, ledger)
-  claim keeps_homes(old ledger, ledger) and keeps_flights(old ledger, ledger)
-  claim changes_only(old ledger, ledger, id)
-
-  lane = ledger.batch(id).lane
-  directory.stop_gathering(lane, id)
-  directory.release(lane, ledger.trim(id), id)
-}
-
 // Returns the work that's due. Call this after reporting anything, and when `wake_at` comes.
 export fn Batcher.poll(edit self, now: Time) -> Work {
   claim answers_once(old @ledger, @ledger, result.answers)
@@ -435,394 +414,6 @@ export fn Batcher.poll(edit self, now: Time) -> Work {
   prove if @planner.next_review() is some(time) { time > now }
   prove if @deadlines.next_time() is some(time) { time > now }
   Work { calls, answers, wake_at: earlier(@deadlines.next_time(), @planner.next_review()) }
-}
-
-// Once a poll has done its work, a batch that's in line is there for want of room.
-proof fn waits_only_for_room(batcher: Batcher) {
-  require batcher.stirred.is_empty() and batcher.turned_away.is_empty()
-  claim every _, home in batcher.ledger.homes {
-    batcher.ledger.is_in_flight(home)
-      or batcher.planner.will_send(home)
-      or batcher.waits_for_room(home)
-  }
-}
-
-fn earlier(a: Time?, b: Time?) -> Time? {
-  if a is some(first) and b is some(second) { min(first, second) } else { a else b }
-}
-
-// These calls have been sent, none of them to a backend that's resting, and no lookup has come or
-// gone.
-spec fn sends(before: Ledger, after: Ledger, gates: [Gate], calls: [Call]) -> Bool {
-  keeps_lookups(before, after)
-    and keeps_calls(before, after)
-    and (every id: LookupId { after.homes.has(id) == before.homes.has(id) })
-    and only_narrows(before, after)
-    and reports_calls(before, after, calls)
-    and every call in calls {
-      after.describes(call)
-        and not before.is_in_flight(call.id)
-        and gates.get(Int(call.lane.backend)) is some(gate)
-        and not gate.is_resting()
-    }
-}
-
-proof fn sends_more(
-  first: Ledger,
-  second: Ledger,
-  third: Ledger,
-  gates: [Gate],
-  calls: [Call],
-  more: [Call],
-) {
-  require sends(first, second, gates, calls) and sends(second, third, gates, more)
-  claim sends(first, third, gates, calls + more)
-
-  narrows_twice(first, second, third)
-}
-
-fn Batcher.send_all(edit self, now: Time) -> List<Call> {
-  claim sends(old @ledger, @ledger, old @gates, result) and keeps_health(old @gates, @gates)
-  claim keeps_scopes(old @workers, @workers) and keeps_waits(old @workers, @workers)
-  claim @planner.is_settled(now) and @stirred.is_empty() and delays_no_lookup(old self, self)
-  claim delays_nothing(old @planner, @planner) and keeps_max_waits(old @planner, @planner)
-
-  var calls = @send_due(now)
-  if not @stirred.is_empty() { calls.append(@send_from_lines(now)) }
-  calls
-}
-
-// Sends each batch that's due, unless its backend makes batches take turns. Those all get in line
-// before any leaves it, so that the oldest goes first. So does one that's too large, to be split
-// there.
-fn Batcher.send_due(edit self, now: Time) -> List<Call> {
-  claim sends(old @ledger, @ledger, old @gates, result) and keeps_health(old @gates, @gates)
-  claim keeps_scopes(old @workers, @workers) and keeps_waits(old @workers, @workers)
-  claim keeps_homes(old @ledger, @ledger)
-  claim @planner.is_settled(now)
-    and delays_nothing(old @planner, @planner)
-    and keeps_max_waits(old @planner, @planner)
-
-  var calls = List<Call>()
-  while @planner.pop_due(@workers, now) is some(id) {
-    decreases @planner.count_unsent()
-    invariant sends(old @ledger, @ledger, old @gates, calls) and keeps_health(old @gates, @gates)
-
-    // Sending a batch or lining it up wakes no worker.
-    invariant keeps_scopes(old @workers, @workers) and keeps_waits(old @workers, @workers)
-
-    // Nothing is split here, so each lookup stays in its batch.
-    invariant keeps_homes(old @ledger, @ledger)
-    invariant @planner.covers(@ledger) and gates_cover(@gates, @ledger)
-    invariant tracks_unsent(@planner, @gates, @ledger) and lists_stirred(@gates, @stirred)
-    invariant every at, gate in @gates { judges_no_more((old @gates)[at].line, gate.line) }
-
-    batch = @ledger.batch(id)
-    backend = batch.lane.backend
-    prove every gate in @gates { not gate.line.has(id) and not gate.calls.has(id) }
-    if batch.lookups.is_empty() {
-      trim(edit @ledger, edit @directory, id)
-      prove gates_cover(@gates, @ledger)
-    } else if @gates[Int(backend)].is_wide_open() and @ledger.fits(id) {
-      @gates[Int(backend)].note_sent(id)
-      calls.push(send(edit @ledger, edit @directory, edit @planner, id, now))
-      prove tracks_unsent(@planner, @gates, @ledger)
-      prove gates_cover(@gates, @ledger)
-    } else {
-      @gates[Int(backend)].line_up(id, batch.place)
-      @stirred.add(backend)
-      move_waiters(edit @workers, batch, none)
-      prove tracks_unsent(@planner, @gates, @ledger)
-      prove gates_cover(@gates, @ledger)
-    }
-  }
-
-  calls
-}
-
-fn Batcher.send_from_lines(edit self, now: Time) -> List<Call> {
-  claim sends(old @ledger, @ledger, old @gates, result) and moves_lines(old self, self)
-  claim @stirred.is_empty()
-
-  var calls = List<Call>()
-  while not @stirred.is_empty() {
-    decreases @stirred.size
-    invariant sends(old @ledger, @ledger, old @gates, calls) and moves_lines(old self, self)
-
-    backend = @stirred.key_at(0)
-    spec stirred = @stirred
-
-    // A split lengthens the line, but each call leaves fewer lookups to be sent.
-    spec var unsent = @ledger.homes.keys()
-    spec var before = @ledger
-    while @send_from_line(backend, now) is some(call) {
-      decreases unsent.size
-      invariant every id, home in @ledger.homes { @ledger.is_in_flight(home) or unsent.has(id) }
-      invariant sends(old @ledger, @ledger, old @gates, calls) and moves_lines(old self, self)
-      invariant identical(@stirred, stirred) and identical(@ledger, before)
-
-      spec sent = @ledger.batches[call.id].lookups.key_at(0)
-      prove @ledger.homes.get(sent) == call.id and @ledger.is_in_flight(call.id)
-      prove unsent.has(sent)
-      prove every id, home in @ledger.homes {
-        before.homes.get(id) is some(was)
-          and (before.is_unsent(was) or (was == home and @ledger.is_in_flight(home)))
-      }
-
-      prove every id, home in @ledger.homes {
-        @ledger.is_in_flight(home) or (unsent.has(id) and id != sent)
-      }
-
-      spec unsent = unsent.filter(id => id != sent)
-      proof sends_more(old @ledger, before, @ledger, old @gates, calls, [call])
-      spec before = @ledger
-      calls.push(call)
-    }
-
-    @stirred.swap_remove(backend)
-  }
-
-  calls
-}
-
-// What sending from a line leaves alone.
-spec fn moves_lines(before: Batcher, after: Batcher) -> Bool {
-  keeps_health(before.gates, after.gates)
-    and keeps_scopes(before.workers, after.workers)
-    and keeps_waits(before.workers, after.workers)
-    and keeps_schedule(before.planner, after.planner)
-    and delays_no_lookup(before, after)
-}
-
-// The batch is in this backend's line, and there's room for a call.
-spec fn Batcher.may_leave(self, backend: BackendId, id: BatchId) -> Bool {
-  @stirred.has(backend)
-    and @gates.get(Int(backend)) is some(gate)
-    and gate.has_room()
-    and gate.line.has(id)
-}
-
-// Batches may have been split, but nothing has been sent.
-spec fn only_splits(before: Batcher, after: Batcher) -> Bool {
-  sends(before.ledger, after.ledger, before.gates, []) and moves_lines(before, after)
-}
-
-// Batches may have been passed over, and nothing else has happened.
-spec fn only_judges(before: Batcher, after: Batcher) -> Bool {
-  identical(after, Batcher { ..before, gates: after.gates })
-    and keeps_lines(before.gates, after.gates)
-}
-
-// Sends the next batch in a backend's line, or as much of it as fits, if there's room for a call.
-fn Batcher.send_from_line(edit self, backend: BackendId, now: Time) -> Call? {
-  proved require @stirred.has(backend)
-  claim moves_lines(old self, self) and identical(@stirred, old @stirred)
-  claim if result is some(call) {
-    sends(old @ledger, @ledger, old @gates, [call])
-      and @ledger.is_wanted(call.id)
-      and every id, home in old @ledger.homes {
-        if @ledger.homes.get(id) == call.id { (old @ledger).is_unsent(home) }
-      }
-  } else {
-    identical(self, old self) and not @gates[Int(backend)].can_move()
-  }
-
-  if not @gates[Int(backend)].can_move() { return none }
-  next = @next_to_leave(backend, now)
-  id = if @ledger.fits(next) { next } else { @cut_to_fit(backend, next, now) }
-  @send_whole(backend, id, now)
-}
-
-// Returns the first batch in line that isn't too late, or the very first if they all are. One that
-// has been passed over isn't judged again, so a long line costs no more for each call.
-fn Batcher.next_to_leave(edit self, backend: BackendId, now: Time) -> BatchId {
-  proved require @stirred.has(backend) and @gates[Int(backend)].can_move()
-  claim only_judges(old self, self) and @may_leave(backend, result)
-
-  // A lookup with no deadline never loses its turn.
-  claim every id, home in @ledger.homes {
-    places = @gates[Int(backend)].line.places
-    if places.get(home) is some(place) and place < places[result] { @deadlines.times.has(id) }
-  }
-
-  loop {
-    decreases @gates[Int(backend)].line.contenders.size
-
-    first = @gates[Int(backend)].line.first() else never
-    if @gates[Int(backend)].line.is_passed_over(first) { return first }
-    if not @pass_over_if_too_late(backend, first, now) { return first }
-  }
-}
-
-// A batch is too late if a call that left now wouldn't be allowed its time by any of its lookups.
-// Returns whether it is.
-fn Batcher.pass_over_if_too_late(edit self, backend: BackendId, id: BatchId, now: Time) -> Bool {
-  proved require @may_leave(backend, id)
-  claim only_judges(old self, self)
-  claim if result and not (old @gates)[Int(backend)].line.is_passed_over(id) {
-    @gates[Int(backend)].line.contenders.size < (old @gates)[Int(backend)].line.contenders.size
-  }
-
-  claim if result {
-    @gates[Int(backend)].line.is_passed_over(id)
-  } else {
-    identical(self, old self)
-  }
-
-  claim every other: BatchId {
-    if (old @gates)[Int(backend)].line.is_passed_over(other) {
-      @gates[Int(backend)].line.is_passed_over(other)
-    }
-  }
-
-  ends_by = now + @planner.allowance(backend)
-  last_deadline = match @gates[Int(backend)].line.last_deadlines.get(id) {
-    some(known) if known < ends_by => known
-    else => @last_deadline(id, now) else return false
-  }
-
-  if last_deadline >= ends_by { return false }
-  @gates[Int(backend)].pass_over(id, last_deadline)
-  true
-}
-
-// When all of a batch's lookups will have timed out, or none if one of them never will.
-fn Batcher.last_deadline(self, id: BatchId, now: Time) -> Time? {
-  proved require @ledger.batches.has(id)
-  claim if result is not none {
-    every lookup, _ in @ledger.batches[id].lookups { @deadlines.times.has(lookup) }
-  }
-
-  var last = now
-  for lookup, _ in @ledger.batch(id).lookups { last = max(last, try @deadlines.times.get(lookup)) }
-  last
-}
-
-fn Batcher.send_whole(edit self, backend: BackendId, id: BatchId, now: Time) -> Call {
-  proved require @may_leave(backend, id) and @ledger.fits(id)
-  claim moves_lines(old self, self) and identical(@stirred, old @stirred)
-  claim sends(old @ledger, @ledger, old @gates, [result]) and @ledger.is_wanted(result.id)
-
-  prove every at, gate in @gates { at == Int(backend) or not gate.line.has(id) }
-  @gates[Int(backend)].leave_line(id)
-  @gates[Int(backend)].note_sent(id)
-  prove every other: BatchId {
-    @gates[Int(backend)].line.has(other)
-      == (other != id and (old @gates)[Int(backend)].line.has(other))
-  }
-
-  move_waiters(edit @workers, @ledger.batch(id), id)
-  call = send(edit @ledger, edit @directory, edit @planner, id, now)
-  prove every at, gate in @gates {
-    every other, _ in gate.line.places { other != id and (old @gates)[at].line.has(other) }
-  }
-
-  prove every other: BatchId {
-    other == id
-      or (@ledger.is_unsent(other) == (old @ledger).is_unsent(other)
-        and @ledger.is_wanted(other) == (old @ledger).is_wanted(other)
-        and @ledger.backend_of(other) == (old @ledger).backend_of(other))
-  }
-
-  call
-}
-
-// Splits a batch until the part that should leave next fits in a call, and returns that. The other
-// parts stay in line.
-fn Batcher.cut_to_fit(edit self, backend: BackendId, whole: BatchId, now: Time) -> BatchId {
-  proved require @may_leave(backend, whole)
-  claim only_splits(old self, self) and @may_leave(backend, result) and @ledger.fits(result)
-
-  trim(edit @ledger, edit @directory, whole)
-  var next = whole
-  while not @ledger.fits(next) {
-    decreases @ledger.batches[next].keys.size
-    invariant only_splits(old self, self) and @may_leave(backend, next)
-    invariant @ledger.batches.get(next) is some(batch) and batch.wants_every_key()
-
-    spec before = @ledger
-    spec size = @ledger.batches[next].keys.size
-    [first, second] = @split_in_line(backend, next)
-    proof narrows_twice(old @ledger, before, @ledger)
-    prove delays_no_lookup(old self, self)
-    next = @part_to_leave(backend, first, second, now)
-    prove @ledger.batches[next].keys.size < size
-  }
-
-  next
-}
-
-// Chooses between the two parts of a batch whose turn it was, as `next_to_leave` would.
-fn Batcher.part_to_leave(
-  edit self,
-  backend: BackendId,
-  first: BatchId,
-  second: BatchId,
-  now: Time,
-) -> BatchId {
-  proved require @may_leave(backend, first) and @may_leave(backend, second)
-  claim only_judges(old self, self) and (result == first or result == second)
-  claim result == first or @gates[Int(backend)].line.is_passed_over(first)
-
-  if not @pass_over_if_too_late(backend, first, now) { return first }
-  if @pass_over_if_too_late(backend, second, now) { first } else { second }
-}
-
-// Gives a batch's place in line to its two parts, and returns them.
-fn Batcher.split_in_line(edit self, backend: BackendId, id: BatchId) -> [BatchId; 2] {
-  proved require @may_leave(backend, id) and not @ledger.fits(id)
-  proved require @ledger.batches[id].wants_every_key()
-  claim only_splits(old self, self)
-  claim every part_id in result {
-    @may_leave(backend, part_id)
-      and @ledger.batches.get(part_id) is some(part)
-      and part.wants_every_key()
-      and part.keys.size < (old @ledger).batches[id].keys.size
-  }
-
-  batch = @ledger.batch(id)
-  middle = cut_point(batch.keys.size, @ledger.max_keys(backend))
-  @directory.release(batch.lane, batch.keys, id)
-  prove @ledger.is_unsent(id) and @ledger.backend_of(id) == backend and not @planner.will_send(id)
-  parts = @ledger.split(id, middle)
-  prove not (old @ledger).batches.has(parts[0]) and not (old @ledger).batches.has(parts[1])
-  prove not (old @gates)[Int(backend)].line.has(parts[0])
-    and not (old @gates)[Int(backend)].line.has(parts[1])
-  prove keeps_flights(old @ledger, @ledger) and keeps_calls(old @ledger, @ledger)
-  prove only_narrows(old @ledger, @ledger)
-  prove @planner.covers(@ledger)
-  places = [@ledger.batch(parts[0]).place, @ledger.batch(parts[1]).place]
-  @gates[Int(backend)].replace_in_line(id, parts, places)
-  prove gates_cover(@gates, @ledger)
-  prove tracks_unsent(@planner, @gates, @ledger)
-  for part_id in parts {
-    part = @ledger.batch(part_id)
-    for key in part.keys { @directory.add_holder(part.lane, key, part_id) }
-  }
-
-  parts
-}
-
-fn send(
-  edit ledger: Ledger,
-  edit directory: Directory,
-  edit planner: Planner,
-  id: BatchId,
-  now: Time,
-) -> Call {
-  proved require ledger.is_unsent(id) and ledger.is_wanted(id) and ledger.fits(id)
-  proved require planner.covers(ledger) and not planner.will_send(id)
-  claim keeps_lookups(old ledger, ledger) and keeps_calls(old ledger, ledger)
-  claim keeps_homes(old ledger, ledger) and changes_only(old ledger, ledger, id)
-  claim ledger.describes(result) and result.id == id and ledger.is_in_flight(id)
-  claim ledger.backend_of(id) == result.lane.backend
-    and (old ledger).backend_of(id) == result.lane.backend
-  claim planner.covers(ledger) and keeps_schedule(old planner, planner)
-
-  trim(edit ledger, edit directory, id)
-  call = ledger.send(id)
-  planner.note_sent(id, call.lane.backend, ledger.batch(id).latest_step(), now)
-  call
 }
 
 // Reports how a call ended, and returns the answers to deliver. If a call with several keys was
@@ -883,67 +474,4 @@ export fn Batcher.finish_call(edit self, call: BatchId, reply: Reply, now: Time)
   proof covers_ended_call(gates_before, ledger_before, @gates, @ledger, call)
   note_answered(edit @deadlines, edit @workers, answers)
   answers
-}
-
-// During a rest, the halves only keep their lookups until the poll that turns them away.
-fn Batcher.retry_in_halves(edit self, call: BatchId, now: Time) {
-  proved require @ledger.is_in_flight(call) and @ledger.batches[call].keys.size > 1
-  proved require @ledger.backend_of(call) is some(called)
-    and (@gates[Int(called)].line.is_empty() or @stirred.has(called))
-  claim keeps_health(old @gates, @gates) and @turned_away.has_all(old @turned_away)
-  claim turns_away_only_the_stranded(old self, self)
-  claim keeps_lookups(old @ledger, @ledger) and keeps_history(old @ledger, @ledger)
-  claim halves_call(old @ledger, @ledger, call) and ends_call(old @ledger, @ledger, call)
-  claim delays_no_lookup(old self, self) and keeps_max_waits(old @planner, @planner)
-  claim keeps_scopes(old @workers, @workers) and keeps_waits(old @workers, @workers)
-
-  backend = @ledger.batch(call).lane.backend
-  is_resting = @gates[Int(backend)].is_resting()
-  if is_resting { @turned_away.extend(@ledger.batch(call).lookups.keys()) }
-  @planner.note_ended(call, has_rows: false, now: now)
-  @gates[Int(backend)].note_ended(call)
-  halves = @ledger.split(call, @ledger.batch(call).keys.size / 2)
-  proof covers_ended_call(old @gates, old @ledger, @gates, @ledger, call)
-  prove every id, home in old @ledger.homes {
-    if home == call {
-      @ledger.homes.get(id) is some(half)
-        and @ledger.is_unsent(half)
-        and @ledger.backend_of(half) == backend
-    }
-  }
-
-  prove every id: LookupId {
-    @turned_away.has(id)
-      == ((old @turned_away).has(id) or (is_resting and (old @ledger).homes.get(id) == call))
-  }
-
-  // The other lookups are where they were, so a rest strands only this call's.
-  prove every id, _ in @ledger.homes {
-    @ledger.pending(id) is not none and (old @ledger).homes.has(id)
-  }
-
-  prove every id, home in @ledger.homes {
-    (old @ledger).homes.get(id) == call
-      or ((old @ledger).homes.get(id) == home
-        and is_stranded(@gates, @ledger, home) == is_stranded(old @gates, old @ledger, home))
-  }
-
-  @planner.make_ready(halves[0])
-  @planner.make_ready(halves[1])
-  prove delays_nothing(old @planner, @planner)
-  prove every id: BatchId {
-    if @planner.held_until(id) is not none {
-      (old @ledger).is_unsent(id)
-        and identical(@ledger.batches.get(id), (old @ledger).batches.get(id))
-    }
-  }
-
-  for id in halves {
-    invariant keeps_scopes(old @workers, @workers) and keeps_waits(old @workers, @workers)
-
-    half = @ledger.batch(id)
-    move_waiters(edit @workers, half, id)
-    if is_resting { continue }
-    for key in half.keys { @directory.add_holder(half.lane, key, id) }
-  }
 }

@@ -1,0 +1,147 @@
+// Splits a call that was rejected, to find its bad key, and a batch that's too large for one call.
+
+part of batcher
+
+// During a rest, the halves only keep their lookups until the poll that turns them away.
+fn Batcher.retry_in_halves(edit self, call: BatchId, now: Time) {
+  proved require @ledger.is_in_flight(call) and @ledger.batches[call].keys.size > 1
+  proved require @ledger.backend_of(call) is some(called)
+    and (@gates[Int(called)].line.is_empty() or @stirred.has(called))
+  claim keeps_health(old @gates, @gates) and @turned_away.has_all(old @turned_away)
+  claim turns_away_only_the_stranded(old self, self)
+  claim keeps_lookups(old @ledger, @ledger) and keeps_history(old @ledger, @ledger)
+  claim halves_call(old @ledger, @ledger, call) and ends_call(old @ledger, @ledger, call)
+  claim delays_no_lookup(old self, self) and keeps_max_waits(old @planner, @planner)
+  claim keeps_scopes(old @workers, @workers) and keeps_waits(old @workers, @workers)
+
+  backend = @ledger.batch(call).lane.backend
+  is_resting = @gates[Int(backend)].is_resting()
+  if is_resting { @turned_away.extend(@ledger.batch(call).lookups.keys()) }
+  @planner.note_ended(call, has_rows: false, now: now)
+  @gates[Int(backend)].note_ended(call)
+  halves = @ledger.split(call, @ledger.batch(call).keys.size / 2)
+  proof covers_ended_call(old @gates, old @ledger, @gates, @ledger, call)
+  prove every id, home in old @ledger.homes {
+    if home == call {
+      @ledger.homes.get(id) is some(half)
+        and @ledger.is_unsent(half)
+        and @ledger.backend_of(half) == backend
+    }
+  }
+
+  prove every id: LookupId {
+    @turned_away.has(id)
+      == ((old @turned_away).has(id) or (is_resting and (old @ledger).homes.get(id) == call))
+  }
+
+  // The other lookups are where they were, so a rest strands only this call's.
+  prove every id, _ in @ledger.homes {
+    @ledger.pending(id) is not none and (old @ledger).homes.has(id)
+  }
+
+  prove every id, home in @ledger.homes {
+    (old @ledger).homes.get(id) == call
+      or ((old @ledger).homes.get(id) == home
+        and is_stranded(@gates, @ledger, home) == is_stranded(old @gates, old @ledger, home))
+  }
+
+  @planner.make_ready(halves[0])
+  @planner.make_ready(halves[1])
+  prove delays_nothing(old @planner, @planner)
+  prove every id: BatchId {
+    if @planner.held_until(id) is not none {
+      (old @ledger).is_unsent(id)
+        and identical(@ledger.batches.get(id), (old @ledger).batches.get(id))
+    }
+  }
+
+  for id in halves {
+    invariant keeps_scopes(old @workers, @workers) and keeps_waits(old @workers, @workers)
+
+    half = @ledger.batch(id)
+    move_waiters(edit @workers, half, id)
+    if is_resting { continue }
+    for key in half.keys { @directory.add_holder(half.lane, key, id) }
+  }
+}
+
+// Splits a batch until the part that should leave next fits in a call, and returns that. The other
+// parts stay in line.
+fn Batcher.cut_to_fit(edit self, backend: BackendId, whole: BatchId, now: Time) -> BatchId {
+  proved require @may_leave(backend, whole)
+  claim only_splits(old self, self) and @may_leave(backend, result) and @ledger.fits(result)
+
+  trim(edit @ledger, edit @directory, whole)
+  var next = whole
+  while not @ledger.fits(next) {
+    decreases @ledger.batches[next].keys.size
+    invariant only_splits(old self, self) and @may_leave(backend, next)
+    invariant @ledger.batches.get(next) is some(batch) and batch.wants_every_key()
+
+    spec before = @ledger
+    spec size = @ledger.batches[next].keys.size
+    [first, second] = @split_in_line(backend, next)
+    proof narrows_twice(old @ledger, before, @ledger)
+    prove delays_no_lookup(old self, self)
+    next = @part_to_leave(backend, first, second, now)
+    prove @ledger.batches[next].keys.size < size
+  }
+
+  next
+}
+
+// Chooses between the two parts of a batch whose turn it was, as `next_to_leave` would.
+fn Batcher.part_to_leave(
+  edit self,
+  backend: BackendId,
+  first: BatchId,
+  second: BatchId,
+  now: Time,
+) -> BatchId {
+  proved require @may_leave(backend, first) and @may_leave(backend, second)
+  claim only_judges(old self, self) and (result == first or result == second)
+  claim result == first or @gates[Int(backend)].line.is_passed_over(first)
+
+  if not @pass_over_if_too_late(backend, first, now) { return first }
+  if @pass_over_if_too_late(backend, second, now) { first } else { second }
+}
+
+// Gives a batch's place in line to its two parts, and returns them.
+fn Batcher.split_in_line(edit self, backend: BackendId, id: BatchId) -> [BatchId; 2] {
+  proved require @may_leave(backend, id) and not @ledger.fits(id)
+  proved require @ledger.batches[id].wants_every_key()
+  claim only_splits(old self, self)
+  claim every part_id in result {
+    @may_leave(backend, part_id)
+      and @ledger.batches.get(part_id) is some(part)
+      and part.wants_every_key()
+      and part.keys.size < (old @ledger).batches[id].keys.size
+  }
+
+  batch = @ledger.batch(id)
+  middle = cut_point(batch.keys.size, @ledger.max_keys(backend))
+  @directory.release(batch.lane, batch.keys, id)
+  prove @ledger.is_unsent(id) and @ledger.backend_of(id) == backend and not @planner.will_send(id)
+  parts = @ledger.split(id, middle)
+  prove not (old @ledger).batches.has(parts[0]) and not (old @ledger).batches.has(parts[1])
+  prove not (old @gates)[Int(backend)].line.has(parts[0])
+    and not (old @gates)[Int(backend)].line.has(parts[1])
+  prove keeps_flights(old @ledger, @ledger) and keeps_calls(old @ledger, @ledger)
+  prove only_narrows(old @ledger, @ledger)
+  prove @planner.covers(@ledger)
+  places = [@ledger.batch(parts[0]).place, @ledger.batch(parts[1]).place]
+  @gates[Int(backend)].replace_in_line(id, parts, places)
+  prove gates_cover(@gates, @ledger)
+  prove tracks_unsent(@planner, @gates, @ledger)
+  for part_id in parts {
+    part = @ledger.batch(part_id)
+    for key in part.keys { @directory.add_holder(part.lane, key, part_id) }
+  }
+
+  parts
+}
+
+// Batches may have been split, but nothing has been sent.
+spec fn only_splits(before: Batcher, after: Batcher) -> Bool {
+  sends(before.ledger, after.ledger, before.gates, []) and moves_lines(before, after)
+}
