@@ -131,6 +131,12 @@ pub type Batcher {
     wakes_only_the_answered(old self, self)
   }
 
+fn Batcher.gate(self, backend: BackendId) -> edit Gate {
+  require 0 <= Int(backend) < @gates.size
+
+  @gates[Int(backend)]
+}
+
 export fn Batcher.new() -> Batcher { Batcher {} }
 
 // Whether the batcher remembers nothing of any worker, lookup or call.
@@ -149,7 +155,7 @@ export fn Batcher.add_backend(edit self, settings: Settings) -> BackendId fails 
   claim if succeeds { @ledger.backends[Int(result)].max_keys == settings.max_keys }
   claim if succeeds { @planner.pace_of(result)?.max_wait == settings.max_wait }
   claim if succeeds {
-    gate = @gates[Int(result)]
+    gate = @gate(result)
     gate.max_calls == settings.max_calls and gate.rest == settings.rest and gate.health == :well(0)
   }
 
@@ -271,7 +277,7 @@ export fn Batcher.block(edit self, worker: WorkerId, on: LookupId?) fails Misuse
     home = @ledger.homes.get(lookup) else return
     batch = @ledger.batch(home)
     if batch.lookups[lookup].asker != scope { fail :not_own_lookup }
-    is_in_line = @gates[Int(batch.lane.backend)].line.has(home)
+    is_in_line = @gate(batch.lane.backend).line.has(home)
     activity = :waiting(Awaited { lookup, batch: if is_in_line { none } else { home } })
     @workers.step_past(worker, batch.lookups[lookup].step)
   }
@@ -324,8 +330,8 @@ export fn Batcher.ask(edit self, worker: WorkerId, request: Request, now: Time) 
     and starts_no_rest(old @gates, @gates)
   claim turns_away_only_the_stranded(old self, self) and @turned_away.has_all(old @turned_away)
   claim if succeeds {
-    was_resting = (old @gates)[Int(request.backend)].health is :resting(until) and now < until
-    @gates[Int(request.backend)].is_resting() == was_resting
+    was_resting = (old self).gate(request.backend).health is :resting(until) and now < until
+    @gate(request.backend).is_resting() == was_resting
       and if was_resting { @turned_away.has(result) }
   }
 
@@ -339,7 +345,7 @@ export fn Batcher.ask(edit self, worker: WorkerId, request: Request, now: Time) 
   home = @home_for(lookup, now)
   spec gates = @gates
   prove honors_rests(old @gates, gates, request.backend, now)
-  @gates[Int(request.backend)].note_joined(home, request.deadline)
+  @gate(request.backend).note_joined(home, request.deadline)
   prove keeps_health(gates, @gates)
   @planner.note_asker(home, step, @workers.serves_call(worker))
   @join(home, lookup, request.deadline, now)
@@ -393,7 +399,7 @@ export fn Batcher.poll(edit self, now: Time) -> Work {
   }
 
   claim reports_calls(old @ledger, @ledger, result.calls) and only_narrows(old @ledger, @ledger)
-  claim every call in result.calls { not (old @gates)[Int(call.lane.backend)].is_resting() }
+  claim every call in result.calls { not (old self).gate(call.lane.backend).is_resting() }
 
   // Each lookup that's left is in a call, or its backend has no room, or the host will be woken by
   // the time that it has to leave.
@@ -455,7 +461,7 @@ export fn Batcher.finish_call(edit self, call: BatchId, reply: Reply, now: Time)
   backend = @ledger.batch(call).lane.backend
 
   // The next poll gives the room away, once any halves are in line too.
-  if not @gates[Int(backend)].line.is_empty() { @stirred.add(backend) }
+  if not @gate(backend).line.is_empty() { @stirred.add(backend) }
   @end_rest_if_due(backend, now)
   @judge_backend(backend, call, reply, now)
 
@@ -469,7 +475,7 @@ export fn Batcher.finish_call(edit self, call: BatchId, reply: Reply, now: Time)
   spec gates_before = @gates
   spec ledger_before = @ledger
   @planner.note_ended(call, reply is :rows(_), now)
-  @gates[Int(backend)].note_ended(call)
+  @gate(backend).note_ended(call)
   answers = @ledger.settle(call, reply)
   proof covers_ended_call(gates_before, ledger_before, @gates, @ledger, call)
   note_answered(edit @deadlines, edit @workers, answers)

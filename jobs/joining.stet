@@ -15,9 +15,9 @@ fn Batcher.home_for(edit self, lookup: Lookup, now: Time) -> BatchId {
   claim @ledger.can_join(result, lookup)
   claim keeps_lookups(old @ledger, @ledger) and disturbs_nothing(old self, self)
   claim identical(@turned_away, old @turned_away)
-  claim if @gates[Int(lookup.lane.backend)].is_resting() { @ledger.is_unsent(result) }
+  claim if @gate(lookup.lane.backend).is_resting() { @ledger.is_unsent(result) }
 
-  if @gates[Int(lookup.lane.backend)].is_resting() { return @open_unlisted_batch(lookup.lane) }
+  if @gate(lookup.lane.backend).is_resting() { return @open_unlisted_batch(lookup.lane) }
   @batch_to_share(lookup, now) else @batch_for_new_key(lookup, now)
 }
 
@@ -73,14 +73,14 @@ fn Batcher.join(
   claim every id: LookupId {
     @turned_away.has(id)
       == ((old @turned_away).has(id)
-        or (id == result and @gates[Int(old lookup.lane.backend)].is_resting()))
+        or (id == result and @gate(old lookup.lane.backend).is_resting()))
   }
 
   claim if @held_until(result) is some(time) {
     @planner.pace_of(old lookup.lane.backend) is some(pace) and pace.allows(time, deadline, now)
   }
 
-  is_resting = @gates[Int(lookup.lane.backend)].is_resting()
+  is_resting = @gate(lookup.lane.backend).is_resting()
   id = @ledger.join(home, lookup)
 
   // The batches are as they were, and what follows only hastens them.

@@ -58,10 +58,10 @@ fn Batcher.send_from_line(edit self, backend: BackendId, now: Time) -> Call? {
         if @ledger.homes.get(id) == call.id { (old @ledger).is_unsent(home) }
       }
   } else {
-    identical(self, old self) and not @gates[Int(backend)].can_move()
+    identical(self, old self) and not @gate(backend).can_move()
   }
 
-  if not @gates[Int(backend)].can_move() { return none }
+  if not @gate(backend).can_move() { return none }
   next = @next_to_leave(backend, now)
   id = if @ledger.fits(next) { next } else { @cut_to_fit(backend, next, now) }
   @send_whole(backend, id, now)
@@ -70,20 +70,20 @@ fn Batcher.send_from_line(edit self, backend: BackendId, now: Time) -> Call? {
 // Returns the first batch in line that isn't too late, or the very first if they all are. One that
 // has been passed over isn't judged again, so a long line costs no more for each call.
 fn Batcher.next_to_leave(edit self, backend: BackendId, now: Time) -> BatchId {
-  proved require @stirred.has(backend) and @gates[Int(backend)].can_move()
+  proved require @stirred.has(backend) and @gate(backend).can_move()
   claim only_judges(old self, self) and @may_leave(backend, result)
 
   // A lookup with no deadline never loses its turn.
   claim every id, home in @ledger.homes {
-    places = @gates[Int(backend)].line.places
+    places = @gate(backend).line.places
     if places.get(home) is some(place) and place < places[result] { @deadlines.times.has(id) }
   }
 
   loop {
-    decreases @gates[Int(backend)].line.contenders.size
+    decreases @gate(backend).line.contenders.size
 
-    first = @gates[Int(backend)].line.first() else never
-    if @gates[Int(backend)].line.is_passed_over(first) { return first }
+    first = @gate(backend).line.first() else never
+    if @gate(backend).line.is_passed_over(first) { return first }
     if not @pass_over_if_too_late(backend, first, now) { return first }
   }
 }
@@ -93,30 +93,26 @@ fn Batcher.next_to_leave(edit self, backend: BackendId, now: Time) -> BatchId {
 fn Batcher.pass_over_if_too_late(edit self, backend: BackendId, id: BatchId, now: Time) -> Bool {
   proved require @may_leave(backend, id)
   claim only_judges(old self, self)
-  claim if result and not (old @gates)[Int(backend)].line.is_passed_over(id) {
-    @gates[Int(backend)].line.contenders.size < (old @gates)[Int(backend)].line.contenders.size
+  claim if result and not (old self).gate(backend).line.is_passed_over(id) {
+    @gate(backend).line.contenders.size < (old self).gate(backend).line.contenders.size
   }
 
-  claim if result {
-    @gates[Int(backend)].line.is_passed_over(id)
-  } else {
-    identical(self, old self)
-  }
+  claim if result { @gate(backend).line.is_passed_over(id) } else { identical(self, old self) }
 
   claim every other: BatchId {
-    if (old @gates)[Int(backend)].line.is_passed_over(other) {
-      @gates[Int(backend)].line.is_passed_over(other)
+    if (old self).gate(backend).line.is_passed_over(other) {
+      @gate(backend).line.is_passed_over(other)
     }
   }
 
   ends_by = now + @planner.allowance(backend)
-  last_deadline = match @gates[Int(backend)].line.last_deadlines.get(id) {
+  last_deadline = match @gate(backend).line.last_deadlines.get(id) {
     some(known) if known < ends_by => known
     else => @last_deadline(id, now) else return false
   }
 
   if last_deadline >= ends_by { return false }
-  @gates[Int(backend)].pass_over(id, last_deadline)
+  @gate(backend).pass_over(id, last_deadline)
   true
 }
 
@@ -138,11 +134,10 @@ fn Batcher.send_whole(edit self, backend: BackendId, id: BatchId, now: Time) -> 
   claim sends(old @ledger, @ledger, old @gates, [result]) and @ledger.is_wanted(result.id)
 
   prove every at, gate in @gates { at == Int(backend) or not gate.line.has(id) }
-  @gates[Int(backend)].leave_line(id)
-  @gates[Int(backend)].note_sent(id)
+  @gate(backend).leave_line(id)
+  @gate(backend).note_sent(id)
   prove every other: BatchId {
-    @gates[Int(backend)].line.has(other)
-      == (other != id and (old @gates)[Int(backend)].line.has(other))
+    @gate(backend).line.has(other) == (other != id and (old self).gate(backend).line.has(other))
   }
 
   move_waiters(edit @workers, @ledger.batch(id), id)

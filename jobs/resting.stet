@@ -6,15 +6,15 @@ part of batcher
 // others, even if the rest is over before the next poll.
 fn Batcher.judge_backend(edit self, backend: BackendId, call: BatchId, reply: Reply, now: Time) {
   proved require @ledger.is_in_flight(call) and @ledger.backend_of(call) == backend
-  proved require @gates[Int(backend)].line.is_empty() or @stirred.has(backend)
-  claim @gates[Int(backend)].line.is_empty() or @stirred.has(backend)
+  proved require @gate(backend).line.is_empty() or @stirred.has(backend)
+  claim @gate(backend).line.is_empty() or @stirred.has(backend)
   claim honors_rests(old @gates, @gates, backend, now)
   claim reply is :unavailable or starts_no_rest(old @gates, @gates)
   claim turns_away_only_the_stranded(old self, self) and @turned_away.has_all(old @turned_away)
 
-  if not @gates[Int(backend)].note_reply(call, reply, now) { return }
+  if not @gate(backend).note_reply(call, reply, now) { return }
 
-  unsent = @planner.unsent() + @gates[Int(backend)].line.places.keys()
+  unsent = @planner.unsent() + @gate(backend).line.places.keys()
   for at, id in unsent {
     invariant every lookup: LookupId {
       @turned_away.has(lookup)
@@ -42,7 +42,7 @@ fn Batcher.judge_backend(edit self, backend: BackendId, call: BatchId, reply: Re
 fn Batcher.end_rest_if_due(edit self, backend: BackendId, now: Time) {
   proved require @ledger.has_backend(backend)
 
-  if @gates[Int(backend)].end_rest_if_due(now) { @stirred.add(backend) }
+  if @gate(backend).end_rest_if_due(now) { @stirred.add(backend) }
 }
 
 // Keeps a lookup until the poll that turns it away. No other can find this batch.

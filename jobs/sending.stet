@@ -44,13 +44,13 @@ fn Batcher.send_due(edit self, now: Time) -> List<Call> {
     if batch.lookups.is_empty() {
       trim(edit @ledger, edit @directory, id)
       prove gates_cover(@gates, @ledger)
-    } else if @gates[Int(backend)].is_wide_open() and @ledger.fits(id) {
-      @gates[Int(backend)].note_sent(id)
+    } else if @gate(backend).is_wide_open() and @ledger.fits(id) {
+      @gate(backend).note_sent(id)
       calls.push(send(edit @ledger, edit @directory, edit @planner, id, now))
       prove tracks_unsent(@planner, @gates, @ledger)
       prove gates_cover(@gates, @ledger)
     } else {
-      @gates[Int(backend)].line_up(id, batch.place)
+      @gate(backend).line_up(id, batch.place)
       @stirred.add(backend)
       move_waiters(edit @workers, batch, none)
       prove tracks_unsent(@planner, @gates, @ledger)

@@ -6,7 +6,7 @@ part of batcher
 fn Batcher.retry_in_halves(edit self, call: BatchId, now: Time) {
   proved require @ledger.is_in_flight(call) and @ledger.batches[call].keys.size > 1
   proved require @ledger.backend_of(call) is some(called)
-    and (@gates[Int(called)].line.is_empty() or @stirred.has(called))
+    and (@gate(called).line.is_empty() or @stirred.has(called))
   claim keeps_health(old @gates, @gates) and @turned_away.has_all(old @turned_away)
   claim turns_away_only_the_stranded(old self, self)
   claim keeps_lookups(old @ledger, @ledger) and keeps_history(old @ledger, @ledger)
@@ -15,10 +15,10 @@ fn Batcher.retry_in_halves(edit self, call: BatchId, now: Time) {
   claim keeps_scopes(old @workers, @workers) and keeps_waits(old @workers, @workers)
 
   backend = @ledger.batch(call).lane.backend
-  is_resting = @gates[Int(backend)].is_resting()
+  is_resting = @gate(backend).is_resting()
   if is_resting { @turned_away.extend(@ledger.batch(call).lookups.keys()) }
   @planner.note_ended(call, has_rows: false, now: now)
-  @gates[Int(backend)].note_ended(call)
+  @gate(backend).note_ended(call)
   halves = @ledger.split(call, @ledger.batch(call).keys.size / 2)
   proof covers_ended_call(old @gates, old @ledger, @gates, @ledger, call)
   prove every id, home in old @ledger.homes {
@@ -100,7 +100,7 @@ fn Batcher.part_to_leave(
 ) -> BatchId {
   proved require @may_leave(backend, first) and @may_leave(backend, second)
   claim only_judges(old self, self) and (result == first or result == second)
-  claim result == first or @gates[Int(backend)].line.is_passed_over(first)
+  claim result == first or @gate(backend).line.is_passed_over(first)
 
   if not @pass_over_if_too_late(backend, first, now) { return first }
   if @pass_over_if_too_late(backend, second, now) { first } else { second }
@@ -124,13 +124,13 @@ fn Batcher.split_in_line(edit self, backend: BackendId, id: BatchId) -> [BatchId
   prove @ledger.is_unsent(id) and @ledger.backend_of(id) == backend and not @planner.will_send(id)
   parts = @ledger.split(id, middle)
   prove not (old @ledger).batches.has(parts[0]) and not (old @ledger).batches.has(parts[1])
-  prove not (old @gates)[Int(backend)].line.has(parts[0])
-    and not (old @gates)[Int(backend)].line.has(parts[1])
+  prove not (old self).gate(backend).line.has(parts[0])
+    and not (old self).gate(backend).line.has(parts[1])
   prove keeps_flights(old @ledger, @ledger) and keeps_calls(old @ledger, @ledger)
   prove only_narrows(old @ledger, @ledger)
   prove @planner.covers(@ledger)
   places = [@ledger.batch(parts[0]).place, @ledger.batch(parts[1]).place]
-  @gates[Int(backend)].replace_in_line(id, parts, places)
+  @gate(backend).replace_in_line(id, parts, places)
   prove gates_cover(@gates, @ledger)
   prove tracks_unsent(@planner, @gates, @ledger)
   for part_id in parts {
