@@ -20,8 +20,8 @@ pub fn Directory.find_holder(self, lane: Lane, key: [u8], passes: fn(BatchId) ->
   holders[try holders.find_last_where(passes)]
 }
 
-// Lists the batch in place of any others. They've just been passed over, and keeping them would
-// have each later lookup try every call that's stuck.
+// Lists the batch in place of any others. A lookup has just been unable to share them, and keeping
+// them would have each later one try every call that's stuck.
 pub fn Directory.replace_holders(edit self, lane: Lane, key: [u8], batch: BatchId) {
   @holders.get_or_insert(lane, Map())[key] = [batch]
 }

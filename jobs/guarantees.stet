@@ -20,7 +20,7 @@ spec fn lists_stirred(gates: [Gate], stirred: Set<BackendId>) -> Bool {
 spec fn spares_the_patient(gates: [Gate], ledger: Ledger, deadlines: Agenda<LookupId>) -> Bool {
   every gate in gates {
     every id, home in ledger.homes {
-      if gate.line.last_deadlines.has(home) { deadlines.times.has(id) }
+      if gate.line.last_deadline(home) is not none { deadlines.times.has(id) }
     }
   }
 }

@@ -62,7 +62,7 @@ fn Batcher.join(
 ) -> LookupId {
   proved require @ledger.can_join(home, lookup)
   proved require if deadline is none {
-    every gate in @gates { not gate.line.last_deadlines.has(home) }
+    every gate in @gates { gate.line.last_deadline(home) is none }
   }
 
   proved require lookup.made_after == @ledger.writes(lookup.lane.backend)

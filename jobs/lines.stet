@@ -75,12 +75,16 @@ fn Batcher.next_to_leave(edit self, backend: BackendId, now: Time) -> BatchId {
 
   // A lookup with no deadline never loses its turn.
   claim every id, home in @ledger.homes {
-    places = @gate(backend).line.places
-    if places.get(home) is some(place) and place < places[result] { @deadlines.times.has(id) }
+    line = @gate(backend).line
+    if line.place_of(home) is some(place)
+        and line.place_of(result) is some(chosen)
+        and place < chosen {
+      @deadlines.times.has(id)
+    }
   }
 
   loop {
-    decreases @gate(backend).line.contenders.size
+    decreases @gate(backend).line.count_contenders()
 
     first = @gate(backend).line.first() else never
     if @gate(backend).line.is_passed_over(first) { return first }
@@ -94,7 +98,7 @@ fn Batcher.pass_over_if_too_late(edit self, backend: BackendId, id: BatchId, now
   proved require @may_leave(backend, id)
   claim only_judges(old self, self)
   claim if result and not (old self).gate(backend).line.is_passed_over(id) {
-    @gate(backend).line.contenders.size < (old self).gate(backend).line.contenders.size
+    @gate(backend).line.count_contenders() < (old self).gate(backend).line.count_contenders()
   }
 
   claim if result { @gate(backend).line.is_passed_over(id) } else { identical(self, old self) }
@@ -106,7 +110,7 @@ fn Batcher.pass_over_if_too_late(edit self, backend: BackendId, id: BatchId, now
   }
 
   ends_by = now + @planner.allowance(backend)
-  last_deadline = match @gate(backend).line.last_deadlines.get(id) {
+  last_deadline = match @gate(backend).line.last_deadline(id) {
     some(known) if known < ends_by => known
     else => @last_deadline(id, now) else return false
   }
@@ -143,7 +147,9 @@ fn Batcher.send_whole(edit self, backend: BackendId, id: BatchId, now: Time) -> 
   move_waiters(edit @workers, @ledger.batch(id), id)
   call = send(edit @ledger, edit @directory, edit @planner, id, now)
   prove every at, gate in @gates {
-    every other, _ in gate.line.places { other != id and (old @gates)[at].line.has(other) }
+    every other: BatchId {
+      if gate.line.has(other) { other != id and (old @gates)[at].line.has(other) }
+    }
   }
 
   prove every other: BatchId {

@@ -14,7 +14,7 @@ fn Batcher.judge_backend(edit self, backend: BackendId, call: BatchId, reply: Re
 
   if not @gate(backend).note_reply(call, reply, now) { return }
 
-  unsent = @planner.unsent() + @gate(backend).line.places.keys()
+  unsent = @planner.unsent() + @gate(backend).line.batches()
   for at, id in unsent {
     invariant every lookup: LookupId {
       @turned_away.has(lookup)

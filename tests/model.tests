@@ -66,7 +66,7 @@ data Batch {
   // A write has been reported since it was sent.
   is_stale: Bool = false,
   // A lookup of each of these keys has found nothing to share, so the batch has lost it for good.
-  passed_over: List<LookupKey> = [],
+  lost_keys: List<LookupKey> = [],
   // Each call that has been worth waiting for, and the latest that it was thought to be due.
   hopes: Map<BatchId, Time> = Map(),
 }
@@ -130,7 +130,7 @@ fn Model.is_gathering(self, batch: Batch) -> Bool {
 fn Model.can_share(self, batch: Batch, key: LookupKey, now: Time) -> Bool {
   is_overdue = batch.sent_at is some(sent_at) and now >= sent_at + @allowance(batch.lane)
   is_closed = batch.is_stale or is_overdue or batch.is_turned_away
-  batch.keys.has(key) and not is_closed and not batch.passed_over.has(key)
+  batch.keys.has(key) and not is_closed and not batch.lost_keys.has(key)
 }
 
 pub fn Model.begin_rounds(edit self, asker: Scope, id: LookupId) {
@@ -178,7 +178,7 @@ pub fn Model.ask(
   shared = @newest(batch => batch.lane == lane and @can_share(batch, key, now))
   if shared is none {
     for _, edit batch in @batches {
-      if batch.lane == lane and batch.sent_at is not none { batch.passed_over.push(key) }
+      if batch.lane == lane and batch.sent_at is not none { batch.lost_keys.push(key) }
     }
   }
 
@@ -218,7 +218,7 @@ pub fn Model.finish_call(edit self, id: BatchId, reply: Reply, now: Time) -> Set
     @backends[Int(batch.lane.backend)].learn(now - sent_at)
   }
 
-  @judge(batch, reply, now)
+  @update_health(batch, reply, now)
   if reply is not :rejected or batch.keys.size == 1 { return Set.of(batch.lookups.keys()) }
   middle = batch.keys.size / 2
   for half, keys in [batch.keys[..middle], batch.keys[middle..]] {
@@ -239,7 +239,7 @@ pub fn Model.finish_call(edit self, id: BatchId, reply: Reply, now: Time) -> Set
   Set()
 }
 
-fn Model.judge(edit self, call: Batch, reply: Reply, now: Time) {
+fn Model.update_health(edit self, call: Batch, reply: Reply, now: Time) {
   edit backend = @backends[Int(call.lane.backend)]
   if reply is :rows(_) { backend.failures = 0 }
   if call.is_old { return }

@@ -3,7 +3,7 @@
 import ../core/ledger { Ledger, ends_call }
 import ../core/reply { Reply }
 import ../core/terms { BackendId, BatchId, Place, Time }
-import ./line { Line, judges_no_more }
+import ./line { Line, judges_no_more, keeps_places }
 
 // Zero means that there's no limit.
 pub type CallLimit = Int where it >= 0
@@ -111,7 +111,8 @@ pub fn Gate.end_rest_if_due(edit self, now: Time) -> Bool {
   is_due
 }
 
-// Judges the backend by a call that's about to end, and returns whether that starts a rest.
+// Updates the backend's health by a call that's about to end, and returns whether that starts a
+// rest.
 pub fn Gate.note_reply(edit self, id: BatchId, reply: Reply, now: Time) -> Bool {
   proved require @calls.has(id)
   claim identical(self, Gate { ..old self, health: @health, old_calls: @old_calls })
@@ -140,8 +141,10 @@ pub spec fn gates_cover(gates: [Gate], ledger: Ledger) -> Bool {
     (every id: BatchId {
       gate.calls.has(id) == (ledger.is_in_flight(id) and ledger.backend_of(id) == BackendId(at))
     })
-      and every id, _ in gate.line.places {
-        ledger.is_unsent(id) and ledger.backend_of(id) == BackendId(at) and ledger.is_wanted(id)
+      and every id: BatchId {
+        if gate.line.has(id) {
+          ledger.is_unsent(id) and ledger.backend_of(id) == BackendId(at) and ledger.is_wanted(id)
+        }
       }
   }
 }
@@ -168,7 +171,7 @@ pub spec fn only_shortens_lines(before: [Gate], after: [Gate]) -> Bool {
     later = after[at]
     identical(later, Gate { ..gate, line: later.line })
       and judges_no_more(gate.line, later.line)
-      and every id, _ in later.line.places { gate.line.has(id) }
+      and every id: BatchId { not later.line.has(id) or gate.line.has(id) }
   }
 }
 
@@ -176,8 +179,7 @@ pub spec fn only_shortens_lines(before: [Gate], after: [Gate]) -> Bool {
 pub spec fn keeps_lines(before: [Gate], after: [Gate]) -> Bool {
   after.size == before.size and every at, gate in before {
     later = after[at]
-    identical(later, Gate { ..gate, line: later.line })
-      and identical(later.line.places, gate.line.places)
+    identical(later, Gate { ..gate, line: later.line }) and keeps_places(gate.line, later.line)
   }
 }
 
