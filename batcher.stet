@@ -369,12 +369,7 @@ export fn Batcher.cancel(edit self, lookup: LookupId) -> List<Answer> {
   claim answers_once(old @ledger, @ledger, result) and @ledger.pending(lookup) is none
   claim every answer in result { answer.lookup == lookup and answer.outcome is :canceled }
 
-  if not withdraw(edit @ledger, edit @directory, edit @gates, lookup) { return [] }
-  answer = Answer { lookup, outcome: :canceled }
-  note_answered(edit @deadlines, edit @workers, [answer])
-  prove every id, home in @ledger.homes { (old @ledger).homes.get(id) == home and id != lookup }
-  proof still_spares(old self, @gates, @ledger, @deadlines)
-  [answer]
+  @withdraw_all([lookup], :canceled)
 }
 
 // Returns the work that's due. Call this after reporting anything, and when `wake_at` comes.

@@ -2,6 +2,7 @@
 
 part of batcher
 
+// Answers the lookups whose deadline has come, and then any others that a rest has turned away.
 fn Batcher.answer_due(edit self, now: Time) -> List<Answer> {
   claim withdraws(old self, self, result) and @turned_away.is_empty()
   claim every _, deadline in @deadlines.times { deadline > now }
@@ -14,95 +15,66 @@ fn Batcher.answer_due(edit self, now: Time) -> List<Answer> {
     @ledger.homes.has(id) != ((old self).is_late(id, now) or (old @turned_away).has(id))
   }
 
-  var answers = @time_out(now)
+  var answers = List<Answer>()
+  if @deadlines.first_due(now) is not none {
+    answers = @withdraw_all(@deadlines.all_due(now), :timed_out)
+  }
+
   prove every id, _ in @ledger.homes {
     (old @ledger).homes.has(id) and not (old self).is_late(id, now)
   }
 
-  if not @turned_away.is_empty() { answers.append(@answer_turned_away()) }
+  if not @turned_away.is_empty() {
+    answers.append(@withdraw_all(@turned_away.keys(), :resting))
+    @turned_away = Set()
+  }
+
   answers
 }
 
-fn Batcher.time_out(edit self, now: Time) -> List<Answer> {
-  claim withdraws(old self, self, result)
+// Gives this outcome to each of the lookups that's still pending, in place of any reply.
+fn Batcher.withdraw_all(edit self, lookups: [LookupId], outcome: Outcome) -> List<Answer> {
+  claim withdraws(old self, self, result) and identical(@turned_away, old @turned_away)
   claim every answer in result {
-    answer.outcome is :timed_out and (old self).is_late(answer.lookup, now)
+    answer.outcome == outcome
+      and lookups.has(answer.lookup)
+      and (old @ledger).homes.has(answer.lookup)
   }
 
-  claim every id, _ in old @ledger.homes { @ledger.homes.has(id) != (old self).is_late(id, now) }
-  claim every _, deadline in @deadlines.times { deadline > now }
+  claim every id: LookupId {
+    @ledger.homes.has(id) == ((old @ledger).homes.has(id) and not lookups.has(id))
+  }
 
   var answers = List<Answer>()
-  while @deadlines.pop_due(now) is some(lookup) {
-    decreases @deadlines.count_due(now)
-    invariant answers_once(old @ledger, @ledger, answers) and keeps_history(old @ledger, @ledger)
-    invariant keeps_flights(old @ledger, @ledger) and keeps_homes(old @ledger, @ledger)
-    invariant every id, _ in old @ledger.homes {
-      @ledger.homes.has(id) or (old self).is_late(id, now)
-    }
-
-    invariant every answer in answers {
-      answer.outcome is :timed_out and (old self).is_late(answer.lookup, now)
-    }
-
-    invariant keeps_deadlines(old self, self)
-    invariant every id, _ in @deadlines.times { @ledger.homes.has(id) }
-    invariant gates_cover(@gates, @ledger) and only_shortens_lines(old @gates, @gates)
-    invariant drops_only_from_lines(old @gates, old @ledger, @gates, @ledger)
-
-    prove @ledger.pending(lookup) is not none
-    if not withdraw(edit @ledger, edit @directory, edit @gates, lookup) { never }
-    answers.push(Answer { lookup, outcome: :timed_out })
-  }
-
-  proof stays_stirred(old @gates, @gates, @stirred)
-  note_answered(edit @deadlines, edit @workers, answers)
-  prove every id, home in @ledger.homes { (old @ledger).homes.get(id) == home }
-  proof still_spares(old self, @gates, @ledger, @deadlines)
-  answers
-}
-
-fn Batcher.answer_turned_away(edit self) -> List<Answer> {
-  claim withdraws(old self, self, result) and @turned_away.is_empty()
-  claim every answer in result {
-    answer.outcome is :resting and (old @ledger).homes.has(answer.lookup)
-  }
-
-  claim every id, _ in old @ledger.homes { @ledger.homes.has(id) != (old @turned_away).has(id) }
-  claim every id, deadline in @deadlines.times { (old @deadlines).times.get(id) == deadline }
-
-  var answers = List<Answer>()
-  lookups = replace(edit @turned_away, Set())
-  for lookup in lookups {
+  for at, lookup in lookups {
     invariant answers_once(old @ledger, @ledger, answers) and keeps_history(old @ledger, @ledger)
     invariant keeps_flights(old @ledger, @ledger) and keeps_homes(old @ledger, @ledger)
     invariant every answer in answers {
-      answer.outcome is :resting and (old @ledger).homes.has(answer.lookup)
+      answer.outcome == outcome
+        and lookups.has(answer.lookup)
+        and (old @ledger).homes.has(answer.lookup)
     }
 
-    invariant every id, _ in old @ledger.homes {
-      @ledger.homes.has(id) != (lookups.has(id) and not _rest.has(id))
+    invariant every id: LookupId {
+      @ledger.homes.has(id) == ((old @ledger).homes.has(id) and not lookups[..at].has(id))
     }
 
     invariant gates_cover(@gates, @ledger) and only_shortens_lines(old @gates, @gates)
     invariant drops_only_from_lines(old @gates, old @ledger, @gates, @ledger)
 
     if withdraw(edit @ledger, edit @directory, edit @gates, lookup) {
-      answers.push(Answer { lookup, outcome: :resting })
+      answers.push(Answer { lookup, outcome })
     }
   }
 
   proof stays_stirred(old @gates, @gates, @stirred)
-  prove every id, home in @ledger.homes {
-    (old @ledger).homes.get(id) == home and not lookups.has(id)
-  }
-
+  prove every id, home in @ledger.homes { (old @ledger).homes.get(id) == home }
   prove every id: BatchId {
     if is_stranded(@gates, @ledger, id) { is_stranded(old @gates, old @ledger, id) }
   }
 
-  prove every _, home in @ledger.homes { not is_stranded(@gates, @ledger, home) }
   note_answered(edit @deadlines, edit @workers, answers)
+  proof still_spares(old self, @gates, @ledger, @deadlines)
   answers
 }
 

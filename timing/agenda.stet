@@ -66,10 +66,23 @@ pub fn Agenda.first_due(self, now: Time) -> Id? {
   if time <= now { id } else { none }
 }
 
-pub fn Agenda.pop_due(edit self, now: Time) -> Id? {
-  id = try @first_due(now)
-  @remove(id)
-  id
+// Returns each id whose time has come, in the same order.
+pub fn Agenda.all_due(self, now: Time) -> List<Id> {
+  claim every id: Id { result.has(id) == @is_due(id, now) }
+
+  var due = List<Id>()
+  for entry in @order.iter() {
+    invariant every id in due { @is_due(id, now) }
+    invariant every id, time in @times {
+      due.has(id) or any later in _rest.entries() { later.key == (time, id) }
+    }
+
+    (time, id) = entry.key
+    if time > now { break }
+    due.push(id)
+  }
+
+  due
 }
 
 test "ids come due in order, at the last time that each was given" {
@@ -77,7 +90,9 @@ test "ids come due in order, at the last time that each was given" {
   for id, time in [1ms, 3ms, 3ms, 2ms] { agenda.set(id, time) }
   agenda.set(0, 4ms)
   agenda.remove(3)
-  expect agenda.pop_due(2ms) is none
-  expect agenda.pop_due(3ms) == 1 and agenda.pop_due(3ms) == 2 and agenda.pop_due(3ms) is none
+  expect agenda.first_due(2ms) is none and agenda.all_due(2ms).is_empty()
+  expect agenda.first_due(3ms) == 1 and agenda.all_due(3ms) == [1, 2]
+  for id in [1, 2] { agenda.remove(id) }
+  expect agenda.first_due(3ms) is none
   expect agenda.next_time() == 4ms
 }
