@@ -460,19 +460,10 @@ export fn Batcher.finish_call(edit self, call: BatchId, reply: Reply, now: Time)
   @end_rest_if_due(backend, now)
   @judge_backend(backend, call, reply, now)
 
-  batch = @ledger.batch(call)
-  @directory.release(batch.lane, batch.keys, call)
-  if reply is :rejected and batch.keys.size > 1 {
-    @retry_in_halves(call, now)
-    return []
+  if reply is not :rejected or @ledger.batch(call).keys.size <= 1 {
+    return @settle(call, reply, now)
   }
 
-  spec gates_before = @gates
-  spec ledger_before = @ledger
-  @planner.note_ended(call, reply is :rows(_), now)
-  @gate(backend).note_ended(call)
-  answers = @ledger.settle(call, reply)
-  proof covers_ended_call(gates_before, ledger_before, @gates, @ledger, call)
-  note_answered(edit @deadlines, edit @workers, answers)
-  answers
+  @retry_in_halves(call, now)
+  []
 }

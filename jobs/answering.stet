@@ -2,6 +2,28 @@
 
 part of batcher
 
+// Ends a call, and answers each of its lookups by the reply.
+fn Batcher.settle(edit self, call: BatchId, reply: Reply, now: Time) -> List<Answer> {
+  proved require @may_end(call)
+  claim answers_once(old @ledger, @ledger, result) and ends_call(old @ledger, @ledger, call)
+  claim every answer in result { (old @ledger).is_answer_from(call, reply, answer) }
+  claim every id, home in old @ledger.homes { @ledger.homes.has(id) == (home != call) }
+  claim keeps_homes(old @ledger, @ledger) and changes_only(old @ledger, @ledger, call)
+  claim keeps_history(old @ledger, @ledger) and keeps_health(old @gates, @gates)
+  claim keeps_deadlines(old self, self) and delays_no_lookup(old self, self)
+  claim keeps_scopes(old @workers, @workers) and wakes_only_the_answered(old self, self)
+  claim keeps_max_waits(old @planner, @planner)
+
+  batch = @ledger.batch(call)
+  @directory.release(batch.lane, batch.keys, call)
+  @gate(batch.lane.backend).note_ended(call)
+  @planner.note_ended(call, reply is :rows(_), now)
+  answers = @ledger.settle(call, reply)
+  proof covers_ended_call(old @gates, old @ledger, @gates, @ledger, call)
+  note_answered(edit @deadlines, edit @workers, answers)
+  answers
+}
+
 // Answers the lookups whose deadline has come, and then any others that a rest has turned away.
 fn Batcher.answer_due(edit self, now: Time) -> List<Answer> {
   claim withdraws(old self, self, result) and @turned_away.is_empty()
@@ -134,6 +156,14 @@ fn note_answered(edit deadlines: Agenda<LookupId>, edit workers: Workers, answer
     deadlines.remove(answer.lookup)
     workers.wake(answer.lookup)
   }
+}
+
+// The call is in flight, and the next poll will look at any line that could use its room.
+spec fn Batcher.may_end(self, call: BatchId) -> Bool {
+  @ledger.is_in_flight(call)
+    and @ledger.backend_of(call) is some(backend)
+    and @gates.get(Int(backend)) is some(gate)
+    and (gate.line.is_empty() or @stirred.has(backend))
 }
 
 // These lookups have had their answers without a reply, and the others are as they were.

@@ -4,9 +4,7 @@ part of batcher
 
 // During a rest, the halves only keep their lookups until the poll that turns them away.
 fn Batcher.retry_in_halves(edit self, call: BatchId, now: Time) {
-  proved require @ledger.is_in_flight(call) and @ledger.batches[call].keys.size > 1
-  proved require @ledger.backend_of(call) is some(called)
-    and (@gate(called).line.is_empty() or @stirred.has(called))
+  proved require @may_end(call) and @ledger.batches[call].keys.size > 1
   claim keeps_health(old @gates, @gates) and @turned_away.has_all(old @turned_away)
   claim turns_away_only_the_stranded(old self, self)
   claim keeps_lookups(old @ledger, @ledger) and keeps_history(old @ledger, @ledger)
@@ -19,7 +17,7 @@ fn Batcher.retry_in_halves(edit self, call: BatchId, now: Time) {
   if is_resting { @turned_away.extend(@ledger.batch(call).lookups.keys()) }
   @planner.note_ended(call, has_rows: false, now: now)
   @gate(backend).note_ended(call)
-  halves = @ledger.split(call, @ledger.batch(call).keys.size / 2)
+  halves = split(edit @ledger, edit @directory, call, @ledger.batch(call).keys.size / 2)
   proof covers_ended_call(old @gates, old @ledger, @gates, @ledger, call)
   prove every id, home in old @ledger.homes {
     if home == call {
@@ -60,8 +58,7 @@ fn Batcher.retry_in_halves(edit self, call: BatchId, now: Time) {
 
     half = @ledger.batch(id)
     move_waiters(edit @workers, half, id)
-    if is_resting { continue }
-    for key in half.keys { @directory.add_holder(half.lane, key, id) }
+    if is_resting { @directory.release(half.lane, half.keys, id) }
   }
 }
 
@@ -118,11 +115,9 @@ fn Batcher.split_in_line(edit self, backend: BackendId, id: BatchId) -> [BatchId
       and part.keys.size < (old @ledger).batches[id].keys.size
   }
 
-  batch = @ledger.batch(id)
-  middle = cut_point(batch.keys.size, @ledger.max_keys(backend))
-  @directory.release(batch.lane, batch.keys, id)
+  middle = cut_point(@ledger.batch(id).keys.size, @ledger.max_keys(backend))
   prove @ledger.is_unsent(id) and @ledger.backend_of(id) == backend and not @planner.will_send(id)
-  parts = @ledger.split(id, middle)
+  parts = split(edit @ledger, edit @directory, id, middle)
   prove not (old @ledger).batches.has(parts[0]) and not (old @ledger).batches.has(parts[1])
   prove not (old self).gate(backend).line.has(parts[0])
     and not (old self).gate(backend).line.has(parts[1])
@@ -133,9 +128,19 @@ fn Batcher.split_in_line(edit self, backend: BackendId, id: BatchId) -> [BatchId
   @gate(backend).replace_in_line(id, parts, places)
   prove gates_cover(@gates, @ledger)
   prove tracks_unsent(@planner, @gates, @ledger)
+  parts
+}
+
+// Moves a batch's lookups to two new ones, and lists its keys under those.
+fn split(edit ledger: Ledger, edit directory: Directory, id: BatchId, middle: Int) -> [BatchId; 2] {
+  proved require ledger.batches.has(id) and 0 < middle < ledger.batches[id].keys.size
+
+  whole = ledger.batch(id)
+  directory.release(whole.lane, whole.keys, id)
+  parts = ledger.split(id, middle)
   for part_id in parts {
-    part = @ledger.batch(part_id)
-    for key in part.keys { @directory.add_holder(part.lane, key, part_id) }
+    part = ledger.batch(part_id)
+    for key in part.keys { directory.add_holder(part.lane, key, part_id) }
   }
 
   parts
