@@ -11,12 +11,17 @@ pub type Batch {
   // A key stays when its lookups leave, so a batch that was sent knows what the backend was asked.
   pub readonly keys: Set<LookupKey> = Set(),
   pub readonly lookups: Map<LookupId, Lookup> = Map(),
+  // A lookup has left since its keys were last looked through. If none has, they're all wanted.
+  may_have_unwanted_keys: Bool = false,
   // This is none until the batch is sent.
   pub readonly sent_after: WriteCount? = none,
 }
   claim @keys.size <= @own_limit
   claim @place.1 + @own_limit <= Int.max_value()
   claim every _, lookup in @lookups { lookup.lane == @lane and @keys.has(lookup.key) }
+  claim @may_have_unwanted_keys or every key in @keys {
+    any _, lookup in @lookups { lookup.key == key }
+  }
   // No lookup was made after a write that the call was sent before.
   claim if @sent_after is some(writes) {
     every _, lookup in @lookups { lookup.made_after <= writes }
@@ -36,13 +41,16 @@ pub fn Batch.accepts(self, lookup: Lookup, max_keys: KeyLimit) -> Bool {
 }
 
 pub fn Batch.add(edit self, id: LookupId, take lookup: Lookup) {
-  proved require @accepts(lookup, @own_limit)
+  proved require @accepts(lookup, @own_limit) and not @lookups.has(id)
 
   @keys.add(lookup.key)
   @lookups[id] = lookup
 }
 
-pub fn Batch.remove(edit self, id: LookupId) { @lookups.swap_remove(id) }
+pub fn Batch.remove(edit self, id: LookupId) {
+  @lookups.swap_remove(id)
+  @may_have_unwanted_keys = true
+}
 
 pub fn Batch.latest_step(self) -> Step {
   var latest: Step = 0
@@ -60,9 +68,11 @@ pub spec fn Batch.wants_every_key(self) -> Bool {
 pub fn Batch.drop_unwanted_keys(edit self) -> Set<LookupKey> {
   claim @wants_every_key() and @keys.size <= old @keys.size
 
+  if not @may_have_unwanted_keys { return Set() }
   var unwanted = copy @keys
   for _, lookup in @lookups { unwanted.swap_remove(lookup.key) }
   @keys.remove_all(unwanted)
+  @may_have_unwanted_keys = false
   unwanted
 }
 
@@ -113,8 +123,8 @@ pub fn cut_point(keys: Size, max_keys: KeyLimit) -> Int {
 
 fn Batch.narrowed_to(self, kept: [LookupKey], place: Place) -> Batch {
   require not kept.is_empty()
-  proved require place.1 + kept.size <= Int.max_value()
-  claim if @wants_every_key() and every key in kept { @keys.has(key) } { result.wants_every_key() }
+  proved require place.1 + kept.size <= Int.max_value() and every key in kept { @keys.has(key) }
+  claim if @wants_every_key() { result.wants_every_key() }
   claim every id: LookupId {
     if @lookups.get(id) is some(lookup) and kept.has(lookup.key) {
       result.lookups.get(id) == lookup
@@ -125,5 +135,12 @@ fn Batch.narrowed_to(self, kept: [LookupKey], place: Place) -> Batch {
 
   keys = Set.of(kept)
   lookups = @lookups.filter((_, lookup) => keys.has(lookup.key))
-  Batch { lane: @lane, own_limit: kept.size, place, keys, lookups }
+  Batch {
+    lane: @lane,
+    own_limit: kept.size,
+    place,
+    keys,
+    lookups,
+    may_have_unwanted_keys: @may_have_unwanted_keys,
+  }
 }

@@ -83,6 +83,11 @@ pub spec fn Ledger.is_wanted(self, id: BatchId) -> Bool {
   @batches.get(id) is some(batch) and not batch.lookups.is_empty()
 }
 
+// How many splits would leave every batch with one key.
+pub spec fn Ledger.splits_left(self) -> Int {
+  @batches.values().sum(batch => max(batch.keys.size - 1, 0))
+}
+
 pub fn Ledger.can_join(self, id: BatchId, lookup: Lookup) -> Bool {
   @batches.get(id) is some(batch) and batch.accepts(lookup, @max_keys(batch.lane.backend))
 }
@@ -146,7 +151,7 @@ pub fn Ledger.trim(edit self, id: BatchId) -> Set<LookupKey> {
   claim if @batches.has(id) and (old self).fits(id) { @fits(id) }
   claim keeps_lookups(old self, self) and keeps_calls(old self, self)
   claim keeps_homes(old self, self) and keeps_flights(old self, self)
-  claim changes_only(old self, self, id)
+  claim changes_only(old self, self, id) and @splits_left() <= (old self).splits_left()
 
   edit batch = @batches[id]
   unwanted = batch.drop_unwanted_keys()
@@ -192,7 +197,7 @@ pub fn Ledger.split(edit self, id: BatchId, middle: Int) -> [BatchId; 2] {
       and @batches[result[1]].wants_every_key()
   }
 
-  claim ends_call(old self, self, id)
+  claim ends_call(old self, self, id) and @splits_left() < (old self).splits_left()
   claim result[0] != result[1] and @backends == old @backends
   claim every other: BatchId {
     if other == result[0] or other == result[1] {

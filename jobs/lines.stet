@@ -47,7 +47,8 @@ fn Batcher.send_from_lines(edit self, now: Time) -> List<Call> {
   calls
 }
 
-// Sends the next batch in a backend's line, or as much of it as fits, if there's room for a call.
+// Sends the next batch in a backend's line, if there's room for a call. One that's too large is
+// cut, and its parts take their turns like any other batch.
 fn Batcher.send_from_line(edit self, backend: BackendId, now: Time) -> Call? {
   proved require @stirred.has(backend)
   claim moves_lines(old self, self) and identical(@stirred, old @stirred)
@@ -62,9 +63,18 @@ fn Batcher.send_from_line(edit self, backend: BackendId, now: Time) -> Call? {
   }
 
   if not @gate(backend).can_move() { return none }
-  next = @next_to_leave(backend, now)
-  id = if @ledger.fits(next) { next } else { @cut_to_fit(backend, next, now) }
-  @send_whole(backend, id, now)
+  loop {
+    decreases @ledger.splits_left()
+    invariant only_splits(old self, self) and identical(@stirred, old @stirred)
+    invariant @gate(backend).can_move()
+
+    next = @next_to_leave(backend, now)
+
+    // Leaving out its unwanted keys may spare a batch from being cut.
+    if not @ledger.fits(next) { trim(edit @ledger, edit @directory, next) }
+    if @ledger.fits(next) { return @send_whole(backend, next, now) }
+    @cut_in_line(backend, next)
+  }
 }
 
 // Returns the first batch in line that isn't too late, or the very first if they all are. One that

@@ -98,7 +98,7 @@ fn trim(edit ledger: Ledger, edit directory: Directory, id: BatchId) {
 
   claim keeps_lookups(old ledger, ledger) and keeps_calls(old ledger, ledger)
   claim keeps_homes(old ledger, ledger) and keeps_flights(old ledger, ledger)
-  claim changes_only(old ledger, ledger, id)
+  claim changes_only(old ledger, ledger, id) and ledger.splits_left() <= (old ledger).splits_left()
 
   lane = ledger.batch(id).lane
   directory.stop_gathering(lane, id)

@@ -62,58 +62,12 @@ fn Batcher.retry_in_halves(edit self, call: BatchId, now: Time) {
   }
 }
 
-// Splits a batch until the part that should leave next fits in a call, and returns that. The other
-// parts stay in line.
-fn Batcher.cut_to_fit(edit self, backend: BackendId, whole: BatchId, now: Time) -> BatchId {
-  proved require @may_leave(backend, whole)
-  claim only_splits(old self, self) and @may_leave(backend, result) and @ledger.fits(result)
-
-  trim(edit @ledger, edit @directory, whole)
-  var next = whole
-  while not @ledger.fits(next) {
-    decreases @ledger.batches[next].keys.size
-    invariant only_splits(old self, self) and @may_leave(backend, next)
-    invariant @ledger.batches.get(next) is some(batch) and batch.wants_every_key()
-
-    spec before = @ledger
-    spec size = @ledger.batches[next].keys.size
-    [first, second] = @split_in_line(backend, next)
-    proof narrows_twice(old @ledger, before, @ledger)
-    prove delays_no_lookup(old self, self)
-    next = @part_to_leave(backend, first, second, now)
-    prove @ledger.batches[next].keys.size < size
-  }
-
-  next
-}
-
-// Chooses between the two parts of a batch whose turn it was, as `next_to_leave` would.
-fn Batcher.part_to_leave(
-  edit self,
-  backend: BackendId,
-  first: BatchId,
-  second: BatchId,
-  now: Time,
-) -> BatchId {
-  proved require @may_leave(backend, first) and @may_leave(backend, second)
-  claim only_judges(old self, self) and (result == first or result == second)
-  claim result == first or @gate(backend).line.is_passed_over(first)
-
-  if not @pass_over_if_too_late(backend, first, now) { return first }
-  if @pass_over_if_too_late(backend, second, now) { first } else { second }
-}
-
-// Gives a batch's place in line to its two parts, and returns them.
-fn Batcher.split_in_line(edit self, backend: BackendId, id: BatchId) -> [BatchId; 2] {
+// Cuts a batch that's too large, and gives its place in line to its two parts.
+fn Batcher.cut_in_line(edit self, backend: BackendId, id: BatchId) {
   proved require @may_leave(backend, id) and not @ledger.fits(id)
   proved require @ledger.batches[id].wants_every_key()
   claim only_splits(old self, self)
-  claim every part_id in result {
-    @may_leave(backend, part_id)
-      and @ledger.batches.get(part_id) is some(part)
-      and part.wants_every_key()
-      and part.keys.size < (old @ledger).batches[id].keys.size
-  }
+  claim @gate(backend).can_move() and @ledger.splits_left() < (old @ledger).splits_left()
 
   middle = cut_point(@ledger.batch(id).keys.size, @ledger.max_keys(backend))
   prove @ledger.is_unsent(id) and @ledger.backend_of(id) == backend and not @planner.will_send(id)
@@ -128,7 +82,6 @@ fn Batcher.split_in_line(edit self, backend: BackendId, id: BatchId) -> [BatchId
   @gate(backend).replace_in_line(id, parts, places)
   prove gates_cover(@gates, @ledger)
   prove tracks_unsent(@planner, @gates, @ledger)
-  parts
 }
 
 // Moves a batch's lookups to two new ones, and lists its keys under those.
