@@ -91,17 +91,23 @@ pub type Batcher {
   stirred: Set<BackendId> = Set(),
   // The lookups that the next poll will answer with :resting, unless they've had an answer by then.
   turned_away: Set<LookupId> = Set(),
+  // The batches that were made during a rest, only to keep such lookups until then.
+  set_aside: Set<BatchId> = Set(),
 }
   // The deadlines, the planner and the gates agree with the ledger.
   claim every id, _ in @deadlines.times { @ledger.homes.has(id) }
   claim @planner.covers(@ledger)
   claim gates_cover(@gates, @ledger)
-  claim tracks_unsent(@planner, @gates, @ledger)
+  claim tracks_unsent(@planner, @gates, @set_aside, @ledger)
   claim lists_stirred(@gates, @stirred)
   claim spares_the_patient(@gates, @ledger, @deadlines)
   // A backend that rests has no lookup waiting to be sent.
   claim every id, home in @ledger.homes {
     if is_stranded(@gates, @ledger, home) { @turned_away.has(id) }
+  }
+  // No lookup is left in a batch that will never be sent.
+  claim every id, home in @ledger.homes {
+    if @set_aside.has(home) { @turned_away.has(id) }
   }
   claim every pub method { keeps_limits(old @gates, @gates) }
   claim every pub method except [ask, finish_call] { keeps_health(old @gates, @gates) }
@@ -342,13 +348,8 @@ export fn Batcher.ask(edit self, worker: WorkerId, request: Request, now: Time) 
   step = @workers.step_of(worker)
   made_after = @ledger.writes(request.backend)
   lookup = Lookup { asker, lane, key: request.key, made_after, step }
-  home = @home_for(lookup, now)
-  spec gates = @gates
-  prove honors_rests(old @gates, gates, request.backend, now)
-  @gate(request.backend).note_joined(home, request.deadline)
-  prove keeps_health(gates, @gates)
-  @planner.note_asker(home, step, @workers.serves_call(worker))
-  @join(home, lookup, request.deadline, now)
+  if @gate(request.backend).is_resting() { return @turn_away_lookup(lookup, request.deadline) }
+  @join(lookup, request.deadline, @workers.serves_call(worker), now)
 }
 
 // Says that a write to a backend has ended. No later lookup will share a call that's in flight now.
@@ -458,12 +459,10 @@ export fn Batcher.finish_call(edit self, call: BatchId, reply: Reply, now: Time)
   // The next poll gives the room away, once any halves are in line too.
   if not @gate(backend).line.is_empty() { @stirred.add(backend) }
   @end_rest_if_due(backend, now)
-  @judge_backend(backend, call, reply, now)
+  @start_rest_if_down(backend, call, reply, now)
 
-  if reply is not :rejected or @ledger.batch(call).keys.size <= 1 {
-    return @settle(call, reply, now)
-  }
-
-  @retry_in_halves(call, now)
+  is_blame_unknown = reply is :rejected and @ledger.batch(call).keys.size > 1
+  if not is_blame_unknown { return @settle(call, reply, now) }
+  if @gate(backend).is_resting() { @turn_away_call(call, now) } else { @retry_in_halves(call, now) }
   []
 }

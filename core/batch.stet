@@ -69,6 +69,7 @@ pub fn Batch.drop_unwanted_keys(edit self) -> Set<LookupKey> {
   claim @wants_every_key() and @keys.size <= old @keys.size
 
   if not @may_have_unwanted_keys { return Set() }
+  if @lookups.is_empty() { return replace(edit @keys, Set()) }
   var unwanted = copy @keys
   for _, lookup in @lookups { unwanted.swap_remove(lookup.key) }
   @keys.remove_all(unwanted)

@@ -26,7 +26,7 @@ fn Batcher.settle(edit self, call: BatchId, reply: Reply, now: Time) -> List<Ans
 
 // Answers the lookups whose deadline has come, and then any others that a rest has turned away.
 fn Batcher.answer_due(edit self, now: Time) -> List<Answer> {
-  claim withdraws(old self, self, result) and @turned_away.is_empty()
+  claim withdraws(old self, self, result) and @turned_away.is_empty() and @set_aside.is_empty()
   claim every _, deadline in @deadlines.times { deadline > now }
   claim every answer in result {
     answer.outcome
@@ -46,9 +46,8 @@ fn Batcher.answer_due(edit self, now: Time) -> List<Answer> {
     (old @ledger).homes.has(id) and not (old self).is_late(id, now)
   }
 
-  if not @turned_away.is_empty() {
-    answers.append(@withdraw_all(@turned_away.keys(), :resting))
-    @turned_away = Set()
+  if not @turned_away.is_empty() or not @set_aside.is_empty() {
+    answers.append(@answer_turned_away())
   }
 
   answers

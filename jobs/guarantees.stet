@@ -2,10 +2,19 @@
 
 part of batcher
 
-// Each unsent batch is either with the planner or in its backend's line.
-spec fn tracks_unsent(planner: Planner, gates: [Gate], ledger: Ledger) -> Bool {
+// Each unsent batch is in just one place: with the planner, in its backend's line, or set aside.
+spec fn tracks_unsent(
+  planner: Planner,
+  gates: [Gate],
+  set_aside: Set<BatchId>,
+  ledger: Ledger,
+) -> Bool {
   every id: BatchId {
-    if ledger.is_unsent(id) { planner.will_send(id) != is_in_line(gates, ledger, id) }
+    if set_aside.has(id) {
+      ledger.is_unsent(id) and not planner.will_send(id) and not is_in_line(gates, ledger, id)
+    } else if ledger.is_unsent(id) {
+      planner.will_send(id) != is_in_line(gates, ledger, id)
+    }
   }
 }
 

@@ -1,14 +1,24 @@
 // Turns lookups away while their backend rests.
+//
+// Only a poll can give the rest's error. Until then a lookup that's turned away is still pending,
+// so it can be canceled, time out or be waited for, and it needs a batch in the ledger. A batch
+// that's made during a rest is set aside for that: neither the planner nor a line has it, so it
+// can't be sent.
 
 part of batcher
 
-// If the reply starts a rest, this turns away every lookup that's unsent. Their batches take no
-// others, even if the rest is over before the next poll.
-fn Batcher.judge_backend(edit self, backend: BackendId, call: BatchId, reply: Reply, now: Time) {
-  proved require @ledger.is_in_flight(call) and @ledger.backend_of(call) == backend
-  proved require @gate(backend).line.is_empty() or @stirred.has(backend)
-  claim @gate(backend).line.is_empty() or @stirred.has(backend)
-  claim honors_rests(old @gates, @gates, backend, now)
+// Updates a backend's health by a call that's about to end. If that starts a rest, this turns away
+// every lookup that's unsent. Their batches take no others, even if the rest is over before the
+// next poll, and are dropped like any that nobody wants.
+fn Batcher.start_rest_if_down(
+  edit self,
+  backend: BackendId,
+  call: BatchId,
+  reply: Reply,
+  now: Time,
+) {
+  proved require @may_end(call) and @ledger.backend_of(call) == backend
+  claim @may_end(call) and honors_rests(old @gates, @gates, backend, now)
   claim reply is :unavailable or starts_no_rest(old @gates, @gates)
   claim turns_away_only_the_stranded(old self, self) and @turned_away.has_all(old @turned_away)
 
@@ -45,12 +55,74 @@ fn Batcher.end_rest_if_due(edit self, backend: BackendId, now: Time) {
   if @gate(backend).end_rest_if_due(now) { @stirred.add(backend) }
 }
 
-// Keeps a lookup until the poll that turns it away. No other can find this batch.
-fn Batcher.open_unlisted_batch(edit self, lane: Lane) -> BatchId {
-  require @ledger.has_backend(lane.backend)
-  claim disturbs_nothing(old self, self)
+// Takes a lookup that's made during a rest.
+fn Batcher.turn_away_lookup(edit self, take lookup: Lookup, deadline: Time?) -> LookupId {
+  proved require @ledger.has_backend(lookup.lane.backend)
+    and @gate(lookup.lane.backend).is_resting()
+  proved require lookup.made_after == @ledger.writes(lookup.lane.backend)
+  claim admits(old self, self, result, old lookup, deadline) and @held_until(result) is none
+  claim turns_away_only_the_stranded(old self, self) and @turned_away.has_all(old @turned_away)
+  claim @turned_away.has(result)
 
-  id = @ledger.open(lane)
-  @planner.make_ready(id)
+  home = @ledger.open(lookup.lane)
+  id = @ledger.join(home, lookup)
+  @set_aside.add(home)
+  @turned_away.add(id)
+  if deadline is some(due) { @deadlines.set(id, due) }
   id
+}
+
+// Ends a call that's rejected during a rest. None of its lookups can be blamed, or retried.
+fn Batcher.turn_away_call(edit self, call: BatchId, now: Time) {
+  proved require @may_end(call) and @ledger.batches[call].keys.size > 1
+  proved require @ledger.backend_of(call) is some(backend) and @gate(backend).is_resting()
+  claim ends_in_halves(old self, self, call)
+  claim turns_away_only_the_stranded(old self, self) and @turned_away.has_all(old @turned_away)
+
+  @turned_away.extend(@ledger.batch(call).lookups.keys())
+  halves =
+    halve(edit @ledger, edit @directory, edit @planner, edit @gates, edit @workers, call, now)
+  @set_aside.add(halves[0])
+  @set_aside.add(halves[1])
+}
+
+// Gives the rest's error to each lookup that was turned away, and drops the batches that were set
+// aside for them.
+fn Batcher.answer_turned_away(edit self) -> List<Answer> {
+  claim withdraws(old self, self, result) and @turned_away.is_empty() and @set_aside.is_empty()
+  claim every answer in result {
+    answer.outcome is :resting and (old @ledger).homes.has(answer.lookup)
+  }
+
+  claim every id: LookupId {
+    @ledger.homes.has(id) == ((old @ledger).homes.has(id) and not (old @turned_away).has(id))
+  }
+
+  answers = @withdraw_all(@turned_away.keys(), :resting)
+  @turned_away = Set()
+  @drop_set_aside()
+  answers
+}
+
+fn Batcher.drop_set_aside(edit self) {
+  proved require @turned_away.is_empty()
+  claim @set_aside.is_empty() and identical(@ledger.homes, old @ledger.homes)
+  claim keeps_lookups(old @ledger, @ledger) and keeps_calls(old @ledger, @ledger)
+  claim keeps_homes(old @ledger, @ledger) and keeps_flights(old @ledger, @ledger)
+
+  batches = replace(edit @set_aside, Set())
+  for id in batches {
+    invariant keeps_lookups(old @ledger, @ledger) and identical(@ledger.homes, old @ledger.homes)
+    invariant @ledger.backends == old @ledger.backends
+    invariant every other: BatchId {
+      if batches.has(other) and not _rest.has(other) {
+        not @ledger.batches.has(other)
+      } else {
+        identical(@ledger.batches.get(other), (old @ledger).batches.get(other))
+      }
+    }
+
+    prove not (old @ledger).is_wanted(id)
+    trim(edit @ledger, edit @directory, id)
+  }
 }

@@ -3,6 +3,8 @@
 part of batcher
 
 fn Batcher.send_all(edit self, now: Time) -> List<Call> {
+  // So no lookup is sent once it has been turned away.
+  proved require @turned_away.is_empty()
   claim sends(old @ledger, @ledger, old @gates, result) and keeps_health(old @gates, @gates)
   claim keeps_scopes(old @workers, @workers) and keeps_waits(old @workers, @workers)
   claim @planner.is_settled(now) and @stirred.is_empty() and delays_no_lookup(old self, self)
@@ -35,7 +37,8 @@ fn Batcher.send_due(edit self, now: Time) -> List<Call> {
     // Nothing is split here, so each lookup stays in its batch.
     invariant keeps_homes(old @ledger, @ledger)
     invariant @planner.covers(@ledger) and gates_cover(@gates, @ledger)
-    invariant tracks_unsent(@planner, @gates, @ledger) and lists_stirred(@gates, @stirred)
+    invariant tracks_unsent(@planner, @gates, @set_aside, @ledger)
+      and lists_stirred(@gates, @stirred)
     invariant every at, gate in @gates { judges_no_more((old @gates)[at].line, gate.line) }
 
     batch = @ledger.batch(id)
@@ -47,13 +50,13 @@ fn Batcher.send_due(edit self, now: Time) -> List<Call> {
     } else if @gate(backend).is_wide_open() and @ledger.fits(id) {
       @gate(backend).note_sent(id)
       calls.push(send(edit @ledger, edit @directory, edit @planner, id, now))
-      prove tracks_unsent(@planner, @gates, @ledger)
+      prove tracks_unsent(@planner, @gates, @set_aside, @ledger)
       prove gates_cover(@gates, @ledger)
     } else {
       @gate(backend).line_up(id, batch.place)
       @stirred.add(backend)
       move_waiters(edit @workers, batch, none)
-      prove tracks_unsent(@planner, @gates, @ledger)
+      prove tracks_unsent(@planner, @gates, @set_aside, @ledger)
       prove gates_cover(@gates, @ledger)
     }
   }
@@ -141,7 +144,9 @@ proof fn sends_more(
 
 // Once a poll has done its work, a batch that's in line is there for want of room.
 proof fn waits_only_for_room(batcher: Batcher) {
-  require batcher.stirred.is_empty() and batcher.turned_away.is_empty()
+  require batcher.stirred.is_empty()
+    and batcher.turned_away.is_empty()
+    and batcher.set_aside.is_empty()
   claim every _, home in batcher.ledger.homes {
     batcher.ledger.is_in_flight(home)
       or batcher.planner.will_send(home)

@@ -2,64 +2,40 @@
 
 part of batcher
 
-// During a rest, the halves only keep their lookups until the poll that turns them away.
+// Ends a call that was rejected, and has the next poll send each half of it.
 fn Batcher.retry_in_halves(edit self, call: BatchId, now: Time) {
   proved require @may_end(call) and @ledger.batches[call].keys.size > 1
-  claim keeps_health(old @gates, @gates) and @turned_away.has_all(old @turned_away)
-  claim turns_away_only_the_stranded(old self, self)
-  claim keeps_lookups(old @ledger, @ledger) and keeps_history(old @ledger, @ledger)
-  claim halves_call(old @ledger, @ledger, call) and ends_call(old @ledger, @ledger, call)
-  claim delays_no_lookup(old self, self) and keeps_max_waits(old @planner, @planner)
-  claim keeps_scopes(old @workers, @workers) and keeps_waits(old @workers, @workers)
+  proved require @ledger.backend_of(call) is some(backend) and not @gate(backend).is_resting()
+  claim ends_in_halves(old self, self, call)
 
-  backend = @ledger.batch(call).lane.backend
-  is_resting = @gate(backend).is_resting()
-  if is_resting { @turned_away.extend(@ledger.batch(call).lookups.keys()) }
-  @planner.note_ended(call, has_rows: false, now: now)
-  @gate(backend).note_ended(call)
-  halves = split(edit @ledger, edit @directory, call, @ledger.batch(call).keys.size / 2)
-  proof covers_ended_call(old @gates, old @ledger, @gates, @ledger, call)
-  prove every id, home in old @ledger.homes {
-    if home == call {
-      @ledger.homes.get(id) is some(half)
-        and @ledger.is_unsent(half)
-        and @ledger.backend_of(half) == backend
-    }
-  }
-
-  prove every id: LookupId {
-    @turned_away.has(id)
-      == ((old @turned_away).has(id) or (is_resting and (old @ledger).homes.get(id) == call))
-  }
-
-  // The other lookups are where they were, so a rest strands only this call's.
-  prove every id, _ in @ledger.homes {
-    @ledger.pending(id) is not none and (old @ledger).homes.has(id)
-  }
-
-  prove every id, home in @ledger.homes {
-    (old @ledger).homes.get(id) == call
-      or ((old @ledger).homes.get(id) == home
-        and is_stranded(@gates, @ledger, home) == is_stranded(old @gates, old @ledger, home))
-  }
-
+  halves =
+    halve(edit @ledger, edit @directory, edit @planner, edit @gates, edit @workers, call, now)
   @planner.make_ready(halves[0])
   @planner.make_ready(halves[1])
-  prove delays_nothing(old @planner, @planner)
-  prove every id: BatchId {
-    if @planner.held_until(id) is not none {
-      (old @ledger).is_unsent(id)
-        and identical(@ledger.batches.get(id), (old @ledger).batches.get(id))
-    }
-  }
+}
 
-  for id in halves {
-    invariant keeps_scopes(old @workers, @workers) and keeps_waits(old @workers, @workers)
+// Ends a call, and moves its lookups to two unsent batches. The caller has to say where those go.
+fn halve(
+  edit ledger: Ledger,
+  edit directory: Directory,
+  edit planner: Planner,
+  edit gates: [Gate],
+  edit workers: Workers,
+  call: BatchId,
+  now: Time,
+) -> [BatchId; 2] {
+  proved require planner.covers(ledger) and gates_cover(gates, ledger)
+  proved require ledger.is_in_flight(call) and ledger.batches[call].keys.size > 1
 
-    half = @ledger.batch(id)
-    move_waiters(edit @workers, half, id)
-    if is_resting { @directory.release(half.lane, half.keys, id) }
-  }
+  spec gates_before = gates
+  spec ledger_before = ledger
+  planner.note_ended(call, has_rows: false, now: now)
+  gates[Int(ledger.batch(call).lane.backend)].note_ended(call)
+  halves = split(edit ledger, edit directory, call, ledger.batch(call).keys.size / 2)
+  proof covers_ended_call(gates_before, ledger_before, gates, ledger, call)
+  move_waiters(edit workers, ledger.batch(halves[0]), halves[0])
+  move_waiters(edit workers, ledger.batch(halves[1]), halves[1])
+  halves
 }
 
 // Cuts a batch that's too large, and gives its place in line to its two parts.
@@ -81,7 +57,7 @@ fn Batcher.cut_in_line(edit self, backend: BackendId, id: BatchId) {
   places = [@ledger.batch(parts[0]).place, @ledger.batch(parts[1]).place]
   @gate(backend).replace_in_line(id, parts, places)
   prove gates_cover(@gates, @ledger)
-  prove tracks_unsent(@planner, @gates, @ledger)
+  prove tracks_unsent(@planner, @gates, @set_aside, @ledger)
 }
 
 // Moves a batch's lookups to two new ones, and lists its keys under those.
@@ -102,4 +78,17 @@ fn split(edit ledger: Ledger, edit directory: Directory, id: BatchId, middle: In
 // Batches may have been split, but nothing has been sent.
 spec fn only_splits(before: Batcher, after: Batcher) -> Bool {
   sends(before.ledger, after.ledger, before.gates, []) and moves_lines(before, after)
+}
+
+// The call has ended and its lookups are in its halves, still pending. The others are as they were.
+spec fn ends_in_halves(before: Batcher, after: Batcher, call: BatchId) -> Bool {
+  halves_call(before.ledger, after.ledger, call)
+    and ends_call(before.ledger, after.ledger, call)
+    and keeps_lookups(before.ledger, after.ledger)
+    and keeps_history(before.ledger, after.ledger)
+    and keeps_health(before.gates, after.gates)
+    and delays_no_lookup(before, after)
+    and keeps_max_waits(before.planner, after.planner)
+    and keeps_scopes(before.workers, after.workers)
+    and keeps_waits(before.workers, after.workers)
 }
