@@ -26,6 +26,7 @@ import ./core/terms {
   BackendId, BatchId, KeyLimit, Lane, Lookup, LookupId, LookupKey, Scope, Time, WorkerId,
 }
 import ./timing/agenda { Agenda }
+import ./timing/earlier { step_limit_for }
 import ./timing/gate {
   CallLimit, Gate, covers_ended_call, gates_cover, honors_rests, is_in_line, keeps_health,
   keeps_limits, keeps_lines, only_shortens_lines, starts_no_rest,
@@ -299,7 +300,7 @@ export fn Batcher.unblock(edit self, worker: WorkerId) fails Misuse {
   claim if fails { identical(self, old self) }
 
   if @workers.scope_of(worker) is none { fail :unknown_worker }
-  @workers.set_activity(worker, :running)
+  @workers.resume(worker)
 }
 
 // Makes a lookup, which will get exactly one Answer.

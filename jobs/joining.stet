@@ -28,7 +28,7 @@ fn Batcher.join(
 
   home = @batch_to_share(lookup, now) else @batch_for_new_key(lookup, now)
   @gate(lookup.lane.backend).note_joined(home, deadline)
-  @planner.note_asker(home, lookup.step, serves_call)
+  @planner.limit_steps(home, step_limit_for(lookup.step, serves_call))
   @add_to(home, lookup, deadline, now)
 }
 

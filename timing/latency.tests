@@ -1,6 +1,6 @@
-fn after(samples: [Duration], rounds: Int) -> Latency {
+fn after(samples: [Duration], repeats: Int) -> Latency {
   var latency = Latency(1h)
-  for _ in 0..rounds {
+  for _ in 0..repeats {
     for sample in samples { latency.learn(sample) }
   }
 

@@ -3,6 +3,7 @@
 import ../core/ledger { Ledger }
 import ../core/terms { BackendId, BatchId, Lane, LookupId, Scope, Step, Time }
 import ./agenda { Agenda }
+import ./earlier { Round, StepLimit, is_from_earlier_round }
 import ./latency { Latency }
 import ./workers { Workers }
 
@@ -29,18 +30,14 @@ fn Pace.latest_start(self, deadline: Time?, now: Time) -> Time {
   min(now + @max_wait, max(in_time, now + (due - now) / tight_deadline_parts))
 }
 
-// A round of lookups lasts until none of a scope's workers is running. It's known by its first
-// lookup, so those of earlier rounds have lower ids.
-type Round = LookupId
-
 // The time for which a batch may gather keys.
 type Window {
   lane: Lane,
-  round: Round,
   opened_at: Time,
   closes_at: Time,
-  // The batch is held only for the answers to a call whose step is below this.
-  step_limit: Int = Int.max_value(),
+  // These say which calls are earlier than the batch. timing/earlier.stet says why it takes both.
+  round: Round,
+  step_limit: StepLimit = :any_step,
 }
 
 // A time that has always come, and that puts the oldest batch first. A deadline that had already
@@ -65,6 +62,7 @@ pub type Planner {
   gathering: Map<Scope, Set<BatchId>> = Map(),
   reviews: Agenda<BatchId> = Agenda(),
   flights: Map<BatchId, Flight> = Map(),
+  // The round that's going on, for each scope that has one.
   rounds: Map<Scope, Round> = Map(),
 }
   // Each batch is thought about again before its window has closed.
@@ -158,7 +156,7 @@ pub fn Planner.open_window(edit self, id: BatchId, lane: Lane, opener: LookupId,
 
   round = @rounds.get(lane.scope) else opener
   closes_at = now + @paces[lane.backend].max_wait
-  window = Window { lane, round, opened_at: now, closes_at }
+  window = Window { lane, opened_at: now, closes_at, round }
   @reviews.set(id, window.soon())
   @windows[id] = window
   @gathering.get_or_insert(lane.scope, Set()).add(id)
@@ -179,16 +177,13 @@ pub fn Planner.note_lookup(edit self, id: BatchId, deadline: Time?, now: Time) {
   }
 }
 
-// Narrows the calls that a batch may be held for, by who is adding to it. A lookup that serves a
-// call waits for none, since any of them may be waiting for it. One that's past its first step
-// waits only for an earlier step, since its own step's calls should go side by side.
-pub fn Planner.note_asker(edit self, id: BatchId, step: Step, serves_call: Bool) {
+// Narrows the calls that a batch may be held for, to those that a lookup which joins it may be.
+pub fn Planner.limit_steps(edit self, id: BatchId, limit: StepLimit) {
   claim only_hastens(old self, self)
 
-  if step == 0 and not serves_call { return }
-  limit = if serves_call { 0 } else { step }
+  if limit is :any_step { return }
   edit window = @windows.get(id) else return
-  if limit < window.step_limit {
+  if limit.is_stricter_than(window.step_limit) {
     window.step_limit = limit
     @review_soon(id)
   }
@@ -330,19 +325,22 @@ fn Planner.review(edit self, id: BatchId, workers: Workers, now: Time) {
   }
 }
 
-// Finds a call to hold the batch for. A worker has to be waiting on it for a lookup from an earlier
-// round, or a page that needs several calls would make one after the other.
+// Finds a call to hold the batch for. It has to be earlier by both step and round, and to be
+// expected in time.
 fn Planner.find_leader(self, window: Window, workers: Workers, now: Time) -> BatchId? {
-  workers.find_awaited(window.lane.scope, window.round, call => {
-    @is_worth_waiting_for(call, window, now)
-  })
+  workers.find_awaited(
+    window.lane.scope,
+    call => @flights.get(call) is some(flight)
+      and window.step_limit.allows(flight.step)
+      and @is_expected_in_time(flight, window, now),
+    lookup => is_from_earlier_round(lookup, window.round),
+  )
 }
 
-// Whether a call is of an early enough step, left before the window opened, and is likely to wake
-// its workers before it closes.
-fn Planner.is_worth_waiting_for(self, call: BatchId, window: Window, now: Time) -> Bool {
-  flight = @flights.get(call) else return false
-  if flight.step >= window.step_limit { return false }
+// Whether a call left before the window opened, and is likely to wake its workers before it closes.
+fn Planner.is_expected_in_time(self, flight: Flight, window: Window, now: Time) -> Bool {
+  require @paces.has(flight.backend)
+
   expected_at = flight.sent_at + @paces[flight.backend].latency.typical
   flight.sent_at < window.opened_at and expected_at < window.closes_at and now < @overdue_at(flight)
 }

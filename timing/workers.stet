@@ -89,10 +89,24 @@ pub fn Workers.step_of(self, id: WorkerId) -> Step {
 pub fn Workers.step_past(edit self, id: WorkerId, step: Step) {
   proved require @scope_of(id) is not none
 
+  @workers[id].step = max(@workers[id].step, next_step(step))
+}
+
+// A step goes up by one at a time, so like an id it can't run out. Stet takes `+= 1` for such a
+// counter, where it would ask for a proof that `step + 1` fits.
+fn next_step(step: Step) -> Step {
+  var next = step
+  next += 1
+  next
+}
+
+// A part that starts goes on from its parent's step, and a parent that comes back from its parts'.
+// The library isn't told who is whose, so it goes by the customer's workers who are running.
+fn Workers.catch_up(edit self, id: WorkerId) {
+  proved require @scope_of(id) is not none
+
   edit worker = @workers[id]
-  if worker.step > step { return }
-  worker.step = step
-  worker.step += 1
+  if @crews.get(worker.scope) is some(crew) { worker.step = max(worker.step, crew.step) }
 }
 
 pub spec fn Workers.activity_of(self, id: WorkerId) -> Activity? { @workers.get(id)?.activity }
@@ -105,8 +119,16 @@ pub fn Workers.start(edit self, take scope: Scope, serves_call: Bool = false) ->
   id = WorkerId(@next_id)
   @next_id += 1
   @workers[id] = Worker { scope, activity: :away, serves_call }
-  @set_activity(id, :running)
+  @resume(id)
   id
+}
+
+// Has a worker run, whether it's new, was away or has stopped waiting without an answer.
+pub fn Workers.resume(edit self, id: WorkerId) {
+  proved require @scope_of(id) is not none
+
+  if @workers[id].activity is :away { @catch_up(id) }
+  @set_activity(id, :running)
 }
 
 pub fn Workers.finish(edit self, id: WorkerId) {
@@ -163,13 +185,6 @@ pub fn Workers.set_activity(edit self, id: WorkerId, activity: Activity) {
 
   if activity is :waiting(awaited) { @sleepers.get_or_insert(awaited.lookup, Set()).add(id) }
 
-  // A part that starts goes on from its parent's step, and a parent that comes back from its
-  // parts'. The library isn't told who is whose, so it goes by the customer's workers who are
-  // running.
-  if previous is :away and activity is :running and @crews.get(worker.scope) is some(crew) {
-    worker.step = max(worker.step, crew.step)
-  }
-
   update_crew(edit @crews, :everyone, id, worker.step, previous, activity)
   if worker.scope is not :everyone {
     update_crew(edit @crews, worker.scope, id, worker.step, previous, activity)
@@ -205,18 +220,18 @@ pub fn Workers.any_running(self, scope: Scope) -> Bool {
   @crews.get(scope) is some(crew) and not crew.running.is_empty()
 }
 
-// Finds a batch that passes the test, among those that this scope's workers are waiting for.
-// Only a wait for a lookup that was made before the given one counts.
+// Finds a batch that passes its test, in which one of this scope's workers is waiting for a lookup
+// that passes the other.
 pub fn Workers.find_awaited(
   self,
   scope: Scope,
-  made_before: LookupId,
-  passes: fn(BatchId) -> Bool,
+  batch_passes: fn(BatchId) -> Bool,
+  lookup_passes: fn(LookupId) -> Bool,
 ) -> BatchId? {
   crew = try @crews.get(scope)
   for awaited, waiters in crew.waiting {
     batch = awaited else continue
-    if passes(batch) and waiters.any((_, lookup) => lookup < made_before) { return batch }
+    if batch_passes(batch) and waiters.any((_, lookup) => lookup_passes(lookup)) { return batch }
   }
 
   none

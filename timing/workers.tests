@@ -13,12 +13,12 @@ test "only the answer that a worker is waiting for wakes it" {
   workers.set_activity(ann, :waiting(Awaited { lookup: 1, batch: 7 }))
   workers.wake(2)
   expect not workers.any_running(:everyone)
-  expect workers.find_awaited(customer("ann"), 2, _ => true) == 7
-  expect workers.find_awaited(customer("ann"), 1, _ => true) is none
+  expect workers.find_awaited(customer("ann"), _ => true, lookup => lookup < 2) == 7
+  expect workers.find_awaited(customer("ann"), _ => true, lookup => lookup < 1) is none
 
   workers.wake(1)
   expect workers.any_running(:everyone)
-  expect workers.find_awaited(customer("ann"), 2, _ => true) is none
+  expect workers.find_awaited(customer("ann"), _ => true, lookup => lookup < 2) is none
 }
 
 test "a worker that finishes leaves nothing behind, whatever it was doing" {

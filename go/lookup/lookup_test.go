@@ -116,7 +116,7 @@ func (s *shop) expectTime(want time.Duration) {
 	}
 }
 
-func TestEachRoundOfAPageIsOneCall(t *testing.T) {
+func TestEachStepOfAPageIsOneCall(t *testing.T) {
 	inShop(t, func(s *shop, ann *Worker) {
 		chain := func(key string) func(*Worker) {
 			return func(w *Worker) {

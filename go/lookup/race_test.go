@@ -199,13 +199,13 @@ func TestMaxKeysChangesWhileCustomersRace(t *testing.T) {
 }
 
 func TestCloseWhileCustomersRace(t *testing.T) {
-	for round := range 20 {
+	for attempt := range 20 {
 		c := newCrowd(t)
 		c.race(func(customer string) {
 			for !c.closed.Load() && !t.Failed() {
 				c.browse(t.Context(), customer)
 				// Several browsers may get here at once, and the rest are in the middle of a page.
-				if c.values.Load() > int64(round*20) {
+				if c.values.Load() > int64(attempt*20) {
 					c.closing.Store(true)
 					c.Close()
 					c.closed.Store(true)

@@ -92,22 +92,22 @@ type slot struct {
 	pending *Pending[string]
 }
 
-// In each round, every part asks for a key, and then waits for a lookup that any part has just made.
+// In each step, every part asks for a key, and then waits for a lookup that any part has just made.
 // It may do that from inside a Parallel of its own.
-func TestAPageTakesOneCallARoundWhicheverLookupsItsPartsWaitFor(t *testing.T) {
+func TestAPageTakesOneCallAStepWhicheverLookupsItsPartsWaitFor(t *testing.T) {
 	for seed := range uint64(200) {
 		inPatientShop(t, func(s *shop) {
 			rng := rand.New(rand.NewPCG(seed, 0))
 			slots := make([][]slot, 1+rng.IntN(4))
 			parts := make([]func(*Worker), 1+rng.IntN(5))
 			calls := []string{"0s [tea]"}
-			for round := range slots {
+			for step := range slots {
 				var keys []string
 				for i := range parts {
-					keys = append(keys, fmt.Sprint(round, "-", i))
-					slots[round] = append(slots[round], slot{key: keys[i], isAsked: make(chan struct{})})
+					keys = append(keys, fmt.Sprint(step, "-", i))
+					slots[step] = append(slots[step], slot{key: keys[i], isAsked: make(chan struct{})})
 				}
-				calls = append(calls, fmt.Sprint(time.Duration(round+1)*latency, keys))
+				calls = append(calls, fmt.Sprint(time.Duration(step+1)*latency, keys))
 			}
 
 			ann := s.Start(s.Context(), "ann")
@@ -116,8 +116,8 @@ func TestAPageTakesOneCallARoundWhicheverLookupsItsPartsWaitFor(t *testing.T) {
 				rng := rand.New(rand.NewPCG(seed, uint64(i)+1))
 				parts[i] = func(w *Worker) {
 					s.expectAs(w, tea, "/tea", nil)
-					for _, round := range slots {
-						own, wanted := &round[i], &round[rng.IntN(len(round))]
+					for _, step := range slots {
+						own, wanted := &step[i], &step[rng.IntN(len(step))]
 						own.pending = s.prices.Ask(w, own.key)
 						close(own.isAsked)
 						<-wanted.isAsked
