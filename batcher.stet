@@ -3,6 +3,14 @@
 // The library has no threads, clock or connections, and never calls its host. The host reports what
 // happens, and gets back the calls to make and the answers to deliver. So it's free to make more
 // lookups while it delivers an answer.
+//
+// This file has the exports, each with what it guarantees:
+// - Setting up: `new`, `is_idle`, `add_backend` and `set_max_keys`.
+// - Workers: `start_worker`, `finish_worker`, `block` and `unblock`.
+// - Lookups: `ask`, `note_write` and `cancel`.
+// - Calls: `poll` and `finish_call`.
+//
+// The work behind them is in jobs/, which has a file for each job.
 
 // A panic would lose every lookup that's pending. So each index, sum and `never` is proved, and no
 // module calls `panic`.
@@ -225,20 +233,7 @@ export fn Batcher.set_max_keys(edit self, backend: BackendId, max_keys: Int) fai
   if limit == @ledger.max_keys(backend) { return }
 
   @ledger.set_max_keys(backend, limit)
-  unsent = @planner.unsent()
-  for at, id in unsent {
-    invariant only_hastens(old @planner, @planner)
-    invariant every other, batch in @ledger.batches {
-      if unsent[..at].has(other) and batch.lane.backend == backend and batch.is_full(limit) {
-        @planner.held_until(other) is none
-      } else {
-        @planner.held_until(other) == (old @planner).held_until(other)
-      }
-    }
-
-    batch = @ledger.batch(id)
-    if batch.lane.backend == backend and batch.is_full(limit) { @planner.note_full(id) }
-  }
+  @hasten_full_batches(backend)
 }
 
 // Registers a running worker for a customer. If its scope is :everyone, it can only ask for public
@@ -259,7 +254,7 @@ export fn Batcher.finish_worker(edit self, worker: WorkerId) fails Misuse {
 
   scope = @scope_of(worker)
   @workers.finish(worker)
-  @note_stopped(scope)
+  @end_rounds(scope)
 }
 
 // Says that a worker is blocked, on a lookup or else on something outside the library. Any worker
@@ -290,7 +285,7 @@ export fn Batcher.block(edit self, worker: WorkerId, on: LookupId?) fails Misuse
   }
 
   @workers.set_activity(worker, activity)
-  @note_stopped(scope)
+  @end_rounds(scope)
 }
 
 // Says that a worker is running again.
@@ -344,7 +339,7 @@ export fn Batcher.ask(edit self, worker: WorkerId, request: Request, now: Time) 
 
   lane = @lane_for(worker, request)
   asker = @scope_of(worker)
-  @note_asking(asker)
+  @begin_rounds(asker)
   @end_rest_if_due(request.backend, now)
   step = @workers.step_of(worker)
   made_after = @ledger.writes(request.backend)
@@ -416,7 +411,7 @@ export fn Batcher.poll(edit self, now: Time) -> Work {
   proof waits_only_for_room(self)
   prove if @planner.next_review() is some(time) { time > now }
   prove if @deadlines.next_time() is some(time) { time > now }
-  Work { calls, answers, wake_at: earlier(@deadlines.next_time(), @planner.next_review()) }
+  Work { calls, answers, wake_at: sooner(@deadlines.next_time(), @planner.next_review()) }
 }
 
 // Reports how a call ended, and returns the answers to deliver. If a call with several keys was

@@ -122,8 +122,9 @@ fn withdraw(
   home = ledger.homes.get(lookup) else return false
   _ = ledger.withdraw(lookup)
   batch = ledger.batch(home)
-  if batch.lookups.is_empty() and gates[Int(batch.lane.backend)].line.has(home) {
-    gates[Int(batch.lane.backend)].leave_line(home)
+  edit gate = gates[Int(batch.lane.backend)]
+  if batch.lookups.is_empty() and gate.line.has(home) {
+    gate.leave_line(home)
     trim(edit ledger, edit directory, home)
   }
 

@@ -2,6 +2,36 @@
 
 part of batcher
 
+// Ends the hold of each of a backend's batches that's full, after a change of its limit.
+fn Batcher.hasten_full_batches(edit self, backend: BackendId) {
+  proved require @ledger.has_backend(backend)
+  claim only_hastens(old @planner, @planner)
+  claim every id, batch in @ledger.batches {
+    if batch.lane.backend == backend and batch.is_full(@ledger.max_keys(backend)) {
+      @planner.held_until(id) is none
+    } else {
+      @planner.held_until(id) == (old @planner).held_until(id)
+    }
+  }
+
+  max_keys = @ledger.max_keys(backend)
+  unsent = @planner.unsent()
+  for at, id in unsent {
+    invariant only_hastens(old @planner, @planner)
+    invariant every other, batch in @ledger.batches {
+      if unsent[..at].has(other) and batch.lane.backend == backend and batch.is_full(max_keys) {
+        @planner.held_until(other) is none
+      } else {
+        @planner.held_until(other) == (old @planner).held_until(other)
+      }
+    }
+
+    batch = @ledger.batch(id)
+    if batch.lane.backend == backend and batch.is_full(max_keys) { @planner.note_full(id) }
+  }
+}
+
+// Sends all that can leave now.
 fn Batcher.send_all(edit self, now: Time) -> List<Call> {
   // So no lookup is sent once it has been turned away.
   proved require @turned_away.is_empty()
@@ -108,7 +138,7 @@ fn trim(edit ledger: Ledger, edit directory: Directory, id: BatchId) {
   directory.release(lane, ledger.trim(id), id)
 }
 
-fn earlier(a: Time?, b: Time?) -> Time? {
+fn sooner(a: Time?, b: Time?) -> Time? {
   if a is some(first) and b is some(second) { min(first, second) } else { a else b }
 }
 
