@@ -30,14 +30,6 @@ func TestAPartThatWaitsForItsParentsLookupLeavesTheParentAway(t *testing.T) {
 	})
 }
 
-// timeToAnswer has another customer make one lookup.
-func (s *shop) timeToAnswer() time.Duration {
-	bo, began := s.Start(s.Context(), "bo"), time.Now()
-	defer bo.Done()
-	s.expect(s.prices.Ask(bo, "probe"), "/probe", nil)
-	return time.Since(began)
-}
-
 // Each page nests Away, Parallel and Wait at random, and runs in one goroutine at a time.
 func TestAPageHoldsBatchesBackExactlyWhileItCouldAsk(t *testing.T) {
 	for seed := range uint64(300) {

@@ -9,12 +9,6 @@ import (
 	"weak"
 )
 
-// startFickle starts a worker that can be canceled.
-func (s *shop) startFickle(customer string) (*Worker, context.CancelFunc) {
-	ctx, cancel := context.WithCancel(s.Context())
-	return s.Start(ctx, customer), cancel
-}
-
 // askForBadKeys asks for 99 keys, any of which has its call rejected.
 func (s *shop) askForBadKeys(w *Worker) (asked []*Pending[string], keys []string) {
 	for i := range 99 {

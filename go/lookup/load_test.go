@@ -12,33 +12,6 @@ import (
 	"time"
 )
 
-// A reading says what the backend was asked, and how many writes it had seen by then.
-type reading struct {
-	customer, key string
-	version       int64
-}
-
-func readingsOf(customer string, keys []string, version int64) []Row[reading] {
-	var rows []Row[reading]
-	for _, key := range slices.Backward(keys) {
-		rows = append(rows, Row[reading]{Key: key, Value: reading{customer, key, version}})
-	}
-	return rows
-}
-
-// expectIdle waits for the calls whose lookups gave up, and checks that nothing is left behind.
-func expectIdle(t *testing.T, b *Batcher) {
-	for start := time.Now(); time.Since(start) < 30*time.Second; time.Sleep(time.Millisecond) {
-		b.mu.Lock()
-		idle := must(b.engine.IsIdle()) && len(b.pending) == 0 && len(b.watched) == 0
-		b.mu.Unlock()
-		if idle {
-			return
-		}
-	}
-	t.Error("the batcher never became idle")
-}
-
 func TestTheRulesHoldWhileCustomersRace(t *testing.T) {
 	const maxKeys = 7
 	b := must(New())

@@ -2,119 +2,14 @@ package lookup
 
 import (
 	"context"
-	"errors"
 	"fmt"
-	"runtime"
-	"slices"
 	"strings"
-	"sync"
 	"testing"
 	"testing/synctest"
 	"time"
 
 	"batcher/engine"
 )
-
-const (
-	latency = 10 * time.Millisecond
-	maxWait = 2 * time.Millisecond
-)
-
-var errBadKey, errRecalled = errors.New("bad key"), errors.New("recalled")
-
-func must[T any](value T, err error) T {
-	if err != nil {
-		panic(err)
-	}
-	return value
-}
-
-// A shop has one backend, whose values are "customer/key". Some keys make it misbehave.
-type shop struct {
-	*testing.T
-	*Batcher
-	prices *Backend[string]
-	opened time.Time
-
-	callsMu sync.Mutex
-	calls   []string
-}
-
-// inShop runs a test in simulated time, with a worker for Ann.
-func inShop(t *testing.T, test func(*shop, *Worker)) {
-	settings := Settings{MaxKeys: 8, MaxWait: maxWait, LatencyGuess: latency}
-	inShopWith(t, settings, func(s *shop) { test(s, s.Start(s.Context(), "ann")) })
-}
-
-// patient is a backend that holds a batch for longer than a call takes.
-var patient = Settings{MaxKeys: 100, MaxWait: 50 * ms, LatencyGuess: latency}
-
-// inPatientShop has no worker yet.
-func inPatientShop(t *testing.T, test func(*shop)) { inShopWith(t, patient, test) }
-
-func inShopWith(t *testing.T, settings Settings, test func(*shop)) {
-	synctest.Test(t, func(t *testing.T) {
-		s := &shop{T: t, Batcher: must(New()), opened: time.Now()}
-		defer s.Close()
-		s.prices = must(NewBackend(s.Batcher, settings, s.fetch))
-		test(s)
-	})
-}
-
-func (s *shop) fetch(ctx context.Context, customer string, keys []string) ([]Row[string], error) {
-	slices.Sort(keys)
-	s.callsMu.Lock()
-	s.calls = append(s.calls, fmt.Sprint(time.Since(s.opened), keys))
-	s.callsMu.Unlock()
-	select {
-	case <-time.After(latency):
-	case <-ctx.Done():
-		return nil, ctx.Err()
-	}
-
-	var rows []Row[string]
-	for _, key := range keys {
-		if strings.HasPrefix(key, "bad") {
-			return nil, errBadKey
-		}
-		switch key {
-		case "down":
-			return nil, fmt.Errorf("%w: status 503", ErrUnavailable)
-		case "panic":
-			panic("no such aisle")
-		case "exit":
-			runtime.Goexit()
-		case "recalled":
-			rows = append(rows, Row[string]{Key: key, Err: errRecalled})
-		case "absent":
-		default:
-			rows = append(rows, Row[string]{Key: key, Value: customer + "/" + key})
-		}
-	}
-	return rows, nil
-}
-
-func (s *shop) expect(p *Pending[string], want string, wantErr error) {
-	s.Helper()
-	if got, err := p.Wait(); got != want || !errors.Is(err, wantErr) {
-		s.Errorf("got %q, %v; want %q, %v", got, err, want, wantErr)
-	}
-}
-
-func (s *shop) expectCalls(want ...string) {
-	s.Helper()
-	synctest.Wait()
-	if !slices.Equal(s.calls, want) {
-		s.Errorf("got calls %q, want %q", s.calls, want)
-	}
-}
-
-func (s *shop) expectTime(want time.Duration) {
-	s.Helper()
-	if got := time.Since(s.opened); got != want {
-		s.Errorf("the time is %v, want %v", got, want)
-	}
-}
 
 func TestEachStepOfAPageIsOneCall(t *testing.T) {
 	inShop(t, func(s *shop, ann *Worker) {

@@ -56,15 +56,6 @@ func inSteadyShop(t *testing.T, test func(*shop)) {
 	})
 }
 
-// until gives a context whose deadline is this long after the shop opened.
-func (s *shop) until(deadline time.Duration) context.Context {
-	ctx, cancel := context.WithDeadline(s.Context(), s.opened.Add(deadline))
-	s.Cleanup(cancel)
-	return ctx
-}
-
-func timeout(at time.Duration) []ending { return failures(1, at, context.DeadlineExceeded) }
-
 func TestABatchThatIsTooLateIsPassedOver(t *testing.T) {
 	inSteadyShop(t, func(s *shop) {
 		s.run(

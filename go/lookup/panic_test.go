@@ -13,13 +13,6 @@ import (
 	"time"
 )
 
-// recovered runs a handler as a server would, and returns what it panicked with.
-func recovered(handler func()) (reason any) {
-	defer func() { reason = recover() }()
-	handler()
-	return nil
-}
-
 // expectPanic checks that a recovered panic gives this value, and a stack with this function in it.
 func (s *shop) expectPanic(reason, value any, function string) {
 	s.Helper()
@@ -30,8 +23,6 @@ func (s *shop) expectPanic(reason, value any, function string) {
 		s.Errorf("a log would show %s, want %v from %s", log, value, function)
 	}
 }
-
-func brokenWidget(*Worker) { panic("boom") }
 
 func breaksFirst(*Worker) {
 	time.Sleep(time.Millisecond)

@@ -12,17 +12,6 @@ func sized(maxKeys int) Settings {
 	return Settings{MaxKeys: maxKeys, MaxWait: 5 * ms, LatencyGuess: latency}
 }
 
-func (s *shop) resize(maxKeys int, wantErr error) {
-	s.Helper()
-	if err := s.prices.SetMaxKeys(maxKeys); err != wantErr {
-		s.Errorf("a change to %d got %v, want %v", maxKeys, err, wantErr)
-	}
-}
-
-func (s *shop) resizeAt(at time.Duration, maxKeys int) {
-	time.AfterFunc(at, func() { s.resize(maxKeys, nil) })
-}
-
 func TestLaterPagesGoByARaisedMaxKeys(t *testing.T) {
 	inShopWith(t, sized(2), func(s *shop) {
 		s.resizeAt(20*ms, 4)

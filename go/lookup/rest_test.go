@@ -3,28 +3,11 @@ package lookup
 import (
 	"context"
 	"errors"
-	"fmt"
 	"slices"
 	"sync/atomic"
 	"testing"
 	"time"
 )
-
-var errDown = fmt.Errorf("%w: status 503", ErrUnavailable)
-
-// addShaky replaces prices with a backend that rests for 100 ms. A call takes its usual time, and
-// then fails with any error that trouble returns.
-func (s *shop) addShaky(settings Settings, trouble func(keys []string) error) {
-	settings.Rest = 100 * ms
-	s.prices = must(NewBackend(s.Batcher, settings,
-		func(ctx context.Context, customer string, keys []string) ([]Row[string], error) {
-			rows, err := s.fetch(ctx, customer, keys)
-			if err == nil {
-				err = trouble(keys)
-			}
-			return rows, err
-		}))
-}
 
 func TestARestsErrorIsUnavailableButNotACalls(t *testing.T) {
 	if !errors.Is(ErrResting, ErrUnavailable) || errors.Is(errDown, ErrResting) {
