@@ -2,36 +2,12 @@ package lookup
 
 import (
 	"context"
-	"errors"
-	"fmt"
-	"math/rand/v2"
-	"slices"
 	"strconv"
 	"sync"
-	"sync/atomic"
 	"testing"
 	"testing/synctest"
 	"time"
 )
-
-// A meter counts a backend's calls.
-type meter struct {
-	mu                    sync.Mutex
-	total, inFlight, peak int
-}
-
-// during counts a call that takes some time.
-func (m *meter) during(took time.Duration) {
-	m.mu.Lock()
-	m.total++
-	m.inFlight++
-	m.peak = max(m.peak, m.inFlight)
-	m.mu.Unlock()
-	time.Sleep(took)
-	m.mu.Lock()
-	m.inFlight--
-	m.mu.Unlock()
-}
 
 // flood serves 300 pages a second for three seconds, and has every call in the second one fail. It
 // returns the calls that were made in that second.
@@ -43,13 +19,12 @@ func flood(t *testing.T, maxCalls int, rest time.Duration, outage error) *meter 
 		opened := time.Now()
 		settings := Settings{MaxKeys: 100, MaxWait: maxWait, LatencyGuess: latency, MaxCalls: maxCalls, Rest: rest}
 		prices := must(NewBackend(b, settings,
-			func(_ context.Context, customer string, keys []string) ([]Row[reading], error) {
+			func(ctx context.Context, customer string, keys []string) ([]Row[reading], error) {
 				if time.Since(opened)/time.Second == 1 {
-					failing.during(latency)
+					_ = failing.during(ctx, latency)
 					return nil, outage
 				}
-				usual.during(latency)
-				return readingsOf(customer, keys, 0), nil
+				return readingsOf(customer, keys, 0), usual.during(ctx, latency)
 			}))
 
 		var pages sync.WaitGroup
@@ -92,65 +67,6 @@ func TestARestSparesABackendThatSaysItIsDown(t *testing.T) {
 	// Three calls fail while up to three more are in flight, and then there's one trial after each rest.
 	if calls := flood(t, 0, 100*ms, errDown); calls.total > 6+9 {
 		t.Error("the backend should be left alone")
-	}
-}
-
-// One backend keeps going down. The other never does, so it should give every value but the bad key's.
-func TestLimitsAndRestsHoldWhileCustomersRace(t *testing.T) {
-	c := &crowd{T: t, Batcher: must(New())}
-	defer c.Close()
-	var meters [2]meter
-	var backends [2]*Backend[reading]
-	for i := range backends {
-		settings := Settings{MaxKeys: 3, MaxWait: ms, LatencyGuess: ms, MaxCalls: 2 + i, Rest: 2 * ms}
-		var calls atomic.Int64
-		backends[i] = must(NewBackend(c.Batcher, settings,
-			func(_ context.Context, customer string, keys []string) ([]Row[reading], error) {
-				isDown := i == 0 && calls.Add(1)%30 < 6
-				meters[i].during(rand.N(ms))
-				switch {
-				case isDown:
-					return nil, errDown
-				case slices.Contains(keys, "0"):
-					return nil, errBadKey
-				}
-				return readingsOf(fmt.Sprint(i, customer), keys, 0), nil
-			}))
-	}
-
-	var turnedAway atomic.Int64
-	part := func(w *Worker) {
-		i, key := rand.N(2), strconv.Itoa(rand.N(12))
-		owner, ask := "", backends[i].Ask
-		if rand.N(2) == 0 {
-			owner, ask = w.customer, backends[i].AskPrivate
-		}
-		switch got, err := ask(w, key).Wait(); {
-		case err == nil && got == reading{customer: fmt.Sprint(i, owner), key: key}:
-		case err == errBadKey && key == "0":
-		case err == errDown && i == 0:
-		case err == ErrResting && i == 0:
-			turnedAway.Add(1)
-		case errors.Is(err, context.Canceled) && w.ctx.Err() != nil:
-		default:
-			t.Errorf("%q asked backend %d for %s, and got %+v, %v", owner, i, key, got, err)
-		}
-	}
-	c.race(func(customer string) {
-		for page := range 30 {
-			ctx, cancel := context.WithCancel(t.Context())
-			if page%3 == 0 {
-				time.AfterFunc(rand.N(4*ms), cancel)
-			}
-			w := c.Start(ctx, customer)
-			w.Parallel(part, part, part, part)
-			w.Done()
-			cancel()
-		}
-	})
-	expectIdle(t, c.Batcher)
-	if meters[0].peak > 2 || meters[1].peak > 3 || turnedAway.Load() == 0 {
-		t.Errorf("%d and %d calls at once, and %d lookups turned away", meters[0].peak, meters[1].peak, turnedAway.Load())
 	}
 }
 

@@ -1,15 +1,17 @@
 package lookup
 
 import (
+	"context"
 	"errors"
 	"fmt"
 	"slices"
+	"sync"
 	"testing"
 	"time"
 )
 
 // This file has the helpers that any test may need. shop_test.go and views_test.go have those for
-// simulated time.
+// simulated time, and crowd_test.go those for customers who race on the real clock.
 
 const (
 	ms      = time.Millisecond
@@ -64,4 +66,31 @@ func expectIdle(t *testing.T, b *Batcher) {
 		}
 	}
 	t.Error("the batcher never became idle")
+}
+
+// A meter counts a backend's calls.
+type meter struct {
+	mu                    sync.Mutex
+	total, inFlight, peak int
+}
+
+// during counts a call that takes some time, unless ctx ends first.
+func (m *meter) during(ctx context.Context, took time.Duration) error {
+	m.mu.Lock()
+	m.total++
+	m.inFlight++
+	m.peak = max(m.peak, m.inFlight)
+	m.mu.Unlock()
+	defer func() {
+		m.mu.Lock()
+		m.inFlight--
+		m.mu.Unlock()
+	}()
+
+	select {
+	case <-time.After(took):
+		return nil
+	case <-ctx.Done():
+		return ctx.Err()
+	}
 }

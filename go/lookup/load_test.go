@@ -2,77 +2,12 @@ package lookup
 
 import (
 	"context"
-	"fmt"
-	"math/rand/v2"
 	"slices"
 	"strconv"
-	"sync"
 	"sync/atomic"
 	"testing"
 	"time"
 )
-
-func TestTheRulesHoldWhileCustomersRace(t *testing.T) {
-	const maxKeys = 7
-	b := must(New())
-	defer b.Close()
-	var version, answered atomic.Int64
-	settings := Settings{MaxKeys: maxKeys, MaxWait: time.Millisecond, LatencyGuess: time.Millisecond}
-	backend := must(NewBackend(b, settings,
-		func(_ context.Context, customer string, keys []string) ([]Row[reading], error) {
-			if len(keys) > maxKeys {
-				t.Errorf("a call has %d keys", len(keys))
-			}
-			rows := readingsOf(customer, keys, version.Load())
-			time.Sleep(rand.N(2 * time.Millisecond))
-			if slices.Contains(keys, "0") {
-				return nil, errBadKey
-			}
-			return rows, nil
-		}))
-
-	part := func(w *Worker) {
-		_, mayTimeOut := w.ctx.Deadline()
-		var written int64
-		for range 4 {
-			if rand.N(10) == 0 {
-				written = version.Add(1)
-				backend.NoteWrite()
-			}
-			key, owner, ask := strconv.Itoa(rand.N(20)), "", backend.Ask
-			if rand.N(2) == 0 {
-				owner, ask = w.customer, backend.AskPrivate
-			}
-			switch got, err := ask(w, key).Wait(); {
-			case err == nil && got.key == key && got.customer == owner && got.version >= written:
-				answered.Add(1)
-			case err == errBadKey && key == "0":
-			case err == context.DeadlineExceeded && mayTimeOut:
-			default:
-				t.Errorf("%q asked for %s after write %d, and got %+v, %v", owner, key, written, got, err)
-			}
-		}
-	}
-
-	var group sync.WaitGroup
-	for browser := range 32 {
-		group.Go(func() {
-			for page := range 30 {
-				ctx, cancel := t.Context(), func() {}
-				if page%3 == 0 {
-					ctx, cancel = context.WithTimeout(ctx, rand.N(8*time.Millisecond))
-				}
-				w := b.Start(ctx, fmt.Sprint("customer", browser%4))
-				w.Parallel(part, part, part, part)
-				w.Done()
-				cancel()
-			}
-		})
-	}
-	group.Wait()
-	expectIdle(t, b)
-	t.Logf("%d lookups got values, around %d writes", answered.Load(), version.Load())
-}
 
 // No call returns until all of the lookups have been made, so they're all pending at once.
 func TestALargeBacklog(t *testing.T) {
