@@ -36,13 +36,13 @@ func (j *jam) addPage(t *testing.T, now, deadline time.Time, keys ...string) Wor
 	return worker
 }
 
-// timePages gives the best of several tries, since the machine may be busy.
-func (j *jam) timePages(t *testing.T) time.Duration {
+// bestTime times 50 runs of something. It gives the best of several tries, since the machine may be busy.
+func bestTime(run func()) time.Duration {
 	best := time.Duration(math.MaxInt64)
 	for range 20 {
 		began := time.Now()
 		for range 50 {
-			j.addPage(t, start, time.Time{}, "a")
+			run()
 		}
 		best = min(best, time.Since(began))
 	}
@@ -51,11 +51,12 @@ func (j *jam) timePages(t *testing.T) time.Duration {
 
 func TestALongLineDoesNotSlowALookup(t *testing.T) {
 	j := newJam(t)
-	short := j.timePages(t)
+	addPage := func() { j.addPage(t, start, time.Time{}, "a") }
+	short := bestTime(addPage)
 	for range 100_000 {
 		j.addPage(t, start, time.Time{}, "a", "b")
 	}
-	if long := j.timePages(t); long > 5*short {
+	if long := bestTime(addPage); long > 5*short {
 		t.Errorf("pages took %v with a short line, and %v with a long one", short, long)
 	}
 }
@@ -74,19 +75,13 @@ func timeTurns(t *testing.T, tooLate, keys int) time.Duration {
 		askTooLate(i % keys)
 	}
 
-	best := time.Duration(math.MaxInt64)
-	for range 20 {
-		began := time.Now()
-		for range 50 {
-			askTooLate(0)
-			must(e.Ask(worker, Request{Backend: backend, Key: "patient"}, start))
-			call := must(e.Poll(start)).Calls[0]
-			expect(t, call.Keys, []string{"patient"})
-			must(e.CallUnavailable(call.ID, start))
-		}
-		best = min(best, time.Since(began))
-	}
-	return best
+	return bestTime(func() {
+		askTooLate(0)
+		must(e.Ask(worker, Request{Backend: backend, Key: "patient"}, start))
+		call := must(e.Poll(start)).Calls[0]
+		expect(t, call.Keys, []string{"patient"})
+		must(e.CallUnavailable(call.ID, start))
+	})
 }
 
 func TestBatchesThatWerePassedOverDoNotSlowALookup(t *testing.T) {

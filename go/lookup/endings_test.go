@@ -173,7 +173,7 @@ func TestAPageWhoseContextHasEndedCostsNobodyAnything(t *testing.T) {
 	for seed := range uint64(300) {
 		inShopWith(t, Settings{MaxKeys: 1}, func(s *shop) {
 			h := &history{shop: s, rng: rand.New(rand.NewPCG(seed, 0))}
-			settings := Settings{MaxKeys: 2 + h.rng.IntN(6), MaxWait: 50 * time.Millisecond, LatencyGuess: latency}
+			settings := settingsOf(2+h.rng.IntN(6), 50*ms, noLimit)
 			s.prices = must(NewBackend(s.Batcher, settings, h.fetch))
 			for step := range 60 {
 				if step%8 == 0 {

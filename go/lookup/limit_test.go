@@ -6,20 +6,15 @@ import (
 	"time"
 )
 
-// small is a backend that takes two keys in a call.
-func small(maxCalls int) Settings {
-	return Settings{MaxKeys: 2, MaxWait: ms, LatencyGuess: latency, MaxCalls: maxCalls}
-}
-
 func TestCallsLeaveAsThereIsRoom(t *testing.T) {
-	inShopWith(t, small(2), func(s *shop) {
+	inShopWith(t, settingsOf(2, ms, 2), func(s *shop) {
 		s.run(pageView{keys: "a b c d e f g", want: values(10*ms, 10*ms, 10*ms, 10*ms, 20*ms, 20*ms, 20*ms)})
 		s.expectCallsInAnyOrder("0s [a b]", "0s [c d]", "10ms [e f]", "10ms [g]")
 	})
 }
 
 func TestABatchInLineTakesKeysAndIsSharedAfterAWrite(t *testing.T) {
-	inShopWith(t, small(1), func(s *shop) {
+	inShopWith(t, settingsOf(2, ms, 1), func(s *shop) {
 		time.AfterFunc(4*ms, s.prices.NoteWrite)
 		s.run(
 			pageView{keys: "a", want: values(10 * ms)},
@@ -31,7 +26,7 @@ func TestABatchInLineTakesKeysAndIsSharedAfterAWrite(t *testing.T) {
 }
 
 func TestHalvesKeepTheirCallsPlace(t *testing.T) {
-	inShopWith(t, small(1), func(s *shop) {
+	inShopWith(t, settingsOf(2, ms, 1), func(s *shop) {
 		s.run(
 			pageView{keys: "bad a", want: []ending{{20 * ms, errBadKey}, {30 * ms, nil}}},
 			pageView{at: 2 * ms, keys: "b", want: values(40 * ms)},
@@ -41,7 +36,7 @@ func TestHalvesKeepTheirCallsPlace(t *testing.T) {
 }
 
 func TestAnUnwantedCallCountsAndAnUnwantedBatchIsDropped(t *testing.T) {
-	inShopWith(t, small(1), func(s *shop) {
+	inShopWith(t, settingsOf(2, ms, 1), func(s *shop) {
 		fickle, cancel := context.WithCancel(s.Context())
 		time.AfterFunc(ms, cancel)
 		hurried, release := context.WithTimeout(s.Context(), 8*ms)
@@ -56,8 +51,8 @@ func TestAnUnwantedCallCountsAndAnUnwantedBatchIsDropped(t *testing.T) {
 }
 
 func TestEachBackendHasOneLineForAllCustomers(t *testing.T) {
-	inShopWith(t, small(1), func(s *shop) {
-		stock := must(NewBackend(s.Batcher, small(1), s.fetch))
+	inShopWith(t, settingsOf(2, ms, 1), func(s *shop) {
+		stock := must(NewBackend(s.Batcher, settingsOf(2, ms, 1), s.fetch))
 		s.run(
 			pageView{customer: "ann", keys: "a", want: values(10 * ms)},
 			pageView{at: 2 * ms, customer: "bo", keys: "a", want: values(20 * ms)},
@@ -69,7 +64,7 @@ func TestEachBackendHasOneLineForAllCustomers(t *testing.T) {
 }
 
 func TestCloseAnswersALineAndSendsNoneOfIt(t *testing.T) {
-	inShopWith(t, small(1), func(s *shop) {
+	inShopWith(t, settingsOf(2, ms, 1), func(s *shop) {
 		time.AfterFunc(5*ms, s.Close)
 		s.serve(pageView{keys: "a b c d e", want: failures(5, 5*ms, ErrClosed)})
 		time.Sleep(time.Second)

@@ -35,7 +35,7 @@ func overload(t *testing.T, settings Settings, pagesPerSecond int) int {
 }
 
 func TestOnlyTheExcessOfAnOverloadFails(t *testing.T) {
-	settings := Settings{MaxKeys: 100, MaxWait: 50 * ms, LatencyGuess: latency, MaxCalls: 4}
+	settings := settingsOf(100, 50*ms, 4)
 	for pagesPerSecond, want := range map[int]int{384: 3840, 416: 3900, 800: 3900} {
 		if got := overload(t, settings, pagesPerSecond); got < want {
 			t.Errorf("at %d pages a second, %d got a value; want at least %d", pagesPerSecond, got, want)
@@ -45,7 +45,7 @@ func TestOnlyTheExcessOfAnOverloadFails(t *testing.T) {
 
 // inSteadyShop takes one call at a time, and has answered enough of them to allow each 11 ms.
 func inSteadyShop(t *testing.T, test func(*shop)) {
-	inShopWith(t, Settings{MaxKeys: 100, MaxWait: ms, LatencyGuess: latency, MaxCalls: 1}, func(s *shop) {
+	inShopWith(t, settingsOf(100, ms, 1), func(s *shop) {
 		w := s.Start(s.Context(), "")
 		for range 50 {
 			must(s.prices.Ask(w, "tea").Wait())
@@ -104,7 +104,7 @@ func TestABatchThatWasPassedOverKeepsItsPlaceAndTakesKeys(t *testing.T) {
 }
 
 func TestABatchIsTooLateOnceItsPatientLookupIsCanceled(t *testing.T) {
-	inShopWith(t, small(1), func(s *shop) {
+	inShopWith(t, settingsOf(2, ms, 1), func(s *shop) {
 		fickle, cancel := context.WithCancel(s.Context())
 		time.AfterFunc(5*ms, cancel)
 		s.run(

@@ -8,12 +8,8 @@ import (
 	"batcher/engine"
 )
 
-func sized(maxKeys int) Settings {
-	return Settings{MaxKeys: maxKeys, MaxWait: 5 * ms, LatencyGuess: latency}
-}
-
 func TestLaterPagesGoByARaisedMaxKeys(t *testing.T) {
-	inShopWith(t, sized(2), func(s *shop) {
+	inShopWith(t, settingsOf(2, 5*ms, noLimit), func(s *shop) {
 		s.resizeAt(20*ms, 4)
 		s.run(
 			pageView{keys: "a b c d", want: values(10*ms, 10*ms, 10*ms, 10*ms)},
@@ -24,7 +20,7 @@ func TestLaterPagesGoByARaisedMaxKeys(t *testing.T) {
 }
 
 func TestPrivateLookupsGoByALoweredMaxKeys(t *testing.T) {
-	inShopWith(t, sized(4), func(s *shop) {
+	inShopWith(t, settingsOf(4, 5*ms, noLimit), func(s *shop) {
 		s.resize(2, nil)
 		s.run(pageView{customer: "ann", keys: "a b c d e", want: values(10*ms, 10*ms, 10*ms, 10*ms, 10*ms)})
 		s.expectCallsInAnyOrder("0s [a b]", "0s [c d]", "0s [e]")
@@ -33,7 +29,7 @@ func TestPrivateLookupsGoByALoweredMaxKeys(t *testing.T) {
 
 func TestAHeldBatchFillsUpToARaisedMaxKeys(t *testing.T) {
 	for asksForC, want := range map[bool]string{true: "3ms [a b c]", false: "5ms [a b]"} {
-		inShopWith(t, sized(2), func(s *shop) {
+		inShopWith(t, settingsOf(2, 5*ms, noLimit), func(s *shop) {
 			s.resizeAt(ms, 3)
 			ann := s.Start(s.Context(), "ann")
 			s.prices.Ask(ann, "a")
@@ -52,7 +48,7 @@ func TestAHeldBatchFillsUpToARaisedMaxKeys(t *testing.T) {
 }
 
 func TestACallInFlightIsSharedAfterAChange(t *testing.T) {
-	inShopWith(t, sized(4), func(s *shop) {
+	inShopWith(t, settingsOf(4, 5*ms, noLimit), func(s *shop) {
 		s.resizeAt(2*ms, 2)
 		s.run(
 			pageView{keys: "a b", want: values(10*ms, 10*ms)},
@@ -63,7 +59,7 @@ func TestACallInFlightIsSharedAfterAChange(t *testing.T) {
 }
 
 func TestARefusedChangeChangesNothing(t *testing.T) {
-	inShopWith(t, sized(2), func(s *shop) {
+	inShopWith(t, settingsOf(2, 5*ms, noLimit), func(s *shop) {
 		s.resize(0, engine.ErrInvalidSettings)
 		s.resize(-1, engine.ErrInvalidSettings)
 		s.resize(2, nil)
@@ -75,9 +71,9 @@ func TestARefusedChangeChangesNothing(t *testing.T) {
 }
 
 func TestAChangeIsForOneBackend(t *testing.T) {
-	inShopWith(t, sized(2), func(s *shop) {
+	inShopWith(t, settingsOf(2, 5*ms, noLimit), func(s *shop) {
 		warehouse := &shop{T: s.T, opened: s.opened}
-		stock := must(NewBackend(s.Batcher, sized(2), warehouse.fetch))
+		stock := must(NewBackend(s.Batcher, settingsOf(2, 5*ms, noLimit), warehouse.fetch))
 		s.resize(3, nil)
 		w := s.Start(s.Context(), "")
 		keys := []string{"a", "b", "c"}
@@ -96,7 +92,7 @@ func TestAChangeIsForOneBackend(t *testing.T) {
 
 func TestAChangeKeepsARestAndItsTrial(t *testing.T) {
 	inPatientShop(t, func(s *shop) {
-		s.addShaky(sized(2), func([]string) error {
+		s.addShaky(settingsOf(2, 5*ms, noLimit), func([]string) error {
 			if time.Since(s.opened) > 110*ms {
 				return nil
 			}
@@ -113,7 +109,7 @@ func TestAChangeKeepsARestAndItsTrial(t *testing.T) {
 }
 
 func TestAChangeSendsTheBatchThatItOverfills(t *testing.T) {
-	inShopWith(t, sized(4), func(s *shop) {
+	inShopWith(t, settingsOf(4, 5*ms, noLimit), func(s *shop) {
 		ann := s.Start(s.Context(), "ann")
 		for _, key := range []string{"a", "b", "c"} {
 			s.prices.Ask(ann, key)
@@ -126,7 +122,7 @@ func TestAChangeSendsTheBatchThatItOverfills(t *testing.T) {
 }
 
 func TestABadKeyIsFoundInThePartOfABatchThatWasCut(t *testing.T) {
-	inShopWith(t, Settings{MaxKeys: 5, MaxWait: ms, LatencyGuess: latency, MaxCalls: 1}, func(s *shop) {
+	inShopWith(t, settingsOf(5, ms, 1), func(s *shop) {
 		s.resizeAt(3*ms, 2)
 		s.run(
 			pageView{keys: "x", want: values(10 * ms)},
@@ -139,7 +135,7 @@ func TestABadKeyIsFoundInThePartOfABatchThatWasCut(t *testing.T) {
 }
 
 func TestAfterAWriteOnlyTheUnsentPartOfABatchIsShared(t *testing.T) {
-	inShopWith(t, Settings{MaxKeys: 4, MaxWait: ms, LatencyGuess: latency, MaxCalls: 1}, func(s *shop) {
+	inShopWith(t, settingsOf(4, ms, 1), func(s *shop) {
 		s.resizeAt(2*ms, 2)
 		time.AfterFunc(12*ms, s.prices.NoteWrite)
 		s.run(

@@ -17,7 +17,7 @@ func TestARestsErrorIsUnavailableButNotACalls(t *testing.T) {
 
 func TestABackendThatStaysDownRestsAgain(t *testing.T) {
 	inPatientShop(t, func(s *shop) {
-		s.addShaky(small(1), func([]string) error { return errDown })
+		s.addShaky(settingsOf(2, ms, 1), func([]string) error { return errDown })
 		s.run(
 			pageView{keys: "a b c d e f g h i j", want: slices.Concat(
 				failures(2, 10*ms, errDown), failures(2, 20*ms, errDown), failures(2, 30*ms, errDown),
@@ -32,7 +32,7 @@ func TestABackendThatStaysDownRestsAgain(t *testing.T) {
 
 func TestABackendThatRecoversPassesItsTrial(t *testing.T) {
 	inPatientShop(t, func(s *shop) {
-		s.addShaky(small(0), func(keys []string) error {
+		s.addShaky(settingsOf(2, ms, noLimit), func(keys []string) error {
 			switch {
 			case time.Since(s.opened) > 110*ms:
 				return nil
@@ -52,7 +52,7 @@ func TestABackendThatRecoversPassesItsTrial(t *testing.T) {
 
 func TestBadKeysStartNoRest(t *testing.T) {
 	inPatientShop(t, func(s *shop) {
-		s.addShaky(small(1), func([]string) error { return nil })
+		s.addShaky(settingsOf(2, ms, 1), func([]string) error { return nil })
 		views := []pageView{{at: 80 * ms, keys: "a", want: values(90 * ms)}}
 		for at := 0 * ms; at < 80*ms; at += 20 * ms {
 			views = append(views, pageView{at: at, keys: "bad", want: failures(1, at+10*ms, errBadKey)})
@@ -64,7 +64,7 @@ func TestBadKeysStartNoRest(t *testing.T) {
 
 func TestARestTurnsAwayBatchesThatWereCutOrPassedOver(t *testing.T) {
 	inPatientShop(t, func(s *shop) {
-		s.addShaky(Settings{MaxKeys: 3, MaxWait: ms, LatencyGuess: latency, MaxCalls: 1}, func([]string) error {
+		s.addShaky(settingsOf(3, ms, 1), func([]string) error {
 			if time.Since(s.opened) >= 110*ms {
 				return nil
 			}
@@ -84,7 +84,7 @@ func TestARestTurnsAwayBatchesThatWereCutOrPassedOver(t *testing.T) {
 func TestARestReachesABackendThatReliesOnItOnlyThroughItsOwnError(t *testing.T) {
 	for returnsError, wantCalls := range map[bool]int64{false: 4, true: 3} {
 		inPatientShop(t, func(s *shop) {
-			settings := small(1)
+			settings := settingsOf(2, ms, 1)
 			settings.Rest = 100 * ms
 			s.addShaky(settings, func([]string) error { return errDown })
 			var calls atomic.Int64

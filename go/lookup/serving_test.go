@@ -46,11 +46,11 @@ func TestNorIsOneThatIsTwoCallsDeep(t *testing.T) {
 }
 
 func TestABulkCallsOwnLookupWaitsItsTurnInLine(t *testing.T) {
-	inShopWith(t, small(1), func(s *shop) {
+	inShopWith(t, settingsOf(2, ms, 1), func(s *shop) {
 		s.run(
 			pageView{keys: "x", want: values(10 * ms)},
 			pageView{at: ms, customer: "bo", keys: "b", want: values(20 * ms)},
-			pageView{at: 3 * ms, backend: s.addRelay(small(1), 0, s.prices), keys: "tea", want: values(30 * ms)},
+			pageView{at: 3 * ms, backend: s.addRelay(settingsOf(2, ms, 1), 0, s.prices), keys: "tea", want: values(30 * ms)},
 		)
 		s.expectCalls("0s [x]", "10ms [b]", "20ms [tea]")
 	})
@@ -95,7 +95,7 @@ func TestNoLookupThatServesACallWaitsForAnother(t *testing.T) {
 			}
 			other := must(New())
 			defer other.Close()
-			settings := Settings{MaxKeys: 3, MaxWait: 50 * ms, LatencyGuess: latency}
+			settings := settingsOf(3, 50*ms, noLimit)
 			backends := []*Backend[string]{
 				s.prices, must(NewBackend(s.Batcher, settings, fetch)), must(NewBackend(other, settings, fetch)),
 			}

@@ -24,14 +24,22 @@ type shop struct {
 	calls   []string
 }
 
+// noLimit is the MaxCalls of a backend that takes any number.
+const noLimit = 0
+
+// settingsOf is for a backend whose calls are expected to take as long as a shop's do.
+func settingsOf(maxKeys int, maxWait time.Duration, maxCalls int) Settings {
+	return Settings{MaxKeys: maxKeys, MaxWait: maxWait, LatencyGuess: latency, MaxCalls: maxCalls}
+}
+
 // inShop runs a test in simulated time, with a worker for Ann.
 func inShop(t *testing.T, test func(*shop, *Worker)) {
-	settings := Settings{MaxKeys: 8, MaxWait: maxWait, LatencyGuess: latency}
+	settings := settingsOf(8, maxWait, noLimit)
 	inShopWith(t, settings, func(s *shop) { test(s, s.Start(s.Context(), "ann")) })
 }
 
 // patient is a backend that holds a batch for longer than a call takes.
-var patient = Settings{MaxKeys: 100, MaxWait: 50 * ms, LatencyGuess: latency}
+var patient = settingsOf(100, 50*ms, noLimit)
 
 // inPatientShop has no worker yet.
 func inPatientShop(t *testing.T, test func(*shop)) { inShopWith(t, patient, test) }

@@ -12,7 +12,7 @@ import (
 // addTimed adds a backend whose calls take a time that depends on their keys. Each is noted by its
 // backend's name and its size.
 func (s *shop) addTimed(name string, maxKeys int, took func(keys []string) time.Duration) *Backend[string] {
-	settings := Settings{MaxKeys: maxKeys, MaxWait: 50 * ms, LatencyGuess: latency}
+	settings := settingsOf(maxKeys, 50*ms, noLimit)
 	return must(NewBackend(s.Batcher, settings,
 		func(_ context.Context, _ string, keys []string) (rows []Row[string], _ error) {
 			s.callsMu.Lock()
