@@ -36,6 +36,20 @@ pub fn Host.new(
   host
 }
 
+// A host whose backends take one call at a time. Its prices are busy with a call for x, and have
+// these keys in line behind that.
+pub fn busy_host(max_keys: Int = 2, max_wait: Duration = 0s, in_line: Str = "") -> Host {
+  var host = Host(max_keys, max_wait, max_calls: 1)
+  for (keys, calls) in [("x", "x"), (in_line, "")] {
+    worker = host.start("first")
+    host.ask(worker, keys)
+    host.batcher.finish_worker(worker)
+    if host.poll() != calls { panic("the backend has room for just one call") }
+  }
+
+  host
+}
+
 pub fn Host.start(edit self, name: Str, serves_call: Bool = false) -> WorkerId {
   @batcher.start_worker(customer(name), serves_call)
 }

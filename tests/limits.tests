@@ -1,15 +1,5 @@
 import /batcher { Batcher, Settings }
-import ./host { Host, prices, stock }
-
-// A host whose backends take one call at a time, and whose prices are busy with a call for x.
-fn busy_host(max_keys: Int = 2, max_wait: Duration = 0s) -> Host {
-  var host = Host(max_keys, max_wait, max_calls: 1)
-  first = host.start("first")
-  host.ask(first, "x")
-  host.batcher.finish_worker(first)
-  if host.poll() != "x" { panic("the backend has room for one call") }
-  host
-}
+import ./host { Host, busy_host, prices, stock }
 
 test "a negative limit is refused, and any other is taken" {
   var batcher = Batcher()

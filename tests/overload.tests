@@ -1,5 +1,5 @@
-// Gives a backend more lookups than it can serve. The ticket's own cases are in
-// go/lookup/overload_test.go.
+// Gives a backend more lookups than it can serve. go/lookup/overload_test.go has timed examples of
+// whole pages.
 
 import random
 import /batcher { Batcher, Request, Settings }

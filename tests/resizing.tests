@@ -1,19 +1,7 @@
-// Changes of a backend's max_keys. The ticket's own cases are in go/lookup/resize_test.go.
+// Changes of a backend's max_keys. go/lookup/resize_test.go has timed examples of whole pages.
 
 import /core/terms { BackendId }
-import ./host { Host, prices, stock }
-
-// A host whose prices take one call at a time, and have these keys in line behind a call for x.
-fn host_with_line(keys: Str, max_keys: Int) -> Host {
-  var host = Host(max_keys, max_calls: 1)
-  ann = host.start("ann")
-  for asked in ["x", keys] {
-    host.ask(ann, asked)
-    _ = host.poll()
-  }
-
-  host
-}
+import ./host { Host, busy_host, prices, stock }
 
 fn Host.resize(edit self, max_keys: Int) { @batcher.set_max_keys(prices, max_keys) }
 
@@ -84,7 +72,7 @@ test "unwanted keys are left out before a batch is split" {
 }
 
 test "the parts of a batch keep its place in line, and take duplicates but no new keys" {
-  var host = host_with_line("a b c d e f", max_keys: 5)
+  var host = busy_host(max_keys: 5, in_line: "a b c d e f")
   host.resize(2)
   expect host.poll() == ""
   expect host.succeed(0) == "x=row" and host.poll() == "a b"
@@ -95,14 +83,14 @@ test "the parts of a batch keep its place in line, and take duplicates but no ne
 }
 
 test "a part that nobody wants is dropped from the line" {
-  var host = host_with_line("a b c d", max_keys: 3)
+  var host = busy_host(max_keys: 3, in_line: "a b c d")
   host.resize(2)
   expect host.succeed(0) == "x=row" and host.poll() == "a b"
   expect host.cancel(3) == "c=canceled" and host.serve_line() == "d"
 }
 
 test "a limit that's lowered and put back leaves the batches in line whole" {
-  var host = host_with_line("a b c d e", max_keys: 3)
+  var host = busy_host(max_keys: 3, in_line: "a b c d e")
   host.resize(1)
   expect host.poll() == ""
   host.resize(3)
@@ -110,7 +98,7 @@ test "a limit that's lowered and put back leaves the batches in line whole" {
 }
 
 test "after a raise, only the newest batch in line takes more keys" {
-  var host = host_with_line("a b c d", max_keys: 2)
+  var host = busy_host(max_keys: 2, in_line: "a b c d")
   host.resize(3)
   host.ask(host.start("bo"), "e f")
   expect host.serve_line() == "a b, c d e, f"
