@@ -55,8 +55,8 @@ None.
   earlier than the step of each lookup that has joined the batch, leaving out those in a first step.
 - A worker serves a call if its context came from any Batcher's Fetch, even one that has ended. A batch
   that it has added to is never again held for answers, even if its lookup gives up.
-- All guests count as one customer when they block on each other's lookups. `WaitAs` still gives
-  another customer's answer, but its worker counts as running meanwhile.
+- A worker can block on a lookup that any worker made for the same customer, and all guests count as
+  one. `WaitAs` still gives another customer's answer, but its worker counts as running meanwhile.
 
 **Giving up**
 - A lookup is still answered after its worker has finished or panicked, unless its context ends first.
@@ -75,19 +75,23 @@ None.
   as too late until a lookup joins it or it's split, even if the estimate falls meanwhile.
 - A batch in line that nobody wants is dropped at once, and a later lookup doesn't get its place.
 - A batch is split in two ways. A rejected call is halved at once, so n bad keys take 2n - 1 calls, or
-  fewer if MaxKeys is lowered meanwhile. A batch that's too large stays whole until its turn, so a raise
-  before then spares it. Its unwanted keys are left out, and if it's still too large, it's cut so that
-  the first part fills half of the calls that are needed, rounded down. Either way, the two parts take
-  no new keys and are never put together again. They keep the batch's place, first part first, however
-  often they're split in their turn.
-- After a raise of MaxKeys, only the newest batch of public keys, or of a customer's, takes more, even
-  if it was full and in line. No batches are merged, and none that has been full is held again.
+  fewer if MaxKeys is lowered meanwhile. A batch or a half that's too large stays whole until its turn,
+  so a raise before then spares it. Its unwanted keys are left out, and if it's still too large, it's
+  cut so that the first part fills half of the calls that are needed, rounded down. Either way, the two
+  parts take no new keys and are never put together again. They keep the batch's place, first part
+  first, however often they're split in their turn.
+- After a raise of MaxKeys, a held batch goes on filling, and keeps its time to leave. Only the newest
+  batch of public keys, or of a customer's, takes more, even if it was full and in line. No batches are
+  merged, and none that has been full is held again.
+- After a lowering, a batch that has that many keys or more is full. Calls in flight run on, and are
+  still shared. A value below 1 is refused, and the one that the backend already has changes nothing.
 
 **Rests**
 - A call whose backend is unavailable fails all of its lookups, and isn't retried.
 - A rest's errors come from the next poll, even if the rest is over by then. A lookup whose deadline
   has come by that poll times out instead.
 - A call that was sent before a rest answers its own lookups, and takes no new ones during the rest. If
-  it's rejected then, it gives its own error only if it has one key. If it's rejected later, it's split
-  as usual, and its halves are new calls. It never starts, lengthens or ends a rest or a trial. Once the
-  trial is over, it doesn't count if it's unavailable, and it resets the count if it returns rows.
+  it's rejected then, it gives the rest's error if it has several keys, and its own if it has one. If
+  it's rejected later, it's split as usual, and its halves are new calls. It never starts, lengthens or
+  ends a rest or a trial. Once the trial is over, it doesn't count if it's unavailable, and it resets
+  the count if it returns rows.
