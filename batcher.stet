@@ -26,8 +26,8 @@ import ./core/batch { Batch, cut_point }
 import ./core/directory { Directory }
 import ./core/ledger {
   Call, Ledger, adds_lookup, answers_once, changes_only, ends_call, halves_call, keeps_batches,
-  keeps_calls, keeps_flights, keeps_history, keeps_homes, keeps_lookups, narrows_twice,
-  only_narrows, reports_calls,
+  keeps_calls, keeps_flights, keeps_history, keeps_homes, keeps_lookups, moves_lookups,
+  narrows_twice, only_narrows, replaces_batch, reports_calls, sizes_parts,
 }
 import ./core/reply { Answer, Outcome, Reply }
 import ./core/terms {
@@ -36,8 +36,8 @@ import ./core/terms {
 import ./timing/agenda { Agenda }
 import ./timing/earlier { step_limit_for }
 import ./timing/gate {
-  CallLimit, Gate, covers_ended_call, gates_cover, honors_rests, is_in_line, keeps_health,
-  keeps_limits, keeps_lines, only_shortens_lines, starts_no_rest,
+  CallLimit, Gate, covers_ended_call, covers_same_lines, frees_room, gates_cover, honors_rests,
+  is_in_line, keeps_health, keeps_limits, keeps_lines, only_shortens_lines, starts_no_rest,
 }
 import ./timing/latency { Latency }
 import ./timing/line { judges_no_more }

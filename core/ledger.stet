@@ -123,6 +123,7 @@ pub fn Ledger.join(edit self, home: BatchId, take lookup: Lookup) -> LookupId {
   claim adds_lookup(old self, self, result) and @pending(result) == old lookup
   claim @homes.get(result) == home and keeps_homes(old self, self)
   claim keeps_batches(old self, self) and keeps_history(old self, self)
+  claim every other: BatchId { @is_wanted(other) or not (old self).is_wanted(other) }
 
   id = LookupId(@next_lookup)
   @next_lookup += 1
@@ -188,36 +189,10 @@ pub fn Ledger.settle(edit self, id: BatchId, reply: Reply) -> List<Answer> {
 pub fn Ledger.split(edit self, id: BatchId, middle: Int) -> [BatchId; 2] {
   proved require @batches.has(id) and 0 < middle < @batches[id].keys.size
   claim keeps_lookups(old self, self) and keeps_history(old self, self)
-  claim @batches[result[0]].own_limit == middle
-    and @batches[result[1]].own_limit == (old @batches)[id].keys.size - middle
-  claim if (old @batches)[id].wants_every_key() {
-    @is_wanted(result[0])
-      and @is_wanted(result[1])
-      and @batches[result[0]].wants_every_key()
-      and @batches[result[1]].wants_every_key()
-  }
-
+  claim sizes_parts(old self, self, id, middle, result)
+    and replaces_batch(old self, self, id, result)
+  claim moves_lookups(old self, self, id, result)
   claim ends_call(old self, self, id) and @splits_left() < (old self).splits_left()
-  claim result[0] != result[1] and @backends == old @backends
-  claim every other: BatchId {
-    if other == result[0] or other == result[1] {
-      @is_unsent(other)
-        and not (old @batches).has(other)
-        and @backend_of(other) == (old self).backend_of(id)
-    } else if other == id {
-      not @batches.has(other)
-    } else {
-      identical(@batches.get(other), (old @batches).get(other))
-    }
-  }
-
-  claim every lookup, home in old @homes {
-    if home == id {
-      @homes.get(lookup) == result[0] or @homes.get(lookup) == result[1]
-    } else {
-      stays(old self, self, lookup, home)
-    }
-  }
 
   batch = @batches.swap_remove(id) else never
   (first, second) = batch.split(middle)
@@ -362,6 +337,59 @@ pub spec fn halves_call(before: Ledger, after: Ledger, call: BatchId) -> Bool {
       stays(before, after, id, home)
     }
   }
+}
+
+// The two parts share a batch's keys at this position, and are as wanted as it was.
+pub spec fn sizes_parts(
+  before: Ledger,
+  after: Ledger,
+  id: BatchId,
+  middle: Int,
+  parts: [BatchId; 2],
+) -> Bool {
+  before.batches.get(id) is some(whole)
+    and after.batches.get(parts[0]) is some(first)
+    and after.batches.get(parts[1]) is some(second)
+    and first.own_limit == middle
+    and second.own_limit == whole.keys.size - middle
+    and if whole.wants_every_key() {
+      after.is_wanted(parts[0])
+        and after.is_wanted(parts[1])
+        and first.wants_every_key()
+        and second.wants_every_key()
+    }
+}
+
+// Two new unsent batches have come in place of this one, and the others are as they were.
+pub spec fn replaces_batch(
+  before: Ledger,
+  after: Ledger,
+  id: BatchId,
+  parts: [BatchId; 2],
+) -> Bool {
+  parts[0] != parts[1] and after.backends == before.backends and every other: BatchId {
+    if other == parts[0] or other == parts[1] {
+      after.is_unsent(other)
+        and not before.batches.has(other)
+        and after.backend_of(other) == before.backend_of(id)
+    } else if other == id {
+      not after.batches.has(other)
+    } else {
+      identical(after.batches.get(other), before.batches.get(other))
+    }
+  }
+}
+
+// Each of a batch's lookups is now in one of its parts, and the others stay where they were.
+pub spec fn moves_lookups(before: Ledger, after: Ledger, id: BatchId, parts: [BatchId; 2]) -> Bool {
+  (every lookup: LookupId { after.homes.has(lookup) == before.homes.has(lookup) })
+    and every lookup, home in before.homes {
+      if home == id {
+        after.homes.get(lookup) == parts[0] or after.homes.get(lookup) == parts[1]
+      } else {
+        stays(before, after, lookup, home)
+      }
+    }
 }
 
 // No limit has changed and no write is forgotten. A call that's still in flight is as it was sent.

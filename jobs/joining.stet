@@ -27,9 +27,33 @@ fn Batcher.join(
   }
 
   home = @batch_to_share(lookup, now) else @batch_for_new_key(lookup, now)
+  spec found = self
+  @note_joining(home, lookup, deadline, serves_call)
+  proof disturbs_twice(old self, found, self)
+  spec noted = self
+  id = @add_to(home, lookup, deadline, now)
+  proof disturbs_twice(old self, noted, self)
+  id
+}
+
+// A new lookup may give a batch its turn in line back, or cut short its wait for a call.
+fn Batcher.note_joining(
+  edit self,
+  home: BatchId,
+  lookup: Lookup,
+  deadline: Time?,
+  serves_call: Bool,
+) {
+  proved require @ledger.can_join(home, lookup)
+  claim disturbs_nothing(old self, self)
+  claim if deadline is none {
+    every gate in @gates { gate.line.last_deadline(home) is none }
+  }
+
   @gate(lookup.lane.backend).note_joined(home, deadline)
+  prove keeps_lines(old @gates, @gates)
+  proof covers_same_lines(old @gates, @gates, @ledger)
   @planner.limit_steps(home, step_limit_for(lookup.step, serves_call))
-  @add_to(home, lookup, deadline, now)
 }
 
 fn Batcher.add_to(
@@ -55,6 +79,7 @@ fn Batcher.add_to(
 
   // The batches are as they were, and what follows only hastens them.
   prove @planner.covers(@ledger)
+  prove gates_cover(@gates, @ledger)
   if @ledger.is_full(home) { @planner.note_full(home) }
   @planner.note_lookup(home, deadline, now)
   if deadline is some(due) { @deadlines.set(id, due) }
@@ -121,4 +146,14 @@ spec fn admits(
     and after.ledger.pending(id) == lookup
     and after.deadlines.times.get(id) == deadline
     and disturbs_nothing(before, after)
+}
+
+proof fn disturbs_twice(first: Batcher, second: Batcher, third: Batcher) {
+  require disturbs_nothing(first, second) and disturbs_nothing(second, third)
+  require keeps_lookups(first.ledger, second.ledger)
+  claim disturbs_nothing(first, third)
+
+  prove every id, _ in first.ledger.homes {
+    first.ledger.pending(id) is not none and second.ledger.homes.has(id)
+  }
 }

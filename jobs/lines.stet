@@ -68,12 +68,21 @@ fn Batcher.send_from_line(edit self, backend: BackendId, now: Time) -> Call? {
     invariant only_splits(old self, self) and identical(@stirred, old @stirred)
     invariant @gate(backend).can_move()
 
+    spec before = self
     next = @next_to_leave(backend, now)
+    if not @ledger.fits(next) { @trim_in_line(backend, next) }
+    prove only_splits(before, self)
+    proof splits_more(old self, before, self)
 
-    // Leaving out its unwanted keys may spare a batch from being cut.
-    if not @ledger.fits(next) { trim(edit @ledger, edit @directory, next) }
-    if @ledger.fits(next) { return @send_whole(backend, next, now) }
+    spec chosen = self
+    if @ledger.fits(next) {
+      call = @send_whole(backend, next, now)
+      proof sends_more(old @ledger, chosen.ledger, @ledger, old @gates, [], [call])
+      return call
+    }
+
     @cut_in_line(backend, next)
+    proof splits_more(old self, chosen, self)
   }
 }
 
@@ -157,9 +166,7 @@ fn Batcher.send_whole(edit self, backend: BackendId, id: BatchId, now: Time) -> 
   move_waiters(edit @workers, @ledger.batch(id), id)
   call = send(edit @ledger, edit @directory, edit @planner, id, now)
   prove every at, gate in @gates {
-    every other: BatchId {
-      if gate.line.has(other) { other != id and (old @gates)[at].line.has(other) }
-    }
+    every other, _ in gate.line.entries { other != id and (old @gates)[at].line.has(other) }
   }
 
   prove every other: BatchId {

@@ -25,6 +25,12 @@ fn Batcher.start_rest_if_down(
   if not @gate(backend).note_reply(call, reply, now) { return }
 
   unsent = @planner.unsent() + @gate(backend).line.batches()
+  prove every id: BatchId {
+    if @ledger.is_unsent(id) and @ledger.backend_of(id) == backend and not @set_aside.has(id) {
+      unsent.has(id)
+    }
+  }
+
   for at, id in unsent {
     invariant every lookup: LookupId {
       @turned_away.has(lookup)
@@ -44,7 +50,7 @@ fn Batcher.start_rest_if_down(
   // Only this backend has begun to rest, and the loop has seen each of its unsent batches.
   prove every id: BatchId {
     if is_stranded(@gates, @ledger, id) and not is_stranded(old @gates, @ledger, id) {
-      @ledger.backend_of(id) == backend and unsent.has(id)
+      @ledger.backend_of(id) == backend and (unsent.has(id) or @set_aside.has(id))
     }
   }
 }
@@ -55,7 +61,7 @@ fn Batcher.end_rest_if_due(edit self, backend: BackendId, now: Time) {
   if @gate(backend).end_rest_if_due(now) { @stirred.add(backend) }
 }
 
-// Takes a lookup that's made during a rest.
+// Takes a lookup that's made during a rest, in a batch of its own.
 fn Batcher.turn_away_lookup(edit self, take lookup: Lookup, deadline: Time?) -> LookupId {
   proved require @ledger.has_backend(lookup.lane.backend)
     and @gate(lookup.lane.backend).is_resting()
@@ -64,11 +70,34 @@ fn Batcher.turn_away_lookup(edit self, take lookup: Lookup, deadline: Time?) -> 
   claim turns_away_only_the_stranded(old self, self) and @turned_away.has_all(old @turned_away)
   claim @turned_away.has(result)
 
-  home = @ledger.open(lookup.lane)
+  home = @open_set_aside(lookup.lane)
+  spec opened = self
+  prove every gate in @gates { not gate.line.has(home) }
   id = @ledger.join(home, lookup)
-  @set_aside.add(home)
   @turned_away.add(id)
   if deadline is some(due) { @deadlines.set(id, due) }
+  prove every other, other_home in @ledger.homes {
+    if other == id { other_home == home } else { opened.ledger.homes.get(other) == other_home }
+  }
+
+  prove @planner.covers(@ledger)
+  prove gates_cover(@gates, @ledger)
+  prove is_stranded(@gates, @ledger, home)
+  prove disturbs_nothing(opened, self)
+  proof disturbs_twice(old self, opened, self)
+  id
+}
+
+fn Batcher.open_set_aside(edit self, lane: Lane) -> BatchId {
+  proved require @ledger.has_backend(lane.backend)
+  claim @set_aside.has(result) and @ledger.batches[result].lane == lane
+  claim @ledger.batches[result].keys.is_empty()
+    and @ledger.batches[result].own_limit == Int.max_value()
+  claim keeps_lookups(old @ledger, @ledger) and disturbs_nothing(old self, self)
+  claim identical(@ledger.homes, old @ledger.homes)
+
+  id = @ledger.open(lane)
+  @set_aside.add(id)
   id
 }
 
@@ -82,8 +111,15 @@ fn Batcher.turn_away_call(edit self, call: BatchId, now: Time) {
   @turned_away.extend(@ledger.batch(call).lookups.keys())
   halves =
     halve(edit @ledger, edit @directory, edit @planner, edit @gates, edit @workers, call, now)
+  proof strands_only_halves(old self, @ledger, @gates, call, halves)
   @set_aside.add(halves[0])
   @set_aside.add(halves[1])
+  prove every id: LookupId {
+    @turned_away.has(id) == ((old @turned_away).has(id) or (old @ledger).homes.get(id) == call)
+  }
+
+  prove @planner.held_until(halves[0]) is none and @planner.held_until(halves[1]) is none
+  prove delays_no_lookup(old self, self)
 }
 
 // Gives the rest's error to each lookup that was turned away, and drops the batches that were set
@@ -122,7 +158,19 @@ fn Batcher.drop_set_aside(edit self) {
       }
     }
 
-    prove not (old @ledger).is_wanted(id)
+    prove identical(@ledger.batches.get(id), (old @ledger).batches.get(id))
+    proof is_unwanted(old self, id)
     trim(edit @ledger, edit @directory, id)
+  }
+}
+
+// Once those that were turned away have had their answers, nobody wants a batch that's set aside.
+proof fn is_unwanted(batcher: Batcher, id: BatchId) {
+  require batcher.turned_away.is_empty() and batcher.set_aside.has(id)
+  claim not batcher.ledger.is_wanted(id)
+
+  if batcher.ledger.is_wanted(id) {
+    lookup = batcher.ledger.batches[id].lookups.key_at(0)
+    prove batcher.ledger.homes.get(lookup) == id
   }
 }

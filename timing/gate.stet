@@ -63,6 +63,8 @@ pub fn Gate.is_wide_open(self) -> Bool {
 
 pub fn Gate.line_up(edit self, id: BatchId, place: Place) {
   proved require not @line.has(id)
+  claim identical(self, Gate { ..old self, line: @line }) and judges_no_more(old @line, @line)
+  claim every other: BatchId { @line.has(other) == (other == id or (old @line).has(other)) }
 
   @line.add(id, place)
 }
@@ -141,10 +143,8 @@ pub spec fn gates_cover(gates: [Gate], ledger: Ledger) -> Bool {
     (every id: BatchId {
       gate.calls.has(id) == (ledger.is_in_flight(id) and ledger.backend_of(id) == BackendId(at))
     })
-      and every id: BatchId {
-        if gate.line.has(id) {
-          ledger.is_unsent(id) and ledger.backend_of(id) == BackendId(at) and ledger.is_wanted(id)
-        }
+      and every id, _ in gate.line.entries {
+        ledger.is_unsent(id) and ledger.backend_of(id) == BackendId(at) and ledger.is_wanted(id)
       }
   }
 }
@@ -171,7 +171,7 @@ pub spec fn only_shortens_lines(before: [Gate], after: [Gate]) -> Bool {
     later = after[at]
     identical(later, Gate { ..gate, line: later.line })
       and judges_no_more(gate.line, later.line)
-      and every id: BatchId { not later.line.has(id) or gate.line.has(id) }
+      and every id, _ in later.line.entries { gate.line.has(id) }
   }
 }
 
@@ -229,4 +229,12 @@ pub proof fn covers_ended_call(
   }
 
   claim gates_cover(later_gates, later)
+}
+
+pub proof fn covers_same_lines(gates: [Gate], later_gates: [Gate], ledger: Ledger) {
+  require gates_cover(gates, ledger) and keeps_lines(gates, later_gates)
+  claim gates_cover(later_gates, ledger)
+  claim every id: BatchId {
+    is_in_line(later_gates, ledger, id) == is_in_line(gates, ledger, id)
+  }
 }

@@ -15,7 +15,7 @@ type Lateness =
   // will be judged again when that comes.
   | in_doubt(Time)
 
-data Entry { place: Place, lateness: Lateness = :unknown }
+pub type Entry { place: Place, lateness: Lateness = :unknown }
 
 fn Entry.is_passed_over(self) -> Bool { @lateness is :passed_over(_) }
 
@@ -25,7 +25,7 @@ type Rank = (Bool, Place, BatchId)
 fn Entry.rank(self, id: BatchId) -> Rank { (@is_passed_over(), @place, id) }
 
 pub type Line {
-  entries: Map<BatchId, Entry> = Map(),
+  pub readonly entries: Map<BatchId, Entry> = Map(),
   // This is only an index of the entries.
   order: SortedMap<Rank, ()> = SortedMap(),
 }
@@ -45,7 +45,11 @@ pub fn Line.is_empty(self) -> Bool { @entries.is_empty() }
 
 pub fn Line.has(self, id: BatchId) -> Bool { @entries.has(id) }
 
-pub fn Line.batches(self) -> List<BatchId> { @entries.keys() }
+pub fn Line.batches(self) -> List<BatchId> {
+  claim every id: BatchId { result.has(id) == @has(id) }
+
+  @entries.keys()
+}
 
 pub fn Line.is_passed_over(self, id: BatchId) -> Bool {
   @entries.get(id) is some(entry) and entry.is_passed_over()
@@ -141,8 +145,9 @@ spec fn keeps_other_batches(before: Line, after: Line, id: BatchId) -> Bool {
 
 // The same batches are in line, in the same places.
 pub spec fn keeps_places(before: Line, after: Line) -> Bool {
-  after.is_empty() == before.is_empty()
-    and every id: BatchId { after.place_of(id) == before.place_of(id) }
+  after.is_empty() == before.is_empty() and every id: BatchId {
+    after.has(id) == before.has(id) and after.place_of(id) == before.place_of(id)
+  }
 }
 
 // No batch has newly been found too late.
