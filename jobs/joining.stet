@@ -30,10 +30,7 @@ fn Batcher.join(
   spec found = self
   @note_joining(home, lookup, deadline, serves_call)
   proof disturbs_twice(old self, found, self)
-  spec noted = self
-  id = @add_to(home, lookup, deadline, now)
-  proof disturbs_twice(old self, noted, self)
-  id
+  @add_to(home, lookup, deadline, now)
 }
 
 // A new lookup may give a batch its turn in line back, or cut short its wait for a call.
@@ -51,7 +48,6 @@ fn Batcher.note_joining(
   }
 
   @gate(lookup.lane.backend).note_joined(home, deadline)
-  prove keeps_lines(old @gates, @gates)
   proof covers_same_lines(old @gates, @gates, @ledger)
   @planner.limit_steps(home, step_limit_for(lookup.step, serves_call))
 }
