@@ -121,10 +121,16 @@ fn withdraw(
 
   home = ledger.homes.get(lookup) else return false
   _ = ledger.withdraw(lookup)
+  prove every other: BatchId {
+    other == home or ledger.is_wanted(other) == (old ledger).is_wanted(other)
+  }
+
   batch = ledger.batch(home)
   edit gate = gates[Int(batch.lane.backend)]
   if batch.lookups.is_empty() and gate.line.has(home) {
     gate.leave_line(home)
+    prove every later in gates { not later.line.has(home) and not later.calls.has(home) }
+    prove gates_cover(gates, ledger)
     trim(edit ledger, edit directory, home)
   }
 

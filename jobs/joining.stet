@@ -22,6 +22,7 @@ fn Batcher.join(
     and not @gate(lookup.lane.backend).is_resting()
   proved require lookup.made_after == @ledger.writes(lookup.lane.backend)
   claim admits(old self, self, result, old lookup, deadline)
+  claim identical(@turned_away, old @turned_away)
   claim if @held_until(result) is some(time) {
     @planner.pace_of(old lookup.lane.backend) is some(pace) and pace.allows(time, deadline, now)
   }
@@ -67,6 +68,7 @@ fn Batcher.add_to(
   proved require lookup.made_after == @ledger.writes(lookup.lane.backend)
   claim admits(old self, self, result, old lookup, deadline) and @ledger.homes.get(result) == home
   claim keeps_batches(old @ledger, @ledger) and only_hastens(old @planner, @planner)
+  claim identical(@gates, old @gates)
   claim if @held_until(result) is some(time) {
     @planner.pace_of(old lookup.lane.backend) is some(pace) and pace.allows(time, deadline, now)
   }
@@ -82,6 +84,7 @@ fn Batcher.add_to(
   id
 }
 
+// A batch that's set aside will never be sent, even if its backend's rest is over by now.
 fn Batcher.can_join(self, id: BatchId, lookup: Lookup) -> Bool {
   @ledger.can_join(id, lookup) and not @set_aside.has(id)
 }
@@ -97,7 +100,7 @@ fn Batcher.batch_to_share(self, lookup: Lookup, now: Time) -> BatchId? {
 // Lists the key under the batch that's gathering, or under a new one if that has no room.
 fn Batcher.batch_for_new_key(edit self, lookup: Lookup, now: Time) -> BatchId {
   require @ledger.has_backend(lookup.lane.backend)
-  claim @can_join(result, lookup)
+  claim @can_join(result, lookup) and identical(@gates, old @gates)
   claim keeps_lookups(old @ledger, @ledger) and disturbs_nothing(old self, self)
 
   home = match @directory.gatherer(lookup.lane) {
