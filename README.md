@@ -106,21 +106,24 @@ events to it and polls it, which is go/lookup or your own event loop.
   It's told "missing" only if the reply has none, and "rejected" only if a call with just its key was.
 - Each split halves the most keys that a lookup's call can have, so its retries come to an end.
 - A lookup made after a reported write never shares a call to that backend sent before the write.
-- A call's lookups are all public or all one customer's, and it has only their keys.
+- A call's lookups are all public or all one customer's, and it has only their keys. A worker keeps
+  its customer.
 - No call has more keys than its backend's `MaxKeys` at the poll that sends it. A change of `MaxKeys`
-  ends the hold of that backend's batches that are now full, and touches nothing else.
-- After a poll, each pending lookup is in a call, in line, or held for more keys. A hold ends within
-  `MaxWait`. It also leaves time for the call before any deadline, by the backend's estimate when the
-  lookup was made, or else ends within a twentieth of the lookup's time.
-- A poll times out exactly the lookups whose deadline has come. The host is told to poll by each
-  deadline, and by the end of each hold.
+  sets that backend's value, and ends the hold of its batches that are now full. It touches no other
+  hold, and no lookup, call, line or rest.
+- After a poll, each pending lookup is in a call, in line, or held for more keys. The host is given
+  each call once.
+- The host is told when to poll to end a hold. That time is within `MaxWait` of the lookup. It also
+  leaves time for the call before any deadline, by the backend's estimate when the lookup was made, or
+  else is within a twentieth of the lookup's time.
+- A poll times out exactly the lookups whose deadline has come, and the host is told to poll by then.
 - An answer marks all the workers who were blocked on it as running, and nobody else.
 - A backend never has more calls in flight than `MaxCalls`. After a poll, a batch is in line only if
   its own backend has that many, or has a trial call in flight.
 - A batch that has a lookup with no deadline never counts as too late.
-- Only a call that's reported as unavailable can start a rest, and only for its own backend. That's
-  then sent no call, and new lookups are turned away for exactly `Rest`. The rest's error goes only to
-  lookups that were waiting to be sent or retried.
+- Only a call that's reported as unavailable can start a rest, and only for its own backend. During a
+  rest the backend is sent no call, and new lookups are turned away for exactly `Rest`. The rest's error
+  goes only to lookups that were waiting to be sent or retried.
 - Only a host's mistake is refused, and that changes nothing.
 - Every call into the library ends. No index, sum or search of its records can fail, apart from
   counters that run out after 2^56. The insides of Stet's own collections are taken on trust.
